@@ -1,0 +1,48 @@
+# Notes
+
+## Open questions about the spec
+Each has the answer that the program gives today.
+
+1. **Is a percentage taken before or after refunds?** Before: it's a share of the expected receipts.
+   Otherwise a refund would cut a senior percentage while junior contracts were still paid, and the
+   spec has refunds absorbed from the most junior claim upward.
+2. **May replacement cover be taken from a junior contract?** Yes. If it could only come from
+   unclaimed money, adding a junior contract could reduce a senior one's cover.
+3. **May a percentage contract take more than its percentage of one settlement?** Yes. If refunds or
+   senior contracts leave too little in one settlement, it makes that up from the others that it
+   names. It never gets more in total than it's due.
+4. **May a senior contract be moved to other dates to make room for a junior one?** No, since it
+   would be paid later and at more risk. So a junior contract can be short while the merchant keeps
+   money on dates that only the senior one names.
+5. **What if a refund is larger than its settlement, or falls on a day that has none?** It comes out
+   of the merchant's next settlements on that network. What they can't bear is reported as
+   unrecovered. It's never taken from another network or an earlier date, so it doesn't lower what
+   the merchant can still promise there.
+6. **Who remembers what has been paid?** The bank. Every settlement in a book is treated as still to
+   come, and a fixed sum as still owed. Arrears of a percentage contract can be carried into the
+   next book as a fixed contract with the same registration date, listed next to it.
+
+## Rules that must always hold
+1. Every settlement is divided to the cent. Refunds, payments and what the merchant keeps add up to
+   what was expected, and none of them is negative.
+2. Adding a junior contract never reduces a senior one's cover, or changes any of its payments.
+3. A contract draws only on its own merchant's receipts, on the dates and networks that it names.
+4. Nobody is paid more than they were promised, and whatever they aren't paid is reported as a
+   shortfall.
+5. A contract is never short while the merchant or a junior contract gets money that it names.
+6. A refund takes the merchant's part of a settlement first, and then the contracts' parts, from the
+   most junior upward. It never improves anyone's cover.
+7. What a merchant is told it can still promise is really there: a new contract for that much is
+   covered in full.
+
+## Other rules
+- Contracts that were registered on the same date rank in the order in which they're listed.
+- A contract doesn't draw on a settlement that's dated before its registration, even if it names
+  that date, and such a settlement doesn't count toward a percentage.
+- Fixed sums and replacement cover come from the earliest settlements first. On one date, networks
+  go in the byte order of their names.
+- A percentage is rounded down to the cent in each settlement, so percentages that add up to 100 or
+  less always fit.
+- Receipts with the same merchant, network and date add up to one settlement.
+- Names and ids are compared exactly, so `Visa` and `visa` are different networks.
+- A book in which two contracts have the same id is refused, since one promise might be paid twice.
