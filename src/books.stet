@@ -1,0 +1,57 @@
+// What the bank supplies: expected receipts, refunds, and the contracts that claim the receipts.
+import json { Json }
+import time { Date }
+
+pub type Money = Decimal(2)
+pub type Amount = Money where it >= 0, "can't be negative"
+pub type Percent = Decimal(4) where 0 <= it <= 100
+pub type Name = Text where not it.is_blank(), "can't be blank"
+
+// Money that a card network is expected to settle to a merchant on one date.
+pub data Receipt { merchant: Name, network: Name, date: Date, amount: Amount }
+
+// Money that a card network takes back from a merchant's settlements, from `date` on.
+pub data Refund { merchant: Name, network: Name, date: Date, amount: Amount }
+
+// Both ends are included.
+pub data Period { from: Date, through: Date } where from <= through, "ends before it starts"
+
+pub type Periods = List<Period> where it.size > 0, "must name at least one period"
+pub type Networks = List<Name> where it.size > 0, "must name at least one network"
+pub type Promise = fixed(Amount) | percent(Percent)
+
+// A merchant's promise to pay `payee` out of the receipts on these networks and dates.
+pub data Contract {
+  id: Name,
+  merchant: Name,
+  payee: Name,
+  registered: Date,
+  promise: Promise,
+  networks: Networks,
+  dates: Periods,
+}
+
+// The lists may be in any order, except that it breaks ties between contracts' registration dates.
+pub data Book {
+  receipts: List<Receipt>,
+  contracts: List<Contract> = [],
+  refunds: List<Refund> = [],
+}
+
+pub Book is Json
+
+// An unknown field is refused, since a misspelled "refunds" would overstate everyone's cover.
+pub fn Book.from_json(source: [u8]) -> Book { json.decode_strict<Book>(source) }
+
+// Whether the contract has a right to its merchant's settlement on this network and date. Money
+// that settles before a contract is registered is no longer the merchant's to promise.
+pub fn Contract.reaches(self, network: Str, date: Date) -> Bool {
+  claim result
+    == (date >= @registered
+      and (any period in @dates { period.from <= date and date <= period.through })
+      and (any named in @networks { named == network }))
+
+  date >= @registered
+    and @dates.any(period => period.from <= date <= period.through)
+    and @networks.any(named => named == network)
+}
