@@ -1,9 +1,10 @@
 // Works out how much there is to divide in each of one merchant's settlements.
 import time { Date }
-import ./books { Amount, Name, Receipt }
+import ./books { Amount, Name, Receipt, Refund }
 
 // All that one network settles on one date.
-pub data Supply { date: Date, network: Name, expected: Amount }
+pub data Supply { date: Date, network: Name, expected: Amount, refunded: Amount = 0 }
+  where refunded <= expected
 
 spec fn expected_on(receipts: [Receipt], date: Date, network: Str) -> Int {
   receipts.sum(receipt => if receipt.date == date and receipt.network == network {
@@ -45,4 +46,89 @@ pub fn gather(receipts: [Receipt]) -> List<Supply> {
     .map(entry => Supply { date: entry.key.0, network: entry.key.1, expected: entry.value })
   supplies.sort_by(supply => (supply.date, supply.network[..]))
   supplies
+}
+
+// All the refunds that a network has asked for, up to and including this date.
+spec fn refunds_through(refunds: [Refund], date: Date, network: Str) -> Int {
+  refunds.sum(refund => if refund.date <= date and refund.network == network {
+    refund.amount.units
+  } else {
+    0
+  })
+}
+
+spec fn refunded_on(supplies: [Supply], network: Str) -> Int {
+  supplies.sum(supply => if supply.network == network { supply.refunded.units } else { 0 })
+}
+
+// Takes each refund out of its network's settlements, starting with the first one on or after its
+// date. The refunds' total has to fit in an Amount.
+pub fn after_refunds(supplies: [Supply], refunds: [Refund]) -> List<Supply> {
+  proved require every later in 0..supplies.size {
+    every earlier in 0..later { supplies[earlier].date <= supplies[later].date }
+  }
+
+  claim result.size == supplies.size
+  claim every at, supply in result {
+    supply.date == supplies[at].date
+      and supply.network == supplies[at].network
+      and supply.expected == supplies[at].expected
+  }
+
+  // A settlement bears all of its network's refunds so far that earlier ones didn't, if it can.
+  claim every at, supply in result {
+    supply.refunded.units == min(
+      supply.expected.units,
+      refunds_through(refunds, supply.date, supply.network)
+        - refunded_on(result[..at], supply.network),
+    )
+  }
+
+  by_date = refunds.sorted_by(refund => refund.date)
+  var reduced = List<Supply>(), owed = Map<Name, Amount>(), next = 0
+  for at, supply in supplies {
+    invariant 0 <= next <= by_date.size
+    invariant at == supplies.size
+      or every refund in by_date[..next] { refund.date <= supplies[at].date }
+    invariant every network: Name {
+      (owed.get(network) else 0).units
+        == asked_on(by_date[..next], network) - refunded_on(reduced, network)
+    }
+
+    while next < by_date.size and by_date[next].date <= supply.date {
+      invariant 0 <= next <= by_date.size
+      invariant every refund in by_date[..next] { refund.date <= supply.date }
+      invariant every network: Name {
+        (owed.get(network) else 0).units
+          == asked_on(by_date[..next], network) - refunded_on(reduced, network)
+      }
+
+      owed.get_or_insert(by_date[next].network, 0) += by_date[next].amount
+      next += 1
+    }
+
+    proof asked_so_far(refunds, by_date, next, supply.date, supply.network)
+    edit debt = owed.get_or_insert(supply.network, 0)
+    refunded = min(debt, supply.expected)
+    debt -= refunded
+    reduced.push(Supply { ..supply, refunded })
+  }
+
+  reduced
+}
+
+spec fn asked_on(refunds: [Refund], network: Str) -> Int {
+  refunds.sum(refund => if refund.network == network { refund.amount.units } else { 0 })
+}
+
+// Once the refunds are sorted, those up to a date are the ones at the front.
+proof fn asked_so_far(refunds: [Refund], by_date: [Refund], next: Int, date: Date, network: Str) {
+  require is_permutation(by_date, refunds), 0 <= next <= by_date.size
+  require every refund in by_date[..next] { refund.date <= date }
+  require every refund in by_date[next..] { refund.date > date }
+  claim asked_on(by_date[..next], network) == refunds_through(refunds, date, network)
+
+  prove refunds_through(by_date[next..], date, network) == 0
+  prove refunds_through(by_date[..next], date, network) == asked_on(by_date[..next], network)
+  prove refunds_through(by_date, date, network) == refunds_through(refunds, date, network)
 }
