@@ -1,4 +1,4 @@
-// What one contract is due from its merchant's settlements.
+// What one contract is due from its merchant's settlements, and how much it draws from each.
 import ./books { Amount, Contract, Percent }
 import ./statements { Settlement }
 
@@ -56,4 +56,81 @@ fn share_of(contract: Contract, settlement: Settlement) -> Amount? {
     :fixed(_) => 0
     :percent(percent) => percent_of(settlement.expected, percent)
   }
+}
+
+// As much of the contract's share of a settlement as is left.
+pub spec fn Demand.own_part(self, left: [Amount], at: Int) -> Int {
+  claim result >= 0
+
+  if @shares.get(at) is some(some(share)) and left.get(at) is some(there) {
+    min(share.units, there.units)
+  } else {
+    0
+  }
+}
+
+// What else the contract could draw from that settlement.
+pub spec fn Demand.spare(self, left: [Amount], at: Int) -> Int {
+  claim result >= 0
+
+  if @shares.get(at) is some(some(share)) and left.get(at) is some(there) {
+    max(there.units - share.units, 0)
+  } else {
+    0
+  }
+}
+
+// What the contract lacks once it has its own part of every settlement, and all that's spare in
+// those before `at`.
+pub spec fn Demand.lacking(self, left: [Amount], at: Int) -> Int {
+  @due.units
+    - range_list(0, left.size).sum(i => @own_part(left, i))
+    - range_list(0, at).sum(i => @spare(left, i))
+}
+
+// Returns how much the contract draws from each settlement, given what refunds and senior contracts
+// have left of it. It takes its own shares first, and whatever it still lacks from the earliest
+// settlements that it reaches. That second pass covers fixed sums, and finds replacement cover.
+pub fn Demand.draw(self, left: [Amount]) -> List<Amount> {
+  require left.size == @shares.size
+  claim result.size == left.size
+  claim every at, amount in result {
+    amount.units == @own_part(left, at) + min(@spare(left, at), max(@lacking(left, at), 0))
+  }
+
+  // It takes no more than is there, nothing that it may not, and no more than it's due.
+  claim every at, amount in result {
+    amount <= left[at] and (amount == 0 or @shares[at] is not none)
+  }
+
+  claim result.sum(amount => amount.units) <= @due.units
+
+  // It only goes short once it has emptied every settlement that it reaches.
+  claim if result.sum(amount => amount.units) < @due.units {
+    every at, amount in result { amount == left[at] or @shares[at] is none }
+  }
+
+  own_parts: List<Amount> = List.filled_by(left.size, at => min(@shares[at] else 0, left[at]))
+  prove own_parts.sum(part => part.units) == range_list(0, left.size).sum(i => @own_part(left, i))
+  prove own_parts.sum(part => part.units) <= @shares.sum(share => (share else 0).units)
+  var amounts = List<Amount>(), lacking: Amount = @due - own_parts.sum()
+  for at, own_part in own_parts {
+    invariant amounts.size == at
+    invariant lacking.units == max(@lacking(left, at), 0)
+    invariant amounts.sum(amount => amount.units)
+        + own_parts[at..].sum(part => part.units)
+        + lacking.units
+      == @due.units
+    invariant every i, amount in amounts {
+      amount.units == @own_part(left, i) + min(@spare(left, i), max(@lacking(left, i), 0))
+    }
+
+    invariant lacking == 0 or every i, amount in amounts { amount == left[i] or @shares[i] is none }
+
+    extra: Amount = if @shares[at] is none { 0 } else { min(left[at] - own_part, lacking) }
+    amounts.push(own_part + extra)
+    lacking -= extra
+  }
+
+  amounts
 }

@@ -28,3 +28,16 @@ test "a percentage of the largest amount is exact" {
   expect percent_of(largest, 100) == largest
   expect percent_of(largest, 0.0001) == 92_233_720_368.54
 }
+
+test "a fixed sum comes from the earliest settlements that it reaches" {
+  demand = Demand { due: 25, shares: [none, 0, 0, 0] }
+  expect demand.draw([99, 10, 20, 30]) == [0, 10, 15, 0]
+  expect demand.draw([99, 1, 0, 2]) == [0, 1, 0, 2]
+}
+
+test "a percentage takes its shares, and makes up for missing ones from the earliest spare money" {
+  demand = Demand { due: 30, shares: [10, 10, none, 10] }
+  expect demand.draw([50, 50, 50, 50]) == [10, 10, 0, 10]
+  expect demand.draw([12, 50, 50, 4]) == [12, 14, 0, 4]
+  expect demand.draw([0, 11, 50, 12]) == [0, 11, 0, 12]
+}
