@@ -1,6 +1,6 @@
 // What one contract is due from its merchant's settlements, and how much it draws from each.
 import ./books { Amount, Contract, Percent }
-import ./statements { Settlement }
+import ./settlements { Settlement }
 
 // The cents that a contract's percentage comes to in one settlement. A fixed sum has no such share.
 pub spec fn share_in(contract: Contract, settlement: Settlement) -> Int {

@@ -1,17 +1,136 @@
-// What the library returns for each merchant.
-import time { Date }
-import ./books { Amount, Name }
+// One merchant's settlements, divided among its contracts from the most senior down.
+import ./books { Amount, Contract, Name }
+import ./demands { Demand, due_to }
+import ./settlements { Payment, Settlement }
+import ./supplies { Supply }
 
-// An instruction to pay part of a settlement to a contract's payee. `rank` is the contract's place
-// among its merchant's contracts, where 0 is the most senior.
-pub data Payment { rank: Size, contract: Name, payee: Name, amount: Amount }
+pub data Cover { contract: Contract, due: Amount, covered: Amount, shortfall: Amount }
 
-// How all that one network settles on one date is divided.
-pub data Settlement {
-  date: Date,
-  network: Name,
-  expected: Amount,
-  refunded: Amount,
-  payments: List<Payment>,
-  merchant_keeps: Amount,  // This is also what the merchant can still promise of it.
+// A contract's rank is its position in `covers`.
+pub type Statement {
+  pub readonly merchant: Name,
+  pub readonly settlements: List<Settlement>,
+  pub readonly covers: List<Cover>,
+}
+  // **To the cent.** Refunds, payments and the merchant's part add up to each settlement.
+  claim every settlement in @settlements { settlement.adds_up() }
+
+  // **Only what it names.** Each payment goes to the payee of a contract that reaches it.
+  claim every cover in @covers { cover.contract.merchant == @merchant }
+  claim every settlement in @settlements {
+    every payment in settlement.payments { is_under_contract(payment, settlement, @covers) }
+  }
+
+  // **No more than promised.** A contract's payments and its shortfall add up to what it's due.
+  claim every cover in @covers {
+    cover.due.units == due_to(cover.contract, @settlements)
+      and cover.covered.units + cover.shortfall.units == cover.due.units
+  }
+  claim every rank, cover in @covers { cover.covered.units == total_paid(@settlements, rank) }
+
+  // **Seniors first.** Contracts rank in order of registration, and none is short while the
+  // merchant or a junior contract gets money that it reaches.
+  claim every junior in 0..@covers.size {
+    every senior in 0..junior {
+      @covers[senior].contract.registered <= @covers[junior].contract.registered
+    }
+  }
+  claim every rank, cover in @covers {
+    every settlement in @settlements {
+      if cover.shortfall > 0 and cover.contract.reaches(settlement.network, settlement.date) {
+        ends_at(settlement, rank)
+      }
+    }
+  }
+
+spec fn is_under_contract(payment: Payment, settlement: Settlement, covers: [Cover]) -> Bool {
+  covers.get(payment.rank) is some(cover)
+    and payment.contract == cover.contract.id
+    and payment.payee == cover.contract.payee
+    and cover.contract.reaches(settlement.network, settlement.date)
+}
+
+spec fn total_paid(settlements: [Settlement], rank: Int) -> Int {
+  settlements.sum(settlement => settlement.paid_to(rank))
+}
+
+// Nothing of this settlement goes to the merchant, or to a contract that's junior to `rank`.
+spec fn ends_at(settlement: Settlement, rank: Int) -> Bool {
+  settlement.merchant_keeps == 0 and every payment in settlement.payments { payment.rank <= rank }
+}
+
+// A statement with no contracts yet, so that the merchant keeps all that isn't refunded.
+pub fn Statement.new(merchant: Name, supplies: [Supply]) -> Statement {
+  settlements = supplies.map(supply => Settlement {
+    date: supply.date,
+    network: supply.network,
+    expected: supply.expected,
+    refunded: supply.refunded,
+    payments: [],
+    merchant_keeps: supply.expected - supply.refunded,
+  })
+
+  Statement { merchant, settlements, covers: [] }
+}
+
+// Covers a contract that's junior to all those so far, out of what the merchant was to keep.
+pub fn Statement.add(edit self, contract: Contract) {
+  require contract.merchant == @merchant
+  require @covers.is_empty() or @covers[@covers.size - 1].contract.registered <= contract.registered
+
+  // **Juniors don't matter.** Every senior contract keeps its cover, and each of its payments.
+  claim @covers.size == old @covers.size + 1 and @covers[..old @covers.size] == old @covers
+  claim @covers[old @covers.size].contract == contract
+  claim @merchant == old @merchant and @settlements.size == old @settlements.size
+  claim every at, settlement in @settlements {
+    settlement.has_supply_of((old @settlements)[at])
+      and (old @settlements)[at].payments.is_prefix_of(settlement.payments)
+  }
+
+  prove every settlement in @settlements { settlement.paid_to(@covers.size) == 0 } by {
+    prove every payment in settlement.payments { payment.rank < @covers.size }
+  }
+
+  prove total_paid(@settlements, @covers.size) == 0
+
+  demand = Demand.of(contract, @settlements)
+  amounts = demand.draw(@settlements.map(settlement => settlement.merchant_keeps))
+  pay_each(edit @settlements, @covers.size, contract, amounts)
+
+  covered = amounts.sum()
+  prove covered.units == total_paid(@settlements, @covers.size)
+  @covers.push(Cover { contract, due: demand.due, covered, shortfall: demand.due - covered })
+}
+
+fn pay_each(edit settlements: List<Settlement>, rank: Size, contract: Contract, amounts: [Amount]) {
+  proved require amounts.size == settlements.size
+  proved require every at, amount in amounts { amount <= settlements[at].merchant_keeps }
+  claim settlements.size == old settlements.size
+  claim every at, settlement in settlements {
+    settlement.is_after_paying((old settlements)[at], rank, contract, amounts[at])
+  }
+
+  claim every other: Contract { due_to(other, settlements) == due_to(other, old settlements) }
+  claim every other: Size {
+    total_paid(settlements, other)
+      == total_paid(old settlements, other)
+        + if other == rank { amounts.sum(amount => amount.units) } else { 0 }
+  }
+
+  for at, amount in amounts {
+    invariant settlements.size == amounts.size
+    invariant every i in 0..at {
+      settlements[i].is_after_paying((old settlements)[i], rank, contract, amounts[i])
+    }
+
+    invariant every i in at..amounts.size { settlements[i] == (old settlements)[i] }
+    invariant every other: Contract { due_to(other, settlements) == due_to(other, old settlements) }
+    invariant every other: Size {
+      total_paid(settlements, other)
+        == total_paid(old settlements, other)
+          + if other == rank { amounts[..at].sum(done => done.units) } else { 0 }
+    }
+
+    settlements[at].pay(rank, contract, amount)
+  }
 }

@@ -1,0 +1,58 @@
+// One settlement, and who gets what of it.
+import time { Date }
+import ./books { Amount, Contract, Name }
+
+// An instruction to pay part of a settlement to a contract's payee. `rank` is the contract's place
+// among its merchant's contracts, where 0 is the most senior.
+pub data Payment { rank: Size, contract: Name, payee: Name, amount: Amount }
+
+// How all that one network settles on one date is divided.
+pub data Settlement {
+  date: Date,
+  network: Name,
+  expected: Amount,
+  refunded: Amount,
+  payments: List<Payment>,
+  merchant_keeps: Amount,  // This is also what the merchant can still promise of it.
+}
+
+// The cents that it pays to the contract of this rank.
+pub spec fn Settlement.paid_to(self, rank: Int) -> Int {
+  @payments.sum(payment => if payment.rank == rank { payment.amount.units } else { 0 })
+}
+
+pub spec fn Settlement.adds_up(self) -> Bool {
+  @expected.units
+    == @refunded.units + @payments.sum(payment => payment.amount.units) + @merchant_keeps.units
+}
+
+// Whether the two differ only in who gets the money.
+pub spec fn Settlement.has_supply_of(self, other: Settlement) -> Bool {
+  @date == other.date
+    and @network == other.network
+    and @expected == other.expected
+    and @refunded == other.refunded
+}
+
+pub spec fn Settlement.is_after_paying(
+  self,
+  earlier: Settlement,
+  rank: Size,
+  contract: Contract,
+  amount: Amount,
+) -> Bool {
+  payment = Payment { rank, contract: contract.id, payee: contract.payee, amount }
+  @has_supply_of(earlier)
+    and @merchant_keeps.units == earlier.merchant_keeps.units - amount.units
+    and @payments == if amount == 0 { earlier.payments } else { earlier.payments + [payment] }
+}
+
+// Moves money from the merchant's part to a contract. A payment of nothing isn't listed.
+pub fn Settlement.pay(edit self, rank: Size, contract: Contract, amount: Amount) {
+  require amount <= @merchant_keeps
+  claim @is_after_paying(old self, rank, contract, amount)
+
+  if amount == 0 { return }
+  @payments.push(Payment { rank, contract: contract.id, payee: contract.payee, amount })
+  @merchant_keeps -= amount
+}
