@@ -59,6 +59,15 @@ spec fn ends_at(settlement: Settlement, rank: Int) -> Bool {
   settlement.merchant_keeps == 0 and every payment in settlement.payments { payment.rank <= rank }
 }
 
+// The cents that the merchant keeps of the settlements that this contract reaches.
+spec fn free_for(contract: Contract, settlements: [Settlement]) -> Int {
+  settlements.sum(settlement => if contract.reaches(settlement.network, settlement.date) {
+    settlement.merchant_keeps.units
+  } else {
+    0
+  })
+}
+
 // A statement with no contracts yet, so that the merchant keeps all that isn't refunded.
 pub fn Statement.new(merchant: Name, supplies: [Supply]) -> Statement {
   settlements = supplies.map(supply => Settlement {
@@ -71,6 +80,13 @@ pub fn Statement.new(merchant: Name, supplies: [Supply]) -> Statement {
   })
 
   Statement { merchant, settlements, covers: [] }
+}
+
+// What the merchant can still promise in all. Each settlement's `merchant_keeps` says where it is.
+pub fn Statement.can_promise(self) -> Amount {
+  claim result.units == @settlements.sum(settlement => settlement.merchant_keeps.units)
+
+  @settlements.sum(settlement => settlement.merchant_keeps)
 }
 
 // Covers a contract that's junior to all those so far, out of what the merchant was to keep.
@@ -87,6 +103,11 @@ pub fn Statement.add(edit self, contract: Contract) {
       and (old @settlements)[at].payments.is_prefix_of(settlement.payments)
   }
 
+  // **Free money is really there.** The new contract gets all that the merchant was to keep of the
+  // settlements that it reaches, up to what it's due.
+  claim @covers[old @covers.size].covered.units
+    == min(due_to(contract, old @settlements), free_for(contract, old @settlements))
+
   prove every settlement in @settlements { settlement.paid_to(@covers.size) == 0 } by {
     prove every payment in settlement.payments { payment.rank < @covers.size }
   }
@@ -95,6 +116,7 @@ pub fn Statement.add(edit self, contract: Contract) {
 
   demand = Demand.of(contract, @settlements)
   amounts = demand.draw(@settlements.map(settlement => settlement.merchant_keeps))
+  proof draws_what_is_free(contract, @settlements, amounts)
   pay_each(edit @settlements, @covers.size, contract, amounts)
 
   covered = amounts.sum()
@@ -132,5 +154,21 @@ fn pay_each(edit settlements: List<Settlement>, rank: Size, contract: Contract, 
     }
 
     settlements[at].pay(rank, contract, amount)
+  }
+}
+
+proof fn draws_what_is_free(contract: Contract, settlements: [Settlement], amounts: [Amount]) {
+  require amounts.size == settlements.size
+  require every at, settlement in settlements {
+    amounts[at] <= settlement.merchant_keeps
+      and (amounts[at] == 0 or contract.reaches(settlement.network, settlement.date))
+  }
+
+  claim amounts.sum(amount => amount.units) <= free_for(contract, settlements)
+  claim if every at, settlement in settlements {
+    amounts[at] == settlement.merchant_keeps
+      or not contract.reaches(settlement.network, settlement.date)
+  } {
+    amounts.sum(amount => amount.units) == free_for(contract, settlements)
   }
 }

@@ -64,3 +64,16 @@ test "a senior contract isn't moved to make room for a junior one" {
   expect statement.splits() == ["a 100.00, shop 0.00", "shop 100.00"]
   expect statement.shortfalls() == [0, 100]
 }
+
+test "a merchant can promise exactly what refunds and contracts leave" {
+  var statement = divided(
+    [receipt(5, 100), receipt(6, 50, "elo")],
+    [contract("a", :percent(25))],
+    [refund(5, 0.01)],
+  )
+  expect statement.can_promise() == 124.99
+
+  statement.add(contract("b", :fixed(125), networks: ["elo", "visa"]))
+  expect statement.shortfalls() == [0, 0.01]
+  expect statement.can_promise() == 0
+}
