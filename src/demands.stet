@@ -134,3 +134,32 @@ pub fn Demand.draw(self, left: [Amount]) -> List<Amount> {
 
   amounts
 }
+
+// Compares what a contract draws before and after refunds have shrunk what's left for it.
+pub proof fn refunds_fall_on_juniors(demand: Demand, before: [Amount], after: [Amount]) {
+  require before.size == demand.shares.size and after.size == before.size
+  require every at in 0..before.size { after[at] <= before[at] }
+
+  // The contract gets no more in all.
+  claim if demand.draw(before) returns was and demand.draw(after) returns now {
+    now.sum(amount => amount.units) <= was.sum(amount => amount.units)
+  }
+
+  // It leaves no more of any settlement to those below it, and it only gets less of one if it
+  // leaves them nothing of that one.
+  claim if demand.draw(before) returns was and demand.draw(after) returns now {
+    every at in 0..before.size {
+      after[at].units - now[at].units <= before[at].units - was[at].units
+        and (now[at] >= was[at] or now[at] == after[at])
+    }
+  }
+
+  prove every at in 0..before.size { demand.lacking(after, at) >= demand.lacking(before, at) } by {
+    sum_le(
+      range_list(0, before.size),
+      i => demand.own_part(after, i),
+      i => demand.own_part(before, i),
+    )
+    sum_le(range_list(0, at), i => demand.spare(after, i), i => demand.spare(before, i))
+  }
+}

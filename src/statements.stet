@@ -1,16 +1,26 @@
 // One merchant's settlements, divided among its contracts from the most senior down.
 import ./books { Amount, Contract, Name }
-import ./demands { Demand, due_to }
+import ./demands { Demand, due_to, refunds_fall_on_juniors }
 import ./settlements { Payment, Settlement }
 import ./supplies { Supply }
 
-pub data Cover { contract: Contract, due: Amount, covered: Amount, shortfall: Amount }
+// How well a contract is covered. The last two fields compare its payments with those that it would
+// get if there were no refunds.
+pub data Cover {
+  contract: Contract,
+  due: Amount,
+  covered: Amount,
+  shortfall: Amount,
+  displaced: Amount,    // what it gets less from some settlements
+  replacement: Amount,  // what it gets more from others
+}
 
 // A contract's rank is its position in `covers`.
 pub type Statement {
   pub readonly merchant: Name,
   pub readonly settlements: List<Settlement>,
   pub readonly covers: List<Cover>,
+  kept_without_refunds: List<Amount>,  // each `merchant_keeps`, had there been no refunds
 }
   // **To the cent.** Refunds, payments and the merchant's part add up to each settlement.
   claim every settlement in @settlements { settlement.adds_up() }
@@ -41,6 +51,13 @@ pub type Statement {
         ends_at(settlement, rank)
       }
     }
+  }
+
+  // **Refunds help nobody.** Neither a contract nor the merchant is better off for them.
+  claim every cover in @covers { cover.replacement <= cover.displaced }
+  claim @kept_without_refunds.size == @settlements.size
+  claim every at, settlement in @settlements {
+    settlement.merchant_keeps <= @kept_without_refunds[at]
   }
 
 spec fn is_under_contract(payment: Payment, settlement: Settlement, covers: [Cover]) -> Bool {
@@ -79,7 +96,12 @@ pub fn Statement.new(merchant: Name, supplies: [Supply]) -> Statement {
     merchant_keeps: supply.expected - supply.refunded,
   })
 
-  Statement { merchant, settlements, covers: [] }
+  Statement {
+    merchant,
+    settlements,
+    covers: [],
+    kept_without_refunds: supplies.map(supply => supply.expected),
+  }
 }
 
 // What the merchant can still promise in all. Each settlement's `merchant_keeps` says where it is.
@@ -108,6 +130,14 @@ pub fn Statement.add(edit self, contract: Contract) {
   claim @covers[old @covers.size].covered.units
     == min(due_to(contract, old @settlements), free_for(contract, old @settlements))
 
+  // **Juniors bear refunds first.** Refunds only cut what the new contract gets of a settlement if
+  // they leave nothing of it for the merchant, and so nothing for any contract that's added later.
+  claim every at, settlement in @settlements {
+    paid = (old @settlements)[at].merchant_keeps.units - settlement.merchant_keeps.units
+    paid_without_refunds = (old @kept_without_refunds)[at].units - @kept_without_refunds[at].units
+    paid >= paid_without_refunds or settlement.merchant_keeps == 0
+  }
+
   prove every settlement in @settlements { settlement.paid_to(@covers.size) == 0 } by {
     prove every payment in settlement.payments { payment.rank < @covers.size }
   }
@@ -115,13 +145,43 @@ pub fn Statement.add(edit self, contract: Contract) {
   prove total_paid(@settlements, @covers.size) == 0
 
   demand = Demand.of(contract, @settlements)
-  amounts = demand.draw(@settlements.map(settlement => settlement.merchant_keeps))
+  left = @settlements.map(settlement => settlement.merchant_keeps)
+  amounts = demand.draw(left)
+  without_refunds = demand.draw(@kept_without_refunds)
+  proof refunds_fall_on_juniors(demand, @kept_without_refunds, left)
   proof draws_what_is_free(contract, @settlements, amounts)
+
   pay_each(edit @settlements, @covers.size, contract, amounts)
+  for at, edit kept in @kept_without_refunds { kept -= without_refunds[at] }
 
   covered = amounts.sum()
   prove covered.units == total_paid(@settlements, @covers.size)
-  @covers.push(Cover { contract, due: demand.due, covered, shortfall: demand.due - covered })
+  (displaced, replacement) = differences(without_refunds, amounts)
+  @covers.push(Cover {
+    contract,
+    due: demand.due,
+    covered,
+    shortfall: demand.due - covered,
+    displaced,
+    replacement,
+  })
+}
+
+// Returns the total of the amounts' falls, and the total of their rises.
+fn differences(before: [Amount], after: [Amount]) -> (Amount, Amount) {
+  require before.size == after.size
+  claim result.0.units - result.1.units
+    == before.sum(amount => amount.units) - after.sum(amount => amount.units)
+
+  var falls: Amount = 0, rises: Amount = 0
+  for at, was in before {
+    invariant falls.units - rises.units
+      == before[..at].sum(amount => amount.units) - after[..at].sum(amount => amount.units)
+
+    if after[at] < was { falls += was - after[at] } else { rises += after[at] - was }
+  }
+
+  (falls, rises)
 }
 
 fn pay_each(edit settlements: List<Settlement>, rank: Size, contract: Contract, amounts: [Amount]) {

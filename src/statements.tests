@@ -77,3 +77,21 @@ test "a merchant can promise exactly what refunds and contracts leave" {
   expect statement.shortfalls() == [0, 0.01]
   expect statement.can_promise() == 0
 }
+
+test "a cover says what refunds displaced, and how much of that was replaced" {
+  statement = divided(
+    [receipt(5, 100), receipt(6, 100), receipt(7, 10)],
+    [
+      contract("a", :percent(50), through: 6),
+      contract("b", :fixed(100)),
+      contract("c", :fixed(500)),
+    ],
+    [refund(5, 80)],
+  )
+
+  expect statement.splits()
+    == ["a 20.00, shop 0.00", "a 80.00, b 20.00, shop 0.00", "b 10.00, shop 0.00"]
+  expect statement.covers.map(cover => cover.displaced) == [30, 80, 10]
+  expect statement.covers.map(cover => cover.replacement) == [30, 10, 0]
+  expect statement.shortfalls() == [0, 70, 500]
+}
