@@ -20,7 +20,8 @@ pub type Statement {
   pub readonly merchant: Name,
   pub readonly settlements: List<Settlement>,
   pub readonly covers: List<Cover>,
-  kept_without_refunds: List<Amount>,  // each `merchant_keeps`, had there been no refunds
+  pub readonly unrecovered_refunds: Amount,  // refunds that no settlement could bear
+  kept_without_refunds: List<Amount>,        // each `merchant_keeps`, had there been no refunds
 }
   // **To the cent.** Refunds, payments and the merchant's part add up to each settlement.
   claim every settlement in @settlements { settlement.adds_up() }
@@ -86,7 +87,7 @@ spec fn free_for(contract: Contract, settlements: [Settlement]) -> Int {
 }
 
 // A statement with no contracts yet, so that the merchant keeps all that isn't refunded.
-pub fn Statement.new(merchant: Name, supplies: [Supply]) -> Statement {
+pub fn Statement.new(merchant: Name, supplies: [Supply], unrecovered_refunds: Amount) -> Statement {
   settlements = supplies.map(supply => Settlement {
     date: supply.date,
     network: supply.network,
@@ -100,6 +101,7 @@ pub fn Statement.new(merchant: Name, supplies: [Supply]) -> Statement {
     merchant,
     settlements,
     covers: [],
+    unrecovered_refunds,
     kept_without_refunds: supplies.map(supply => supply.expected),
   }
 }
@@ -119,7 +121,8 @@ pub fn Statement.add(edit self, contract: Contract) {
   // **Juniors don't matter.** Every senior contract keeps its cover, and each of its payments.
   claim @covers.size == old @covers.size + 1 and @covers[..old @covers.size] == old @covers
   claim @covers[old @covers.size].contract == contract
-  claim @merchant == old @merchant and @settlements.size == old @settlements.size
+  claim @merchant == old @merchant and @unrecovered_refunds == old @unrecovered_refunds
+  claim @settlements.size == old @settlements.size
   claim every at, settlement in @settlements {
     settlement.has_supply_of((old @settlements)[at])
       and (old @settlements)[at].payments.is_prefix_of(settlement.payments)

@@ -3,7 +3,8 @@ import ./samples { contract, receipt, refund }
 import ./supplies { after_refunds, gather }
 
 fn divided(receipts: [Receipt], contracts: [Contract], refunds: [Refund] = []) -> Statement {
-  var statement = Statement.new("shop", after_refunds(gather(receipts), refunds))
+  var statement =
+    Statement.new("shop", after_refunds(gather(receipts), refunds), unrecovered_refunds: 0)
   for next in contracts { statement.add(next) }
   statement
 }

@@ -6,7 +6,7 @@ import ./books { Amount, Name, Receipt, Refund }
 pub data Supply { date: Date, network: Name, expected: Amount, refunded: Amount = 0 }
   where refunded <= expected
 
-spec fn expected_on(receipts: [Receipt], date: Date, network: Str) -> Int {
+pub spec fn expected_on(receipts: [Receipt], date: Date, network: Str) -> Int {
   receipts.sum(receipt => if receipt.date == date and receipt.network == network {
     receipt.amount.units
   } else {
@@ -49,7 +49,7 @@ pub fn gather(receipts: [Receipt]) -> List<Supply> {
 }
 
 // All the refunds that a network has asked for, up to and including this date.
-spec fn refunds_through(refunds: [Refund], date: Date, network: Str) -> Int {
+pub spec fn refunds_through(refunds: [Refund], date: Date, network: Str) -> Int {
   refunds.sum(refund => if refund.date <= date and refund.network == network {
     refund.amount.units
   } else {
@@ -57,7 +57,7 @@ spec fn refunds_through(refunds: [Refund], date: Date, network: Str) -> Int {
   })
 }
 
-spec fn refunded_on(supplies: [Supply], network: Str) -> Int {
+pub spec fn refunded_on(supplies: [Supply], network: Str) -> Int {
   supplies.sum(supply => if supply.network == network { supply.refunded.units } else { 0 })
 }
 

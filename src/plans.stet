@@ -1,0 +1,233 @@
+// The library's entry point, which turns a book into a statement for each merchant.
+import ./books { Amount, Book, Contract, Name, Receipt, Refund }
+import ./settlements { Settlement }
+import ./statements { Statement }
+import ./supplies { Supply, after_refunds, expected_on, gather, refunded_on, refunds_through }
+
+pub type Refusal = repeated_contract(id: Name) | too_large(merchant: Name)
+
+pub Refusal is Shown {
+  fn text(self) -> Text {
+    match self {
+      :repeated_contract(id) => "more than one contract has the id {id}"
+      :too_large(merchant) => "the receipts or refunds of {merchant} add up to too large an amount"
+    }
+  }
+}
+
+// Whether the statement is made from just these entries, with none lost or counted twice.
+spec fn accounts_for(
+  statement: Statement,
+  receipts: [Receipt],
+  refunds: [Refund],
+  contracts: [Contract],
+) -> Bool {
+  opaque
+
+  is_permutation(statement.covers.map(cover => cover.contract), contracts)
+    and holds_receipts(statement.settlements, receipts)
+    and bears_refunds(statement.settlements, statement.unrecovered_refunds, refunds)
+}
+
+spec fn holds_receipts(settlements: [Settlement], receipts: [Receipt]) -> Bool {
+  settlements.sum(settlement => settlement.expected.units)
+      == receipts.sum(receipt => receipt.amount.units)
+    and every settlement in settlements {
+      settlement.expected.units == expected_on(receipts, settlement.date, settlement.network)
+    }
+}
+
+spec fn bears_refunds(settlements: [Settlement], unrecovered: Amount, refunds: [Refund]) -> Bool {
+  settlements.sum(settlement => settlement.refunded.units) + unrecovered.units
+      == refunds.sum(refund => refund.amount.units)
+    and every at, settlement in settlements {
+      settlement.refunded.units == min(
+        settlement.expected.units,
+        refunds_through(refunds, settlement.date, settlement.network)
+          - borne_by(settlements[..at], settlement.network),
+      )
+    }
+}
+
+spec fn borne_by(settlements: [Settlement], network: Str) -> Int {
+  settlements.sum(settlement => if settlement.network == network {
+    settlement.refunded.units
+  } else {
+    0
+  })
+}
+
+spec fn is_from(statement: Statement, book: Book) -> Bool {
+  accounts_for(
+    statement,
+    book.receipts.filter(receipt => receipt.merchant == statement.merchant),
+    book.refunds.filter(refund => refund.merchant == statement.merchant),
+    book.contracts.filter(contract => contract.merchant == statement.merchant),
+  )
+}
+
+spec fn has_statement(statements: [Statement], merchant: Str) -> Bool {
+  any statement in statements { statement.merchant == merchant }
+}
+
+spec fn has_distinct_ids(contracts: [Contract]) -> Bool {
+  every later in 0..contracts.size {
+    every earlier in 0..later { contracts[earlier].id != contracts[later].id }
+  }
+}
+
+spec fn totals_fit(receipts: [Receipt], refunds: [Refund]) -> Bool {
+  receipts.sum(receipt => receipt.amount.units) <= Int.max_value()
+    and refunds.sum(refund => refund.amount.units) <= Int.max_value()
+}
+
+// Returns a statement for each merchant that the book mentions, in order of name.
+pub fn plan(book: Book) -> List<Statement> {
+  // Each statement is made from all of its merchant's entries, and from nobody else's.
+  claim if succeeds {
+    every statement in result { is_from(statement, book) }
+  }
+
+  // Each merchant that the book mentions has just one statement.
+  claim if succeeds {
+    (every receipt in book.receipts { has_statement(result, receipt.merchant) })
+      and (every refund in book.refunds { has_statement(result, refund.merchant) })
+      and (every contract in book.contracts { has_statement(result, contract.merchant) })
+  }
+
+  claim if succeeds {
+    every later in 0..result.size {
+      every earlier in 0..later { result[earlier].merchant < result[later].merchant }
+    }
+  }
+
+  // A book is only refused for a repeated id, or for a total that doesn't fit in an Amount.
+  claim if succeeds { has_distinct_ids(book.contracts) }
+  claim if has_distinct_ids(book.contracts) and totals_fit(book.receipts, book.refunds) { succeeds }
+
+  if repeated_id(book.contracts) is some(id) { fail Refusal.repeated_contract(id) }
+
+  receipts = book.receipts.group_by(receipt => receipt.merchant)
+  refunds = book.refunds.group_by(refund => refund.merchant)
+  contracts = book.contracts.group_by(contract => contract.merchant)
+  merchants = merchants_in(book)
+  var statements = List<Statement>()
+  for at, merchant in merchants {
+    invariant statements.size == at and every i in 0..at { statements[i].merchant == merchants[i] }
+    invariant every statement in statements { is_from(statement, book) }
+
+    own_receipts: [Receipt] = receipts.get(merchant) else []
+    own_refunds: [Refund] = refunds.get(merchant) else []
+    own_contracts: [Contract] = contracts.get(merchant) else []
+    prove own_receipts == book.receipts.filter(receipt => receipt.merchant == merchant)
+    prove own_refunds == book.refunds.filter(refund => refund.merchant == merchant)
+    prove own_contracts == book.contracts.filter(contract => contract.merchant == merchant)
+    prove if totals_fit(book.receipts, book.refunds) { totals_fit(own_receipts, own_refunds) }
+    statements.push(statement_for(merchant, own_receipts, own_refunds, own_contracts))
+  }
+
+  prove every merchant in merchants { has_statement(statements, merchant) }
+  statements
+}
+
+fn repeated_id(contracts: [Contract]) -> Name? {
+  claim (result is none) == has_distinct_ids(contracts)
+
+  var seen = Set<Name>()
+  for at, contract in contracts {
+    invariant every id in seen {
+      any earlier in 0..at { contracts[earlier].id == id }
+    }
+
+    if seen.has(contract.id) { return contract.id }
+    seen.add(contract.id)
+  }
+
+  none
+}
+
+fn merchants_in(book: Book) -> List<Name> {
+  claim every receipt in book.receipts { result.has(receipt.merchant) }
+  claim every refund in book.refunds { result.has(refund.merchant) }
+  claim every contract in book.contracts { result.has(contract.merchant) }
+  claim every later in 0..result.size {
+    every earlier in 0..later { result[earlier] < result[later] }
+  }
+
+  var names = Set.of(book.receipts.map(receipt => receipt.merchant))
+  names.add_all(Set.of(book.refunds.map(refund => refund.merchant)))
+  names.add_all(Set.of(book.contracts.map(contract => contract.merchant)))
+  names.keys().sorted()
+}
+
+fn statement_for(
+  merchant: Name,
+  receipts: [Receipt],
+  refunds: [Refund],
+  contracts: [Contract],
+) -> Statement {
+  claim if succeeds {
+    result.merchant == merchant and accounts_for(result, receipts, refunds, contracts)
+  }
+
+  claim succeeds == totals_fit(receipts, refunds)
+
+  // Every sum that's worked out later is at most one of these two, or one contract's fixed sum.
+  if total(receipts.map(receipt => receipt.amount)) is none { fail Refusal.too_large(merchant) }
+  asked = total(refunds.map(refund => refund.amount)) else fail Refusal.too_large(merchant)
+
+  supplies = after_refunds(gather(receipts), refunds)
+  var statement = Statement.new(merchant, supplies, asked - supplies.sum(supply => supply.refunded))
+  by_seniority = contracts.sorted_by(contract => contract.registered)
+  spec opening = statement
+  for rank, contract in by_seniority {
+    invariant statement.merchant == merchant
+      and statement.unrecovered_refunds == opening.unrecovered_refunds
+    invariant statement.covers.size == rank
+      and every senior in 0..rank { statement.covers[senior].contract == by_seniority[senior] }
+    invariant statement.settlements.size == supplies.size
+    invariant every at, settlement in statement.settlements {
+      settlement.has_supply_of(opening.settlements[at])
+    }
+
+    statement.add(contract)
+  }
+
+  prove statement.covers.map(cover => cover.contract) == by_seniority
+  proof same_totals(statement.settlements, supplies)
+  prove every at, settlement in statement.settlements {
+    borne_by(statement.settlements[..at], settlement.network)
+      == refunded_on(supplies[..at], settlement.network)
+  } by {
+    same_totals(statement.settlements[..at], supplies[..at])
+  }
+
+  statement
+}
+
+proof fn same_totals(settlements: [Settlement], supplies: [Supply]) {
+  require settlements.size == supplies.size
+  require every at, supply in supplies {
+    settlements[at].network == supply.network
+      and settlements[at].expected == supply.expected
+      and settlements[at].refunded == supply.refunded
+  }
+
+  claim settlements.sum(settlement => settlement.expected.units)
+    == supplies.sum(supply => supply.expected.units)
+  claim settlements.sum(settlement => settlement.refunded.units)
+    == supplies.sum(supply => supply.refunded.units)
+  claim every network: Name {
+    borne_by(settlements, network) == refunded_on(supplies, network)
+  }
+}
+
+// Returns none if the total doesn't fit in an Amount.
+fn total(amounts: [Amount]) -> Amount? {
+  claim (result is none) == (amounts.sum(amount => amount.units) > Int.max_value())
+  claim if result is some(sum) { sum.units == amounts.sum(amount => amount.units) }
+
+  var sum: Amount = 0
+  for amount in amounts { sum = try sum.checked_add(amount) }
+  sum
+}

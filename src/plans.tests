@@ -1,0 +1,62 @@
+import ./samples { contract, receipt, refund }
+
+fn Statement.ranking(self) -> List<Name> { @covers.map(cover => cover.contract.id) }
+
+test "contracts rank by registration date, and then as they're listed" {
+  book = Book {
+    receipts: [receipt(9, 100)],
+    contracts: [
+      contract("late", :fixed(60), registered: 3),
+      contract("z", :fixed(60), registered: 2),
+      contract("a", :fixed(60), registered: 2),
+    ],
+  }
+
+  statement = plan(book)[0]
+  expect statement.ranking() == ["z", "a", "late"]
+  expect statement.covers.map(cover => cover.covered) == [60, 40, 0]
+}
+
+test "each merchant has its own statement, even with no receipts" {
+  book = Book {
+    receipts: [receipt(9, 100)],
+    refunds: [Refund { ..refund(9, 7), merchant: "cafe" }],
+    contracts: [Contract { ..contract("a", :fixed(60)), merchant: "bar" }],
+  }
+
+  [bar, cafe, shop] = plan(book) else panic("there are three merchants")
+  expect bar.merchant == "bar" and bar.covers[0].shortfall == 60
+  expect cafe.merchant == "cafe" and cafe.unrecovered_refunds == 7
+  expect shop.merchant == "shop" and shop.can_promise() == 100
+  expect plan(Book { receipts: [] }).is_empty()
+}
+
+test "refunds that no settlement can bear are reported" {
+  book = Book {
+    receipts: [receipt(2, 50), receipt(9, 100)],
+    refunds: [refund(3, 130), refund(10, 5)],
+  }
+
+  expect plan(book)[0].unrecovered_refunds == 35
+  expect plan(book)[0].can_promise() == 50
+}
+
+test "a contract that's listed twice is refused" {
+  twice = [contract("a", :fixed(1)), contract("b", :fixed(1)), contract("a", :fixed(1))]
+  expect plan(Book { receipts: [], contracts: twice }) fails :repeated_contract("a")
+}
+
+test "totals may reach the largest amount, but not pass it" {
+  largest: Amount = 92_233_720_368_547_758.07
+  receipts = [receipt(1, largest - 1), receipt(2, 1)]
+  contracts = [contract("a", :percent(100)), contract("b", :fixed(largest))]
+  statement = plan(Book { receipts, contracts, refunds: [refund(2, largest)] })[0]
+  expect statement.covers.map(cover => cover.shortfall) == [1, largest]
+  expect statement.unrecovered_refunds == largest - 1
+
+  expect plan(Book { receipts: [receipt(1, largest), receipt(2, 0.01)] }) fails :too_large("shop")
+  expect plan(Book {
+    receipts: [],
+    refunds: [refund(1, largest), refund(2, 0.01)],
+  }) fails :too_large("shop")
+}
