@@ -1,0 +1,221 @@
+// Tries generated books against a slow model, and against the rules that compare two books. The
+// world is tiny, so that contracts and refunds often meet in one settlement.
+import ./books { Amount, Book, Contract, Money, Name, Percent, Receipt, Refund }
+import ./plans { plan }
+import ./samples { contract, march, period }
+import ./statements { Statement }
+
+type Shop = bar | cafe
+type Network = elo | visa
+type Day = Int where 1 <= it <= 4
+type Cents = Int where 0 <= it <= 60
+type WholePercent = Int where 0 <= it <= 100
+type Ask = fixed(Cents) | percent(WholePercent)
+
+data Entry { shop: Shop, network: Network, day: Day, cents: Cents }
+
+// It names two networks and two periods, which may be the same or overlap.
+data Terms {
+  shop: Shop,
+  registered: Day,
+  ask: Ask,
+  networks: [Network; 2],
+  periods: [(Day, Day); 2],
+}
+
+data World { receipts: List<Entry>, refunds: List<Entry>, contracts: List<Terms> }
+
+fn money(cents: Int) -> Amount { Money.units(cents) }
+
+fn Terms.contract(self, id: Name) -> Contract {
+  Contract {
+    id,
+    merchant: @shop.name,
+    payee: "payee of {id}",
+    registered: march(@registered),
+    promise: match @ask {
+      :fixed(cents) => :fixed(money(cents))
+      :percent(percent) => :percent(Percent(percent))
+    },
+    networks: @networks.map(network => copy network.name),
+    dates: @periods.map(((a, b)) => period(min(a, b), max(a, b))),
+  }
+}
+
+fn World.book(self) -> Book {
+  Book {
+    receipts: @receipts.map(e => Receipt {
+      merchant: e.shop.name,
+      network: e.network.name,
+      date: march(e.day),
+      amount: money(e.cents),
+    }),
+    refunds: @refunds.map(e => Refund {
+      merchant: e.shop.name,
+      network: e.network.name,
+      date: march(e.day),
+      amount: money(e.cents),
+    }),
+    contracts: List.filled_by(@contracts.size, at => @contracts[at].contract("{at}")),
+  }
+}
+
+// The model lays out every cent of a shop's receipts, earliest first, and marks them one at a time.
+type Owner = merchant | refund | contract(Int)
+data Coin { day: Day, network: Network, owner: Owner = :merchant }
+
+// Marks the merchant's first coin that fits, and returns whether there was one.
+fn mark(edit coins: List<Coin>, owner: Owner, fits: fn(Coin) -> Bool) -> Bool {
+  at = coins.find_where(coin => coin.owner == :merchant and fits(coin)) else return false
+  coins[at].owner = owner
+  true
+}
+
+fn Terms.names(self, day: Int, network: Network) -> Bool {
+  day >= @registered
+    and @networks.has(network)
+    and @periods.any(((a, b)) => a <= day <= b or b <= day <= a)
+}
+
+// `dues` has each contract's position in the book and what it's due, from the most senior down.
+data Outcome { coins: List<Coin> = [], dues: List<(Int, Int)> = [], unrecovered: Int = 0 }
+
+fn World.model(self, shop: Shop) -> Outcome {
+  var outcome = Outcome {}
+  for day in 1..=4 {
+    for network in Network.all {
+      cents = @receipts
+        .filter(e => e.shop == shop and e.day == day and e.network == network)
+        .sum(e => Int(e.cents))
+      outcome.coins.grow_by(cents, Coin { day, network })
+    }
+  }
+
+  for refund in @refunds.filter(e => e.shop == shop) {
+    for _ in 0..refund.cents {
+      if not mark(
+        edit outcome.coins,
+        :refund,
+        coin => coin.network == refund.network and coin.day >= refund.day,
+      ) {
+        outcome.unrecovered += 1
+      }
+    }
+  }
+
+  for day in 1..=4 {
+    for at, terms in @contracts {
+      if terms.shop == shop and terms.registered == day { outcome.cover(at, terms) }
+    }
+  }
+
+  outcome
+}
+
+fn Outcome.cover(edit self, at: Int, terms: Terms) {
+  var due = if terms.ask is :fixed(cents) { Int(cents) } else { 0 }
+  if terms.ask is :percent(percent) {
+    for day in 1..=4 {
+      for network in Network.all.filter(network => terms.names(day, network)) {
+        share = @coins.count(coin => coin.day == day and coin.network == network) * percent / 100
+        due += share
+        for _ in 0..share {
+          _ = mark(edit @coins, :contract(at), coin => coin.day == day and coin.network == network)
+        }
+      }
+    }
+  }
+
+  for _ in @held_by(:contract(at))..due {
+    _ = mark(edit @coins, :contract(at), coin => terms.names(coin.day, coin.network))
+  }
+
+  @dues.push((at, due))
+}
+
+fn Outcome.held_by(self, owner: Owner) -> Int { @coins.count(coin => coin.owner == owner) }
+
+fn Outcome.held_in(self, day: Int, network: Str, owner: Owner) -> Int {
+  @coins.count(coin => coin.day == day and coin.network.name == network and coin.owner == owner)
+}
+
+test "every figure matches a model that hands out one cent at a time" (world: World) {
+  for statement in plan(world.book()) {
+    shop = Shop.from_name(statement.merchant) else panic("the book only has these shops")
+    model = world.model(shop)
+    unrefunded = World { ..world, refunds: [] }.model(shop)
+    expect statement.can_promise().units == model.held_by(:merchant)
+    expect statement.unrecovered_refunds.units == model.unrecovered
+    expect statement.covers.map(cover => ("{cover.contract.id}", cover.due.units))
+      == model.dues.map(((at, due)) => ("{at}", due))
+
+    for s in statement.settlements {
+      expect s.refunded.units == model.held_in(s.date.day, s.network, :refund)
+      expect s.merchant_keeps.units == model.held_in(s.date.day, s.network, :merchant)
+      parts = model.dues.map(
+        ((at, _)) => ("payee of {at}", model.held_in(s.date.day, s.network, :contract(at)))
+      )
+      expect s.payments.map(payment => ("{payment.payee}", payment.amount.units))
+        == parts.filter(part => part.1 > 0)
+    }
+
+    for rank, (at, due) in model.dues {
+      cover = statement.covers[rank]
+      changes = statement.settlements.map(
+        s => model.held_in(s.date.day, s.network, :contract(at))
+          - unrefunded.held_in(s.date.day, s.network, :contract(at))
+      )
+      expect cover.covered.units == model.held_by(:contract(at))
+      expect cover.shortfall.units == due - model.held_by(:contract(at))
+      expect cover.displaced.units == changes.sum(change => max(-change, 0))
+      expect cover.replacement.units == changes.sum(change => max(change, 0))
+    }
+  }
+}
+
+fn statement_of(merchant: Str, book: Book) -> Statement {
+  plan(book).first_where(statement => statement.merchant == merchant)
+    else Statement.new(merchant, [], 0)
+}
+
+test "a new contract changes nothing for those registered before it" (world: World, terms: Terms) {
+  var book = world.book()
+  before = statement_of(terms.shop.name, book)
+  book.contracts.push(terms.contract("new"))
+  after = statement_of(terms.shop.name, book)
+
+  seniors = before.covers.count(cover => cover.contract.registered <= march(terms.registered))
+  expect after.covers[..seniors] == before.covers[..seniors]
+  expect after.settlements.map(s => s.payments.filter(payment => payment.rank < seniors))
+    == before.settlements.map(s => s.payments.filter(payment => payment.rank < seniors))
+}
+
+test "one more refund helps nobody, and reaches a contract only after those below it" (
+  world: World,
+  entry: Entry,
+) {
+  before = statement_of(entry.shop.name, world.book())
+  after = statement_of(entry.shop.name, World { ..world, refunds: world.refunds + [entry] }.book())
+  for rank, cover in after.covers { expect cover.covered <= before.covers[rank].covered }
+
+  for at, now in after.settlements {
+    expect now.merchant_keeps <= before.settlements[at].merchant_keeps
+    for was in before.settlements[at].payments {
+      if now.payments.any(payment => payment.rank == was.rank and payment.amount >= was.amount) {
+        continue
+      }
+
+      expect now.merchant_keeps == 0 and now.payments.all(payment => payment.rank <= was.rank)
+    }
+  }
+}
+
+test "the order of receipts and refunds doesn't matter" (world: World) {
+  reversed = World {
+    ..world,
+    receipts: world.receipts.reversed(),
+    refunds: world.refunds.reversed(),
+  }
+
+  expect plan(reversed.book()) == plan(world.book())
+}
