@@ -1,4 +1,4 @@
-// card-claims [FILE]
+// card-claims [--json] [FILE]
 //
 // Reads a book from the named file or from standard input, and prints each merchant's statement.
 import cli
@@ -11,6 +11,7 @@ import ./reports
 // Divides merchants' upcoming card settlements among the contracts that claim them.
 data Options {
   file: cli.FileOrDash?,  // a JSON book of receipts, contracts and refunds
+  json: Bool,             // print JSON instead of tables
 }
 
 Options is cli.Cli { file as "FILE" }
@@ -29,7 +30,7 @@ fn main() -> u8 {
   book = Book.from_json(source) catch e { return report_error(1, "{e}") }
   statements = plans.plan(book) catch e { return report_error(1, "{e}") }
 
-  output = reports.as_json(statements)
+  output = if options.json { reports.as_json(statements) } else { reports.as_text(statements) }
   io.with_stdout(add => add(output)) catch e {
     return report_error(3, "the output is incomplete: {e}")
   }

@@ -3,6 +3,7 @@ import tasks
 import server/scenarios { CommandResult, run_command, start_command }
 
 const bakery: Str = embed "../examples/bakery.json"
+const bakery_as_text: Str = embed "../test/bakery.out.txt"
 const bakery_as_json: Str = embed "../test/bakery.out.json"
 
 fn with_tool(scene: fn()) {
@@ -11,9 +12,38 @@ fn with_tool(scene: fn()) {
 
 test "a book is read from a file or from standard input" with scenarios {
   with_tool(() => {
-    expect run_command("bakery.json") == CommandResult { stdout: bakery_as_json }
-    expect run_command("", input: bakery) == CommandResult { stdout: bakery_as_json }
-    expect run_command("-", input: bakery) == CommandResult { stdout: bakery_as_json }
+    expect run_command("bakery.json") == CommandResult { stdout: bakery_as_text }
+    expect run_command("", input: bakery) == CommandResult { stdout: bakery_as_text }
+    expect run_command("-", input: bakery) == CommandResult { stdout: bakery_as_text }
+  })
+}
+
+test "--json prints the same statements for a program to read" with scenarios {
+  with_tool(() => {
+    expect run_command("--json bakery.json") == CommandResult { stdout: bakery_as_json }
+    expect run_command("--json", input: `{"receipts": []}`).stdout == `{"merchants":[]}` + "\n"
+  })
+}
+
+test "empty tables are left out, and a name can't forge a line" with scenarios {
+  book = `
+    {"receipts": [], "refunds": [
+      {"merchant": "b\nMerchant", "network": "elo", "date": "2027-03-05", "amount": 2},
+      {"merchant": "a", "network": "elo", "date": "2027-03-05", "amount": 0}
+    ]}
+    `
+  expected = """
+    Merchant           a
+    Can still promise  0.00
+
+
+    Merchant             b\u{FFFD}Merchant
+    Can still promise    0.00
+    Unrecovered refunds  2.00
+
+    """
+  with_tool(() => {
+    expect run_command("", input: book) == CommandResult { stdout: expected }
   })
 }
 
@@ -48,7 +78,7 @@ test "a damaged book is planned or refused, with no panic or hang" (position: u1
   if new_byte is some(byte) { input[index] = byte } else { input.truncate(index) }
   _ = tasks.isolated(limits: tasks.Limits { cpu: :total(1s), memory: 1 << 28 }, () => {
     statements = plans.plan(Book.from_json(input)) catch _ { return 0 }
-    reports.as_json(statements).size
+    reports.as_json(statements).size + reports.as_text(statements).size
   })
 }
 

@@ -1,5 +1,6 @@
 // Writes statements out for the command.
 import json { Json }
+import unicode { format_table }
 import ./books { Amount, Name }
 import ./settlements { Settlement }
 import ./statements { Cover, Statement }
@@ -24,4 +25,87 @@ pub fn as_json(statements: [Statement]) -> Text {
   })
 
   json.encode(Document { merchants }) + "\n"
+}
+
+// Tables for a person to read. Names only appear in cells, where control characters are replaced.
+pub fn as_text(statements: [Statement]) -> Text {
+  statements.map(statement => tables(statement).join("\n")).join("\n\n")
+}
+
+fn tables(statement: Statement) -> List<Text> {
+  var parts: List<Text> = [summary(statement)]
+  if not statement.covers.is_empty() { parts.push(covers_table(statement.covers)) }
+  if not statement.settlements.is_empty() { parts.push(settlements_table(statement.settlements)) }
+  if statement.covers.any(cover => cover.covered > 0) {
+    parts.push(payments_table(statement.settlements))
+  }
+
+  parts
+}
+
+fn summary(statement: Statement) -> Text {
+  var rows: List<List<Text>> = [
+    ["Merchant", statement.merchant],
+    ["Can still promise", "{statement.can_promise()}"],
+  ]
+  if statement.unrecovered_refunds > 0 {
+    rows.push(["Unrecovered refunds", "{statement.unrecovered_refunds}"])
+  }
+
+  format_table(rows, [])
+}
+
+fn covers_table(covers: [Cover]) -> Text {
+  var rows: List<List<Text>> = [
+    ["Contract", "Payee", "Due", "Covered", "Shortfall", "Displaced", "Replacement"],
+  ]
+  for cover in covers {
+    rows.push([
+      cover.contract.id,
+      cover.contract.payee,
+      "{cover.due}",
+      "{cover.covered}",
+      "{cover.shortfall}",
+      "{cover.displaced}",
+      "{cover.replacement}",
+    ])
+  }
+
+  format_table(rows, [:left, :left, :right, :right, :right, :right, :right])
+}
+
+fn settlements_table(settlements: [Settlement]) -> Text {
+  var rows: List<List<Text>> = [
+    ["Settles", "Network", "Expected", "Refunded", "Claimed", "Merchant keeps"],
+  ]
+  for settlement in settlements {
+    claimed = settlement.payments.sum(payment => payment.amount)
+    rows.push([
+      "{settlement.date}",
+      settlement.network,
+      "{settlement.expected}",
+      "{settlement.refunded}",
+      "{claimed}",
+      "{settlement.merchant_keeps}",
+    ])
+  }
+
+  format_table(rows, [:left, :left, :right, :right, :right, :right])
+}
+
+fn payments_table(settlements: [Settlement]) -> Text {
+  var rows: List<List<Text>> = [["Pay on", "Network", "Contract", "Payee", "Amount"]]
+  for settlement in settlements {
+    for payment in settlement.payments {
+      rows.push([
+        "{settlement.date}",
+        settlement.network,
+        payment.contract,
+        payment.payee,
+        "{payment.amount}",
+      ])
+    }
+  }
+
+  format_table(rows, [:left, :left, :left, :left, :right])
 }

@@ -24,7 +24,7 @@ cat > book.json <<'BOOK'
   "refunds": [{"merchant": "shop", "network": "visa", "date": "2027-03-05", "amount": 0.01}]
 }
 BOOK
-expect_exit 0 "$PROGRAM" book.json
+expect_exit 0 "$PROGRAM" --json book.json
 expect_text out '"can_promise":99.99'
 
 echo '{}' > bad.json
