@@ -1,5 +1,6 @@
 // Tries generated books against a slow model, and against the rules that compare two books. The
 // world is tiny, so that contracts and refunds often meet in one settlement.
+import random
 import ./books { Amount, Book, Contract, Money, Name, Percent, Receipt, Refund }
 import ./plans { plan }
 import ./samples { contract, march, period }
@@ -139,7 +140,7 @@ fn Outcome.held_in(self, day: Int, network: Str, owner: Owner) -> Int {
   @coins.count(coin => coin.day == day and coin.network.name == network and coin.owner == owner)
 }
 
-test "every figure matches a model that hands out one cent at a time" (world: World) {
+fn expect_to_match_model(world: World) {
   for statement in plan(world.book()) {
     shop = Shop.from_name(statement.merchant) else panic("the book only has these shops")
     model = world.model(shop)
@@ -178,7 +179,8 @@ fn statement_of(merchant: Str, book: Book) -> Statement {
     else Statement.new(merchant, [], 0)
 }
 
-test "a new contract changes nothing for those registered before it" (world: World, terms: Terms) {
+// A new contract changes nothing for those that were registered before it.
+fn expect_seniors_unchanged(world: World, terms: Terms) {
   var book = world.book()
   before = statement_of(terms.shop.name, book)
   book.contracts.push(terms.contract("new"))
@@ -190,10 +192,8 @@ test "a new contract changes nothing for those registered before it" (world: Wor
     == before.settlements.map(s => s.payments.filter(payment => payment.rank < seniors))
 }
 
-test "one more refund helps nobody, and reaches a contract only after those below it" (
-  world: World,
-  entry: Entry,
-) {
+// One more refund helps nobody, and reaches a contract only after those below it.
+fn expect_juniors_to_absorb(world: World, entry: Entry) {
   before = statement_of(entry.shop.name, world.book())
   after = statement_of(entry.shop.name, World { ..world, refunds: world.refunds + [entry] }.book())
   for rank, cover in after.covers { expect cover.covered <= before.covers[rank].covered }
@@ -210,6 +210,18 @@ test "one more refund helps nobody, and reaches a contract only after those belo
   }
 }
 
+test "every figure matches a model that hands out one cent at a time" (world: World) {
+  expect_to_match_model(world)
+}
+
+test "a new contract changes nothing for its seniors" (world: World, terms: Terms) {
+  expect_seniors_unchanged(world, terms)
+}
+
+test "one more refund is absorbed from the most junior claim upward" (world: World, entry: Entry) {
+  expect_juniors_to_absorb(world, entry)
+}
+
 test "the order of receipts and refunds doesn't matter" (world: World) {
   reversed = World {
     ..world,
@@ -218,4 +230,49 @@ test "the order of receipts and refunds doesn't matter" (world: World) {
   }
 
   expect plan(reversed.book()) == plan(world.book())
+}
+
+fn random_network(edit rng: random.Rng) -> Network { Network.all[rng.below(2)] }
+fn random_day(edit rng: random.Rng) -> Day { rng.between(1, 4) }
+
+fn random_entry(edit rng: random.Rng) -> Entry {
+  Entry {
+    shop: :bar,
+    network: random_network(edit rng),
+    day: random_day(edit rng),
+    cents: rng.between(0, 60),
+  }
+}
+
+fn random_terms(edit rng: random.Rng) -> Terms {
+  Terms {
+    shop: :bar,
+    registered: rng.between(1, 2),
+    ask: if rng.chance(0.5) { :fixed(rng.between(0, 60)) } else { :percent(rng.between(0, 60)) },
+    networks: [random_network(edit rng), random_network(edit rng)],
+    periods: [
+      (random_day(edit rng), random_day(edit rng)),
+      (random_day(edit rng), random_day(edit rng)),
+    ],
+  }
+}
+
+// Generated worlds are mostly sparse, and seldom have a junior contract find replacement cover.
+test "the same holds of crowded books" {
+  var rng = random.new(1), knock_on_cases = 0
+  for _ in 0..500 {
+    world = World {
+      receipts: List.filled_by(12, _ => random_entry(edit rng)),
+      refunds: List.filled_by(2, _ => random_entry(edit rng)),
+      contracts: List.filled_by(5, _ => random_terms(edit rng)),
+    }
+
+    expect_to_match_model(world)
+    expect_seniors_unchanged(world, random_terms(edit rng))
+    expect_juniors_to_absorb(world, random_entry(edit rng))
+    covers = statement_of("bar", world.book()).covers
+    if covers.count(cover => cover.replacement > 0) >= 2 { knock_on_cases += 1 }
+  }
+
+  expect knock_on_cases >= 100
 }
