@@ -1,0 +1,46 @@
+#!/bin/sh
+# Runs large books through the built program, $PROGRAM, and adds up what it prints.
+set -eu
+
+# Prints a book in which each merchant gets 100.00 on each of two networks for 336 days, has 30.00 a
+# day refunded on one of them, and has promised $3 in each of $2 contracts.
+book() {
+  awk -v merchants="$1" -v contracts="$2" -v promise="$3" '
+    function entries(network, amount,    m, day) {
+      for (m = 0; m < merchants; m++) for (day = 0; day < 336; day++) {
+        printf "%s{\"merchant\":\"m%d\",\"network\":\"%s\",", comma, m, network
+        printf "\"date\":\"2027-%02d-%02d\",\"amount\":%d}\n", 1 + day / 28, 1 + day % 28, amount
+        comma = ","
+      }
+    }
+    BEGIN {
+      printf "{\"receipts\":["; entries("visa", 100); entries("elo", 100)
+      printf "],\"refunds\":["; comma = ""; entries("visa", 30)
+      printf "],\"contracts\":["; comma = ""
+      for (m = 0; m < merchants; m++) for (c = 0; c < contracts; c++) {
+        printf "%s{\"id\":\"%d-%d\",\"merchant\":\"m%d\",\"payee\":\"lender\",", comma, m, c, m
+        printf "\"registered\":\"2026-12-01\",\"promise\":%s,\"networks\":[\"visa\"],", promise
+        printf "\"dates\":[{\"from\":\"2027-01-01\",\"through\":\"2027-12-31\"}]}\n"
+        comma = ","
+      }
+      print "]}"
+    }'
+}
+
+# Checks the totals of the payments, the shortfalls and what can still be promised in book.json.
+expect_totals() {
+  "$PROGRAM" book.json > out
+  totals=$(awk '
+    $4 == "lender" { paid += $5 }
+    $2 == "lender" { short += $5 }
+    /^Can still promise/ { free += $4 }
+    END { printf "%.2f %.2f %.2f", paid, short, free }' out)
+  [ "$totals" = "$1" ] || { echo "expected totals of $1, but got $totals"; exit 1; }
+}
+
+# Each merchant's Visa receipts come to 33,600 before refunds, and 23,520 after.
+book 500 4 '{"percent":20}' > book.json
+expect_totals "11760000.00 1680000.00 16800000.00"
+
+book 1 20000 '{"fixed":2}' > book.json
+expect_totals "23520.00 16480.00 33600.00"
