@@ -1,6 +1,6 @@
 // What one contract is due from its merchant's settlements, and how much it draws from each.
 import ./books { Amount, Contract, Percent }
-import ./settlements { Settlement }
+import ./settlements { Settlement, total_expected }
 
 // The cents that a contract's percentage comes to in one settlement. A fixed sum has no such share.
 pub spec fn share_in(contract: Contract, settlement: Settlement) -> Int {
@@ -31,6 +31,7 @@ pub type Demand { pub readonly due: Amount, pub readonly shares: List<Amount?> }
   claim @shares.sum(share => (share else 0).units) <= @due.units
 
 pub fn Demand.of(contract: Contract, settlements: [Settlement]) -> Demand {
+  proved require total_expected(settlements) <= Int.max_value()
   claim result.due.units == due_to(contract, settlements)
   claim result.shares.size == settlements.size
   claim every at, settlement in settlements {
@@ -39,6 +40,11 @@ pub fn Demand.of(contract: Contract, settlements: [Settlement]) -> Demand {
   }
 
   shares = settlements.map(settlement => share_of(contract, settlement))
+  prove every settlement in settlements {
+    share_in(contract, settlement) <= settlement.expected.units
+  }
+
+  prove shares.sum(share => (share else 0).units) <= total_expected(settlements)
   due = match contract.promise {
     :fixed(sum) => sum
     :percent(_) => shares.sum(share => share else 0)

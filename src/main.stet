@@ -1,6 +1,8 @@
 // card-claims [--json] [FILE]
 //
 // Reads a book from the named file or from standard input, and prints each merchant's statement.
+must only panic explicitly
+
 import cli
 import io
 import system

@@ -105,6 +105,8 @@ pub fn plan(book: Book) -> List<Statement> {
   claim if succeeds { has_distinct_ids(book.contracts) }
   claim if has_distinct_ids(book.contracts) and totals_fit(book.receipts, book.refunds) { succeeds }
 
+  claim never panics
+
   if repeated_id(book.contracts) is some(id) { fail Refusal.repeated_contract(id) }
 
   receipts = book.receipts.group_by(receipt => receipt.merchant)
@@ -166,13 +168,14 @@ fn statement_for(
   refunds: [Refund],
   contracts: [Contract],
 ) -> Statement {
+  proved require every contract in contracts { contract.merchant == merchant }
   claim if succeeds {
     result.merchant == merchant and accounts_for(result, receipts, refunds, contracts)
   }
 
   claim succeeds == totals_fit(receipts, refunds)
 
-  // Every sum that's worked out later is at most one of these two, or one contract's fixed sum.
+  // Once these two totals fit, no later sum can overflow.
   if total(receipts.map(receipt => receipt.amount)) is none { fail Refusal.too_large(merchant) }
   asked = total(refunds.map(refund => refund.amount)) else fail Refusal.too_large(merchant)
 

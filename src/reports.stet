@@ -75,6 +75,8 @@ fn covers_table(covers: [Cover]) -> Text {
 }
 
 fn settlements_table(settlements: [Settlement]) -> Text {
+  proved require every settlement in settlements { settlement.adds_up() }
+
   var rows: List<List<Text>> = [
     ["Settles", "Network", "Expected", "Refunded", "Claimed", "Merchant keeps"],
   ]

@@ -21,6 +21,10 @@ pub spec fn Settlement.paid_to(self, rank: Int) -> Int {
   @payments.sum(payment => if payment.rank == rank { payment.amount.units } else { 0 })
 }
 
+pub spec fn total_expected(settlements: [Settlement]) -> Int {
+  settlements.sum(settlement => settlement.expected.units)
+}
+
 pub spec fn Settlement.adds_up(self) -> Bool {
   @expected.units
     == @refunded.units + @payments.sum(payment => payment.amount.units) + @merchant_keeps.units

@@ -1,7 +1,7 @@
 // One merchant's settlements, divided among its contracts from the most senior down.
 import ./books { Amount, Contract, Name }
 import ./demands { Demand, due_to, refunds_fall_on_juniors }
-import ./settlements { Payment, Settlement }
+import ./settlements { Payment, Settlement, total_expected }
 import ./supplies { Supply }
 
 // How well a contract is covered. The last two fields compare its payments with those that it would
@@ -61,6 +61,9 @@ pub type Statement {
     settlement.merchant_keeps <= @kept_without_refunds[at]
   }
 
+  // So that no sum of these settlements' parts can overflow.
+  claim total_expected(@settlements) <= Int.max_value()
+
 spec fn is_under_contract(payment: Payment, settlement: Settlement, covers: [Cover]) -> Bool {
   covers.get(payment.rank) is some(cover)
     and payment.contract == cover.contract.id
@@ -88,6 +91,8 @@ spec fn free_for(contract: Contract, settlements: [Settlement]) -> Int {
 
 // A statement with no contracts yet, so that the merchant keeps all that isn't refunded.
 pub fn Statement.new(merchant: Name, supplies: [Supply], unrecovered_refunds: Amount) -> Statement {
+  proved require supplies.sum(supply => supply.expected.units) <= Int.max_value()
+
   settlements = supplies.map(supply => Settlement {
     date: supply.date,
     network: supply.network,
@@ -110,6 +115,7 @@ pub fn Statement.new(merchant: Name, supplies: [Supply], unrecovered_refunds: Am
 pub fn Statement.can_promise(self) -> Amount {
   claim result.units == @settlements.sum(settlement => settlement.merchant_keeps.units)
 
+  prove every settlement in @settlements { settlement.merchant_keeps <= settlement.expected }
   @settlements.sum(settlement => settlement.merchant_keeps)
 }
 
@@ -173,11 +179,15 @@ pub fn Statement.add(edit self, contract: Contract) {
 // Returns the total of the amounts' falls, and the total of their rises.
 fn differences(before: [Amount], after: [Amount]) -> (Amount, Amount) {
   require before.size == after.size
+  proved require before.sum(amount => amount.units) <= Int.max_value()
+  proved require after.sum(amount => amount.units) <= Int.max_value()
   claim result.0.units - result.1.units
     == before.sum(amount => amount.units) - after.sum(amount => amount.units)
 
   var falls: Amount = 0, rises: Amount = 0
   for at, was in before {
+    invariant falls.units <= before[..at].sum(amount => amount.units)
+    invariant rises.units <= after[..at].sum(amount => amount.units)
     invariant falls.units - rises.units
       == before[..at].sum(amount => amount.units) - after[..at].sum(amount => amount.units)
 
@@ -195,6 +205,7 @@ fn pay_each(edit settlements: List<Settlement>, rank: Size, contract: Contract, 
     settlement.is_after_paying((old settlements)[at], rank, contract, amounts[at])
   }
 
+  claim total_expected(settlements) == total_expected(old settlements)
   claim every other: Contract { due_to(other, settlements) == due_to(other, old settlements) }
   claim every other: Size {
     total_paid(settlements, other)
@@ -209,6 +220,7 @@ fn pay_each(edit settlements: List<Settlement>, rank: Size, contract: Contract, 
     }
 
     invariant every i in at..amounts.size { settlements[i] == (old settlements)[i] }
+    invariant total_expected(settlements) == total_expected(old settlements)
     invariant every other: Contract { due_to(other, settlements) == due_to(other, old settlements) }
     invariant every other: Size {
       total_paid(settlements, other)

@@ -18,9 +18,10 @@ spec fn comes_before(a: Supply, b: Supply) -> Bool {
   a.date < b.date or (a.date == b.date and a.network < b.network)
 }
 
-// Adds the receipts up into settlements, in order of date and then network. Their total has to fit
-// in an Amount.
+// Adds the receipts up into settlements, in order of date and then network.
 pub fn gather(receipts: [Receipt]) -> List<Supply> {
+  proved require receipts.sum(receipt => receipt.amount.units) <= Int.max_value()
+
   // No receipt is lost, counted twice or moved to another settlement.
   claim result.sum(supply => supply.expected.units) == receipts.sum(receipt => receipt.amount.units)
   claim every supply in result {
@@ -39,6 +40,9 @@ pub fn gather(receipts: [Receipt]) -> List<Supply> {
       (totals.get(key) else 0).units == expected_on(receipts[..at], key.0, key.1)
     }
 
+    prove expected_on(receipts[..at], receipt.date, receipt.network)
+      <= receipts[..at].sum(done => done.amount.units)
+    prove receipts[..at + 1].sum(done => done.amount.units) <= Int.max_value()
     totals.get_or_insert((receipt.date, receipt.network), 0) += receipt.amount
   }
 
@@ -62,8 +66,9 @@ pub spec fn refunded_on(supplies: [Supply], network: Str) -> Int {
 }
 
 // Takes each refund out of its network's settlements, starting with the first one on or after its
-// date. The refunds' total has to fit in an Amount.
+// date.
 pub fn after_refunds(supplies: [Supply], refunds: [Refund]) -> List<Supply> {
+  proved require refunds.sum(refund => refund.amount.units) <= Int.max_value()
   proved require every later in 0..supplies.size {
     every earlier in 0..later { supplies[earlier].date <= supplies[later].date }
   }
@@ -84,10 +89,15 @@ pub fn after_refunds(supplies: [Supply], refunds: [Refund]) -> List<Supply> {
     )
   }
 
+  claim result.sum(supply => supply.refunded.units) <= refunds.sum(refund => refund.amount.units)
+
   by_date = refunds.sorted_by(refund => refund.date)
   var reduced = List<Supply>(), owed = Map<Name, Amount>(), next = 0
   for at, supply in supplies {
     invariant 0 <= next <= by_date.size
+    invariant owed.entry_list().sum(entry => entry.value.units)
+        + reduced.sum(done => done.refunded.units)
+      == by_date[..next].sum(refund => refund.amount.units)
     invariant at == supplies.size
       or every refund in by_date[..next] { refund.date <= supplies[at].date }
     invariant every network: Name {
@@ -97,12 +107,18 @@ pub fn after_refunds(supplies: [Supply], refunds: [Refund]) -> List<Supply> {
 
     while next < by_date.size and by_date[next].date <= supply.date {
       invariant 0 <= next <= by_date.size
+      invariant owed.entry_list().sum(entry => entry.value.units)
+          + reduced.sum(done => done.refunded.units)
+        == by_date[..next].sum(refund => refund.amount.units)
       invariant every refund in by_date[..next] { refund.date <= supply.date }
       invariant every network: Name {
         (owed.get(network) else 0).units
           == asked_on(by_date[..next], network) - refunded_on(reduced, network)
       }
 
+      prove by_date[..next + 1].sum(refund => refund.amount.units) <= Int.max_value()
+      prove asked_on(by_date[..next], by_date[next].network)
+        <= by_date[..next].sum(refund => refund.amount.units)
       owed.get_or_insert(by_date[next].network, 0) += by_date[next].amount
       next += 1
     }
