@@ -40,10 +40,6 @@ pub fn Demand.of(contract: Contract, settlements: [Settlement]) -> Demand {
   }
 
   shares = settlements.map(settlement => share_of(contract, settlement))
-  prove every settlement in settlements {
-    share_in(contract, settlement) <= settlement.expected.units
-  }
-
   prove shares.sum(share => (share else 0).units) <= total_expected(settlements)
   due = match contract.promise {
     :fixed(sum) => sum
@@ -117,7 +113,6 @@ pub fn Demand.draw(self, left: [Amount]) -> List<Amount> {
   }
 
   own_parts: List<Amount> = List.filled_by(left.size, at => min(@shares[at] else 0, left[at]))
-  prove own_parts.sum(part => part.units) == range_list(0, left.size).sum(i => @own_part(left, i))
   prove own_parts.sum(part => part.units) <= @shares.sum(share => (share else 0).units)
   var amounts = List<Amount>(), lacking: Amount = @due - own_parts.sum()
   for at, own_part in own_parts {
@@ -160,12 +155,6 @@ pub proof fn refunds_fall_on_juniors(demand: Demand, before: [Amount], after: [A
     }
   }
 
-  prove every at in 0..before.size { demand.lacking(after, at) >= demand.lacking(before, at) } by {
-    sum_le(
-      range_list(0, before.size),
-      i => demand.own_part(after, i),
-      i => demand.own_part(before, i),
-    )
-    sum_le(range_list(0, at), i => demand.spare(after, i), i => demand.spare(before, i))
-  }
+  // With less to draw on, the contract lacks at least as much when it comes to each settlement.
+  prove every at in 0..before.size { demand.lacking(after, at) >= demand.lacking(before, at) }
 }

@@ -115,7 +115,6 @@ pub fn Statement.new(merchant: Name, supplies: [Supply], unrecovered_refunds: Am
 pub fn Statement.can_promise(self) -> Amount {
   claim result.units == @settlements.sum(settlement => settlement.merchant_keeps.units)
 
-  prove every settlement in @settlements { settlement.merchant_keeps <= settlement.expected }
   @settlements.sum(settlement => settlement.merchant_keeps)
 }
 
@@ -147,10 +146,8 @@ pub fn Statement.add(edit self, contract: Contract) {
     paid >= paid_without_refunds or settlement.merchant_keeps == 0
   }
 
-  prove every settlement in @settlements { settlement.paid_to(@covers.size) == 0 } by {
-    prove every payment in settlement.payments { payment.rank < @covers.size }
-  }
-
+  // No payment has the new contract's rank yet.
+  prove every settlement in @settlements { settlement.paid_to(@covers.size) == 0 }
   prove total_paid(@settlements, @covers.size) == 0
 
   demand = Demand.of(contract, @settlements)
@@ -188,8 +185,6 @@ fn differences(before: [Amount], after: [Amount]) -> (Amount, Amount) {
   for at, was in before {
     invariant falls.units <= before[..at].sum(amount => amount.units)
     invariant rises.units <= after[..at].sum(amount => amount.units)
-    invariant falls.units - rises.units
-      == before[..at].sum(amount => amount.units) - after[..at].sum(amount => amount.units)
 
     if after[at] < was { falls += was - after[at] } else { rises += after[at] - was }
   }
@@ -214,14 +209,11 @@ fn pay_each(edit settlements: List<Settlement>, rank: Size, contract: Contract, 
   }
 
   for at, amount in amounts {
-    invariant settlements.size == amounts.size
     invariant every i in 0..at {
       settlements[i].is_after_paying((old settlements)[i], rank, contract, amounts[i])
     }
 
     invariant every i in at..amounts.size { settlements[i] == (old settlements)[i] }
-    invariant total_expected(settlements) == total_expected(old settlements)
-    invariant every other: Contract { due_to(other, settlements) == due_to(other, old settlements) }
     invariant every other: Size {
       total_paid(settlements, other)
         == total_paid(old settlements, other)

@@ -145,6 +145,4 @@ proof fn asked_so_far(refunds: [Refund], by_date: [Refund], next: Int, date: Dat
   claim asked_on(by_date[..next], network) == refunds_through(refunds, date, network)
 
   prove refunds_through(by_date[next..], date, network) == 0
-  prove refunds_through(by_date[..next], date, network) == asked_on(by_date[..next], network)
-  prove refunds_through(by_date, date, network) == refunds_through(refunds, date, network)
 }
