@@ -32,8 +32,8 @@ Each has the answer that the program gives today.
 5. A contract is never short while the merchant or a junior contract gets money that it names.
 6. A refund takes the merchant's part of a settlement first, and then the contracts' parts, from the
    most junior upward. It never improves anyone's cover.
-7. What a merchant is told it can still promise is really there: a new contract for that much is
-   covered in full.
+7. What a merchant is told it can still promise is really there: a new contract for that much,
+   which names those settlements, is covered in full.
 
 ## Other rules
 - Contracts that were registered on the same date rank in the order in which they're listed.
