@@ -1,64 +1,11 @@
-// Tries generated books against a slow model, and against the rules that compare two books. The
-// world is tiny, so that contracts and refunds often meet in one settlement.
+// Tries generated books against a slow model, and against the rules that compare two books.
 import random
-import ./books { Amount, Book, Contract, Money, Name, Percent, Receipt, Refund }
+import ./books { Book }
 import ./plans { plan }
-import ./samples { contract, march, period }
+import ./samples { march }
 import ./statements { Statement }
-
-type Shop = bar | cafe
-type Network = elo | visa
-type Day = Int where 1 <= it <= 4
-type Cents = Int where 0 <= it <= 60
-type WholePercent = Int where 0 <= it <= 100
-type Ask = fixed(Cents) | percent(WholePercent)
-
-data Entry { shop: Shop, network: Network, day: Day, cents: Cents }
-
-// It names two networks and two periods, which may be the same or overlap.
-data Terms {
-  shop: Shop,
-  registered: Day,
-  ask: Ask,
-  networks: [Network; 2],
-  periods: [(Day, Day); 2],
-}
-
-data World { receipts: List<Entry>, refunds: List<Entry>, contracts: List<Terms> }
-
-fn money(cents: Int) -> Amount { Money.units(cents) }
-
-fn Terms.contract(self, id: Name) -> Contract {
-  Contract {
-    id,
-    merchant: @shop.name,
-    payee: "payee of {id}",
-    registered: march(@registered),
-    promise: match @ask {
-      :fixed(cents) => :fixed(money(cents))
-      :percent(percent) => :percent(Percent(percent))
-    },
-    networks: @networks.map(network => copy network.name),
-    dates: @periods.map(((a, b)) => period(min(a, b), max(a, b))),
-  }
-}
-
-fn World.book(self) -> Book {
-  Book {
-    receipts: @receipts.map(e => Receipt {
-      merchant: e.shop.name,
-      network: e.network.name,
-      date: march(e.day),
-      amount: money(e.cents),
-    }),
-    refunds: @refunds.map(e => Refund {
-      merchant: e.shop.name,
-      network: e.network.name,
-      date: march(e.day),
-      amount: money(e.cents),
-    }),
-    contracts: List.filled_by(@contracts.size, at => @contracts[at].contract("{at}")),
-  }
+import ./worlds {
+  Day, Entry, Network, Shop, Terms, World, crowded_world, random_entry, random_terms,
 }
 
 // The model lays out every cent of a shop's receipts, earliest first, and marks them one at a time.
@@ -232,41 +179,11 @@ test "the order of receipts and refunds doesn't matter" (world: World) {
   expect plan(reversed.book()) == plan(world.book())
 }
 
-fn random_network(edit rng: random.Rng) -> Network { Network.all[rng.below(2)] }
-fn random_day(edit rng: random.Rng) -> Day { rng.between(1, 4) }
-
-fn random_entry(edit rng: random.Rng) -> Entry {
-  Entry {
-    shop: :bar,
-    network: random_network(edit rng),
-    day: random_day(edit rng),
-    cents: rng.between(0, 60),
-  }
-}
-
-fn random_terms(edit rng: random.Rng) -> Terms {
-  Terms {
-    shop: :bar,
-    registered: rng.between(1, 2),
-    ask: if rng.chance(0.5) { :fixed(rng.between(0, 60)) } else { :percent(rng.between(0, 60)) },
-    networks: [random_network(edit rng), random_network(edit rng)],
-    periods: [
-      (random_day(edit rng), random_day(edit rng)),
-      (random_day(edit rng), random_day(edit rng)),
-    ],
-  }
-}
-
 // Generated worlds are mostly sparse, and seldom have a junior contract find replacement cover.
 test "the same holds of crowded books" {
   var rng = random.new(1), knock_on_cases = 0
   for _ in 0..500 {
-    world = World {
-      receipts: List.filled_by(12, _ => random_entry(edit rng)),
-      refunds: List.filled_by(2, _ => random_entry(edit rng)),
-      contracts: List.filled_by(5, _ => random_terms(edit rng)),
-    }
-
+    world = crowded_world(edit rng)
     expect_to_match_model(world)
     expect_seniors_unchanged(world, random_terms(edit rng))
     expect_juniors_to_absorb(world, random_entry(edit rng))
