@@ -2,10 +2,9 @@
 import random
 import ./books { Book }
 import ./plans { plan }
-import ./samples { march }
 import ./statements { Statement }
 import ./worlds {
-  Day, Entry, Network, Shop, Terms, World, crowded_world, random_entry, random_terms,
+  Day, Entry, Network, Shop, Terms, World, crowded_world, day_count, random_entry, random_terms,
 }
 
 // The model lays out every cent of a shop's receipts, earliest first, and marks them one at a time.
@@ -25,12 +24,20 @@ fn Terms.names(self, day: Int, network: Network) -> Bool {
     and @periods.any(((a, b)) => a <= day <= b or b <= day <= a)
 }
 
+fn Terms.share_of(self, cents: Int) -> Int {
+  match @ask {
+    :fixed(_) => 0
+    :percent(percent) => cents * percent / 100
+    :millionths(millionths) => cents * millionths / 1_000_000
+  }
+}
+
 // `dues` has each contract's position in the book and what it's due, from the most senior down.
 data Outcome { coins: List<Coin> = [], dues: List<(Int, Int)> = [], unrecovered: Int = 0 }
 
 fn World.model(self, shop: Shop) -> Outcome {
   var outcome = Outcome {}
-  for day in 1..=4 {
+  for day in 0..day_count {
     for network in Network.all {
       cents = @receipts
         .filter(e => e.shop == shop and e.day == day and e.network == network)
@@ -51,7 +58,7 @@ fn World.model(self, shop: Shop) -> Outcome {
     }
   }
 
-  for day in 1..=4 {
+  for day in 0..day_count {
     for at, terms in @contracts {
       if terms.shop == shop and terms.registered == day { outcome.cover(at, terms) }
     }
@@ -62,14 +69,12 @@ fn World.model(self, shop: Shop) -> Outcome {
 
 fn Outcome.cover(edit self, at: Int, terms: Terms) {
   var due = if terms.ask is :fixed(cents) { Int(cents) } else { 0 }
-  if terms.ask is :percent(percent) {
-    for day in 1..=4 {
-      for network in Network.all.filter(network => terms.names(day, network)) {
-        share = @coins.count(coin => coin.day == day and coin.network == network) * percent / 100
-        due += share
-        for _ in 0..share {
-          _ = mark(edit @coins, :contract(at), coin => coin.day == day and coin.network == network)
-        }
+  for day in 0..day_count {
+    for network in Network.all.filter(network => terms.names(day, network)) {
+      share = terms.share_of(@coins.count(coin => coin.day == day and coin.network == network))
+      due += share
+      for _ in 0..share {
+        _ = mark(edit @coins, :contract(at), coin => coin.day == day and coin.network == network)
       }
     }
   }
@@ -83,13 +88,38 @@ fn Outcome.cover(edit self, at: Int, terms: Terms) {
 
 fn Outcome.held_by(self, owner: Owner) -> Int { @coins.count(coin => coin.owner == owner) }
 
-fn Outcome.held_in(self, day: Int, network: Str, owner: Owner) -> Int {
-  @coins.count(coin => coin.day == day and coin.network.name == network and coin.owner == owner)
+// A day and a network on which something settles.
+type Place = (Day, Network)
+
+fn Outcome.held_in(self, place: Place, owner: Owner) -> Int {
+  @coins.count(coin => (coin.day, coin.network) == place and coin.owner == owner)
+}
+
+fn World.places(self, shop: Shop) -> List<Place> {
+  var places = List<Place>()
+  for day in 0..day_count {
+    for network in Network.all {
+      if @receipts.any(e => e.shop == shop and e.day == day and e.network == network) {
+        places.push((day, network))
+      }
+    }
+  }
+
+  places
+}
+
+fn World.mentions(self, shop: Shop) -> Bool {
+  (@receipts + @refunds).any(e => e.shop == shop) or @contracts.any(terms => terms.shop == shop)
 }
 
 fn expect_to_match_model(world: World) {
-  for statement in plan(world.book()) {
-    shop = Shop.from_name(statement.merchant) else panic("the book only has these shops")
+  statements = plan(world.book())
+  shops = Shop.all.filter(shop => world.mentions(shop))
+  expect statements.map(statement => "{statement.merchant}") == shops.map(shop => "{shop.name}")
+
+  for position, shop in shops {
+    statement = statements[position]
+    places = world.places(shop)
     model = world.model(shop)
     unrefunded = World { ..world, refunds: [] }.model(shop)
     expect statement.can_promise().units == model.held_by(:merchant)
@@ -97,21 +127,22 @@ fn expect_to_match_model(world: World) {
     expect statement.covers.map(cover => ("{cover.contract.id}", cover.due.units))
       == model.dues.map(((at, due)) => ("{at}", due))
 
-    for s in statement.settlements {
-      expect s.refunded.units == model.held_in(s.date.day, s.network, :refund)
-      expect s.merchant_keeps.units == model.held_in(s.date.day, s.network, :merchant)
-      parts = model.dues.map(
-        ((at, _)) => ("payee of {at}", model.held_in(s.date.day, s.network, :contract(at)))
-      )
+    expect statement.settlements.map(s => (s.date, "{s.network}"))
+      == places.map(((day, network)) => (world.date(day), "{network.label}"))
+    for index, place in places {
+      s = statement.settlements[index]
+      expect s.expected.units == model.coins.count(coin => (coin.day, coin.network) == place)
+      expect s.refunded.units == model.held_in(place, :refund)
+      expect s.merchant_keeps.units == model.held_in(place, :merchant)
+      parts = model.dues.map(((at, _)) => ("payee of {at}", model.held_in(place, :contract(at))))
       expect s.payments.map(payment => ("{payment.payee}", payment.amount.units))
         == parts.filter(part => part.1 > 0)
     }
 
     for rank, (at, due) in model.dues {
       cover = statement.covers[rank]
-      changes = statement.settlements.map(
-        s => model.held_in(s.date.day, s.network, :contract(at))
-          - unrefunded.held_in(s.date.day, s.network, :contract(at))
+      changes = places.map(
+        place => model.held_in(place, :contract(at)) - unrefunded.held_in(place, :contract(at))
       )
       expect cover.covered.units == model.held_by(:contract(at))
       expect cover.shortfall.units == due - model.held_by(:contract(at))
@@ -130,10 +161,10 @@ fn statement_of(merchant: Str, book: Book) -> Statement {
 fn expect_seniors_unchanged(world: World, terms: Terms) {
   var book = world.book()
   before = statement_of(terms.shop.name, book)
-  book.contracts.push(terms.contract("new"))
+  book.contracts.push(world.contract(terms, "new"))
   after = statement_of(terms.shop.name, book)
 
-  seniors = before.covers.count(cover => cover.contract.registered <= march(terms.registered))
+  seniors = before.covers.count(cover => cover.contract.registered <= world.date(terms.registered))
   expect after.covers[..seniors] == before.covers[..seniors]
   expect after.settlements.map(s => s.payments.filter(payment => payment.rank < seniors))
     == before.settlements.map(s => s.payments.filter(payment => payment.rank < seniors))

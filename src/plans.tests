@@ -1,4 +1,6 @@
+import ./books { Money, Percent }
 import ./samples { contract, receipt, refund }
+import ./worlds { Millionths }
 
 fn Statement.ranking(self) -> List<Name> { @covers.map(cover => cover.contract.id) }
 
@@ -59,4 +61,28 @@ test "totals may reach the largest amount, but not pass it" {
     receipts: [],
     refunds: [refund(1, largest), refund(2, 0.01)],
   }) fails :too_large("shop")
+}
+
+// The model's amounts are too small for a percentage's last places to matter.
+test "each place of a percentage counts, in each settlement" {
+  book = Book {
+    receipts: [receipt(2, 10_000), receipt(3, 9_999.99), receipt(4, 0.08)],
+    contracts: [contract("a", :percent(12.3457)), contract("b", :percent(0.0001))],
+  }
+
+  expect plan(book)[0].settlements.map(s => s.payments.map(payment => payment.amount))
+    == [[1_234.57, 0.01], [1_234.56], []]
+}
+
+test "percentages that add up to 100 always fit" (amounts: List<u32>, cuts: [Millionths; 3]) {
+  ends = [0] + cuts.map(cut => Int(cut)).sorted() + [1_000_000]
+  book = Book {
+    receipts: List.filled_by(amounts.size, at => receipt(1 + at % 31, Money.units(amounts[at]))),
+    contracts: List.filled_by(
+      4,
+      at => contract("{at}", :percent(Percent.units(ends[at + 1] - ends[at]))),
+    ),
+  }
+
+  expect plan(book)[0].covers.all(cover => cover.shortfall == 0)
 }

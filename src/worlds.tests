@@ -1,15 +1,30 @@
 // Books for tests to generate. The world is tiny, so that contracts and refunds often meet in one
-// settlement.
+// settlement, but its few days may fall anywhere in the calendar.
 import random
-import ./books { Amount, Book, Contract, Money, Name, Percent, Receipt, Refund }
-import ./samples { march, period }
+import time { Date }
+import ./books { Amount, Book, Contract, Money, Name, Percent, Period, Receipt, Refund }
 
 pub type Shop = bar | cafe
-pub type Network = elo | visa
-pub type Day = Int where 1 <= it <= 4
+
+// These are in the byte order of their labels, two of which differ only in case.
+pub table Network | label: Str {
+  capital_visa    | "Visa"
+  elo             | "elo"
+  visa            | "visa"
+}
+
+pub const day_count = 6
+
+pub type Day = Int where 0 <= it < day_count
 pub type Cents = Int where 0 <= it <= 60
 pub type WholePercent = Int where 0 <= it <= 100
-pub type Ask = fixed(Cents) | percent(WholePercent)
+pub type Millionths = Int where 0 <= it <= 1_000_000
+pub type Ask = fixed(Cents) | percent(WholePercent) | millionths(Millionths)
+
+// Day 0 is `start` days after 1970 began, which leaves room for the others before the year 10000.
+pub type Start = Int where -719_528 <= it <= 2_930_000
+pub type Gap = Int where 1 <= it <= 400
+pub data Calendar { start: Start, gaps: [Gap; 5] }
 
 pub data Entry { shop: Shop, network: Network, day: Day, cents: Cents }
 
@@ -22,22 +37,35 @@ pub data Terms {
   periods: [(Day, Day); 2],
 }
 
-pub data World { receipts: List<Entry>, refunds: List<Entry>, contracts: List<Terms> }
+pub data World {
+  calendar: Calendar,
+  receipts: List<Entry>,
+  refunds: List<Entry>,
+  contracts: List<Terms>,
+}
 
 fn money(cents: Int) -> Amount { Money.units(cents) }
 
-pub fn Terms.contract(self, id: Name) -> Contract {
+pub fn World.date(self, day: Day) -> Date {
+  Date.from_day_number(@calendar.start + @calendar.gaps[..day].sum(gap => Int(gap)))
+}
+
+pub fn World.contract(self, terms: Terms, id: Name) -> Contract {
   Contract {
     id,
-    merchant: @shop.name,
+    merchant: terms.shop.name,
     payee: "payee of {id}",
-    registered: march(@registered),
-    promise: match @ask {
+    registered: @date(terms.registered),
+    promise: match terms.ask {
       :fixed(cents) => :fixed(money(cents))
       :percent(percent) => :percent(Percent(percent))
+      :millionths(millionths) => :percent(Percent.units(millionths))
     },
-    networks: @networks.map(network => copy network.name),
-    dates: @periods.map(((a, b)) => period(min(a, b), max(a, b))),
+    networks: terms.networks.map(network => copy network.label),
+    dates: terms.periods.map(((a, b)) => Period {
+      from: @date(min(a, b)),
+      through: @date(max(a, b)),
+    }),
   }
 }
 
@@ -45,22 +73,30 @@ pub fn World.book(self) -> Book {
   Book {
     receipts: @receipts.map(e => Receipt {
       merchant: e.shop.name,
-      network: e.network.name,
-      date: march(e.day),
+      network: e.network.label,
+      date: @date(e.day),
       amount: money(e.cents),
     }),
     refunds: @refunds.map(e => Refund {
       merchant: e.shop.name,
-      network: e.network.name,
-      date: march(e.day),
+      network: e.network.label,
+      date: @date(e.day),
       amount: money(e.cents),
     }),
-    contracts: List.filled_by(@contracts.size, at => @contracts[at].contract("{at}")),
+    contracts: List.filled_by(@contracts.size, at => @contract(@contracts[at], "{at}")),
   }
 }
 
-fn random_network(edit rng: random.Rng) -> Network { Network.all[rng.below(2)] }
-fn random_day(edit rng: random.Rng) -> Day { rng.between(1, 4) }
+fn random_network(edit rng: random.Rng) -> Network { Network.all[rng.below(Network.all.size)] }
+fn random_day(edit rng: random.Rng) -> Day { rng.below(day_count) }
+
+// The days are consecutive, or some weeks or months apart.
+fn random_calendar(edit rng: random.Rng) -> Calendar {
+  widest = [1, 30, 400][rng.below(3)]
+  var calendar = Calendar { start: rng.between(-719_528, 2_930_000), gaps: [1; 5] }
+  for edit gap in calendar.gaps { gap = rng.between(1, widest) }
+  calendar
+}
 
 pub fn random_entry(edit rng: random.Rng) -> Entry {
   Entry {
@@ -74,8 +110,12 @@ pub fn random_entry(edit rng: random.Rng) -> Entry {
 pub fn random_terms(edit rng: random.Rng) -> Terms {
   Terms {
     shop: :bar,
-    registered: rng.between(1, 2),
-    ask: if rng.chance(0.5) { :fixed(rng.between(0, 60)) } else { :percent(rng.between(0, 60)) },
+    registered: rng.below(3),
+    ask: match rng.below(4) {
+      0 => :percent(rng.between(0, 60))
+      1 => :millionths(rng.between(0, 600_000))
+      else => :fixed(rng.between(0, 60))
+    },
     networks: [random_network(edit rng), random_network(edit rng)],
     periods: [
       (random_day(edit rng), random_day(edit rng)),
@@ -87,8 +127,9 @@ pub fn random_terms(edit rng: random.Rng) -> Terms {
 // One shop with many receipts and contracts.
 pub fn crowded_world(edit rng: random.Rng) -> World {
   World {
-    receipts: List.filled_by(12, _ => random_entry(edit rng)),
-    refunds: List.filled_by(2, _ => random_entry(edit rng)),
-    contracts: List.filled_by(5, _ => random_terms(edit rng)),
+    calendar: random_calendar(edit rng),
+    receipts: List.filled_by(20, _ => random_entry(edit rng)),
+    refunds: List.filled_by(4, _ => random_entry(edit rng)),
+    contracts: List.filled_by(6, _ => random_terms(edit rng)),
   }
 }
