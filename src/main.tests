@@ -1,10 +1,15 @@
 // These tests run the real main on a simulated machine.
+import json
 import tasks
 import server/scenarios { CommandResult, run_command, start_command }
+import ./worlds { World }
 
 const bakery: Str = embed "../examples/bakery.json"
 const bakery_as_text: Str = embed "../test/bakery.out.txt"
 const bakery_as_json: Str = embed "../test/bakery.out.json"
+const market: Str = embed "../examples/market.json"
+const market_as_text: Str = embed "../test/market.out.txt"
+const market_as_json: Str = embed "../test/market.out.json"
 
 fn with_tool(scene: fn()) {
   scenarios.run(main, autostart: false, files: [("bakery.json", bakery)], scene)
@@ -22,6 +27,24 @@ test "--json prints the same statements for a program to read" with scenarios {
   with_tool(() => {
     expect run_command("--json bakery.json") == CommandResult { stdout: bakery_as_json }
     expect run_command("--json", input: `{"receipts": []}`).stdout == `{"merchants":[]}` + "\n"
+  })
+}
+
+// The florist has refunds that it can't bear, and the grocer's senior contract gets nothing.
+test "each merchant of a book is printed in full" with scenarios {
+  with_tool(() => {
+    expect run_command("", input: market) == CommandResult { stdout: market_as_text }
+    expect run_command("--json", input: market) == CommandResult { stdout: market_as_json }
+  })
+}
+
+test "the command prints the library's statements for any book" (world: World) with scenarios {
+  input = json.encode(world.book())
+  statements = plans.plan(world.book())
+  with_tool(() => {
+    expect run_command("", input: input) == CommandResult { stdout: reports.as_text(statements) }
+    expect run_command("--json", input: input)
+      == CommandResult { stdout: reports.as_json(statements) }
   })
 }
 
