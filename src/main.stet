@@ -24,6 +24,17 @@ fn report_error(exit_code: u8, message: Str) -> u8 {
 }
 
 fn main() -> u8 {
+  // What's planned is the book that was read, and success means that its whole report was printed.
+  claim before plans.plan(planned) {
+    any Book.from_json(_) returned read_book { planned == read_book }
+  }
+
+  claim after cli.read<Options>(_) returned chosen {
+    result != 0 or any plans.plan(_) returned planned {
+      io.printed() == if chosen.json { reports.as_json(planned) } else { reports.as_text(planned) }
+    }
+  }
+
   options = cli.read<Options>("card-claims") catch e { return cli.report(e) }
   source = io.reader_or_stdin(options.file?.path()).read_all() catch e {
     return report_error(2, "{e}")

@@ -15,7 +15,21 @@ data Merchant {
   settlements: List<Settlement>,
 }
 
+spec fn Merchant.says(self, statement: Statement) -> Bool {
+  @merchant == statement.merchant
+    and @can_promise.units
+      == statement.settlements.sum(settlement => settlement.merchant_keeps.units)
+    and @unrecovered_refunds == statement.unrecovered_refunds
+    and @covers == statement.covers
+    and @settlements == statement.settlements
+}
+
 pub fn as_json(statements: [Statement]) -> Text {
+  // Whoever reads the result gets every statement, in order, with all of its figures.
+  claim json.try_decode<Document>(result) is some(document)
+    and document.merchants.size == statements.size
+    and every at, statement in statements { document.merchants[at].says(statement) }
+
   merchants = statements.map(statement => Merchant {
     merchant: statement.merchant,
     can_promise: statement.can_promise(),
