@@ -2,7 +2,9 @@
 import ./books { Amount, Book, Contract, Name, Receipt, Refund }
 import ./settlements { Settlement }
 import ./statements { Statement }
-import ./supplies { Supply, after_refunds, expected_on, gather, refunded_on, refunds_through }
+import ./supplies {
+  Supply, after_refunds, expected_on, gather, has_receipt, refunded_on, refunds_through,
+}
 
 pub type Refusal = repeated_contract(id: Name) | too_large(merchant: Name)
 
@@ -29,11 +31,18 @@ spec fn accounts_for(
     and bears_refunds(statement.settlements, statement.unrecovered_refunds, refunds)
 }
 
+// A Statement never lists a date and a network twice, so this leaves only one list of settlements.
 spec fn holds_receipts(settlements: [Settlement], receipts: [Receipt]) -> Bool {
   settlements.sum(settlement => settlement.expected.units)
       == receipts.sum(receipt => receipt.amount.units)
-    and every settlement in settlements {
-      settlement.expected.units == expected_on(receipts, settlement.date, settlement.network)
+    and (every settlement in settlements {
+      has_receipt(receipts, settlement.date, settlement.network)
+        and settlement.expected.units == expected_on(receipts, settlement.date, settlement.network)
+    })
+    and every receipt in receipts {
+      any settlement in settlements {
+        settlement.date == receipt.date and settlement.network == receipt.network
+      }
     }
 }
 

@@ -25,6 +25,10 @@ pub spec fn total_expected(settlements: [Settlement]) -> Int {
   settlements.sum(settlement => settlement.expected.units)
 }
 
+pub spec fn Settlement.comes_before(self, other: Settlement) -> Bool {
+  @date < other.date or (@date == other.date and @network < other.network)
+}
+
 pub spec fn Settlement.adds_up(self) -> Bool {
   @expected.units
     == @refunded.units + @payments.sum(payment => payment.amount.units) + @merchant_keeps.units

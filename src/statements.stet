@@ -2,7 +2,7 @@
 import ./books { Amount, Contract, Name }
 import ./demands { Demand, due_to, refunds_fall_on_juniors }
 import ./settlements { Payment, Settlement, total_expected }
-import ./supplies { Supply }
+import ./supplies { Supply, comes_before }
 
 // How well a contract is covered. The last two fields compare its payments with those that it would
 // get if there were no refunds.
@@ -23,6 +23,13 @@ pub type Statement {
   pub readonly unrecovered_refunds: Amount,  // refunds that no settlement could bear
   kept_without_refunds: List<Amount>,        // each `merchant_keeps`, had there been no refunds
 }
+  // **Once each.** Settlements are in order of date and then network, so none is listed twice. Each
+  // has at most one payment for a contract, from the most senior down, and no payment of nothing.
+  claim every later in 0..@settlements.size {
+    every earlier in 0..later { @settlements[earlier].comes_before(@settlements[later]) }
+  }
+  claim every settlement in @settlements { pays_each_once(settlement.payments) }
+
   // **To the cent.** Refunds, payments and the merchant's part add up to each settlement.
   claim every settlement in @settlements { settlement.adds_up() }
 
@@ -64,6 +71,12 @@ pub type Statement {
   // So that no sum of these settlements' parts can overflow.
   claim total_expected(@settlements) <= Int.max_value()
 
+spec fn pays_each_once(payments: [Payment]) -> Bool {
+  every later, payment in payments {
+    payment.amount > 0 and every earlier in 0..later { payments[earlier].rank < payment.rank }
+  }
+}
+
 spec fn is_under_contract(payment: Payment, settlement: Settlement, covers: [Cover]) -> Bool {
   covers.get(payment.rank) is some(cover)
     and payment.contract == cover.contract.id
@@ -92,6 +105,9 @@ spec fn free_for(contract: Contract, settlements: [Settlement]) -> Int {
 // A statement with no contracts yet, so that the merchant keeps all that isn't refunded.
 pub fn Statement.new(merchant: Name, supplies: [Supply], unrecovered_refunds: Amount) -> Statement {
   proved require supplies.sum(supply => supply.expected.units) <= Int.max_value()
+  proved require every later in 0..supplies.size {
+    every earlier in 0..later { comes_before(supplies[earlier], supplies[later]) }
+  }
 
   settlements = supplies.map(supply => Settlement {
     date: supply.date,
@@ -115,6 +131,9 @@ pub fn Statement.new(merchant: Name, supplies: [Supply], unrecovered_refunds: Am
 pub fn Statement.can_promise(self) -> Amount {
   claim result.units == @settlements.sum(settlement => settlement.merchant_keeps.units)
 
+  prove every settlement in @settlements { settlement.merchant_keeps <= settlement.expected }
+  prove @settlements.sum(settlement => settlement.merchant_keeps.units)
+    <= total_expected(@settlements)
   @settlements.sum(settlement => settlement.merchant_keeps)
 }
 

@@ -14,7 +14,11 @@ pub spec fn expected_on(receipts: [Receipt], date: Date, network: Str) -> Int {
   })
 }
 
-spec fn comes_before(a: Supply, b: Supply) -> Bool {
+pub spec fn has_receipt(receipts: [Receipt], date: Date, network: Str) -> Bool {
+  any receipt in receipts { receipt.date == date and receipt.network == network }
+}
+
+pub spec fn comes_before(a: Supply, b: Supply) -> Bool {
   a.date < b.date or (a.date == b.date and a.network < b.network)
 }
 
@@ -28,6 +32,15 @@ pub fn gather(receipts: [Receipt]) -> List<Supply> {
     supply.expected.units == expected_on(receipts, supply.date, supply.network)
   }
 
+  // A date and a network are listed once if they have a receipt, even of nothing, and else not at
+  // all.
+  claim every receipt in receipts {
+    any supply in result {
+      supply.date == receipt.date and supply.network == receipt.network
+    }
+  }
+
+  claim every supply in result { has_receipt(receipts, supply.date, supply.network) }
   claim every later in 0..result.size {
     every earlier in 0..later { comes_before(result[earlier], result[later]) }
   }
@@ -39,6 +52,9 @@ pub fn gather(receipts: [Receipt]) -> List<Supply> {
     invariant every key: (Date, Name) {
       (totals.get(key) else 0).units == expected_on(receipts[..at], key.0, key.1)
     }
+
+    invariant every i in 0..at { totals.has((receipts[i].date, receipts[i].network)) }
+    invariant every key, _ in totals { has_receipt(receipts, key.0, key.1) }
 
     prove expected_on(receipts[..at], receipt.date, receipt.network)
       <= receipts[..at].sum(done => done.amount.units)
