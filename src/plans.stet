@@ -90,6 +90,19 @@ spec fn totals_fit(receipts: [Receipt], refunds: [Refund]) -> Bool {
     and refunds.sum(refund => refund.amount.units) <= Int.max_value()
 }
 
+spec fn totals_fit_for(merchant: Str, book: Book) -> Bool {
+  totals_fit(
+    book.receipts.filter(receipt => receipt.merchant == merchant),
+    book.refunds.filter(refund => refund.merchant == merchant),
+  )
+}
+
+spec fn mentions(book: Book, merchant: Str) -> Bool {
+  (any receipt in book.receipts { receipt.merchant == merchant })
+    or (any refund in book.refunds { refund.merchant == merchant })
+    or (any contract in book.contracts { contract.merchant == merchant })
+}
+
 // Returns a statement for each merchant that the book mentions, in order of name.
 pub fn plan(book: Book) -> List<Statement> {
   // Each statement is made from all of its merchant's entries, and from nobody else's.
@@ -97,7 +110,11 @@ pub fn plan(book: Book) -> List<Statement> {
     every statement in result { is_from(statement, book) }
   }
 
-  // Each merchant that the book mentions has just one statement.
+  // Each merchant that the book mentions has just one statement, and nobody else has any.
+  claim if succeeds {
+    every statement in result { mentions(book, statement.merchant) }
+  }
+
   claim if succeeds {
     (every receipt in book.receipts { has_statement(result, receipt.merchant) })
       and (every refund in book.refunds { has_statement(result, refund.merchant) })
@@ -110,9 +127,14 @@ pub fn plan(book: Book) -> List<Statement> {
     }
   }
 
-  // A book is only refused for a repeated id, or for a total that doesn't fit in an Amount.
+  // A book is only refused for a repeated id, or for a merchant's total that doesn't fit in an
+  // Amount.
   claim if succeeds { has_distinct_ids(book.contracts) }
   claim if has_distinct_ids(book.contracts) and totals_fit(book.receipts, book.refunds) { succeeds }
+  claim if has_distinct_ids(book.contracts)
+      and every merchant: Name { totals_fit_for(merchant, book) } {
+    succeeds
+  }
 
   claim never panics
 
@@ -159,6 +181,7 @@ fn merchants_in(book: Book) -> List<Name> {
   claim every receipt in book.receipts { result.has(receipt.merchant) }
   claim every refund in book.refunds { result.has(refund.merchant) }
   claim every contract in book.contracts { result.has(contract.merchant) }
+  claim every merchant in result { mentions(book, merchant) }
   claim every later in 0..result.size {
     every earlier in 0..later { result[earlier] < result[later] }
   }

@@ -63,6 +63,16 @@ test "totals may reach the largest amount, but not pass it" {
   }) fails :too_large("shop")
 }
 
+test "the limit on totals is for each merchant" {
+  largest: Amount = 92_233_720_368_547_758.07
+  book = Book {
+    receipts: [receipt(1, largest), Receipt { ..receipt(1, largest), merchant: "bar" }],
+    refunds: [refund(2, largest), Refund { ..refund(1, largest), merchant: "bar" }],
+  }
+
+  expect plan(book).map(statement => statement.can_promise()) == [0, largest]
+}
+
 // The model's amounts are too small for a percentage's last places to matter.
 test "each place of a percentage counts, in each settlement" {
   book = Book {
