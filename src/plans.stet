@@ -1,5 +1,6 @@
 // The library's entry point, which turns a book into a statement for each merchant.
 import ./books { Amount, Book, Contract, Name, Receipt, Refund }
+import ./seniority { by_seniority, is_ranked, ranked_in_book }
 import ./settlements { Settlement }
 import ./statements { Statement }
 import ./supplies {
@@ -26,7 +27,7 @@ spec fn accounts_for(
 ) -> Bool {
   opaque
 
-  is_permutation(statement.covers.map(cover => cover.contract), contracts)
+  is_permutation(statement.contracts(), contracts)
     and holds_receipts(statement.settlements, receipts)
     and bears_refunds(statement.settlements, statement.unrecovered_refunds, refunds)
 }
@@ -110,6 +111,11 @@ pub fn plan(book: Book) -> List<Statement> {
     every statement in result { is_from(statement, book) }
   }
 
+  // Contracts rank by registration date, and then as the book lists them.
+  claim if succeeds {
+    every statement in result { is_ranked(statement.contracts(), book.contracts) }
+  }
+
   // Each merchant that the book mentions has just one statement, and nobody else has any.
   claim if succeeds {
     every statement in result { mentions(book, statement.merchant) }
@@ -155,7 +161,9 @@ pub fn plan(book: Book) -> List<Statement> {
     prove own_refunds == book.refunds.filter(refund => refund.merchant == merchant)
     prove own_contracts == book.contracts.filter(contract => contract.merchant == merchant)
     prove if totals_fit(book.receipts, book.refunds) { totals_fit(own_receipts, own_refunds) }
-    statements.push(statement_for(merchant, own_receipts, own_refunds, own_contracts))
+    statement = statement_for(merchant, own_receipts, own_refunds, own_contracts)
+    proof ranked_in_book(statement.contracts(), book.contracts, merchant)
+    statements.push(statement)
   }
 
   statements
@@ -203,6 +211,7 @@ fn statement_for(
     result.merchant == merchant and accounts_for(result, receipts, refunds, contracts)
   }
 
+  claim if succeeds { is_ranked(result.contracts(), contracts) }
   claim succeeds == totals_fit(receipts, refunds)
 
   // Once these two totals fit, no later sum can overflow.
@@ -211,13 +220,13 @@ fn statement_for(
 
   supplies = after_refunds(gather(receipts), refunds)
   var statement = Statement.new(merchant, supplies, asked - supplies.sum(supply => supply.refunded))
-  by_seniority = contracts.sorted_by(contract => contract.registered)
+  ranked = by_seniority(contracts)
   spec opening = statement
-  for rank, contract in by_seniority {
+  for rank, contract in ranked {
     invariant statement.merchant == merchant
       and statement.unrecovered_refunds == opening.unrecovered_refunds
     invariant statement.covers.size == rank
-      and every senior in 0..rank { statement.covers[senior].contract == by_seniority[senior] }
+      and every senior in 0..rank { statement.covers[senior].contract == ranked[senior] }
     invariant statement.settlements.size == supplies.size
     invariant every at, settlement in statement.settlements {
       settlement.has_supply_of(opening.settlements[at])
@@ -226,7 +235,7 @@ fn statement_for(
     statement.add(contract)
   }
 
-  prove statement.covers.map(cover => cover.contract) == by_seniority
+  prove statement.contracts() == ranked
   proof same_totals(statement.settlements, supplies)
   prove every at, settlement in statement.settlements {
     borne_by(statement.settlements[..at], settlement.network)

@@ -71,6 +71,9 @@ pub type Statement {
   // So that no sum of these settlements' parts can overflow.
   claim total_expected(@settlements) <= Int.max_value()
 
+// Its contracts, from the most senior down.
+pub spec fn Statement.contracts(self) -> [Contract] { @covers.map(cover => cover.contract) }
+
 spec fn pays_each_once(payments: [Payment]) -> Bool {
   every later, payment in payments {
     payment.amount > 0 and every earlier in 0..later { payments[earlier].rank < payment.rank }
