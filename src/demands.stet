@@ -1,23 +1,10 @@
 // What one contract is due from its merchant's settlements, and how much it draws from each.
 import ./books { Amount, Contract, Percent }
+import ./division {
+  Pot, are_same_settlements, drawn, due_ignores_what_is_left, due_to, opening_pot, opening_pots,
+  share_in,
+}
 import ./settlements { Settlement, total_expected }
-
-// The cents that a contract's percentage comes to in one settlement. A fixed sum has no such share.
-pub spec fn share_in(contract: Contract, settlement: Settlement) -> Int {
-  match contract.promise {
-    :percent(percent) if contract.reaches(settlement.network, settlement.date) =>
-      settlement.expected.units * percent.units / 1_000_000
-    else => 0
-  }
-}
-
-// The cents that a contract was promised.
-pub spec fn due_to(contract: Contract, settlements: [Settlement]) -> Int {
-  match contract.promise {
-    :fixed(sum) => sum.units
-    :percent(_) => settlements.sum(settlement => share_in(contract, settlement))
-  }
-}
 
 fn percent_of(amount: Amount, percent: Percent) -> Amount {
   claim result.units == amount.units * percent.units / 1_000_000
@@ -30,14 +17,16 @@ fn percent_of(amount: Amount, percent: Percent) -> Amount {
 pub type Demand { pub readonly due: Amount, pub readonly shares: List<Amount?> }
   claim @shares.sum(share => (share else 0).units) <= @due.units
 
+pub spec fn Demand.is_for(self, contract: Contract, pots: [Pot]) -> Bool {
+  @due.units == due_to(contract, pots) and @shares.size == pots.size and every at, pot in pots {
+    (@shares[at] is not none) == contract.reaches(pot.network, pot.date)
+      and (@shares[at] else 0).units == share_in(contract, pot)
+  }
+}
+
 pub fn Demand.of(contract: Contract, settlements: [Settlement]) -> Demand {
   proved require total_expected(settlements) <= Int.max_value()
-  claim result.due.units == due_to(contract, settlements)
-  claim result.shares.size == settlements.size
-  claim every at, settlement in settlements {
-    (result.shares[at] is not none) == contract.reaches(settlement.network, settlement.date)
-      and (result.shares[at] else 0).units == share_in(contract, settlement)
-  }
+  claim result.is_for(contract, opening_pots(settlements))
 
   shares = settlements.map(settlement => share_of(contract, settlement))
   prove shares.sum(share => (share else 0).units) <= total_expected(settlements)
@@ -51,7 +40,7 @@ pub fn Demand.of(contract: Contract, settlements: [Settlement]) -> Demand {
 
 fn share_of(contract: Contract, settlement: Settlement) -> Amount? {
   claim (result is not none) == contract.reaches(settlement.network, settlement.date)
-  claim (result else 0).units == share_in(contract, settlement)
+  claim (result else 0).units == share_in(contract, opening_pot(settlement))
 
   if not contract.reaches(settlement.network, settlement.date) { return none }
   match contract.promise {
@@ -134,6 +123,32 @@ pub fn Demand.draw(self, left: [Amount]) -> List<Amount> {
   }
 
   amounts
+}
+
+// `draw` follows the rule of division.stet, whatever is left of the settlements.
+pub proof fn draws_by_the_rule(
+  demand: Demand,
+  contract: Contract,
+  opening: [Pot],
+  pots: [Pot],
+  left: [Amount],
+) {
+  require demand.is_for(contract, opening), are_same_settlements(pots, opening)
+  require left.size == pots.size and every at, pot in pots { pot.left == left[at].units }
+  claim if demand.draw(left) returns amounts {
+    every at, amount in amounts { amount.units == drawn(contract, pots)[at] }
+  }
+
+  due_ignores_what_is_left(contract, pots, opening)
+  prove every at, pot in pots { share_in(contract, pot) == share_in(contract, opening[at]) }
+  prove every at, pot in pots {
+    demand.own_part(left, at) == division.own_part(contract, pot)
+      and demand.spare(left, at) == division.spare(contract, pot)
+  }
+
+  prove every at in 0..pots.size {
+    demand.lacking(left, at) == division.lacking(contract, pots, at)
+  }
 }
 
 // Compares what a contract draws before and after refunds have shrunk what's left for it.

@@ -1,6 +1,7 @@
 // One merchant's settlements, divided among its contracts from the most senior down.
 import ./books { Amount, Contract, Name }
-import ./demands { Demand, due_to, refunds_fall_on_juniors }
+import ./demands { Demand, draws_by_the_rule, refunds_fall_on_juniors }
+import ./division { allotted, drawn, due_to, left_by, one_more_contract, opening_pots }
 import ./settlements { Payment, Settlement, total_expected }
 import ./supplies { Supply, comes_before }
 
@@ -41,7 +42,7 @@ pub type Statement {
 
   // **No more than promised.** A contract's payments and its shortfall add up to what it's due.
   claim every cover in @covers {
-    cover.due.units == due_to(cover.contract, @settlements)
+    cover.due.units == due_to(cover.contract, opening_pots(@settlements))
       and cover.covered.units + cover.shortfall.units == cover.due.units
   }
   claim every rank, cover in @covers { cover.covered.units == total_paid(@settlements, rank) }
@@ -61,6 +62,10 @@ pub type Statement {
     }
   }
 
+  // **From where.** Each contract gets just what the rule of division allots it in each settlement:
+  // its share, and then the rest of what it's due from the earliest ones.
+  claim follows_division(@settlements, contracts_of(@covers))
+
   // **Refunds help nobody.** Neither a contract nor the merchant is better off for them.
   claim every cover in @covers { cover.replacement <= cover.displaced }
   claim @kept_without_refunds.size == @settlements.size
@@ -72,7 +77,21 @@ pub type Statement {
   claim total_expected(@settlements) <= Int.max_value()
 
 // Its contracts, from the most senior down.
-pub spec fn Statement.contracts(self) -> [Contract] { @covers.map(cover => cover.contract) }
+pub spec fn Statement.contracts(self) -> [Contract] { contracts_of(@covers) }
+
+spec fn contracts_of(covers: [Cover]) -> [Contract] { covers.map(cover => cover.contract) }
+
+spec fn follows_division(settlements: [Settlement], ranked: [Contract]) -> Bool {
+  opaque
+
+  pots = opening_pots(settlements)
+  every at, settlement in settlements {
+    settlement.merchant_keeps.units == left_by(ranked, pots)[at].left
+      and every rank in 0..ranked.size {
+        settlement.paid_to(rank) == allotted(ranked, rank, pots)[at]
+      }
+  }
+}
 
 spec fn pays_each_once(payments: [Payment]) -> Bool {
   every later, payment in payments {
@@ -158,7 +177,7 @@ pub fn Statement.add(edit self, contract: Contract) {
   // **Free money is really there.** The new contract gets all that the merchant was to keep of the
   // settlements that it reaches, up to what it's due.
   claim @covers[old @covers.size].covered.units
-    == min(due_to(contract, old @settlements), free_for(contract, old @settlements))
+    == min(due_to(contract, opening_pots(old @settlements)), free_for(contract, old @settlements))
 
   // **Juniors bear refunds first.** Refunds only cut what the new contract gets of a settlement if
   // they leave nothing of it for the merchant, and so nothing for any contract that's added later.
@@ -179,7 +198,13 @@ pub fn Statement.add(edit self, contract: Contract) {
   proof refunds_fall_on_juniors(demand, @kept_without_refunds, left)
   proof draws_what_is_free(contract, @settlements, amounts)
 
+  spec ranked = contracts_of(@covers)
+  spec earlier = @settlements
+  spec pots = opening_pots(@settlements)
+  proof draws_by_the_rule(demand, contract, pots, left_by(ranked, pots), left)
+
   pay_each(edit @settlements, @covers.size, contract, amounts)
+  proof still_follows_division(earlier, @settlements, ranked, contract, amounts)
   for at, edit kept in @kept_without_refunds { kept -= without_refunds[at] }
 
   covered = amounts.sum()
@@ -193,6 +218,8 @@ pub fn Statement.add(edit self, contract: Contract) {
     displaced,
     replacement,
   })
+
+  prove contracts_of(@covers) == ranked + [contract]
 }
 
 // Returns the total of the amounts' falls, and the total of their rises.
@@ -223,7 +250,7 @@ fn pay_each(edit settlements: List<Settlement>, rank: Size, contract: Contract, 
   }
 
   claim total_expected(settlements) == total_expected(old settlements)
-  claim every other: Contract { due_to(other, settlements) == due_to(other, old settlements) }
+  claim opening_pots(settlements) == opening_pots(old settlements)
   claim every other: Size {
     total_paid(settlements, other)
       == total_paid(old settlements, other)
@@ -259,5 +286,34 @@ proof fn draws_what_is_free(contract: Contract, settlements: [Settlement], amoun
       or not contract.reaches(settlement.network, settlement.date)
   } {
     amounts.sum(amount => amount.units) == free_for(contract, settlements)
+  }
+}
+
+proof fn still_follows_division(
+  earlier: [Settlement],
+  settlements: [Settlement],
+  ranked: [Contract],
+  contract: Contract,
+  amounts: [Amount],
+) {
+  spec pots = opening_pots(earlier)
+
+  require follows_division(earlier, ranked)
+  require settlements.size == earlier.size,
+    amounts.size == earlier.size,
+    opening_pots(settlements) == pots
+  require every at, amount in amounts { amount.units == drawn(contract, left_by(ranked, pots))[at] }
+  require every at, settlement in settlements {
+    earlier[at].paid_to(ranked.size) == 0
+      and ranked.size < 1 << 56
+      and settlement.is_after_paying(earlier[at], ranked.size, contract, amounts[at])
+  }
+
+  claim follows_division(settlements, ranked + [contract])
+
+  one_more_contract(ranked, contract, pots)
+  prove every at, settlement in settlements {
+    settlement.paid_to(ranked.size) == amounts[at].units
+      and every rank in 0..ranked.size { settlement.paid_to(rank) == earlier[at].paid_to(rank) }
   }
 }
