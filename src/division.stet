@@ -21,6 +21,13 @@ pub spec fn opening_pots(settlements: [Settlement]) -> [Pot] {
   settlements.map(settlement => opening_pot(settlement))
 }
 
+// The same, had there been no refunds.
+pub spec fn unrefunded(pots: [Pot]) -> [Pot] {
+  claim are_same_settlements(result, pots)
+
+  pots.map(pot => Pot { ..pot, left: pot.expected.units })
+}
+
 // Whether the two lists differ only in what's left.
 pub spec fn are_same_settlements(pots: [Pot], others: [Pot]) -> Bool {
   pots.size == others.size and every at, pot in pots {

@@ -1,7 +1,9 @@
 // One merchant's settlements, divided among its contracts from the most senior down.
 import ./books { Amount, Contract, Name }
 import ./demands { Demand, draws_by_the_rule, refunds_fall_on_juniors }
-import ./division { allotted, drawn, due_to, left_by, one_more_contract, opening_pots }
+import ./division {
+  allotted, drawn, due_to, left_by, one_more_contract, opening_pots, Pot, unrefunded,
+}
 import ./settlements { Payment, Settlement, total_expected }
 import ./supplies { Supply, comes_before }
 
@@ -66,11 +68,18 @@ pub type Statement {
   // its share, and then the rest of what it's due from the earliest ones.
   claim follows_division(@settlements, contracts_of(@covers))
 
+  // **What refunds moved.** Displaced and replacement cover compare a contract's payments with what
+  // the same rule would allot it if there were no refunds.
+  claim reports_moves(@covers, opening_pots(@settlements))
+
   // **Refunds help nobody.** Neither a contract nor the merchant is better off for them.
   claim every cover in @covers { cover.replacement <= cover.displaced }
   claim @kept_without_refunds.size == @settlements.size
   claim every at, settlement in @settlements {
     settlement.merchant_keeps <= @kept_without_refunds[at]
+  }
+  claim every at, pot in left_by(contracts_of(@covers), unrefunded(opening_pots(@settlements))) {
+    @kept_without_refunds[at].units == pot.left
   }
 
   // So that no sum of these settlements' parts can overflow.
@@ -92,6 +101,26 @@ spec fn follows_division(settlements: [Settlement], ranked: [Contract]) -> Bool 
       }
   }
 }
+
+spec fn reports_moves(covers: [Cover], pots: [Pot]) -> Bool {
+  opaque
+
+  every rank, cover in covers {
+    with_refunds = allotted(contracts_of(covers), rank, pots)
+    without_refunds = allotted(contracts_of(covers), rank, unrefunded(pots))
+    cover.displaced.units == total_fall(without_refunds, with_refunds)
+      and cover.replacement.units == total_fall(with_refunds, without_refunds)
+  }
+}
+
+// By how much `after` is less than `before`, in just the places where it is.
+spec fn total_fall(before: [Int], after: [Int]) -> Int {
+  require before.size == after.size
+
+  range_list(0, before.size).sum(at => max(before[at] - after[at], 0))
+}
+
+spec fn cents(amounts: [Amount]) -> [Int] { amounts.map(amount => amount.units) }
 
 spec fn pays_each_once(payments: [Payment]) -> Bool {
   every later, payment in payments {
@@ -202,6 +231,16 @@ pub fn Statement.add(edit self, contract: Contract) {
   spec earlier = @settlements
   spec pots = opening_pots(@settlements)
   proof draws_by_the_rule(demand, contract, pots, left_by(ranked, pots), left)
+  proof draws_by_the_rule(
+    demand,
+    contract,
+    pots,
+    left_by(ranked, unrefunded(pots)),
+    @kept_without_refunds,
+  )
+  proof one_more_contract(ranked, contract, unrefunded(pots))
+  prove cents(amounts) == drawn(contract, left_by(ranked, pots))
+  prove cents(without_refunds) == drawn(contract, left_by(ranked, unrefunded(pots)))
 
   pay_each(edit @settlements, @covers.size, contract, amounts)
   proof still_follows_division(earlier, @settlements, ranked, contract, amounts)
@@ -220,6 +259,7 @@ pub fn Statement.add(edit self, contract: Contract) {
   })
 
   prove contracts_of(@covers) == ranked + [contract]
+  proof still_reports_moves(old @covers, @covers[@covers.size - 1], pots)
 }
 
 // Returns the total of the amounts' falls, and the total of their rises.
@@ -227,11 +267,15 @@ fn differences(before: [Amount], after: [Amount]) -> (Amount, Amount) {
   require before.size == after.size
   proved require before.sum(amount => amount.units) <= Int.max_value()
   proved require after.sum(amount => amount.units) <= Int.max_value()
+  claim result.0.units == total_fall(cents(before), cents(after))
+  claim result.1.units == total_fall(cents(after), cents(before))
   claim result.0.units - result.1.units
     == before.sum(amount => amount.units) - after.sum(amount => amount.units)
 
   var falls: Amount = 0, rises: Amount = 0
   for at, was in before {
+    invariant falls.units == range_list(0, at).sum(i => max(before[i].units - after[i].units, 0))
+    invariant rises.units == range_list(0, at).sum(i => max(after[i].units - before[i].units, 0))
     invariant falls.units <= before[..at].sum(amount => amount.units)
     invariant rises.units <= after[..at].sum(amount => amount.units)
 
@@ -316,4 +360,20 @@ proof fn still_follows_division(
     settlement.paid_to(ranked.size) == amounts[at].units
       and every rank in 0..ranked.size { settlement.paid_to(rank) == earlier[at].paid_to(rank) }
   }
+}
+
+proof fn still_reports_moves(covers: [Cover], cover: Cover, pots: [Pot]) {
+  spec ranked = contracts_of(covers)
+  spec with_refunds = drawn(cover.contract, left_by(ranked, pots))
+  spec without_refunds = drawn(cover.contract, left_by(ranked, unrefunded(pots)))
+
+  require reports_moves(covers, pots)
+  require cover.displaced.units == total_fall(without_refunds, with_refunds)
+  require cover.replacement.units == total_fall(with_refunds, without_refunds)
+
+  claim reports_moves(covers + [cover], pots)
+
+  prove contracts_of(covers + [cover]) == ranked + [cover.contract]
+  one_more_contract(ranked, cover.contract, pots)
+  one_more_contract(ranked, cover.contract, unrefunded(pots))
 }
