@@ -157,14 +157,21 @@ fn statement_of(merchant: Str, book: Book) -> Statement {
     else Statement.new(merchant, [], 0)
 }
 
-// A new contract changes nothing for those that were registered before it.
-fn expect_seniors_unchanged(world: World, terms: Terms) {
+// A new contract changes nothing for those that rank above it, wherever the book lists it.
+fn expect_seniors_unchanged(world: World, terms: Terms, place: Size) {
   var book = world.book()
+  position = place % (book.contracts.size + 1)
   before = statement_of(terms.shop.name, book)
-  book.contracts.push(world.contract(terms, "new"))
+  book.contracts.insert(position, world.contract(terms, "new"))
   after = statement_of(terms.shop.name, book)
 
-  seniors = before.covers.count(cover => cover.contract.registered <= world.date(terms.registered))
+  seniors = world.contracts.count(
+    other => other.shop == terms.shop and other.registered < terms.registered
+  )
+    + world.contracts[..position].count(
+      other => other.shop == terms.shop and other.registered == terms.registered
+    )
+  expect after.covers[seniors].contract.id == "new"
   expect after.covers[..seniors] == before.covers[..seniors]
   expect after.settlements.map(s => s.payments.filter(payment => payment.rank < seniors))
     == before.settlements.map(s => s.payments.filter(payment => payment.rank < seniors))
@@ -192,8 +199,9 @@ test "every figure matches a model that hands out one cent at a time" (world: Wo
   expect_to_match_model(world)
 }
 
-test "a new contract changes nothing for its seniors" (world: World, terms: Terms) {
-  expect_seniors_unchanged(world, terms)
+test "a new contract changes nothing for its seniors" (world: World, terms: Terms, place: u8) {
+  expect_seniors_unchanged(world, terms, world.contracts.size)
+  expect_seniors_unchanged(world, terms, place)
 }
 
 test "one more refund is absorbed from the most junior claim upward" (world: World, entry: Entry) {
@@ -216,7 +224,8 @@ test "the same holds of crowded books" {
   for _ in 0..500 {
     world = crowded_world(edit rng)
     expect_to_match_model(world)
-    expect_seniors_unchanged(world, random_terms(edit rng))
+    terms = random_terms(edit rng)
+    for place in 0..=world.contracts.size { expect_seniors_unchanged(world, terms, place) }
     expect_juniors_to_absorb(world, random_entry(edit rng))
     covers = statement_of("bar", world.book()).covers
     if covers.count(cover => cover.replacement > 0) >= 2 { knock_on_cases += 1 }

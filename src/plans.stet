@@ -1,6 +1,8 @@
 // The library's entry point, which turns a book into a statement for each merchant.
+part comparisons
+
 import ./books { Amount, Book, Contract, Name, Receipt, Refund }
-import ./seniority { by_seniority, is_ranked, ranked_in_book }
+import ./seniority { by_seniority, has_distinct_ids, is_ranked, ranked_in_book }
 import ./settlements { Settlement }
 import ./statements { Statement }
 import ./supplies {
@@ -78,12 +80,6 @@ spec fn is_from(statement: Statement, book: Book) -> Bool {
 
 spec fn has_statement(statements: [Statement], merchant: Str) -> Bool {
   any statement in statements { statement.merchant == merchant }
-}
-
-spec fn has_distinct_ids(contracts: [Contract]) -> Bool {
-  every later in 0..contracts.size {
-    every earlier in 0..later { contracts[earlier].id != contracts[later].id }
-  }
 }
 
 spec fn totals_fit(receipts: [Receipt], refunds: [Refund]) -> Bool {

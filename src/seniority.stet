@@ -13,6 +13,12 @@ pub spec fn is_ranked(ranked: [Contract], listed: [Contract]) -> Bool {
   }
 }
 
+pub spec fn has_distinct_ids(contracts: [Contract]) -> Bool {
+  every later in 0..contracts.size {
+    every earlier in 0..later { contracts[earlier].id != contracts[later].id }
+  }
+}
+
 // Returns the contracts from the most senior down.
 pub fn by_seniority(contracts: [Contract]) -> List<Contract> {
   claim is_permutation(result, contracts) and is_ranked(result, contracts)
@@ -40,4 +46,51 @@ proof fn filter_keeps_order(listed: [Contract], merchant: Str, first: Contract, 
   if listed.size > 0 {
     filter_keeps_order(listed[..listed.size - 1], merchant, first, second)
   }
+}
+
+// A contract doesn't rank above one that's senior to it.
+pub proof fn only_seniors_above(
+  ranked: [Contract],
+  listed: [Contract],
+  rank: Int,
+  other: Contract,
+) {
+  require has_distinct_ids(listed), is_ranked(ranked, listed), 0 <= rank < ranked.size
+  claim if is_senior(ranked[rank], other, listed) { not ranked[..rank + 1].has(other) }
+}
+
+// `was` ranks some contracts without the one that's listed at `position`, and `now` may have it.
+// They agree until that one.
+pub proof fn same_seniors(
+  was: [Contract],
+  now: [Contract],
+  listed: [Contract],
+  position: Int,
+  count: Int,
+) {
+  decreases count
+  require has_distinct_ids(listed), 0 <= position < listed.size
+  require is_ranked(was, listed.without(position)), is_ranked(now, listed)
+  require every contract in was { now.has(contract) }
+  require every contract in now { contract == listed[position] or was.has(contract) }
+  require 0 <= count <= now.size, not now[..count].has(listed[position])
+  claim count <= was.size and was[..count] == now[..count]
+
+  if count > 0 {
+    same_seniors(was, now, listed, position, count - 1)
+    ranked_with_one_more(was, listed, position)
+    next_is_same(was, now, listed, count - 1)
+  }
+}
+
+proof fn ranked_with_one_more(ranked: [Contract], listed: [Contract], position: Int) {
+  require 0 <= position < listed.size, is_ranked(ranked, listed.without(position))
+  claim is_ranked(ranked, listed)
+}
+
+proof fn next_is_same(was: [Contract], now: [Contract], listed: [Contract], rank: Int) {
+  require has_distinct_ids(listed), is_ranked(was, listed), is_ranked(now, listed)
+  require 0 <= rank < now.size, rank <= was.size, was[..rank] == now[..rank]
+  require was.has(now[rank]), every contract in was { now.has(contract) }
+  claim rank < was.size and was[rank] == now[rank]
 }

@@ -1,0 +1,213 @@
+// The rules that compare the plans of two books. Nothing here runs.
+part of plans
+
+import ./division { allotted, are_same_settlements, opening_pots, unrefunded }
+import ./seniority { is_senior, only_seniors_above, same_seniors }
+
+// Whether `after` is `before` with one more contract, which it lists at this position.
+spec fn adds_contract(before: Book, after: Book, position: Int) -> Bool {
+  after.receipts == before.receipts
+    and after.refunds == before.refunds
+    and 0 <= position < after.contracts.size
+    and after.contracts.without(position) == before.contracts
+}
+
+// What `plan` claims of each statement that it returns.
+spec fn is_planned(statement: Statement, book: Book) -> Bool {
+  has_distinct_ids(book.contracts)
+    and is_from(statement, book)
+    and is_ranked(statement.contracts(), book.contracts)
+}
+
+// Whether the contract of this rank has the same cover and the same payments in both.
+spec fn is_unchanged(was: Statement, now: Statement, rank: Int) -> Bool {
+  0 <= rank < min(was.covers.size, now.covers.size)
+    and now.covers[rank] == was.covers[rank]
+    and now.settlements.size == was.settlements.size
+    and every at, settlement in now.settlements {
+      settlement.has_supply_of(was.settlements[at])
+        and settlement.paid_to(rank) == was.settlements[at].paid_to(rank)
+    }
+}
+
+spec fn spares_seniors(was: Statement, now: Statement, after: Book, position: Int) -> Bool {
+  require 0 <= position < after.contracts.size
+
+  added = after.contracts[position]
+  every rank, cover in now.covers {
+    if now.merchant != added.merchant or is_senior(cover.contract, added, after.contracts) {
+      is_unchanged(was, now, rank)
+    }
+  }
+}
+
+// Adding a contract changes nothing for its seniors, or for another merchant's contracts.
+pub proof fn a_junior_changes_nothing(before: Book, after: Book, position: Int) {
+  require adds_contract(before, after, position)
+  claim if plan(before) returns earlier and plan(after) returns later {
+    every was in earlier {
+      every now in later {
+        if now.merchant == was.merchant { spares_seniors(was, now, after, position) }
+      }
+    }
+  }
+}
+
+proof fn seniors_are_spared(
+  was: Statement,
+  now: Statement,
+  before: Book,
+  after: Book,
+  position: Int,
+) {
+  about spares_seniors(was, now, after, position), adds_contract(before, after, position)
+
+  require adds_contract(before, after, position)
+  require is_planned(was, before), is_planned(now, after), was.merchant == now.merchant
+
+  claim spares_seniors(was, now, after, position)
+
+  spec added = after.contracts[position]
+  prove every rank, cover in now.covers {
+    if now.merchant != added.merchant or is_senior(cover.contract, added, after.contracts) {
+      is_unchanged(was, now, rank)
+    }
+  } by {
+    has_own_contracts(now, after)
+    only_seniors_above(now.contracts(), after.contracts, rank, added)
+    same_supplies(was, now, before, after)
+    same_ranks(was, now, before, after, position, rank + 1)
+    same_cover(was, now, rank)
+  }
+}
+
+proof fn same_cover(was: Statement, now: Statement, rank: Int) {
+  require 0 <= rank < min(was.covers.size, now.covers.size)
+  require was.contracts()[..rank + 1] == now.contracts()[..rank + 1]
+  require have_same_supplies(was, now)
+  claim is_unchanged(was, now, rank)
+
+  spec pots = opening_pots(was.settlements)
+  prove opening_pots(now.settlements) == pots
+  prove was.contracts()[..rank] == now.contracts()[..rank]
+    and was.contracts()[rank] == now.contracts()[rank]
+  prove allotted(was.contracts(), rank, pots) == allotted(now.contracts(), rank, pots)
+  prove allotted(was.contracts(), rank, unrefunded(pots))
+    == allotted(now.contracts(), rank, unrefunded(pots))
+  prove every at, settlement in now.settlements {
+    settlement.paid_to(rank) == was.settlements[at].paid_to(rank)
+  }
+
+  prove now.covers[rank].covered == was.covers[rank].covered
+}
+
+// The contracts that rank above the added one are those that ranked first without it.
+proof fn same_ranks(
+  was: Statement,
+  now: Statement,
+  before: Book,
+  after: Book,
+  position: Int,
+  count: Int,
+) {
+  spec added = after.contracts[position]
+
+  require adds_contract(before, after, position), was.merchant == now.merchant
+  require is_planned(was, before), is_planned(now, after)
+  require 0 <= count <= now.covers.size, not now.contracts()[..count].has(added)
+
+  claim count <= was.covers.size and was.contracts()[..count] == now.contracts()[..count]
+
+  has_own_contracts(was, before)
+  has_own_contracts(now, after)
+  prove every contract in before.contracts { after.contracts.has(contract) }
+  prove every contract in after.contracts { contract == added or before.contracts.has(contract) }
+  same_seniors(was.contracts(), now.contracts(), after.contracts, position, count)
+}
+
+proof fn has_own_contracts(statement: Statement, book: Book) {
+  require is_from(statement, book)
+  claim every contract in statement.contracts() {
+    book.contracts.has(contract) and contract.merchant == statement.merchant
+  }
+
+  claim every contract in book.contracts {
+    contract.merchant != statement.merchant or statement.contracts().has(contract)
+  }
+
+  spec own = book.contracts.filter(contract => contract.merchant == statement.merchant)
+  prove is_permutation(statement.contracts(), own)
+  permutation_has_same_items(statement.contracts(), own)
+  filter_is(book.contracts, contract => contract.merchant == statement.merchant)
+}
+
+spec fn have_same_supplies(was: Statement, now: Statement) -> Bool {
+  now.settlements.size == was.settlements.size
+    and every at, settlement in now.settlements { settlement.has_supply_of(was.settlements[at]) }
+}
+
+proof fn same_supplies(was: Statement, now: Statement, before: Book, after: Book) {
+  require after.receipts == before.receipts, after.refunds == before.refunds
+  require was.merchant == now.merchant, is_from(was, before), is_from(now, after)
+  claim have_same_supplies(was, now)
+
+  spec refunds = before.refunds.filter(refund => refund.merchant == was.merchant)
+  same_settlements(was, now, before.receipts.filter(receipt => receipt.merchant == was.merchant))
+  bear_no_less(was, now, refunds, refunds, [], was.settlements.size)
+  bear_no_less(now, was, refunds, refunds, [], was.settlements.size)
+}
+
+spec fn have_same_settlements(was: Statement, now: Statement) -> Bool {
+  now.settlements.size == was.settlements.size and every at, settlement in now.settlements {
+    settlement.date == was.settlements[at].date
+      and settlement.network == was.settlements[at].network
+      and settlement.expected == was.settlements[at].expected
+  }
+}
+
+// Some receipts can only make one list of settlements.
+proof fn same_settlements(was: Statement, now: Statement, receipts: [Receipt]) {
+  require holds_receipts(was.settlements, receipts), holds_receipts(now.settlements, receipts)
+  claim have_same_settlements(was, now)
+
+  spec were = was.settlements.map(settlement => (settlement.date, settlement.network))
+  spec are = now.settlements.map(settlement => (settlement.date, settlement.network))
+  prove every place in were { are.has(place) }
+  prove every place in are { were.has(place) }
+  same_members_sorted(were, are, (a, b) => a.0 < b.0 or (a.0 == b.0 and a.1 < b.1))
+}
+
+// With `extra` refunds, each of the first `count` settlements bears at least what it did. That's
+// because those before it have borne no more than the extra ones besides.
+proof fn bear_no_less(
+  was: Statement,
+  now: Statement,
+  fewer: [Refund],
+  more: [Refund],
+  extra: [Refund],
+  count: Int,
+) {
+  decreases count
+  require have_same_settlements(was, now), 0 <= count <= was.settlements.size
+  require is_permutation(more, fewer + extra)
+  require bears_refunds(was.settlements, was.unrecovered_refunds, fewer)
+  require bears_refunds(now.settlements, now.unrecovered_refunds, more)
+  claim every at in 0..count { now.settlements[at].refunded >= was.settlements[at].refunded }
+  claim every later in was.settlements[count..] {
+    borne_by(now.settlements[..count], later.network)
+        - borne_by(was.settlements[..count], later.network)
+      <= refunds_through(extra, later.date, later.network)
+  }
+
+  if count > 0 {
+    bear_no_less(was, now, fewer, more, extra, count - 1)
+    spec last = was.settlements[count - 1]
+    prove refunds_through(more, last.date, last.network)
+      == refunds_through(fewer, last.date, last.network)
+        + refunds_through(extra, last.date, last.network)
+    prove every later in was.settlements[count..] {
+      refunds_through(extra, last.date, later.network)
+        <= refunds_through(extra, later.date, later.network)
+    }
+  }
+}
