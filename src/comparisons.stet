@@ -1,8 +1,11 @@
 // The rules that compare the plans of two books. Nothing here runs.
 part of plans
 
-import ./division { allotted, are_same_settlements, opening_pots, unrefunded }
-import ./seniority { is_senior, only_seniors_above, same_seniors }
+import ./division {
+  all_leave_less, allotted, draws_on_less, has_no_more, left_by, nothing_for_juniors,
+  are_same_settlements, opening_pots, unrefunded,
+}
+import ./seniority { is_senior, one_ranking, only_seniors_above, same_seniors }
 
 // Whether `after` is `before` with one more contract, which it lists at this position.
 spec fn adds_contract(before: Book, after: Book, position: Int) -> Bool {
@@ -79,6 +82,124 @@ proof fn seniors_are_spared(
     same_ranks(was, now, before, after, position, rank + 1)
     same_cover(was, now, rank)
   }
+}
+
+// Whether `after` is `before` with these refunds too, listed in any order.
+spec fn adds_refunds(before: Book, after: Book, extra: [Refund]) -> Bool {
+  after.receipts == before.receipts
+    and after.contracts == before.contracts
+    and is_permutation(after.refunds, before.refunds + extra)
+}
+
+// No contract has more cover in `now`, and the merchant keeps no more of any settlement. If a
+// contract gets less of one, then the merchant and all junior contracts get nothing of it.
+spec fn falls_on_juniors(was: Statement, now: Statement) -> Bool {
+  now.contracts() == was.contracts()
+    and have_same_settlements(was, now)
+    and (every rank, cover in now.covers { cover.covered <= was.covers[rank].covered })
+    and every at, settlement in now.settlements {
+      settlement.merchant_keeps <= was.settlements[at].merchant_keeps
+        and every rank in 0..now.covers.size {
+          settlement.paid_to(rank) >= was.settlements[at].paid_to(rank)
+            or has_nothing_below(settlement, rank, now.covers.size)
+        }
+    }
+}
+
+spec fn has_nothing_below(settlement: Settlement, rank: Int, count: Int) -> Bool {
+  settlement.merchant_keeps == 0
+    and every junior in rank + 1..count { settlement.paid_to(junior) == 0 }
+}
+
+// More refunds help nobody, and are absorbed from the most junior claim upward.
+pub proof fn refunds_help_nobody(before: Book, after: Book, extra: [Refund]) {
+  require adds_refunds(before, after, extra)
+  claim if plan(before) returns earlier and plan(after) returns later {
+    every was in earlier {
+      every now in later {
+        if now.merchant == was.merchant { falls_on_juniors(was, now) }
+      }
+    }
+  }
+}
+
+proof fn juniors_absorb(
+  was: Statement,
+  now: Statement,
+  before: Book,
+  after: Book,
+  extra: [Refund],
+) {
+  about falls_on_juniors(was, now), adds_refunds(before, after, extra)
+
+  require adds_refunds(before, after, extra)
+  require is_planned(was, before), is_planned(now, after), was.merchant == now.merchant
+
+  claim falls_on_juniors(was, now)
+
+  has_own_contracts(was, before)
+  has_own_contracts(now, after)
+  one_ranking(was.contracts(), now.contracts(), after.contracts)
+  less_supply(was, now, before, after, extra)
+  divides_less(was, now)
+}
+
+proof fn less_supply(was: Statement, now: Statement, before: Book, after: Book, extra: [Refund]) {
+  require adds_refunds(before, after, extra)
+  require is_from(was, before), is_from(now, after), was.merchant == now.merchant
+  claim have_same_settlements(was, now)
+  claim has_no_more(opening_pots(now.settlements), opening_pots(was.settlements))
+
+  spec fewer = before.refunds.filter(refund => refund.merchant == was.merchant)
+  spec more = after.refunds.filter(refund => refund.merchant == was.merchant)
+  spec own_extra = extra.filter(refund => refund.merchant == was.merchant)
+  permutation_filter(
+    after.refunds,
+    before.refunds + extra,
+    refund => refund.merchant == was.merchant,
+  )
+  filter_join(before.refunds, extra, refund => refund.merchant == was.merchant)
+  same_settlements(was, now, before.receipts.filter(receipt => receipt.merchant == was.merchant))
+  bear_no_less(was, now, fewer, more, own_extra, was.settlements.size)
+}
+
+proof fn divides_less(was: Statement, now: Statement) {
+  spec ranked = was.contracts()
+  spec pots = opening_pots(was.settlements)
+  spec poorer = opening_pots(now.settlements)
+
+  require now.contracts() == ranked, have_same_settlements(was, now), has_no_more(poorer, pots)
+
+  claim falls_on_juniors(was, now)
+
+  all_leave_less(ranked, poorer, pots)
+  prove every rank, cover in now.covers { cover.covered <= was.covers[rank].covered } by {
+    all_leave_less(ranked[..rank], poorer, pots)
+    draws_on_less(ranked[rank], left_by(ranked[..rank], poorer), left_by(ranked[..rank], pots))
+    cover_is_allotted(was, rank)
+    cover_is_allotted(now, rank)
+  }
+
+  prove every at, settlement in now.settlements {
+    every rank in 0..now.covers.size {
+      if settlement.paid_to(rank) < was.settlements[at].paid_to(rank) {
+        has_nothing_below(settlement, rank, now.covers.size)
+      }
+    }
+  } by {
+    all_leave_less(ranked[..rank], poorer, pots)
+    draws_on_less(ranked[rank], left_by(ranked[..rank], poorer), left_by(ranked[..rank], pots))
+    nothing_for_juniors(ranked, rank, poorer, at)
+  }
+}
+
+proof fn cover_is_allotted(statement: Statement, rank: Int) {
+  require 0 <= rank < statement.covers.size
+
+  spec amounts = allotted(statement.contracts(), rank, opening_pots(statement.settlements))
+  claim statement.covers[rank].covered.units == amounts.sum()
+
+  prove every at, settlement in statement.settlements { settlement.paid_to(rank) == amounts[at] }
 }
 
 proof fn same_cover(was: Statement, now: Statement, rank: Int) {

@@ -122,3 +122,103 @@ pub proof fn one_more_contract(ranked: [Contract], junior: Contract, pots: [Pot]
 
   prove every rank in 0..=ranked.size { (ranked + [junior])[..rank] == ranked[..rank] }
 }
+
+// The cents that are left where the contract may draw.
+pub spec fn within_reach(contract: Contract, pots: [Pot]) -> Int {
+  pots.sum(pot => if contract.reaches(pot.network, pot.date) { pot.left } else { 0 })
+}
+
+// Whether `poorer` has the same settlements as `pots`, with no more left of any and none overdrawn.
+pub spec fn has_no_more(poorer: [Pot], pots: [Pot]) -> Bool {
+  are_same_settlements(poorer, pots) and every at, pot in poorer { 0 <= pot.left <= pots[at].left }
+}
+
+pub proof fn draws_all_it_can(contract: Contract, pots: [Pot]) {
+  require every pot in pots { pot.left >= 0 }
+  claim drawn(contract, pots).sum() == min(due_to(contract, pots), within_reach(contract, pots))
+
+  prove pots.sum(pot => own_part(contract, pot)) <= due_to(contract, pots)
+  prove within_reach(contract, pots)
+    == pots.sum(pot => own_part(contract, pot)) + pots.sum(pot => spare(contract, pot))
+
+  drawn_so_far(contract, pots, pots.size)
+}
+
+proof fn drawn_so_far(contract: Contract, pots: [Pot], count: Int) {
+  decreases count
+  require 0 <= count <= pots.size
+  claim drawn(contract, pots)[..count].sum()
+    == pots[..count].sum(pot => own_part(contract, pot))
+      + min(pots[..count].sum(pot => spare(contract, pot)), max(lacking(contract, pots, 0), 0))
+
+  if count > 0 { drawn_so_far(contract, pots, count - 1) }
+}
+
+// With less to draw on, a contract gets no more in all, and leaves no more of any pot. It only gets
+// less of one if it leaves nothing of that one.
+pub proof fn draws_on_less(contract: Contract, poorer: [Pot], pots: [Pot]) {
+  require has_no_more(poorer, pots)
+
+  spec was = drawn(contract, pots)
+  spec now = drawn(contract, poorer)
+  claim now.sum() <= was.sum()
+  claim every at, pot in poorer {
+    0 <= pot.left - now[at] <= pots[at].left - was[at]
+      and (now[at] >= was[at] or now[at] == pot.left)
+  }
+
+  due_ignores_what_is_left(contract, poorer, pots)
+  draws_all_it_can(contract, pots)
+  draws_all_it_can(contract, poorer)
+  prove within_reach(contract, poorer) <= within_reach(contract, pots)
+  prove every at, pot in poorer { share_in(contract, pot) == share_in(contract, pots[at]) }
+  prove every at in 0..pots.size {
+    lacking(contract, poorer, at) >= lacking(contract, pots, at)
+  } by {
+    prove poorer[at..].sum(pot => own_part(contract, pot))
+      <= pots[at..].sum(pot => own_part(contract, pot))
+    prove poorer[..at].sum(pot => own_part(contract, pot) + spare(contract, pot))
+      <= pots[..at].sum(pot => own_part(contract, pot) + spare(contract, pot))
+  }
+}
+
+pub proof fn all_leave_less(ranked: [Contract], poorer: [Pot], pots: [Pot]) {
+  require has_no_more(poorer, pots)
+  claim has_no_more(left_by(ranked, poorer), left_by(ranked, pots))
+
+  if ranked.last() is some(junior) {
+    spec seniors = ranked[..ranked.size - 1]
+    all_leave_less(seniors, poorer, pots)
+    draws_on_less(junior, left_by(seniors, poorer), left_by(seniors, pots))
+  }
+}
+
+// Contracts only ever take from a pot.
+pub proof fn juniors_leave_less(ranked: [Contract], count: Int, pots: [Pot]) {
+  require 0 <= count <= ranked.size, every pot in pots { pot.left >= 0 }
+  claim has_no_more(left_by(ranked, pots), left_by(ranked[..count], pots))
+
+  all_leave_less(ranked, pots, pots)
+  if count < ranked.size {
+    spec seniors = ranked[..ranked.size - 1]
+    juniors_leave_less(seniors, count, pots)
+    prove seniors[..count] == ranked[..count]
+  } else {
+    prove ranked[..count] == ranked
+  }
+}
+
+// If a contract empties a pot, then nothing of it goes to a junior one or to the merchant.
+pub proof fn nothing_for_juniors(ranked: [Contract], rank: Int, pots: [Pot], at: Int) {
+  require 0 <= rank < ranked.size, 0 <= at < pots.size, every pot in pots { pot.left >= 0 }
+  require allotted(ranked, rank, pots)[at] == left_by(ranked[..rank], pots)[at].left
+  claim left_by(ranked, pots)[at].left == 0
+  claim every junior in rank + 1..ranked.size { allotted(ranked, junior, pots)[at] == 0 } by {
+    juniors_leave_less(ranked[..junior], rank + 1, pots)
+    prove ranked[..junior][..rank + 1] == ranked[..rank + 1]
+  }
+
+  one_more_contract(ranked[..rank], ranked[rank], pots)
+  prove ranked[..rank] + [ranked[rank]] == ranked[..rank + 1]
+  juniors_leave_less(ranked, rank + 1, pots)
+}

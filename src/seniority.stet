@@ -94,3 +94,13 @@ proof fn next_is_same(was: [Contract], now: [Contract], listed: [Contract], rank
   require was.has(now[rank]), every contract in was { now.has(contract) }
   claim rank < was.size and was[rank] == now[rank]
 }
+
+// Some contracts have only one ranking.
+pub proof fn one_ranking(was: [Contract], now: [Contract], listed: [Contract]) {
+  require has_distinct_ids(listed), is_ranked(was, listed), is_ranked(now, listed)
+  require every contract in was { now.has(contract) }
+  require every contract in now { was.has(contract) }
+  claim was == now
+
+  same_members_sorted(was, now, (a, b) => is_senior(a, b, listed))
+}
