@@ -2,9 +2,11 @@
 part of plans
 
 import ./division {
-  all_leave_less, allotted, draws_on_less, has_no_more, left_by, nothing_for_juniors,
-  are_same_settlements, opening_pots, unrefunded,
+  all_leave_less, allotted, draws_all_it_can, due_ignores_what_is_left, juniors_leave_less,
+  within_reach, draws_on_less, has_no_more, left_by, nothing_for_juniors, are_same_settlements,
+  opening_pots, unrefunded,
 }
+import ./statements { free_for }
 import ./seniority { is_senior, one_ranking, only_seniors_above, same_seniors }
 
 // Whether `after` is `before` with one more contract, which it lists at this position.
@@ -82,6 +84,73 @@ proof fn seniors_are_spared(
     same_ranks(was, now, before, after, position, rank + 1)
     same_cover(was, now, rank)
   }
+}
+
+// `added` is covered in `now` for all that the merchant kept in `was` where it may draw, or in
+// full.
+spec fn gets_what_was_free(was: Statement, now: Statement, added: Contract) -> Bool {
+  any cover in now.covers {
+    cover.contract == added
+      and (cover.shortfall == 0 or cover.covered.units >= free_for(added, was.settlements))
+  }
+}
+
+// What a merchant is told it can still promise is really there, however the new contract ranks.
+pub proof fn free_money_is_there(before: Book, after: Book, position: Int) {
+  require adds_contract(before, after, position)
+
+  spec added = after.contracts[position]
+  claim if plan(before) returns earlier and plan(after) returns later {
+    every was in earlier {
+      every now in later {
+        if was.merchant == added.merchant and now.merchant == added.merchant {
+          gets_what_was_free(was, now, added)
+        }
+      }
+    }
+  }
+}
+
+proof fn added_is_covered(
+  was: Statement,
+  now: Statement,
+  added: Contract,
+  before: Book,
+  after: Book,
+  position: Int,
+) {
+  about gets_what_was_free(was, now, added), adds_contract(before, after, position)
+
+  require adds_contract(before, after, position), added == after.contracts[position]
+  require is_planned(was, before), is_planned(now, after)
+  require was.merchant == added.merchant, now.merchant == added.merchant
+
+  claim gets_what_was_free(was, now, added)
+
+  has_own_contracts(now, after)
+  same_supplies(was, now, before, after)
+  if now.contracts().find_where(contract => contract == added) is some(rank) {
+    same_ranks(was, now, before, after, position, rank)
+    draws_what_was_free(was, now, rank)
+  }
+}
+
+proof fn draws_what_was_free(was: Statement, now: Statement, rank: Int) {
+  require 0 <= rank < now.covers.size, rank <= was.covers.size
+  require was.contracts()[..rank] == now.contracts()[..rank], have_same_supplies(was, now)
+
+  spec cover = now.covers[rank]
+  claim cover.shortfall == 0 or cover.covered.units >= free_for(cover.contract, was.settlements)
+
+  spec pots = opening_pots(was.settlements)
+  spec left = left_by(was.contracts()[..rank], pots)
+  prove opening_pots(now.settlements) == pots
+  juniors_leave_less(was.contracts(), rank, pots)
+  prove every at, settlement in was.settlements { settlement.merchant_keeps.units <= left[at].left }
+  prove free_for(cover.contract, was.settlements) <= within_reach(cover.contract, left)
+  due_ignores_what_is_left(cover.contract, left, pots)
+  draws_all_it_can(cover.contract, left)
+  cover_is_allotted(now, rank)
 }
 
 // Whether `after` is `before` with these refunds too, listed in any order.

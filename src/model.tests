@@ -1,6 +1,6 @@
 // Tries generated books against a slow model, and against the rules that compare two books.
 import random
-import ./books { Book }
+import ./books { Amount, Book, Contract }
 import ./plans { plan }
 import ./statements { Statement }
 import ./worlds {
@@ -177,6 +177,21 @@ fn expect_seniors_unchanged(world: World, terms: Terms, place: Size) {
     == before.settlements.map(s => s.payments.filter(payment => payment.rank < seniors))
 }
 
+// A new contract for all that the merchant keeps of the settlements that it names is covered in
+// full.
+fn expect_free_money_to_be_there(world: World, terms: Terms) {
+  var book = world.book()
+  settlements = statement_of(terms.shop.name, book).settlements
+  var free: Amount = 0
+  for at, (day, network) in world.places(terms.shop) {
+    if terms.names(day, network) { free += settlements[at].merchant_keeps }
+  }
+
+  book.contracts.push(Contract { ..world.contract(terms, "new"), promise: :fixed(free) })
+  covers = statement_of(terms.shop.name, book).covers
+  expect covers.filter(cover => cover.contract.id == "new").map(cover => cover.covered) == [free]
+}
+
 // One more refund helps nobody, and reaches a contract only after those below it.
 fn expect_juniors_to_absorb(world: World, entry: Entry) {
   before = statement_of(entry.shop.name, world.book())
@@ -204,6 +219,10 @@ test "a new contract changes nothing for its seniors" (world: World, terms: Term
   expect_seniors_unchanged(world, terms, place)
 }
 
+test "what a merchant can still promise is really there" (world: World, terms: Terms) {
+  expect_free_money_to_be_there(world, terms)
+}
+
 test "one more refund is absorbed from the most junior claim upward" (world: World, entry: Entry) {
   expect_juniors_to_absorb(world, entry)
 }
@@ -226,6 +245,7 @@ test "the same holds of crowded books" {
     expect_to_match_model(world)
     terms = random_terms(edit rng)
     for place in 0..=world.contracts.size { expect_seniors_unchanged(world, terms, place) }
+    expect_free_money_to_be_there(world, terms)
     expect_juniors_to_absorb(world, random_entry(edit rng))
     covers = statement_of("bar", world.book()).covers
     if covers.count(cover => cover.replacement > 0) >= 2 { knock_on_cases += 1 }

@@ -145,7 +145,7 @@ spec fn ends_at(settlement: Settlement, rank: Int) -> Bool {
 }
 
 // The cents that the merchant keeps of the settlements that this contract reaches.
-spec fn free_for(contract: Contract, settlements: [Settlement]) -> Int {
+pub spec fn free_for(contract: Contract, settlements: [Settlement]) -> Int {
   settlements.sum(settlement => if contract.reaches(settlement.network, settlement.date) {
     settlement.merchant_keeps.units
   } else {
