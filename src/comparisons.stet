@@ -78,7 +78,6 @@ proof fn seniors_are_spared(
       is_unchanged(was, now, rank)
     }
   } by {
-    has_own_contracts(now, after)
     only_seniors_above(now.contracts(), after.contracts, rank, added)
     same_supplies(was, now, before, after)
     same_ranks(was, now, before, after, position, rank + 1)
@@ -127,7 +126,6 @@ proof fn added_is_covered(
 
   claim gets_what_was_free(was, now, added)
 
-  has_own_contracts(now, after)
   same_supplies(was, now, before, after)
   if now.contracts().find_where(contract => contract == added) is some(rank) {
     same_ranks(was, now, before, after, position, rank)
@@ -222,12 +220,6 @@ proof fn less_supply(was: Statement, now: Statement, before: Book, after: Book, 
   spec fewer = before.refunds.filter(refund => refund.merchant == was.merchant)
   spec more = after.refunds.filter(refund => refund.merchant == was.merchant)
   spec own_extra = extra.filter(refund => refund.merchant == was.merchant)
-  permutation_filter(
-    after.refunds,
-    before.refunds + extra,
-    refund => refund.merchant == was.merchant,
-  )
-  filter_join(before.refunds, extra, refund => refund.merchant == was.merchant)
   same_settlements(was, now, before.receipts.filter(receipt => receipt.merchant == was.merchant))
   bear_no_less(was, now, fewer, more, own_extra, was.settlements.size)
 }
@@ -243,7 +235,6 @@ proof fn divides_less(was: Statement, now: Statement) {
 
   all_leave_less(ranked, poorer, pots)
   prove every rank, cover in now.covers { cover.covered <= was.covers[rank].covered } by {
-    all_leave_less(ranked[..rank], poorer, pots)
     draws_on_less(ranked[rank], left_by(ranked[..rank], poorer), left_by(ranked[..rank], pots))
     cover_is_allotted(was, rank)
     cover_is_allotted(now, rank)
@@ -256,7 +247,6 @@ proof fn divides_less(was: Statement, now: Statement) {
       }
     }
   } by {
-    all_leave_less(ranked[..rank], poorer, pots)
     draws_on_less(ranked[rank], left_by(ranked[..rank], poorer), left_by(ranked[..rank], pots))
     nothing_for_juniors(ranked, rank, poorer, at)
   }
@@ -267,8 +257,6 @@ proof fn cover_is_allotted(statement: Statement, rank: Int) {
 
   spec amounts = allotted(statement.contracts(), rank, opening_pots(statement.settlements))
   claim statement.covers[rank].covered.units == amounts.sum()
-
-  prove every at, settlement in statement.settlements { settlement.paid_to(rank) == amounts[at] }
 }
 
 proof fn same_cover(was: Statement, now: Statement, rank: Int) {
@@ -279,11 +267,7 @@ proof fn same_cover(was: Statement, now: Statement, rank: Int) {
 
   spec pots = opening_pots(was.settlements)
   prove opening_pots(now.settlements) == pots
-  prove was.contracts()[..rank] == now.contracts()[..rank]
-    and was.contracts()[rank] == now.contracts()[rank]
   prove allotted(was.contracts(), rank, pots) == allotted(now.contracts(), rank, pots)
-  prove allotted(was.contracts(), rank, unrefunded(pots))
-    == allotted(now.contracts(), rank, unrefunded(pots))
   prove every at, settlement in now.settlements {
     settlement.paid_to(rank) == was.settlements[at].paid_to(rank)
   }
@@ -310,8 +294,6 @@ proof fn same_ranks(
 
   has_own_contracts(was, before)
   has_own_contracts(now, after)
-  prove every contract in before.contracts { after.contracts.has(contract) }
-  prove every contract in after.contracts { contract == added or before.contracts.has(contract) }
   same_seniors(was.contracts(), now.contracts(), after.contracts, position, count)
 }
 
@@ -327,8 +309,6 @@ proof fn has_own_contracts(statement: Statement, book: Book) {
 
   spec own = book.contracts.filter(contract => contract.merchant == statement.merchant)
   prove is_permutation(statement.contracts(), own)
-  permutation_has_same_items(statement.contracts(), own)
-  filter_is(book.contracts, contract => contract.merchant == statement.merchant)
 }
 
 spec fn have_same_supplies(was: Statement, now: Statement) -> Bool {
@@ -363,7 +343,6 @@ proof fn same_settlements(was: Statement, now: Statement, receipts: [Receipt]) {
   spec were = was.settlements.map(settlement => (settlement.date, settlement.network))
   spec are = now.settlements.map(settlement => (settlement.date, settlement.network))
   prove every place in were { are.has(place) }
-  prove every place in are { were.has(place) }
   same_members_sorted(were, are, (a, b) => a.0 < b.0 or (a.0 == b.0 and a.1 < b.1))
 }
 

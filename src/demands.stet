@@ -140,7 +140,6 @@ pub proof fn draws_by_the_rule(
   }
 
   due_ignores_what_is_left(contract, pots, opening)
-  prove every at, pot in pots { share_in(contract, pot) == share_in(contract, opening[at]) }
   prove every at, pot in pots {
     demand.own_part(left, at) == division.own_part(contract, pot)
       and demand.spare(left, at) == division.spare(contract, pot)

@@ -119,8 +119,6 @@ pub proof fn one_more_contract(ranked: [Contract], junior: Contract, pots: [Pot]
     left_by(ranked + [junior], pots)[at].left
       == left_by(ranked, pots)[at].left - drawn(junior, left_by(ranked, pots))[at]
   }
-
-  prove every rank in 0..=ranked.size { (ranked + [junior])[..rank] == ranked[..rank] }
 }
 
 // The cents that are left where the contract may draw.

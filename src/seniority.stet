@@ -30,22 +30,6 @@ pub fn by_seniority(contracts: [Contract]) -> List<Contract> {
 pub proof fn ranked_in_book(ranked: [Contract], listed: [Contract], merchant: Str) {
   require is_ranked(ranked, listed.filter(contract => contract.merchant == merchant))
   claim is_ranked(ranked, listed)
-
-  prove every junior in 0..ranked.size {
-    every senior in 0..junior { is_senior(ranked[senior], ranked[junior], listed) }
-  } by {
-    filter_keeps_order(listed, merchant, ranked[senior], ranked[junior])
-  }
-}
-
-proof fn filter_keeps_order(listed: [Contract], merchant: Str, first: Contract, second: Contract) {
-  claim if appears_before(listed.filter(contract => contract.merchant == merchant), first, second) {
-    appears_before(listed, first, second)
-  }
-
-  if listed.size > 0 {
-    filter_keeps_order(listed[..listed.size - 1], merchant, first, second)
-  }
 }
 
 // A contract doesn't rank above one that's senior to it.
@@ -76,23 +60,7 @@ pub proof fn same_seniors(
   require 0 <= count <= now.size, not now[..count].has(listed[position])
   claim count <= was.size and was[..count] == now[..count]
 
-  if count > 0 {
-    same_seniors(was, now, listed, position, count - 1)
-    ranked_with_one_more(was, listed, position)
-    next_is_same(was, now, listed, count - 1)
-  }
-}
-
-proof fn ranked_with_one_more(ranked: [Contract], listed: [Contract], position: Int) {
-  require 0 <= position < listed.size, is_ranked(ranked, listed.without(position))
-  claim is_ranked(ranked, listed)
-}
-
-proof fn next_is_same(was: [Contract], now: [Contract], listed: [Contract], rank: Int) {
-  require has_distinct_ids(listed), is_ranked(was, listed), is_ranked(now, listed)
-  require 0 <= rank < now.size, rank <= was.size, was[..rank] == now[..rank]
-  require was.has(now[rank]), every contract in was { now.has(contract) }
-  claim rank < was.size and was[rank] == now[rank]
+  if count > 0 { same_seniors(was, now, listed, position, count - 1) }
 }
 
 // Some contracts have only one ranking.

@@ -274,6 +274,7 @@ fn differences(before: [Amount], after: [Amount]) -> (Amount, Amount) {
 
   var falls: Amount = 0, rises: Amount = 0
   for at, was in before {
+    // Each total is exact for the amounts so far.
     invariant falls.units == range_list(0, at).sum(i => max(before[i].units - after[i].units, 0))
     invariant rises.units == range_list(0, at).sum(i => max(after[i].units - before[i].units, 0))
     invariant falls.units <= before[..at].sum(amount => amount.units)
@@ -302,10 +303,6 @@ fn pay_each(edit settlements: List<Settlement>, rank: Size, contract: Contract, 
   }
 
   for at, amount in amounts {
-    invariant every i in 0..at {
-      settlements[i].is_after_paying((old settlements)[i], rank, contract, amounts[i])
-    }
-
     invariant every i in at..amounts.size { settlements[i] == (old settlements)[i] }
     invariant every other: Size {
       total_paid(settlements, other)
