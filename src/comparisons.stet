@@ -1,13 +1,9 @@
-// The rules that compare the plans of two books. Nothing here runs.
+// The rules that compare the plans of two books. Nothing here runs, and comparison_lemmas.stet has
+// their proofs.
 part of plans
 
-import ./division {
-  all_leave_less, allotted, draws_all_it_can, due_ignores_what_is_left, juniors_leave_less,
-  within_reach, draws_on_less, has_no_more, left_by, nothing_for_juniors, are_same_settlements,
-  opening_pots, unrefunded,
-}
+import ./seniority { is_senior }
 import ./statements { free_for }
-import ./seniority { is_senior, one_ranking, only_seniors_above, same_seniors }
 
 // Whether `after` is `before` with one more contract, which it lists at this position.
 spec fn adds_contract(before: Book, after: Book, position: Int) -> Bool {
@@ -15,35 +11,6 @@ spec fn adds_contract(before: Book, after: Book, position: Int) -> Bool {
     and after.refunds == before.refunds
     and 0 <= position < after.contracts.size
     and after.contracts.without(position) == before.contracts
-}
-
-// What `plan` claims of each statement that it returns.
-spec fn is_planned(statement: Statement, book: Book) -> Bool {
-  has_distinct_ids(book.contracts)
-    and is_from(statement, book)
-    and is_ranked(statement.contracts(), book.contracts)
-}
-
-// Whether the contract of this rank has the same cover and the same payments in both.
-spec fn is_unchanged(was: Statement, now: Statement, rank: Int) -> Bool {
-  0 <= rank < min(was.covers.size, now.covers.size)
-    and now.covers[rank] == was.covers[rank]
-    and now.settlements.size == was.settlements.size
-    and every at, settlement in now.settlements {
-      settlement.has_supply_of(was.settlements[at])
-        and settlement.paid_to(rank) == was.settlements[at].paid_to(rank)
-    }
-}
-
-spec fn spares_seniors(was: Statement, now: Statement, after: Book, position: Int) -> Bool {
-  require 0 <= position < after.contracts.size
-
-  added = after.contracts[position]
-  every rank, cover in now.covers {
-    if now.merchant != added.merchant or is_senior(cover.contract, added, after.contracts) {
-      is_unchanged(was, now, rank)
-    }
-  }
 }
 
 // Adding a contract changes nothing for its seniors, or for another merchant's contracts.
@@ -58,40 +25,26 @@ pub proof fn a_junior_changes_nothing(before: Book, after: Book, position: Int) 
   }
 }
 
-proof fn seniors_are_spared(
-  was: Statement,
-  now: Statement,
-  before: Book,
-  after: Book,
-  position: Int,
-) {
-  about spares_seniors(was, now, after, position), adds_contract(before, after, position)
+spec fn spares_seniors(was: Statement, now: Statement, after: Book, position: Int) -> Bool {
+  require 0 <= position < after.contracts.size
 
-  require adds_contract(before, after, position)
-  require is_planned(was, before), is_planned(now, after), was.merchant == now.merchant
-
-  claim spares_seniors(was, now, after, position)
-
-  spec added = after.contracts[position]
-  prove every rank, cover in now.covers {
+  added = after.contracts[position]
+  every rank, cover in now.covers {
     if now.merchant != added.merchant or is_senior(cover.contract, added, after.contracts) {
       is_unchanged(was, now, rank)
     }
-  } by {
-    only_seniors_above(now.contracts(), after.contracts, rank, added)
-    same_supplies(was, now, before, after)
-    same_ranks(was, now, before, after, position, rank + 1)
-    same_cover(was, now, rank)
   }
 }
 
-// `added` is covered in `now` for all that the merchant kept in `was` where it may draw, or in
-// full.
-spec fn gets_what_was_free(was: Statement, now: Statement, added: Contract) -> Bool {
-  any cover in now.covers {
-    cover.contract == added
-      and (cover.shortfall == 0 or cover.covered.units >= free_for(added, was.settlements))
-  }
+// Whether the contract of this rank has the same cover and the same payments in both.
+spec fn is_unchanged(was: Statement, now: Statement, rank: Int) -> Bool {
+  0 <= rank < min(was.covers.size, now.covers.size)
+    and now.covers[rank] == was.covers[rank]
+    and now.settlements.size == was.settlements.size
+    and every at, settlement in now.settlements {
+      settlement.has_supply_of(was.settlements[at])
+        and settlement.paid_to(rank) == was.settlements[at].paid_to(rank)
+    }
 }
 
 // What a merchant is told it can still promise is really there, however the new contract ranks.
@@ -110,45 +63,13 @@ pub proof fn free_money_is_there(before: Book, after: Book, position: Int) {
   }
 }
 
-proof fn added_is_covered(
-  was: Statement,
-  now: Statement,
-  added: Contract,
-  before: Book,
-  after: Book,
-  position: Int,
-) {
-  about gets_what_was_free(was, now, added), adds_contract(before, after, position)
-
-  require adds_contract(before, after, position), added == after.contracts[position]
-  require is_planned(was, before), is_planned(now, after)
-  require was.merchant == added.merchant, now.merchant == added.merchant
-
-  claim gets_what_was_free(was, now, added)
-
-  same_supplies(was, now, before, after)
-  if now.contracts().find_where(contract => contract == added) is some(rank) {
-    same_ranks(was, now, before, after, position, rank)
-    draws_what_was_free(was, now, rank)
+// `added` is covered in `now` for all that the merchant kept in `was` where it may draw, or in
+// full.
+spec fn gets_what_was_free(was: Statement, now: Statement, added: Contract) -> Bool {
+  any cover in now.covers {
+    cover.contract == added
+      and (cover.shortfall == 0 or cover.covered.units >= free_for(added, was.settlements))
   }
-}
-
-proof fn draws_what_was_free(was: Statement, now: Statement, rank: Int) {
-  require 0 <= rank < now.covers.size, rank <= was.covers.size
-  require was.contracts()[..rank] == now.contracts()[..rank], have_same_supplies(was, now)
-
-  spec cover = now.covers[rank]
-  claim cover.shortfall == 0 or cover.covered.units >= free_for(cover.contract, was.settlements)
-
-  spec pots = opening_pots(was.settlements)
-  spec left = left_by(was.contracts()[..rank], pots)
-  prove opening_pots(now.settlements) == pots
-  juniors_leave_less(was.contracts(), rank, pots)
-  prove every at, settlement in was.settlements { settlement.merchant_keeps.units <= left[at].left }
-  prove free_for(cover.contract, was.settlements) <= within_reach(cover.contract, left)
-  due_ignores_what_is_left(cover.contract, left, pots)
-  draws_all_it_can(cover.contract, left)
-  cover_is_allotted(now, rank)
 }
 
 // Whether `after` is `before` with these refunds too, listed in any order.
@@ -156,6 +77,18 @@ spec fn adds_refunds(before: Book, after: Book, extra: [Refund]) -> Bool {
   after.receipts == before.receipts
     and after.contracts == before.contracts
     and is_permutation(after.refunds, before.refunds + extra)
+}
+
+// More refunds help nobody, and are absorbed from the most junior claim upward.
+pub proof fn refunds_help_nobody(before: Book, after: Book, extra: [Refund]) {
+  require adds_refunds(before, after, extra)
+  claim if plan(before) returns earlier and plan(after) returns later {
+    every was in earlier {
+      every now in later {
+        if now.merchant == was.merchant { falls_on_juniors(was, now) }
+      }
+    }
+  }
 }
 
 // No contract has more cover in `now`, and the merchant keeps no more of any settlement. If a
@@ -173,160 +106,6 @@ spec fn falls_on_juniors(was: Statement, now: Statement) -> Bool {
     }
 }
 
-spec fn has_nothing_below(settlement: Settlement, rank: Int, count: Int) -> Bool {
-  settlement.merchant_keeps == 0
-    and every junior in rank + 1..count { settlement.paid_to(junior) == 0 }
-}
-
-// More refunds help nobody, and are absorbed from the most junior claim upward.
-pub proof fn refunds_help_nobody(before: Book, after: Book, extra: [Refund]) {
-  require adds_refunds(before, after, extra)
-  claim if plan(before) returns earlier and plan(after) returns later {
-    every was in earlier {
-      every now in later {
-        if now.merchant == was.merchant { falls_on_juniors(was, now) }
-      }
-    }
-  }
-}
-
-proof fn juniors_absorb(
-  was: Statement,
-  now: Statement,
-  before: Book,
-  after: Book,
-  extra: [Refund],
-) {
-  about falls_on_juniors(was, now), adds_refunds(before, after, extra)
-
-  require adds_refunds(before, after, extra)
-  require is_planned(was, before), is_planned(now, after), was.merchant == now.merchant
-
-  claim falls_on_juniors(was, now)
-
-  has_own_contracts(was, before)
-  has_own_contracts(now, after)
-  one_ranking(was.contracts(), now.contracts(), after.contracts)
-  less_supply(was, now, before, after, extra)
-  divides_less(was, now)
-}
-
-proof fn less_supply(was: Statement, now: Statement, before: Book, after: Book, extra: [Refund]) {
-  require adds_refunds(before, after, extra)
-  require is_from(was, before), is_from(now, after), was.merchant == now.merchant
-  claim have_same_settlements(was, now)
-  claim has_no_more(opening_pots(now.settlements), opening_pots(was.settlements))
-
-  spec fewer = before.refunds.filter(refund => refund.merchant == was.merchant)
-  spec more = after.refunds.filter(refund => refund.merchant == was.merchant)
-  spec own_extra = extra.filter(refund => refund.merchant == was.merchant)
-  same_settlements(was, now, before.receipts.filter(receipt => receipt.merchant == was.merchant))
-  bear_no_less(was, now, fewer, more, own_extra, was.settlements.size)
-}
-
-proof fn divides_less(was: Statement, now: Statement) {
-  spec ranked = was.contracts()
-  spec pots = opening_pots(was.settlements)
-  spec poorer = opening_pots(now.settlements)
-
-  require now.contracts() == ranked, have_same_settlements(was, now), has_no_more(poorer, pots)
-
-  claim falls_on_juniors(was, now)
-
-  all_leave_less(ranked, poorer, pots)
-  prove every rank, cover in now.covers { cover.covered <= was.covers[rank].covered } by {
-    draws_on_less(ranked[rank], left_by(ranked[..rank], poorer), left_by(ranked[..rank], pots))
-    cover_is_allotted(was, rank)
-    cover_is_allotted(now, rank)
-  }
-
-  prove every at, settlement in now.settlements {
-    every rank in 0..now.covers.size {
-      if settlement.paid_to(rank) < was.settlements[at].paid_to(rank) {
-        has_nothing_below(settlement, rank, now.covers.size)
-      }
-    }
-  } by {
-    draws_on_less(ranked[rank], left_by(ranked[..rank], poorer), left_by(ranked[..rank], pots))
-    nothing_for_juniors(ranked, rank, poorer, at)
-  }
-}
-
-proof fn cover_is_allotted(statement: Statement, rank: Int) {
-  require 0 <= rank < statement.covers.size
-
-  spec amounts = allotted(statement.contracts(), rank, opening_pots(statement.settlements))
-  claim statement.covers[rank].covered.units == amounts.sum()
-}
-
-proof fn same_cover(was: Statement, now: Statement, rank: Int) {
-  require 0 <= rank < min(was.covers.size, now.covers.size)
-  require was.contracts()[..rank + 1] == now.contracts()[..rank + 1]
-  require have_same_supplies(was, now)
-  claim is_unchanged(was, now, rank)
-
-  spec pots = opening_pots(was.settlements)
-  prove opening_pots(now.settlements) == pots
-  prove allotted(was.contracts(), rank, pots) == allotted(now.contracts(), rank, pots)
-  prove every at, settlement in now.settlements {
-    settlement.paid_to(rank) == was.settlements[at].paid_to(rank)
-  }
-
-  prove now.covers[rank].covered == was.covers[rank].covered
-}
-
-// The contracts that rank above the added one are those that ranked first without it.
-proof fn same_ranks(
-  was: Statement,
-  now: Statement,
-  before: Book,
-  after: Book,
-  position: Int,
-  count: Int,
-) {
-  spec added = after.contracts[position]
-
-  require adds_contract(before, after, position), was.merchant == now.merchant
-  require is_planned(was, before), is_planned(now, after)
-  require 0 <= count <= now.covers.size, not now.contracts()[..count].has(added)
-
-  claim count <= was.covers.size and was.contracts()[..count] == now.contracts()[..count]
-
-  has_own_contracts(was, before)
-  has_own_contracts(now, after)
-  same_seniors(was.contracts(), now.contracts(), after.contracts, position, count)
-}
-
-proof fn has_own_contracts(statement: Statement, book: Book) {
-  require is_from(statement, book)
-  claim every contract in statement.contracts() {
-    book.contracts.has(contract) and contract.merchant == statement.merchant
-  }
-
-  claim every contract in book.contracts {
-    contract.merchant != statement.merchant or statement.contracts().has(contract)
-  }
-
-  spec own = book.contracts.filter(contract => contract.merchant == statement.merchant)
-  prove is_permutation(statement.contracts(), own)
-}
-
-spec fn have_same_supplies(was: Statement, now: Statement) -> Bool {
-  now.settlements.size == was.settlements.size
-    and every at, settlement in now.settlements { settlement.has_supply_of(was.settlements[at]) }
-}
-
-proof fn same_supplies(was: Statement, now: Statement, before: Book, after: Book) {
-  require after.receipts == before.receipts, after.refunds == before.refunds
-  require was.merchant == now.merchant, is_from(was, before), is_from(now, after)
-  claim have_same_supplies(was, now)
-
-  spec refunds = before.refunds.filter(refund => refund.merchant == was.merchant)
-  same_settlements(was, now, before.receipts.filter(receipt => receipt.merchant == was.merchant))
-  bear_no_less(was, now, refunds, refunds, [], was.settlements.size)
-  bear_no_less(now, was, refunds, refunds, [], was.settlements.size)
-}
-
 spec fn have_same_settlements(was: Statement, now: Statement) -> Bool {
   now.settlements.size == was.settlements.size and every at, settlement in now.settlements {
     settlement.date == was.settlements[at].date
@@ -335,48 +114,7 @@ spec fn have_same_settlements(was: Statement, now: Statement) -> Bool {
   }
 }
 
-// Some receipts can only make one list of settlements.
-proof fn same_settlements(was: Statement, now: Statement, receipts: [Receipt]) {
-  require holds_receipts(was.settlements, receipts), holds_receipts(now.settlements, receipts)
-  claim have_same_settlements(was, now)
-
-  spec were = was.settlements.map(settlement => (settlement.date, settlement.network))
-  spec are = now.settlements.map(settlement => (settlement.date, settlement.network))
-  prove every place in were { are.has(place) }
-  same_members_sorted(were, are, (a, b) => a.0 < b.0 or (a.0 == b.0 and a.1 < b.1))
-}
-
-// With `extra` refunds, each of the first `count` settlements bears at least what it did. That's
-// because those before it have borne no more than the extra ones besides.
-proof fn bear_no_less(
-  was: Statement,
-  now: Statement,
-  fewer: [Refund],
-  more: [Refund],
-  extra: [Refund],
-  count: Int,
-) {
-  decreases count
-  require have_same_settlements(was, now), 0 <= count <= was.settlements.size
-  require is_permutation(more, fewer + extra)
-  require bears_refunds(was.settlements, was.unrecovered_refunds, fewer)
-  require bears_refunds(now.settlements, now.unrecovered_refunds, more)
-  claim every at in 0..count { now.settlements[at].refunded >= was.settlements[at].refunded }
-  claim every later in was.settlements[count..] {
-    borne_by(now.settlements[..count], later.network)
-        - borne_by(was.settlements[..count], later.network)
-      <= refunds_through(extra, later.date, later.network)
-  }
-
-  if count > 0 {
-    bear_no_less(was, now, fewer, more, extra, count - 1)
-    spec last = was.settlements[count - 1]
-    prove refunds_through(more, last.date, last.network)
-      == refunds_through(fewer, last.date, last.network)
-        + refunds_through(extra, last.date, last.network)
-    prove every later in was.settlements[count..] {
-      refunds_through(extra, last.date, later.network)
-        <= refunds_through(extra, later.date, later.network)
-    }
-  }
+spec fn has_nothing_below(settlement: Settlement, rank: Int, count: Int) -> Bool {
+  settlement.merchant_keeps == 0
+    and every junior in rank + 1..count { settlement.paid_to(junior) == 0 }
 }

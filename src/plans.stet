@@ -1,5 +1,5 @@
 // The library's entry point, which turns a book into a statement for each merchant.
-part comparisons
+part comparisons, comparison_lemmas
 
 import ./books { Amount, Book, Contract, Name, Receipt, Refund }
 import ./seniority { by_seniority, has_distinct_ids, is_ranked, ranked_in_book }
