@@ -43,6 +43,8 @@ Each has the answer that the program gives today.
   go in the byte order of their names.
 - A percentage is rounded down to the cent in each settlement, so percentages that add up to 100 or
   less always fit.
-- Receipts with the same merchant, network and date add up to one settlement.
+- Receipts with the same merchant, network and date add up to one settlement, which is listed even
+  if they come to nothing.
+- Statements are in the byte order of their merchants' names.
 - Names and ids are compared exactly, so `Visa` and `visa` are different networks.
 - A book in which two contracts have the same id is refused, since one promise might be paid twice.

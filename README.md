@@ -74,29 +74,55 @@ pub fn print_instructions(book_json: [u8]) {
 
 ## What's proved
 
-For every book that `plan` accepts:
+For every book that `plan` accepts (src/plans.stet and src/statements.stet):
 
-- Each settlement is divided to the cent among refunds, payments and the merchant.
-- A payment goes only to the payee of one of that merchant's contracts, on a date and a network that
-  the contract names, and never before its registration.
-- A contract's payments and its shortfall add up to exactly what it was promised.
-- Contracts rank by registration date, and none is short while the merchant or a junior contract
-  gets money that it could draw on.
-- Covering one more contract leaves the cover and the payments of all those before it as they were.
-  The new one gets what the merchant was to keep where it may draw, up to what it's due. What the
-  merchant can still promise is the total that it keeps.
+- Each merchant that the book mentions has one statement, and nobody else has any. It lists each
+  date and network that has a receipt once, in order, with the total of those receipts.
 - No receipt, refund or contract is lost, counted twice or given to another merchant. Each settlement
   bears as much as it can of its network's outstanding refunds, and the rest is reported.
-- When less is left for a contract, it never gets more in all. It only gets less of a settlement if
-  it leaves nothing of that one for junior contracts or the merchant.
+- Each settlement is divided to the cent among refunds, payments and the merchant. What the merchant
+  can still promise is the total that it keeps.
+- A payment goes only to the payee of one of that merchant's contracts, on a date and a network that
+  the contract names, and never before its registration. A contract has at most one in a settlement.
+- A contract's payments and its shortfall add up to exactly what it was promised.
+- Contracts rank by registration date, and then as the book lists them. None is short while the
+  merchant or a junior contract gets money that it could draw on.
+- Each payment is exactly what the rule in src/division.stet gives. From what refunds and its seniors
+  leave, a percentage takes its share of each settlement, rounded down. Fixed sums and replacement
+  cover come from the earliest settlements that the contract may draw on.
+- *Displaced* and *Replacement* are how those payments differ from what the same rule gives with no
+  refunds.
 
-`plan` never overflows or panics, and it accepts every book whose contract ids differ and whose
-totals fit.
+For any two books that `plan` accepts, and that differ only in this way (src/comparisons.stet):
+
+- **One more contract, listed anywhere.** Its seniors, and other merchants' contracts, keep their
+  cover and each of their payments. It gets at least what the merchant was to keep where it may draw,
+  up to what it's due.
+- **More refunds.** No contract gets more in all, and the merchant keeps no more of any settlement. A
+  contract only gets less of a settlement if its juniors and the merchant get nothing of that one.
+
+`plan` never overflows or panics. It accepts every book whose contract ids differ and in which each
+merchant's totals fit.
+
+The command plans the book that its JSON reader returned. If it exits with 0, other than for
+`--help`, it has printed the whole report of that plan, in the form that was asked for. The `--json`
+report reads back as every statement, in order, with all of its figures.
+
+The proofs take the claims of Stet's own libraries as given, and don't cover running out of memory.
 
 ## What's only tested
 
-Generated books are compared with a model that hands out one cent at a time. That's what checks the
-order of contracts that were registered on the same date, the *Displaced* and *Replacement* figures,
-and exactly which settlements a whole book's payments come from. Other tests compare two whole books
-that differ by one contract or one refund. Reading JSON, both kinds of output and the exit codes are
-tested by examples. The ranges of amounts, percentages and dates are checked as a book is read.
+- **The tables.** They're read back for generated books, and every cell is compared with the
+  statements. Their layout is tested by examples.
+- **The JSON's field names, and how it spells numbers and dates.** The proof reads the report back
+  with Stet's own reader, so what another program sees is tested by examples.
+- **Reading a book,** from a file or from standard input, by examples and generated books. The
+  refusals' messages and exit codes are tested by examples.
+- **That the order of receipts and refunds doesn't matter,** and that percentages which add up to 100
+  fit when nothing else claims the receipts, on generated books.
+
+As a check on the proved rule itself, generated books are also compared with a separate model that
+hands out one cent at a time. They have fractional percentages, and six dates that may fall anywhere
+in the calendar, but only small amounts. Large ones are tested by examples.
+
+The ranges of amounts, percentages and dates are checked at run time, as a book is read.
