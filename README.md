@@ -51,15 +51,17 @@ settlements, and 20,000 times 3,650 took about 2 seconds.
 
 ## The library
 
-`plans.plan` takes a `Book` (src/books.stet), and returns a `Statement` (src/statements.stet) for
-each merchant. It does no input or output.
+To use it in another Stet project, run `stet add DIR bank/card_claims` there. DIR is this folder, and
+`bank` is any scope that you choose. [card_claims.stet](card_claims.stet) lists what you can import.
+
+`plan` takes a `Book` (src/books.stet), and returns a `Statement` (src/statements.stet) for each
+merchant. It does no input or output.
 
 ```stet
-import /src/books { Book }
-import /src/plans
+import bank/card_claims { Book, plan }
 
 pub fn print_instructions(book_json: [u8]) {
-  for statement in plans.plan(Book.from_json(book_json)) {
+  for statement in plan(Book.from_json(book_json)) {
     for settlement in statement.settlements {
       for payment in settlement.payments {
         Console.print("{settlement.date}: pay {payment.amount} to {payment.payee}")

@@ -41,7 +41,7 @@ pub data Book {
 pub Book is Json
 
 // An unknown field is refused, since a misspelled "refunds" would overstate everyone's cover.
-pub fn Book.from_json(source: [u8]) -> Book { json.decode_strict<Book>(source) }
+pub fn Book.from_json(source: [u8]) -> Book fails json.Error { json.decode_strict<Book>(source) }
 
 // Whether the contract has a right to its merchant's settlement on this network and date. Money
 // that settles before a contract is registered is no longer the merchant's to promise.

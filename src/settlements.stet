@@ -56,7 +56,7 @@ pub spec fn Settlement.is_after_paying(
 }
 
 // Moves money from the merchant's part to a contract. A payment of nothing isn't listed.
-pub fn Settlement.pay(edit self, rank: Size, contract: Contract, amount: Amount) {
+internal fn Settlement.pay(edit self, rank: Size, contract: Contract, amount: Amount) {
   require amount <= @merchant_keeps
   claim @is_after_paying(old self, rank, contract, amount)
 

@@ -154,7 +154,11 @@ pub spec fn free_for(contract: Contract, settlements: [Settlement]) -> Int {
 }
 
 // A statement with no contracts yet, so that the merchant keeps all that isn't refunded.
-pub fn Statement.new(merchant: Name, supplies: [Supply], unrecovered_refunds: Amount) -> Statement {
+internal fn Statement.new(
+  merchant: Name,
+  supplies: [Supply],
+  unrecovered_refunds: Amount,
+) -> Statement {
   proved require supplies.sum(supply => supply.expected.units) <= Int.max_value()
   proved require every later in 0..supplies.size {
     every earlier in 0..later { comes_before(supplies[earlier], supplies[later]) }
@@ -189,7 +193,7 @@ pub fn Statement.can_promise(self) -> Amount {
 }
 
 // Covers a contract that's junior to all those so far, out of what the merchant was to keep.
-pub fn Statement.add(edit self, contract: Contract) {
+internal fn Statement.add(edit self, contract: Contract) {
   require contract.merchant == @merchant
   require @covers.is_empty() or @covers[@covers.size - 1].contract.registered <= contract.registered
 
