@@ -21,19 +21,38 @@ Each has the answer that the program gives today.
 6. **Who remembers what has been paid?** The bank. Every settlement in a book is treated as still to
    come, and a fixed sum as still owed. Arrears of a percentage contract can be carried into the
    next book as a fixed contract with the same registration date, listed next to it.
+7. **What about a percentage contract that has been paid ahead?** A book can't say so, and the next
+   one pays it again. Say it has 50% of 100.00 on each of 5, 12 and 19 March, and the 12th is wholly
+   refunded. It gets 100.00 on the 5th, half of that as replacement. A new book without the 5th gives
+   it 100.00 on the 19th, so it has 200.00 where 150.00 was promised. Until this is settled, the bank
+   has to list such a contract as a fixed sum for what it's still owed. The alternative is a field
+   for what a contract has been paid ahead.
+8. **Can a merchant still promise a settlement whose date has passed?** It's told that it can, since
+   a book doesn't say what day it is, but a contract that's registered after that date gets nothing
+   of it. That's so even if the book already has such a contract, and it's short. The bank has to
+   leave past settlements out. The alternative is to give the book a date, and refuse earlier ones.
+9. **Should a name that matches no receipt be refused?** It isn't, since the receipts may not be
+   forecast yet. But a contract for 100% of `Visa`, where the receipts say `visa`, is then due
+   nothing and shows no shortfall, and the merchant is told that it can promise all of that money.
+   The alternative is for the book to list its merchants and networks.
+10. **Is a receipt or a refund that's listed twice a mistake?** It's counted twice, since two sales
+    can be alike. So receipts that are sent twice double what the merchant can promise. The
+    alternative is to give each an id, as contracts have.
 
 ## Rules that must always hold
 1. Every settlement is divided to the cent. Refunds, payments and what the merchant keeps add up to
    what was expected, and none of them is negative.
 2. Adding a junior contract never reduces a senior one's cover, or changes any of its payments.
 3. A contract draws only on its own merchant's receipts, on the dates and networks that it names.
-4. Nobody is paid more than they were promised, and whatever they aren't paid is reported as a
-   shortfall.
-5. A contract is never short while the merchant or a junior contract gets money that it names.
+4. No plan pays anyone more than its book promises them (but see question 7), and whatever they
+   aren't paid is reported as a shortfall.
+5. A contract is never short while the merchant or a junior contract gets money that it names, and
+   that doesn't settle before its registration.
 6. A refund takes the merchant's part of a settlement first, and then the contracts' parts, from the
    most junior upward. It never improves anyone's cover.
 7. What a merchant is told it can still promise is really there: a new contract for that much,
-   which names those settlements, is covered in full.
+   which names those settlements and is registered by their dates, is covered in full (see
+   question 8).
 
 ## Other rules
 - Contracts that were registered on the same date rank in the order in which they're listed.

@@ -34,7 +34,8 @@ Pay on      Network  Contract  Payee   Amount
 ```
 
 *Displaced* is what refunds made a contract lose in some settlements, and *Replacement* is what it
-gets from others instead. What the merchant keeps of a settlement is what it can still promise of it.
+gets from others instead. What the merchant keeps of a settlement is what it can still promise of it,
+to a contract that's registered by that settlement's date.
 
 A book has `receipts`, and may have `contracts` and `refunds`. Each entry needs all the fields that
 the example shows, and no others are allowed.
@@ -45,9 +46,12 @@ the example shows, and no others are allowed.
   Its `dates` are one or more periods, which include both ends.
 
 The exit code is 1 if the book is refused, 2 for a wrong option or a file that can't be read, and 3
-if the output couldn't be written. The book is held in memory. Two million receipts of 10,000
-merchants took about 4 seconds and 1 GB. A merchant's time grows with its contracts times its
-settlements, and 20,000 times 3,650 took about 2 seconds.
+if the output couldn't be written, or 141 if that's because a pipe was closed.
+
+The book and its whole report are held in memory. Two million receipts of 10,000 merchants took about
+4 seconds and 1 GB. A merchant's time grows with its contracts times its settlements, and 20,000
+fixed sums times 3,650 took about 3 seconds. A percentage has a payment in each settlement that it
+names, so 1,000 of those times 3,650 took 1.4 GB.
 
 ## The library
 
@@ -111,6 +115,10 @@ The command plans the book that its JSON reader returned. If it exits with 0, ot
 report reads back as every statement, in order, with all of its figures.
 
 The proofs take the claims of Stet's own libraries as given, and don't cover running out of memory.
+They also take each book at its word. Nothing checks that its settlements are still to come, that its
+names are spelled alike or that no receipt was sent twice. Nor does one book know what an earlier one
+paid, so **a percentage contract that was paid ahead can be paid again**. Questions 7 to 10 in
+[NOTES.md](NOTES.md) have examples.
 
 ## What's only tested
 
