@@ -112,3 +112,23 @@ test "a reader that goes away ends the tool with 141" with scenarios {
     expect process.wait_for_exit(1m) == 141
   })
 }
+
+test "a settlement that's past can't be promised" with scenarios {
+  book = `
+    {"today": "2027-03-06", "receipts": [
+      {"merchant": "bakery", "network": "visa", "date": "2027-03-05", "amount": 100.00},
+      {"merchant": "bakery", "network": "visa", "date": "2027-03-12", "amount": 100.00}
+    ]}
+    `
+  expected = """
+    Merchant           bakery
+    Can still promise  100.00
+
+    Settles     Network  Expected  Refunded  Claimed  Merchant keeps
+    2027-03-12  visa       100.00      0.00     0.00          100.00
+
+    """
+  with_tool(() => {
+    expect run_command("", input: book) == CommandResult { stdout: expected }
+  })
+}
