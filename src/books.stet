@@ -36,6 +36,7 @@ pub data Book {
   receipts: List<Receipt>,
   contracts: List<Contract> = [],
   refunds: List<Refund> = [],
+  today: Date? = none,  // Settlements before it are past, and those on it are still to come.
 }
 
 pub Book is Json

@@ -9,6 +9,7 @@ import ./statements { free_for }
 spec fn adds_contract(before: Book, after: Book, position: Int) -> Bool {
   after.receipts == before.receipts
     and after.refunds == before.refunds
+    and after.today == before.today
     and 0 <= position < after.contracts.size
     and after.contracts.without(position) == before.contracts
 }
@@ -72,10 +73,47 @@ spec fn gets_what_was_free(was: Statement, now: Statement, added: Contract) -> B
   }
 }
 
+// So in a book with `today`, all that a merchant is told it can still promise is there for a
+// contract that's registered on that day.
+pub proof fn all_of_it_can_be_promised(before: Book, after: Book, position: Int) {
+  require adds_contract(before, after, position)
+
+  spec added = after.contracts[position]
+  claim if plan(before) returns earlier and plan(after) returns later {
+    every was in earlier {
+      every now in later {
+        if before.today == added.registered
+            and now.merchant == added.merchant
+            and takes_up_the_offer(added, was) {
+          is_covered_in_full(added, now)
+        }
+      }
+    }
+  }
+}
+
+// Whether the contract is for no more than the statement's merchant can still promise, and names
+// each settlement of which the merchant keeps anything.
+spec fn takes_up_the_offer(contract: Contract, statement: Statement) -> Bool {
+  contract.merchant == statement.merchant
+    and contract.promise is :fixed(sum)
+    and sum.units <= statement.settlements.sum(settlement => settlement.merchant_keeps.units)
+    and every settlement in statement.settlements {
+      settlement.merchant_keeps == 0
+        or (contract.networks.has(settlement.network)
+          and any period in contract.dates { period.from <= settlement.date <= period.through })
+    }
+}
+
+spec fn is_covered_in_full(contract: Contract, statement: Statement) -> Bool {
+  any cover in statement.covers { cover.contract == contract and cover.shortfall == 0 }
+}
+
 // Whether `after` is `before` with these refunds too, listed in any order.
 spec fn adds_refunds(before: Book, after: Book, extra: [Refund]) -> Bool {
   after.receipts == before.receipts
     and after.contracts == before.contracts
+    and after.today == before.today
     and is_permutation(after.refunds, before.refunds + extra)
 }
 

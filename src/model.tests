@@ -1,6 +1,6 @@
 // Tries generated books against a slow model, and against the rules that compare two books.
 import random
-import ./books { Amount, Book, Contract }
+import ./books { Amount, Book, Contract, Period }
 import ./plans { plan }
 import ./statements { Statement }
 import ./worlds {
@@ -192,6 +192,24 @@ fn expect_free_money_to_be_there(world: World, terms: Terms) {
   expect covers.filter(cover => cover.contract.id == "new").map(cover => cover.covered) == [free]
 }
 
+// A contract for all that the merchant can still promise, registered today, is covered in full.
+fn expect_the_offer_to_hold(world: World, shop: Shop, today: Day) {
+  var book = World { ..world, today }.book()
+  offer = statement_of(shop.name, book).can_promise()
+  book.contracts.push(Contract {
+    id: "new",
+    merchant: shop.name,
+    payee: "Lender",
+    registered: world.date(today),
+    promise: :fixed(offer),
+    networks: Network.all.map(network => copy network.label),
+    dates: [Period { from: world.date(0), through: world.date(day_count - 1) }],
+  })
+
+  covers = statement_of(shop.name, book).covers
+  expect covers.filter(cover => cover.contract.id == "new").map(cover => cover.covered) == [offer]
+}
+
 // One more refund helps nobody, and reaches a contract only after those below it.
 fn expect_juniors_to_absorb(world: World, entry: Entry) {
   before = statement_of(entry.shop.name, world.book())
@@ -221,6 +239,10 @@ test "a new contract changes nothing for its seniors" (world: World, terms: Term
 
 test "what a merchant can still promise is really there" (world: World, terms: Terms) {
   expect_free_money_to_be_there(world, terms)
+}
+
+test "all of it can be promised today" (world: World, shop: Shop, today: Day) {
+  expect_the_offer_to_hold(world, shop, today)
 }
 
 test "one more refund is absorbed from the most junior claim upward" (world: World, entry: Entry) {

@@ -42,6 +42,7 @@ pub data World {
   receipts: List<Entry>,
   refunds: List<Entry>,
   contracts: List<Terms>,
+  today: Day? = none,
 }
 
 fn money(cents: Int) -> Amount { Money.units(cents) }
@@ -84,6 +85,7 @@ pub fn World.book(self) -> Book {
       amount: money(e.cents),
     }),
     contracts: List.filled_by(@contracts.size, at => @contract(@contracts[at], "{at}")),
+    today: @today.map(day => @date(day)),
   }
 }
 
