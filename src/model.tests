@@ -4,7 +4,8 @@ import ./books { Amount, Book, Contract, Period }
 import ./plans { plan }
 import ./statements { Statement }
 import ./worlds {
-  Day, Entry, Network, Shop, Terms, World, crowded_world, day_count, random_entry, random_terms,
+  Day, Entry, Network, Shop, Terms, World, crowded_world, day_count, partway_world, random_entry,
+  random_terms,
 }
 
 // The model lays out every cent of a shop's receipts, earliest first, and marks them one at a time.
@@ -35,6 +36,8 @@ fn Terms.share_of(self, cents: Int) -> Int {
 // `dues` has each contract's position in the book and what it's due, from the most senior down.
 data Outcome { coins: List<Coin> = [], dues: List<(Int, Int)> = [], unrecovered: Int = 0 }
 
+fn World.is_to_come(self, day: Day) -> Bool { day >= (@today else 0) }
+
 fn World.model(self, shop: Shop) -> Outcome {
   var outcome = Outcome {}
   for day in 0..day_count {
@@ -57,6 +60,8 @@ fn World.model(self, shop: Shop) -> Outcome {
       }
     }
   }
+
+  outcome.coins.retain(coin => @is_to_come(coin.day))
 
   for day in 0..day_count {
     for at, terms in @contracts {
@@ -97,7 +102,7 @@ fn Outcome.held_in(self, place: Place, owner: Owner) -> Int {
 
 fn World.places(self, shop: Shop) -> List<Place> {
   var places = List<Place>()
-  for day in 0..day_count {
+  for day in (@today else 0)..day_count {
     for network in Network.all {
       if @receipts.any(e => e.shop == shop and e.day == day and e.network == network) {
         places.push((day, network))
@@ -154,7 +159,7 @@ fn expect_to_match_model(world: World) {
 
 fn statement_of(merchant: Str, book: Book) -> Statement {
   plan(book).first_where(statement => statement.merchant == merchant)
-    else Statement.new(merchant, [], 0)
+    else Statement.new(merchant, [], 0, book.today)
 }
 
 // A new contract changes nothing for those that rank above it, wherever the book lists it.
@@ -274,4 +279,17 @@ test "the same holds of crowded books" {
   }
 
   expect knock_on_cases >= 100
+}
+
+test "and of crowded books that are partway through their dates" {
+  var rng = random.new(3)
+  for _ in 0..500 {
+    world = partway_world(edit rng)
+    expect_to_match_model(world)
+    terms = random_terms(edit rng)
+    expect_seniors_unchanged(world, terms, rng.below(7))
+    expect_free_money_to_be_there(world, terms)
+    expect_the_offer_to_hold(world, :bar, rng.below(day_count))
+    expect_juniors_to_absorb(world, random_entry(edit rng))
+  }
 }

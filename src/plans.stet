@@ -1,6 +1,7 @@
 // The library's entry point, which turns a book into a statement for each merchant.
 part comparisons, comparison_lemmas
 
+import time { Date }
 import ./books { Amount, Book, Contract, Name, Receipt, Refund }
 import ./seniority { by_seniority, has_distinct_ids, is_ranked, ranked_in_book }
 import ./settlements { Settlement }
@@ -30,8 +31,8 @@ spec fn accounts_for(
   opaque
 
   is_permutation(statement.contracts(), contracts)
-    and holds_receipts(statement.settlements, receipts)
-    and bears_refunds(statement.settlements, statement.unrecovered_refunds, refunds)
+    and holds_receipts(statement.all_settlements(), receipts)
+    and bears_refunds(statement.all_settlements(), statement.unrecovered_refunds, refunds)
 }
 
 // A Statement never lists a date and a network twice, so this leaves only one list of settlements.
@@ -107,6 +108,11 @@ pub fn plan(book: Book) -> List<Statement> {
     every statement in result { is_from(statement, book) }
   }
 
+  // A settlement is only listed, and so only paid out or offered, if it's still to come.
+  claim if succeeds {
+    every statement in result { statement.is_as_of(book.today) }
+  }
+
   // Contracts rank by registration date, and then as the book lists them.
   claim if succeeds {
     every statement in result { is_ranked(statement.contracts(), book.contracts) }
@@ -157,7 +163,7 @@ pub fn plan(book: Book) -> List<Statement> {
     prove own_refunds == book.refunds.filter(refund => refund.merchant == merchant)
     prove own_contracts == book.contracts.filter(contract => contract.merchant == merchant)
     prove if totals_fit(book.receipts, book.refunds) { totals_fit(own_receipts, own_refunds) }
-    statement = statement_for(merchant, own_receipts, own_refunds, own_contracts)
+    statement = statement_for(merchant, own_receipts, own_refunds, own_contracts, book.today)
     proof ranked_in_book(statement.contracts(), book.contracts, merchant)
     statements.push(statement)
   }
@@ -201,13 +207,17 @@ fn statement_for(
   receipts: [Receipt],
   refunds: [Refund],
   contracts: [Contract],
+  today: Date?,
 ) -> Statement {
   proved require every contract in contracts { contract.merchant == merchant }
   claim if succeeds {
     result.merchant == merchant and accounts_for(result, receipts, refunds, contracts)
   }
 
-  claim if succeeds { is_ranked(result.contracts(), contracts) }
+  claim if succeeds {
+    is_ranked(result.contracts(), contracts) and result.is_as_of(today)
+  }
+
   claim succeeds == totals_fit(receipts, refunds)
 
   // Once these two totals fit, no later sum can overflow.
@@ -215,7 +225,8 @@ fn statement_for(
   asked = total(refunds.map(refund => refund.amount)) else fail Refusal.too_large(merchant)
 
   supplies = after_refunds(gather(receipts), refunds)
-  var statement = Statement.new(merchant, supplies, asked - supplies.sum(supply => supply.refunded))
+  unrecovered = asked - supplies.sum(supply => supply.refunded)
+  var statement = Statement.new(merchant, supplies, unrecovered, today)
   ranked = by_seniority(contracts)
   spec opening = statement
   for rank, contract in ranked {
@@ -223,21 +234,22 @@ fn statement_for(
       and statement.unrecovered_refunds == opening.unrecovered_refunds
     invariant statement.covers.size == rank
       and every senior in 0..rank { statement.covers[senior].contract == ranked[senior] }
-    invariant statement.settlements.size == supplies.size
-    invariant every at, settlement in statement.settlements {
-      settlement.has_supply_of(opening.settlements[at])
+    invariant statement.is_as_of(today) and statement.all_settlements().size == supplies.size
+    invariant every at, settlement in statement.all_settlements() {
+      settlement.has_supply_of(opening.all_settlements()[at])
     }
 
     statement.add(contract)
   }
 
   prove statement.contracts() == ranked
-  proof same_totals(statement.settlements, supplies)
-  prove every at, settlement in statement.settlements {
-    borne_by(statement.settlements[..at], settlement.network)
+  spec settlements = statement.all_settlements()
+  proof same_totals(settlements, supplies)
+  prove every at, settlement in settlements {
+    borne_by(settlements[..at], settlement.network)
       == refunded_on(supplies[..at], settlement.network)
   } by {
-    same_totals(statement.settlements[..at], supplies[..at])
+    same_totals(settlements[..at], supplies[..at])
   }
 
   statement

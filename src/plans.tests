@@ -1,5 +1,5 @@
 import ./books { Money, Percent }
-import ./samples { contract, receipt, refund }
+import ./samples { contract, march, receipt, refund }
 import ./worlds { Millionths }
 
 fn Statement.ranking(self) -> List<Name> { @covers.map(cover => cover.contract.id) }
@@ -41,6 +41,20 @@ test "refunds that no settlement can bear are reported" {
 
   expect plan(book)[0].unrecovered_refunds == 35
   expect plan(book)[0].can_promise() == 50
+}
+
+test "a past settlement isn't listed, and only the refunds that it couldn't bear carry on" {
+  book = Book {
+    receipts: [receipt(5, 100), receipt(12, 100), receipt(19, 100)],
+    refunds: [refund(4, 130)],
+  }
+
+  expect plan(Book { ..book, today: march(12) })[0].settlements.map(s => (s.date, s.refunded))
+    == [(march(12), 30), (march(19), 0)]
+
+  [statement] = plan(Book { ..book, today: march(20) }) else panic("there's one merchant")
+  expect statement.settlements.is_empty()
+  expect statement.can_promise() == 0 and statement.unrecovered_refunds == 0
 }
 
 test "a contract that's listed twice is refused" {

@@ -1,4 +1,5 @@
 // One merchant's settlements, divided among its contracts from the most senior down.
+import time { Date }
 import ./books { Amount, Contract, Name }
 import ./demands { Demand, draws_by_the_rule, refunds_fall_on_juniors }
 import ./division {
@@ -21,16 +22,15 @@ pub data Cover {
 // A contract's rank is its position in `covers`.
 pub type Statement {
   pub readonly merchant: Name,
-  pub readonly settlements: List<Settlement>,
+  pub readonly settlements: List<Settlement>,  // those that are still to come
   pub readonly covers: List<Cover>,
   pub readonly unrecovered_refunds: Amount,  // refunds that no settlement could bear
   kept_without_refunds: List<Amount>,        // each `merchant_keeps`, had there been no refunds
+  past: List<Settlement>,                    // those before today, which aren't divided
 }
   // **Once each.** Settlements are in order of date and then network, so none is listed twice. Each
   // has at most one payment for a contract, from the most senior down, and no payment of nothing.
-  claim every later in 0..@settlements.size {
-    every earlier in 0..later { @settlements[earlier].comes_before(@settlements[later]) }
-  }
+  claim is_in_order(@past + @settlements)
   claim every settlement in @settlements { pays_each_once(settlement.payments) }
 
   // **To the cent.** Refunds, payments and the merchant's part add up to each settlement.
@@ -83,7 +83,21 @@ pub type Statement {
   }
 
   // So that no sum of these settlements' parts can overflow.
-  claim total_expected(@settlements) <= Int.max_value()
+  claim total_expected(@past) + total_expected(@settlements) <= Int.max_value()
+
+// Those that are past, and then those to come.
+pub spec fn Statement.all_settlements(self) -> [Settlement] { @past + @settlements }
+
+// Whether it lists just the settlements that are dated today or later, or all of them if there's no
+// such day.
+pub spec fn Statement.is_as_of(self, today: Date?) -> Bool {
+  if today is some(day) {
+    (every settlement in @past { settlement.date < day })
+      and every settlement in @settlements { settlement.date >= day }
+  } else {
+    @past.is_empty()
+  }
+}
 
 // Its contracts, from the most senior down.
 pub spec fn Statement.contracts(self) -> [Contract] { contracts_of(@covers) }
@@ -122,6 +136,12 @@ spec fn total_fall(before: [Int], after: [Int]) -> Int {
 
 spec fn cents(amounts: [Amount]) -> [Int] { amounts.map(amount => amount.units) }
 
+spec fn is_in_order(settlements: [Settlement]) -> Bool {
+  every later in 0..settlements.size {
+    every earlier in 0..later { settlements[earlier].comes_before(settlements[later]) }
+  }
+}
+
 spec fn pays_each_once(payments: [Payment]) -> Bool {
   every later, payment in payments {
     payment.amount > 0 and every earlier in 0..later { payments[earlier].rank < payment.rank }
@@ -158,27 +178,35 @@ internal fn Statement.new(
   merchant: Name,
   supplies: [Supply],
   unrecovered_refunds: Amount,
+  today: Date?,
 ) -> Statement {
   proved require supplies.sum(supply => supply.expected.units) <= Int.max_value()
   proved require every later in 0..supplies.size {
     every earlier in 0..later { comes_before(supplies[earlier], supplies[later]) }
   }
 
-  settlements = supplies.map(supply => Settlement {
+  claim result.is_as_of(today)
+
+  first_to_come = supplies.partition_point(supply => today is some(day) and supply.date < day)
+  to_come = supplies[first_to_come..]
+  Statement {
+    merchant,
+    settlements: to_come.map(supply => unclaimed(supply)),
+    covers: [],
+    unrecovered_refunds,
+    kept_without_refunds: to_come.map(supply => supply.expected),
+    past: supplies[..first_to_come].map(supply => unclaimed(supply)),
+  }
+}
+
+fn unclaimed(supply: Supply) -> Settlement {
+  Settlement {
     date: supply.date,
     network: supply.network,
     expected: supply.expected,
     refunded: supply.refunded,
     payments: [],
     merchant_keeps: supply.expected - supply.refunded,
-  })
-
-  Statement {
-    merchant,
-    settlements,
-    covers: [],
-    unrecovered_refunds,
-    kept_without_refunds: supplies.map(supply => supply.expected),
   }
 }
 
@@ -201,7 +229,7 @@ internal fn Statement.add(edit self, contract: Contract) {
   claim @covers.size == old @covers.size + 1 and @covers[..old @covers.size] == old @covers
   claim @covers[old @covers.size].contract == contract
   claim @merchant == old @merchant and @unrecovered_refunds == old @unrecovered_refunds
-  claim @settlements.size == old @settlements.size
+  claim @past == old @past and @settlements.size == old @settlements.size
   claim every at, settlement in @settlements {
     settlement.has_supply_of((old @settlements)[at])
       and (old @settlements)[at].payments.is_prefix_of(settlement.payments)

@@ -3,8 +3,12 @@ import ./samples { contract, receipt, refund }
 import ./supplies { after_refunds, gather }
 
 fn divided(receipts: [Receipt], contracts: [Contract], refunds: [Refund] = []) -> Statement {
-  var statement =
-    Statement.new("shop", after_refunds(gather(receipts), refunds), unrecovered_refunds: 0)
+  var statement = Statement.new(
+    "shop",
+    after_refunds(gather(receipts), refunds),
+    unrecovered_refunds: 0,
+    today: none,
+  )
   for next in contracts { statement.add(next) }
   statement
 }

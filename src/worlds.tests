@@ -135,3 +135,10 @@ pub fn crowded_world(edit rng: random.Rng) -> World {
     contracts: List.filled_by(6, _ => random_terms(edit rng)),
   }
 }
+
+// The same, on a day when some of its settlements may be past.
+pub fn partway_world(edit rng: random.Rng) -> World {
+  var world = crowded_world(edit rng)
+  world.today = random_day(edit rng)
+  world
+}
