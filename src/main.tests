@@ -15,6 +15,12 @@ fn with_tool(scene: fn()) {
   scenarios.run(main, autostart: false, files: [("bakery.json", bakery)], scene)
 }
 
+fn expect_tables(book: Str, expected: Str) {
+  with_tool(() => {
+    expect run_command("", input: book) == CommandResult { stdout: expected }
+  })
+}
+
 test "a book is read from a file or from standard input" with scenarios {
   with_tool(() => {
     expect run_command("bakery.json") == CommandResult { stdout: bakery_as_text }
@@ -65,9 +71,7 @@ test "empty tables are left out, and a name can't forge a line" with scenarios {
     Unrecovered refunds  2.00
 
     """
-  with_tool(() => {
-    expect run_command("", input: book) == CommandResult { stdout: expected }
-  })
+  expect_tables(book, expected)
 }
 
 fn refused(message: Str) -> CommandResult {
@@ -128,7 +132,44 @@ test "a settlement that's past can't be promised" with scenarios {
     2027-03-12  visa       100.00      0.00     0.00          100.00
 
     """
-  with_tool(() => {
-    expect run_command("", input: book) == CommandResult { stdout: expected }
-  })
+  expect_tables(book, expected)
+}
+
+test "a percentage that was paid ahead isn't paid again" with scenarios {
+  book = `
+    {
+      "today": "2027-03-06",
+      "receipts": [
+        {"merchant": "bakery", "network": "visa", "date": "2027-03-05", "amount": 100.00},
+        {"merchant": "bakery", "network": "visa", "date": "2027-03-12", "amount": 100.00},
+        {"merchant": "bakery", "network": "visa", "date": "2027-03-19", "amount": 100.00}
+      ],
+      "contracts": [
+        {
+          "id": "loan-7", "merchant": "bakery", "payee": "Lender", "registered": "2027-01-10",
+          "promise": {"percent": 50}, "paid": 100.00, "networks": ["visa"],
+          "dates": [{"from": "2027-03-01", "through": "2027-03-31"}]
+        }
+      ],
+      "refunds": [
+        {"merchant": "bakery", "network": "visa", "date": "2027-03-12", "amount": 100.00}
+      ]
+    }
+    `
+  expected = """
+    Merchant           bakery
+    Can still promise  50.00
+
+    Contract  Payee     Due  Covered  Shortfall  Displaced  Replacement
+    loan-7    Lender  50.00    50.00       0.00      50.00        50.00
+
+    Settles     Network  Expected  Refunded  Claimed  Merchant keeps
+    2027-03-12  visa       100.00    100.00     0.00            0.00
+    2027-03-19  visa       100.00      0.00    50.00           50.00
+
+    Pay on      Network  Contract  Payee   Amount
+    2027-03-19  visa     loan-7    Lender   50.00
+
+    """
+  expect_tables(book, expected)
 }
