@@ -29,6 +29,7 @@ pub data Contract {
   promise: Promise,
   networks: Networks,
   dates: Periods,
+  paid: Amount? = none,  // all that the payee has had under it so far
 }
 
 // The lists may be in any order, except that it breaks ties between contracts' registration dates.

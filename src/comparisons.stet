@@ -3,7 +3,7 @@
 part of plans
 
 import ./seniority { is_senior }
-import ./statements { free_for }
+import ./statements { free_for, total_paid }
 
 // Whether `after` is `before` with one more contract, which it lists at this position.
 spec fn adds_contract(before: Book, after: Book, position: Int) -> Bool {
@@ -155,4 +155,49 @@ spec fn have_same_settlements(was: Statement, now: Statement) -> Bool {
 spec fn has_nothing_below(settlement: Settlement, rank: Int, count: Int) -> Bool {
   settlement.merchant_keeps == 0
     and every junior in rank + 1..count { settlement.paid_to(junior) == 0 }
+}
+
+// Whether `after` is `before` on this later day, with nothing else changed but what's been paid.
+spec fn moves_on(before: Book, after: Book, today: Date) -> Bool {
+  after.receipts == before.receipts
+    and after.refunds == before.refunds
+    and terms_of(after.contracts) == terms_of(before.contracts)
+    and after.today == today
+    and (before.today else today) <= today
+}
+
+spec fn terms_of(contracts: [Contract]) -> [Contract] {
+  contracts.map(contract => Contract { ..contract, paid: none })
+}
+
+// If the bank pays as instructed, records that and moves on, the remaining settlements are divided
+// just as they were.
+pub proof fn later_payments_stand(before: Book, after: Book, today: Date) {
+  require moves_on(before, after, today)
+  claim if plan(before) returns earlier and plan(after) returns later {
+    every was in earlier {
+      every now in later {
+        if now.merchant == was.merchant and records_payments(after, was, today) {
+          carries_on(was, now, today)
+        }
+      }
+    }
+  }
+}
+
+// Whether the book adds to each contract's `paid` what `was` had it paid before today.
+spec fn records_payments(book: Book, was: Statement, today: Date) -> Bool {
+  settled = was.settlements.filter(settlement => settlement.date < today)
+  every rank, cover in was.covers {
+    every contract in book.contracts {
+      if contract.id == cover.contract.id {
+        (contract.paid else 0).units
+          == (cover.contract.paid else 0).units + total_paid(settled, rank)
+      }
+    }
+  }
+}
+
+spec fn carries_on(was: Statement, now: Statement, today: Date) -> Bool {
+  now.settlements == was.settlements.filter(settlement => settlement.date >= today)
 }

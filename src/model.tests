@@ -192,7 +192,7 @@ fn expect_free_money_to_be_there(world: World, terms: Terms) {
     if terms.names(day, network) { free += settlements[at].merchant_keeps }
   }
 
-  book.contracts.push(Contract { ..world.contract(terms, "new"), promise: :fixed(free) })
+  book.contracts.push(Contract { ..world.contract(terms, "new"), promise: :fixed(free), paid: 0 })
   covers = statement_of(terms.shop.name, book).covers
   expect covers.filter(cover => cover.contract.id == "new").map(cover => cover.covered) == [free]
 }
@@ -209,6 +209,7 @@ fn expect_the_offer_to_hold(world: World, shop: Shop, today: Day) {
     promise: :fixed(offer),
     networks: Network.all.map(network => copy network.label),
     dates: [Period { from: world.date(0), through: world.date(day_count - 1) }],
+    paid: 0,
   })
 
   covers = statement_of(shop.name, book).covers

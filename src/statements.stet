@@ -49,6 +49,14 @@ pub type Statement {
   }
   claim every rank, cover in @covers { cover.covered.units == total_paid(@settlements, rank) }
 
+  // **Nobody is paid twice.** What a payee has had, is to get and lacks add up to its promise. If
+  // it has had more than that, it gets nothing and lacks nothing.
+  claim every rank, cover in @covers {
+    had = (cover.contract.paid else 0).units
+    had + total_paid(@settlements, rank) + cover.shortfall.units
+      == max(due_to(cover.contract, opening_pots(@past + @settlements)), had)
+  }
+
   // **Seniors first.** Contracts rank in order of registration, and none is short while the
   // merchant or a junior contract gets money that it reaches.
   claim every junior in 0..@covers.size {
@@ -155,7 +163,7 @@ spec fn is_under_contract(payment: Payment, settlement: Settlement, covers: [Cov
     and cover.contract.reaches(settlement.network, settlement.date)
 }
 
-spec fn total_paid(settlements: [Settlement], rank: Int) -> Int {
+pub spec fn total_paid(settlements: [Settlement], rank: Int) -> Int {
   settlements.sum(settlement => settlement.paid_to(rank))
 }
 

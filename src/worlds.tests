@@ -35,6 +35,7 @@ pub data Terms {
   ask: Ask,
   networks: [Network; 2],
   periods: [(Day, Day); 2],
+  paid: Cents? = none,
 }
 
 pub data World {
@@ -67,6 +68,7 @@ pub fn World.contract(self, terms: Terms, id: Name) -> Contract {
       from: @date(min(a, b)),
       through: @date(max(a, b)),
     }),
+    paid: if terms.paid is none and @today is none { none } else { money(terms.paid else 0) },
   }
 }
 
@@ -136,9 +138,11 @@ pub fn crowded_world(edit rng: random.Rng) -> World {
   }
 }
 
-// The same, on a day when some of its settlements may be past.
+// The same, on a day when some of its settlements may be past. Its payees may have had too
+// little of those, or too much.
 pub fn partway_world(edit rng: random.Rng) -> World {
   var world = crowded_world(edit rng)
   world.today = random_day(edit rng)
+  for edit terms in world.contracts { terms.paid = rng.between(0, 30) }
   world
 }
