@@ -3,8 +3,8 @@
 part of plans
 
 import ./division {
-  all_leave_less, allotted, draws_all_it_can, draws_on_less, due_ignores_what_is_left, has_no_more,
-  juniors_leave_less, left_by, nothing_for_juniors, opening_pots, within_reach,
+  all_leave_less, allotted, draws_all_it_can, draws_on_less, has_no_more, juniors_leave_less,
+  left_by, nothing_for_juniors, opening_pots, within_reach,
 }
 import ./seniority { one_ranking, only_seniors_above, same_seniors }
 
@@ -67,19 +67,18 @@ proof fn added_is_covered(
 
 proof fn draws_what_was_free(was: Statement, now: Statement, rank: Int) {
   require 0 <= rank < now.covers.size, rank <= was.covers.size
-  require was.contracts()[..rank] == now.contracts()[..rank], have_same_supplies(was, now)
+  require was.debts()[..rank] == now.debts()[..rank], have_same_supplies(was, now)
 
   spec cover = now.covers[rank]
   claim cover.shortfall == 0 or cover.covered.units >= free_for(cover.contract, was.settlements)
 
   spec pots = opening_pots(was.settlements)
-  spec left = left_by(was.contracts()[..rank], pots)
+  spec left = left_by(was.debts()[..rank], pots)
   prove opening_pots(now.settlements) == pots
-  juniors_leave_less(was.contracts(), rank, pots)
+  juniors_leave_less(was.debts(), rank, pots)
   prove every at, settlement in was.settlements { settlement.merchant_keeps.units <= left[at].left }
   prove free_for(cover.contract, was.settlements) <= within_reach(cover.contract, left)
-  due_ignores_what_is_left(cover.contract, left, pots)
-  draws_all_it_can(cover.contract, left)
+  draws_all_it_can(now.debts()[rank], left)
   cover_is_allotted(now, rank)
 }
 
@@ -118,11 +117,11 @@ proof fn less_supply(was: Statement, now: Statement, before: Book, after: Book, 
 }
 
 proof fn divides_less(was: Statement, now: Statement) {
-  spec ranked = was.contracts()
+  spec ranked = was.debts()
   spec pots = opening_pots(was.settlements)
   spec poorer = opening_pots(now.settlements)
 
-  require now.contracts() == ranked, have_same_settlements(was, now), has_no_more(poorer, pots)
+  require now.debts() == ranked, have_same_settlements(was, now), has_no_more(poorer, pots)
 
   claim falls_on_juniors(was, now)
 
@@ -148,19 +147,19 @@ proof fn divides_less(was: Statement, now: Statement) {
 proof fn cover_is_allotted(statement: Statement, rank: Int) {
   require 0 <= rank < statement.covers.size
 
-  spec amounts = allotted(statement.contracts(), rank, opening_pots(statement.settlements))
+  spec amounts = allotted(statement.debts(), rank, opening_pots(statement.settlements))
   claim statement.covers[rank].covered.units == amounts.sum()
 }
 
 proof fn same_cover(was: Statement, now: Statement, rank: Int) {
   require 0 <= rank < min(was.covers.size, now.covers.size)
-  require was.contracts()[..rank + 1] == now.contracts()[..rank + 1]
+  require was.debts()[..rank + 1] == now.debts()[..rank + 1]
   require have_same_supplies(was, now)
   claim is_unchanged(was, now, rank)
 
   spec pots = opening_pots(was.settlements)
   prove opening_pots(now.settlements) == pots
-  prove allotted(was.contracts(), rank, pots) == allotted(now.contracts(), rank, pots)
+  prove allotted(was.debts(), rank, pots) == allotted(now.debts(), rank, pots)
   prove every at, settlement in now.settlements {
     settlement.paid_to(rank) == was.settlements[at].paid_to(rank)
   }

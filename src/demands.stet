@@ -1,8 +1,7 @@
 // What one contract is due from its merchant's settlements, and how much it draws from each.
 import ./books { Amount, Contract, Percent }
 import ./division {
-  Pot, are_same_settlements, drawn, due_ignores_what_is_left, due_to, opening_pot, opening_pots,
-  share_in,
+  Debt, Pot, are_same_settlements, drawn, opening_pot, opening_pots, promised_to, share_in,
 }
 import ./settlements { Settlement, total_expected }
 
@@ -13,29 +12,31 @@ fn percent_of(amount: Amount, percent: Percent) -> Amount {
   amount.mul_div(percent.units, 1_000_000, :down) else panic("a share is at most the whole amount")
 }
 
-// `shares` has the contract's share of each settlement, or none where it may not draw.
+// `shares` has the contract's share of each settlement to come, or none where it may not draw.
 pub type Demand { pub readonly due: Amount, pub readonly shares: List<Amount?> }
-  claim @shares.sum(share => (share else 0).units) <= @due.units
 
 pub spec fn Demand.is_for(self, contract: Contract, pots: [Pot]) -> Bool {
-  @due.units == due_to(contract, pots) and @shares.size == pots.size and every at, pot in pots {
+  @shares.size == pots.size and every at, pot in pots {
     (@shares[at] is not none) == contract.reaches(pot.network, pot.date)
       and (@shares[at] else 0).units == share_in(contract, pot)
   }
 }
 
-pub fn Demand.of(contract: Contract, settlements: [Settlement]) -> Demand {
-  proved require total_expected(settlements) <= Int.max_value()
-  claim result.is_for(contract, opening_pots(settlements))
+pub fn Demand.of(contract: Contract, past: [Settlement], to_come: [Settlement]) -> Demand {
+  proved require total_expected(past) + total_expected(to_come) <= Int.max_value()
+  claim result.is_for(contract, opening_pots(to_come))
+  claim result.due.units
+    == max(promised_to(contract, opening_pots(past + to_come)) - (contract.paid else 0).units, 0)
 
-  shares = settlements.map(settlement => share_of(contract, settlement))
-  prove shares.sum(share => (share else 0).units) <= total_expected(settlements)
-  due = match contract.promise {
+  shares = to_come.map(settlement => share_of(contract, settlement))
+  prove shares.sum(share => (share else 0).units) <= total_expected(to_come)
+  promised: Amount = match contract.promise {
     :fixed(sum) => sum
-    :percent(_) => shares.sum(share => share else 0)
+    :percent(_) => past.sum(settlement => share_of(contract, settlement) else 0)
+      + shares.sum(share => share else 0)
   }
 
-  Demand { due, shares }
+  Demand { due: max(promised - (contract.paid else 0), 0), shares }
 }
 
 fn share_of(contract: Contract, settlement: Settlement) -> Amount? {
@@ -71,23 +72,30 @@ pub spec fn Demand.spare(self, left: [Amount], at: Int) -> Int {
   }
 }
 
+// What the contract is still due once it has its own part of the settlements before `at`.
+pub spec fn Demand.still_due(self, left: [Amount], at: Int) -> Int {
+  @due.units - range_list(0, at).sum(i => @own_part(left, i))
+}
+
 // What the contract lacks once it has its own part of every settlement, and all that's spare in
 // those before `at`.
 pub spec fn Demand.lacking(self, left: [Amount], at: Int) -> Int {
-  @due.units
-    - range_list(0, left.size).sum(i => @own_part(left, i))
-    - range_list(0, at).sum(i => @spare(left, i))
+  @still_due(left, left.size) - range_list(0, at).sum(i => @spare(left, i))
+}
+
+spec fn Demand.taken(self, left: [Amount], at: Int) -> Int {
+  min(@own_part(left, at), max(@still_due(left, at), 0))
+    + min(@spare(left, at), max(@lacking(left, at), 0))
 }
 
 // Returns how much the contract draws from each settlement, given what refunds and senior contracts
-// have left of it. It takes its own shares first, and whatever it still lacks from the earliest
-// settlements that it reaches. That second pass covers fixed sums, and finds replacement cover.
+// have left of it. It takes its own shares first, until it has what it's due, and then whatever it
+// still lacks from the earliest settlements that it reaches. That second pass covers fixed sums and
+// arrears, and finds replacement cover.
 pub fn Demand.draw(self, left: [Amount]) -> List<Amount> {
   require left.size == @shares.size
   claim result.size == left.size
-  claim every at, amount in result {
-    amount.units == @own_part(left, at) + min(@spare(left, at), max(@lacking(left, at), 0))
-  }
+  claim every at, amount in result { amount.units == @taken(left, at) }
 
   // It takes no more than is there, nothing that it may not, and no more than it's due.
   claim every at, amount in result {
@@ -101,9 +109,14 @@ pub fn Demand.draw(self, left: [Amount]) -> List<Amount> {
     every at, amount in result { amount == left[at] or @shares[at] is none }
   }
 
-  own_parts: List<Amount> = List.filled_by(left.size, at => min(@shares[at] else 0, left[at]))
-  prove own_parts.sum(part => part.units) <= @shares.sum(share => (share else 0).units)
-  var amounts = List<Amount>(), lacking: Amount = @due - own_parts.sum()
+  var own_parts = List<Amount>(), lacking: Amount = @due
+  for at, there in left {
+    own_part: Amount = min(min(@shares[at] else 0, there), lacking)
+    own_parts.push(own_part)
+    lacking -= own_part
+  }
+
+  var amounts = List<Amount>()
   for at, own_part in own_parts {
     invariant amounts.size == at
     invariant lacking.units == max(@lacking(left, at), 0)
@@ -111,10 +124,7 @@ pub fn Demand.draw(self, left: [Amount]) -> List<Amount> {
         + own_parts[at..].sum(part => part.units)
         + lacking.units
       == @due.units
-    invariant every i, amount in amounts {
-      amount.units == @own_part(left, i) + min(@spare(left, i), max(@lacking(left, i), 0))
-    }
-
+    invariant every i, amount in amounts { amount.units == @taken(left, i) }
     invariant lacking == 0 or every i, amount in amounts { amount == left[i] or @shares[i] is none }
 
     extra: Amount = if @shares[at] is none { 0 } else { min(left[at] - own_part, lacking) }
@@ -133,21 +143,21 @@ pub proof fn draws_by_the_rule(
   pots: [Pot],
   left: [Amount],
 ) {
+  spec debt = Debt { contract, due: demand.due }
+
   require demand.is_for(contract, opening), are_same_settlements(pots, opening)
   require left.size == pots.size and every at, pot in pots { pot.left == left[at].units }
+
   claim if demand.draw(left) returns amounts {
-    every at, amount in amounts { amount.units == drawn(contract, pots)[at] }
+    every at, amount in amounts { amount.units == drawn(debt, pots)[at] }
   }
 
-  due_ignores_what_is_left(contract, pots, opening)
   prove every at, pot in pots {
     demand.own_part(left, at) == division.own_part(contract, pot)
       and demand.spare(left, at) == division.spare(contract, pot)
   }
 
-  prove every at in 0..pots.size {
-    demand.lacking(left, at) == division.lacking(contract, pots, at)
-  }
+  prove every at in 0..pots.size { demand.lacking(left, at) == division.lacking(debt, pots, at) }
 }
 
 // Compares what a contract draws before and after refunds have shrunk what's left for it.

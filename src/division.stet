@@ -7,6 +7,9 @@ import ./settlements { Settlement }
 // A settlement partway through its division. `left` is the cents that nobody has taken yet.
 pub spec data Pot { date: Date, network: Name, expected: Amount, left: Int }
 
+// A contract, and what it's still to get from the settlements that are being divided.
+pub spec data Debt { contract: Contract, due: Amount }
+
 // A settlement once its refunds are taken out, and before any contract has drawn on it.
 pub spec fn opening_pot(settlement: Settlement) -> Pot {
   Pot {
@@ -46,8 +49,8 @@ pub spec fn share_in(contract: Contract, pot: Pot) -> Int {
   }
 }
 
-// The cents that a contract was promised.
-pub spec fn due_to(contract: Contract, pots: [Pot]) -> Int {
+// The cents that a contract was promised. `pots` has the past settlements too.
+pub spec fn promised_to(contract: Contract, pots: [Pot]) -> Int {
   match contract.promise {
     :fixed(sum) => sum.units
     :percent(_) => pots.sum(pot => share_in(contract, pot))
@@ -62,30 +65,37 @@ pub spec fn spare(contract: Contract, pot: Pot) -> Int {
   if contract.reaches(pot.network, pot.date) { pot.left - own_part(contract, pot) } else { 0 }
 }
 
-// What it lacks once it has its own part of every pot, and all that's spare in those before `at`.
-pub spec fn lacking(contract: Contract, pots: [Pot], at: Int) -> Int {
+// What it's still due once it has its own part of the pots before `at`.
+pub spec fn still_due(debt: Debt, pots: [Pot], at: Int) -> Int {
   require 0 <= at <= pots.size
 
-  due_to(contract, pots)
-    - pots.sum(pot => own_part(contract, pot))
-    - pots[..at].sum(pot => spare(contract, pot))
+  debt.due.units - pots[..at].sum(pot => own_part(debt.contract, pot))
 }
 
-// The cents that a contract takes from each pot: its own part, and whatever it still lacks from the
-// earliest ones that it reaches.
-pub spec fn drawn(contract: Contract, pots: [Pot]) -> [Int] {
+// What it lacks once it has its own part of every pot, and all that's spare in those before `at`.
+pub spec fn lacking(debt: Debt, pots: [Pot], at: Int) -> Int {
+  require 0 <= at <= pots.size
+
+  debt.due.units
+    - pots.sum(pot => own_part(debt.contract, pot))
+    - pots[..at].sum(pot => spare(debt.contract, pot))
+}
+
+// The cents that a contract takes from each pot: its own part, until it has what it's due, and
+// whatever it still lacks from the earliest ones that it reaches.
+pub spec fn drawn(debt: Debt, pots: [Pot]) -> [Int] {
   opaque
 
   claim result.size == pots.size
 
   range_list(0, pots.size).map(at => {
-    own_part(contract, pots[at])
-      + min(spare(contract, pots[at]), max(lacking(contract, pots, at), 0))
+    min(own_part(debt.contract, pots[at]), max(still_due(debt, pots, at), 0))
+      + min(spare(debt.contract, pots[at]), max(lacking(debt, pots, at), 0))
   })
 }
 
 // The pots once each of these contracts has drawn on them, in turn.
-pub spec fn left_by(ranked: [Contract], pots: [Pot]) -> [Pot] {
+pub spec fn left_by(ranked: [Debt], pots: [Pot]) -> [Pot] {
   claim are_same_settlements(result, pots)
 
   junior = ranked.last() else return pots
@@ -96,20 +106,15 @@ pub spec fn left_by(ranked: [Contract], pots: [Pot]) -> [Pot] {
 
 // The cents of each pot that go to the contract of this rank, which draws on what its seniors
 // leave.
-pub spec fn allotted(ranked: [Contract], rank: Int, pots: [Pot]) -> [Int] {
+pub spec fn allotted(ranked: [Debt], rank: Int, pots: [Pot]) -> [Int] {
   require 0 <= rank < ranked.size
   claim result.size == pots.size
 
   drawn(ranked[rank], left_by(ranked[..rank], pots))
 }
 
-pub proof fn due_ignores_what_is_left(contract: Contract, pots: [Pot], others: [Pot]) {
-  require are_same_settlements(pots, others)
-  claim due_to(contract, pots) == due_to(contract, others)
-}
-
 // One more contract at the end changes nothing for the others.
-pub proof fn one_more_contract(ranked: [Contract], junior: Contract, pots: [Pot]) {
+pub proof fn one_more_contract(ranked: [Debt], junior: Debt, pots: [Pot]) {
   claim every rank in 0..ranked.size {
     allotted(ranked + [junior], rank, pots) == allotted(ranked, rank, pots)
   }
@@ -131,48 +136,45 @@ pub spec fn has_no_more(poorer: [Pot], pots: [Pot]) -> Bool {
   are_same_settlements(poorer, pots) and every at, pot in poorer { 0 <= pot.left <= pots[at].left }
 }
 
-pub proof fn draws_all_it_can(contract: Contract, pots: [Pot]) {
+pub proof fn draws_all_it_can(debt: Debt, pots: [Pot]) {
   require every pot in pots { pot.left >= 0 }
-  claim drawn(contract, pots).sum() == min(due_to(contract, pots), within_reach(contract, pots))
+  claim drawn(debt, pots).sum() == min(debt.due.units, within_reach(debt.contract, pots))
 
-  prove pots.sum(pot => own_part(contract, pot)) <= due_to(contract, pots)
-  prove within_reach(contract, pots)
-    == pots.sum(pot => own_part(contract, pot)) + pots.sum(pot => spare(contract, pot))
+  prove within_reach(debt.contract, pots)
+    == pots.sum(pot => own_part(debt.contract, pot)) + pots.sum(pot => spare(debt.contract, pot))
 
-  drawn_so_far(contract, pots, pots.size)
+  drawn_so_far(debt, pots, pots.size)
 }
 
-proof fn drawn_so_far(contract: Contract, pots: [Pot], count: Int) {
+proof fn drawn_so_far(debt: Debt, pots: [Pot], count: Int) {
   decreases count
-  require 0 <= count <= pots.size
-  claim drawn(contract, pots)[..count].sum()
-    == pots[..count].sum(pot => own_part(contract, pot))
-      + min(pots[..count].sum(pot => spare(contract, pot)), max(lacking(contract, pots, 0), 0))
+  require 0 <= count <= pots.size, every pot in pots { pot.left >= 0 }
+  claim drawn(debt, pots)[..count].sum()
+    == min(pots[..count].sum(pot => own_part(debt.contract, pot)), debt.due.units)
+      + min(pots[..count].sum(pot => spare(debt.contract, pot)), max(lacking(debt, pots, 0), 0))
 
-  if count > 0 { drawn_so_far(contract, pots, count - 1) }
+  if count > 0 { drawn_so_far(debt, pots, count - 1) }
 }
 
 // With less to draw on, a contract gets no more in all, and leaves no more of any pot. It only gets
 // less of one if it leaves nothing of that one.
-pub proof fn draws_on_less(contract: Contract, poorer: [Pot], pots: [Pot]) {
+pub proof fn draws_on_less(debt: Debt, poorer: [Pot], pots: [Pot]) {
   require has_no_more(poorer, pots)
 
-  spec was = drawn(contract, pots)
-  spec now = drawn(contract, poorer)
+  spec contract = debt.contract
+  spec was = drawn(debt, pots)
+  spec now = drawn(debt, poorer)
   claim now.sum() <= was.sum()
   claim every at, pot in poorer {
     0 <= pot.left - now[at] <= pots[at].left - was[at]
       and (now[at] >= was[at] or now[at] == pot.left)
   }
 
-  due_ignores_what_is_left(contract, poorer, pots)
-  draws_all_it_can(contract, pots)
-  draws_all_it_can(contract, poorer)
+  draws_all_it_can(debt, pots)
+  draws_all_it_can(debt, poorer)
   prove within_reach(contract, poorer) <= within_reach(contract, pots)
   prove every at, pot in poorer { share_in(contract, pot) == share_in(contract, pots[at]) }
-  prove every at in 0..pots.size {
-    lacking(contract, poorer, at) >= lacking(contract, pots, at)
-  } by {
+  prove every at in 0..pots.size { lacking(debt, poorer, at) >= lacking(debt, pots, at) } by {
     prove poorer[at..].sum(pot => own_part(contract, pot))
       <= pots[at..].sum(pot => own_part(contract, pot))
     prove poorer[..at].sum(pot => own_part(contract, pot) + spare(contract, pot))
@@ -180,7 +182,7 @@ pub proof fn draws_on_less(contract: Contract, poorer: [Pot], pots: [Pot]) {
   }
 }
 
-pub proof fn all_leave_less(ranked: [Contract], poorer: [Pot], pots: [Pot]) {
+pub proof fn all_leave_less(ranked: [Debt], poorer: [Pot], pots: [Pot]) {
   require has_no_more(poorer, pots)
   claim has_no_more(left_by(ranked, poorer), left_by(ranked, pots))
 
@@ -192,7 +194,7 @@ pub proof fn all_leave_less(ranked: [Contract], poorer: [Pot], pots: [Pot]) {
 }
 
 // Contracts only ever take from a pot.
-pub proof fn juniors_leave_less(ranked: [Contract], count: Int, pots: [Pot]) {
+pub proof fn juniors_leave_less(ranked: [Debt], count: Int, pots: [Pot]) {
   require 0 <= count <= ranked.size, every pot in pots { pot.left >= 0 }
   claim has_no_more(left_by(ranked, pots), left_by(ranked[..count], pots))
 
@@ -207,7 +209,7 @@ pub proof fn juniors_leave_less(ranked: [Contract], count: Int, pots: [Pot]) {
 }
 
 // If a contract empties a pot, then nothing of it goes to a junior one or to the merchant.
-pub proof fn nothing_for_juniors(ranked: [Contract], rank: Int, pots: [Pot], at: Int) {
+pub proof fn nothing_for_juniors(ranked: [Debt], rank: Int, pots: [Pot], at: Int) {
   require 0 <= rank < ranked.size, 0 <= at < pots.size, every pot in pots { pot.left >= 0 }
   require allotted(ranked, rank, pots)[at] == left_by(ranked[..rank], pots)[at].left
   claim left_by(ranked, pots)[at].left == 0

@@ -33,10 +33,17 @@ fn Terms.share_of(self, cents: Int) -> Int {
   }
 }
 
+fn Terms.promised(self, coins: [Coin]) -> Int {
+  if @ask is :fixed(cents) { return cents }
+  coins
+    .filter(coin => @names(coin.day, coin.network))
+    .group_by(coin => (coin.day, coin.network))
+    .values()
+    .sum(settlement => @share_of(settlement.size))
+}
+
 // `dues` has each contract's position in the book and what it's due, from the most senior down.
 data Outcome { coins: List<Coin> = [], dues: List<(Int, Int)> = [], unrecovered: Int = 0 }
-
-fn World.is_to_come(self, day: Day) -> Bool { day >= (@today else 0) }
 
 fn World.model(self, shop: Shop) -> Outcome {
   var outcome = Outcome {}
@@ -61,24 +68,25 @@ fn World.model(self, shop: Shop) -> Outcome {
     }
   }
 
-  outcome.coins.retain(coin => @is_to_come(coin.day))
+  all_coins = copy outcome.coins
+  outcome.coins.retain(coin => coin.day >= (@today else 0))
 
   for day in 0..day_count {
     for at, terms in @contracts {
-      if terms.shop == shop and terms.registered == day { outcome.cover(at, terms) }
+      if terms.shop == shop and terms.registered == day {
+        outcome.cover(at, terms, due: max(terms.promised(all_coins) - (terms.paid else 0), 0))
+      }
     }
   }
 
   outcome
 }
 
-fn Outcome.cover(edit self, at: Int, terms: Terms) {
-  var due = if terms.ask is :fixed(cents) { Int(cents) } else { 0 }
+fn Outcome.cover(edit self, at: Int, terms: Terms, due: Int) {
   for day in 0..day_count {
     for network in Network.all.filter(network => terms.names(day, network)) {
       share = terms.share_of(@coins.count(coin => coin.day == day and coin.network == network))
-      due += share
-      for _ in 0..share {
+      for _ in 0..min(share, due - @held_by(:contract(at))) {
         _ = mark(edit @coins, :contract(at), coin => coin.day == day and coin.network == network)
       }
     }

@@ -3,7 +3,7 @@ import time { Date }
 import ./books { Amount, Contract, Name }
 import ./demands { Demand, draws_by_the_rule, refunds_fall_on_juniors }
 import ./division {
-  allotted, drawn, due_to, left_by, one_more_contract, opening_pots, Pot, unrefunded,
+  Debt, Pot, allotted, drawn, left_by, one_more_contract, opening_pots, promised_to, unrefunded,
 }
 import ./settlements { Payment, Settlement, total_expected }
 import ./supplies { Supply, comes_before }
@@ -12,7 +12,7 @@ import ./supplies { Supply, comes_before }
 // get if there were no refunds.
 pub data Cover {
   contract: Contract,
-  due: Amount,
+  due: Amount,  // what it was promised, less what it has been paid
   covered: Amount,
   shortfall: Amount,
   displaced: Amount,    // what it gets less from some settlements
@@ -44,7 +44,8 @@ pub type Statement {
 
   // **No more than promised.** A contract's payments and its shortfall add up to what it's due.
   claim every cover in @covers {
-    cover.due.units == due_to(cover.contract, opening_pots(@settlements))
+    promised = promised_to(cover.contract, opening_pots(@past + @settlements))
+    cover.due.units == max(promised - (cover.contract.paid else 0).units, 0)
       and cover.covered.units + cover.shortfall.units == cover.due.units
   }
   claim every rank, cover in @covers { cover.covered.units == total_paid(@settlements, rank) }
@@ -54,7 +55,7 @@ pub type Statement {
   claim every rank, cover in @covers {
     had = (cover.contract.paid else 0).units
     had + total_paid(@settlements, rank) + cover.shortfall.units
-      == max(due_to(cover.contract, opening_pots(@past + @settlements)), had)
+      == max(promised_to(cover.contract, opening_pots(@past + @settlements)), had)
   }
 
   // **Seniors first.** Contracts rank in order of registration, and none is short while the
@@ -73,8 +74,8 @@ pub type Statement {
   }
 
   // **From where.** Each contract gets just what the rule of division allots it in each settlement:
-  // its share, and then the rest of what it's due from the earliest ones.
-  claim follows_division(@settlements, contracts_of(@covers))
+  // its share until it has what it's due, and any rest from the earliest ones.
+  claim follows_division(@settlements, debts_of(@covers))
 
   // **What refunds moved.** Displaced and replacement cover compare a contract's payments with what
   // the same rule would allot it if there were no refunds.
@@ -86,7 +87,7 @@ pub type Statement {
   claim every at, settlement in @settlements {
     settlement.merchant_keeps <= @kept_without_refunds[at]
   }
-  claim every at, pot in left_by(contracts_of(@covers), unrefunded(opening_pots(@settlements))) {
+  claim every at, pot in left_by(debts_of(@covers), unrefunded(opening_pots(@settlements))) {
     @kept_without_refunds[at].units == pot.left
   }
 
@@ -94,11 +95,11 @@ pub type Statement {
   claim total_expected(@past) + total_expected(@settlements) <= Int.max_value()
 
 // Those that are past, and then those to come.
-pub spec fn Statement.all_settlements(self) -> [Settlement] { @past + @settlements }
+internal spec fn Statement.all_settlements(self) -> [Settlement] { @past + @settlements }
 
 // Whether it lists just the settlements that are dated today or later, or all of them if there's no
 // such day.
-pub spec fn Statement.is_as_of(self, today: Date?) -> Bool {
+internal spec fn Statement.is_as_of(self, today: Date?) -> Bool {
   if today is some(day) {
     (every settlement in @past { settlement.date < day })
       and every settlement in @settlements { settlement.date >= day }
@@ -108,11 +109,16 @@ pub spec fn Statement.is_as_of(self, today: Date?) -> Bool {
 }
 
 // Its contracts, from the most senior down.
-pub spec fn Statement.contracts(self) -> [Contract] { contracts_of(@covers) }
+pub spec fn Statement.contracts(self) -> [Contract] { @covers.map(cover => cover.contract) }
 
-spec fn contracts_of(covers: [Cover]) -> [Contract] { covers.map(cover => cover.contract) }
+// The same, each with what it's due.
+internal spec fn Statement.debts(self) -> [Debt] { debts_of(@covers) }
 
-spec fn follows_division(settlements: [Settlement], ranked: [Contract]) -> Bool {
+spec fn debts_of(covers: [Cover]) -> [Debt] {
+  covers.map(cover => Debt { contract: cover.contract, due: cover.due })
+}
+
+spec fn follows_division(settlements: [Settlement], ranked: [Debt]) -> Bool {
   opaque
 
   pots = opening_pots(settlements)
@@ -128,8 +134,8 @@ spec fn reports_moves(covers: [Cover], pots: [Pot]) -> Bool {
   opaque
 
   every rank, cover in covers {
-    with_refunds = allotted(contracts_of(covers), rank, pots)
-    without_refunds = allotted(contracts_of(covers), rank, unrefunded(pots))
+    with_refunds = allotted(debts_of(covers), rank, pots)
+    without_refunds = allotted(debts_of(covers), rank, unrefunded(pots))
     cover.displaced.units == total_fall(without_refunds, with_refunds)
       and cover.replacement.units == total_fall(with_refunds, without_refunds)
   }
@@ -246,7 +252,7 @@ internal fn Statement.add(edit self, contract: Contract) {
   // **Free money is really there.** The new contract gets all that the merchant was to keep of the
   // settlements that it reaches, up to what it's due.
   claim @covers[old @covers.size].covered.units
-    == min(due_to(contract, opening_pots(old @settlements)), free_for(contract, old @settlements))
+    == min(@covers[old @covers.size].due.units, free_for(contract, old @settlements))
 
   // **Juniors bear refunds first.** Refunds only cut what the new contract gets of a settlement if
   // they leave nothing of it for the merchant, and so nothing for any contract that's added later.
@@ -260,14 +266,15 @@ internal fn Statement.add(edit self, contract: Contract) {
   prove every settlement in @settlements { settlement.paid_to(@covers.size) == 0 }
   prove total_paid(@settlements, @covers.size) == 0
 
-  demand = Demand.of(contract, @settlements)
+  demand = Demand.of(contract, @past, @settlements)
   left = @settlements.map(settlement => settlement.merchant_keeps)
   amounts = demand.draw(left)
   without_refunds = demand.draw(@kept_without_refunds)
   proof refunds_fall_on_juniors(demand, @kept_without_refunds, left)
   proof draws_what_is_free(contract, @settlements, amounts)
 
-  spec ranked = contracts_of(@covers)
+  spec ranked = debts_of(@covers)
+  spec debt = Debt { contract, due: demand.due }
   spec earlier = @settlements
   spec pots = opening_pots(@settlements)
   proof draws_by_the_rule(demand, contract, pots, left_by(ranked, pots), left)
@@ -278,12 +285,12 @@ internal fn Statement.add(edit self, contract: Contract) {
     left_by(ranked, unrefunded(pots)),
     @kept_without_refunds,
   )
-  proof one_more_contract(ranked, contract, unrefunded(pots))
-  prove cents(amounts) == drawn(contract, left_by(ranked, pots))
-  prove cents(without_refunds) == drawn(contract, left_by(ranked, unrefunded(pots)))
+  proof one_more_contract(ranked, debt, unrefunded(pots))
+  prove cents(amounts) == drawn(debt, left_by(ranked, pots))
+  prove cents(without_refunds) == drawn(debt, left_by(ranked, unrefunded(pots)))
 
   pay_each(edit @settlements, @covers.size, contract, amounts)
-  proof still_follows_division(earlier, @settlements, ranked, contract, amounts)
+  proof still_follows_division(earlier, @settlements, ranked, debt, amounts)
   for at, edit kept in @kept_without_refunds { kept -= without_refunds[at] }
 
   covered = amounts.sum()
@@ -298,7 +305,7 @@ internal fn Statement.add(edit self, contract: Contract) {
     replacement,
   })
 
-  prove contracts_of(@covers) == ranked + [contract]
+  prove debts_of(@covers) == ranked + [debt]
   proof still_reports_moves(old @covers, @covers[@covers.size - 1], pots)
 }
 
@@ -373,8 +380,8 @@ proof fn draws_what_is_free(contract: Contract, settlements: [Settlement], amoun
 proof fn still_follows_division(
   earlier: [Settlement],
   settlements: [Settlement],
-  ranked: [Contract],
-  contract: Contract,
+  ranked: [Debt],
+  debt: Debt,
   amounts: [Amount],
 ) {
   spec pots = opening_pots(earlier)
@@ -383,16 +390,16 @@ proof fn still_follows_division(
   require settlements.size == earlier.size,
     amounts.size == earlier.size,
     opening_pots(settlements) == pots
-  require every at, amount in amounts { amount.units == drawn(contract, left_by(ranked, pots))[at] }
+  require every at, amount in amounts { amount.units == drawn(debt, left_by(ranked, pots))[at] }
   require every at, settlement in settlements {
     earlier[at].paid_to(ranked.size) == 0
       and ranked.size < 1 << 56
-      and settlement.is_after_paying(earlier[at], ranked.size, contract, amounts[at])
+      and settlement.is_after_paying(earlier[at], ranked.size, debt.contract, amounts[at])
   }
 
-  claim follows_division(settlements, ranked + [contract])
+  claim follows_division(settlements, ranked + [debt])
 
-  one_more_contract(ranked, contract, pots)
+  one_more_contract(ranked, debt, pots)
   prove every at, settlement in settlements {
     settlement.paid_to(ranked.size) == amounts[at].units
       and every rank in 0..ranked.size { settlement.paid_to(rank) == earlier[at].paid_to(rank) }
@@ -400,9 +407,10 @@ proof fn still_follows_division(
 }
 
 proof fn still_reports_moves(covers: [Cover], cover: Cover, pots: [Pot]) {
-  spec ranked = contracts_of(covers)
-  spec with_refunds = drawn(cover.contract, left_by(ranked, pots))
-  spec without_refunds = drawn(cover.contract, left_by(ranked, unrefunded(pots)))
+  spec ranked = debts_of(covers)
+  spec debt = Debt { contract: cover.contract, due: cover.due }
+  spec with_refunds = drawn(debt, left_by(ranked, pots))
+  spec without_refunds = drawn(debt, left_by(ranked, unrefunded(pots)))
 
   require reports_moves(covers, pots)
   require cover.displaced.units == total_fall(without_refunds, with_refunds)
@@ -410,7 +418,7 @@ proof fn still_reports_moves(covers: [Cover], cover: Cover, pots: [Pot]) {
 
   claim reports_moves(covers + [cover], pots)
 
-  prove contracts_of(covers + [cover]) == ranked + [cover.contract]
-  one_more_contract(ranked, cover.contract, pots)
-  one_more_contract(ranked, cover.contract, unrefunded(pots))
+  prove debts_of(covers + [cover]) == ranked + [debt]
+  one_more_contract(ranked, debt, pots)
+  one_more_contract(ranked, debt, unrefunded(pots))
 }
