@@ -28,8 +28,17 @@ test "a caller can build a book, and read every figure of its statements" {
   [statement] = statements else panic("there's one merchant")
   expect statement.merchant == "shop"
   expect statement.can_promise() == 0 and statement.unrecovered_refunds == 0
-  expect statement.covers
-    == [Cover { contract, due: 50, covered: 30, shortfall: 20, displaced: 20, replacement: 0 }]
+  expect statement.covers == [
+    Cover {
+      contract,
+      due: 50,
+      covered: 30,
+      shortfall: 20,
+      displaced: 20,
+      replacement: 0,
+      overpaid: 0,
+    },
+  ]
   expect statement.settlements == [
     Settlement {
       date: payday,

@@ -13,7 +13,11 @@ fn percent_of(amount: Amount, percent: Percent) -> Amount {
 }
 
 // `shares` has the contract's share of each settlement to come, or none where it may not draw.
-pub type Demand { pub readonly due: Amount, pub readonly shares: List<Amount?> }
+pub type Demand {
+  pub readonly due: Amount,
+  pub readonly overpaid: Amount = 0,
+  pub readonly shares: List<Amount?>,
+}
 
 pub spec fn Demand.is_for(self, contract: Contract, pots: [Pot]) -> Bool {
   @shares.size == pots.size and every at, pot in pots {
@@ -25,8 +29,9 @@ pub spec fn Demand.is_for(self, contract: Contract, pots: [Pot]) -> Bool {
 pub fn Demand.of(contract: Contract, past: [Settlement], to_come: [Settlement]) -> Demand {
   proved require total_expected(past) + total_expected(to_come) <= Int.max_value()
   claim result.is_for(contract, opening_pots(to_come))
-  claim result.due.units
-    == max(promised_to(contract, opening_pots(past + to_come)) - (contract.paid else 0).units, 0)
+  claim result.due == 0 or result.overpaid == 0
+  claim result.due.units - result.overpaid.units
+    == promised_to(contract, opening_pots(past + to_come)) - (contract.paid else 0).units
 
   shares = to_come.map(settlement => share_of(contract, settlement))
   prove shares.sum(share => (share else 0).units) <= total_expected(to_come)
@@ -36,7 +41,8 @@ pub fn Demand.of(contract: Contract, past: [Settlement], to_come: [Settlement]) 
       + shares.sum(share => share else 0)
   }
 
-  Demand { due: max(promised - (contract.paid else 0), 0), shares }
+  paid: Amount = contract.paid else 0
+  Demand { due: max(promised - paid, 0), overpaid: max(paid - promised, 0), shares }
 }
 
 fn share_of(contract: Contract, settlement: Settlement) -> Amount? {

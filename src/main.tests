@@ -173,3 +173,142 @@ test "a percentage that was paid ahead isn't paid again" with scenarios {
     """
   expect_tables(book, expected)
 }
+
+test "past settlements bear refunds, and a merchant with no others has a statement" with scenarios {
+  book = `
+    {
+      "today": "2027-03-12",
+      "receipts": [
+        {"merchant": "bakery", "network": "visa", "date": "2027-03-05", "amount": 100.00},
+        {"merchant": "bakery", "network": "visa", "date": "2027-03-12", "amount": 100.00},
+        {"merchant": "bakery", "network": "visa", "date": "2027-03-19", "amount": 100.00},
+        {"merchant": "cafe", "network": "visa", "date": "2027-03-05", "amount": 70.00}
+      ],
+      "contracts": [
+        {
+          "id": "flour-2", "merchant": "bakery", "payee": "Mill", "registered": "2027-01-10",
+          "promise": {"fixed": 90.00}, "paid": 30.00, "networks": ["visa"],
+          "dates": [{"from": "2027-03-01", "through": "2027-03-31"}]
+        }
+      ],
+      "refunds": [
+        {"merchant": "bakery", "network": "visa", "date": "2027-03-04", "amount": 130.00}
+      ]
+    }
+    `
+  expected = """
+    Merchant           bakery
+    Can still promise  110.00
+
+    Contract  Payee    Due  Covered  Shortfall  Displaced  Replacement
+    flour-2   Mill   60.00    60.00       0.00       0.00         0.00
+
+    Settles     Network  Expected  Refunded  Claimed  Merchant keeps
+    2027-03-12  visa       100.00     30.00    60.00           10.00
+    2027-03-19  visa       100.00      0.00     0.00          100.00
+
+    Pay on      Network  Contract  Payee  Amount
+    2027-03-12  visa     flour-2   Mill    60.00
+
+
+    Merchant           cafe
+    Can still promise  0.00
+
+    """
+  expect_tables(book, expected)
+}
+
+test "one percentage gets its arrears first, and another stops at its due" with scenarios {
+  book = `
+    {
+      "today": "2027-03-06",
+      "receipts": [
+        {"merchant": "bakery", "network": "visa", "date": "2027-03-05", "amount": 200.00},
+        {"merchant": "bakery", "network": "visa", "date": "2027-03-12", "amount": 200.00},
+        {"merchant": "bakery", "network": "visa", "date": "2027-03-19", "amount": 200.00},
+        {"merchant": "bakery", "network": "visa", "date": "2027-03-26", "amount": 200.00}
+      ],
+      "contracts": [
+        {
+          "id": "loan-7", "merchant": "bakery", "payee": "Lender", "registered": "2027-01-10",
+          "promise": {"percent": 50}, "paid": 50.00, "networks": ["visa"],
+          "dates": [{"from": "2027-03-01", "through": "2027-03-31"}]
+        },
+        {
+          "id": "loan-8", "merchant": "bakery", "payee": "Fund", "registered": "2027-02-01",
+          "promise": {"percent": 20}, "paid": 100.00, "networks": ["visa"],
+          "dates": [{"from": "2027-03-01", "through": "2027-03-31"}]
+        }
+      ]
+    }
+    `
+  expected = """
+    Merchant           bakery
+    Can still promise  190.00
+
+    Contract  Payee      Due  Covered  Shortfall  Displaced  Replacement
+    loan-7    Lender  350.00   350.00       0.00       0.00         0.00
+    loan-8    Fund     60.00    60.00       0.00       0.00         0.00
+
+    Settles     Network  Expected  Refunded  Claimed  Merchant keeps
+    2027-03-12  visa       200.00      0.00   190.00           10.00
+    2027-03-19  visa       200.00      0.00   120.00           80.00
+    2027-03-26  visa       200.00      0.00   100.00          100.00
+
+    Pay on      Network  Contract  Payee   Amount
+    2027-03-12  visa     loan-7    Lender  150.00
+    2027-03-12  visa     loan-8    Fund     40.00
+    2027-03-19  visa     loan-7    Lender  100.00
+    2027-03-19  visa     loan-8    Fund     20.00
+    2027-03-26  visa     loan-7    Lender  100.00
+
+    """
+  expect_tables(book, expected)
+}
+
+test "an overpaid contract gets nothing, and one whose dates are past is short" with scenarios {
+  book = `
+    {
+      "today": "2027-03-13",
+      "receipts": [
+        {"merchant": "bakery", "network": "visa", "date": "2027-03-05", "amount": 100.00},
+        {"merchant": "bakery", "network": "visa", "date": "2027-03-12", "amount": 20.00},
+        {"merchant": "bakery", "network": "visa", "date": "2027-03-19", "amount": 40.00}
+      ],
+      "contracts": [
+        {
+          "id": "loan-7", "merchant": "bakery", "payee": "Lender", "registered": "2027-01-10",
+          "promise": {"percent": 50}, "paid": 95.00, "networks": ["visa"],
+          "dates": [{"from": "2027-03-01", "through": "2027-03-31"}]
+        },
+        {
+          "id": "flour-2", "merchant": "bakery", "payee": "Mill", "registered": "2027-02-01",
+          "promise": {"fixed": 60.00}, "paid": 10.00, "networks": ["visa"],
+          "dates": [{"from": "2027-03-01", "through": "2027-03-12"}]
+        },
+        {
+          "id": "oven-3", "merchant": "bakery", "payee": "Smith", "registered": "2027-03-13",
+          "promise": {"fixed": 25.00}, "paid": 0.00, "networks": ["elo", "visa"],
+          "dates": [{"from": "2027-03-01", "through": "2027-03-31"}]
+        }
+      ]
+    }
+    `
+  expected = """
+    Merchant           bakery
+    Can still promise  15.00
+
+    Contract  Payee     Due  Covered  Shortfall  Displaced  Replacement  Overpaid
+    loan-7    Lender   0.00     0.00       0.00       0.00         0.00     15.00
+    flour-2   Mill    50.00     0.00      50.00       0.00         0.00      0.00
+    oven-3    Smith   25.00    25.00       0.00       0.00         0.00      0.00
+
+    Settles     Network  Expected  Refunded  Claimed  Merchant keeps
+    2027-03-19  visa        40.00      0.00    25.00           15.00
+
+    Pay on      Network  Contract  Payee  Amount
+    2027-03-19  visa     oven-3    Smith   25.00
+
+    """
+  expect_tables(book, expected)
+}

@@ -43,7 +43,12 @@ fn Terms.promised(self, coins: [Coin]) -> Int {
 }
 
 // `dues` has each contract's position in the book and what it's due, from the most senior down.
-data Outcome { coins: List<Coin> = [], dues: List<(Int, Int)> = [], unrecovered: Int = 0 }
+data Outcome {
+  coins: List<Coin> = [],
+  dues: List<(Int, Int)> = [],
+  overpaid: List<Int> = [],
+  unrecovered: Int = 0,
+}
 
 fn World.model(self, shop: Shop) -> Outcome {
   var outcome = Outcome {}
@@ -74,7 +79,9 @@ fn World.model(self, shop: Shop) -> Outcome {
   for day in 0..day_count {
     for at, terms in @contracts {
       if terms.shop == shop and terms.registered == day {
-        outcome.cover(at, terms, due: max(terms.promised(all_coins) - (terms.paid else 0), 0))
+        owed = terms.promised(all_coins) - (terms.paid else 0)
+        outcome.cover(at, terms, due: max(owed, 0))
+        outcome.overpaid.push(max(-owed, 0))
       }
     }
   }
@@ -139,6 +146,7 @@ fn expect_to_match_model(world: World) {
     expect statement.unrecovered_refunds.units == model.unrecovered
     expect statement.covers.map(cover => ("{cover.contract.id}", cover.due.units))
       == model.dues.map(((at, due)) => ("{at}", due))
+    expect statement.covers.map(cover => cover.overpaid.units) == model.overpaid
 
     expect statement.settlements.map(s => (s.date, "{s.network}"))
       == places.map(((day, network)) => (world.date(day), "{network.label}"))

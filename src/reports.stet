@@ -85,7 +85,12 @@ fn covers_table(covers: [Cover]) -> Text {
     ])
   }
 
-  format_table(rows, [:left, :left, :right, :right, :right, :right, :right])
+  if covers.any(cover => cover.overpaid > 0) {
+    rows[0].push("Overpaid")
+    for at, cover in covers { rows[at + 1].push("{cover.overpaid}") }
+  }
+
+  format_table(rows, [:left, :left, :right, :right, :right, :right, :right, :right])
 }
 
 fn settlements_table(settlements: [Settlement]) -> Text {

@@ -1,9 +1,9 @@
 // Reads both kinds of output back, and compares every figure with the statements.
 import random
-import ./books { Book, Money }
+import ./books { Book, Contract, Money }
 import ./plans { plan }
 import ./samples { contract, receipt }
-import ./worlds { World, crowded_world }
+import ./worlds { World, crowded_world, partway_world }
 
 // A table's rows, with " | " between the cells.
 type Rows = List<Text>
@@ -30,9 +30,12 @@ fn expected_tables(statement: Statement) -> List<Rows> {
   }
 
   var covers: Rows = ["Contract | Payee | Due | Covered | Shortfall | Displaced | Replacement"]
+  has_overpaid = statement.covers.sum(c => c.overpaid) != 0
+  if has_overpaid { covers[0].add(" | Overpaid") }
   for c in statement.covers {
     figures = "{c.due} | {c.covered} | {c.shortfall} | {c.displaced} | {c.replacement}"
-    covers.push("{c.contract.id} | {c.contract.payee} | {figures}")
+    overpaid = if has_overpaid { " | {c.overpaid}" } else { "" }
+    covers.push("{c.contract.id} | {c.contract.payee} | {figures}{overpaid}")
   }
 
   var settlements: Rows = ["Settles | Network | Expected | Refunded | Claimed | Merchant keeps"]
@@ -81,6 +84,28 @@ test "they do for crowded books too" {
   }
 
   expect unpaid_seniors >= 10 and unrecovered >= 10
+}
+
+test "they do for books that are partway through their dates" {
+  var rng = random.new(6), overpaid = 0
+  for _ in 0..200 {
+    statements = plan(partway_world(edit rng).book())
+    expect_to_read_back(statements)
+    if statements[0].covers.any(cover => cover.overpaid > 0) { overpaid += 1 }
+  }
+
+  expect overpaid >= 10
+}
+
+test "only a merchant with an overpaid contract has that column, even for a cent" {
+  contracts = [
+    Contract { ..contract("a", :fixed(5)), paid: 5, merchant: "bar" },
+    Contract { ..contract("b", :fixed(5)), paid: 5.01 },
+  ]
+  [bar, shop] =
+    tables_in(as_text(plan(Book { receipts: [], contracts }))) else panic("there are two merchants")
+  expect bar[1][1] == "a | payee of a | 0.00 | 0.00 | 0.00 | 0.00 | 0.00"
+  expect shop[1][1] == "b | payee of b | 0.00 | 0.00 | 0.00 | 0.00 | 0.00 | 0.01"
 }
 
 test "a single cent is an instruction, whichever contract gets it" {

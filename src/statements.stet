@@ -8,8 +8,8 @@ import ./division {
 import ./settlements { Payment, Settlement, total_expected }
 import ./supplies { Supply, comes_before }
 
-// How well a contract is covered. The last two fields compare its payments with those that it would
-// get if there were no refunds.
+// How well a contract is covered. `displaced` and `replacement` compare its payments with those
+// that it would get if there were no refunds.
 pub data Cover {
   contract: Contract,
   due: Amount,  // what it was promised, less what it has been paid
@@ -17,6 +17,7 @@ pub data Cover {
   shortfall: Amount,
   displaced: Amount,    // what it gets less from some settlements
   replacement: Amount,  // what it gets more from others
+  overpaid: Amount,     // what it has been paid beyond its promise, which isn't taken back
 }
 
 // A contract's rank is its position in `covers`.
@@ -46,6 +47,7 @@ pub type Statement {
   claim every cover in @covers {
     promised = promised_to(cover.contract, opening_pots(@past + @settlements))
     cover.due.units == max(promised - (cover.contract.paid else 0).units, 0)
+      and cover.overpaid.units == max((cover.contract.paid else 0).units - promised, 0)
       and cover.covered.units + cover.shortfall.units == cover.due.units
   }
   claim every rank, cover in @covers { cover.covered.units == total_paid(@settlements, rank) }
@@ -303,6 +305,7 @@ internal fn Statement.add(edit self, contract: Contract) {
     shortfall: demand.due - covered,
     displaced,
     replacement,
+    overpaid: demand.overpaid,
   })
 
   prove debts_of(@covers) == ranked + [debt]
