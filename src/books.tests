@@ -40,6 +40,12 @@ test "a bad value is refused, with its place" {
     == "refund: line 3: refund isn't allowed here. Did you mean refunds?"
 }
 
+test "so is a bad today or paid" {
+  expect refusal(`"refunds"`, `"today": "2027-02-30", "refunds"`)
+    == "today: must be a date, such as 2026-01-02"
+  expect refusal(`"promise"`, `"paid": -0.01, "promise"`) == "contracts[0].paid: can't be negative"
+}
+
 test "a contract reaches only its networks and periods, including both ends" {
   loan = Contract { ..contract("a", :fixed(1)), dates: [period(9, 9), period(3, 5)] }
   days = List.filled_by(31, at => at + 1)

@@ -55,6 +55,12 @@ test "a caller can tell why a book was refused" {
   twice = Book { receipts: [], contracts: [loan("a", :fixed(1)), loan("a", :fixed(2))] }
   huge = Book { receipts: [sale(Money.units(Int.max_value())), sale(0.01)] }
   expect plan(twice) fails Refusal.repeated_contract("a")
+  expect plan(Book {
+    receipts: [],
+    contracts: [loan("a", :fixed(1))],
+    today: payday,
+  }) fails Refusal.missing_paid("a")
+
   expect plan(huge) fails Refusal.too_large("shop")
   expect Book.from_json(`{"receipts": 1}`) fails json.Error { path: "receipts", .. }
 }

@@ -78,6 +78,10 @@ fn refused(message: Str) -> CommandResult {
   CommandResult { exit_code: 1, stderr: "card-claims: {message}\n" }
 }
 
+fn expect_refusal(book: Str, message: Str) {
+  with_tool(() => { expect run_command("", input: book) == refused(message) })
+}
+
 test "a bad book is refused with 1, and nothing is printed" with scenarios {
   with_tool(() => {
     expect run_command("", input: "") == refused("must be JSON, but is empty")
@@ -311,4 +315,29 @@ test "an overpaid contract gets nothing, and one whose dates are past is short" 
 
     """
   expect_tables(book, expected)
+}
+
+test "a book with today is refused if a contract doesn't say what it's been paid" with scenarios {
+  book = `
+    {
+      "today": "2027-03-06",
+      "receipts": [
+        {"merchant": "bakery", "network": "visa", "date": "2027-03-05", "amount": 100.00},
+        {"merchant": "bakery", "network": "visa", "date": "2027-03-12", "amount": 100.00}
+      ],
+      "contracts": [
+        {
+          "id": "loan-7", "merchant": "bakery", "payee": "Lender", "registered": "2027-01-10",
+          "promise": {"percent": 50}, "paid": 50.00, "networks": ["visa"],
+          "dates": [{"from": "2027-03-01", "through": "2027-03-31"}]
+        },
+        {
+          "id": "flour-2", "merchant": "bakery", "payee": "Mill", "registered": "2027-02-01",
+          "promise": {"fixed": 40.00}, "networks": ["visa"],
+          "dates": [{"from": "2027-03-01", "through": "2027-03-31"}]
+        }
+      ]
+    }
+    `
+  expect_refusal(book, `contract flour-2 lacks "paid", which a book with "today" needs`)
 }

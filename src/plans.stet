@@ -10,12 +10,13 @@ import ./supplies {
   Supply, after_refunds, expected_on, gather, has_receipt, refunded_on, refunds_through,
 }
 
-pub type Refusal = repeated_contract(id: Name) | too_large(merchant: Name)
+pub type Refusal = repeated_contract(id: Name) | missing_paid(id: Name) | too_large(merchant: Name)
 
 pub Refusal is Shown {
   fn text(self) -> Text {
     match self {
       :repeated_contract(id) => "more than one contract has the id {id}"
+      :missing_paid(id) => "contract {id} lacks \"paid\", which a book with \"today\" needs"
       :too_large(merchant) => "the receipts or refunds of {merchant} add up to too large an amount"
     }
   }
@@ -95,6 +96,11 @@ spec fn totals_fit_for(merchant: Str, book: Book) -> Bool {
   )
 }
 
+spec fn is_consistent(book: Book) -> Bool {
+  has_distinct_ids(book.contracts)
+    and (book.today is none or every contract in book.contracts { contract.paid is not none })
+}
+
 spec fn mentions(book: Book, merchant: Str) -> Bool {
   (any receipt in book.receipts { receipt.merchant == merchant })
     or (any refund in book.refunds { refund.merchant == merchant })
@@ -135,18 +141,23 @@ pub fn plan(book: Book) -> List<Statement> {
     }
   }
 
-  // A book is only refused for a repeated id, or for a merchant's total that doesn't fit in an
+  // A book is only refused if it isn't consistent, or for a merchant's total that doesn't fit in an
   // Amount.
-  claim if succeeds { has_distinct_ids(book.contracts) }
-  claim if has_distinct_ids(book.contracts) and totals_fit(book.receipts, book.refunds) { succeeds }
-  claim if has_distinct_ids(book.contracts)
-      and every merchant: Name { totals_fit_for(merchant, book) } {
+  claim if succeeds { is_consistent(book) }
+  claim if is_consistent(book) and totals_fit(book.receipts, book.refunds) { succeeds }
+  claim if is_consistent(book) and every merchant: Name { totals_fit_for(merchant, book) } {
     succeeds
   }
 
   claim never panics
 
   if repeated_id(book.contracts) is some(id) { fail Refusal.repeated_contract(id) }
+
+  // If a missing `paid` counted as 0, the payee would be paid again for all that's past.
+  if book.today is not none
+      and book.contracts.first_where(contract => contract.paid is none) is some(silent) {
+    fail Refusal.missing_paid(silent.id)
+  }
 
   receipts = book.receipts.group_by(receipt => receipt.merchant)
   refunds = book.refunds.group_by(refund => refund.merchant)
