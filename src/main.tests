@@ -341,3 +341,37 @@ test "a book with today is refused if a contract doesn't say what it's been paid
     `
   expect_refusal(book, `contract flour-2 lacks "paid", which a book with "today" needs`)
 }
+
+test "a network that the book doesn't list is refused" with scenarios {
+  book = `
+    {
+      "networks": ["elo", "visa"],
+      "receipts": [
+        {"merchant": "bakery", "network": "visa", "date": "2027-03-05", "amount": 100.00}
+      ],
+      "contracts": [
+        {
+          "id": "loan-7", "merchant": "bakery", "payee": "Lender", "registered": "2027-01-10",
+          "promise": {"percent": 100}, "networks": ["Visa"],
+          "dates": [{"from": "2027-03-01", "through": "2027-03-31"}]
+        }
+      ]
+    }
+    `
+  expect_refusal(book, `"Visa" isn't one of the book's networks`)
+}
+
+test "so is a merchant" with scenarios {
+  book = `
+    {
+      "merchants": ["bakery"],
+      "receipts": [
+        {"merchant": "bakery", "network": "visa", "date": "2027-03-05", "amount": 100.00}
+      ],
+      "refunds": [
+        {"merchant": "bakry", "network": "visa", "date": "2027-03-05", "amount": 30.00}
+      ]
+    }
+    `
+  expect_refusal(book, `"bakry" isn't one of the book's merchants`)
+}
