@@ -38,6 +38,10 @@ pub data Book {
   contracts: List<Contract> = [],
   refunds: List<Refund> = [],
   today: Date? = none,  // Settlements before it are past, and those on it are still to come.
+
+  // Where one of these is given, every entry has to take its names from it.
+  merchants: List<Name>? = none,
+  networks: List<Name>? = none,
 }
 
 pub Book is Json

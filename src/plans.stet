@@ -99,6 +99,22 @@ spec fn totals_fit_for(merchant: Str, book: Book) -> Bool {
 spec fn is_consistent(book: Book) -> Bool {
   has_distinct_ids(book.contracts)
     and (book.today is none or every contract in book.contracts { contract.paid is not none })
+    and (if book.merchants is some(listed) { has_only_merchants(book, listed) })
+    and (if book.networks is some(listed) { has_only_networks(book, listed) })
+}
+
+spec fn has_only_merchants(book: Book, listed: [Name]) -> Bool {
+  (every receipt in book.receipts { listed.has(receipt.merchant) })
+    and (every refund in book.refunds { listed.has(refund.merchant) })
+    and (every contract in book.contracts { listed.has(contract.merchant) })
+}
+
+spec fn has_only_networks(book: Book, listed: [Name]) -> Bool {
+  (every receipt in book.receipts { listed.has(receipt.network) })
+    and (every refund in book.refunds { listed.has(refund.network) })
+    and every contract in book.contracts {
+      every network in contract.networks { listed.has(network) }
+    }
 }
 
 spec fn mentions(book: Book, merchant: Str) -> Bool {
