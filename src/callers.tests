@@ -61,6 +61,10 @@ test "a caller can tell why a book was refused" {
     today: payday,
   }) fails Refusal.missing_paid("a")
 
+  expect plan(Book { receipts: [sale(1)], merchants: [] }) fails Refusal.unlisted_merchant("shop")
+  expect plan(Book { receipts: [sale(1)], networks: ["Visa"] }) fails Refusal.unlisted_network(
+    "visa"
+  )
   expect plan(huge) fails Refusal.too_large("shop")
   expect Book.from_json(`{"receipts": 1}`) fails json.Error { path: "receipts", .. }
 }

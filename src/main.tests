@@ -274,6 +274,8 @@ test "an overpaid contract gets nothing, and one whose dates are past is short" 
   book = `
     {
       "today": "2027-03-13",
+      "merchants": ["bakery", "cafe"],
+      "networks": ["elo", "visa"],
       "receipts": [
         {"merchant": "bakery", "network": "visa", "date": "2027-03-05", "amount": 100.00},
         {"merchant": "bakery", "network": "visa", "date": "2027-03-12", "amount": 20.00},

@@ -10,13 +10,20 @@ import ./supplies {
   Supply, after_refunds, expected_on, gather, has_receipt, refunded_on, refunds_through,
 }
 
-pub type Refusal = repeated_contract(id: Name) | missing_paid(id: Name) | too_large(merchant: Name)
+pub type Refusal =
+  | repeated_contract(id: Name)
+  | missing_paid(id: Name)
+  | unlisted_merchant(name: Name)
+  | unlisted_network(name: Name)
+  | too_large(merchant: Name)
 
 pub Refusal is Shown {
   fn text(self) -> Text {
     match self {
       :repeated_contract(id) => "more than one contract has the id {id}"
       :missing_paid(id) => "contract {id} lacks \"paid\", which a book with \"today\" needs"
+      :unlisted_merchant(name) => "\"{name}\" isn't one of the book's merchants"
+      :unlisted_network(name) => "\"{name}\" isn't one of the book's networks"
       :too_large(merchant) => "the receipts or refunds of {merchant} add up to too large an amount"
     }
   }
@@ -175,10 +182,18 @@ pub fn plan(book: Book) -> List<Statement> {
     fail Refusal.missing_paid(silent.id)
   }
 
+  merchants = merchants_in(book)
+  if book.merchants is some(listed) and first_unlisted(merchants, listed) is some(name) {
+    fail Refusal.unlisted_merchant(name)
+  }
+
+  if book.networks is some(listed) and first_unlisted(networks_in(book), listed) is some(name) {
+    fail Refusal.unlisted_network(name)
+  }
+
   receipts = book.receipts.group_by(receipt => receipt.merchant)
   refunds = book.refunds.group_by(refund => refund.merchant)
   contracts = book.contracts.group_by(contract => contract.merchant)
-  merchants = merchants_in(book)
   var statements = List<Statement>()
   for at, merchant in merchants {
     invariant statements.size == at and every i in 0..at { statements[i].merchant == merchants[i] }
@@ -227,6 +242,19 @@ fn merchants_in(book: Book) -> List<Name> {
   names.add_all(Set.of(book.refunds.map(refund => refund.merchant)))
   names.add_all(Set.of(book.contracts.map(contract => contract.merchant)))
   names.keys().sorted()
+}
+
+fn networks_in(book: Book) -> List<Name> {
+  book.receipts.map(receipt => receipt.network)
+    + book.refunds.map(refund => refund.network)
+    + book.contracts.flat_map(contract => contract.networks)
+}
+
+fn first_unlisted(names: [Name], listed: [Name]) -> Name? {
+  claim (result is none) == every name in names { listed.has(name) }
+
+  known = Set.of(listed)
+  names.first_where(name => not known.has(name))
 }
 
 fn statement_for(
