@@ -4,7 +4,7 @@ part of plans
 
 import ./division {
   all_leave_less, allotted, draws_all_it_can, draws_on_less, has_no_more, juniors_leave_less,
-  left_by, nothing_for_juniors, opening_pots, within_reach,
+  left_by, nothing_for_juniors, opening_pots, promised_to, share_in, unrefunded, within_reach,
 }
 import ./seniority { one_ranking, only_seniors_above, same_seniors }
 
@@ -12,6 +12,7 @@ import ./seniority { one_ranking, only_seniors_above, same_seniors }
 spec fn is_planned(statement: Statement, book: Book) -> Bool {
   has_distinct_ids(book.contracts)
     and is_from(statement, book)
+    and statement.is_as_of(book.today)
     and is_ranked(statement.contracts(), book.contracts)
 }
 
@@ -38,6 +39,7 @@ proof fn seniors_are_spared(
     only_seniors_above(now.contracts(), after.contracts, rank, added)
     same_supplies(was, now, before, after)
     same_ranks(was, now, before, after, position, rank + 1)
+    same_dues(was, now, rank + 1)
     same_cover(was, now, rank)
   }
 }
@@ -61,6 +63,7 @@ proof fn added_is_covered(
   same_supplies(was, now, before, after)
   if now.contracts().find_where(contract => contract == added) is some(rank) {
     same_ranks(was, now, before, after, position, rank)
+    same_dues(was, now, rank)
     draws_what_was_free(was, now, rank)
   }
 }
@@ -100,20 +103,23 @@ proof fn juniors_absorb(
   has_own_contracts(now, after)
   one_ranking(was.contracts(), now.contracts(), after.contracts)
   less_supply(was, now, before, after, extra)
+  same_dues(was, now, was.covers.size)
   divides_less(was, now)
 }
 
 proof fn less_supply(was: Statement, now: Statement, before: Book, after: Book, extra: [Refund]) {
   require adds_refunds(before, after, extra)
-  require is_from(was, before), is_from(now, after), was.merchant == now.merchant
-  claim have_same_settlements(was, now)
+  require is_planned(was, before), is_planned(now, after), was.merchant == now.merchant
+  claim are_alike(was.all_settlements(), now.all_settlements())
+  claim are_alike(was.settlements, now.settlements)
   claim has_no_more(opening_pots(now.settlements), opening_pots(was.settlements))
 
   spec fewer = before.refunds.filter(refund => refund.merchant == was.merchant)
   spec more = after.refunds.filter(refund => refund.merchant == was.merchant)
   spec own_extra = extra.filter(refund => refund.merchant == was.merchant)
   same_settlements(was, now, before.receipts.filter(receipt => receipt.merchant == was.merchant))
-  bear_no_less(was, now, fewer, more, own_extra, was.settlements.size)
+  bear_no_less(was, now, fewer, more, own_extra, was.all_settlements().size)
+  same_past(was, now, before.today)
 }
 
 proof fn divides_less(was: Statement, now: Statement) {
@@ -121,7 +127,9 @@ proof fn divides_less(was: Statement, now: Statement) {
   spec pots = opening_pots(was.settlements)
   spec poorer = opening_pots(now.settlements)
 
-  require now.debts() == ranked, have_same_settlements(was, now), has_no_more(poorer, pots)
+  require now.debts() == ranked,
+    are_alike(was.settlements, now.settlements),
+    has_no_more(poorer, pots)
 
   claim falls_on_juniors(was, now)
 
@@ -154,12 +162,14 @@ proof fn cover_is_allotted(statement: Statement, rank: Int) {
 proof fn same_cover(was: Statement, now: Statement, rank: Int) {
   require 0 <= rank < min(was.covers.size, now.covers.size)
   require was.debts()[..rank + 1] == now.debts()[..rank + 1]
-  require have_same_supplies(was, now)
+  require was.covers[rank].overpaid == now.covers[rank].overpaid, have_same_supplies(was, now)
   claim is_unchanged(was, now, rank)
 
   spec pots = opening_pots(was.settlements)
   prove opening_pots(now.settlements) == pots
   prove allotted(was.debts(), rank, pots) == allotted(now.debts(), rank, pots)
+  prove allotted(was.debts(), rank, unrefunded(pots))
+    == allotted(now.debts(), rank, unrefunded(pots))
   prove every at, settlement in now.settlements {
     settlement.paid_to(rank) == was.settlements[at].paid_to(rank)
   }
@@ -210,24 +220,71 @@ spec fn have_same_supplies(was: Statement, now: Statement) -> Bool {
 
 proof fn same_supplies(was: Statement, now: Statement, before: Book, after: Book) {
   require after.receipts == before.receipts, after.refunds == before.refunds
-  require was.merchant == now.merchant, is_from(was, before), is_from(now, after)
+  require was.merchant == now.merchant, is_planned(was, before), is_planned(now, after)
+  require after.today == before.today
+  claim are_alike(was.all_settlements(), now.all_settlements())
   claim have_same_supplies(was, now)
 
   spec refunds = before.refunds.filter(refund => refund.merchant == was.merchant)
   same_settlements(was, now, before.receipts.filter(receipt => receipt.merchant == was.merchant))
-  bear_no_less(was, now, refunds, refunds, [], was.settlements.size)
-  bear_no_less(now, was, refunds, refunds, [], was.settlements.size)
+  bear_no_less(was, now, refunds, refunds, [], was.all_settlements().size)
+  bear_no_less(now, was, refunds, refunds, [], was.all_settlements().size)
+  same_past(was, now, before.today)
 }
 
 // Some receipts can only make one list of settlements.
 proof fn same_settlements(was: Statement, now: Statement, receipts: [Receipt]) {
-  require holds_receipts(was.settlements, receipts), holds_receipts(now.settlements, receipts)
-  claim have_same_settlements(was, now)
+  require holds_receipts(was.all_settlements(), receipts)
+  require holds_receipts(now.all_settlements(), receipts)
+  claim are_alike(was.all_settlements(), now.all_settlements())
 
-  spec were = was.settlements.map(settlement => (settlement.date, settlement.network))
-  spec are = now.settlements.map(settlement => (settlement.date, settlement.network))
+  spec were = was.all_settlements().map(settlement => (settlement.date, settlement.network))
+  spec are = now.all_settlements().map(settlement => (settlement.date, settlement.network))
   prove every place in were { are.has(place) }
+  prove every place in are { were.has(place) }
   same_members_sorted(were, are, (a, b) => a.0 < b.0 or (a.0 == b.0 and a.1 < b.1))
+}
+
+spec fn past_count(statement: Statement) -> Int {
+  statement.all_settlements().size - statement.settlements.size
+}
+
+// On one day, the same ones are past.
+proof fn same_past(was: Statement, now: Statement, today: Date?) {
+  require are_alike(was.all_settlements(), now.all_settlements())
+  require was.is_as_of(today), now.is_as_of(today)
+  claim was.settlements == was.all_settlements()[past_count(was)..]
+  claim now.settlements == now.all_settlements()[past_count(was)..]
+
+  spec first = min(past_count(was), past_count(now))
+  prove if first < was.all_settlements().size {
+    was.all_settlements()[first].date == now.all_settlements()[first].date
+  }
+
+  prove past_count(was) == past_count(now)
+}
+
+// The same contracts are due the same, whatever has been refunded.
+proof fn same_dues(was: Statement, now: Statement, count: Int) {
+  require are_alike(was.all_settlements(), now.all_settlements())
+  require 0 <= count <= min(was.covers.size, now.covers.size)
+  require was.contracts()[..count] == now.contracts()[..count]
+  claim was.debts()[..count] == now.debts()[..count]
+  claim every rank in 0..count { was.covers[rank].overpaid == now.covers[rank].overpaid }
+
+  prove every rank in 0..count {
+    was.covers[rank].contract == now.covers[rank].contract
+      and was.covers[rank].due == now.covers[rank].due
+      and was.covers[rank].overpaid == now.covers[rank].overpaid
+  } by {
+    prove was.contracts()[rank] == now.contracts()[rank]
+    same_promise(was.covers[rank].contract, was.all_settlements(), now.all_settlements())
+  }
+}
+
+proof fn same_promise(contract: Contract, were: [Settlement], are: [Settlement]) {
+  require are_alike(were, are)
+  claim promised_to(contract, opening_pots(were)) == promised_to(contract, opening_pots(are))
 }
 
 // With `extra` refunds, each of the first `count` settlements bears at least what it did. That's
@@ -240,25 +297,28 @@ proof fn bear_no_less(
   extra: [Refund],
   count: Int,
 ) {
+  spec were = was.all_settlements()
+  spec are = now.all_settlements()
+
   decreases count
-  require have_same_settlements(was, now), 0 <= count <= was.settlements.size
+  require are_alike(were, are), 0 <= count <= were.size
   require is_permutation(more, fewer + extra)
-  require bears_refunds(was.settlements, was.unrecovered_refunds, fewer)
-  require bears_refunds(now.settlements, now.unrecovered_refunds, more)
-  claim every at in 0..count { now.settlements[at].refunded >= was.settlements[at].refunded }
-  claim every later in was.settlements[count..] {
-    borne_by(now.settlements[..count], later.network)
-        - borne_by(was.settlements[..count], later.network)
+  require bears_refunds(were, was.unrecovered_refunds, fewer)
+  require bears_refunds(are, now.unrecovered_refunds, more)
+
+  claim every at in 0..count { are[at].refunded >= were[at].refunded }
+  claim every later in were[count..] {
+    borne_by(are[..count], later.network) - borne_by(were[..count], later.network)
       <= refunds_through(extra, later.date, later.network)
   }
 
   if count > 0 {
     bear_no_less(was, now, fewer, more, extra, count - 1)
-    spec last = was.settlements[count - 1]
+    spec last = were[count - 1]
     prove refunds_through(more, last.date, last.network)
       == refunds_through(fewer, last.date, last.network)
         + refunds_through(extra, last.date, last.network)
-    prove every later in was.settlements[count..] {
+    prove every later in were[count..] {
       refunds_through(extra, last.date, later.network)
         <= refunds_through(extra, later.date, later.network)
     }

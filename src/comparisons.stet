@@ -133,7 +133,7 @@ pub proof fn refunds_help_nobody(before: Book, after: Book, extra: [Refund]) {
 // contract gets less of one, then the merchant and all junior contracts get nothing of it.
 spec fn falls_on_juniors(was: Statement, now: Statement) -> Bool {
   now.contracts() == was.contracts()
-    and have_same_settlements(was, now)
+    and are_alike(was.settlements, now.settlements)
     and (every rank, cover in now.covers { cover.covered <= was.covers[rank].covered })
     and every at, settlement in now.settlements {
       settlement.merchant_keeps <= was.settlements[at].merchant_keeps
@@ -144,11 +144,12 @@ spec fn falls_on_juniors(was: Statement, now: Statement) -> Bool {
     }
 }
 
-spec fn have_same_settlements(was: Statement, now: Statement) -> Bool {
-  now.settlements.size == was.settlements.size and every at, settlement in now.settlements {
-    settlement.date == was.settlements[at].date
-      and settlement.network == was.settlements[at].network
-      and settlement.expected == was.settlements[at].expected
+// Whether the same money is expected on the same dates and networks.
+spec fn are_alike(were: [Settlement], are: [Settlement]) -> Bool {
+  are.size == were.size and every at, settlement in are {
+    settlement.date == were[at].date
+      and settlement.network == were[at].network
+      and settlement.expected == were[at].expected
   }
 }
 

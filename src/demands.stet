@@ -35,6 +35,8 @@ pub fn Demand.of(contract: Contract, past: [Settlement], to_come: [Settlement]) 
 
   shares = to_come.map(settlement => share_of(contract, settlement))
   prove shares.sum(share => (share else 0).units) <= total_expected(to_come)
+  prove past.sum(settlement => (share_of(contract, settlement) else 0).units)
+    <= total_expected(past)
   promised: Amount = match contract.promise {
     :fixed(sum) => sum
     :percent(_) => past.sum(settlement => share_of(contract, settlement) else 0)
@@ -48,6 +50,7 @@ pub fn Demand.of(contract: Contract, past: [Settlement], to_come: [Settlement]) 
 fn share_of(contract: Contract, settlement: Settlement) -> Amount? {
   claim (result is not none) == contract.reaches(settlement.network, settlement.date)
   claim (result else 0).units == share_in(contract, opening_pot(settlement))
+  claim (result else 0) <= settlement.expected
 
   if not contract.reaches(settlement.network, settlement.date) { return none }
   match contract.promise {
@@ -117,9 +120,20 @@ pub fn Demand.draw(self, left: [Amount]) -> List<Amount> {
 
   var own_parts = List<Amount>(), lacking: Amount = @due
   for at, there in left {
+    invariant own_parts.size == at and lacking.units == max(@still_due(left, at), 0)
+    invariant own_parts.sum(part => part.units) + lacking.units == @due.units
+    invariant every i, part in own_parts {
+      part.units == min(@own_part(left, i), max(@still_due(left, i), 0))
+    }
+
     own_part: Amount = min(min(@shares[at] else 0, there), lacking)
     own_parts.push(own_part)
     lacking -= own_part
+  }
+
+  // A share is only cut short if the contract lacks nothing.
+  prove every at in 0..left.size {
+    @still_due(left, at) - @own_part(left, at) >= @still_due(left, left.size)
   }
 
   var amounts = List<Amount>()

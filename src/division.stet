@@ -156,6 +156,15 @@ proof fn drawn_so_far(debt: Debt, pots: [Pot], count: Int) {
   if count > 0 { drawn_so_far(debt, pots, count - 1) }
 }
 
+// A contract whose share of a pot is cut short by its due takes nothing besides.
+proof fn shares_come_first(debt: Debt, pots: [Pot], at: Int) {
+  require 0 <= at < pots.size, every pot in pots { pot.left >= 0 }
+  claim still_due(debt, pots, at) - own_part(debt.contract, pots[at]) >= lacking(debt, pots, at)
+
+  prove pots[at + 1..].sum(pot => own_part(debt.contract, pot)) >= 0
+  prove pots[..at].sum(pot => spare(debt.contract, pot)) >= 0
+}
+
 // With less to draw on, a contract gets no more in all, and leaves no more of any pot. It only gets
 // less of one if it leaves nothing of that one.
 pub proof fn draws_on_less(debt: Debt, poorer: [Pot], pots: [Pot]) {
@@ -174,6 +183,17 @@ pub proof fn draws_on_less(debt: Debt, poorer: [Pot], pots: [Pot]) {
   draws_all_it_can(debt, poorer)
   prove within_reach(contract, poorer) <= within_reach(contract, pots)
   prove every at, pot in poorer { share_in(contract, pot) == share_in(contract, pots[at]) }
+  prove every at in 0..pots.size {
+    still_due(debt, poorer, at) >= still_due(debt, pots, at)
+      and still_due(debt, pots, at) - own_part(contract, pots[at]) >= lacking(debt, pots, at)
+      and still_due(debt, poorer, at) - own_part(contract, poorer[at]) >= lacking(debt, poorer, at)
+  } by {
+    prove poorer[..at].sum(pot => own_part(contract, pot))
+      <= pots[..at].sum(pot => own_part(contract, pot))
+    shares_come_first(debt, pots, at)
+    shares_come_first(debt, poorer, at)
+  }
+
   prove every at in 0..pots.size { lacking(debt, poorer, at) >= lacking(debt, pots, at) } by {
     prove poorer[at..].sum(pot => own_part(contract, pot))
       <= pots[at..].sum(pot => own_part(contract, pot))

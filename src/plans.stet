@@ -299,6 +299,13 @@ fn statement_for(
 
   prove statement.contracts() == ranked
   spec settlements = statement.all_settlements()
+  prove every at, supply in supplies {
+    settlements[at].date == supply.date
+      and settlements[at].network == supply.network
+      and settlements[at].expected == supply.expected
+      and settlements[at].refunded == supply.refunded
+  }
+
   proof same_totals(settlements, supplies)
   prove every at, settlement in settlements {
     borne_by(settlements[..at], settlement.network)
@@ -306,6 +313,9 @@ fn statement_for(
   } by {
     same_totals(settlements[..at], supplies[..at])
   }
+
+  prove holds_receipts(settlements, receipts)
+  prove bears_refunds(settlements, statement.unrecovered_refunds, refunds)
 
   statement
 }

@@ -201,7 +201,12 @@ internal fn Statement.new(
     every earlier in 0..later { comes_before(supplies[earlier], supplies[later]) }
   }
 
-  claim result.is_as_of(today)
+  claim result.is_as_of(today) and result.covers.is_empty()
+  claim result.merchant == merchant and result.unrecovered_refunds == unrecovered_refunds
+  claim result.all_settlements().size == supplies.size
+  claim every at, settlement in result.all_settlements() {
+    settlement.has_supply_of(unclaimed(supplies[at]))
+  }
 
   first_to_come = supplies.partition_point(supply => today is some(day) and supply.date < day)
   to_come = supplies[first_to_come..]
