@@ -68,6 +68,33 @@ proof fn added_is_covered(
   }
 }
 
+proof fn offer_is_covered(
+  was: Statement,
+  now: Statement,
+  added: Contract,
+  before: Book,
+  after: Book,
+  position: Int,
+) {
+  about is_covered_in_full(added, now),
+    takes_up_the_offer(added, was),
+    adds_contract(before, after, position)
+
+  require adds_contract(before, after, position), added == after.contracts[position]
+  require is_planned(was, before), is_planned(now, after), now.merchant == added.merchant
+  require before.today == added.registered, takes_up_the_offer(added, was)
+
+  claim is_covered_in_full(added, now)
+
+  added_is_covered(was, now, added, before, after, position)
+  prove every settlement in was.settlements {
+    settlement.merchant_keeps == 0 or added.reaches(settlement.network, settlement.date)
+  }
+
+  prove free_for(added, was.settlements)
+    == was.settlements.sum(settlement => settlement.merchant_keeps.units)
+}
+
 proof fn draws_what_was_free(was: Statement, now: Statement, rank: Int) {
   require 0 <= rank < now.covers.size, rank <= was.covers.size
   require was.debts()[..rank] == now.debts()[..rank], have_same_supplies(was, now)
