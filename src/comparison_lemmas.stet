@@ -97,7 +97,8 @@ proof fn offer_is_covered(
 
 proof fn draws_what_was_free(was: Statement, now: Statement, rank: Int) {
   require 0 <= rank < now.covers.size, rank <= was.covers.size
-  require was.debts()[..rank] == now.debts()[..rank], have_same_supplies(was, now)
+  require was.debts()[..rank] == now.debts()[..rank],
+    have_same_supplies(was.settlements, now.settlements)
 
   spec cover = now.covers[rank]
   claim cover.shortfall == 0 or cover.covered.units >= free_for(cover.contract, was.settlements)
@@ -189,7 +190,8 @@ proof fn cover_is_allotted(statement: Statement, rank: Int) {
 proof fn same_cover(was: Statement, now: Statement, rank: Int) {
   require 0 <= rank < min(was.covers.size, now.covers.size)
   require was.debts()[..rank + 1] == now.debts()[..rank + 1]
-  require was.covers[rank].overpaid == now.covers[rank].overpaid, have_same_supplies(was, now)
+  require was.covers[rank].overpaid == now.covers[rank].overpaid,
+    have_same_supplies(was.settlements, now.settlements)
   claim is_unchanged(was, now, rank)
 
   spec pots = opening_pots(was.settlements)
@@ -240,9 +242,8 @@ proof fn has_own_contracts(statement: Statement, book: Book) {
   prove is_permutation(statement.contracts(), own)
 }
 
-spec fn have_same_supplies(was: Statement, now: Statement) -> Bool {
-  now.settlements.size == was.settlements.size
-    and every at, settlement in now.settlements { settlement.has_supply_of(was.settlements[at]) }
+spec fn have_same_supplies(were: [Settlement], are: [Settlement]) -> Bool {
+  are.size == were.size and every at, settlement in are { settlement.has_supply_of(were[at]) }
 }
 
 proof fn same_supplies(was: Statement, now: Statement, before: Book, after: Book) {
@@ -250,13 +251,22 @@ proof fn same_supplies(was: Statement, now: Statement, before: Book, after: Book
   require was.merchant == now.merchant, is_planned(was, before), is_planned(now, after)
   require after.today == before.today
   claim are_alike(was.all_settlements(), now.all_settlements())
-  claim have_same_supplies(was, now)
+  claim have_same_supplies(was.settlements, now.settlements)
+
+  same_history(was, now, before, after)
+  same_past(was, now, before.today)
+}
+
+// Each settlement brings and bears the same, whether or not it's past.
+proof fn same_history(was: Statement, now: Statement, before: Book, after: Book) {
+  require after.receipts == before.receipts, after.refunds == before.refunds
+  require was.merchant == now.merchant, is_from(was, before), is_from(now, after)
+  claim have_same_supplies(was.all_settlements(), now.all_settlements())
 
   spec refunds = before.refunds.filter(refund => refund.merchant == was.merchant)
   same_settlements(was, now, before.receipts.filter(receipt => receipt.merchant == was.merchant))
   bear_no_less(was, now, refunds, refunds, [], was.all_settlements().size)
   bear_no_less(now, was, refunds, refunds, [], was.all_settlements().size)
-  same_past(was, now, before.today)
 }
 
 // Some receipts can only make one list of settlements.

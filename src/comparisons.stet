@@ -167,9 +167,8 @@ spec fn moves_on(before: Book, after: Book, today: Date) -> Bool {
     and (before.today else today) <= today
 }
 
-spec fn terms_of(contracts: [Contract]) -> [Contract] {
-  contracts.map(contract => Contract { ..contract, paid: none })
-}
+spec fn terms(contract: Contract) -> Contract { Contract { ..contract, paid: none } }
+spec fn terms_of(contracts: [Contract]) -> [Contract] { contracts.map(contract => terms(contract)) }
 
 // If the bank pays as instructed, records that and moves on, the remaining settlements are divided
 // just as they were.

@@ -146,7 +146,7 @@ pub proof fn draws_all_it_can(debt: Debt, pots: [Pot]) {
   drawn_so_far(debt, pots, pots.size)
 }
 
-proof fn drawn_so_far(debt: Debt, pots: [Pot], count: Int) {
+pub proof fn drawn_so_far(debt: Debt, pots: [Pot], count: Int) {
   decreases count
   require 0 <= count <= pots.size, every pot in pots { pot.left >= 0 }
   claim drawn(debt, pots)[..count].sum()

@@ -1,5 +1,5 @@
 // The library's entry point, which turns a book into a statement for each merchant.
-part comparisons, comparison_lemmas
+part comparisons, comparison_lemmas, day_lemmas
 
 import time { Date }
 import ./books { Amount, Book, Contract, Name, Receipt, Refund }

@@ -1,0 +1,258 @@
+// Why the remaining payments stand when the bank moves on. Each contract is then due just what it
+// hadn't drawn by that day, so it draws on the later settlements as it did before.
+part of plans
+
+import ./division {
+  Debt, Pot, drawn, lacking, own_part, spare, still_due, drawn_so_far, one_more_contract,
+}
+import ./settlements { Payment }
+
+// Whether `later` is what remains of `debt` once it has been paid these amounts.
+spec fn remains_of(later: Debt, debt: Debt, amounts: [Int]) -> Bool {
+  terms(later.contract) == terms(debt.contract)
+    and later.due.units == debt.due.units - amounts.sum()
+}
+
+proof fn plan_stands(was: Statement, now: Statement, before: Book, after: Book, today: Date) {
+  about carries_on(was, now, today), moves_on(before, after, today)
+
+  require moves_on(before, after, today), records_payments(after, was, today)
+  require is_planned(was, before), is_planned(now, after), was.merchant == now.merchant
+
+  claim carries_on(was, now, today)
+
+  spec settled = was.settlements.size - now.settlements.size
+  same_history(was, now, before, after)
+  split_at_today(was, now, before.today, today)
+  same_terms(was, now, before, after)
+  has_own_contracts(now, after)
+  prove every rank in 0..was.covers.size {
+    remains_of(
+      now.debts()[rank],
+      was.debts()[rank],
+      allotted(was.debts(), rank, opening_pots(was.settlements))[..settled],
+    )
+  } by {
+    prove terms_of(now.contracts())[rank] == terms_of(was.contracts())[rank]
+    prove after.contracts.has(now.contracts()[rank])
+    due_the_rest(was, now, rank, settled)
+  }
+
+  divides_the_rest(was, now, settled)
+}
+
+// `now` lists the settlements of `was` from today on.
+proof fn split_at_today(was: Statement, now: Statement, earlier: Date?, today: Date) {
+  spec settled = was.settlements.size - now.settlements.size
+
+  require have_same_supplies(was.all_settlements(), now.all_settlements())
+  require was.is_as_of(earlier), now.is_as_of(today), (earlier else today) <= today
+
+  claim settled >= 0 and have_same_supplies(was.settlements[settled..], now.settlements)
+  claim was.settlements.filter(settlement => settlement.date < today) == was.settlements[..settled]
+  claim was.settlements.filter(settlement => settlement.date >= today) == was.settlements[settled..]
+
+  prove if settled < 0 {
+    was.all_settlements()[past_count(now)].date == now.all_settlements()[past_count(now)].date
+  }
+
+  prove settled >= 0
+  prove every at, settlement in was.settlements { (settlement.date < today) == (at < settled) } by {
+    prove was.all_settlements()[past_count(was) + at] == settlement
+    prove now.all_settlements()[past_count(was) + at].date == settlement.date
+  }
+
+  prove was.settlements == was.settlements[..settled] + was.settlements[settled..]
+  filter_all(was.settlements[..settled], settlement => settlement.date < today)
+  filter_none(was.settlements[settled..], settlement => settlement.date < today)
+  filter_none(was.settlements[..settled], settlement => settlement.date >= today)
+  filter_all(was.settlements[settled..], settlement => settlement.date >= today)
+}
+
+// What a contract has been paid doesn't change its rank.
+proof fn same_terms(was: Statement, now: Statement, before: Book, after: Book) {
+  require terms_of(after.contracts) == terms_of(before.contracts)
+  require is_planned(was, before), is_planned(now, after), was.merchant == now.merchant
+  claim terms_of(now.contracts()) == terms_of(was.contracts())
+
+  ranks_by_terms(was, before)
+  ranks_by_terms(now, after)
+  one_ranking(terms_of(was.contracts()), terms_of(now.contracts()), terms_of(after.contracts))
+}
+
+proof fn ranks_by_terms(statement: Statement, book: Book) {
+  spec ranked = terms_of(statement.contracts())
+  spec listed = terms_of(book.contracts)
+
+  require is_planned(statement, book)
+
+  claim has_distinct_ids(listed) and is_ranked(ranked, listed)
+  claim every contract in ranked {
+    listed.has(contract) and contract.merchant == statement.merchant
+  }
+
+  claim every contract in listed {
+    contract.merchant != statement.merchant or ranked.has(contract)
+  }
+
+  has_own_contracts(statement, book)
+}
+
+proof fn due_the_rest(was: Statement, now: Statement, rank: Int, settled: Int) {
+  require 0 <= rank < min(was.covers.size, now.covers.size), 0 <= settled <= was.settlements.size
+  require have_same_supplies(was.all_settlements(), now.all_settlements())
+
+  spec earlier = was.covers[rank].contract
+  spec later = now.covers[rank].contract
+  spec paid = total_paid(was.settlements[..settled], rank)
+  spec amounts = allotted(was.debts(), rank, opening_pots(was.settlements))[..settled]
+
+  require terms(later) == terms(earlier)
+  require (later.paid else 0).units == (earlier.paid else 0).units + paid
+
+  claim remains_of(now.debts()[rank], was.debts()[rank], amounts)
+
+  prove paid == amounts.sum()
+  prove every settlement in was.settlements { settlement.paid_to(rank) >= 0 }
+  prove total_paid(was.settlements[settled..], rank) >= 0
+  prove 0 <= paid <= was.covers[rank].covered.units
+  same_promise(earlier, was.all_settlements(), now.all_settlements())
+  spec pots = opening_pots(now.all_settlements())
+  prove every pot in pots { share_in(later, pot) == share_in(earlier, pot) }
+  prove promised_to(later, pots) == promised_to(earlier, pots)
+}
+
+proof fn divides_the_rest(was: Statement, now: Statement, settled: Int) {
+  spec pots = opening_pots(was.settlements)
+
+  require 0 <= settled <= was.settlements.size, now.covers.size == was.covers.size
+  require have_same_supplies(was.settlements[settled..], now.settlements)
+  require every rank in 0..was.covers.size {
+    remains_of(now.debts()[rank], was.debts()[rank], allotted(was.debts(), rank, pots)[..settled])
+  }
+
+  claim now.settlements == was.settlements[settled..]
+
+  prove opening_pots(now.settlements) == pots[settled..]
+  all_draw_the_rest(now.debts(), was.debts(), pots, settled)
+  prove every at, settlement in now.settlements { settlement == was.settlements[settled + at] } by {
+    prove every rank in 0..was.covers.size {
+      settlement.paid_to(rank) == was.settlements[settled + at].paid_to(rank)
+    }
+
+    prove settlement.merchant_keeps == was.settlements[settled + at].merchant_keeps
+    same_payments(was, now, settled + at, at)
+  }
+}
+
+// A settlement's instructions follow from what each contract gets of it.
+proof fn same_payments(was: Statement, now: Statement, was_at: Int, now_at: Int) {
+  require 0 <= was_at < was.settlements.size, 0 <= now_at < now.settlements.size
+  require now.covers.size == was.covers.size
+
+  spec earlier = was.settlements[was_at]
+  spec later = now.settlements[now_at]
+
+  require every rank in 0..was.covers.size {
+    terms(now.covers[rank].contract) == terms(was.covers[rank].contract)
+      and later.paid_to(rank) == earlier.paid_to(rank)
+  }
+
+  claim later.payments == earlier.payments
+
+  one_payment_each(earlier)
+  one_payment_each(later)
+  prove every payment in earlier.payments { later.payments.has(payment) } by {
+    prove later.paid_to(payment.rank) == payment.amount.units
+    prove any other in later.payments { other.rank == payment.rank }
+  }
+
+  prove every payment in later.payments { earlier.payments.has(payment) } by {
+    prove earlier.paid_to(payment.rank) == payment.amount.units
+    prove any other in earlier.payments { other.rank == payment.rank }
+  }
+
+  same_members_sorted(earlier.payments, later.payments, (a, b) => a.rank < b.rank)
+}
+
+proof fn one_payment_each(settlement: Settlement) {
+  require every later, payment in settlement.payments {
+    every earlier in 0..later { settlement.payments[earlier].rank < payment.rank }
+  }
+
+  claim every at, payment in settlement.payments {
+    settlement.paid_to(payment.rank) == payment.amount.units
+  } by {
+    prove settlement.payments[..at].sum(other => if other.rank == payment.rank {
+      other.amount.units
+    } else {
+      0
+    }) == 0
+
+    prove settlement.payments[at + 1..].sum(other => if other.rank == payment.rank {
+      other.amount.units
+    } else {
+      0
+    }) == 0
+  }
+}
+
+proof fn all_draw_the_rest(later: [Debt], ranked: [Debt], pots: [Pot], settled: Int) {
+  decreases ranked.size
+  require later.size == ranked.size, 0 <= settled <= pots.size, every pot in pots { pot.left >= 0 }
+  require every rank, debt in ranked {
+    remains_of(later[rank], debt, allotted(ranked, rank, pots)[..settled])
+  }
+
+  claim left_by(later, pots[settled..]) == left_by(ranked, pots)[settled..]
+  claim every rank in 0..ranked.size {
+    allotted(later, rank, pots[settled..]) == allotted(ranked, rank, pots)[settled..]
+  }
+
+  if ranked.size > 0 {
+    spec last = ranked.size - 1
+    prove ranked[..last] + [ranked[last]] == ranked
+    prove later[..last] + [later[last]] == later
+    one_more_contract(ranked[..last], ranked[last], pots)
+    one_more_contract(later[..last], later[last], pots[settled..])
+    all_draw_the_rest(later[..last], ranked[..last], pots, settled)
+    all_leave_less(ranked[..last], pots, pots)
+    draws_the_rest(later[last], ranked[last], left_by(ranked[..last], pots), settled)
+  }
+}
+
+proof fn draws_the_rest(later: Debt, debt: Debt, pots: [Pot], settled: Int) {
+  require 0 <= settled <= pots.size, every pot in pots { pot.left >= 0 }
+  require remains_of(later, debt, drawn(debt, pots)[..settled])
+  claim drawn(later, pots[settled..]) == drawn(debt, pots)[settled..]
+
+  spec rest = pots[settled..]
+  spec contract = debt.contract
+  drawn_so_far(debt, pots, settled)
+  prove every pot in pots {
+    own_part(later.contract, pot) == own_part(contract, pot)
+      and spare(later.contract, pot) == spare(contract, pot)
+      and own_part(contract, pot) >= 0
+      and spare(contract, pot) >= 0
+  }
+
+  prove pots.sum(pot => own_part(contract, pot))
+    == pots[..settled].sum(pot => own_part(contract, pot))
+      + rest.sum(pot => own_part(later.contract, pot))
+  prove every at in 0..rest.size { drawn(later, rest)[at] == drawn(debt, pots)[settled + at] } by {
+    prove pots[..settled + at].sum(pot => own_part(contract, pot))
+      == pots[..settled].sum(pot => own_part(contract, pot))
+        + rest[..at].sum(pot => own_part(later.contract, pot))
+    prove pots[..settled + at].sum(pot => spare(contract, pot))
+      == pots[..settled].sum(pot => spare(contract, pot))
+        + rest[..at].sum(pot => spare(later.contract, pot))
+    prove rest[..at + 1].sum(pot => own_part(later.contract, pot))
+      <= rest.sum(pot => own_part(later.contract, pot))
+    prove rest[..at].sum(pot => own_part(later.contract, pot)) >= 0
+    prove rest[..at].sum(pot => spare(later.contract, pot)) >= 0
+    prove rest.sum(pot => own_part(later.contract, pot)) >= 0
+    prove pots[..settled].sum(pot => spare(contract, pot)) >= 0
+    prove lacking(debt, pots, 0) == debt.due.units - pots.sum(pot => own_part(contract, pot))
+    prove max(lacking(later, rest, at), 0) == max(lacking(debt, pots, settled + at), 0)
+  }
+}
