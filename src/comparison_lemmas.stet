@@ -4,7 +4,7 @@ part of plans
 
 import ./division {
   all_leave_less, allotted, draws_all_it_can, draws_on_less, has_no_more, juniors_leave_less,
-  left_by, nothing_for_juniors, opening_pots, promised_to, share_in, unrefunded, within_reach,
+  left_by, nothing_for_juniors, opening_pots, promised_to, unrefunded, within_reach,
 }
 import ./seniority { one_ranking, only_seniors_above, same_seniors }
 
@@ -90,9 +90,6 @@ proof fn offer_is_covered(
   prove every settlement in was.settlements {
     settlement.merchant_keeps == 0 or added.reaches(settlement.network, settlement.date)
   }
-
-  prove free_for(added, was.settlements)
-    == was.settlements.sum(settlement => settlement.merchant_keeps.units)
 }
 
 proof fn draws_what_was_free(was: Statement, now: Statement, rank: Int) {
@@ -297,8 +294,6 @@ proof fn same_past(was: Statement, now: Statement, today: Date?) {
   prove if first < was.all_settlements().size {
     was.all_settlements()[first].date == now.all_settlements()[first].date
   }
-
-  prove past_count(was) == past_count(now)
 }
 
 // The same contracts are due the same, whatever has been refunded.
@@ -314,7 +309,6 @@ proof fn same_dues(was: Statement, now: Statement, count: Int) {
       and was.covers[rank].due == now.covers[rank].due
       and was.covers[rank].overpaid == now.covers[rank].overpaid
   } by {
-    prove was.contracts()[rank] == now.contracts()[rank]
     same_promise(was.covers[rank].contract, was.all_settlements(), now.all_settlements())
   }
 }

@@ -56,13 +56,6 @@ proof fn split_at_today(was: Statement, now: Statement, earlier: Date?, today: D
     was.all_settlements()[past_count(now)].date == now.all_settlements()[past_count(now)].date
   }
 
-  prove settled >= 0
-  prove every at, settlement in was.settlements { (settlement.date < today) == (at < settled) } by {
-    prove was.all_settlements()[past_count(was) + at] == settlement
-    prove now.all_settlements()[past_count(was) + at].date == settlement.date
-  }
-
-  prove was.settlements == was.settlements[..settled] + was.settlements[settled..]
   filter_all(was.settlements[..settled], settlement => settlement.date < today)
   filter_none(was.settlements[settled..], settlement => settlement.date < today)
   filter_none(was.settlements[..settled], settlement => settlement.date >= today)
@@ -112,14 +105,9 @@ proof fn due_the_rest(was: Statement, now: Statement, rank: Int, settled: Int) {
 
   claim remains_of(now.debts()[rank], was.debts()[rank], amounts)
 
-  prove paid == amounts.sum()
   prove every settlement in was.settlements { settlement.paid_to(rank) >= 0 }
-  prove total_paid(was.settlements[settled..], rank) >= 0
   prove 0 <= paid <= was.covers[rank].covered.units
   same_promise(earlier, was.all_settlements(), now.all_settlements())
-  spec pots = opening_pots(now.all_settlements())
-  prove every pot in pots { share_in(later, pot) == share_in(earlier, pot) }
-  prove promised_to(later, pots) == promised_to(earlier, pots)
 }
 
 proof fn divides_the_rest(was: Statement, now: Statement, settled: Int) {
@@ -169,7 +157,6 @@ proof fn same_payments(was: Statement, now: Statement, was_at: Int, now_at: Int)
 
   prove every payment in later.payments { earlier.payments.has(payment) } by {
     prove earlier.paid_to(payment.rank) == payment.amount.units
-    prove any other in earlier.payments { other.rank == payment.rank }
   }
 
   same_members_sorted(earlier.payments, later.payments, (a, b) => a.rank < b.rank)
@@ -184,12 +171,6 @@ proof fn one_payment_each(settlement: Settlement) {
     settlement.paid_to(payment.rank) == payment.amount.units
   } by {
     prove settlement.payments[..at].sum(other => if other.rank == payment.rank {
-      other.amount.units
-    } else {
-      0
-    }) == 0
-
-    prove settlement.payments[at + 1..].sum(other => if other.rank == payment.rank {
       other.amount.units
     } else {
       0

@@ -160,9 +160,6 @@ pub proof fn drawn_so_far(debt: Debt, pots: [Pot], count: Int) {
 proof fn shares_come_first(debt: Debt, pots: [Pot], at: Int) {
   require 0 <= at < pots.size, every pot in pots { pot.left >= 0 }
   claim still_due(debt, pots, at) - own_part(debt.contract, pots[at]) >= lacking(debt, pots, at)
-
-  prove pots[at + 1..].sum(pot => own_part(debt.contract, pot)) >= 0
-  prove pots[..at].sum(pot => spare(debt.contract, pot)) >= 0
 }
 
 // With less to draw on, a contract gets no more in all, and leaves no more of any pot. It only gets
