@@ -3,9 +3,10 @@
 set -eu
 
 # Prints a book in which each merchant gets 100.00 on each of two networks for 336 days, has 30.00 a
-# day refunded on one of them, and has promised $3 in each of $2 contracts.
+# day refunded on one of them, and has promised $3 in each of $2 contracts. Any $4 is more of the
+# book's fields, and any $5 is more of each contract's.
 book() {
-  awk -v merchants="$1" -v contracts="$2" -v promise="$3" '
+  awk -v merchants="$1" -v contracts="$2" -v promise="$3" -v fields="${4:-}" -v terms="${5:-}" '
     function entries(network, amount,    m, day) {
       for (m = 0; m < merchants; m++) for (day = 0; day < 336; day++) {
         printf "%s{\"merchant\":\"m%d\",\"network\":\"%s\",", comma, m, network
@@ -14,12 +15,13 @@ book() {
       }
     }
     BEGIN {
-      printf "{\"receipts\":["; entries("visa", 100); entries("elo", 100)
+      printf "{%s\"receipts\":[", fields; entries("visa", 100); entries("elo", 100)
       printf "],\"refunds\":["; comma = ""; entries("visa", 30)
       printf "],\"contracts\":["; comma = ""
       for (m = 0; m < merchants; m++) for (c = 0; c < contracts; c++) {
         printf "%s{\"id\":\"%d-%d\",\"merchant\":\"m%d\",\"payee\":\"lender\",", comma, m, c, m
         printf "\"registered\":\"2026-12-01\",\"promise\":%s,\"networks\":[\"visa\"],", promise
+        printf "%s", terms
         printf "\"dates\":[{\"from\":\"2027-01-01\",\"through\":\"2027-12-31\"}]}\n"
         comma = ","
       }
@@ -44,3 +46,8 @@ expect_totals "11760000.00 1680000.00 16800000.00"
 
 book 1 20000 '{"fixed":2}' > book.json
 expect_totals "23520.00 16480.00 33600.00"
+
+# Halfway through, if each contract has had its 20% so far, half of everything remains.
+lists="\"merchants\":[$(seq -s, -f '"m%g"' 0 499)],\"networks\":[\"elo\",\"visa\"],"
+book 500 4 '{"percent":20}' "\"today\":\"2027-07-01\",$lists" '"paid":3360,' > book.json
+expect_totals "5880000.00 840000.00 8400000.00"

@@ -27,6 +27,17 @@ BOOK
 expect_exit 0 "$PROGRAM" --json book.json
 expect_text out '"can_promise":99.99'
 
+# The README's way from one day's book to the next.
+loan=$(dirname "$0")/../examples/loan.json
+expect_exit 0 "$PROGRAM" "$loan"
+expect_text out '2027-03-05  visa     loan-7    Lender  100.00'
+expect_text out '2027-03-19  visa     loan-7    Lender   50.00'
+sed -e 's/"today": "2027-03-05"/"today": "2027-03-06"/' -e 's/"paid": 0.00/"paid": 100.00/' \
+  "$loan" > next.json
+expect_exit 0 "$PROGRAM" next.json
+expect_text out 'loan-7    Lender  50.00    50.00       0.00      50.00        50.00'
+expect_text out '2027-03-19  visa     loan-7    Lender   50.00'
+
 echo '{}' > bad.json
 expect_exit 1 "$PROGRAM" bad.json
 expect_text err receipts
