@@ -3,14 +3,13 @@
 ## Open questions about the spec
 Each has the answer that the program gives today.
 
-1. **Should one contract's overpayment count against its payee's other contracts?** It doesn't,
-   since `paid` is under one contract and nothing is taken back. So a payee that's overpaid by 15.00
-   under one, and due 50.00 under another, gets 50.00. The alternative is to net them.
-2. **May a contract be registered after `today`?** Yes, and it's covered like any other. But one
-   that's registered on `today` then ranks above it. Say there's 100.00 on each of 12 and 19 March,
-   and a contract of the 10th has 50.00 of the 12th. On the 6th the merchant can still promise
-   150.00. A contract for that is covered in full, but takes all of the 12th, and leaves the other
-   short. The alternative is to refuse such a book.
+1. **Should a late refund come out of a settlement that's past but not closed?** It does, as the
+   earliest in the book. That only happens if the bank moves `today` on by hand, and the money has
+   then been paid out already, so the refund is never really recovered. Closing each day avoids it.
+   The alternative is to start a late refund at `today`.
+2. **Can just some of a contract's payments fail?** No, `--failed` covers all of them in the days
+   that are closed. The bank can close a day at a time, or add what did go through to `paid` in the
+   next book.
 
 ## Rules that must always hold
 1. Every settlement to come is divided to the cent. Refunds, payments and what the merchant keeps
@@ -29,6 +28,12 @@ Each has the answer that the program gives today.
    full. Without `today`, it has to be registered by those settlements' dates.
 8. If the bank pays as instructed, adds that to `paid`, moves `today` on and changes nothing else,
    the remaining payments stay as they were.
+9. Closing changes nothing that's still to come. The next book is always accepted, and has the same
+   figures and payments as the old one with `paid` and `today` moved on by hand. Only a merchant
+   with no entries left loses its statement.
+10. With no failed payments, closing in several steps gives the same book as closing in one.
+11. Closing loses no cent and counts none twice: every promise stays the same, and refunds fall by
+    just what the closed settlements bore.
 
 ## Other rules
 - A percentage is a share of the expected receipts, before refunds.
@@ -54,4 +59,13 @@ Each has the answer that the program gives today.
 - Statements are in the byte order of their merchants' names.
 - Names and ids are compared exactly, so `Visa` and `visa` are different networks.
 - A book in which two contracts have the same id is refused, since one promise might be paid twice.
-- In JSON, null for `today`, `paid` or either of the book's lists is the same as leaving it out.
+- An overpayment under one contract doesn't count against its payee's other contracts. A payee
+  that's overpaid by 15.00 under one, and due 50.00 under another, gets 50.00.
+- A contract may be registered after `today`, and is covered like any other. One that's registered
+  on `today` then ranks above it, so taking up all that a merchant can still promise may leave the
+  later one short.
+- A failed payment is made up only from the settlements that its contract names, and is otherwise a
+  shortfall. It's no error to name a contract as failed twice, or one that had no payments.
+- If closing has several faults, it gives the book's first, then the date's, and then an id's.
+- In JSON, null for `today`, `closed_before`, `paid`, `earned` or either of the book's lists of
+  names is the same as leaving it out.
