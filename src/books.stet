@@ -42,6 +42,9 @@ pub data Book {
   // Where one of these is given, every entry has to take its names from it.
   merchants: List<Name>? = none,
   networks: List<Name>? = none,
+
+  // In a closed book, the settlements before this date have been made and taken out.
+  closed_before: Date? = none,
 }
 
 pub Book is Json

@@ -16,6 +16,8 @@ pub type Refusal =
   | unlisted_merchant(name: Name)
   | unlisted_network(name: Name)
   | too_large(merchant: Name)
+  | today_not_open(closed_before: Date)
+  | closed_receipt(date: Date)
 
 pub Refusal is Shown {
   fn text(self) -> Text {
@@ -25,6 +27,8 @@ pub Refusal is Shown {
       :unlisted_merchant(name) => "\"{name}\" isn't one of the book's merchants"
       :unlisted_network(name) => "\"{name}\" isn't one of the book's networks"
       :too_large(merchant) => "the receipts or refunds of {merchant} add up to too large an amount"
+      :today_not_open(date) => "a book that's closed before {date} needs a \"today\" from then on"
+      :closed_receipt(date) => "a receipt is dated {date}, which is closed, so it might count twice"
     }
   }
 }
@@ -108,6 +112,13 @@ spec fn is_consistent(book: Book) -> Bool {
     and (book.today is none or every contract in book.contracts { contract.paid is not none })
     and (if book.merchants is some(listed) { has_only_merchants(book, listed) })
     and (if book.networks is some(listed) { has_only_networks(book, listed) })
+    and (if book.closed_before is some(first) { starts_on(book, first) })
+}
+
+spec fn starts_on(book: Book, first: Date) -> Bool {
+  book.today is some(today)
+    and today >= first
+    and every receipt in book.receipts { receipt.date >= first }
 }
 
 spec fn has_only_merchants(book: Book, listed: [Name]) -> Bool {
@@ -175,6 +186,7 @@ pub fn plan(book: Book) -> List<Statement> {
   claim never panics
 
   if repeated_id(book.contracts) is some(id) { fail Refusal.repeated_contract(id) }
+  if book.closed_before is some(first) { check_start(book, first) }
 
   // If a missing `paid` counted as 0, the payee would be paid again for all that's past.
   if book.today is not none
@@ -227,6 +239,15 @@ fn repeated_id(contracts: [Contract]) -> Name? {
   }
 
   none
+}
+
+fn check_start(book: Book, first: Date) {
+  claim succeeds == starts_on(book, first)
+
+  if not (book.today is some(today) and today >= first) { fail Refusal.today_not_open(first) }
+  if book.receipts.first_where(receipt => receipt.date < first) is some(stale) {
+    fail Refusal.closed_receipt(stale.date)
+  }
 }
 
 fn merchants_in(book: Book) -> List<Name> {

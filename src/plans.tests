@@ -110,3 +110,31 @@ test "percentages that add up to 100 always fit" (amounts: List<u32>, cuts: [Mil
 
   expect plan(book)[0].covers.all(cover => cover.shortfall == 0)
 }
+
+test "a closed book needs a today that isn't closed" {
+  book = Book { receipts: [receipt(9, 100)], closed_before: march(6) }
+  expect plan(book) fails :today_not_open(march(6))
+  expect plan(Book { ..book, today: march(5) }) fails :today_not_open(march(6))
+  expect plan(Book { ..book, today: march(6) })[0].can_promise() == 100
+  expect plan(Book { ..book, today: march(10) })[0].can_promise() == 0
+}
+
+test "a closed book refuses a receipt of a closed day, even for nothing" {
+  book = Book { receipts: [receipt(6, 100)], today: march(8), closed_before: march(6) }
+  expect plan(book).size == 1
+  expect plan(Book { ..book, receipts: [receipt(9, 1), receipt(5, 0)] }) fails :closed_receipt(
+    march(5)
+  )
+}
+
+test "a late refund comes out of its network's earliest settlements in the book" {
+  book = Book {
+    receipts: [receipt(12, 100), receipt(6, 100), receipt(6, 100, "elo")],
+    refunds: [refund(2, 130)],
+    today: march(6),
+    closed_before: march(6),
+  }
+
+  expect plan(book)[0].settlements.map(s => s.refunded) == [0, 100, 30]
+  expect plan(Book { ..book, today: march(7) })[0].settlements.map(s => s.refunded) == [30]
+}
