@@ -29,7 +29,8 @@ pub data Contract {
   promise: Promise,
   networks: Networks,
   dates: Periods,
-  paid: Amount? = none,  // all that the payee has had under it so far
+  paid: Amount? = none,    // all that the payee has had under it so far
+  earned: Amount? = none,  // in a closed book, a percentage's shares of the closed settlements
 }
 
 // The lists may be in any order, except that it breaks ties between contracts' registration dates.

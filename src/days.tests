@@ -25,11 +25,12 @@ fn moved_on(book: Book, today: Date) -> Book {
 fn promised(contract: Contract, book: Book) -> Int {
   match contract.promise {
     :fixed(sum) => sum.units
-    :percent(percent) => book.receipts
-      .filter(r => r.merchant == contract.merchant and contract.reaches(r.network, r.date))
-      .group_by(r => (r.date, r.network))
-      .values()
-      .sum(receipts => receipts.sum(r => r.amount.units) * percent.units / 1_000_000)
+    :percent(percent) => (contract.earned else 0).units
+      + book.receipts
+        .filter(r => r.merchant == contract.merchant and contract.reaches(r.network, r.date))
+        .group_by(r => (r.date, r.network))
+        .values()
+        .sum(receipts => receipts.sum(r => r.amount.units) * percent.units / 1_000_000)
   }
 }
 

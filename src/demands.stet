@@ -26,25 +26,42 @@ pub spec fn Demand.is_for(self, contract: Contract, pots: [Pot]) -> Bool {
   }
 }
 
+// A percentage's promise comes to more than an Amount can hold.
+pub data PromiseTooLarge {}
+
 pub fn Demand.of(contract: Contract, past: [Settlement], to_come: [Settlement]) -> Demand {
+  spec exact = promised_to(contract, opening_pots(past + to_come))
+
   proved require total_expected(past) + total_expected(to_come) <= Int.max_value()
-  claim result.is_for(contract, opening_pots(to_come))
-  claim result.due == 0 or result.overpaid == 0
-  claim result.due.units - result.overpaid.units
-    == promised_to(contract, opening_pots(past + to_come)) - (contract.paid else 0).units
+  claim succeeds == (exact <= Int.max_value())
+  claim if succeeds {
+    result.is_for(contract, opening_pots(to_come))
+      and (result.due == 0 or result.overpaid == 0)
+      and result.due.units - result.overpaid.units == exact - (contract.paid else 0).units
+  }
 
   shares = to_come.map(settlement => share_of(contract, settlement))
   prove shares.sum(share => (share else 0).units) <= total_expected(to_come)
-  prove past.sum(settlement => (share_of(contract, settlement) else 0).units)
-    <= total_expected(past)
   promised: Amount = match contract.promise {
     :fixed(sum) => sum
-    :percent(_) => past.sum(settlement => share_of(contract, settlement) else 0)
-      + shares.sum(share => share else 0)
+    :percent(_) => {
+      in_book = total_shares(contract, past) + shares.sum(share => share else 0)
+      in_book.checked_add(contract.earned else 0) else fail PromiseTooLarge {}
+    }
   }
 
   paid: Amount = contract.paid else 0
   Demand { due: max(promised - paid, 0), overpaid: max(paid - promised, 0), shares }
+}
+
+pub fn total_shares(contract: Contract, settlements: [Settlement]) -> Amount {
+  proved require total_expected(settlements) <= Int.max_value()
+  claim result.units == opening_pots(settlements).sum(pot => share_in(contract, pot))
+  claim result.units <= total_expected(settlements)
+
+  prove settlements.sum(settlement => (share_of(contract, settlement) else 0).units)
+    <= total_expected(settlements)
+  settlements.sum(settlement => share_of(contract, settlement) else 0)
 }
 
 fn share_of(contract: Contract, settlement: Settlement) -> Amount? {

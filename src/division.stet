@@ -49,11 +49,12 @@ pub spec fn share_in(contract: Contract, pot: Pot) -> Int {
   }
 }
 
-// The cents that a contract was promised. `pots` has the past settlements too.
+// The cents that a contract was promised. `pots` has the past settlements too, unless they're
+// closed.
 pub spec fn promised_to(contract: Contract, pots: [Pot]) -> Int {
   match contract.promise {
     :fixed(sum) => sum.units
-    :percent(_) => pots.sum(pot => share_in(contract, pot))
+    :percent(_) => (contract.earned else 0).units + pots.sum(pot => share_in(contract, pot))
   }
 }
 

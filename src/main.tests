@@ -377,3 +377,65 @@ test "so is a merchant" with scenarios {
     `
   expect_refusal(book, `"bakry" isn't one of the book's merchants`)
 }
+
+// Joins a book that's laid out for reading into the one line that closing prints.
+fn one_line(book: Str) -> Text { book.lines().map(line => line.trim()).join("") + "\n" }
+
+const closed_loan: Text = one_line(`
+  {"receipts":[
+    {"merchant":"bakery","network":"visa","date":"2027-03-12","amount":100.00},
+    {"merchant":"bakery","network":"visa","date":"2027-03-19","amount":100.00}
+  ],"contracts":[
+    {"id":"loan-7","merchant":"bakery","payee":"Lender","registered":"2027-01-10",
+      "promise":{"percent":50.0000},"networks":["visa"],
+      "dates":[{"from":"2027-03-01","through":"2027-03-31"}],"paid":100.00,"earned":50.00}
+  ],"refunds":[
+    {"merchant":"bakery","network":"visa","date":"2027-03-12","amount":100.00}
+  ],"today":"2027-03-06","closed_before":"2027-03-06"}
+  `)
+
+// Adds an entry to the end of the book's list that comes before the field `next`.
+fn with_entry(book: Str, next: Str, entry: Str) -> Text {
+  book.replace("],\"{next}\"", ",{entry}],\"{next}\"")
+}
+
+test "a closed book counts what's earned, and recovers a late refund" with scenarios {
+  late = `{"merchant":"bakery","network":"visa","date":"2027-03-04","amount":70.00}`
+  expected = """
+    Merchant           bakery
+    Can still promise  0.00
+
+    Contract  Payee     Due  Covered  Shortfall  Displaced  Replacement
+    loan-7    Lender  50.00    30.00      20.00      50.00        30.00
+
+    Settles     Network  Expected  Refunded  Claimed  Merchant keeps
+    2027-03-12  visa       100.00    100.00     0.00            0.00
+    2027-03-19  visa       100.00     70.00    30.00            0.00
+
+    Pay on      Network  Contract  Payee   Amount
+    2027-03-19  visa     loan-7    Lender   30.00
+
+    """
+  expect_tables(with_entry(closed_loan, next: "today", late), expected)
+}
+
+test "a closed book is refused if it might count money twice, or lose some" with scenarios {
+  receipt = `{"merchant":"bakery","network":"visa","date":"2027-03-05","amount":100.00}`
+  advance = `
+    {"id":"advance-3","merchant":"bakery","payee":"Fund","registered":"2027-03-06",
+      "promise":{"percent":10.0000},"networks":["visa"],
+      "dates":[{"from":"2027-03-01","through":"2027-03-31"}],"paid":0.00}
+    `
+  with_tool(() => {
+    expect run_command("", input: with_entry(closed_loan, next: "contracts", receipt))
+      == refused("a receipt is dated 2027-03-05, which is closed, so it might count twice")
+    expect run_command("", input: with_entry(closed_loan, next: "refunds", advance))
+      == refused(`contract advance-3 lacks "earned", which a closed book's percentage needs`)
+    expect run_command("", input: closed_loan.replace(`"today":"2027-03-06",`, ""))
+      == refused(`a book that's closed before 2027-03-06 needs a "today" from then on`)
+    expect run_command("", input: closed_loan.replace("percent\":50.0000", "fixed\":5"))
+      == refused(`contract loan-7 has "earned", but isn't a closed book's percentage`)
+    expect run_command("", input: closed_loan.replace(":50.00}", ":92233720368547758.07}"))
+      == refused("the promise of contract loan-7 comes to too large an amount")
+  })
+}

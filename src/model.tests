@@ -4,8 +4,8 @@ import ./books { Amount, Book, Contract, Period }
 import ./plans { plan }
 import ./statements { Statement }
 import ./worlds {
-  Day, Entry, Network, Shop, Terms, World, crowded_world, day_count, partway_world, random_entry,
-  random_terms,
+  Day, Entry, Network, Shop, Terms, World, closed_world, crowded_world, day_count, partway_world,
+  random_entry, random_terms,
 }
 
 // The model lays out every cent of a shop's receipts, earliest first, and marks them one at a time.
@@ -79,7 +79,7 @@ fn World.model(self, shop: Shop) -> Outcome {
   for day in 0..day_count {
     for at, terms in @contracts {
       if terms.shop == shop and terms.registered == day {
-        owed = terms.promised(all_coins) - (terms.paid else 0)
+        owed = (@earned(terms) else 0) + terms.promised(all_coins) - (terms.paid else 0)
         outcome.cover(at, terms, due: max(owed, 0))
         outcome.overpaid.push(max(-owed, 0))
       }
@@ -208,7 +208,13 @@ fn expect_free_money_to_be_there(world: World, terms: Terms) {
     if terms.names(day, network) { free += settlements[at].merchant_keeps }
   }
 
-  book.contracts.push(Contract { ..world.contract(terms, "new"), promise: :fixed(free), paid: 0 })
+  book.contracts.push(Contract {
+    ..world.contract(terms, "new"),
+    promise: :fixed(free),
+    paid: 0,
+    earned: none,
+  })
+
   covers = statement_of(terms.shop.name, book).covers
   expect covers.filter(cover => cover.contract.id == "new").map(cover => cover.covered) == [free]
 }
@@ -298,10 +304,11 @@ test "the same holds of crowded books" {
   expect knock_on_cases >= 100
 }
 
-test "and of crowded books that are partway through their dates" {
+test "and of crowded books that are partway through their dates, or closed" {
+  is_closed = each(false, true)
   var rng = random.new(3)
   for _ in 0..500 {
-    world = partway_world(edit rng)
+    world = if is_closed { closed_world(edit rng) } else { partway_world(edit rng) }
     expect_to_match_model(world)
     terms = random_terms(edit rng)
     expect_seniors_unchanged(world, terms, rng.below(7))

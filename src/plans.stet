@@ -18,6 +18,9 @@ pub type Refusal =
   | too_large(merchant: Name)
   | today_not_open(closed_before: Date)
   | closed_receipt(date: Date)
+  | missing_earned(id: Name)
+  | unexpected_earned(id: Name)
+  | promise_too_large(id: Name)
 
 pub Refusal is Shown {
   fn text(self) -> Text {
@@ -29,6 +32,10 @@ pub Refusal is Shown {
       :too_large(merchant) => "the receipts or refunds of {merchant} add up to too large an amount"
       :today_not_open(date) => "a book that's closed before {date} needs a \"today\" from then on"
       :closed_receipt(date) => "a receipt is dated {date}, which is closed, so it might count twice"
+      :missing_earned(id) =>
+        "contract {id} lacks \"earned\", which a closed book's percentage needs"
+      :unexpected_earned(id) => "contract {id} has \"earned\", but isn't a closed book's percentage"
+      :promise_too_large(id) => "the promise of contract {id} comes to too large an amount"
     }
   }
 }
@@ -113,12 +120,20 @@ spec fn is_consistent(book: Book) -> Bool {
     and (if book.merchants is some(listed) { has_only_merchants(book, listed) })
     and (if book.networks is some(listed) { has_only_networks(book, listed) })
     and (if book.closed_before is some(first) { starts_on(book, first) })
+    and has_earned_where_due(book)
 }
 
 spec fn starts_on(book: Book, first: Date) -> Bool {
   book.today is some(today)
     and today >= first
     and every receipt in book.receipts { receipt.date >= first }
+}
+
+spec fn has_earned_where_due(book: Book) -> Bool {
+  every contract in book.contracts {
+    (contract.earned is not none)
+      == (book.closed_before is not none and contract.promise is :percent(_))
+  }
 }
 
 spec fn has_only_merchants(book: Book, listed: [Name]) -> Bool {
@@ -194,6 +209,8 @@ pub fn plan(book: Book) -> List<Statement> {
     fail Refusal.missing_paid(silent.id)
   }
 
+  check_earned(book)
+
   merchants = merchants_in(book)
   if book.merchants is some(listed) and first_unlisted(merchants, listed) is some(name) {
     fail Refusal.unlisted_merchant(name)
@@ -250,6 +267,19 @@ fn check_start(book: Book, first: Date) {
   }
 }
 
+// If a missing `earned` counted as 0, the payee would lose its shares of all that's closed.
+fn check_earned(book: Book) {
+  claim succeeds == has_earned_where_due(book)
+
+  for contract in book.contracts {
+    needs_earned = book.closed_before is not none and contract.promise is :percent(_)
+    if needs_earned and contract.earned is none { fail Refusal.missing_earned(contract.id) }
+    if not needs_earned and contract.earned is not none {
+      fail Refusal.unexpected_earned(contract.id)
+    }
+  }
+}
+
 fn merchants_in(book: Book) -> List<Name> {
   claim every receipt in book.receipts { result.has(receipt.merchant) }
   claim every refund in book.refunds { result.has(refund.merchant) }
@@ -296,7 +326,7 @@ fn statement_for(
 
   claim succeeds == totals_fit(receipts, refunds)
 
-  // Once these two totals fit, no later sum can overflow.
+  // Once these two totals fit, no later sum can overflow unless it includes `earned`.
   if total(receipts.map(receipt => receipt.amount)) is none { fail Refusal.too_large(merchant) }
   asked = total(refunds.map(refund => refund.amount)) else fail Refusal.too_large(merchant)
 
@@ -315,7 +345,7 @@ fn statement_for(
       settlement.has_supply_of(opening.all_settlements()[at])
     }
 
-    statement.add(contract)
+    statement.add(contract) catch _ { fail Refusal.promise_too_large(contract.id) }
   }
 
   prove statement.contracts() == ranked

@@ -138,3 +138,29 @@ test "a late refund comes out of its network's earliest settlements in the book"
   expect plan(book)[0].settlements.map(s => s.refunded) == [0, 100, 30]
   expect plan(Book { ..book, today: march(7) })[0].settlements.map(s => s.refunded) == [30]
 }
+
+fn closed_book(take contracts: List<Contract>) -> Book {
+  Book { receipts: [receipt(9, 100)], contracts, today: march(6), closed_before: march(6) }
+}
+
+test "a closed book's percentages have earned, and no other contract does" {
+  loan = Contract { ..contract("loan", :percent(50)), paid: 0 }
+  sum = Contract { ..contract("sum", :fixed(50)), paid: 0 }
+  earning = Contract { ..loan, earned: 0 }
+  expect plan(closed_book([sum, earning])).size == 1
+  expect plan(closed_book([sum, loan])) fails :missing_earned("loan")
+  expect plan(closed_book([earning, Contract { ..sum, earned: 0 }])) fails :unexpected_earned("sum")
+  expect plan(Book { ..closed_book([earning]), closed_before: none }) fails :unexpected_earned(
+    "loan"
+  )
+}
+
+test "a promise may reach the largest amount, but not pass it, whatever has been paid" {
+  largest: Amount = 92_233_720_368_547_758.07
+  loan = Contract { ..contract("loan", :percent(50)), paid: 70, earned: largest - 50 }
+  expect plan(closed_book([loan]))[0].covers[0].due == largest - 70
+
+  book = closed_book([Contract { ..loan, earned: largest - 49.99 }])
+  expect plan(book) fails :promise_too_large("loan")
+  expect plan(Book { ..book, today: march(10) }) fails :promise_too_large("loan")
+}

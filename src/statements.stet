@@ -246,9 +246,15 @@ internal fn Statement.add(edit self, contract: Contract) {
   require contract.merchant == @merchant
   require @covers.is_empty() or @covers[@covers.size - 1].contract.registered <= contract.registered
 
+  claim succeeds == (promised_to(contract, opening_pots(old @all_settlements())) <= Int.max_value())
+
   // **Juniors don't matter.** Every senior contract keeps its cover, and each of its payments.
-  claim @covers.size == old @covers.size + 1 and @covers[..old @covers.size] == old @covers
-  claim @covers[old @covers.size].contract == contract
+  claim if succeeds {
+    @covers.size == old @covers.size + 1
+      and @covers[..old @covers.size] == old @covers
+      and @covers[old @covers.size].contract == contract
+  }
+
   claim @merchant == old @merchant and @unrecovered_refunds == old @unrecovered_refunds
   claim @past == old @past and @settlements.size == old @settlements.size
   claim every at, settlement in @settlements {
@@ -258,8 +264,10 @@ internal fn Statement.add(edit self, contract: Contract) {
 
   // **Free money is really there.** The new contract gets all that the merchant was to keep of the
   // settlements that it reaches, up to what it's due.
-  claim @covers[old @covers.size].covered.units
-    == min(@covers[old @covers.size].due.units, free_for(contract, old @settlements))
+  claim if succeeds {
+    @covers[old @covers.size].covered.units
+      == min(@covers[old @covers.size].due.units, free_for(contract, old @settlements))
+  }
 
   // **Juniors bear refunds first.** Refunds only cut what the new contract gets of a settlement if
   // they leave nothing of it for the merchant, and so nothing for any contract that's added later.

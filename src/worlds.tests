@@ -36,6 +36,7 @@ pub data Terms {
   networks: [Network; 2],
   periods: [(Day, Day); 2],
   paid: Cents? = none,
+  earned: Cents = 0,  // Only a closed book's percentage has this.
 }
 
 pub data World {
@@ -44,6 +45,18 @@ pub data World {
   refunds: List<Entry>,
   contracts: List<Terms>,
   today: Day? = none,
+  was_closed: Bool = false,
+}
+
+// A book with `today` may have been closed up to that day or its first receipt.
+pub fn World.closed_before(self) -> Day? {
+  if not @was_closed { return none }
+  today = try @today
+  min(today, @receipts.map(e => e.day).min() else today)
+}
+
+pub fn World.earned(self, terms: Terms) -> Cents? {
+  if @closed_before() is none or terms.ask is :fixed(_) { none } else { terms.earned }
 }
 
 fn money(cents: Int) -> Amount { Money.units(cents) }
@@ -69,6 +82,7 @@ pub fn World.contract(self, terms: Terms, id: Name) -> Contract {
       through: @date(max(a, b)),
     }),
     paid: if terms.paid is none and @today is none { none } else { money(terms.paid else 0) },
+    earned: @earned(terms).map(cents => money(cents)),
   }
 }
 
@@ -88,6 +102,7 @@ pub fn World.book(self) -> Book {
     }),
     contracts: List.filled_by(@contracts.size, at => @contract(@contracts[at], "{at}")),
     today: @today.map(day => @date(day)),
+    closed_before: @closed_before().map(day => @date(day)),
   }
 }
 
@@ -144,5 +159,13 @@ pub fn partway_world(edit rng: random.Rng) -> World {
   var world = crowded_world(edit rng)
   world.today = random_day(edit rng)
   for edit terms in world.contracts { terms.paid = rng.between(0, 30) }
+  world
+}
+
+// The same, once its first two days have been closed. Refunds for those days are late.
+pub fn closed_world(edit rng: random.Rng) -> World {
+  var world = World { ..partway_world(edit rng), today: rng.between(2, 3), was_closed: true }
+  world.receipts.retain(e => e.day >= 2)
+  for edit terms in world.contracts { terms.earned = rng.between(0, 30) }
   world
 }
