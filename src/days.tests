@@ -11,7 +11,7 @@ fn paid_in(settlements: [Settlement], contract: Contract) -> Amount {
 }
 
 // The book once the bank has made its payments that are dated before `today`.
-fn moved_on(book: Book, today: Date) -> Book {
+pub fn moved_on(book: Book, today: Date) -> Book {
   settled = plan(book).flat_map(statement => statement.settlements.filter(s => s.date < today))
   contracts = book.contracts.map(contract => Contract {
     ..contract,
@@ -22,7 +22,7 @@ fn moved_on(book: Book, today: Date) -> Book {
 }
 
 // In cents, and from the book alone.
-fn promised(contract: Contract, book: Book) -> Int {
+pub fn promised(contract: Contract, book: Book) -> Int {
   match contract.promise {
     :fixed(sum) => sum.units
     :percent(percent) => (contract.earned else 0).units

@@ -1,5 +1,5 @@
 // The library's entry point, which turns a book into a statement for each merchant.
-part comparisons, comparison_lemmas, day_lemmas
+part closing, comparisons, comparison_lemmas, day_lemmas
 
 import time { Date }
 import ./books { Amount, Book, Contract, Name, Receipt, Refund }
@@ -21,6 +21,7 @@ pub type Refusal =
   | missing_earned(id: Name)
   | unexpected_earned(id: Name)
   | promise_too_large(id: Name)
+  | closes_before_today(today: Date)
 
 pub Refusal is Shown {
   fn text(self) -> Text {
@@ -36,6 +37,7 @@ pub Refusal is Shown {
         "contract {id} lacks \"earned\", which a closed book's percentage needs"
       :unexpected_earned(id) => "contract {id} has \"earned\", but isn't a closed book's percentage"
       :promise_too_large(id) => "the promise of contract {id} comes to too large an amount"
+      :closes_before_today(today) => "the date to close is before the book's today, {today}"
     }
   }
 }

@@ -27,7 +27,7 @@ pub type Statement {
   pub readonly covers: List<Cover>,
   pub readonly unrecovered_refunds: Amount,  // refunds that no settlement could bear
   kept_without_refunds: List<Amount>,        // each `merchant_keeps`, had there been no refunds
-  past: List<Settlement>,                    // those before today, which aren't divided
+  internal readonly past: List<Settlement>,  // those before today, which aren't divided
 }
   // **Once each.** Settlements are in order of date and then network, so none is listed twice. Each
   // has at most one payment for a contract, from the most senior down, and no payment of nothing.
@@ -229,6 +229,11 @@ fn unclaimed(supply: Supply) -> Settlement {
     payments: [],
     merchant_keeps: supply.expected - supply.refunded,
   }
+}
+
+// The settlements that are still to come, but will have been made by this date.
+internal fn Statement.made_before(self, date: Date) -> [Settlement] {
+  @settlements[..@settlements.partition_point(settlement => settlement.date < date)]
 }
 
 // What the merchant can still promise in all. Each settlement's `merchant_keeps` says where it is.
