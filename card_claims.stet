@@ -2,6 +2,7 @@
 // other programs import, and each type is described where src/ declares it.
 pub module
 
+import time { Date }
 import ./src/books
 import ./src/plans
 import ./src/settlements
@@ -36,4 +37,15 @@ pub fn plan(book: Book) -> List<Statement> fails Refusal {
   claim never panics
 
   plans.plan(book)
+}
+
+// Takes the plan's payments before `date` as made, and returns the book that starts on that date.
+// `failed` has the ids of any contracts whose payments didn't go through.
+pub fn close(book: Book, date: Date, failed: [Text] = []) -> Book fails Refusal {
+  // So all that's proved of `plans.close` holds for callers.
+  claim if succeeds { plans.close(book, date, failed) returned result }
+  claim if fails { plans.close(book, date, failed) failed _ }
+  claim never panics
+
+  plans.close(book, date, failed)
 }

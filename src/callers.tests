@@ -4,7 +4,7 @@ import json
 import time { Date }
 import card_claims {
   Amount, Book, Contract, Cover, Money, Name, Networks, Payment, Percent, Period, Periods, Promise,
-  Receipt, Refund, Refusal, Settlement, Statement, plan,
+  Receipt, Refund, Refusal, Settlement, Statement, close, plan,
 }
 
 const payday: Date = Date.of(2027, 3, 5) else panic("that's a date")
@@ -67,4 +67,21 @@ test "a caller can tell why a book was refused" {
   )
   expect plan(huge) fails Refusal.too_large("shop")
   expect Book.from_json(`{"receipts": 1}`) fails json.Error { path: "receipts", .. }
+}
+
+test "a caller can close a book, save the next one, and tell why closing was refused" {
+  next_day = payday.plus_days(1) else panic("that's a date")
+  book = Book { receipts: [sale(100)], contracts: [loan("a", :percent(Percent(50)))] }
+  next = close(book, next_day)
+  expect next == Book {
+    receipts: [],
+    contracts: [Contract { ..book.contracts[0], paid: 50, earned: 50 }],
+    today: next_day,
+    closed_before: next_day,
+  }
+
+  expect Book.from_json(json.encode(next)) == next
+  expect close(book, next_day, failed: ["a"]).contracts[0].paid == 0
+  expect close(book, next_day, failed: ["b"]) fails Refusal.unknown_contract("b")
+  expect close(next, payday) fails Refusal.closes_before_today(next_day)
 }

@@ -4,14 +4,16 @@ part of plans
 import ./demands { total_shares }
 
 // Takes the plan's payments before `date` as made, and returns the book that starts on that date.
-pub fn close(book: Book, date: Date) -> Book {
+// `failed` has the ids of any contracts whose payments didn't go through.
+pub fn close(book: Book, date: Date, failed: [Text] = []) -> Book {
   statements = plan(book)
   if book.today is some(today) and date < today { fail Refusal.closes_before_today(today) }
+  if first_unknown(failed, book.contracts) is some(id) { fail Refusal.unknown_contract(id) }
 
   Book {
     ..book,
     receipts: book.receipts.filter(receipt => receipt.date >= date),
-    contracts: next_contracts(book.contracts, statements, date),
+    contracts: next_contracts(book.contracts, statements, date, Set.of(failed)),
     refunds: carried_refunds(book.refunds, statements, date)
       + book.refunds.filter(refund => refund.date >= date),
     today: date,
@@ -19,23 +21,33 @@ pub fn close(book: Book, date: Date) -> Book {
   }
 }
 
-fn next_contracts(listed: [Contract], statements: [Statement], date: Date) -> List<Contract> {
+fn first_unknown(ids: [Text], contracts: [Contract]) -> Text? {
+  known = Set.of(contracts.map(contract => contract.id))
+  ids.first_where(id => not known.has(id))
+}
+
+fn next_contracts(
+  listed: [Contract],
+  statements: [Statement],
+  date: Date,
+  failed: Set<Text>,
+) -> List<Contract> {
   var by_id = Map<Name, Contract>()
   for statement in statements {
-    for contract in contracts_after(statement, date) { by_id[contract.id] = contract }
+    for contract in contracts_after(statement, date, failed) { by_id[contract.id] = contract }
   }
 
   listed.map(contract => by_id.get(contract.id) else panic("every contract has a cover"))
 }
 
 // One merchant's contracts as the next book has them, from the most senior down.
-fn contracts_after(statement: Statement, date: Date) -> List<Contract> {
+fn contracts_after(statement: Statement, date: Date, failed: Set<Text>) -> List<Contract> {
   made = statement.made_before(date)
   received = totals_by_rank(made, statement.covers.size)
   var contracts = List<Contract>()
   for rank, cover in statement.covers {
     contract = cover.contract
-    paid: Amount = (contract.paid else 0) + received[rank]
+    paid: Amount = (contract.paid else 0) + if failed.has(contract.id) { 0 } else { received[rank] }
     earned: Amount? = match contract.promise {
       :fixed(_) => none
       :percent(_) => (contract.earned else 0)

@@ -22,6 +22,7 @@ pub type Refusal =
   | unexpected_earned(id: Name)
   | promise_too_large(id: Name)
   | closes_before_today(today: Date)
+  | unknown_contract(id: Text)
 
 pub Refusal is Shown {
   fn text(self) -> Text {
@@ -38,6 +39,7 @@ pub Refusal is Shown {
       :unexpected_earned(id) => "contract {id} has \"earned\", but isn't a closed book's percentage"
       :promise_too_large(id) => "the promise of contract {id} comes to too large an amount"
       :closes_before_today(today) => "the date to close is before the book's today, {today}"
+      :unknown_contract(id) => "no contract has the id {id}"
     }
   }
 }
