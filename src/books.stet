@@ -53,6 +53,13 @@ pub Book is Json
 // An unknown field is refused, since a misspelled "refunds" would overstate everyone's cover.
 pub fn Book.from_json(source: [u8]) -> Book fails json.Error { json.decode_strict<Book>(source) }
 
+// One line, which `from_json` reads.
+pub fn Book.to_json(self) -> Text {
+  claim Book.from_json(result) == self
+
+  json.encode(self) + "\n"
+}
+
 // Whether the contract has a right to its merchant's settlement on this network and date. Money
 // that settles before a contract is registered is no longer the merchant's to promise.
 pub fn Contract.reaches(self, network: Str, date: Date) -> Bool {

@@ -1,11 +1,13 @@
-// card-claims [--json] [FILE]
+// card-claims [--json] [--close DATE [--failed ID]...] [FILE]
 //
-// Reads a book from the named file or from standard input, and prints each merchant's statement.
+// Reads a book from the named file or from standard input, and prints each merchant's statement, or
+// with --close the next book.
 must only panic explicitly
 
 import cli
 import io
 import system
+import time { Date }
 import ./books { Book }
 import ./plans
 import ./reports
@@ -14,6 +16,8 @@ import ./reports
 data Options {
   file: cli.FileOrDash?,  // a JSON book of receipts, contracts and refunds
   json: Bool,             // print JSON instead of tables
+  close: Date?,           // take the payments before this date as made, and print the next book
+  failed: List<Text>,     // with --close, the id of a contract whose payments didn't go through
 }
 
 Options is cli.Cli { file as "FILE" }
@@ -23,6 +27,13 @@ fn report_error(exit_code: u8, message: Str) -> u8 {
   io.report(exit_code, "card-claims: {system.unquoted_line(message)}")
 }
 
+fn answer(book: Book, options: Options) -> Text {
+  if options.close is some(date) { return plans.close(book, date, options.failed).to_json() }
+
+  statements = plans.plan(book)
+  if options.json { reports.as_json(statements) } else { reports.as_text(statements) }
+}
+
 fn main() -> u8 {
   // What's planned is the book that was read, and success means that its whole report was printed.
   claim before plans.plan(planned) {
@@ -30,20 +41,37 @@ fn main() -> u8 {
   }
 
   claim after cli.read<Options>(_) returned chosen {
-    result != 0 or any plans.plan(_) returned planned {
+    result != 0 or chosen.close is not none or any plans.plan(_) returned planned {
       io.printed() == if chosen.json { reports.as_json(planned) } else { reports.as_text(planned) }
     }
   }
 
+  // With --close, that book is closed as the options say, and success means that the whole of the
+  // next one was printed.
+  claim before plans.close(closed, date, failed) {
+    (any Book.from_json(_) returned read_book { closed == read_book })
+      and any cli.read<Options>(_) returned chosen {
+        chosen.close == date and chosen.failed == failed
+      }
+  }
+
+  claim after cli.read<Options>(_) returned chosen {
+    result != 0
+      or chosen.close is none
+      or any plans.close(_, _, _) returned next { io.printed() == next.to_json() }
+  }
+
   options = cli.read<Options>("card-claims") catch e { return cli.report(e) }
+  if options.close is none and not options.failed.is_empty() {
+    return cli.report(cli.invalid("card-claims", "--failed needs --close"))
+  }
+
   source = io.reader_or_stdin(options.file?.path()).read_all() catch e {
     return report_error(2, "{e}")
   }
 
   book = Book.from_json(source) catch e { return report_error(1, "{e}") }
-  statements = plans.plan(book) catch e { return report_error(1, "{e}") }
-
-  output = if options.json { reports.as_json(statements) } else { reports.as_text(statements) }
+  output = answer(book, options) catch e { return report_error(1, "{e}") }
   io.with_stdout(add => add(output)) catch e {
     return report_error(3, "the output is incomplete: {e}")
   }
