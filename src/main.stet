@@ -20,18 +20,20 @@ data Options {
   failed: List<Text>,     // with --close, the id of a contract whose payments didn't go through
 }
 
-Options is cli.Cli { file as "FILE" }
+Options is cli.Cli { file as "FILE", failed as "--failed ID" }
 
 // Prints the message on standard error, with any control characters escaped, and returns the code.
 fn report_error(exit_code: u8, message: Str) -> u8 {
   io.report(exit_code, "card-claims: {system.unquoted_line(message)}")
 }
 
-fn answer(book: Book, options: Options) -> Text {
-  if options.close is some(date) { return plans.close(book, date, options.failed).to_json() }
+// Returns the exit code.
+fn print_all(output: Str) -> u8 {
+  io.with_stdout(add => add(output)) catch e {
+    return report_error(3, "the output is incomplete: {e}")
+  }
 
-  statements = plans.plan(book)
-  if options.json { reports.as_json(statements) } else { reports.as_text(statements) }
+  0
 }
 
 fn main() -> u8 {
@@ -71,10 +73,11 @@ fn main() -> u8 {
   }
 
   book = Book.from_json(source) catch e { return report_error(1, "{e}") }
-  output = answer(book, options) catch e { return report_error(1, "{e}") }
-  io.with_stdout(add => add(output)) catch e {
-    return report_error(3, "the output is incomplete: {e}")
+  if options.close is some(date) {
+    next = plans.close(book, date, options.failed) catch e { return report_error(1, "{e}") }
+    return print_all(next.to_json())
   }
 
-  0
+  statements = plans.plan(book) catch e { return report_error(1, "{e}") }
+  print_all(if options.json { reports.as_json(statements) } else { reports.as_text(statements) })
 }
