@@ -51,3 +51,16 @@ expect_totals "23520.00 16480.00 33600.00"
 lists="\"merchants\":[$(seq -s, -f '"m%g"' 0 499)],\"networks\":[\"elo\",\"visa\"],"
 book 500 4 '{"percent":20}' "\"today\":\"2027-07-01\",$lists" '"paid":3360,' > book.json
 expect_totals "5880000.00 840000.00 8400000.00"
+
+# Closing the first half of the year leaves that same half to plan. The seniors have had their 20%,
+# so each merchant's most junior contract has all of its shortfall for the year.
+book 500 4 '{"percent":20}' > year.json
+"$PROGRAM" --close 2027-07-01 year.json > book.json
+expect_totals "5880000.00 1680000.00 8400000.00"
+
+# Two million receipts, closed in two steps and in one.
+book 3000 4 '{"percent":20}' > year.json
+"$PROGRAM" --close 2027-01-02 year.json | "$PROGRAM" --close 2027-12-01 > steps.json
+"$PROGRAM" --close 2027-12-01 year.json > book.json
+cmp steps.json book.json
+expect_totals "5880000.00 10080000.00 8400000.00"

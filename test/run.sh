@@ -27,7 +27,7 @@ BOOK
 expect_exit 0 "$PROGRAM" --json book.json
 expect_text out '"can_promise":99.99'
 
-# The README's way from one day's book to the next.
+# Moving on by hand.
 loan=$(dirname "$0")/../examples/loan.json
 expect_exit 0 "$PROGRAM" "$loan"
 expect_text out '2027-03-05  visa     loan-7    Lender  100.00'
@@ -38,6 +38,17 @@ expect_exit 0 "$PROGRAM" next.json
 expect_text out 'loan-7    Lender  50.00    50.00       0.00      50.00        50.00'
 expect_text out '2027-03-19  visa     loan-7    Lender   50.00'
 
+# The README's daily round gives that same plan.
+mv out by_hand
+expect_exit 0 "$PROGRAM" --close 2027-03-06 "$loan"
+expect_text out '"paid":100.00,"earned":50.00'
+mv out closed.json
+expect_exit 0 "$PROGRAM" closed.json
+cmp out by_hand
+
+expect_exit 2 "$PROGRAM" --failed loan-7 "$loan"
+expect_text err '--failed needs --close'
+
 echo '{}' > bad.json
 expect_exit 1 "$PROGRAM" bad.json
 expect_text err receipts
@@ -45,6 +56,7 @@ expect_text err receipts
 expect_exit 2 "$PROGRAM" missing
 expect_text err 'no such file or folder'
 
-# Payment instructions that were cut short must never look complete.
+# Payment instructions or a book that were cut short must never look complete.
 expect_exit 3 sh -c '"$PROGRAM" book.json > /dev/full'
 expect_text err 'the output is incomplete'
+expect_exit 3 sh -c '"$PROGRAM" --close 2027-03-06 book.json > /dev/full'
