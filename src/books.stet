@@ -55,7 +55,7 @@ pub fn Book.from_json(source: [u8]) -> Book fails json.Error { json.decode_stric
 
 // One line, which `from_json` reads.
 pub fn Book.to_json(self) -> Text {
-  claim Book.from_json(result) == self
+  claim json.try_decode<Book>(result) == self
 
   json.encode(self) + "\n"
 }

@@ -29,6 +29,8 @@ fn report_error(exit_code: u8, message: Str) -> u8 {
 
 // Returns the exit code.
 fn print_all(output: Str) -> u8 {
+  claim if result == 0 { io.printed() == output }
+
   io.with_stdout(add => add(output)) catch e {
     return report_error(3, "the output is incomplete: {e}")
   }
@@ -75,9 +77,20 @@ fn main() -> u8 {
   book = Book.from_json(source) catch e { return report_error(1, "{e}") }
   if options.close is some(date) {
     next = plans.close(book, date, options.failed) catch e { return report_error(1, "{e}") }
-    return print_all(next.to_json())
+    line = next.to_json()
+    prove any plans.close(_, _, _) returned closed { line == closed.to_json() }
+    exit_code = print_all(line)
+    prove exit_code != 0 or io.printed() == line
+    return exit_code
   }
 
   statements = plans.plan(book) catch e { return report_error(1, "{e}") }
-  print_all(if options.json { reports.as_json(statements) } else { reports.as_text(statements) })
+  output = if options.json { reports.as_json(statements) } else { reports.as_text(statements) }
+  prove any plans.plan(_) returned planned {
+    output == if options.json { reports.as_json(planned) } else { reports.as_text(planned) }
+  }
+
+  exit_code = print_all(output)
+  prove exit_code != 0 or io.printed() == output
+  exit_code
 }

@@ -1,5 +1,5 @@
 // The library's entry point, which turns a book into a statement for each merchant.
-part closing, comparisons, comparison_lemmas, day_lemmas
+part closing, comparisons, comparison_lemmas, day_lemmas, promises
 
 import time { Date }
 import ./books { Amount, Book, Contract, Name, Receipt, Refund }
@@ -194,11 +194,20 @@ pub fn plan(book: Book) -> List<Statement> {
     }
   }
 
-  // A book is only refused if it isn't consistent, or for a merchant's total that doesn't fit in an
-  // Amount.
-  claim if succeeds { is_consistent(book) }
-  claim if is_consistent(book) and totals_fit(book.receipts, book.refunds) { succeeds }
-  claim if is_consistent(book) and every merchant: Name { totals_fit_for(merchant, book) } {
+  // A book is only refused if it isn't consistent, or for a promise or a merchant's total that
+  // doesn't fit in an Amount.
+  claim if succeeds { is_consistent(book) and promises_fit(book) }
+  claim if succeeds {
+    every statement in result { totals_fit_for(statement.merchant, book) }
+  }
+
+  claim if is_consistent(book) and promises_fit(book) and totals_fit(book.receipts, book.refunds) {
+    succeeds
+  }
+
+  claim if is_consistent(book)
+      and promises_fit(book)
+      and every merchant: Name { totals_fit_for(merchant, book) } {
     succeeds
   }
 
@@ -230,6 +239,12 @@ pub fn plan(book: Book) -> List<Statement> {
   var statements = List<Statement>()
   for at, merchant in merchants {
     invariant statements.size == at and every i in 0..at { statements[i].merchant == merchants[i] }
+    invariant every statement in statements { totals_fit_for(statement.merchant, book) }
+    invariant every contract in book.contracts {
+      contract.earned is none
+        or not merchants[..at].has(contract.merchant)
+        or promise_in(book, contract) <= Int.max_value()
+    }
 
     own_receipts: [Receipt] = receipts.get(merchant) else []
     own_refunds: [Refund] = refunds.get(merchant) else []
@@ -238,6 +253,11 @@ pub fn plan(book: Book) -> List<Statement> {
     prove own_refunds == book.refunds.filter(refund => refund.merchant == merchant)
     prove own_contracts == book.contracts.filter(contract => contract.merchant == merchant)
     prove if totals_fit(book.receipts, book.refunds) { totals_fit(own_receipts, own_refunds) }
+    prove every contract in own_contracts {
+      promise_in(book, contract) == promise_from(contract, own_receipts)
+    }
+
+    prove if promises_fit(book) { all_fit(own_contracts, own_receipts) }
     statement = statement_for(merchant, own_receipts, own_refunds, own_contracts, book.today)
     proof ranked_in_book(statement.contracts(), book.contracts, merchant)
     statements.push(statement)
@@ -328,7 +348,7 @@ fn statement_for(
     is_ranked(result.contracts(), contracts) and result.is_as_of(today)
   }
 
-  claim succeeds == totals_fit(receipts, refunds)
+  claim succeeds == (totals_fit(receipts, refunds) and all_fit(contracts, receipts))
 
   // Once these two totals fit, no later sum can overflow unless it includes `earned`.
   if total(receipts.map(receipt => receipt.amount)) is none { fail Refusal.too_large(merchant) }
@@ -339,6 +359,8 @@ fn statement_for(
   var statement = Statement.new(merchant, supplies, unrecovered, today)
   ranked = by_seniority(contracts)
   spec opening = statement
+  proof same_totals(opening.all_settlements(), supplies)
+  prove holds_receipts(opening.all_settlements(), receipts)
   for rank, contract in ranked {
     invariant statement.merchant == merchant
       and statement.unrecovered_refunds == opening.unrecovered_refunds
@@ -349,6 +371,12 @@ fn statement_for(
       settlement.has_supply_of(opening.all_settlements()[at])
     }
 
+    invariant every senior in ranked[..rank] { promise_from(senior, receipts) <= Int.max_value() }
+
+    prove opening_pots(statement.all_settlements()) == opening_pots(opening.all_settlements())
+    proof promised_by_receipts(contract, opening.all_settlements(), receipts)
+    proof fits_without_earned(contract, opening.all_settlements())
+    prove contracts.has(contract)
     statement.add(contract) catch _ { fail Refusal.promise_too_large(contract.id) }
   }
 

@@ -152,7 +152,7 @@ spec fn total_fall(before: [Int], after: [Int]) -> Int {
 
 spec fn cents(amounts: [Amount]) -> [Int] { amounts.map(amount => amount.units) }
 
-spec fn is_in_order(settlements: [Settlement]) -> Bool {
+internal spec fn is_in_order(settlements: [Settlement]) -> Bool {
   every later in 0..settlements.size {
     every earlier in 0..later { settlements[earlier].comes_before(settlements[later]) }
   }
