@@ -2,19 +2,150 @@
 part of plans
 
 import ./demands { total_shares }
+import ./supplies { asked_on }
+
+// Whether `next` is what closing `book` gives, where `statements` is that book's plan.
+spec fn is_next(
+  next: Book,
+  book: Book,
+  statements: [Statement],
+  date: Date,
+  failed: [Text],
+) -> Bool {
+  next.today == date
+    and next.closed_before == date
+    and next.merchants == book.merchants
+    and next.networks == book.networks
+    and next.receipts == book.receipts.filter(receipt => receipt.date >= date)
+    and are_updated(next.contracts, book.contracts, statements, date, failed)
+    and next.refunds
+      == carried_in(next, book, date) + book.refunds.filter(refund => refund.date >= date)
+    and are_carried(carried_in(next, book, date), book.refunds, statements, date)
+}
+
+spec fn are_updated(
+  contracts: [Contract],
+  listed: [Contract],
+  statements: [Statement],
+  date: Date,
+  failed: [Text],
+) -> Bool {
+  opaque
+
+  terms_of(contracts) == terms_of(listed) and every statement in statements {
+    every rank, cover in statement.covers {
+      every contract in contracts {
+        if contract.id == cover.contract.id { is_updated(contract, statement, rank, date, failed) }
+      }
+    }
+  }
+}
+
+// Whether this is the contract of that rank, with its payments and its shares before `date` added.
+spec fn is_updated(
+  contract: Contract,
+  statement: Statement,
+  rank: Int,
+  date: Date,
+  failed: [Text],
+) -> Bool {
+  opaque
+
+  made = statement.settlements.filter(settlement => settlement.date < date)
+  received = if failed.has(contract.id) { 0 } else { total_paid(made, rank) }
+  statement.covers.get(rank) is some(cover)
+    and terms(contract) == terms(cover.contract)
+    and contract.paid is some(paid)
+    and paid.units == (cover.contract.paid else 0).units + received
+    and match contract.promise {
+      :fixed(_) => contract.earned is none
+      :percent(_) => contract.earned is some(earned)
+        and earned.units == promised_to(cover.contract, opening_pots(statement.closed_by(date)))
+    }
+}
+
+// The next book's refunds, up to those that it keeps as they were listed.
+spec fn carried_in(next: Book, book: Book, date: Date) -> [Refund] {
+  kept = book.refunds.filter(refund => refund.date >= date)
+  next.refunds[..max(next.refunds.size - kept.size, 0)]
+}
+
+spec fn are_carried(
+  carried: [Refund],
+  refunds: [Refund],
+  statements: [Statement],
+  date: Date,
+) -> Bool {
+  opaque
+
+  is_tidy(carried, date)
+    and (every refund in carried { has_statement(statements, refund.merchant) })
+    and every statement in statements {
+      is_remainder(
+        carried.filter(refund => refund.merchant == statement.merchant),
+        early(refunds.filter(refund => refund.merchant == statement.merchant), date),
+        statement.closed_by(date),
+      )
+    }
+}
+
+spec fn early(refunds: [Refund], date: Date) -> [Refund] {
+  refunds.filter(refund => refund.date < date)
+}
+
+// Whether there's at most one for a merchant and a network, in their order, each for something and
+// on this date.
+spec fn is_tidy(carried: [Refund], date: Date) -> Bool {
+  every later, refund in carried {
+    refund.date == date
+      and refund.amount > 0
+      and every earlier in 0..later { is_listed_before(carried[earlier], refund) }
+  }
+}
+
+spec fn is_listed_before(refund: Refund, other: Refund) -> Bool {
+  refund.merchant < other.merchant
+    or (refund.merchant == other.merchant and refund.network < other.network)
+}
+
+// Whether `rest` is `refunds` less what the settlements bore, in all and on each network.
+spec fn is_remainder(rest: [Refund], refunds: [Refund], settlements: [Settlement]) -> Bool {
+  opaque
+
+  rest.sum(refund => refund.amount.units)
+      == refunds.sum(refund => refund.amount.units)
+        - settlements.sum(settlement => settlement.refunded.units)
+    and every network: Name {
+      asked_on(rest, network) == asked_on(refunds, network) - borne_by(settlements, network)
+    }
+}
+
+spec fn can_close(book: Book, date: Date, failed: [Text]) -> Bool {
+  (book.today else date) <= date and every id in failed {
+    any contract in book.contracts { contract.id == id }
+  }
+}
 
 // Takes the plan's payments before `date` as made, and returns the book that starts on that date.
 // `failed` has the ids of any contracts whose payments didn't go through.
 pub fn close(book: Book, date: Date, failed: [Text] = []) -> Book {
+  claim if succeeds {
+    plan(book) returns statements and is_next(result, book, statements, date, failed)
+  }
+
+  claim if plan(book) returns _ { succeeds == can_close(book, date, failed) }
+  claim never panics
+
   statements = plan(book)
   if book.today is some(today) and date < today { fail Refusal.closes_before_today(today) }
   if first_unknown(failed, book.contracts) is some(id) { fail Refusal.unknown_contract(id) }
 
+  prove is_plan_of(statements, book)
   Book {
     ..book,
     receipts: book.receipts.filter(receipt => receipt.date >= date),
-    contracts: next_contracts(book.contracts, statements, date, Set.of(failed)),
-    refunds: carried_refunds(book.refunds, statements, date)
+    contracts: next_contracts(book, statements, date, failed),
+    refunds: carried_refunds(book, statements, date)
       + book.refunds.filter(refund => refund.date >= date),
     today: date,
     closed_before: date,
@@ -22,82 +153,237 @@ pub fn close(book: Book, date: Date, failed: [Text] = []) -> Book {
 }
 
 fn first_unknown(ids: [Text], contracts: [Contract]) -> Text? {
+  claim (result is none) == every id in ids {
+    any contract in contracts { contract.id == id }
+  }
+
   known = Set.of(contracts.map(contract => contract.id))
   ids.first_where(id => not known.has(id))
 }
 
 fn next_contracts(
-  listed: [Contract],
+  book: Book,
   statements: [Statement],
   date: Date,
-  failed: Set<Text>,
+  failed: [Text],
 ) -> List<Contract> {
+  proved require is_plan_of(statements, book)
+  claim are_updated(result, book.contracts, statements, date, failed)
+  claim never panics
+
+  failed_ids = Set.of(failed)
   var by_id = Map<Name, Contract>()
-  for statement in statements {
-    for contract in contracts_after(statement, date, failed) { by_id[contract.id] = contract }
-  }
-
-  listed.map(contract => by_id.get(contract.id) else panic("every contract has a cover"))
-}
-
-// One merchant's contracts as the next book has them, from the most senior down.
-fn contracts_after(statement: Statement, date: Date, failed: Set<Text>) -> List<Contract> {
-  made = statement.made_before(date)
-  received = totals_by_rank(made, statement.covers.size)
-  var contracts = List<Contract>()
-  for rank, cover in statement.covers {
-    contract = cover.contract
-    paid: Amount = (contract.paid else 0) + if failed.has(contract.id) { 0 } else { received[rank] }
-    earned: Amount? = match contract.promise {
-      :fixed(_) => none
-      :percent(_) => (contract.earned else 0)
-        + total_shares(contract, statement.past)
-        + total_shares(contract, made)
+  for at, statement in statements {
+    invariant every id, contract in by_id {
+      contract.id == id and is_updated_in(contract, statements, date, failed)
     }
 
-    contracts.push(Contract { ..contract, paid, earned })
+    invariant every done in statements[..at] {
+      every cover in done.covers { by_id.has(cover.contract.id) }
+    }
+
+    made = statement.made_before(date)
+    received = totals_by_rank(statement, made)
+    for rank, cover in statement.covers {
+      invariant every id, contract in by_id {
+        contract.id == id and is_updated_in(contract, statements, date, failed)
+      }
+
+      invariant every done in statements[..at] {
+        every other in done.covers { by_id.has(other.contract.id) }
+      }
+
+      invariant every senior in statement.covers[..rank] { by_id.has(senior.contract.id) }
+
+      id = cover.contract.id
+      proof sums_fit(statement, rank, made.size)
+      paid: Amount = (cover.contract.paid else 0)
+        + if failed_ids.has(id) { 0 } else { received[rank] }
+      earned = earned_after(cover.contract, statement.past, made)
+      updated = Contract { ..cover.contract, paid, earned }
+      prove is_updated(updated, statement, rank, date, failed)
+      proof is_updated_at(updated, statements, at, rank, date, failed)
+      by_id[id] = updated
+    }
   }
 
+  proof every_contract_has_a_cover(statements, book)
+  contracts =
+    book.contracts.map(contract => by_id.get(contract.id) else panic("every contract has a cover"))
+  proof all_are_updated(contracts, book, statements, date, failed)
   contracts
 }
 
-fn totals_by_rank(settlements: [Settlement], count: Size) -> List<Amount> {
-  var totals: List<Amount> = List.filled(count, 0)
-  for settlement in settlements {
-    for payment in settlement.payments { totals[payment.rank] += payment.amount }
+// What some of a statement's settlements pay to each of its contracts.
+fn totals_by_rank(statement: Statement, made: [Settlement]) -> List<Amount> {
+  proved require made.is_prefix_of(statement.settlements)
+  claim result.size == statement.covers.size
+  claim every rank, sum in result { sum.units == total_paid(made, rank) }
+
+  var totals: List<Amount> = List.filled(statement.covers.size, 0)
+  for at, settlement in made {
+    invariant totals.size == statement.covers.size
+    invariant every rank, sum in totals { sum.units == total_paid(made[..at], rank) }
+
+    prove settlement == statement.settlements[at]
+    for done, payment in settlement.payments {
+      invariant totals.size == statement.covers.size
+      invariant every rank, sum in totals {
+        sum.units
+          == total_paid(made[..at], rank)
+            + settlement.payments[..done].sum(other => if other.rank == rank {
+              other.amount.units
+            } else {
+              0
+            })
+      }
+
+      prove payment.rank < totals.size
+      proof sums_fit(statement, payment.rank, at + 1)
+      prove statement.settlements[..at + 1] == made[..at] + [settlement]
+      prove settlement.payments[..done + 1].sum(other => if other.rank == payment.rank {
+        other.amount.units
+      } else {
+        0
+      }) <= settlement.paid_to(payment.rank)
+
+      totals[payment.rank] += payment.amount
+    }
   }
 
   totals
 }
 
+fn earned_after(contract: Contract, past: [Settlement], made: [Settlement]) -> Amount? {
+  spec exact = promised_to(contract, opening_pots(past + made))
+
+  proved require total_expected(past) + total_expected(made) <= Int.max_value(),
+    exact <= Int.max_value()
+  claim (result is none) == (contract.promise is :fixed(_))
+  claim if result is some(earned) { earned.units == exact }
+
+  if contract.promise is :fixed(_) { return none }
+  prove opening_pots(past + made) == opening_pots(past) + opening_pots(made)
+  (contract.earned else 0) + total_shares(contract, past) + total_shares(contract, made)
+}
+
 // What the closed settlements didn't bear of the refunds before `date`, by merchant and network.
-fn carried_refunds(refunds: [Refund], statements: [Statement], date: Date) -> List<Refund> {
-  by_merchant = refunds.filter(refund => refund.date < date).group_by(refund => refund.merchant)
+fn carried_refunds(book: Book, statements: [Statement], date: Date) -> List<Refund> {
+  proved require is_plan_of(statements, book), (book.today else date) <= date
+  claim are_carried(result, book.refunds, statements, date)
+
+  by_merchant =
+    book.refunds.filter(refund => refund.date < date).group_by(refund => refund.merchant)
   var carried = List<Refund>()
-  for statement in statements {
+  for at, statement in statements {
+    invariant are_carried(carried, book.refunds, statements[..at], date)
+
     asked: [Refund] = by_merchant.get(statement.merchant) else []
-    carried.append(carried_by(statement, asked, date))
+    prove asked == early(book.refunds, date).filter(refund => refund.merchant == statement.merchant)
+    proof early_refunds_suffice(statement, book, date)
+    own = carried_by(statement, asked, date)
+    proof carries_one_more(carried, own, book.refunds, statements, at, date)
+    carried.append(own)
   }
 
   carried
 }
 
 fn carried_by(statement: Statement, asked: [Refund], date: Date) -> List<Refund> {
-  var owed = Map<Name, Amount>()
-  for refund in asked { owed.get_or_insert(refund.network, 0) += refund.amount }
-  take_off_borne(edit owed, statement.past)
-  take_off_borne(edit owed, statement.made_before(date))
+  spec closed = statement.closed_by(date)
 
-  merchant = statement.merchant
-  var carried = owed.entry_list()
-    .map(entry => Refund { merchant, network: entry.key, date, amount: entry.value })
-    .filter(refund => refund.amount > 0)
-  carried.sort_by(refund => refund.network[..])
-  carried
+  proved require asked.sum(refund => refund.amount.units) <= Int.max_value()
+  proved require every network: Name { borne_by(closed, network) <= asked_on(asked, network) }
+  claim is_tidy(result, date) and is_remainder(result, asked, closed)
+  claim every refund in result { refund.merchant == statement.merchant }
+
+  var owed = totals_by_network(asked)
+  made = statement.made_before(date)
+  prove every network: Name {
+    borne_by(closed, network) == borne_by(statement.past, network) + borne_by(made, network)
+      and borne_by(made, network) >= 0
+  }
+
+  take_off_borne(edit owed, statement.past)
+  take_off_borne(edit owed, made)
+  as_refunds(owed, statement.merchant, date)
+}
+
+spec fn total_of(owed: Map<Name, Amount>) -> Int {
+  owed.entry_list().sum(entry => entry.value.units)
+}
+
+fn totals_by_network(refunds: [Refund]) -> Map<Name, Amount> {
+  proved require refunds.sum(refund => refund.amount.units) <= Int.max_value()
+  claim total_of(result) == refunds.sum(refund => refund.amount.units)
+  claim every network: Name {
+    (result.get(network) else 0).units == asked_on(refunds, network)
+  }
+
+  var totals = Map<Name, Amount>()
+  for at, refund in refunds {
+    invariant total_of(totals) == refunds[..at].sum(done => done.amount.units)
+    invariant every network: Name {
+      (totals.get(network) else 0).units == asked_on(refunds[..at], network)
+    }
+
+    prove asked_on(refunds[..at], refund.network) <= refunds[..at].sum(done => done.amount.units)
+    prove refunds[..at + 1].sum(done => done.amount.units) <= Int.max_value()
+    totals.get_or_insert(refund.network, 0) += refund.amount
+  }
+
+  totals
 }
 
 fn take_off_borne(edit owed: Map<Name, Amount>, settlements: [Settlement]) {
-  for settlement in settlements {
+  proved require every network: Name {
+    borne_by(settlements, network) <= (owed.get(network) else 0).units
+  }
+
+  claim total_of(owed)
+    == total_of(old owed) - settlements.sum(settlement => settlement.refunded.units)
+  claim every network: Name {
+    (owed.get(network) else 0).units
+      == ((old owed).get(network) else 0).units - borne_by(settlements, network)
+  }
+
+  for at, settlement in settlements {
+    invariant total_of(owed)
+      == total_of(old owed) - settlements[..at].sum(done => done.refunded.units)
+    invariant every network: Name {
+      (owed.get(network) else 0).units
+        == ((old owed).get(network) else 0).units - borne_by(settlements[..at], network)
+    }
+
+    prove borne_by(settlements[..at + 1], settlement.network)
+      <= borne_by(settlements, settlement.network)
     owed.get_or_insert(settlement.network, 0) -= settlement.refunded
   }
+}
+
+fn as_refunds(owed: Map<Name, Amount>, merchant: Name, date: Date) -> List<Refund> {
+  claim is_tidy(result, date) and every refund in result { refund.merchant == merchant }
+  claim result.sum(refund => refund.amount.units) == total_of(owed)
+  claim every network: Name {
+    asked_on(result, network) == (owed.get(network) else 0).units
+  }
+
+  var all = owed.entry_list()
+    .map(entry => Refund { merchant, network: entry.key, date, amount: entry.value })
+  prove every network: Name { asked_on(all, network) == (owed.get(network) else 0).units } by {
+    prove all.all_distinct(refund => refund.network)
+    if all.find_where(refund => refund.network == network) is some(at) { only_refund(all, at) }
+  }
+
+  all.sort_by(refund => refund.network[..])
+  prove is_permutation(all, owed.entry_list()
+    .map(entry => Refund { merchant, network: entry.key, date, amount: entry.value }))
+  prove every later in 0..all.size {
+    every earlier in 0..later { is_listed_before(all[earlier], all[later]) }
+  }
+
+  prove every network: Name { asked_on(all, network) == (owed.get(network) else 0).units }
+  prove all.sum(refund => refund.amount.units) == total_of(owed)
+  proof filter_sum(all, refund => refund.amount > 0, refund => refund.amount.units)
+  all.filter(refund => refund.amount > 0)
 }

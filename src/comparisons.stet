@@ -163,11 +163,15 @@ spec fn moves_on(before: Book, after: Book, today: Date) -> Bool {
   after.receipts == before.receipts
     and after.refunds == before.refunds
     and terms_of(after.contracts) == terms_of(before.contracts)
+    and after.contracts.map(contract => contract.earned)
+      == before.contracts.map(contract => contract.earned)
     and after.today == today
     and (before.today else today) <= today
 }
 
-spec fn terms(contract: Contract) -> Contract { Contract { ..contract, paid: none } }
+// What was agreed, which stays the same from one day to the next.
+spec fn terms(contract: Contract) -> Contract { Contract { ..contract, paid: none, earned: none } }
+
 spec fn terms_of(contracts: [Contract]) -> [Contract] { contracts.map(contract => terms(contract)) }
 
 // If the bank pays as instructed, records that and moves on, the remaining settlements are divided

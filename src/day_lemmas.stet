@@ -25,6 +25,7 @@ proof fn plan_stands(was: Statement, now: Statement, before: Book, after: Book, 
   same_history(was, now, before, after)
   split_at_today(was, now, before.today, today)
   same_terms(was, now, before, after)
+  has_own_contracts(was, before)
   has_own_contracts(now, after)
   prove every rank in 0..was.covers.size {
     remains_of(
@@ -35,6 +36,7 @@ proof fn plan_stands(was: Statement, now: Statement, before: Book, after: Book, 
   } by {
     prove terms_of(now.contracts())[rank] == terms_of(was.contracts())[rank]
     prove after.contracts.has(now.contracts()[rank])
+    same_earned(was.contracts()[rank], now.contracts()[rank], before, after)
     due_the_rest(was, now, rank, settled)
   }
 
@@ -73,6 +75,21 @@ proof fn same_terms(was: Statement, now: Statement, before: Book, after: Book) {
   one_ranking(terms_of(was.contracts()), terms_of(now.contracts()), terms_of(after.contracts))
 }
 
+proof fn same_earned(earlier: Contract, later: Contract, before: Book, after: Book) {
+  require terms_of(after.contracts) == terms_of(before.contracts),
+    has_distinct_ids(before.contracts)
+  require after.contracts.map(contract => contract.earned)
+    == before.contracts.map(contract => contract.earned)
+  require before.contracts.has(earlier), after.contracts.has(later), earlier.id == later.id
+  claim later.earned == earlier.earned
+
+  prove every at, contract in after.contracts {
+    contract.id == before.contracts[at].id and contract.earned == before.contracts[at].earned
+  } by {
+    prove terms_of(after.contracts)[at] == terms_of(before.contracts)[at]
+  }
+}
+
 proof fn ranks_by_terms(statement: Statement, book: Book) {
   spec ranked = terms_of(statement.contracts())
   spec listed = terms_of(book.contracts)
@@ -100,7 +117,7 @@ proof fn due_the_rest(was: Statement, now: Statement, rank: Int, settled: Int) {
   spec paid = total_paid(was.settlements[..settled], rank)
   spec amounts = allotted(was.debts(), rank, opening_pots(was.settlements))[..settled]
 
-  require terms(later) == terms(earlier)
+  require terms(later) == terms(earlier), later.earned == earlier.earned
   require (later.paid else 0).units == (earlier.paid else 0).units + paid
 
   claim remains_of(now.debts()[rank], was.debts()[rank], amounts)

@@ -81,6 +81,8 @@ fn main() -> u8 {
     prove any plans.close(_, _, _) returned closed { line == closed.to_json() }
     exit_code = print_all(line)
     prove exit_code != 0 or io.printed() == line
+    prove exit_code != 0
+      or any plans.close(_, _, _) returned closed { io.printed() == closed.to_json() }
     return exit_code
   }
 

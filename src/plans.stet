@@ -1,5 +1,5 @@
 // The library's entry point, which turns a book into a statement for each merchant.
-part closing, comparisons, comparison_lemmas, day_lemmas, promises
+part closing, closing_lemmas, comparisons, comparison_lemmas, day_lemmas, promises
 
 import time { Date }
 import ./books { Amount, Book, Contract, Name, Receipt, Refund }

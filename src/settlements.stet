@@ -64,3 +64,21 @@ internal fn Settlement.pay(edit self, rank: Size, contract: Contract, amount: Am
   @payments.push(Payment { rank, contract: contract.id, payee: contract.payee, amount })
   @merchant_keeps -= amount
 }
+
+// In order of date, those before some date are at the front.
+pub proof fn earlier_come_first(settlements: [Settlement], date: Date) {
+  spec earlier = settlements.filter(settlement => settlement.date < date)
+
+  require every later in 0..settlements.size {
+    every at in 0..later { settlements[at].date <= settlements[later].date }
+  }
+
+  claim earlier.size <= settlements.size and earlier == settlements[..earlier.size]
+  claim every at, settlement in settlements { (at < earlier.size) == (settlement.date < date) }
+
+  spec count = settlements.find_where(settlement => settlement.date >= date) else settlements.size
+  filter_all(settlements[..count], settlement => settlement.date < date)
+  filter_none(settlements[count..], settlement => settlement.date < date)
+  filter_join(settlements[..count], settlements[count..], settlement => settlement.date < date)
+  prove settlements[..count] + settlements[count..] == settlements
+}

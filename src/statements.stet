@@ -5,7 +5,7 @@ import ./demands { Demand, draws_by_the_rule, refunds_fall_on_juniors }
 import ./division {
   Debt, Pot, allotted, drawn, left_by, one_more_contract, opening_pots, promised_to, unrefunded,
 }
-import ./settlements { Payment, Settlement, total_expected }
+import ./settlements { Payment, Settlement, earlier_come_first, total_expected }
 import ./supplies { Supply, comes_before }
 
 // How well a contract is covered. `displaced` and `replacement` compare its payments with those
@@ -93,11 +93,19 @@ pub type Statement {
     @kept_without_refunds[at].units == pot.left
   }
 
-  // So that no sum of these settlements' parts can overflow.
+  // So that no sum of these settlements' parts can overflow, even with what a contract has earned.
   claim total_expected(@past) + total_expected(@settlements) <= Int.max_value()
+  claim every cover in @covers {
+    promised_to(cover.contract, opening_pots(@past + @settlements)) <= Int.max_value()
+  }
 
 // Those that are past, and then those to come.
 internal spec fn Statement.all_settlements(self) -> [Settlement] { @past + @settlements }
+
+// Those that closing on this date takes out of the book.
+internal spec fn Statement.closed_by(self, date: Date) -> [Settlement] {
+  @past + @settlements.filter(settlement => settlement.date < date)
+}
 
 // Whether it lists just the settlements that are dated today or later, or all of them if there's no
 // such day.
@@ -233,6 +241,10 @@ fn unclaimed(supply: Supply) -> Settlement {
 
 // The settlements that are still to come, but will have been made by this date.
 internal fn Statement.made_before(self, date: Date) -> [Settlement] {
+  claim result == @settlements.filter(settlement => settlement.date < date)
+  claim result.is_prefix_of(@settlements)
+
+  proof earlier_come_first(@settlements, date)
   @settlements[..@settlements.partition_point(settlement => settlement.date < date)]
 }
 

@@ -149,7 +149,7 @@ pub fn after_refunds(supplies: [Supply], refunds: [Refund]) -> List<Supply> {
   reduced
 }
 
-spec fn asked_on(refunds: [Refund], network: Str) -> Int {
+pub spec fn asked_on(refunds: [Refund], network: Str) -> Int {
   refunds.sum(refund => if refund.network == network { refund.amount.units } else { 0 })
 }
 

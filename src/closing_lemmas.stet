@@ -1,0 +1,273 @@
+// Why `close` keeps its claims, and why none of its sums can overflow.
+part of plans
+
+import ./settlements { earlier_come_first }
+
+// What `plan` claims of its result.
+spec fn is_plan_of(statements: [Statement], book: Book) -> Bool {
+  is_consistent(book)
+    and promises_fit(book)
+    and (every statement in statements {
+      is_planned(statement, book)
+        and totals_fit_for(statement.merchant, book)
+        and mentions(book, statement.merchant)
+    })
+    and (every receipt in book.receipts { has_statement(statements, receipt.merchant) })
+    and (every refund in book.refunds { has_statement(statements, refund.merchant) })
+    and (every contract in book.contracts { has_statement(statements, contract.merchant) })
+    and every later in 0..statements.size {
+      every earlier in 0..later { statements[earlier].merchant < statements[later].merchant }
+    }
+}
+
+spec fn is_updated_in(
+  contract: Contract,
+  statements: [Statement],
+  date: Date,
+  failed: [Text],
+) -> Bool {
+  opaque
+
+  any statement in statements {
+    any rank in 0..statement.covers.size { is_updated(contract, statement, rank, date, failed) }
+  }
+}
+
+proof fn is_updated_at(
+  contract: Contract,
+  statements: [Statement],
+  at: Int,
+  rank: Int,
+  date: Date,
+  failed: [Text],
+) {
+  require 0 <= at < statements.size, 0 <= rank < statements[at].covers.size
+  require is_updated(contract, statements[at], rank, date, failed)
+  claim is_updated_in(contract, statements, date, failed)
+}
+
+// A contract's payments and shares in the first `count` settlements are within its promise.
+proof fn sums_fit(statement: Statement, rank: Int, count: Int) {
+  require 0 <= rank < statement.covers.size, 0 <= count <= statement.settlements.size
+
+  spec contract = statement.covers[rank].contract
+  spec made = statement.settlements[..count]
+  spec rest = statement.settlements[count..]
+  claim total_paid(made, rank) >= 0
+  claim (contract.paid else 0).units + total_paid(made, rank) <= Int.max_value()
+  claim total_expected(statement.past) + total_expected(made) <= Int.max_value()
+  claim promised_to(contract, opening_pots(statement.past + made)) <= Int.max_value()
+
+  prove every settlement in statement.settlements { settlement.paid_to(rank) >= 0 }
+  prove total_paid(made, rank) <= total_paid(statement.settlements, rank)
+  prove statement.all_settlements() == statement.past + made + rest
+  prove opening_pots(statement.all_settlements())
+    == opening_pots(statement.past + made) + opening_pots(rest)
+  prove opening_pots(rest).sum(pot => share_in(contract, pot)) >= 0
+}
+
+proof fn every_contract_has_a_cover(statements: [Statement], book: Book) {
+  require is_plan_of(statements, book)
+  claim every contract in book.contracts {
+    any statement in statements {
+      any cover in statement.covers { cover.contract == contract }
+    }
+  } by {
+    if statements.first_where(statement => statement.merchant == contract.merchant) is some(own) {
+      has_own_contracts(own, book)
+    }
+  }
+}
+
+// An id belongs to one contract, which has one rank in one statement.
+proof fn one_cover(one: Statement, rank: Int, other: Statement, other_rank: Int, book: Book) {
+  require is_planned(one, book), is_planned(other, book)
+  require 0 <= rank < one.covers.size, 0 <= other_rank < other.covers.size
+  require one.covers[rank].contract.id == other.covers[other_rank].contract.id
+  claim one.merchant == other.merchant
+    and one.covers[rank].contract == other.covers[other_rank].contract
+  claim if one == other { rank == other_rank }
+
+  has_own_contracts(one, book)
+  has_own_contracts(other, book)
+  prove book.contracts.has(one.contracts()[rank])
+    and book.contracts.has(other.contracts()[other_rank])
+}
+
+proof fn all_are_updated(
+  contracts: [Contract],
+  book: Book,
+  statements: [Statement],
+  date: Date,
+  failed: [Text],
+) {
+  require is_plan_of(statements, book), contracts.size == book.contracts.size
+  require every at, contract in contracts {
+    contract.id == book.contracts[at].id and is_updated_in(contract, statements, date, failed)
+  }
+
+  claim are_updated(contracts, book.contracts, statements, date, failed)
+
+  prove every at, contract in contracts { terms(contract) == terms(book.contracts[at]) } by {
+    prove every statement in statements {
+      every rank in 0..statement.covers.size {
+        if is_updated(contract, statement, rank, date, failed) {
+          terms(contract) == terms(book.contracts[at])
+        }
+      }
+    } by {
+      has_own_contracts(statement, book)
+      prove book.contracts.has(statement.contracts()[rank])
+    }
+  }
+
+  prove terms_of(contracts) == terms_of(book.contracts)
+  prove every statement in statements {
+    every rank, cover in statement.covers {
+      every contract in contracts {
+        if contract.id == cover.contract.id { is_updated(contract, statement, rank, date, failed) }
+      }
+    }
+  } by {
+    prove is_updated_in(contract, statements, date, failed)
+    prove every other in statements {
+      every other_rank in 0..other.covers.size {
+        if is_updated(contract, other, other_rank, date, failed) {
+          other == statement and other_rank == rank
+        }
+      }
+    } by {
+      one_cover(statement, rank, other, other_rank, book)
+    }
+  }
+}
+
+// The closed settlements are those before the date, and they come first.
+proof fn closed_come_first(statement: Statement, today: Date?, date: Date) {
+  spec all = statement.all_settlements()
+  spec count = statement.closed_by(date).size
+
+  require statement.is_as_of(today), (today else date) <= date
+
+  claim count <= all.size and statement.closed_by(date) == all[..count]
+  claim every at, settlement in all { (at < count) == (settlement.date < date) }
+
+  prove every later in 0..statement.settlements.size {
+    every earlier in 0..later {
+      statement.settlements[earlier].date <= statement.settlements[later].date
+    }
+  }
+
+  earlier_come_first(statement.settlements, date)
+}
+
+proof fn early_refunds_suffice(statement: Statement, book: Book, date: Date) {
+  spec own = book.refunds.filter(refund => refund.merchant == statement.merchant)
+
+  require is_planned(statement, book),
+    totals_fit_for(statement.merchant, book),
+    (book.today else date) <= date
+
+  claim early(book.refunds, date).filter(refund => refund.merchant == statement.merchant)
+    == early(own, date)
+  claim early(own, date).sum(refund => refund.amount.units) <= Int.max_value()
+  claim every network: Name {
+    borne_by(statement.closed_by(date), network) <= asked_on(early(own, date), network)
+  } by {
+    bore_no_more(
+      statement.all_settlements(),
+      statement.unrecovered_refunds,
+      own,
+      statement.closed_by(date).size,
+      date,
+      network,
+    )
+  }
+
+  filters_commute(
+    book.refunds,
+    refund => refund.date < date,
+    refund => refund.merchant == statement.merchant,
+  )
+  filter_sum(own, refund => refund.date < date, refund => refund.amount.units)
+  closed_come_first(statement, book.today, date)
+  prove bears_refunds(statement.all_settlements(), statement.unrecovered_refunds, own)
+}
+
+proof fn bore_no_more(
+  settlements: [Settlement],
+  unrecovered: Amount,
+  refunds: [Refund],
+  count: Int,
+  date: Date,
+  network: Name,
+) {
+  decreases count
+  require bears_refunds(settlements, unrecovered, refunds), 0 <= count <= settlements.size
+  require every at in 0..count { settlements[at].date < date }
+  claim borne_by(settlements[..count], network) <= asked_on(early(refunds, date), network)
+
+  if count > 0 {
+    bore_no_more(settlements, unrecovered, refunds, count - 1, date, network)
+    prove refunds_through(refunds, settlements[count - 1].date, network)
+      <= asked_on(early(refunds, date), network)
+  }
+}
+
+proof fn carries_one_more(
+  carried: [Refund],
+  own: [Refund],
+  refunds: [Refund],
+  statements: [Statement],
+  at: Int,
+  date: Date,
+) {
+  require 0 <= at < statements.size, are_carried(carried, refunds, statements[..at], date)
+
+  spec merchant = statements[at].merchant
+
+  require every earlier in statements[..at] { earlier.merchant < merchant }
+  require is_tidy(own, date), every refund in own { refund.merchant == merchant }
+  require is_remainder(
+    own,
+    early(refunds.filter(refund => refund.merchant == merchant), date),
+    statements[at].closed_by(date),
+  )
+
+  claim are_carried(carried + own, refunds, statements[..at + 1], date)
+
+  prove every refund in carried { refund.merchant < merchant }
+  prove is_tidy(carried + own, date)
+  filter_none(carried, refund => refund.merchant == merchant)
+  filter_all(own, refund => refund.merchant == merchant)
+  prove (carried + own).filter(refund => refund.merchant == merchant) == own
+  prove every earlier in statements[..at] {
+    (carried + own).filter(refund => refund.merchant == earlier.merchant)
+      == carried.filter(refund => refund.merchant == earlier.merchant)
+  } by {
+    filter_none(own, refund => refund.merchant == earlier.merchant)
+  }
+}
+
+proof fn only_refund(refunds: [Refund], at: Int) {
+  require refunds.all_distinct(refund => refund.network), 0 <= at < refunds.size
+  claim asked_on(refunds, refunds[at].network) == refunds[at].amount.units
+
+  prove asked_on(refunds[..at], refunds[at].network) == 0
+  prove asked_on(refunds[at + 1..], refunds[at].network) == 0
+}
+
+proof fn filter_twice<T: Exact>(items: [T], first: fn(T) -> Bool, second: fn(T) -> Bool) {
+  claim identical(
+    items.filter(first).filter(second),
+    items.filter(item => first(item) and second(item)),
+  )
+}
+
+proof fn filters_commute<T: Exact>(items: [T], first: fn(T) -> Bool, second: fn(T) -> Bool) {
+  claim identical(items.filter(first).filter(second), items.filter(second).filter(first))
+
+  filter_twice(items, first, second)
+  filter_twice(items, second, first)
+  filter_same(items, item => first(item) and second(item), item => second(item) and first(item))
+}
