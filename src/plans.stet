@@ -1,5 +1,6 @@
 // The library's entry point, which turns a book into a statement for each merchant.
-part closing, closing_lemmas, comparisons, comparison_lemmas, day_lemmas, promises
+part comparisons, comparison_lemmas, day_lemmas, promises
+part closing, closing_lemmas, closing_rules, next_book_lemmas
 
 import time { Date }
 import ./books { Amount, Book, Contract, Name, Receipt, Refund }
@@ -62,10 +63,14 @@ spec fn accounts_for(
 spec fn holds_receipts(settlements: [Settlement], receipts: [Receipt]) -> Bool {
   settlements.sum(settlement => settlement.expected.units)
       == receipts.sum(receipt => receipt.amount.units)
-    and (every settlement in settlements {
-      has_receipt(receipts, settlement.date, settlement.network)
-        and settlement.expected.units == expected_on(receipts, settlement.date, settlement.network)
-    })
+    and lists_receipts(settlements, receipts)
+}
+
+spec fn lists_receipts(settlements: [Settlement], receipts: [Receipt]) -> Bool {
+  (every settlement in settlements {
+    has_receipt(receipts, settlement.date, settlement.network)
+      and settlement.expected.units == expected_on(receipts, settlement.date, settlement.network)
+  })
     and every receipt in receipts {
       any settlement in settlements {
         settlement.date == receipt.date and settlement.network == receipt.network

@@ -60,7 +60,7 @@ spec fn all_fit(contracts: [Contract], receipts: [Receipt]) -> Bool {
 
 // A statement's settlements give the same promise as the receipts that they're made from.
 proof fn promised_by_receipts(contract: Contract, settlements: [Settlement], receipts: [Receipt]) {
-  require is_in_order(settlements), holds_receipts(settlements, receipts)
+  require is_in_order(settlements), lists_receipts(settlements, receipts)
   claim promised_to(contract, opening_pots(settlements)) == promise_from(contract, receipts)
 
   spec places =
