@@ -1,5 +1,5 @@
 // The rules that compare a book with the one that closing it gives. Nothing here runs, and
-// next_book_lemmas.stet has their proofs.
+// next_book_lemmas.stet and next_plan_lemmas.stet have their proofs.
 part of plans
 
 // Closing loses no cent and counts none twice.
@@ -41,4 +41,58 @@ pub proof fn the_next_book_is_accepted(book: Book, date: Date, failed: [Text]) {
     stays_consistent(next, book, statements, date, failed)
     everything_fits(next, book, statements, date, failed)
   }
+}
+
+// The next book has the same figures and payments as the old one with `today` and `paid` moved on
+// by hand. A merchant only loses its statement if that would have had nothing to say.
+pub proof fn closing_changes_nothing_to_come(
+  book: Book,
+  date: Date,
+  failed: [Text],
+  by_hand: Book,
+) {
+  require moves_on(book, by_hand, date)
+  claim if plan(book) returns _
+      and close(book, date, failed) returns next
+      and plan(by_hand) returns expected
+      and plan(next) returns actual
+      and paid_under(by_hand) == paid_under(next) {
+    say_the_same(expected, actual)
+  }
+
+  if plan(book) returns statements
+      and close(book, date, failed) returns next
+      and plan(by_hand) returns expected
+      and plan(next) returns actual
+      and paid_under(by_hand) == paid_under(next) {
+    plans_agree(expected, actual, by_hand, next, book, statements, date, failed)
+  }
+}
+
+spec fn paid_under(book: Book) -> [Amount?] { book.contracts.map(contract => contract.paid) }
+
+spec fn say_the_same(expected: [Statement], actual: [Statement]) -> Bool {
+  (every now in actual { has_statement(expected, now.merchant) }) and every was in expected {
+    (has_statement(actual, was.merchant) or is_blank(was)) and every now in actual {
+      if now.merchant == was.merchant { has_same_figures(was, now) }
+    }
+  }
+}
+
+spec fn is_blank(statement: Statement) -> Bool {
+  statement.settlements.is_empty()
+    and statement.covers.is_empty()
+    and statement.unrecovered_refunds == 0
+}
+
+spec fn has_same_figures(was: Statement, now: Statement) -> Bool {
+  now.settlements == was.settlements
+    and now.unrecovered_refunds == was.unrecovered_refunds
+    and now.covers.size == was.covers.size
+    and every rank, cover in now.covers { figures(cover) == figures(was.covers[rank]) }
+}
+
+// All of a cover but its contract's `earned`.
+spec fn figures(cover: Cover) -> Cover {
+  Cover { ..cover, contract: Contract { ..cover.contract, earned: none } }
 }

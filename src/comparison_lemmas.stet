@@ -142,7 +142,11 @@ proof fn less_supply(was: Statement, now: Statement, before: Book, after: Book, 
   spec fewer = before.refunds.filter(refund => refund.merchant == was.merchant)
   spec more = after.refunds.filter(refund => refund.merchant == was.merchant)
   spec own_extra = extra.filter(refund => refund.merchant == was.merchant)
-  same_settlements(was, now, before.receipts.filter(receipt => receipt.merchant == was.merchant))
+  same_settlements(
+    was.all_settlements(),
+    now.all_settlements(),
+    before.receipts.filter(receipt => receipt.merchant == was.merchant),
+  )
   bear_no_less(was, now, fewer, more, own_extra, was.all_settlements().size)
   same_past(was, now, before.today)
 }
@@ -261,19 +265,23 @@ proof fn same_history(was: Statement, now: Statement, before: Book, after: Book)
   claim have_same_supplies(was.all_settlements(), now.all_settlements())
 
   spec refunds = before.refunds.filter(refund => refund.merchant == was.merchant)
-  same_settlements(was, now, before.receipts.filter(receipt => receipt.merchant == was.merchant))
+  same_settlements(
+    was.all_settlements(),
+    now.all_settlements(),
+    before.receipts.filter(receipt => receipt.merchant == was.merchant),
+  )
   bear_no_less(was, now, refunds, refunds, [], was.all_settlements().size)
   bear_no_less(now, was, refunds, refunds, [], was.all_settlements().size)
 }
 
 // Some receipts can only make one list of settlements.
-proof fn same_settlements(was: Statement, now: Statement, receipts: [Receipt]) {
-  require holds_receipts(was.all_settlements(), receipts)
-  require holds_receipts(now.all_settlements(), receipts)
-  claim are_alike(was.all_settlements(), now.all_settlements())
+proof fn same_settlements(earlier: [Settlement], later: [Settlement], receipts: [Receipt]) {
+  require is_in_order(earlier), lists_receipts(earlier, receipts)
+  require is_in_order(later), lists_receipts(later, receipts)
+  claim are_alike(earlier, later)
 
-  spec were = was.all_settlements().map(settlement => (settlement.date, settlement.network))
-  spec are = now.all_settlements().map(settlement => (settlement.date, settlement.network))
+  spec were = earlier.map(settlement => (settlement.date, settlement.network))
+  spec are = later.map(settlement => (settlement.date, settlement.network))
   prove every place in were { are.has(place) }
   prove every place in are { were.has(place) }
   same_members_sorted(were, are, (a, b) => a.0 < b.0 or (a.0 == b.0 and a.1 < b.1))

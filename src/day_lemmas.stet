@@ -13,6 +13,12 @@ spec fn remains_of(later: Debt, debt: Debt, amounts: [Int]) -> Bool {
     and later.due.units == debt.due.units - amounts.sum()
 }
 
+spec fn promise_at(statement: Statement, rank: Int) -> Int {
+  require 0 <= rank < statement.covers.size
+
+  promised_to(statement.covers[rank].contract, opening_pots(statement.all_settlements()))
+}
+
 proof fn plan_stands(was: Statement, now: Statement, before: Book, after: Book, today: Date) {
   about carries_on(was, now, today), moves_on(before, after, today)
 
@@ -37,6 +43,8 @@ proof fn plan_stands(was: Statement, now: Statement, before: Book, after: Book, 
     prove terms_of(now.contracts())[rank] == terms_of(was.contracts())[rank]
     prove after.contracts.has(now.contracts()[rank])
     same_earned(was.contracts()[rank], now.contracts()[rank], before, after)
+    same_promise(was.contracts()[rank], was.all_settlements(), now.all_settlements())
+    prove promise_at(now, rank) == promise_at(was, rank)
     due_the_rest(was, now, rank, settled)
   }
 
@@ -110,21 +118,20 @@ proof fn ranks_by_terms(statement: Statement, book: Book) {
 
 proof fn due_the_rest(was: Statement, now: Statement, rank: Int, settled: Int) {
   require 0 <= rank < min(was.covers.size, now.covers.size), 0 <= settled <= was.settlements.size
-  require have_same_supplies(was.all_settlements(), now.all_settlements())
+  require promise_at(now, rank) == promise_at(was, rank)
 
   spec earlier = was.covers[rank].contract
   spec later = now.covers[rank].contract
   spec paid = total_paid(was.settlements[..settled], rank)
   spec amounts = allotted(was.debts(), rank, opening_pots(was.settlements))[..settled]
 
-  require terms(later) == terms(earlier), later.earned == earlier.earned
+  require terms(later) == terms(earlier)
   require (later.paid else 0).units == (earlier.paid else 0).units + paid
 
   claim remains_of(now.debts()[rank], was.debts()[rank], amounts)
 
   prove every settlement in was.settlements { settlement.paid_to(rank) >= 0 }
   prove 0 <= paid <= was.covers[rank].covered.units
-  same_promise(earlier, was.all_settlements(), now.all_settlements())
 }
 
 proof fn divides_the_rest(was: Statement, now: Statement, settled: Int) {

@@ -1,0 +1,404 @@
+// Why the next book's plan is the old one's, from the date of closing on. Its settlements bring and
+// bear the same, and its contracts are due the same, so day_lemmas.stet does the rest.
+part of plans
+
+import ./statements { Cover }
+
+proof fn plans_agree(
+  expected: [Statement],
+  actual: [Statement],
+  by_hand: Book,
+  next: Book,
+  book: Book,
+  statements: [Statement],
+  date: Date,
+  failed: [Text],
+) {
+  require is_closing(next, book, statements, date, failed), moves_on(book, by_hand, date)
+  require is_plan_of(expected, by_hand),
+    is_plan_of(actual, next),
+    paid_under(by_hand) == paid_under(next)
+  claim say_the_same(expected, actual)
+
+  prove terms_of(next.contracts) == terms_of(book.contracts)
+
+  has_no_new_names(next, book, statements, date, failed)
+  prove every now in actual { has_statement(expected, now.merchant) } by {
+    same_merchants(next, by_hand, now.merchant)
+  }
+
+  prove every hand in expected {
+    (has_statement(actual, hand.merchant) or is_blank(hand)) and every now in actual {
+      if now.merchant == hand.merchant { has_same_figures(hand, now) }
+    }
+  } by {
+    same_merchants(by_hand, book, hand.merchant)
+    prove has_statement(statements, hand.merchant)
+    if statements.first_where(statement => statement.merchant == hand.merchant) is some(was) {
+      refunds_fall(was, next, book, statements, date, failed)
+      promises_stay(next, book, statements, date, failed)
+      prove if not has_statement(actual, hand.merchant) { is_blank(hand) } by {
+        nothing_is_left(hand, was, by_hand, next, book, date)
+      }
+
+      prove every now in actual {
+        if now.merchant == hand.merchant { has_same_figures(hand, now) }
+      } by {
+        statement_agrees(hand, now, was, by_hand, next, book, date)
+      }
+    }
+  }
+}
+
+proof fn same_merchants(book: Book, other: Book, merchant: Name) {
+  require terms_of(book.contracts) == terms_of(other.contracts)
+  claim book.contracts.size == other.contracts.size
+  claim (any contract in book.contracts { contract.merchant == merchant })
+    == any contract in other.contracts { contract.merchant == merchant }
+
+  prove every at, contract in book.contracts {
+    contract.merchant == other.contracts[at].merchant
+  } by {
+    prove terms_of(book.contracts)[at] == terms_of(other.contracts)[at]
+  }
+}
+
+// What `next` has of one merchant's receipts and refunds, given its statement in `book`.
+spec fn continues(next: Book, was: Statement, book: Book, date: Date) -> Bool {
+  is_planned(was, book)
+    and (book.today else date) <= date
+    and next.today == date
+    and next.receipts == book.receipts.filter(receipt => receipt.date >= date)
+    and is_remainder(
+      refunds_of(next, was.merchant),
+      refunds_of(book, was.merchant),
+      was.closed_by(date),
+    )
+    and asks_the_rest(
+      refunds_of(next, was.merchant),
+      refunds_of(book, was.merchant),
+      was.closed_by(date),
+      date,
+    )
+}
+
+// Any settlements that the next book makes for this merchant are those that weren't closed.
+proof fn open_ones_are_the_same(
+  are: [Settlement],
+  unrecovered: Amount,
+  was: Statement,
+  next: Book,
+  book: Book,
+  date: Date,
+) {
+  spec closed = was.closed_by(date)
+  spec all = was.all_settlements()
+
+  require continues(next, was, book, date)
+  require is_in_order(are), lists_receipts(are, receipts_of(next, was.merchant))
+  require bears_refunds(are, unrecovered, refunds_of(next, was.merchant))
+
+  claim closed.size <= all.size and have_same_supplies(all[closed.size..], are)
+  claim unrecovered == was.unrecovered_refunds
+
+  spec open = all[closed.size..]
+  closed_come_first(was, book.today, date)
+  the_open_ones_remain(was, book, next, date)
+  same_settlements(open, are, receipts_of(next, was.merchant))
+  prove bears_refunds(all, was.unrecovered_refunds, refunds_of(book, was.merchant))
+  prove every at, settlement in open {
+    settlement.refunded.units == min(
+      settlement.expected.units,
+      refunds_through(refunds_of(next, was.merchant), settlement.date, settlement.network)
+        - borne_by(open[..at], settlement.network),
+    )
+  } by {
+    prove settlement == all[closed.size + at] and settlement.date >= date
+    prove all[..closed.size + at] == closed + open[..at]
+  }
+
+  bear_the_same(open, are, unrecovered, refunds_of(next, was.merchant), are.size)
+  same_borne(open, are)
+}
+
+proof fn bear_the_same(
+  were: [Settlement],
+  are: [Settlement],
+  unrecovered: Amount,
+  refunds: [Refund],
+  count: Int,
+) {
+  decreases count
+  require are_alike(were, are), 0 <= count <= are.size, bears_refunds(are, unrecovered, refunds)
+  require every at, settlement in were {
+    settlement.refunded.units == min(
+      settlement.expected.units,
+      refunds_through(refunds, settlement.date, settlement.network)
+        - borne_by(were[..at], settlement.network),
+    )
+  }
+
+  claim every at in 0..count { are[at].refunded == were[at].refunded }
+
+  if count > 0 {
+    bear_the_same(were, are, unrecovered, refunds, count - 1)
+    same_borne(were[..count - 1], are[..count - 1])
+  }
+}
+
+proof fn same_borne(were: [Settlement], are: [Settlement]) {
+  require have_same_supplies(were, are)
+  claim were.sum(settlement => settlement.refunded.units)
+    == are.sum(settlement => settlement.refunded.units)
+  claim every network: Name { borne_by(were, network) == borne_by(are, network) }
+}
+
+// Moving on by hand leaves those same settlements to come.
+proof fn by_hand_leaves_the_open_ones(
+  hand: Statement,
+  was: Statement,
+  by_hand: Book,
+  book: Book,
+  date: Date,
+) {
+  spec count = was.closed_by(date).size
+
+  require moves_on(book, by_hand, date),
+    is_planned(was, book),
+    is_planned(hand, by_hand),
+    hand.merchant == was.merchant
+
+  claim count <= was.all_settlements().size
+    and have_same_supplies(was.all_settlements()[count..], hand.settlements)
+  claim hand.unrecovered_refunds == was.unrecovered_refunds
+
+  same_history(was, hand, book, by_hand)
+  closed_come_first(was, book.today, date)
+  spec first = min(count, hand.past.size)
+  prove if first < was.all_settlements().size {
+    was.all_settlements()[first].date == hand.all_settlements()[first].date
+  }
+
+  prove hand.past.size == count
+  same_borne(was.all_settlements(), hand.all_settlements())
+  prove bears_refunds(
+    was.all_settlements(),
+    was.unrecovered_refunds,
+    refunds_of(book, was.merchant),
+  )
+  prove bears_refunds(
+    hand.all_settlements(),
+    hand.unrecovered_refunds,
+    refunds_of(book, was.merchant),
+  )
+}
+
+// A merchant that the next book doesn't mention had no settlement or refund left.
+proof fn all_was_closed(was: Statement, next: Book, book: Book, date: Date) {
+  require continues(next, was, book, date), not mentions(next, was.merchant)
+  claim was.closed_by(date) == was.all_settlements() and was.unrecovered_refunds == 0
+
+  filter_none(next.receipts, receipt => receipt.merchant == was.merchant)
+  filter_none(next.refunds, refund => refund.merchant == was.merchant)
+  open_ones_are_the_same([], 0, was, next, book, date)
+  closed_come_first(was, book.today, date)
+}
+
+proof fn nothing_is_left(
+  hand: Statement,
+  was: Statement,
+  by_hand: Book,
+  next: Book,
+  book: Book,
+  date: Date,
+) {
+  require continues(next, was, book, date), not mentions(next, was.merchant)
+  require moves_on(book, by_hand, date), is_planned(hand, by_hand), hand.merchant == was.merchant
+  require terms_of(next.contracts) == terms_of(book.contracts)
+  claim is_blank(hand)
+
+  all_was_closed(was, next, book, date)
+  by_hand_leaves_the_open_ones(hand, was, by_hand, book, date)
+  same_merchants(next, by_hand, hand.merchant)
+  has_own_contracts(hand, by_hand)
+  prove if hand.covers.size > 0 { by_hand.contracts.has(hand.contracts()[0]) }
+}
+
+proof fn supplies_carry_on(now: Statement, was: Statement, next: Book, book: Book, date: Date) {
+  spec count = was.closed_by(date).size
+
+  require continues(next, was, book, date), is_planned(now, next), now.merchant == was.merchant
+
+  claim now.past.is_empty() and now.unrecovered_refunds == was.unrecovered_refunds
+  claim count <= was.all_settlements().size
+    and have_same_supplies(was.all_settlements()[count..], now.settlements)
+
+  prove holds_receipts(now.all_settlements(), receipts_of(next, was.merchant))
+  prove bears_refunds(
+    now.all_settlements(),
+    now.unrecovered_refunds,
+    refunds_of(next, was.merchant),
+  )
+  open_ones_are_the_same(now.all_settlements(), now.unrecovered_refunds, was, next, book, date)
+  closed_come_first(was, book.today, date)
+  prove if now.past.size > 0 {
+    now.all_settlements()[0].date == was.all_settlements()[count].date
+  }
+}
+
+proof fn statement_agrees(
+  hand: Statement,
+  now: Statement,
+  was: Statement,
+  by_hand: Book,
+  next: Book,
+  book: Book,
+  date: Date,
+) {
+  require continues(next, was, book, date),
+    keeps_promises(book, next),
+    moves_on(book, by_hand, date)
+  require paid_under(by_hand) == paid_under(next)
+  require is_planned(hand, by_hand),
+    is_planned(now, next),
+    hand.merchant == was.merchant,
+    now.merchant == was.merchant
+  claim has_same_figures(hand, now)
+
+  supplies_carry_on(now, was, next, book, date)
+  by_hand_leaves_the_open_ones(hand, was, by_hand, book, date)
+  prove have_same_supplies(hand.settlements, now.settlements)
+  by_hand_keeps_promises(book, by_hand, date)
+  prove keeps_promises(by_hand, next)
+  same_terms(hand, now, by_hand, next)
+  prove every rank, cover in now.covers {
+    terms(cover.contract) == terms(hand.covers[rank].contract)
+      and cover.contract.paid == hand.covers[rank].contract.paid
+      and promise_at(now, rank) == promise_at(hand, rank)
+  } by {
+    same_contract(hand, now, by_hand, next, rank)
+    if by_hand.contracts.find_where(contract => contract == hand.covers[rank].contract)
+        is some(at) {
+      prove paid_under(by_hand)[at] == paid_under(next)[at]
+    }
+  }
+
+  same_figures(hand, now)
+}
+
+proof fn by_hand_keeps_promises(book: Book, by_hand: Book, date: Date) {
+  require moves_on(book, by_hand, date)
+  claim keeps_promises(book, by_hand)
+
+  prove every at, contract in by_hand.contracts {
+    promise_in(by_hand, contract) == promise_in(book, book.contracts[at])
+  } by {
+    prove terms_of(by_hand.contracts)[at] == terms_of(book.contracts)[at]
+    prove by_hand.contracts.map(other => other.earned)[at]
+      == book.contracts.map(other => other.earned)[at]
+    differs_by_earned(contract, book.contracts[at], receipts_of(book, contract.merchant))
+  }
+}
+
+proof fn differs_by_earned(contract: Contract, other: Contract, receipts: [Receipt]) {
+  require terms(contract) == terms(other)
+  claim promise_from(contract, receipts) - promise_from(other, receipts)
+    == if contract.promise is :fixed(_) {
+      0
+    } else {
+      (contract.earned else 0).units - (other.earned else 0).units
+    }
+
+  sum_same(
+    places_of(receipts),
+    place => share_at(contract, place, receipts),
+    place => share_at(other, place, receipts),
+  )
+}
+
+// The contracts of one rank are listed in the same place, and so have the same promise.
+proof fn same_contract(was: Statement, now: Statement, before: Book, after: Book, rank: Int) {
+  require is_planned(was, before), is_planned(now, after), was.merchant == now.merchant
+  require keeps_promises(before, after), 0 <= rank < was.covers.size
+  claim now.covers.size == was.covers.size
+    and terms(now.covers[rank].contract) == terms(was.covers[rank].contract)
+  claim before.contracts.has(was.covers[rank].contract)
+    and after.contracts.size == before.contracts.size
+  claim every at, contract in before.contracts {
+    if contract == was.covers[rank].contract { after.contracts[at] == now.covers[rank].contract }
+  }
+
+  claim promise_at(now, rank) == promise_at(was, rank)
+
+  same_terms(was, now, before, after)
+  prove terms_of(now.contracts())[rank] == terms_of(was.contracts())[rank]
+  has_own_contracts(was, before)
+  has_own_contracts(now, after)
+  prove before.contracts.has(was.contracts()[rank]) and after.contracts.has(now.contracts()[rank])
+  prove every at, contract in before.contracts { contract.id == after.contracts[at].id } by {
+    prove terms_of(after.contracts)[at] == terms_of(before.contracts)[at]
+  }
+
+  promise_at_is_in(was, before, rank)
+  promise_at_is_in(now, after, rank)
+}
+
+proof fn promise_at_is_in(statement: Statement, book: Book, rank: Int) {
+  require is_planned(statement, book), 0 <= rank < statement.covers.size
+  claim promise_at(statement, rank) == promise_in(book, statement.covers[rank].contract)
+
+  prove holds_receipts(statement.all_settlements(), receipts_of(book, statement.merchant))
+
+  promised_by_receipts(
+    statement.covers[rank].contract,
+    statement.all_settlements(),
+    receipts_of(book, statement.merchant),
+  )
+}
+
+proof fn same_figures(was: Statement, now: Statement) {
+  require have_same_supplies(was.settlements, now.settlements), now.covers.size == was.covers.size
+  require now.unrecovered_refunds == was.unrecovered_refunds
+  require every rank, cover in now.covers {
+    terms(cover.contract) == terms(was.covers[rank].contract)
+      and cover.contract.paid == was.covers[rank].contract.paid
+      and promise_at(now, rank) == promise_at(was, rank)
+  }
+
+  claim has_same_figures(was, now)
+
+  spec pots = opening_pots(was.settlements)
+  prove opening_pots(now.settlements) == pots
+  prove every rank, cover in now.covers {
+    cover.due == was.covers[rank].due and cover.overpaid == was.covers[rank].overpaid
+  }
+
+  prove every rank in 0..was.covers.size {
+    remains_of(now.debts()[rank], was.debts()[rank], allotted(was.debts(), rank, pots)[..0])
+      and remains_of(
+        now.debts()[rank],
+        was.debts()[rank],
+        allotted(was.debts(), rank, unrefunded(pots))[..0],
+      )
+  }
+
+  divides_the_rest(was, now, 0)
+  all_draw_the_rest(now.debts(), was.debts(), pots, 0)
+  all_draw_the_rest(now.debts(), was.debts(), unrefunded(pots), 0)
+  prove now.settlements == was.settlements
+  prove every rank, cover in now.covers { figures(cover) == figures(was.covers[rank]) } by {
+    same_moves(was, now, rank)
+  }
+}
+
+proof fn same_moves(was: Statement, now: Statement, rank: Int) {
+  spec pots = opening_pots(was.settlements)
+
+  require 0 <= rank < min(was.covers.size, now.covers.size), opening_pots(now.settlements) == pots
+  require allotted(now.debts(), rank, pots) == allotted(was.debts(), rank, pots)
+  require allotted(now.debts(), rank, unrefunded(pots))
+    == allotted(was.debts(), rank, unrefunded(pots))
+
+  claim now.covers[rank].displaced == was.covers[rank].displaced
+  claim now.covers[rank].replacement == was.covers[rank].replacement
+}
