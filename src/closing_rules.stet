@@ -1,5 +1,5 @@
 // The rules that compare a book with the one that closing it gives. Nothing here runs, and
-// next_book_lemmas.stet and next_plan_lemmas.stet have their proofs.
+// next_book_lemmas.stet, next_plan_lemmas.stet and step_lemmas.stet have their proofs.
 part of plans
 
 // Closing loses no cent and counts none twice.
@@ -95,4 +95,24 @@ spec fn has_same_figures(was: Statement, now: Statement) -> Bool {
 // All of a cover but its contract's `earned`.
 spec fn figures(cover: Cover) -> Cover {
   Cover { ..cover, contract: Contract { ..cover.contract, earned: none } }
+}
+
+// With no failed payments, closing in two steps gives the same book as closing in one, and so does
+// closing in any number.
+pub proof fn steps_make_no_difference(book: Book, first: Date, last: Date) {
+  claim if plan(book) returns _
+      and close(book, first, []) returns middle
+      and plan(middle) returns _
+      and close(middle, last, []) returns stepped
+      and close(book, last, []) returns direct {
+    stepped == direct
+  }
+
+  if plan(book) returns earlier
+      and close(book, first, []) returns middle
+      and plan(middle) returns later
+      and close(middle, last, []) returns stepped
+      and close(book, last, []) returns direct {
+    steps_agree(Steps { book, earlier, first, middle, later, last, stepped, direct })
+  }
 }
