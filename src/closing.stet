@@ -140,7 +140,6 @@ pub fn close(book: Book, date: Date, failed: [Text] = []) -> Book {
   if book.today is some(today) and date < today { fail Refusal.closes_before_today(today) }
   if first_unknown(failed, book.contracts) is some(id) { fail Refusal.unknown_contract(id) }
 
-  prove is_plan_of(statements, book)
   Book {
     ..book,
     receipts: book.receipts.filter(receipt => receipt.date >= date),
@@ -174,10 +173,6 @@ fn next_contracts(
   failed_ids = Set.of(failed)
   var by_id = Map<Name, Contract>()
   for at, statement in statements {
-    invariant every id, contract in by_id {
-      contract.id == id and is_updated_in(contract, statements, date, failed)
-    }
-
     invariant every done in statements[..at] {
       every cover in done.covers { by_id.has(cover.contract.id) }
     }
@@ -299,11 +294,6 @@ fn carried_by(statement: Statement, asked: [Refund], date: Date) -> List<Refund>
 
   var owed = totals_by_network(asked)
   made = statement.made_before(date)
-  prove every network: Name {
-    borne_by(closed, network) == borne_by(statement.past, network) + borne_by(made, network)
-      and borne_by(made, network) >= 0
-  }
-
   take_off_borne(edit owed, statement.past)
   take_off_borne(edit owed, made)
   as_refunds(owed, statement.merchant, date)
@@ -370,20 +360,12 @@ fn as_refunds(owed: Map<Name, Amount>, merchant: Name, date: Date) -> List<Refun
 
   var all = owed.entry_list()
     .map(entry => Refund { merchant, network: entry.key, date, amount: entry.value })
-  prove every network: Name { asked_on(all, network) == (owed.get(network) else 0).units } by {
-    prove all.all_distinct(refund => refund.network)
-    if all.find_where(refund => refund.network == network) is some(at) { only_refund(all, at) }
-  }
-
   all.sort_by(refund => refund.network[..])
-  prove is_permutation(all, owed.entry_list()
-    .map(entry => Refund { merchant, network: entry.key, date, amount: entry.value }))
   prove every later in 0..all.size {
     every earlier in 0..later { is_listed_before(all[earlier], all[later]) }
   }
 
   prove every network: Name { asked_on(all, network) == (owed.get(network) else 0).units }
   prove all.sum(refund => refund.amount.units) == total_of(owed)
-  proof filter_sum(all, refund => refund.amount > 0, refund => refund.amount.units)
   all.filter(refund => refund.amount > 0)
 }

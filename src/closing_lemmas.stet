@@ -59,10 +59,6 @@ proof fn sums_fit(statement: Statement, rank: Int, count: Int) {
   claim promised_to(contract, opening_pots(statement.past + made)) <= Int.max_value()
 
   prove every settlement in statement.settlements { settlement.paid_to(rank) >= 0 }
-  prove total_paid(made, rank) <= total_paid(statement.settlements, rank)
-  prove statement.all_settlements() == statement.past + made + rest
-  prove opening_pots(statement.all_settlements())
-    == opening_pots(statement.past + made) + opening_pots(rest)
   prove opening_pots(rest).sum(pot => share_in(contract, pot)) >= 0
 }
 
@@ -121,7 +117,6 @@ proof fn all_are_updated(
     }
   }
 
-  prove terms_of(contracts) == terms_of(book.contracts)
   prove every statement in statements {
     every rank, cover in statement.covers {
       every contract in contracts {
@@ -129,7 +124,6 @@ proof fn all_are_updated(
       }
     }
   } by {
-    prove is_updated_in(contract, statements, date, failed)
     prove every other in statements {
       every other_rank in 0..other.covers.size {
         if is_updated(contract, other, other_rank, date, failed) {
@@ -151,12 +145,6 @@ proof fn closed_come_first(statement: Statement, today: Date?, date: Date) {
 
   claim count <= all.size and statement.closed_by(date) == all[..count]
   claim every at, settlement in all { (at < count) == (settlement.date < date) }
-
-  prove every later in 0..statement.settlements.size {
-    every earlier in 0..later {
-      statement.settlements[earlier].date <= statement.settlements[later].date
-    }
-  }
 
   earlier_come_first(statement.settlements, date)
 }
@@ -209,8 +197,6 @@ proof fn bore_no_more(
 
   if count > 0 {
     bore_no_more(settlements, unrecovered, refunds, count - 1, date, network)
-    prove refunds_through(refunds, settlements[count - 1].date, network)
-      <= asked_on(early(refunds, date), network)
   }
 }
 
@@ -238,7 +224,6 @@ proof fn carries_one_more(
 
   prove every refund in carried { refund.merchant < merchant }
   prove is_tidy(carried + own, date)
-  filter_none(carried, refund => refund.merchant == merchant)
   filter_all(own, refund => refund.merchant == merchant)
   prove (carried + own).filter(refund => refund.merchant == merchant) == own
   prove every earlier in statements[..at] {
@@ -247,14 +232,6 @@ proof fn carries_one_more(
   } by {
     filter_none(own, refund => refund.merchant == earlier.merchant)
   }
-}
-
-proof fn only_refund(refunds: [Refund], at: Int) {
-  require refunds.all_distinct(refund => refund.network), 0 <= at < refunds.size
-  claim asked_on(refunds, refunds[at].network) == refunds[at].amount.units
-
-  prove asked_on(refunds[..at], refunds[at].network) == 0
-  prove asked_on(refunds[at + 1..], refunds[at].network) == 0
 }
 
 proof fn filter_twice<T: Exact>(items: [T], first: fn(T) -> Bool, second: fn(T) -> Bool) {
@@ -269,5 +246,4 @@ proof fn filters_commute<T: Exact>(items: [T], first: fn(T) -> Bool, second: fn(
 
   filter_twice(items, first, second)
   filter_twice(items, second, first)
-  filter_same(items, item => first(item) and second(item), item => second(item) and first(item))
 }

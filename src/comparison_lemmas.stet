@@ -282,8 +282,6 @@ proof fn same_settlements(earlier: [Settlement], later: [Settlement], receipts: 
 
   spec were = earlier.map(settlement => (settlement.date, settlement.network))
   spec are = later.map(settlement => (settlement.date, settlement.network))
-  prove every place in were { are.has(place) }
-  prove every place in are { were.has(place) }
   same_members_sorted(were, are, (a, b) => a.0 < b.0 or (a.0 == b.0 and a.1 < b.1))
 }
 

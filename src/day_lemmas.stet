@@ -40,8 +40,6 @@ proof fn plan_stands(was: Statement, now: Statement, before: Book, after: Book, 
       allotted(was.debts(), rank, opening_pots(was.settlements))[..settled],
     )
   } by {
-    prove terms_of(now.contracts())[rank] == terms_of(was.contracts())[rank]
-    prove after.contracts.has(now.contracts()[rank])
     same_earned(was.contracts()[rank], now.contracts()[rank], before, after)
     same_promise(was.contracts()[rank], was.all_settlements(), now.all_settlements())
     prove promise_at(now, rank) == promise_at(was, rank)
@@ -90,12 +88,6 @@ proof fn same_earned(earlier: Contract, later: Contract, before: Book, after: Bo
     == before.contracts.map(contract => contract.earned)
   require before.contracts.has(earlier), after.contracts.has(later), earlier.id == later.id
   claim later.earned == earlier.earned
-
-  prove every at, contract in after.contracts {
-    contract.id == before.contracts[at].id and contract.earned == before.contracts[at].earned
-  } by {
-    prove terms_of(after.contracts)[at] == terms_of(before.contracts)[at]
-  }
 }
 
 proof fn ranks_by_terms(statement: Statement, book: Book) {
@@ -175,7 +167,6 @@ proof fn same_payments(was: Statement, now: Statement, was_at: Int, now_at: Int)
   one_payment_each(earlier)
   one_payment_each(later)
   prove every payment in earlier.payments { later.payments.has(payment) } by {
-    prove later.paid_to(payment.rank) == payment.amount.units
     prove any other in later.payments { other.rank == payment.rank }
   }
 

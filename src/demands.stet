@@ -42,7 +42,6 @@ pub fn Demand.of(contract: Contract, past: [Settlement], to_come: [Settlement]) 
 
   shares = to_come.map(settlement => share_of(contract, settlement))
   prove shares.sum(share => (share else 0).units) <= total_expected(to_come)
-  prove opening_pots(past + to_come) == opening_pots(past) + opening_pots(to_come)
   prove shares.sum(share => (share else 0).units)
     == opening_pots(to_come).sum(pot => share_in(contract, pot))
   promised: Amount = match contract.promise {

@@ -24,7 +24,6 @@ proof fn promises_stay(
   require is_closing(next, book, statements, date, failed)
   claim keeps_promises(book, next)
 
-  prove terms_of(next.contracts) == terms_of(book.contracts)
   prove every at, contract in next.contracts {
     promise_in(next, contract) == promise_in(book, book.contracts[at])
   } by {
@@ -62,9 +61,6 @@ proof fn is_covered_somewhere(
     }
   }
 
-  prove terms_of(next.contracts) == terms_of(book.contracts)
-  prove terms_of(next.contracts)[at] == terms_of(book.contracts)[at]
-
   every_contract_has_a_cover(statements, book)
 }
 
@@ -89,11 +85,10 @@ proof fn promise_stays(
   spec open = statement.all_settlements()[closed.size..]
   prove terms(contract) == terms(listed)
   the_open_ones_remain(statement, book, next, date)
+
+  // Both promises can be worked out from settlements, and what's earned stands for the closed ones.
   promised_by_receipts(listed, statement.all_settlements(), receipts_of(book, statement.merchant))
   promised_by_receipts(contract, open, receipts_of(next, statement.merchant))
-  prove opening_pots(statement.all_settlements()) == opening_pots(closed) + opening_pots(open)
-  prove opening_pots(open).sum(pot => share_in(contract, pot))
-    == opening_pots(open).sum(pot => share_in(listed, pot))
   prove promised_to(contract, opening_pots(open))
     == promised_to(listed, opening_pots(statement.all_settlements()))
 }
@@ -117,7 +112,6 @@ proof fn the_open_ones_remain(statement: Statement, book: Book, next: Book, date
     receipt => receipt.date >= date,
     receipt => receipt.merchant == statement.merchant,
   )
-  prove holds_receipts(all, receipts_of(book, statement.merchant))
   lists_later_receipts(all, receipts_of(book, statement.merchant), count, date)
 }
 
@@ -128,12 +122,6 @@ proof fn lists_later_receipts(all: [Settlement], receipts: [Receipt], count: Int
   require every at, settlement in all { (at < count) == (settlement.date < date) }
 
   claim lists_receipts(all[count..], later)
-
-  filter_is(receipts, receipt => receipt.date >= date)
-  prove every settlement in all[count..] {
-    expected_on(later, settlement.date, settlement.network)
-      == expected_on(receipts, settlement.date, settlement.network)
-  }
 }
 
 proof fn all_refunds_fall(
@@ -212,9 +200,6 @@ proof fn with_later_refunds(
   claim is_remainder(carried + later, refunds, closed)
   claim asks_the_rest(carried + later, refunds, closed, date)
 
-  prove refunds.sum(refund => refund.amount.units)
-    == early(refunds, date).sum(refund => refund.amount.units)
-      + later.sum(refund => refund.amount.units)
   prove every network: Name {
     asked_on(refunds, network) == asked_on(early(refunds, date), network) + asked_on(later, network)
   }
@@ -243,10 +228,6 @@ proof fn stays_consistent(
   require is_closing(next, book, statements, date, failed)
   claim is_consistent(next)
 
-  prove next.contracts.size == book.contracts.size by {
-    prove terms_of(next.contracts) == terms_of(book.contracts)
-  }
-
   prove every at, contract in next.contracts {
     terms(contract) == terms(book.contracts[at])
       and contract.paid is not none
@@ -256,9 +237,6 @@ proof fn stays_consistent(
   }
 
   has_no_new_names(next, book, statements, date, failed)
-  prove has_distinct_ids(next.contracts)
-  prove if book.merchants is some(listed) { has_only_merchants(next, listed) }
-  prove if book.networks is some(listed) { has_only_networks(next, listed) }
 }
 
 proof fn has_no_new_names(
@@ -297,15 +275,11 @@ proof fn has_a_source(
     source.merchant == refund.merchant and source.network == refund.network and source.date < date
   }
 
-  prove has_statement(statements, refund.merchant) and refund.amount > 0
-
   if statements.first_where(statement => statement.merchant == refund.merchant) is some(statement) {
     spec own = carried.filter(other => other.merchant == statement.merchant)
     spec asked = early(refunds.filter(other => other.merchant == statement.merchant), date)
     prove is_remainder(own, asked, statement.closed_by(date))
-    prove own.has(refund)
     prove asked_on(own, refund.network) > 0
-    prove borne_by(statement.closed_by(date), refund.network) >= 0
     prove asked_on(asked, refund.network) > 0
     prove any source in asked { source.network == refund.network }
   }
@@ -322,10 +296,6 @@ proof fn everything_fits(
   claim promises_fit(next)
   claim every merchant: Name { totals_fit_for(merchant, next) } by {
     totals_still_fit(merchant, next, book, statements, date, failed)
-  }
-
-  prove next.contracts.size == book.contracts.size by {
-    prove terms_of(next.contracts) == terms_of(book.contracts)
   }
 
   prove every at, contract in next.contracts { promise_in(next, contract) <= Int.max_value() } by {

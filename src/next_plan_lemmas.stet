@@ -20,8 +20,6 @@ proof fn plans_agree(
     paid_under(by_hand) == paid_under(next)
   claim say_the_same(expected, actual)
 
-  prove terms_of(next.contracts) == terms_of(book.contracts)
-
   has_no_new_names(next, book, statements, date, failed)
   prove every now in actual { has_statement(expected, now.merchant) } by {
     same_merchants(next, by_hand, now.merchant)
@@ -55,12 +53,6 @@ proof fn same_merchants(book: Book, other: Book, merchant: Name) {
   claim book.contracts.size == other.contracts.size
   claim (any contract in book.contracts { contract.merchant == merchant })
     == any contract in other.contracts { contract.merchant == merchant }
-
-  prove every at, contract in book.contracts {
-    contract.merchant == other.contracts[at].merchant
-  } by {
-    prove terms_of(book.contracts)[at] == terms_of(other.contracts)[at]
-  }
 }
 
 // What `next` has of one merchant's receipts and refunds, given its statement in `book`.
@@ -140,10 +132,7 @@ proof fn bear_the_same(
 
   claim every at in 0..count { are[at].refunded == were[at].refunded }
 
-  if count > 0 {
-    bear_the_same(were, are, unrecovered, refunds, count - 1)
-    same_borne(were[..count - 1], are[..count - 1])
-  }
+  if count > 0 { bear_the_same(were, are, unrecovered, refunds, count - 1) }
 }
 
 proof fn same_borne(were: [Settlement], are: [Settlement]) {
@@ -179,18 +168,7 @@ proof fn by_hand_leaves_the_open_ones(
     was.all_settlements()[first].date == hand.all_settlements()[first].date
   }
 
-  prove hand.past.size == count
   same_borne(was.all_settlements(), hand.all_settlements())
-  prove bears_refunds(
-    was.all_settlements(),
-    was.unrecovered_refunds,
-    refunds_of(book, was.merchant),
-  )
-  prove bears_refunds(
-    hand.all_settlements(),
-    hand.unrecovered_refunds,
-    refunds_of(book, was.merchant),
-  )
 }
 
 // A merchant that the next book doesn't mention had no settlement or refund left.
@@ -198,10 +176,7 @@ proof fn all_was_closed(was: Statement, next: Book, book: Book, date: Date) {
   require continues(next, was, book, date), not mentions(next, was.merchant)
   claim was.closed_by(date) == was.all_settlements() and was.unrecovered_refunds == 0
 
-  filter_none(next.receipts, receipt => receipt.merchant == was.merchant)
-  filter_none(next.refunds, refund => refund.merchant == was.merchant)
   open_ones_are_the_same([], 0, was, next, book, date)
-  closed_come_first(was, book.today, date)
 }
 
 proof fn nothing_is_left(
@@ -233,12 +208,6 @@ proof fn supplies_carry_on(now: Statement, was: Statement, next: Book, book: Boo
   claim count <= was.all_settlements().size
     and have_same_supplies(was.all_settlements()[count..], now.settlements)
 
-  prove holds_receipts(now.all_settlements(), receipts_of(next, was.merchant))
-  prove bears_refunds(
-    now.all_settlements(),
-    now.unrecovered_refunds,
-    refunds_of(next, was.merchant),
-  )
   open_ones_are_the_same(now.all_settlements(), now.unrecovered_refunds, was, next, book, date)
   closed_come_first(was, book.today, date)
   prove if now.past.size > 0 {
@@ -269,7 +238,6 @@ proof fn statement_agrees(
   by_hand_leaves_the_open_ones(hand, was, by_hand, book, date)
   prove have_same_supplies(hand.settlements, now.settlements)
   by_hand_keeps_promises(book, by_hand, date)
-  prove keeps_promises(by_hand, next)
   same_terms(hand, now, by_hand, next)
   prove every rank, cover in now.covers {
     terms(cover.contract) == terms(hand.covers[rank].contract)
@@ -277,10 +245,6 @@ proof fn statement_agrees(
       and promise_at(now, rank) == promise_at(hand, rank)
   } by {
     same_contract(hand, now, by_hand, next, rank)
-    if by_hand.contracts.find_where(contract => contract == hand.covers[rank].contract)
-        is some(at) {
-      prove paid_under(by_hand)[at] == paid_under(next)[at]
-    }
   }
 
   same_figures(hand, now)
@@ -289,31 +253,6 @@ proof fn statement_agrees(
 proof fn by_hand_keeps_promises(book: Book, by_hand: Book, date: Date) {
   require moves_on(book, by_hand, date)
   claim keeps_promises(book, by_hand)
-
-  prove every at, contract in by_hand.contracts {
-    promise_in(by_hand, contract) == promise_in(book, book.contracts[at])
-  } by {
-    prove terms_of(by_hand.contracts)[at] == terms_of(book.contracts)[at]
-    prove by_hand.contracts.map(other => other.earned)[at]
-      == book.contracts.map(other => other.earned)[at]
-    differs_by_earned(contract, book.contracts[at], receipts_of(book, contract.merchant))
-  }
-}
-
-proof fn differs_by_earned(contract: Contract, other: Contract, receipts: [Receipt]) {
-  require terms(contract) == terms(other)
-  claim promise_from(contract, receipts) - promise_from(other, receipts)
-    == if contract.promise is :fixed(_) {
-      0
-    } else {
-      (contract.earned else 0).units - (other.earned else 0).units
-    }
-
-  sum_same(
-    places_of(receipts),
-    place => share_at(contract, place, receipts),
-    place => share_at(other, place, receipts),
-  )
 }
 
 // The contracts of one rank are listed in the same place, and so have the same promise.
@@ -331,23 +270,16 @@ proof fn same_contract(was: Statement, now: Statement, before: Book, after: Book
   claim promise_at(now, rank) == promise_at(was, rank)
 
   same_terms(was, now, before, after)
-  prove terms_of(now.contracts())[rank] == terms_of(was.contracts())[rank]
   has_own_contracts(was, before)
   has_own_contracts(now, after)
   prove before.contracts.has(was.contracts()[rank]) and after.contracts.has(now.contracts()[rank])
-  prove every at, contract in before.contracts { contract.id == after.contracts[at].id } by {
-    prove terms_of(after.contracts)[at] == terms_of(before.contracts)[at]
-  }
 
   promise_at_is_in(was, before, rank)
-  promise_at_is_in(now, after, rank)
 }
 
 proof fn promise_at_is_in(statement: Statement, book: Book, rank: Int) {
   require is_planned(statement, book), 0 <= rank < statement.covers.size
   claim promise_at(statement, rank) == promise_in(book, statement.covers[rank].contract)
-
-  prove holds_receipts(statement.all_settlements(), receipts_of(book, statement.merchant))
 
   promised_by_receipts(
     statement.covers[rank].contract,
@@ -373,19 +305,9 @@ proof fn same_figures(was: Statement, now: Statement) {
     cover.due == was.covers[rank].due and cover.overpaid == was.covers[rank].overpaid
   }
 
-  prove every rank in 0..was.covers.size {
-    remains_of(now.debts()[rank], was.debts()[rank], allotted(was.debts(), rank, pots)[..0])
-      and remains_of(
-        now.debts()[rank],
-        was.debts()[rank],
-        allotted(was.debts(), rank, unrefunded(pots))[..0],
-      )
-  }
-
   divides_the_rest(was, now, 0)
   all_draw_the_rest(now.debts(), was.debts(), pots, 0)
   all_draw_the_rest(now.debts(), was.debts(), unrefunded(pots), 0)
-  prove now.settlements == was.settlements
   prove every rank, cover in now.covers { figures(cover) == figures(was.covers[rank]) } by {
     same_moves(was, now, rank)
   }

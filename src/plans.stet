@@ -367,8 +367,6 @@ fn statement_for(
   proof same_totals(opening.all_settlements(), supplies)
   prove holds_receipts(opening.all_settlements(), receipts)
   for rank, contract in ranked {
-    invariant statement.merchant == merchant
-      and statement.unrecovered_refunds == opening.unrecovered_refunds
     invariant statement.covers.size == rank
       and every senior in 0..rank { statement.covers[senior].contract == ranked[senior] }
     invariant statement.is_as_of(today) and statement.all_settlements().size == supplies.size

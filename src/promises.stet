@@ -65,17 +65,11 @@ proof fn promised_by_receipts(contract: Contract, settlements: [Settlement], rec
 
   spec places =
     settlements.map(settlement => Place { date: settlement.date, network: settlement.network })
-  prove places.all_distinct(place => place)
-  prove every place in places { places_of(receipts).has(place) }
-  prove every place in places_of(receipts) { places.has(place) }
   same_places(places, places_of(receipts))
   permutation_sum(places, places_of(receipts), place => share_at(contract, place, receipts))
   prove every at, pot in opening_pots(settlements) {
     share_in(contract, pot) == share_at(contract, places[at], receipts)
   }
-
-  prove opening_pots(settlements).sum(pot => share_in(contract, pot))
-    == places.sum(place => share_at(contract, place, receipts))
 }
 
 proof fn same_places(some_places: [Place], others: [Place]) {
@@ -94,10 +88,6 @@ proof fn fits_without_earned(contract: Contract, settlements: [Settlement]) {
   require total_expected(settlements) <= Int.max_value()
   claim if contract.earned is none {
     promised_to(contract, opening_pots(settlements)) <= Int.max_value()
-  }
-
-  prove every at, pot in opening_pots(settlements) {
-    share_in(contract, pot) <= settlements[at].expected.units
   }
 
   prove opening_pots(settlements).sum(pot => share_in(contract, pot)) <= total_expected(settlements)

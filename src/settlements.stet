@@ -79,6 +79,4 @@ pub proof fn earlier_come_first(settlements: [Settlement], date: Date) {
   spec count = settlements.find_where(settlement => settlement.date >= date) else settlements.size
   filter_all(settlements[..count], settlement => settlement.date < date)
   filter_none(settlements[count..], settlement => settlement.date < date)
-  filter_join(settlements[..count], settlements[count..], settlement => settlement.date < date)
-  prove settlements[..count] + settlements[count..] == settlements
 }

@@ -36,7 +36,6 @@ proof fn receipts_agree(receipts: [Receipt], first: Date, last: Date) {
     == receipts.filter(receipt => receipt.date >= last)
 
   filters_commute(receipts, receipt => receipt.date >= first, receipt => receipt.date >= last)
-  filter_all(receipts.filter(receipt => receipt.date >= last), receipt => receipt.date >= first)
 }
 
 // Each has the same promise and the same receipts to come, so it must have earned the same.
@@ -49,16 +48,9 @@ proof fn contracts_agree(steps: Steps) {
   promises_stay(steps.direct, steps.book, steps.earlier, steps.last, [])
   stays_consistent(steps.stepped, steps.middle, steps.later, steps.last, [])
   stays_consistent(steps.direct, steps.book, steps.earlier, steps.last, [])
-  prove steps.stepped.contracts.size == steps.book.contracts.size
-    and steps.direct.contracts.size == steps.book.contracts.size
   prove every at, contract in steps.stepped.contracts {
     contract == steps.direct.contracts[at]
   } by {
-    spec other = steps.direct.contracts[at]
-    prove terms_of(steps.stepped.contracts)[at] == terms_of(steps.direct.contracts)[at]
-    prove promise_in(steps.stepped, contract) == promise_in(steps.direct, other)
-    differs_by_earned(contract, other, receipts_of(steps.direct, contract.merchant))
-    prove contract.earned == other.earned
     paid_agrees(steps, at)
   }
 }
@@ -105,8 +97,6 @@ proof fn adds_payments(
       == (book.contracts[at].paid else 0).units
         + total_paid(statement.settlements.filter(settlement => settlement.date < date), rank)
 
-  prove terms_of(next.contracts) == terms_of(book.contracts)
-  prove terms_of(next.contracts)[at] == terms_of(book.contracts)[at]
   prove is_updated(next.contracts[at], statement, rank, date, [])
 }
 
@@ -132,7 +122,6 @@ proof fn payments_carry_on(
   promises_stay(next, book, statements, date, [])
   supplies_carry_on(now, was, next, book, date)
   earlier_come_first(was.settlements, date)
-  prove was.all_settlements()[was.closed_by(date).size..] == was.settlements[made.size..]
   same_terms(was, now, book, next)
   prove every rank in 0..was.covers.size {
     remains_of(
@@ -170,9 +159,7 @@ proof fn no_more_is_carried(steps: Steps) {
   claim steps.stepped.refunds == steps.middle.refunds
 
   prove is_tidy(carried_in(steps.middle, steps.book, steps.first), steps.first)
-  prove every refund in steps.middle.refunds { refund.date >= steps.last }
 
-  filter_all(steps.middle.refunds, refund => refund.date >= steps.last)
   spec carried = carried_in(steps.stepped, steps.middle, steps.last)
   if carried.size > 0 {
     has_a_source(carried[0], carried, steps.middle.refunds, steps.later, steps.last)
@@ -213,10 +200,8 @@ proof fn same_are_kept(carried: [Refund], refunds: [Refund], first: Date, last: 
   claim (carried + kept).filter(refund => refund.date >= last)
     == refunds.filter(refund => refund.date >= last)
 
-  filter_join(carried, kept, refund => refund.date >= last)
   filter_none(carried, refund => refund.date >= last)
   filters_commute(refunds, refund => refund.date >= first, refund => refund.date >= last)
-  filter_all(refunds.filter(refund => refund.date >= last), refund => refund.date >= first)
 }
 
 spec fn owed_by(refunds: [Refund], merchant: Str, network: Str) -> Int {
@@ -226,8 +211,6 @@ spec fn owed_by(refunds: [Refund], merchant: Str, network: Str) -> Int {
 proof fn owed_by_both(refunds: [Refund], others: [Refund], merchant: Name, network: Name) {
   claim owed_by(refunds + others, merchant, network)
     == owed_by(refunds, merchant, network) + owed_by(others, merchant, network)
-
-  filter_join(refunds, others, refund => refund.merchant == merchant)
 }
 
 proof fn owed_agrees(steps: Steps, merchant: Name, network: Name) {
@@ -248,8 +231,6 @@ proof fn owed_agrees(steps: Steps, merchant: Name, network: Name) {
           + borne_by(now.closed_by(steps.last), network)
     } else {
       all_was_closed(was, steps.middle, steps.book, steps.first)
-      closed_come_first(was, steps.book.today, steps.first)
-      closed_come_first(was, steps.book.today, steps.last)
       prove was.closed_by(steps.last) == was.closed_by(steps.first)
       owes_nothing(merchant, steps.stepped, steps.middle, steps.later, steps.last)
     }
@@ -267,8 +248,6 @@ proof fn owes_nothing(merchant: Name, next: Book, book: Book, statements: [State
   claim every refund in next.refunds { refund.merchant != merchant }
 
   has_no_new_names(next, book, statements, date, [])
-  filter_none(book.refunds, refund => refund.merchant == merchant)
-  filter_none(next.refunds, refund => refund.merchant == merchant)
 }
 
 // What's owed can be listed tidily in only one way.
@@ -308,8 +287,6 @@ proof fn is_listed_too(refunds: [Refund], others: [Refund], date: Date, at: Int)
     other => other.merchant == refund.merchant and other.network == refund.network
   ) is some(found) {
     owes_just_that(others, date, found)
-  } else {
-    prove owed_by(others, refund.merchant, refund.network) == 0
   }
 }
 
@@ -322,6 +299,4 @@ proof fn owes_just_that(refunds: [Refund], date: Date, at: Int) {
   prove owed_by(refunds[..at], refund.merchant, refund.network) == 0
   prove owed_by(refunds[at + 1..], refund.merchant, refund.network) == 0
   prove refunds == refunds[..at] + [refund] + refunds[at + 1..]
-  owed_by_both(refunds[..at], [refund], refund.merchant, refund.network)
-  owed_by_both(refunds[..at] + [refund], refunds[at + 1..], refund.merchant, refund.network)
 }
