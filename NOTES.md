@@ -66,6 +66,7 @@ Each has the answer that the program gives today.
   later one short.
 - A failed payment is made up only from the settlements that its contract names, and is otherwise a
   shortfall. It's no error to name a contract as failed twice, or one that had no payments.
+- If `--close` is given twice, the last one counts.
 - If closing has several faults, it gives the book's first, then the date's, and then an id's.
 - In JSON, null for `today`, `closed_before`, `paid`, `earned` or either of the book's lists of
   names is the same as leaving it out.

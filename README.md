@@ -37,9 +37,9 @@ Pay on      Network  Contract  Payee   Amount
 gets from others instead. What the merchant keeps of a settlement is what it can still promise of
 it, to a contract that's registered by that settlement's date.
 
-A book has `receipts`, and may have `contracts`, `refunds`, `today`, `merchants` and `networks`.
-Each entry needs all the fields that the example shows. A contract may also have `paid`, and no
-others are allowed.
+A book has `receipts`, and may have `contracts`, `refunds`, `today`, `merchants`, `networks` and
+`closed_before`. Each entry needs all the fields that the example shows. A contract may also have
+`paid` and `earned`, and no others are allowed.
 
 - Amounts are in one currency, with at most two decimal places, and can't be negative. One
   merchant's receipts, and its refunds, may each add up to 2^63 - 1 cents.
@@ -54,31 +54,56 @@ others are allowed.
 - `merchants` and `networks` are lists of names. Where one is given, even an empty one, the book is
   refused if an entry has a name outside it. A listed name may be repeated or unused.
 
-The exit code is 1 if the book is refused, 2 for a wrong option or a file that can't be read, and 3
-if the output couldn't be written, or 141 if that's because a pipe was closed.
+The exit code is 1 if the book or its closing is refused, 2 for a wrong option or a file that can't
+be read, and 3 if the output couldn't be written, or 141 if that's because a pipe was closed.
 
 The book and its whole report are held in memory. Two million receipts of 10,000 merchants took
-about 4 seconds and 1 GB. A merchant's time grows with its contracts times its settlements, and
-20,000 fixed sums times 3,650 took about 3 seconds. A percentage has a payment in each settlement
-that it names, so 1,000 of those times 3,650 took 1.4 GB.
+about 4 seconds and 1 GB, and closing them takes no more. A merchant's time grows with its contracts
+times its settlements, and 20,000 fixed sums times 3,650 took about 3 seconds. A percentage has a
+payment in each settlement that it names, so 1,000 of those times 3,650 took 1.4 GB.
 
-## From one day's book to the next
+## The daily round
 
-1. Make the payments that are dated before the new day, and add each to its contract's `paid`. Leave
-   out any that's dated on the new day, since the new plan divides that settlement again.
-2. Set `today` to the new day.
-3. Keep the past receipts and refunds in the book, and add whatever is new.
+1. Plan the book, and make the day's payments.
+2. Close it with `--close DATE`, where DATE is the first day that's still to come. That takes the
+   plan's payments before DATE as made, and prints the next book as one line of JSON.
+3. Add whatever is new to that book. Do this after closing, since closing works out the payments
+   again from the book that it's given. A new percentage needs `"earned": 0` as well as `"paid": 0`.
 
 In [examples/loan.json](examples/loan.json) it's 5 March. A lender has 50% of 100.00 on each of the
-5th, the 12th and the 19th, and the 12th is wholly refunded. The plan pays it 100.00 on the 5th and
-50.00 on the 19th. The next day's book differs in two places:
+5th, the 12th and the 19th, and the 12th is wholly refunded.
 
-```text
-"today": "2027-03-05"  becomes  "today": "2027-03-06"
-"paid": 0.00           becomes  "paid": 100.00
-```
+    tmp/main examples/loan.json                                 # 100.00 today, 50.00 on the 19th
+    tmp/main --close 2027-03-06 examples/loan.json > next.json  # "paid":100.00,"earned":50.00
+    tmp/main next.json                                          # still 50.00 on the 19th
 
-The lender is then due 50.00, and still gets it on the 19th.
+In the next book:
+
+- `today` and `closed_before` are both DATE, and the receipts before it are gone.
+- Each contract's `paid` includes those payments, and each percentage's `earned` includes its shares
+  of the settlements that are gone.
+- The refunds before DATE are gone too. What the closed settlements didn't bear becomes one refund
+  for each merchant and network, dated DATE. These come first, by merchant and then network.
+- All else stays as it was listed.
+
+If none of a contract's payments in those days went through, add `--failed ID`, which may be
+repeated. That money went to the merchant. The contract's `paid` doesn't rise, so the next plan makes
+it up as arrears, where it can. Other contracts' payments count as instructed.
+
+Closing is refused for a book that can't be planned, a DATE before its `today`, or an ID that no
+contract has. A book without `today` can be closed too.
+
+A book with `closed_before` is *closed*. There, a percentage's promise is its `earned` plus its
+shares of the settlements in the book, and a refund that's reported late, with a date before
+`closed_before`, comes out of its network's earliest settlements in the book. These are refused:
+
+- A closed book whose `today` is missing, or is before `closed_before`.
+- A receipt that's dated before `closed_before`, which might count twice.
+- A closed book's percentage without `earned`, or `earned` on any other contract.
+- A promise that comes to more than the largest amount.
+
+The bank can still move on by hand, by adding the payments before the new day to `paid`, setting
+`today`, and keeping the past receipts and refunds.
 
 ## What goes unchecked
 
@@ -86,10 +111,12 @@ The lender is then due 50.00, and still gets it on the 19th.
   is paid out and offered. A missing `paid` counts as 0, so **a contract can be paid again**.
 - **Without `merchants` or `networks`,** a misspelled name is just another name. A contract for 100%
   of `Visa`, where the receipts say `visa`, is due nothing, and its money is offered again.
-- **In any book,** `today`, `paid` and the entries are taken at their word. A receipt that's sent
-  twice counts twice. Dropping a past receipt shrinks a percentage's promise, and moves its refunds
-  to later settlements. A late refund that's dated before a past settlement is taken to have come
-  out of it.
+- **In any book,** `today`, `paid`, `earned` and the entries are taken at their word. A receipt
+  that's listed twice counts twice. Dropping a past receipt by hand shrinks a percentage's promise,
+  and moves its refunds to later settlements. A late refund that's dated before a past settlement
+  that's still in the book is taken to have come out of it, so close rather than move on by hand.
+- **A refund that's sent again still counts twice,** even after its day is closed, since it looks
+  just like a late one.
 
 ## The library
 
@@ -98,7 +125,8 @@ and `bank` is any scope that you choose. [card_claims.stet](card_claims.stet) li
 import.
 
 `plan` takes a `Book` (src/books.stet), and returns a `Statement` (src/statements.stet) for each
-merchant. It does no input or output.
+merchant. `close(book, date, failed)` returns the next `Book`, which `to_json` writes as the command
+does, and `failed` may be left out. Both fail with a `Refusal`, and do no input or output.
 
 ```stet
 import bank/card_claims { Book, plan }
@@ -153,13 +181,26 @@ For any two books that `plan` accepts, and that differ only in this way (src/com
 - **A later `today`, with the payments before it added to `paid`.** The remaining settlements are
   divided just as they were, with the same payments.
 
-`plan` never overflows or panics. It refuses a book that repeats a contract's id, that has `today`
-and a contract without `paid`, or that has a name outside its lists. It accepts every other book in
-which each merchant's totals fit.
+For every book that `close` accepts (src/closing.stet and src/closing_rules.stet):
 
-The command plans the book that its JSON reader returned. If it exits with 0, other than for
-`--help`, it has printed the whole report of that plan, in the form that was asked for. The `--json`
-report reads back as every statement, in order, with all of its figures.
+- The next book is just as "The daily round" lists it, with or without failed payments.
+- **`plan` accepts it, and nothing that's to come has changed.** It has the same figures and
+  payments as the old book with the same `today` and `paid`. A merchant only loses its statement if
+  that would have had no settlement, contract or unrecovered refund.
+- **No cent is lost or counted twice.** Every promise stays the same, and each merchant's refunds on
+  each network fall by just what its closed settlements bore.
+- **Steps make no difference.** With no failed payments, closing twice gives the same book as
+  closing once on the later date.
+
+`plan` and `close` never overflow or panic. `plan` refuses a book that repeats a contract's id, that
+has `today` and a contract without `paid`, that has a name outside its lists, or that has one of the
+four faults listed for closed books. It accepts every other book in which each merchant's totals
+fit. `close` refuses just what `plan` does, a date before `today`, and an unknown id.
+
+The command plans the book that its JSON reader returned, or closes it with the date and ids that
+were given. If it exits with 0, other than for `--help`, it has printed the whole of the next book,
+or the whole report of that plan in the form that was asked for. The `--json` report reads back as
+every statement, in order, with all of its figures, and the next book reads back as itself.
 
 The proofs take the claims of Stet's own libraries as given, and don't cover running out of memory.
 
@@ -169,8 +210,9 @@ The proofs take the claims of Stet's own libraries as given, and don't cover run
   statements. Their layout is tested by examples.
 - **The JSON's field names, and how it spells numbers and dates.** The proof reads the report back
   with Stet's own reader, so what another program sees is tested by examples.
-- **Reading a book,** from a file or from standard input, by examples and generated books. The
-  refusals' messages and exit codes are tested by examples.
+- **Reading a book,** from a file or from standard input, by examples and generated books. That
+  includes the next book, since the command's reader is stricter than the proof's. The options, and
+  the refusals' messages and exit codes, are tested by examples.
 - **That a refusal gives the name that's at fault,** and that the lists of names change nothing
   else, on generated books.
 - **That shortfalls stay the same as the bank moves on,** on generated books.
@@ -179,6 +221,7 @@ The proofs take the claims of Stet's own libraries as given, and don't cover run
 
 As a check on the proved rule itself, generated books are also compared with a separate model that
 hands out one cent at a time. They have fractional percentages, and six dates that may fall anywhere
-in the calendar, but only small amounts. Large ones are tested by examples.
+in the calendar, but only small amounts. Large ones are tested by examples. Their next books are
+compared with ones that are worked out a day at a time.
 
 The ranges of amounts, percentages and dates are checked at run time, as a book is read.
