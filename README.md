@@ -87,8 +87,8 @@ In the next book:
 - All else stays as it was listed.
 
 If none of a contract's payments in those days went through, add `--failed ID`, which may be
-repeated. That money went to the merchant. The contract's `paid` doesn't rise, so the next plan makes
-it up as arrears, where it can. Other contracts' payments count as instructed.
+repeated. That money went to the merchant. The contract's `paid` doesn't rise, so the next plan
+makes it up as arrears, where it can. Other contracts' payments count as instructed.
 
 Closing is refused for a book that can't be planned, a DATE before its `today`, or an ID that no
 contract has. A book without `today` can be closed too.
