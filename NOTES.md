@@ -3,13 +3,12 @@
 ## Open questions about the spec
 Each has the answer that the program gives today.
 
-1. **Should a late refund come out of a settlement that's past but not closed?** It does, as the
-   earliest in the book. That only happens if the bank moves `today` on by hand, and the money has
-   then been paid out already, so the refund is never really recovered. Closing each day avoids it.
-   The alternative is to start a late refund at `today`.
-2. **Can just some of a contract's payments fail?** No, `--failed` covers all of them in the days
-   that are closed. The bank can close a day at a time, or add what did go through to `paid` in the
-   next book.
+1. **Should `--drop-old` drop a contract that has ended, but is still owed money?** It doesn't. The
+   ticket lets any ended contract go, but the debt would then be in no book or report, against rules
+   4, 9 and 11. So it stays, with its shortfall, until `paid` reaches its promise. Writing a debt
+   off still takes an edit by hand.
+2. **Should it drop an ended contract that was overpaid?** It does, since that's owed nothing and an
+   overpayment is never taken back. Later reports then don't show the overpayment.
 
 ## Rules that must always hold
 1. Every settlement to come is divided to the cent. Refunds, payments and what the merchant keeps
@@ -30,10 +29,13 @@ Each has the answer that the program gives today.
    the remaining payments stay as they were.
 9. Closing changes nothing that's still to come. The next book is always accepted, and has the same
    figures and payments as the old one with `paid` and `today` moved on by hand. Only a merchant
-   with no entries left loses its statement.
-10. With no failed payments, closing in several steps gives the same book as closing in one.
+   with no entries left loses its statement, and only a dropped contract loses its figures.
+10. With no failed payments, closing in several steps gives the same book as closing in one. That
+    also holds with `--drop-old` on the last step and on the one, whichever earlier steps had it.
 11. Closing loses no cent and counts none twice: every promise stays the same, and refunds fall by
-    just what the closed settlements bore.
+    just what the closed settlements bore. A promise is only dropped once it's been paid in full.
+12. Dropping old contracts changes no payment's date, network, contract, payee or amount, and
+    nothing that a merchant can still promise.
 
 ## Other rules
 - A percentage is a share of the expected receipts, before refunds.
@@ -66,6 +68,15 @@ Each has the answer that the program gives today.
   later one short.
 - A failed payment is made up only from the settlements that its contract names, and is otherwise a
   shortfall. It's no error to name a contract as failed twice, or one that had no payments.
+- `--failed` covers all of a contract's payments in the days that are closed. If just some failed,
+  the bank can close a day at a time, or add what did go through to `paid` in the next book.
+- A late refund comes out of the earliest settlement in the book, even one that's past but not
+  closed. That money has been paid out already, so the refund is never really recovered. It only
+  happens if the bank moves `today` on by hand, and closing each day avoids it.
+- `--drop-old` drops a contract whose periods have all ended before the date of closing, and whose
+  `paid` in the next book is at least its promise. The others keep their listed order.
+- A dropped contract's id may be used again, and until then `--failed` refuses it as unknown.
+- A payment's `rank` counts just the contracts in the book, so it may fall when a senior is dropped.
 - If `--close` is given twice, the last one counts.
 - If closing has several faults, it gives the book's first, then the date's, and then an id's.
 - In JSON, null for `today`, `closed_before`, `paid`, `earned` or either of the book's lists of
