@@ -40,12 +40,14 @@ pub fn plan(book: Book) -> List<Statement> fails Refusal {
 }
 
 // Takes the plan's payments before `date` as made, and returns the book that starts on that date.
-// `failed` has the ids of any contracts whose payments didn't go through.
-pub fn close(book: Book, date: Date, failed: [Text] = []) -> Book fails Refusal {
+// `failed` has the ids of any contracts whose payments didn't go through. `drop_old` leaves out the
+// contracts that have ended and are owed nothing.
+pub fn close(book: Book, date: Date, failed: [Text] = [], drop_old: Bool = false) -> Book
+    fails Refusal {
   // So all that's proved of `plans.close` holds for callers.
-  claim if succeeds { plans.close(book, date, failed) returned result }
-  claim if fails { plans.close(book, date, failed) failed _ }
+  claim if succeeds { plans.close(book, date, failed, drop_old) returned result }
+  claim if fails { plans.close(book, date, failed, drop_old) failed _ }
   claim never panics
 
-  plans.close(book, date, failed)
+  plans.close(book, date, failed, drop_old)
 }

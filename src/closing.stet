@@ -127,8 +127,47 @@ spec fn can_close(book: Book, date: Date, failed: [Text]) -> Bool {
 }
 
 // Takes the plan's payments before `date` as made, and returns the book that starts on that date.
-// `failed` has the ids of any contracts whose payments didn't go through.
-pub fn close(book: Book, date: Date, failed: [Text] = []) -> Book {
+// `failed` has the ids of any contracts whose payments didn't go through. `drop_old` leaves out the
+// contracts that have ended and are owed nothing.
+pub fn close(book: Book, date: Date, failed: [Text] = [], drop_old: Bool = false) -> Book {
+  claim if succeeds {
+    next_book(book, date, failed) returns whole
+      and result == if drop_old { without_old(whole, date) } else { whole }
+  }
+
+  claim if succeeds and not drop_old {
+    plan(book) returns statements and is_next(result, book, statements, date, failed)
+  }
+
+  claim if plan(book) returns _ { succeeds == can_close(book, date, failed) }
+  claim never panics
+
+  var next = next_book(book, date, failed)
+  if drop_old {
+    next.contracts.retain(contract => not is_old(contract, date))
+  }
+
+  next
+}
+
+spec fn without_old(next: Book, date: Date) -> Book {
+  Book { ..next, contracts: next.contracts.filter(contract => not is_old(contract, date)) }
+}
+
+// Whether a book that's closed before `date` can do without this contract. One that has ended but
+// is still owed money has to stay, or nothing would report its shortfall.
+fn is_old(contract: Contract, date: Date) -> Bool {
+  // Once a percentage has ended, what it has earned is its whole promise.
+  promised: Amount = match contract.promise {
+    :fixed(sum) => sum
+    :percent(_) => contract.earned else 0
+  }
+
+  contract.dates.all(period => period.through < date) and (contract.paid else 0) >= promised
+}
+
+// The book that starts on `date`, with all of its contracts.
+fn next_book(book: Book, date: Date, failed: [Text]) -> Book {
   claim if succeeds {
     plan(book) returns statements and is_next(result, book, statements, date, failed)
   }
