@@ -1,4 +1,4 @@
-// card-claims [--json] [--close DATE [--failed ID]...] [FILE]
+// card-claims [--json] [--close DATE [--failed ID]... [--drop-old]] [FILE]
 //
 // Reads a book from the named file or from standard input, and prints each merchant's statement, or
 // with --close the next book.
@@ -18,6 +18,7 @@ data Options {
   json: Bool,             // print JSON instead of tables
   close: Date?,           // take the payments before this date as made, and print the next book
   failed: List<Text>,     // with --close, the id of a contract whose payments didn't go through
+  drop_old: Bool,         // with --close, leave out contracts that have ended and are owed nothing
 }
 
 Options is cli.Cli { file as "FILE", failed as "--failed ID" }
@@ -52,10 +53,10 @@ fn main() -> u8 {
 
   // With --close, that book is closed as the options say, and success means that the whole of the
   // next one was printed.
-  claim before plans.close(closed, date, failed, _) {
+  claim before plans.close(closed, date, failed, drop_old) {
     (any Book.from_json(_) returned read_book { closed == read_book })
       and any cli.read<Options>(_) returned chosen {
-        chosen.close == date and chosen.failed == failed
+        chosen.close == date and chosen.failed == failed and chosen.drop_old == drop_old
       }
   }
 
@@ -70,13 +71,20 @@ fn main() -> u8 {
     return cli.report(cli.invalid("card-claims", "--failed needs --close"))
   }
 
+  if options.close is none and options.drop_old {
+    return cli.report(cli.invalid("card-claims", "--drop-old needs --close"))
+  }
+
   source = io.reader_or_stdin(options.file?.path()).read_all() catch e {
     return report_error(2, "{e}")
   }
 
   book = Book.from_json(source) catch e { return report_error(1, "{e}") }
   if options.close is some(date) {
-    next = plans.close(book, date, options.failed) catch e { return report_error(1, "{e}") }
+    next = plans.close(book, date, options.failed, options.drop_old) catch e {
+      return report_error(1, "{e}")
+    }
+
     line = next.to_json()
     prove any plans.close(_, _, _, _) returned closed { line == closed.to_json() }
     exit_code = print_all(line)
