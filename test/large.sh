@@ -64,3 +64,9 @@ book 3000 4 '{"percent":20}' > year.json
 "$PROGRAM" --close 2027-12-01 year.json > book.json
 cmp steps.json book.json
 expect_totals "5880000.00 10080000.00 8400000.00"
+
+# Once the year is over, only each merchant's most junior contract is owed anything, so it's the
+# only one that stays, with that same shortfall.
+"$PROGRAM" --close 2028-01-01 --drop-old year.json > book.json
+expect_totals "0.00 10080000.00 0.00"
+[ "$(grep -o '"id"' book.json | wc -l)" -eq 3000 ] || { echo "expected 3000 contracts"; exit 1; }

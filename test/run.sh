@@ -46,6 +46,9 @@ mv out closed.json
 expect_exit 0 "$PROGRAM" closed.json
 cmp out by_hand
 
+expect_exit 0 "$PROGRAM" --close 2027-04-01 --drop-old closed.json
+expect_text out '"contracts":[]'
+
 expect_exit 2 "$PROGRAM" --failed loan-7 "$loan"
 expect_text err '--failed needs --close'
 
