@@ -1,5 +1,5 @@
-// The rules that compare a book with the one that closing it gives. Nothing here runs, and
-// next_book_lemmas.stet, next_plan_lemmas.stet and step_lemmas.stet have their proofs.
+// The rules that compare a book with the one that closing it gives. Nothing here runs. Their proofs
+// are in next_book_lemmas.stet, next_plan_lemmas.stet, step_lemmas.stet and drop_lemmas.stet.
 part of plans
 
 // Closing loses no cent and counts none twice.
@@ -114,5 +114,51 @@ pub proof fn steps_make_no_difference(book: Book, first: Date, last: Date) {
       and close(middle, last, []) returns stepped
       and close(book, last, []) returns direct {
     steps_agree(Steps { book, earlier, first, middle, later, last, stepped, direct })
+  }
+}
+
+// Dropping takes out just the contracts that have ended and that the usual next book's plan shows
+// no shortfall for, so nobody's debt is forgotten.
+pub proof fn only_settled_contracts_go(book: Book, date: Date, failed: [Text]) {
+  claim if plan(book) returns _
+      and close(book, date, failed) returns whole
+      and close(book, date, failed, drop_old: true) returns next
+      and plan(whole) returns usual {
+    every statement in usual {
+      every cover in statement.covers {
+        next.contracts.has(cover.contract) == is_still_needed(cover, date)
+      }
+    }
+  }
+
+  if plan(book) returns _
+      and close(book, date, failed) returns whole
+      and close(book, date, failed, drop_old: true) returns next
+      and plan(whole) returns usual {
+    prove every statement in usual {
+      every rank, cover in statement.covers {
+        next.contracts.has(cover.contract) == is_still_needed(cover, date)
+      }
+    } by {
+      old_ones_are_settled(statement, whole, date, rank)
+      has_own_contracts(statement, whole)
+      prove whole.contracts.has(statement.contracts()[rank])
+    }
+  }
+}
+
+spec fn is_still_needed(cover: Cover, date: Date) -> Bool {
+  cover.shortfall > 0 or any period in cover.contract.dates { period.through >= date }
+}
+
+pub proof fn it_is_accepted_without_old_contracts(book: Book, date: Date, failed: [Text]) {
+  claim if plan(book) returns _ and close(book, date, failed, drop_old: true) returns next {
+    plan(next) succeeds
+  }
+
+  if plan(book) returns statements and next_book(book, date, failed) returns whole {
+    stays_consistent(whole, book, statements, date, failed)
+    everything_fits(whole, book, statements, date, failed)
+    fewer_contracts_fit(whole, date)
   }
 }

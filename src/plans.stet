@@ -1,6 +1,7 @@
 // The library's entry point, which turns a book into a statement for each merchant.
 part comparisons, comparison_lemmas, day_lemmas, promises
-part closing, closing_lemmas, closing_rules, next_book_lemmas, next_plan_lemmas, step_lemmas
+part closing, closing_lemmas, closing_rules, drop_lemmas, next_book_lemmas, next_plan_lemmas
+part step_lemmas
 
 import time { Date }
 import ./books { Amount, Book, Contract, Name, Receipt, Refund }
