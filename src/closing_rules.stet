@@ -162,3 +162,56 @@ pub proof fn it_is_accepted_without_old_contracts(book: Book, date: Date, failed
     fewer_contracts_fit(whole, date)
   }
 }
+
+// Dropping changes no payment but for its rank, nothing that a merchant keeps, and no figure of a
+// contract that stays. A merchant only loses its statement if that had nothing but old contracts.
+pub proof fn dropping_changes_nothing_to_come(book: Book, date: Date, failed: [Text]) {
+  claim if plan(book) returns _
+      and close(book, date, failed) returns whole
+      and close(book, date, failed, drop_old: true) returns next
+      and plan(whole) returns usual
+      and plan(next) returns actual {
+    pay_the_same(usual, actual, date)
+  }
+
+  if plan(book) returns _
+      and close(book, date, failed) returns whole
+      and close(book, date, failed, drop_old: true) returns next
+      and plan(whole) returns usual
+      and plan(next) returns actual {
+    plans_pay_the_same(usual, actual, whole, date)
+  }
+}
+
+spec fn pay_the_same(usual: [Statement], actual: [Statement], date: Date) -> Bool {
+  (every now in actual { has_statement(usual, now.merchant) }) and every was in usual {
+    (has_statement(actual, was.merchant) or has_only_old_contracts(was, date))
+      and every now in actual {
+        if now.merchant == was.merchant { lacks_only_old_contracts(was, now, date) }
+      }
+  }
+}
+
+spec fn has_only_old_contracts(statement: Statement, date: Date) -> Bool {
+  statement.settlements.is_empty()
+    and statement.unrecovered_refunds == 0
+    and every cover in statement.covers { not is_still_needed(cover, date) }
+}
+
+spec fn lacks_only_old_contracts(was: Statement, now: Statement, date: Date) -> Bool {
+  now.covers == was.covers.filter(cover => is_still_needed(cover, date))
+    and now.unrecovered_refunds == was.unrecovered_refunds
+    and now.settlements.size == was.settlements.size
+    and every at, settlement in now.settlements {
+      is_divided_alike(was.settlements[at], settlement)
+    }
+}
+
+spec fn is_divided_alike(was: Settlement, now: Settlement) -> Bool {
+  now.has_supply_of(was)
+    and now.merchant_keeps == was.merchant_keeps
+    and now.payments.size == was.payments.size
+    and every at, payment in now.payments {
+      payment == Payment { ..was.payments[at], rank: payment.rank }
+    }
+}

@@ -38,3 +38,255 @@ proof fn fewer_contracts_fit(whole: Book, date: Date) {
   claim is_consistent(next) and promises_fit(next)
   claim every merchant: Name { totals_fit_for(merchant, next) }
 }
+
+proof fn plans_pay_the_same(usual: [Statement], actual: [Statement], whole: Book, date: Date) {
+  spec next = without_old(whole, date)
+
+  require is_closed_on(whole, date), is_plan_of(usual, whole), is_plan_of(actual, next)
+
+  claim pay_the_same(usual, actual, date)
+
+  prove every now in actual { has_statement(usual, now.merchant) }
+  prove every was in usual {
+    if not has_statement(actual, was.merchant) { has_only_old_contracts(was, date) }
+  } by {
+    only_old_ones_were_left(was, whole, date)
+  }
+
+  prove every was in usual {
+    every now in actual {
+      if now.merchant == was.merchant { lacks_only_old_contracts(was, now, date) }
+    }
+  } by {
+    statement_pays_the_same(was, now, whole, date)
+  }
+}
+
+proof fn only_old_ones_were_left(was: Statement, whole: Book, date: Date) {
+  require is_closed_on(whole, date), is_planned(was, whole)
+  require not mentions(without_old(whole, date), was.merchant)
+  claim has_only_old_contracts(was, date)
+
+  filter_none(whole.receipts, receipt => receipt.merchant == was.merchant)
+  filter_none(whole.refunds, refund => refund.merchant == was.merchant)
+  prove lists_receipts(was.all_settlements(), [])
+  prove was.all_settlements().is_empty()
+  prove bears_refunds(was.all_settlements(), was.unrecovered_refunds, [])
+  has_own_contracts(was, whole)
+  prove every rank, cover in was.covers { not is_still_needed(cover, date) } by {
+    old_ones_are_settled(was, whole, date, rank)
+    prove whole.contracts.has(was.contracts()[rank])
+  }
+}
+
+// Whether these are some of the ranks below `count`, in order.
+spec fn are_ranks(ranks: [Int], count: Int) -> Bool {
+  every later, rank in ranks {
+    0 <= rank < count and every earlier in 0..later { ranks[earlier] < rank }
+  }
+}
+
+// The ranks that the contracts which stay had before the others were dropped.
+spec fn kept_ranks(covers: [Cover], date: Date) -> [Int] {
+  claim are_ranks(result, covers.size)
+  claim every rank, cover in covers { result.has(rank) == is_still_needed(cover, date) }
+
+  last = covers.last() else return []
+  seniors = kept_ranks(covers[..covers.size - 1], date)
+  if is_still_needed(last, date) { seniors + [covers.size - 1] } else { seniors }
+}
+
+proof fn kept_ranks_are_filtered(covers: [Cover], date: Date) {
+  spec ranks = kept_ranks(covers, date)
+  spec kept = covers.filter(cover => is_still_needed(cover, date))
+
+  decreases covers.size
+
+  claim kept.size == ranks.size and every at, rank in ranks { kept[at] == covers[rank] }
+
+  if covers.last() is some(last) {
+    spec seniors = covers[..covers.size - 1]
+    kept_ranks_are_filtered(seniors, date)
+    filter_join(seniors, [last], cover => is_still_needed(cover, date))
+    prove seniors + [last] == covers
+  }
+}
+
+proof fn statement_pays_the_same(was: Statement, now: Statement, whole: Book, date: Date) {
+  spec next = without_old(whole, date)
+
+  require is_closed_on(whole, date), is_planned(was, whole), is_planned(now, next)
+  require was.merchant == now.merchant
+
+  claim lacks_only_old_contracts(was, now, date)
+
+  spec ranks = kept_ranks(was.covers, date)
+  same_supplies(was, now, whole, next)
+  same_history(was, now, whole, next)
+  same_borne(was.all_settlements(), now.all_settlements())
+  prove now.unrecovered_refunds == was.unrecovered_refunds
+  keep_their_order(was, now, whole, date)
+  prove every at, rank in ranks {
+    now.covers[at].due == was.covers[rank].due
+      and now.covers[at].overpaid == was.covers[rank].overpaid
+  } by {
+    same_promise(was.covers[rank].contract, was.all_settlements(), now.all_settlements())
+  }
+
+  prove every rank, cover in was.covers { ranks.has(rank) or cover.due == 0 } by {
+    old_ones_are_settled(was, whole, date, rank)
+  }
+
+  divides_alike(was, now, ranks)
+  kept_ranks_are_filtered(was.covers, date)
+}
+
+proof fn keep_their_order(was: Statement, now: Statement, whole: Book, date: Date) {
+  spec next = without_old(whole, date)
+  spec ranks = kept_ranks(was.covers, date)
+
+  require is_closed_on(whole, date), is_planned(was, whole), is_planned(now, next)
+  require was.merchant == now.merchant
+
+  claim now.covers.size == ranks.size
+    and every at, rank in ranks { now.covers[at].contract == was.covers[rank].contract }
+
+  spec kept = ranks.map(rank => was.covers[rank].contract)
+  has_own_contracts(was, whole)
+  has_own_contracts(now, next)
+  prove every rank, contract in was.contracts() {
+    ranks.has(rank) == not is_old(contract, date)
+  } by {
+    old_ones_are_settled(was, whole, date, rank)
+  }
+
+  prove is_ranked(now.contracts(), whole.contracts)
+  prove is_ranked(kept, whole.contracts)
+  prove every contract in kept { now.contracts().has(contract) }
+  prove every contract in now.contracts() { kept.has(contract) } by {
+    prove was.contracts().has(contract) and not is_old(contract, date)
+    if was.contracts().find_where(other => other == contract) is some(rank) {
+      prove ranks.has(rank)
+      if ranks.find_where(other => other == rank) is some(at) { prove kept[at] == contract }
+    }
+  }
+
+  one_ranking(kept, now.contracts(), whole.contracts)
+}
+
+// Whether `kept` has the debts of these ranks, and the others are for nothing.
+spec fn keeps_all_debts(kept: [Debt], ranked: [Debt], ranks: [Int]) -> Bool {
+  are_ranks(ranks, ranked.size)
+    and kept.size == ranks.size
+    and (every at, rank in ranks { kept[at] == ranked[rank] })
+    and every rank, debt in ranked { ranks.has(rank) or debt.due == 0 }
+}
+
+proof fn divides_alike(was: Statement, now: Statement, ranks: [Int]) {
+  require keeps_all_debts(now.debts(), was.debts(), ranks)
+  require have_same_supplies(was.settlements, now.settlements)
+  require every at, rank in ranks { now.covers[at].overpaid == was.covers[rank].overpaid }
+
+  claim every at, rank in ranks { now.covers[at] == was.covers[rank] }
+  claim every at, settlement in now.settlements {
+    is_divided_alike(was.settlements[at], settlement)
+  }
+
+  spec pots = opening_pots(was.settlements)
+  prove opening_pots(now.settlements) == pots
+  all_draw_alike(now.debts(), was.debts(), ranks, pots)
+  all_draw_alike(now.debts(), was.debts(), ranks, unrefunded(pots))
+  prove every at, rank in ranks { now.covers[at] == was.covers[rank] } by {
+    cover_is_allotted(was, rank)
+    cover_is_allotted(now, at)
+  }
+
+  prove every at, settlement in now.settlements {
+    is_divided_alike(was.settlements[at], settlement)
+  } by {
+    prove settlement.merchant_keeps == was.settlements[at].merchant_keeps
+    prove every place, rank in ranks {
+      settlement.paid_to(place) == was.settlements[at].paid_to(rank)
+    }
+
+    prove every rank in 0..was.covers.size {
+      ranks.has(rank) or was.settlements[at].paid_to(rank) == 0
+    }
+
+    pays_alike(was, now, ranks, at)
+  }
+}
+
+proof fn all_draw_alike(kept: [Debt], ranked: [Debt], ranks: [Int], pots: [Pot]) {
+  decreases ranked.size
+  require keeps_all_debts(kept, ranked, ranks), every pot in pots { pot.left >= 0 }
+  claim left_by(kept, pots) == left_by(ranked, pots)
+  claim every at, rank in ranks { allotted(kept, at, pots) == allotted(ranked, rank, pots) }
+  claim every rank in 0..ranked.size {
+    ranks.has(rank) or every cents in allotted(ranked, rank, pots) { cents == 0 }
+  }
+
+  if ranked.last() is some(junior) {
+    spec seniors = ranked[..ranked.size - 1]
+    prove seniors + [junior] == ranked
+    one_more_contract(seniors, junior, pots)
+    if ranks.last() == seniors.size {
+      spec last = ranks.size - 1
+      all_draw_alike(kept[..last], seniors, ranks[..last], pots)
+      prove kept[..last] + [junior] == kept
+      one_more_contract(kept[..last], junior, pots)
+    } else {
+      all_draw_alike(kept, seniors, ranks, pots)
+      all_leave_less(seniors, pots, pots)
+      draws_nothing(junior, left_by(seniors, pots))
+    }
+  }
+}
+
+proof fn draws_nothing(debt: Debt, pots: [Pot]) {
+  require debt.due == 0, every pot in pots { pot.left >= 0 }
+  claim every cents in drawn(debt, pots) { cents == 0 }
+
+  prove every at in 0..pots.size {
+    still_due(debt, pots, at) <= 0 and lacking(debt, pots, at) <= 0
+  }
+}
+
+// As `same_payments`, where the contracts that stay had these ranks.
+proof fn pays_alike(was: Statement, now: Statement, ranks: [Int], at: Int) {
+  require 0 <= at < min(was.settlements.size, now.settlements.size)
+  require are_ranks(ranks, was.covers.size), now.covers.size == ranks.size
+
+  spec earlier = was.settlements[at]
+  spec later = now.settlements[at]
+
+  require every place, rank in ranks {
+    now.covers[place].contract == was.covers[rank].contract
+      and later.paid_to(place) == earlier.paid_to(rank)
+  }
+
+  require every rank in 0..was.covers.size { ranks.has(rank) or earlier.paid_to(rank) == 0 }
+
+  claim later.payments.size == earlier.payments.size and every i, payment in later.payments {
+    payment == Payment { ..earlier.payments[i], rank: payment.rank }
+  }
+
+  spec were = earlier.payments.map(payment => (Int(payment.rank), payment.amount))
+  spec are = later.payments.map(payment => (ranks.get(payment.rank) else 0, payment.amount))
+  one_payment_each(earlier)
+  one_payment_each(later)
+  prove every i, payment in earlier.payments { are.has(were[i]) } by {
+    prove ranks.has(payment.rank)
+    if ranks.find_where(rank => rank == payment.rank) is some(place) {
+      prove later.paid_to(place) == payment.amount.units
+      prove any other in later.payments { other.rank == place }
+    }
+  }
+
+  prove every i, payment in later.payments { were.has(are[i]) } by {
+    prove earlier.paid_to(ranks[payment.rank]) == payment.amount.units
+    prove any other in earlier.payments { other.rank == ranks[payment.rank] }
+  }
+
+  same_members_sorted(were, are, (a, b) => a.0 < b.0)
+}
