@@ -46,7 +46,6 @@ proof fn plans_pay_the_same(usual: [Statement], actual: [Statement], whole: Book
 
   claim pay_the_same(usual, actual, date)
 
-  prove every now in actual { has_statement(usual, now.merchant) }
   prove every was in usual {
     if not has_statement(actual, was.merchant) { has_only_old_contracts(was, date) }
   } by {
@@ -71,12 +70,7 @@ proof fn only_old_ones_were_left(was: Statement, whole: Book, date: Date) {
   filter_none(whole.refunds, refund => refund.merchant == was.merchant)
   prove lists_receipts(was.all_settlements(), [])
   prove was.all_settlements().is_empty()
-  prove bears_refunds(was.all_settlements(), was.unrecovered_refunds, [])
   has_own_contracts(was, whole)
-  prove every rank, cover in was.covers { not is_still_needed(cover, date) } by {
-    old_ones_are_settled(was, whole, date, rank)
-    prove whole.contracts.has(was.contracts()[rank])
-  }
 }
 
 // Whether these are some of the ranks below `count`, in order.
@@ -107,8 +101,6 @@ proof fn kept_ranks_are_filtered(covers: [Cover], date: Date) {
   if covers.last() is some(last) {
     spec seniors = covers[..covers.size - 1]
     kept_ranks_are_filtered(seniors, date)
-    filter_join(seniors, [last], cover => is_still_needed(cover, date))
-    prove seniors + [last] == covers
   }
 }
 
@@ -161,13 +153,10 @@ proof fn keep_their_order(was: Statement, now: Statement, whole: Book, date: Dat
   }
 
   prove is_ranked(now.contracts(), whole.contracts)
-  prove is_ranked(kept, whole.contracts)
   prove every contract in kept { now.contracts().has(contract) }
   prove every contract in now.contracts() { kept.has(contract) } by {
-    prove was.contracts().has(contract) and not is_old(contract, date)
     if was.contracts().find_where(other => other == contract) is some(rank) {
       prove ranks.has(rank)
-      if ranks.find_where(other => other == rank) is some(at) { prove kept[at] == contract }
     }
   }
 
@@ -197,6 +186,7 @@ proof fn divides_alike(was: Statement, now: Statement, ranks: [Int]) {
   all_draw_alike(now.debts(), was.debts(), ranks, pots)
   all_draw_alike(now.debts(), was.debts(), ranks, unrefunded(pots))
   prove every at, rank in ranks { now.covers[at] == was.covers[rank] } by {
+    // Each cover is the total that it's allotted, which is the same in both.
     cover_is_allotted(was, rank)
     cover_is_allotted(now, at)
   }
@@ -228,13 +218,9 @@ proof fn all_draw_alike(kept: [Debt], ranked: [Debt], ranks: [Int], pots: [Pot])
 
   if ranked.last() is some(junior) {
     spec seniors = ranked[..ranked.size - 1]
-    prove seniors + [junior] == ranked
-    one_more_contract(seniors, junior, pots)
     if ranks.last() == seniors.size {
       spec last = ranks.size - 1
       all_draw_alike(kept[..last], seniors, ranks[..last], pots)
-      prove kept[..last] + [junior] == kept
-      one_more_contract(kept[..last], junior, pots)
     } else {
       all_draw_alike(kept, seniors, ranks, pots)
       all_leave_less(seniors, pots, pots)
@@ -276,15 +262,12 @@ proof fn pays_alike(was: Statement, now: Statement, ranks: [Int], at: Int) {
   one_payment_each(earlier)
   one_payment_each(later)
   prove every i, payment in earlier.payments { are.has(were[i]) } by {
-    prove ranks.has(payment.rank)
     if ranks.find_where(rank => rank == payment.rank) is some(place) {
-      prove later.paid_to(place) == payment.amount.units
       prove any other in later.payments { other.rank == place }
     }
   }
 
   prove every i, payment in later.payments { were.has(are[i]) } by {
-    prove earlier.paid_to(ranks[payment.rank]) == payment.amount.units
     prove any other in earlier.payments { other.rank == ranks[payment.rank] }
   }
 
