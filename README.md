@@ -66,7 +66,8 @@ payment in each settlement that it names, so 1,000 of those times 3,650 took 1.4
 
 1. Plan the book, and make the day's payments.
 2. Close it with `--close DATE`, where DATE is the first day that's still to come. That takes the
-   plan's payments before DATE as made, and prints the next book as one line of JSON.
+   plan's payments before DATE as made, and prints the next book as one line of JSON. Add
+   `--drop-old` to leave out the contracts that have ended and are owed nothing.
 3. Add whatever is new to that book. Do this after closing, since closing works out the payments
    again from the book that it's given. A new percentage needs `"earned": 0` as well as `"paid": 0`.
 
@@ -76,6 +77,7 @@ In [examples/loan.json](examples/loan.json) it's 5 March. A lender has 50% of 10
     tmp/main examples/loan.json                                 # 100.00 today, 50.00 on the 19th
     tmp/main --close 2027-03-06 examples/loan.json > next.json  # "paid":100.00,"earned":50.00
     tmp/main next.json                                          # still 50.00 on the 19th
+    tmp/main --close 2027-04-01 --drop-old next.json            # "contracts":[]
 
 In the next book:
 
@@ -89,6 +91,12 @@ In the next book:
 If none of a contract's payments in those days went through, add `--failed ID`, which may be
 repeated. That money went to the merchant. The contract's `paid` doesn't rise, so the next plan
 makes it up as arrears, where it can. Other contracts' payments count as instructed.
+
+With `--drop-old`, a contract is left out if all of its periods have ended before DATE, and its
+`paid` in the next book is at least its promise. It's then forgotten, along with any overpayment,
+and its id may be used again. The rest of the next book is the same. **An ended contract that's
+still owed money stays,** so that reports go on showing its shortfall. If that's settled some other
+way, add it to `paid`, and the next `--drop-old` takes the contract out.
 
 Closing is refused for a book that can't be planned, a DATE before its `today`, or an ID that no
 contract has. A book without `today` can be closed too.
@@ -125,8 +133,9 @@ and `bank` is any scope that you choose. [card_claims.stet](card_claims.stet) li
 import.
 
 `plan` takes a `Book` (src/books.stet), and returns a `Statement` (src/statements.stet) for each
-merchant. `close(book, date, failed)` returns the next `Book`, which `to_json` writes as the command
-does, and `failed` may be left out. Both fail with a `Refusal`, and do no input or output.
+merchant. `close(book, date, failed, drop_old)` returns the next `Book`, which `to_json` writes as
+the command does. Its last two arguments may be left out, as in `close(book, date, drop_old: true)`.
+Both fail with a `Refusal`, and do no input or output.
 
 ```stet
 import bank/card_claims { Book, plan }
@@ -181,7 +190,7 @@ For any two books that `plan` accepts, and that differ only in this way (src/com
 - **A later `today`, with the payments before it added to `paid`.** The remaining settlements are
   divided just as they were, with the same payments.
 
-For every book that `close` accepts (src/closing.stet and src/closing_rules.stet):
+For every book that `close` accepts, without `--drop-old` (src/closing.stet and src/closing_rules.stet):
 
 - The next book is just as "The daily round" lists it, with or without failed payments.
 - **`plan` accepts it, and nothing that's to come has changed.** It has the same figures and
@@ -192,14 +201,22 @@ For every book that `close` accepts (src/closing.stet and src/closing_rules.stet
 - **Steps make no difference.** With no failed payments, closing twice gives the same book as
   closing once on the later date.
 
+With `--drop-old`, compared with the same closing without it (src/closing_rules.stet):
+
+- **No debt is forgotten.** The next book lacks just the contracts whose periods have all ended and
+  that would have had no shortfall. The others keep their order, and all else in it is the same.
+- **`plan` accepts it, with the same payments,** but for their `rank`. The merchant keeps the same
+  of each settlement, and each contract that stays has the same figures. A merchant only loses its
+  statement if that would have had nothing but the dropped contracts.
+
 `plan` and `close` never overflow or panic. `plan` refuses a book that repeats a contract's id, that
 has `today` and a contract without `paid`, that has a name outside its lists, or that has one of the
 four faults listed for closed books. It accepts every other book in which each merchant's totals
 fit. `close` refuses just what `plan` does, a date before `today`, and an unknown id.
 
-The command plans the book that its JSON reader returned, or closes it with the date and ids that
-were given. If it exits with 0, other than for `--help`, it has printed the whole of the next book,
-or the whole report of that plan in the form that was asked for. The `--json` report reads back as
+The command plans the book that its JSON reader returned, or closes it with the options that were
+given. If it exits with 0, other than for `--help`, it has printed the whole of the next book, or
+the whole report of that plan in the form that was asked for. The `--json` report reads back as
 every statement, in order, with all of its figures, and the next book reads back as itself.
 
 The proofs take the claims of Stet's own libraries as given, and don't cover running out of memory.
@@ -215,6 +232,7 @@ The proofs take the claims of Stet's own libraries as given, and don't cover run
   the refusals' messages and exit codes, are tested by examples.
 - **That a refusal gives the name that's at fault,** and that the lists of names change nothing
   else, on generated books.
+- **That closing in steps with `--drop-old` gives the same book as at once,** on generated books.
 - **That shortfalls stay the same as the bank moves on,** on generated books.
 - **That the order of receipts and refunds doesn't matter,** and that percentages which add up to
   100 fit when nothing else claims the receipts, on generated books.
