@@ -190,7 +190,8 @@ For any two books that `plan` accepts, and that differ only in this way (src/com
 - **A later `today`, with the payments before it added to `paid`.** The remaining settlements are
   divided just as they were, with the same payments.
 
-For every book that `close` accepts, without `--drop-old` (src/closing.stet and src/closing_rules.stet):
+For every book that `close` accepts, without `--drop-old` (src/closing.stet and
+src/closing_rules.stet):
 
 - The next book is just as "The daily round" lists it, with or without failed payments.
 - **`plan` accepts it, and nothing that's to come has changed.** It has the same figures and
