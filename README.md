@@ -156,14 +156,17 @@ pub fn print_instructions(book_json: [u8]) {
 
 ## What's proved
 
+These rules are about the book as it's given. They can't catch the mistakes under "What goes
+unchecked", or a failed payment that `--failed` didn't name when its day was closed.
+
 For every book that `plan` accepts (src/plans.stet and src/statements.stet):
 
 - Each merchant that the book mentions has one statement, and nobody else has any. It lists each
   date and network that has a receipt and isn't past, once and in order, with the total of those
   receipts. It lists no past one, so none is paid out or offered.
 - No receipt, refund or contract is lost, counted twice or given to another merchant. Each
-  settlement, even a past one, bears as much as it can of its network's outstanding refunds, and the
-  rest is reported.
+  settlement, even a past one, bears as much as it can of its network's outstanding refunds that are
+  dated on or before it. What no settlement bears is reported.
 - Each listed settlement is divided to the cent among refunds, payments and the merchant. What the
   merchant can still promise is the total that it keeps.
 - A payment goes only to the payee of one of that merchant's contracts, on a date and a network that
@@ -172,19 +175,20 @@ For every book that `plan` accepts (src/plans.stet and src/statements.stet):
   less `paid`. If `paid` is more, it gets nothing, lacks nothing, and is overpaid by the excess.
 - Contracts rank by registration date, and then as the book lists them. None is short while the
   merchant or a junior contract gets money that it could draw on.
-- Each payment is exactly what the rule in src/division.stet gives. From what refunds and its
-  seniors leave, a percentage takes its share of each settlement, rounded down, until it has its
-  due. Fixed sums, arrears and replacement cover come from the earliest settlements that it may draw
-  on.
+- Each payment is exactly what the rule in src/division.stet gives. A contract draws on what refunds
+  and its seniors leave. A percentage's share is worked out on each settlement before refunds, and
+  rounded down, and it takes those shares until it has its due. Fixed sums, arrears and replacement
+  cover come from the earliest settlements that the contract may draw on.
 - *Displaced* and *Replacement* are how those payments differ from what the same rule gives with no
   refunds.
 
 For any two books that `plan` accepts, and that differ only in this way (src/comparisons.stet):
 
 - **One more contract, listed anywhere.** Its seniors, and other merchants' contracts, keep their
-  cover and each of their payments. It gets at least what the merchant was to keep where it may
-  draw, up to what it's due. If it's a fixed sum for no more than the merchant could still promise,
-  names those settlements and is registered on `today`, it's covered in full.
+  cover and each of their payments. The new contract gets at least what the merchant was to keep of
+  the settlements that it may draw on, up to what it's due. So it's covered in full if it's a fixed
+  sum for no more than the merchant could still promise, names those settlements and is registered
+  on `today`. It may still leave a junior short, such as one that's registered after `today`.
 - **More refunds.** No contract gets more in all, and the merchant keeps no more of any settlement.
   A contract only gets less of a settlement if its juniors and the merchant get nothing of that one.
 - **A later `today`, with the payments before it added to `paid`.** The remaining settlements are
@@ -194,9 +198,11 @@ For every book that `close` accepts, without `--drop-old` (src/closing.stet and
 src/closing_rules.stet):
 
 - The next book is just as "The daily round" lists it, with or without failed payments.
-- **`plan` accepts it, and nothing that's to come has changed.** It has the same figures and
-  payments as the old book with the same `today` and `paid`. A merchant only loses its statement if
-  that would have had no settlement, contract or unrecovered refund.
+- **`plan` accepts it, and closing is the same as moving on by hand.** It has the figures and
+  payments that the old book would have with the new `today` and `paid`. So with no failed payments,
+  those to come are unchanged. Making up a failed one can change them, and leave a junior short.
+- A merchant only loses its statement if that would have had no settlement, contract or unrecovered
+  refund.
 - **No cent is lost or counted twice.** Every promise stays the same, and each merchant's refunds on
   each network fall by just what its closed settlements bore.
 - **Steps make no difference.** With no failed payments, closing twice gives the same book as
@@ -204,8 +210,9 @@ src/closing_rules.stet):
 
 With `--drop-old`, compared with the same closing without it (src/closing_rules.stet):
 
-- **No debt is forgotten.** The next book lacks just the contracts whose periods have all ended and
-  that would have had no shortfall. The others keep their order, and all else in it is the same.
+- **No shortfall is forgotten.** The next book lacks just the contracts whose periods have all ended
+  and that would have had no shortfall, even if they were overpaid. The others keep their order, and
+  all else in the book is the same.
 - **`plan` accepts it, with the same payments,** but for their `rank`. The merchant keeps the same
   of each settlement, and each contract that stays has the same figures. A merchant only loses its
   statement if that would have had nothing but the dropped contracts.
