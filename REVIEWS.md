@@ -60,3 +60,61 @@ These are named there, and behave as described:
     wholly short, while the shop keeps the 19th.
 11. **`--drop-old` forgets an overpayment** (question 2 in NOTES.md). An ended fixed 100.00 with
     `paid` of 150.00 goes, and no later report shows the 50.00.
+
+## 2027-01-09, a second look (8794f19)
+
+**One bug was found, in what NOTES.md tells the bank to do.** None was found in the arithmetic.
+
+### Bug: closing a day at a time records a payment that was never made
+NOTES.md says that if just some of a contract's payments failed in the days being closed, "the bank
+can close a day at a time". Following that loses the payee's money. Take this as book.json:
+
+```json
+{"today": "2027-03-05",
+ "receipts": [{"merchant": "shop", "network": "visa", "date": "2027-03-05", "amount": 100},
+              {"merchant": "shop", "network": "visa", "date": "2027-03-06", "amount": 100}],
+ "contracts": [{"id": "a", "merchant": "shop", "payee": "Lender", "registered": "2027-01-01",
+                "promise": {"percent": 50}, "paid": 0, "networks": ["visa"],
+                "dates": [{"from": "2027-03-01", "through": "2027-03-06"}]}]}
+```
+
+Its plan pays 50.00 on each day. The bank sends both, and the first fails. On the 7th, it closes:
+
+    tmp/main --close 2027-03-06 --failed a book.json | tmp/main --close 2027-03-07
+
+- **The right answer** is `"paid":50.00`, and then a shortfall of 50.00, since the lender has had
+  just one payment. NOTES.md's other way, adding what went through to `paid`, gives that.
+- **The program** prints `"paid":100.00` and exits with 0, and the next report has no shortfall.
+  With `--drop-old` on the second step, the contract is dropped while it's owed 50.00, against rule
+  11.
+- It can also credit the wrong payee. Use two fixed sums of 100.00 for all of March, `a` and then
+  `b`, and add a receipt of 100.00 on the 12th. `a` fails on the 5th, and `b` is paid on the 6th.
+  After the same two steps, `a` counts as paid, with nothing received, and `b` is paid again on the
+  12th. One closing to the 7th with `--failed a` gets this right.
+
+Each step does what README.md says of it. A bank that closes and plans again before each day's
+payments isn't affected, but one that catches up, as after a weekend, is.
+
+### What else was tried
+- A year of the daily round for each of 100 books, with 24,212 closings and 7,302 dropped contracts.
+  Forecasts were changed and moved, ids were used again, and many books were rewritten by jq or Node
+  in between. `paid`, `earned`, the refunds and what was dropped always matched a ledger that knew
+  just the entries and the printed plans.
+- The 23 given cases. Huge exponents, numbers of a million digits, amounts that wrap at 2^64, two
+  promises in one, deep nesting, a byte-order mark and UTF-16. Ids that look like options or lists.
+- Non-blocking pipes, signals while reading and writing, output that's cut one byte short, and a
+  next book appended to its input. Nothing incomplete exited with 0.
+- 15 million receipts (1.1 GB, which took 7 seconds and 5.7 GB), a book padded past 4 GiB, a million
+  refunds in reverse order, and 20,000 contracts on 14,600 settlements (5 seconds).
+
+### More for the owner to decide
+12. **A settlement that's postponed after closing earns a percentage twice.** 50% names a receipt of
+    100.00 on the 5th, which the network holds back. Close to the 6th with `--failed`, and add the
+    receipt again on the 8th. The contract is due 100.00, and the shop keeps nothing. Changing the
+    receipt's date before closing gives 50.00 each, but the daily round only speaks of changes after
+    closing. Should it say to correct a settlement that didn't arrive first?
+13. **An amount may have more than two places if the rest are zeros, and may be in quotes.** So
+    `"1.500"`, which is fifteen hundred in Brazil, is read as 1.50. Should it be refused?
+14. **Different names can look the same in the tables.** `Acme` prints the same with a space or a
+    U+200E added, though it's then another id or payee. A payee of just U+200E is accepted, and
+    prints as an empty cell. Should such names be refused?
