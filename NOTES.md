@@ -1,14 +1,7 @@
 # Notes
 
 ## Open questions about the spec
-Each has the answer that the program gives today.
-
-1. **Should `--drop-old` drop a contract that has ended, but is still owed money?** It doesn't. The
-   ticket lets any ended contract go, but the debt would then be in no book or report, against rules
-   4, 9 and 11. So it stays, with its shortfall, until `paid` reaches its promise. Writing a debt
-   off still takes an edit by hand.
-2. **Should it drop an ended contract that was overpaid?** It does, since that's owed nothing and an
-   overpayment is never taken back. Later reports then don't show the overpayment.
+None.
 
 ## Rules that must always hold
 1. Every settlement to come is divided to the cent. Refunds, payments and what the merchant keeps
@@ -75,6 +68,9 @@ Each has the answer that the program gives today.
   happens if the bank moves `today` on by hand, and closing each day avoids it.
 - `--drop-old` drops a contract whose periods have all ended before the date of closing, and whose
   `paid` in the next book is at least its promise. The others keep their listed order.
+- An ended contract that's still owed money is never dropped. It stays, with its shortfall, until
+  `paid` reaches its promise, so writing a debt off takes an edit by hand.
+- An ended contract that was overpaid is dropped, and later reports don't show the overpayment.
 - A dropped contract's id may be used again, and until then `--failed` refuses it as unknown.
 - A payment's `rank` counts just the contracts in the book, so it may fall when a senior is dropped.
 - If `--close` is given twice, the last one counts.
