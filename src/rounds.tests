@@ -1,14 +1,27 @@
-// Plays a bank that follows README.md's daily round. That round is only given in words, so `Bank`'s
-// steps have to change with them.
+// Plays a bank that follows README.md's daily round, and compares its book with what really
+// happened. That round is only given in words, so `Bank`'s steps have to change with them.
+import random
 import time { Date }
-import ./books { Amount, Book, Contract, Name }
+import ./books { Amount, Book, Contract, Money, Name }
+import ./days { promised }
 import ./plans { close, plan }
 import ./samples { contract, march, receipt }
+import ./worlds { World, closed_world, crowded_world, day_count, partway_world }
 
 // A contract's payments on this date don't go through.
 data Failure { id: Name, date: Date }
 
-type Bank { book: Book }
+type Bank {
+  book: Book,
+  truth: Book,  // This is never closed, and each `paid` is what the payee has really had.
+}
+
+fn Bank.new(book: Book) -> Bank { Bank { book, truth: book } }
+
+fn add_to_paid(edit book: Book, id: Name, amount: Money) {
+  edit listed = book.contracts.first_where(c => c.id == id) else panic("it's in the book")
+  listed.paid = (listed.paid else 0) + amount
+}
 
 // Makes the payments before `date` from one plan, and closes those days.
 fn Bank.do_round(edit self, date: Date, failures: [Failure] = [], drop_old: Bool = false) {
@@ -16,7 +29,11 @@ fn Bank.do_round(edit self, date: Date, failures: [Failure] = [], drop_old: Bool
   for settlement in plan(@book).flat_map(s => s.settlements).filter(s => s.date < date) {
     for payment in settlement.payments {
       failure = Failure { id: payment.contract, date: settlement.date }
-      if failures.has(failure) { failed.push(failure) }
+      if failures.has(failure) {
+        failed.push(failure)
+      } else {
+        add_to_paid(edit @truth, payment.contract, payment.amount)
+      }
     }
   }
 
@@ -31,13 +48,11 @@ fn Bank.do_round(edit self, date: Date, failures: [Failure] = [], drop_old: Bool
 
 // A bank on 5 March, which expects 100.00 on each of these days and has paid nothing yet.
 fn bank_with(days: [Int], contracts: [Contract]) -> Bank {
-  Bank {
-    book: Book {
-      today: march(5),
-      receipts: days.map(day => receipt(day, 100)),
-      contracts: contracts.map(listed => Contract { ..listed, paid: 0 }),
-    },
-  }
+  Bank(Book {
+    today: march(5),
+    receipts: days.map(day => receipt(day, 100)),
+    contracts: contracts.map(listed => Contract { ..listed, paid: 0 }),
+  })
 }
 
 // What each contract has been paid, is still to get and lacks.
@@ -55,4 +70,54 @@ test "catching up after a failure credits the payee that got the money" {
   var bank = bank_with([5, 6, 12], [contract("a", :fixed(100)), contract("b", :fixed(100))])
   bank.do_round(march(7), [Failure { id: "a", date: march(5) }])
   expect bank.standings() == [(0, 100, 0), (100, 0, 0)]
+}
+
+// The book has each contract's true promise, and just what its payee has had. It only lacks one
+// that's owed nothing.
+fn Bank.expect_true_book(self) {
+  for real in @truth.contracts {
+    had: Amount = real.paid else 0
+    if @book.contracts.first_where(listed => listed.id == real.id) is some(listed) {
+      expect listed.paid == had
+      expect promised(listed, @book) == promised(real, @truth)
+    } else {
+      expect had.units >= promised(real, @truth)
+    }
+  }
+}
+
+fn random_failures(world: World, ids: [Name], edit rng: random.Rng) -> List<Failure> {
+  var failures = List<Failure>()
+  for id in ids {
+    for day in 0..day_count {
+      if rng.chance(0.25) { failures.push(Failure { id, date: world.date(day) }) }
+    }
+  }
+
+  failures
+}
+
+// Goes through the world's days in rounds of one or more.
+fn expect_books_to_stay_true(world: World, edit rng: random.Rng) {
+  var bank = Bank(world.book())
+  for day in (world.today else 0)..day_count {
+    if rng.chance(0.4) { continue }
+    failures = random_failures(world, bank.book.contracts.map(listed => listed.id), edit rng)
+    bank.do_round(world.date(day), failures, drop_old: rng.chance(0.5))
+    bank.expect_true_book()
+  }
+}
+
+test "whatever goes wrong, the daily round keeps the book true" (world: World, seed: u64) {
+  var rng = random.new(seed)
+  expect_books_to_stay_true(world, edit rng)
+}
+
+test "it does for crowded books too" {
+  var rng = random.new(10)
+  for _ in 0..200 {
+    for world in [crowded_world(edit rng), partway_world(edit rng), closed_world(edit rng)] {
+      expect_books_to_stay_true(world, edit rng)
+    }
+  }
 }
