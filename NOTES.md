@@ -61,8 +61,6 @@ None.
   later one short.
 - A failed payment is made up only from the settlements that its contract names, and is otherwise a
   shortfall. It's no error to name a contract as failed twice, or one that had no payments.
-- `--failed` covers all of a contract's payments in the days that are closed. If just some failed,
-  the bank can close a day at a time, or add what did go through to `paid` in the next book.
 - A late refund comes out of the earliest settlement in the book, even one that's past but not
   closed. That money has been paid out already, so the refund is never really recovered. It only
   happens if the bank moves `today` on by hand, and closing each day avoids it.

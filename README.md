@@ -67,8 +67,10 @@ payment in each settlement that it names, so 1,000 of those times 3,650 took 1.4
 1. Plan the book, and make the day's payments.
 2. Close it with `--close DATE`, where DATE is the first day that's still to come. That takes the
    plan's payments before DATE as made, and prints the next book as one line of JSON. Add
-   `--drop-old` to leave out the contracts that have ended and are owed nothing.
-3. Add whatever is new to that book. Do this after closing, since closing works out the payments
+   `--failed ID` for each contract that had any payment fail, and `--drop-old` to leave out the
+   contracts that have ended and are owed nothing.
+3. If some of a failed contract's payments did go through, add them to its `paid` in that book.
+4. Add whatever is new to that book. Do this after closing, since closing works out the payments
    again from the book that it's given. A new percentage needs `"earned": 0` as well as `"paid": 0`.
 
 In [examples/loan.json](examples/loan.json) it's 5 March. A lender has 50% of 100.00 on each of the
@@ -88,9 +90,16 @@ In the next book:
   for each merchant and network, dated DATE. These come first, by merchant and then network.
 - All else stays as it was listed.
 
-If none of a contract's payments in those days went through, add `--failed ID`, which may be
-repeated. That money went to the merchant. The contract's `paid` doesn't rise, so the next plan
-makes it up as arrears, where it can. Other contracts' payments count as instructed.
+`--failed ID` may be repeated. It takes all of that contract's payments in those days as having gone
+to the merchant. The contract's `paid` doesn't rise, so the next plan makes it up as arrears, where
+it can. Other contracts' payments count as instructed.
+
+**Days that were paid from one plan are closed in one step,** as when the bank catches up after a
+weekend. Each closing plans its book again, and after a failure the new plan isn't the one that was
+paid. So closing those days one at a time would record payments that were never made. Say that a
+lender is sent 50.00 on each of the 5th and the 6th, and the first fails. Close to the 7th with
+`--failed`, and add the second 50.00 to `paid`. Closing to the 6th first would put the arrears in
+the 6th's payment, and then record 100.00 as paid.
 
 With `--drop-old`, a contract is left out if all of its periods have ended before DATE, and its
 `paid` in the next book is at least its promise. It's then forgotten, along with any overpayment,

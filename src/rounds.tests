@@ -6,6 +6,7 @@ import ./books { Amount, Book, Contract, Money, Name }
 import ./days { promised }
 import ./plans { close, plan }
 import ./samples { contract, march, receipt }
+import ./settlements { Payment }
 import ./worlds { World, closed_world, crowded_world, day_count, partway_world }
 
 // A contract's payments on this date don't go through.
@@ -25,25 +26,22 @@ fn add_to_paid(edit book: Book, id: Name, amount: Money) {
 
 // Makes the payments before `date` from one plan, and closes those days.
 fn Bank.do_round(edit self, date: Date, failures: [Failure] = [], drop_old: Bool = false) {
-  var failed = List<Failure>()
+  var failed = List<Text>(), sent = List<Payment>()
   for settlement in plan(@book).flat_map(s => s.settlements).filter(s => s.date < date) {
     for payment in settlement.payments {
-      failure = Failure { id: payment.contract, date: settlement.date }
-      if failures.has(failure) {
-        failed.push(failure)
+      if failures.has(Failure { id: payment.contract, date: settlement.date }) {
+        failed.push(payment.contract)
       } else {
-        add_to_paid(edit @truth, payment.contract, payment.amount)
+        sent.push(payment)
       }
     }
   }
 
-  // As NOTES.md advises, each day that had a failure is closed on its own.
-  for day in Set.of(failed.map(failure => failure.date)).keys().sorted() {
-    ids: List<Text> = failed.filter(failure => failure.date == day).map(failure => failure.id)
-    @book = close(close(@book, day), day.plus_days(1) else date, ids)
+  @book = close(@book, date, failed, drop_old)
+  for payment in sent {
+    add_to_paid(edit @truth, payment.contract, payment.amount)
+    if failed.has(payment.contract) { add_to_paid(edit @book, payment.contract, payment.amount) }
   }
-
-  @book = close(@book, date, drop_old: drop_old)
 }
 
 // A bank on 5 March, which expects 100.00 on each of these days and has paid nothing yet.
