@@ -797,3 +797,45 @@ test "--drop-old keeps refunds and names, with --failed or on the book's today" 
       == CommandResult { stdout: same_day }
   })
 }
+
+// The mill's 100.00 was paid on the 5th, and has bounced since that day was closed.
+const paid_flour: Text = one_line(`
+  {"receipts":[
+    {"merchant":"bakery","network":"visa","date":"2027-03-06","amount":100.00},
+    {"merchant":"bakery","network":"visa","date":"2027-03-12","amount":100.00}
+  ],"contracts":[
+    {"id":"flour-2","merchant":"bakery","payee":"Mill","registered":"2027-01-10",
+      "promise":{"fixed":100.00},"networks":["visa"],
+      "dates":[{"from":"2027-03-01","through":"2027-03-31"}],"paid":100.00}
+  ],"refunds":[],"today":"2027-03-06","closed_before":"2027-03-06"}
+  `)
+
+const flour_has_no_payment: Text = "contract flour-2 has no payment in the days being closed. "
+  + `A failure on a closed day is taken off "paid"`
+
+test "--failed is refused for a payment on a day that's already closed" with scenarios {
+  with_tool(() => {
+    expect run_command("--close 2027-03-07 --failed flour-2", input: paid_flour)
+      == refused(flour_has_no_payment)
+  })
+}
+
+test "so it is for one that's still to come, even beside an id that has one" with scenarios {
+  book = `
+    {"today":"2027-03-05","receipts":[
+      {"merchant":"bakery","network":"visa","date":"2027-03-05","amount":100.00},
+      {"merchant":"bakery","network":"visa","date":"2027-03-12","amount":100.00}
+    ],"contracts":[
+      {"id":"loan-7","merchant":"bakery","payee":"Lender","registered":"2027-01-10",
+        "promise":{"percent":50.0000},"networks":["visa"],
+        "dates":[{"from":"2027-03-01","through":"2027-03-31"}],"paid":0.00},
+      {"id":"flour-2","merchant":"bakery","payee":"Mill","registered":"2027-02-01",
+        "promise":{"fixed":100.00},"networks":["visa"],
+        "dates":[{"from":"2027-03-12","through":"2027-03-31"}],"paid":0.00}
+    ]}
+    `
+  with_tool(() => {
+    expect run_command("--close 2027-03-12 --failed loan-7 --failed flour-2", input: book)
+      == refused(flour_has_no_payment)
+  })
+}
