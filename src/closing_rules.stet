@@ -117,6 +117,24 @@ pub proof fn steps_make_no_difference(book: Book, first: Date, last: Date) {
   }
 }
 
+// Each contract that's named as failed is in the next book, with less in `paid` than it would have
+// had if nothing had failed.
+pub proof fn no_failure_is_ignored(book: Book, date: Date, failed: [Text], drop_old: Bool) {
+  claim if plan(book) returns _
+      and close(book, date, []) returns usual
+      and close(book, date, failed, drop_old) returns next {
+    every id in failed { is_paid_less(id, next, usual) }
+  }
+}
+
+spec fn is_paid_less(id: Str, next: Book, usual: Book) -> Bool {
+  any now in next.contracts {
+    any was in usual.contracts {
+      now.id == id and was.id == id and (now.paid else 0) < (was.paid else 0)
+    }
+  }
+}
+
 // Dropping takes out just the contracts that have ended and that the usual next book's plan shows
 // no shortfall for, so nobody's debt is forgotten.
 pub proof fn only_settled_contracts_go(book: Book, date: Date, failed: [Text]) {
