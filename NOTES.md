@@ -29,6 +29,8 @@ None.
     just what the closed settlements bore. A promise is only dropped once it's been paid in full.
 12. Dropping old contracts changes no payment's date, network, contract, payee or amount, and
     nothing that a merchant can still promise.
+13. A closing that's accepted never ignores a failed id: that contract's `paid` is less than it
+    would have been.
 
 ## Other rules
 - A percentage is a share of the expected receipts, before refunds.
@@ -60,7 +62,7 @@ None.
   on `today` then ranks above it, so taking up all that a merchant can still promise may leave the
   later one short.
 - A failed payment is made up only from the settlements that its contract names, and is otherwise a
-  shortfall. It's no error to name a contract as failed twice, or one that had no payments.
+  shortfall. It's no error to name a contract as failed twice.
 - A late refund comes out of the earliest settlement in the book, even one that's past but not
   closed. That money has been paid out already, so the refund is never really recovered. It only
   happens if the bank moves `today` on by hand, and closing each day avoids it.
@@ -72,6 +74,7 @@ None.
 - A dropped contract's id may be used again, and until then `--failed` refuses it as unknown.
 - A payment's `rank` counts just the contracts in the book, so it may fall when a senior is dropped.
 - If `--close` is given twice, the last one counts.
-- If closing has several faults, it gives the book's first, then the date's, and then an id's.
+- If closing has several faults, it gives the book's first, then the date's, then the first unknown
+  id, and then the first id with no payment.
 - In JSON, null for `today`, `closed_before`, `paid`, `earned` or either of the book's lists of
   names is the same as leaving it out.

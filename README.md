@@ -108,7 +108,8 @@ still owed money stays,** so that reports go on showing its shortfall. If that's
 way, add it to `paid`, and the next `--drop-old` takes the contract out.
 
 Closing is refused for a book that can't be planned, a DATE before its `today`, or an ID that no
-contract has. A book without `today` can be closed too.
+contract has, or that has no payment in the days being closed. A book without `today` can be closed
+too.
 
 A book with `closed_before` is *closed*. There, a percentage's promise is its `earned` plus its
 shares of the settlements in the book, and a refund that's reported late, with a date before
@@ -214,6 +215,8 @@ src/closing_rules.stet):
   refund.
 - **No cent is lost or counted twice.** Every promise stays the same, and each merchant's refunds on
   each network fall by just what its closed settlements bore.
+- **No failed id is ignored.** Its contract is in the next book, even with `--drop-old`, and has
+  less in `paid` than it would have had if nothing had failed.
 - **Steps make no difference.** With no failed payments, closing twice gives the same book as
   closing once on the later date.
 
@@ -229,7 +232,8 @@ With `--drop-old`, compared with the same closing without it (src/closing_rules.
 `plan` and `close` never overflow or panic. `plan` refuses a book that repeats a contract's id, that
 has `today` and a contract without `paid`, that has a name outside its lists, or that has one of the
 four faults listed for closed books. It accepts every other book in which each merchant's totals
-fit. `close` refuses just what `plan` does, a date before `today`, and an unknown id.
+fit. `close` refuses just what `plan` does, a date before `today`, an unknown id, and a failed id
+that has no payment in those days.
 
 The command plans the book that its JSON reader returned, or closes it with the options that were
 given. If it exits with 0, other than for `--help`, it has printed the whole of the next book, or

@@ -40,8 +40,8 @@ pub fn plan(book: Book) -> List<Statement> fails Refusal {
 }
 
 // Takes the plan's payments before `date` as made, and returns the book that starts on that date.
-// `failed` has the ids of any contracts whose payments didn't go through. `drop_old` leaves out the
-// contracts that have ended and are owed nothing.
+// `failed` has the ids of any contracts whose payments didn't go through, and each must have one in
+// those days. `drop_old` leaves out the contracts that have ended and are owed nothing.
 pub fn close(book: Book, date: Date, failed: [Text] = [], drop_old: Bool = false) -> Book
     fails Refusal {
   // So all that's proved of `plans.close` holds for callers.

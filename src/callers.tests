@@ -84,5 +84,6 @@ test "a caller can close a book, save the next one, and tell why closing was ref
   expect close(book, next_day, failed: ["a"]).contracts[0].paid == 0
   expect close(book, next_day, drop_old: true) == Book { ..next, contracts: [] }
   expect close(book, next_day, failed: ["b"]) fails Refusal.unknown_contract("b")
+  expect close(next, next_day, failed: ["a"]) fails Refusal.no_payment_to_fail("a")
   expect close(next, payday) fails Refusal.closes_before_today(next_day)
 }

@@ -120,15 +120,26 @@ spec fn is_remainder(rest: [Refund], refunds: [Refund], settlements: [Settlement
     }
 }
 
-spec fn can_close(book: Book, date: Date, failed: [Text]) -> Bool {
+spec fn can_close(book: Book, statements: [Statement], date: Date, failed: [Text]) -> Bool {
   (book.today else date) <= date and every id in failed {
-    any contract in book.contracts { contract.id == id }
+    (any contract in book.contracts { contract.id == id }) and has_payment(id, statements, date)
+  }
+}
+
+// Whether the plan pays anything under this contract before `date`.
+spec fn has_payment(id: Str, statements: [Statement], date: Date) -> Bool {
+  any statement in statements { pays_before(statement, id, date) }
+}
+
+spec fn pays_before(statement: Statement, id: Str, date: Date) -> Bool {
+  any settlement in statement.settlements {
+    settlement.date < date and any payment in settlement.payments { payment.contract == id }
   }
 }
 
 // Takes the plan's payments before `date` as made, and returns the book that starts on that date.
-// `failed` has the ids of any contracts whose payments didn't go through. `drop_old` leaves out the
-// contracts that have ended and are owed nothing.
+// `failed` has the ids of any contracts whose payments didn't go through, and each must have one in
+// those days. `drop_old` leaves out the contracts that have ended and are owed nothing.
 pub fn close(book: Book, date: Date, failed: [Text] = [], drop_old: Bool = false) -> Book {
   claim if succeeds {
     next_book(book, date, failed) returns whole
@@ -139,7 +150,7 @@ pub fn close(book: Book, date: Date, failed: [Text] = [], drop_old: Bool = false
     plan(book) returns statements and is_next(result, book, statements, date, failed)
   }
 
-  claim if plan(book) returns _ { succeeds == can_close(book, date, failed) }
+  claim if plan(book) returns statements { succeeds == can_close(book, statements, date, failed) }
   claim never panics
 
   var next = next_book(book, date, failed)
@@ -172,12 +183,15 @@ fn next_book(book: Book, date: Date, failed: [Text]) -> Book {
     plan(book) returns statements and is_next(result, book, statements, date, failed)
   }
 
-  claim if plan(book) returns _ { succeeds == can_close(book, date, failed) }
+  claim if plan(book) returns statements { succeeds == can_close(book, statements, date, failed) }
   claim never panics
 
   statements = plan(book)
   if book.today is some(today) and date < today { fail Refusal.closes_before_today(today) }
   if first_unknown(failed, book.contracts) is some(id) { fail Refusal.unknown_contract(id) }
+  if first_without_payment(failed, statements, date) is some(id) {
+    fail Refusal.no_payment_to_fail(id)
+  }
 
   Book {
     ..book,
@@ -197,6 +211,38 @@ fn first_unknown(ids: [Text], contracts: [Contract]) -> Text? {
 
   known = Set.of(contracts.map(contract => contract.id))
   ids.first_where(id => not known.has(id))
+}
+
+fn first_without_payment(ids: [Text], statements: [Statement], date: Date) -> Text? {
+  claim (result is none) == every id in ids { has_payment(id, statements, date) }
+
+  if ids.is_empty() { return none }
+  var paid = Set<Text>()
+  for at, statement in statements {
+    invariant every id: Text { paid.has(id) == has_payment(id, statements[..at], date) }
+
+    paid.add_all(ids_paid_before(statement, date))
+  }
+
+  ids.first_where(id => not paid.has(id))
+}
+
+fn ids_paid_before(statement: Statement, date: Date) -> Set<Text> {
+  claim every id: Text { result.has(id) == pays_before(statement, id, date) }
+
+  made = statement.made_before(date)
+  var paid = Set<Text>()
+  for at, settlement in made {
+    invariant every id: Text {
+      paid.has(id) == any done in made[..at] {
+        any payment in done.payments { payment.contract == id }
+      }
+    }
+
+    for payment in settlement.payments { paid.add(payment.contract) }
+  }
+
+  paid
 }
 
 fn next_contracts(

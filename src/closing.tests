@@ -102,11 +102,24 @@ test "the same holds of crowded books, a day at a time" {
   expect carrying >= 10
 }
 
-// The next book is the usual one, but with less in `paid`, all of which is due again.
+// The ids of the contracts whose `paid` goes up if nothing fails.
+fn ids_paid(book: Book, date: Date) -> List<Name> {
+  had = Map.of(book.contracts, listed => (listed.id, listed.paid else 0))
+  moved_on(book, date).contracts.filter(c => c.paid != had[c.id]).map(c => c.id)
+}
+
+// The first id that had no payment is refused. Without any such ids, the next book is the usual
+// one, but with less in `paid`, all of which is due again.
 fn expect_failures_to_be_owed(world: World, day: Day, positions: [u8]) {
   book = world.book()
   date = world.date(max(day, world.today else 0))
-  failed = positions.filter(at => at < book.contracts.size).map(at => "{at}")
+  named = positions.filter(at => at < book.contracts.size).map(at => "{at}")
+  paid = ids_paid(book, date)
+  if named.first_where(id => not paid.has(id)) is some(id) {
+    expect close(book, date, named) fails :no_payment_to_fail(id)
+  }
+
+  failed = named.filter(id => paid.has(id))
   var expected = close(book, date)
   for at, edit listed in expected.contracts {
     if failed.has(listed.id) { listed.paid = book.contracts[at].paid else 0 }
@@ -152,6 +165,26 @@ test "closing is refused for an id that no contract has" {
   book = Book { receipts: [], contracts: [contract("a", :fixed(1))] }
   expect close(book, march(6), failed: ["a", "A"]) fails :unknown_contract("A")
   expect close(book, march(6), failed: [""]) fails :unknown_contract("")
+}
+
+test "closing is refused for the first failed id with no payment in those days, after all else" {
+  book = Book {
+    today: march(5),
+    receipts: [receipt(4, 100), receipt(5, 100), receipt(6, 100)],
+    contracts: [
+      contract("past", :fixed(1), through: 4),
+      contract("today", :fixed(100)),
+      contract("crowded out", :percent(50), through: 5),
+      contract("tomorrow", :fixed(1)),
+    ].map(listed => Contract { ..listed, paid: 0 }),
+  }
+
+  id: Text = each("past", "crowded out", "tomorrow")
+  failed: List<Text> = ["today", "today", id, "past", "tomorrow"]
+  expect close(book, march(6), failed, drop_old: each(false, true)) fails :no_payment_to_fail(id)
+  expect close(book, march(5), failed) fails :no_payment_to_fail("today")
+  expect close(book, march(6), failed + ["nobody"]) fails :unknown_contract("nobody")
+  expect close(book, march(4), failed) fails :closes_before_today(march(5))
 }
 
 test "closing is refused for a book that can't be planned, or a date that has gone by" {
@@ -230,7 +263,7 @@ test "an ended contract stays if its last payment failed" {
   expect ids_kept(book, 6, failed: ["b"]) == ["b"]
 }
 
-test "an ended contract goes if it was overpaid or earned nothing, even as it's named as failed" {
+test "an ended contract goes if it was overpaid or earned nothing, and can't be named as failed" {
   book = Book {
     receipts: [receipt(5, 100)],
     contracts: [
@@ -239,7 +272,9 @@ test "an ended contract goes if it was overpaid or earned nothing, even as it's 
     ],
   }
 
-  expect ids_kept(book, 6, failed: ["a", "b"]) == []
+  expect ids_kept(book, 6) == []
+  expect ids_kept(book, 6, failed: ["a"]) fails :no_payment_to_fail("a")
+  expect ids_kept(book, 6, failed: ["b"]) fails :no_payment_to_fail("b")
   expect close(close(book, march(6), drop_old: true), march(6), failed: [
     "a",
   ]) fails :unknown_contract("a")
@@ -258,7 +293,8 @@ fn Statement.unranked_settlements(self) -> List<Settlement> {
 fn expect_dropping_to_hold(world: World, day: Day, positions: [u8]) {
   book = world.book()
   date = world.date(max(day, world.today else 0))
-  failed = positions.filter(at => at < book.contracts.size).map(at => "{at}")
+  paid = ids_paid(book, date)
+  failed = positions.map(at => "{at}").filter(id => paid.has(id))
   whole = close(book, date, failed)
   next = close(book, date, failed, drop_old: true)
 

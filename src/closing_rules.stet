@@ -125,6 +125,15 @@ pub proof fn no_failure_is_ignored(book: Book, date: Date, failed: [Text], drop_
       and close(book, date, failed, drop_old) returns next {
     every id in failed { is_paid_less(id, next, usual) }
   }
+
+  if plan(book) returns statements
+      and close(book, date, []) returns usual
+      and close(book, date, failed) returns whole
+      and close(book, date, failed, drop_old) returns next {
+    prove every id in failed { is_paid_less(id, next, usual) } by {
+      failure_counts(id, whole, usual, book, statements, date, failed)
+    }
+  }
 }
 
 spec fn is_paid_less(id: Str, next: Book, usual: Book) -> Bool {

@@ -25,6 +25,7 @@ pub type Refusal =
   | promise_too_large(id: Name)
   | closes_before_today(today: Date)
   | unknown_contract(id: Text)
+  | no_payment_to_fail(id: Text)
 
 pub Refusal is Shown {
   fn text(self) -> Text {
@@ -42,6 +43,8 @@ pub Refusal is Shown {
       :promise_too_large(id) => "the promise of contract {id} comes to too large an amount"
       :closes_before_today(today) => "the date to close is before the book's today, {today}"
       :unknown_contract(id) => "no contract has the id {id}"
+      :no_payment_to_fail(id) => "contract {id} has no payment in the days being closed. "
+        + "A failure on a closed day is taken off \"paid\""
     }
   }
 }
