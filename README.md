@@ -68,7 +68,8 @@ payment in each settlement that it names, so 1,000 of those times 3,650 took 1.4
 2. Close it with `--close DATE`, where DATE is the first day that's still to come. That takes the
    plan's payments before DATE as made, and prints the next book as one line of JSON. Add
    `--failed ID` for each contract that had any payment fail, and `--drop-old` to leave out the
-   contracts that have ended and are owed nothing.
+   contracts that have ended and are owed nothing. **Keep each day's book,** as it was given to
+   `--close`.
 3. If some of a failed contract's payments did go through, add them to its `paid` in that book.
 4. Add whatever is new to that book. Do this after closing, since closing works out the payments
    again from the book that it's given. A new percentage needs `"earned": 0` as well as `"paid": 0`.
@@ -100,6 +101,16 @@ paid. So closing those days one at a time would record payments that were never 
 lender is sent 50.00 on each of the 5th and the 6th, and the first fails. Close to the 7th with
 `--failed`, and add the second 50.00 to `paid`. Closing to the 6th first would put the arrears in
 the 6th's payment, and then record 100.00 as paid.
+
+**`--failed` never reaches a closed day.** If a payment bounces after its day is closed, take it off
+the contract's `paid` by hand. Do that with whatever else is new, after closing, and never between
+paying and closing. Don't name the contract with `--failed` for it. That's refused if it has no
+payment in the days being closed, and otherwise undoes those payments instead.
+
+If `--drop-old` has taken that contract out, put it back first. Close the last book that had it
+again, to the same DATE but without `--drop-old`, and copy the contract from what that prints. Give
+it a new id if its own has been used again. Its periods have ended, so the plan shows what it's owed
+as a shortfall.
 
 With `--drop-old`, a contract is left out if all of its periods have ended before DATE, and its
 `paid` in the next book is at least its promise. It's then forgotten, along with any overpayment,

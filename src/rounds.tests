@@ -12,8 +12,13 @@ import ./worlds { World, closed_world, crowded_world, day_count, partway_world }
 // A contract's payments on this date don't go through.
 data Failure { id: Name, date: Date }
 
+// A day's book, and the date that it was closed to.
+data Closing { book: Book, date: Date }
+
 type Bank {
   book: Book,
+  kept: List<Closing> = [],
+  sent: List<Payment> = [],  // the payments that went through
   truth: Book,  // This is never closed, and each `paid` is what the payee has really had.
 }
 
@@ -37,11 +42,29 @@ fn Bank.do_round(edit self, date: Date, failures: [Failure] = [], drop_old: Bool
     }
   }
 
+  @kept.push(Closing { book: @book, date })
   @book = close(@book, date, failed, drop_old)
   for payment in sent {
     add_to_paid(edit @truth, payment.contract, payment.amount)
     if failed.has(payment.contract) { add_to_paid(edit @book, payment.contract, payment.amount) }
   }
+
+  @sent.append(sent)
+}
+
+fn has_contract(book: Book, id: Name) -> Bool { book.contracts.any(listed => listed.id == id) }
+
+// One of the payments that were sent bounces, after its day is closed.
+fn Bank.correct_bounce(edit self, at: Int) {
+  payment = @sent.remove(at)
+  id = payment.contract
+  if not has_contract(@book, id) {
+    last = @kept.last_where(day => has_contract(day.book, id)) else panic("it was paid")
+    @book.contracts.append(close(last.book, last.date).contracts.filter(c => c.id == id))
+  }
+
+  add_to_paid(edit @book, id, -payment.amount)
+  add_to_paid(edit @truth, id, -payment.amount)
 }
 
 // A bank on 5 March, which expects 100.00 on each of these days and has paid nothing yet.
@@ -68,6 +91,22 @@ test "catching up after a failure credits the payee that got the money" {
   var bank = bank_with([5, 6, 12], [contract("a", :fixed(100)), contract("b", :fixed(100))])
   bank.do_round(march(7), [Failure { id: "a", date: march(5) }])
   expect bank.standings() == [(0, 100, 0), (100, 0, 0)]
+}
+
+test "a payment that bounces after its day is closed is made up" {
+  var bank = bank_with([5, 6, 12], [contract("flour", :fixed(100))])
+  bank.do_round(march(6))
+  bank.do_round(march(7))
+  bank.correct_bounce(0)
+  expect bank.standings() == [(0, 100, 0)]
+}
+
+test "it's a shortfall if its contract had been dropped" {
+  var bank = bank_with([5, 6, 12], [contract("loan", :percent(50), through: 6)])
+  for day in 6..=8 { bank.do_round(march(day), drop_old: true) }
+  expect bank.book.contracts == []
+  bank.correct_bounce(0)
+  expect bank.standings() == [(50, 0, 50)]
 }
 
 // The book has each contract's true promise, and just what its payee has had. It only lacks one
@@ -102,6 +141,10 @@ fn expect_books_to_stay_true(world: World, edit rng: random.Rng) {
     if rng.chance(0.4) { continue }
     failures = random_failures(world, bank.book.contracts.map(listed => listed.id), edit rng)
     bank.do_round(world.date(day), failures, drop_old: rng.chance(0.5))
+    if not bank.sent.is_empty() and rng.chance(0.5) {
+      bank.correct_bounce(rng.below(bank.sent.size))
+    }
+
     bank.expect_true_book()
   }
 }
