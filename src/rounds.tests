@@ -67,6 +67,13 @@ fn Bank.correct_bounce(edit self, at: Int) {
   add_to_paid(edit @truth, id, -payment.amount)
 }
 
+fn Bank.add_contract(edit self, signed: Contract) {
+  var listed = Contract { ..signed, paid: 0, earned: none }
+  if listed.promise is :percent(_) and @book.closed_before is not none { listed.earned = 0 }
+  @book.contracts.push(listed)
+  @truth.contracts.push(Contract { ..listed, earned: none })
+}
+
 // A bank on 5 March, which expects 100.00 on each of these days and has paid nothing yet.
 fn bank_with(days: [Int], contracts: [Contract]) -> Bank {
   Bank(Book {
@@ -107,6 +114,14 @@ test "it's a shortfall if its contract had been dropped" {
   expect bank.book.contracts == []
   bank.correct_bounce(0)
   expect bank.standings() == [(50, 0, 50)]
+}
+
+test "a percentage that reaches the bank late keeps its share of the closed days" {
+  var bank = bank_with([5, 12], [])
+  bank.do_round(march(6))
+  bank.add_contract(contract("loan", :percent(50), registered: 5))
+  expect bank.standings() == [(0, 100, 0)]
+  expect plan(bank.book)[0].can_promise() == 0
 }
 
 // The book has each contract's true promise, and just what its payee has had. It only lacks one
