@@ -7,7 +7,9 @@ import ./days { promised }
 import ./plans { close, plan }
 import ./samples { contract, march, receipt }
 import ./settlements { Payment }
-import ./worlds { World, closed_world, crowded_world, day_count, partway_world }
+import ./worlds {
+  Terms, World, closed_world, crowded_world, day_count, partway_world, random_terms,
+}
 
 // A contract's payments on this date don't go through.
 data Failure { id: Name, date: Date }
@@ -160,6 +162,9 @@ fn expect_books_to_stay_true(world: World, edit rng: random.Rng) {
       bank.correct_bounce(rng.below(bank.sent.size))
     }
 
+    // It may have been registered on any day, whether or not that's closed.
+    terms = Terms { ..random_terms(edit rng), registered: rng.below(day_count) }
+    bank.add_contract(world.contract(terms, "new on day {day}"))
     bank.expect_true_book()
   }
 }
