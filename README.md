@@ -72,7 +72,8 @@ payment in each settlement that it names, so 1,000 of those times 3,650 took 1.4
    `--close`.
 3. If some of a failed contract's payments did go through, add them to its `paid` in that book.
 4. Add whatever is new to that book. Do this after closing, since closing works out the payments
-   again from the book that it's given. A new percentage needs `"earned": 0` as well as `"paid": 0`.
+   again from the book that it's given. A new contract needs `"paid": 0`, and a new percentage also
+   needs `earned`, which is its shares of the closed settlements that it could have drawn on.
 
 In [examples/loan.json](examples/loan.json) it's 5 March. A lender has 50% of 100.00 on each of the
 5th, the 12th and the 19th, and the 12th is wholly refunded.
@@ -111,6 +112,14 @@ If `--drop-old` has taken that contract out, put it back first. Close the last b
 again, to the same DATE but without `--drop-old`, and copy the contract from what that prints. Give
 it a new id if its own has been used again. Its periods have ended, so the plan shows what it's owed
 as a shortfall.
+
+**A percentage that reaches the bank late has already earned something.** It could have drawn on its
+merchant's settlements on the dates and networks that it names, from its registration on. The closed
+ones' receipts are gone from the book, so look each up in the kept book that closed it. Take the
+percentage of each settlement before refunds, rounded down to the cent, and add those up. If there
+are none, `earned` is 0. Say that the book is closed to the 6th, and 50% then arrives that was
+registered on the 5th, when 100.00 settled. It needs `"earned": 50.00`, which it then gets as
+arrears.
 
 With `--drop-old`, a contract is left out if all of its periods have ended before DATE, and its
 `paid` in the next book is at least its promise. It's then forgotten, along with any overpayment,

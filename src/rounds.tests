@@ -71,7 +71,11 @@ fn Bank.correct_bounce(edit self, at: Int) {
 
 fn Bank.add_contract(edit self, signed: Contract) {
   var listed = Contract { ..signed, paid: 0, earned: none }
-  if listed.promise is :percent(_) and @book.closed_before is not none { listed.earned = 0 }
+  if listed.promise is :percent(_) and @book.closed_before is not none {
+    closed = @kept.flat_map(day => day.book.receipts.filter(r => r.date < day.date))
+    listed.earned = Money.units(promised(listed, Book { receipts: closed }))
+  }
+
   @book.contracts.push(listed)
   @truth.contracts.push(Contract { ..listed, earned: none })
 }
