@@ -2,7 +2,7 @@
 // happened. That round is only given in words, so `Bank`'s steps have to change with them.
 import random
 import time { Date }
-import ./books { Amount, Book, Contract, Money, Name }
+import ./books { Amount, Book, Contract, Money, Name, Receipt }
 import ./days { promised }
 import ./plans { close, plan }
 import ./samples { contract, march, receipt }
@@ -13,6 +13,14 @@ import ./worlds {
 
 // A contract's payments on this date don't go through.
 data Failure { id: Name, date: Date }
+
+// A receipt that doesn't arrive as it was expected, but is postponed or has another amount.
+data Surprise { expected: Receipt, actual: Receipt }
+
+fn correct_receipt(edit book: Book, surprise: Surprise) {
+  at = book.receipts.find(surprise.expected) else panic("it was expected")
+  book.receipts[at] = surprise.actual
+}
 
 // A day's book, and the date that it was closed to.
 data Closing { book: Book, date: Date }
@@ -32,7 +40,15 @@ fn add_to_paid(edit book: Book, id: Name, amount: Money) {
 }
 
 // Makes the payments before `date` from one plan, and closes those days.
-fn Bank.do_round(edit self, date: Date, failures: [Failure] = [], drop_old: Bool = false) {
+fn Bank.do_round(
+  edit self,
+  date: Date,
+  failures: [Failure] = [],
+  surprises: [Surprise] = [],
+  drop_old: Bool = false,
+) {
+  for surprise in surprises { correct_receipt(edit @truth, surprise) }
+
   var failed = List<Text>(), sent = List<Payment>()
   for settlement in plan(@book).flat_map(s => s.settlements).filter(s => s.date < date) {
     for payment in settlement.payments {
@@ -52,6 +68,9 @@ fn Bank.do_round(edit self, date: Date, failures: [Failure] = [], drop_old: Bool
   }
 
   @sent.append(sent)
+
+  // README.md only has the bank change its book after closing.
+  @book.receipts.append(surprises.map(s => s.actual).filter(actual => actual.date >= date))
 }
 
 fn has_contract(book: Book, id: Name) -> Bool { book.contracts.any(listed => listed.id == id) }
@@ -128,6 +147,14 @@ test "a percentage that reaches the bank late keeps its share of the closed days
   bank.add_contract(contract("loan", :percent(50), registered: 5))
   expect bank.standings() == [(0, 100, 0)]
   expect plan(bank.book)[0].can_promise() == 0
+}
+
+test "a postponed settlement earns a percentage once" {
+  var bank = bank_with([5], [contract("loan", :percent(50))])
+  held_back = Surprise { expected: receipt(5, 100), actual: receipt(8, 100) }
+  bank.do_round(march(6), [Failure { id: "loan", date: march(5) }], [held_back])
+  expect bank.standings() == [(0, 50, 0)]
+  expect plan(bank.book)[0].can_promise() == 50
 }
 
 // The book has each contract's true promise, and just what its payee has had. It only lacks one
