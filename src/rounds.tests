@@ -182,13 +182,31 @@ fn random_failures(world: World, ids: [Name], edit rng: random.Rng) -> List<Fail
   failures
 }
 
+// Some of the receipts that were to come before `date` come later, or with another amount.
+fn random_surprises(world: World, book: Book, date: Date, edit rng: random.Rng) -> List<Surprise> {
+  var surprises = List<Surprise>()
+  for expected in book.receipts.filter(r => (book.today else r.date) <= r.date < date) {
+    if rng.chance(0.75) { continue }
+    actual = Receipt {
+      ..expected,
+      date: max(expected.date, world.date(rng.below(day_count))),
+      amount: if rng.chance(0.5) { expected.amount } else { Money.units(rng.below(60)) },
+    }
+
+    surprises.push(Surprise { expected, actual })
+  }
+
+  surprises
+}
+
 // Goes through the world's days in rounds of one or more.
 fn expect_books_to_stay_true(world: World, edit rng: random.Rng) {
   var bank = Bank(world.book())
   for day in (world.today else 0)..day_count {
     if rng.chance(0.4) { continue }
     failures = random_failures(world, bank.book.contracts.map(listed => listed.id), edit rng)
-    bank.do_round(world.date(day), failures, drop_old: rng.chance(0.5))
+    surprises = random_surprises(world, bank.book, world.date(day), edit rng)
+    bank.do_round(world.date(day), failures, surprises, drop_old: rng.chance(0.5))
     if not bank.sent.is_empty() and rng.chance(0.5) {
       bank.correct_bounce(rng.below(bank.sent.size))
     }
