@@ -64,14 +64,15 @@ payment in each settlement that it names, so 1,000 of those times 3,650 took 1.4
 
 ## The daily round
 
-1. Plan the book, and make the day's payments.
-2. Close it with `--close DATE`, where DATE is the first day that's still to come. That takes the
+1. Correct the day's receipts to what really arrived, and move a postponed one to its new date.
+2. Plan the book, and make the day's payments.
+3. Close it with `--close DATE`, where DATE is the first day that's still to come. That takes the
    plan's payments before DATE as made, and prints the next book as one line of JSON. Add
    `--failed ID` for each contract that had any payment fail, and `--drop-old` to leave out the
    contracts that have ended and are owed nothing. **Keep each day's book,** as it was given to
    `--close`.
-3. If some of a failed contract's payments did go through, add them to its `paid` in that book.
-4. Add whatever is new to that book. Do this after closing, since closing works out the payments
+4. If some of a failed contract's payments did go through, add them to its `paid` in that book.
+5. Add whatever is new to that book. Do this after closing, since closing works out the payments
    again from the book that it's given. A new contract needs `"paid": 0`, and a new percentage also
    needs `earned`, which is its shares of the closed settlements that it could have drawn on.
 
@@ -91,6 +92,11 @@ In the next book:
 - The refunds before DATE are gone too. What the closed settlements didn't bear becomes one refund
   for each merchant and network, dated DATE. These come first, by merchant and then network.
 - All else stays as it was listed.
+
+**Closing takes every receipt before DATE as having arrived,** even with `--failed`, which is why
+the round begins by correcting them. A postponed receipt that was closed, and then added again on
+its new date, would earn a percentage twice. Once it's been moved, the day has no payment out of it,
+so there's no failure to name.
 
 `--failed ID` may be repeated. It takes all of that contract's payments in those days as having gone
 to the merchant. The contract's `paid` doesn't rise, so the next plan makes it up as arrears, where

@@ -39,7 +39,7 @@ fn add_to_paid(edit book: Book, id: Name, amount: Money) {
   listed.paid = (listed.paid else 0) + amount
 }
 
-// Makes the payments before `date` from one plan, and closes those days.
+// Corrects the receipts before `date`, makes their payments from one plan, and closes those days.
 fn Bank.do_round(
   edit self,
   date: Date,
@@ -47,7 +47,10 @@ fn Bank.do_round(
   surprises: [Surprise] = [],
   drop_old: Bool = false,
 ) {
-  for surprise in surprises { correct_receipt(edit @truth, surprise) }
+  for surprise in surprises {
+    correct_receipt(edit @book, surprise)
+    correct_receipt(edit @truth, surprise)
+  }
 
   var failed = List<Text>(), sent = List<Payment>()
   for settlement in plan(@book).flat_map(s => s.settlements).filter(s => s.date < date) {
@@ -68,9 +71,6 @@ fn Bank.do_round(
   }
 
   @sent.append(sent)
-
-  // README.md only has the bank change its book after closing.
-  @book.receipts.append(surprises.map(s => s.actual).filter(actual => actual.date >= date))
 }
 
 fn has_contract(book: Book, id: Name) -> Bool { book.contracts.any(listed => listed.id == id) }
