@@ -839,3 +839,52 @@ test "so it is for one that's still to come, even beside an id that has one" wit
       == refused(flour_has_no_payment)
   })
 }
+
+const padded: Str = "can't begin or end with white space or a format character"
+
+test "a padded id or payee is refused, with its field" with scenarios {
+  twin = `
+    {"id":"flour-2 ","merchant":"bakery","payee":"Mill","registered":"2027-01-10",
+      "promise":{"fixed":100.00},"networks":["visa"],
+      "dates":[{"from":"2027-03-01","through":"2027-03-31"}],"paid":0.00}
+    `
+  with_tool(() => {
+    expect run_command("", input: with_entry(paid_flour, next: "refunds", twin))
+      == refused("\"contracts[1].id\": {padded}")
+    expect run_command(each("", "--close 2027-03-07"), input: paid_flour.replace("Mill", `\u200e`))
+      == refused("\"contracts[0].payee\": {padded}")
+  })
+}
+
+test "the same characters are allowed inside a name, and a cent is a failure" with scenarios {
+  book = `
+    {"today":"2027-03-05","receipts":[
+      {"merchant":"bakery","network":"visa","date":"2027-03-05","amount":100.00},
+      {"merchant":"bakery","network":"visa","date":"2027-03-12","amount":100.00}
+    ],"contracts":[
+      {"id":"loan-7","merchant":"bakery","payee":"Lender","registered":"2027-01-10",
+        "promise":{"fixed":99.99},"networks":["visa"],
+        "dates":[{"from":"2027-03-01","through":"2027-03-31"}],"paid":0.00},
+      {"id":"flour 2","merchant":"bakery","payee":"Old Mill\u200cworks","registered":"2027-02-01",
+        "promise":{"fixed":100.00},"networks":["visa"],
+        "dates":[{"from":"2027-03-01","through":"2027-03-31"}],"paid":0.00}
+    ]}
+    `
+  next = one_line(`
+    {"receipts":[
+      {"merchant":"bakery","network":"visa","date":"2027-03-12","amount":100.00}
+    ],"contracts":[
+      {"id":"loan-7","merchant":"bakery","payee":"Lender","registered":"2027-01-10",
+        "promise":{"fixed":99.99},"networks":["visa"],
+        "dates":[{"from":"2027-03-01","through":"2027-03-31"}],"paid":99.99},
+      {"id":"flour 2","merchant":"bakery","payee":"Old Mill\u200cworks","registered":"2027-02-01",
+        "promise":{"fixed":100.00},"networks":["visa"],
+        "dates":[{"from":"2027-03-01","through":"2027-03-31"}],"paid":0.00}
+    ],"refunds":[],"today":"2027-03-06","closed_before":"2027-03-06"}
+    `)
+
+  with_tool(() => {
+    expect run_command("--close 2027-03-06 --failed 'flour 2' --failed 'flour 2'", input: book)
+      == CommandResult { stdout: next.replace(`\u200c`, "\u{200C}") }
+  })
+}
