@@ -1,3 +1,4 @@
+import unicode
 import ./samples { contract, march, period, receipt, refund }
 
 const book_json: Str = `
@@ -44,6 +45,62 @@ test "so is a bad today or paid" {
   expect refusal(`"refunds"`, `"today": "2027-02-30", "refunds"`)
     == "today: must be a date, such as 2026-01-02"
   expect refusal(`"promise"`, `"paid": -0.01, "promise"`) == "contracts[0].paid: can't be negative"
+}
+
+// Unicode's white space and format characters.
+fn padding_chars() -> List<Char> {
+  var chars = List<Char>()
+  for property in ["White_Space", "Cf"] {
+    ranges = unicode.property_ranges(property) else panic("Unicode has that property")
+    for range in ranges.chunks(2) {
+      for code in range[0]..=range[1] { chars.push(Char.of(u32(code)) else panic("it's a Char")) }
+    }
+  }
+
+  chars
+}
+
+test "a name may begin or end with any character but those, and have any inside it" {
+  padding = Set.of(padding_chars())
+  for code in 0..=0x10FFFF {
+    char = Char.of(u32(code)) else continue
+    for name in ["{char}", "{char}a", "a{char}"] {
+      expect (Name.of(name) is none) == padding.has(char)
+    }
+
+    expect Name.of("a{char}a") is not none
+  }
+}
+
+// A closed book with every field that holds a name. Each name is its own place.
+const book_of_places: Str = `
+  {
+    "today": "2027-03-05", "closed_before": "2027-03-05",
+    "merchants": ["shop", "merchants[1]"], "networks": ["visa", "networks[1]"],
+    "receipts": [{"merchant": "receipts[0].merchant", "network": "receipts[0].network",
+      "date": "2027-03-05", "amount": 1}],
+    "refunds": [{"merchant": "refunds[0].merchant", "network": "refunds[0].network",
+      "date": "2027-03-05", "amount": 1}],
+    "contracts": [{
+      "id": "contracts[0].id", "merchant": "contracts[0].merchant", "payee": "contracts[0].payee",
+      "registered": "2027-03-01", "promise": {"fixed": 1}, "paid": 0,
+      "networks": ["visa", "contracts[0].networks[1]"],
+      "dates": [{"from": "2027-03-02", "through": "2027-03-31"}]
+    }]
+  }
+  `
+
+test "a padded name is refused in every field, with its place" {
+  places = book_of_places.split('"').filter(part => part.contains("[0]") or part.contains("[1]"))
+  expect places.size == 10
+  for place in places {
+    for char in padding_chars() {
+      for name in ["{char}{place}", "{place}{char}"] {
+        book = book_of_places.replace("\"{place}\"", json.encode(name))
+        expect Book.from_json(book) fails json.Error(error) and error.path == place
+      }
+    }
+  }
 }
 
 test "a contract reaches only its networks and periods, including both ends" {
