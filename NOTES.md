@@ -31,6 +31,8 @@ None.
     nothing that a merchant can still promise.
 13. A closing that's accepted never ignores a failed id: that contract's `paid` is less than it
     would have been.
+14. No accepted book has an id, merchant, payee or network that begins or ends with Unicode white
+    space or a format character (category Cf).
 
 ## Other rules
 - A percentage is a share of the expected receipts, before refunds.

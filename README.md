@@ -43,6 +43,9 @@ A book has `receipts`, and may have `contracts`, `refunds`, `today`, `merchants`
 
 - Amounts are in one currency, with at most two decimal places, and can't be negative. One
   merchant's receipts, and its refunds, may each add up to 2^63 - 1 cents.
+- An id, merchant, payee or network can't be blank, or begin or end with Unicode white space or a
+  format character (category Cf), such as U+200E. That goes for the lists of names too, and for a
+  book that was closed by an earlier version. Inside a name, those characters are allowed.
 - A contract's `promise` is `{"fixed": AMOUNT}` or `{"percent": 0 to 100}`, with up to four places.
   Its `dates` are one or more periods, which include both ends.
 - `today` is a date. A settlement before it is past: it isn't listed, pays nobody and can't be
@@ -155,6 +158,8 @@ The bank can still move on by hand, by adding the payments before the new day to
   is paid out and offered. A missing `paid` counts as 0, so **a contract can be paid again**.
 - **Without `merchants` or `networks`,** a misspelled name is just another name. A contract for 100%
   of `Visa`, where the receipts say `visa`, is due nothing, and its money is offered again.
+- **Other names that look alike are still different.** `flour-2` is another id than `Flour-2`, or
+  than one with a Cyrillic `о` or an invisible character inside it, so each of them is paid.
 - **In any book,** `today`, `paid`, `earned` and the entries are taken at their word. A receipt
   that's listed twice counts twice. Dropping a past receipt by hand shrinks a percentage's promise,
   and moves its refunds to later settlements. A late refund that's dated before a past settlement
@@ -277,6 +282,8 @@ The proofs take the claims of Stet's own libraries as given, and don't cover run
 - **Reading a book,** from a file or from standard input, by examples and generated books. That
   includes the next book, since the command's reader is stricter than the proof's. The options, and
   the refusals' messages and exit codes, are tested by examples.
+- **Which names count as padded.** Every character is tried at each end of a name and inside it, and
+  each of those that pad is tried in every field.
 - **That a refusal gives the name that's at fault,** and that the lists of names change nothing
   else, on generated books.
 - **That closing in steps with `--drop-old` gives the same book as at once,** on generated books.
@@ -289,4 +296,6 @@ hands out one cent at a time. They have fractional percentages, and six dates th
 in the calendar, but only small amounts. Large ones are tested by examples. Their next books are
 compared with ones that are worked out a day at a time.
 
-The ranges of amounts, percentages and dates are checked at run time, as a book is read.
+The ranges of amounts, percentages and dates, and that no name is blank or padded, are checked at
+run time, as a book is read or a caller builds one. For text from outside, `Name.of(text)` returns
+none if it can't be a name.

@@ -1,11 +1,22 @@
 // What the bank supplies: expected receipts, refunds, and the contracts that claim the receipts.
 import json { Json }
 import time { Date }
+import unicode
 
 pub type Money = Decimal(2)
 pub type Amount = Money where it >= 0, "can't be negative"
 pub type Percent = Decimal(4) where 0 <= it <= 100
-pub type Name = Text where not it.is_blank(), "can't be blank"
+
+// Padding can't be seen, so it would let one id or payee pass for two.
+pub type Name = Text
+  where not it.is_blank(), "can't be blank",
+    not is_padded(it), "can't begin or end with white space or a format character"
+
+fn is_padded(text: Str) -> Bool {
+  var rest = text
+  ends = [rest.next_char(), rest.next_back()]
+  ends.any(end => end is some(c) and (c.is_space() or unicode.category(c) == :format))
+}
 
 // Money that a card network is expected to settle to a merchant on one date.
 pub data Receipt { merchant: Name, network: Name, date: Date, amount: Amount }
