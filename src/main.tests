@@ -888,3 +888,79 @@ test "the same characters are allowed inside a name, and a cent is a failure" wi
       == CommandResult { stdout: next.replace(`\u200c`, "\u{200C}") }
   })
 }
+
+// A closed book with one receipt of 100.00, on this date, and a lender's 50% of March.
+fn half_of_march(receipt_on: Str, registered: Str, earned: Str) -> Text {
+  one_line(`
+    {"receipts":[{"merchant":"bakery","network":"visa","date":"DATE","amount":100.00}],
+    "contracts":[
+      {"id":"loan-7","merchant":"bakery","payee":"Lender","registered":"REGISTERED",
+        "promise":{"percent":50.0000},"networks":["visa"],
+        "dates":[{"from":"2027-03-01","through":"2027-03-31"}],"paid":0.00,"earned":EARNED}
+    ],"refunds":[],"today":"2027-03-06","closed_before":"2027-03-06"}
+    `)
+    .replace("DATE", receipt_on)
+    .replace("REGISTERED", registered)
+    .replace("EARNED", earned)
+}
+
+test "a late percentage gets what it has earned as arrears" with scenarios {
+  expected = """
+    Merchant           bakery
+    Can still promise  0.00
+
+    Contract  Payee      Due  Covered  Shortfall  Displaced  Replacement
+    loan-7    Lender  100.00   100.00       0.00       0.00         0.00
+
+    Settles     Network  Expected  Refunded  Claimed  Merchant keeps
+    2027-03-12  visa       100.00      0.00   100.00            0.00
+
+    Pay on      Network  Contract  Payee   Amount
+    2027-03-12  visa     loan-7    Lender  100.00
+
+    """
+  expect_tables(half_of_march("2027-03-12", registered: "2027-03-05", earned: "50.00"), expected)
+}
+
+test "a receipt that was moved before closing is shared once" with scenarios {
+  expected = """
+    Merchant           bakery
+    Can still promise  50.00
+
+    Contract  Payee     Due  Covered  Shortfall  Displaced  Replacement
+    loan-7    Lender  50.00    50.00       0.00       0.00         0.00
+
+    Settles     Network  Expected  Refunded  Claimed  Merchant keeps
+    2027-03-08  visa       100.00      0.00    50.00           50.00
+
+    Pay on      Network  Contract  Payee   Amount
+    2027-03-08  visa     loan-7    Lender   50.00
+
+    """
+  expect_tables(half_of_march("2027-03-08", registered: "2027-01-10", earned: "0.00"), expected)
+}
+
+test "two days are closed in one step, and keep an ended contract that failed" with scenarios {
+  book = `
+    {"today":"2027-03-05","receipts":[
+      {"merchant":"bakery","network":"visa","date":"2027-03-05","amount":100.00},
+      {"merchant":"bakery","network":"visa","date":"2027-03-06","amount":100.00}
+    ],"contracts":[
+      {"id":"loan-7","merchant":"bakery","payee":"Lender","registered":"2027-01-10",
+        "promise":{"percent":50.0000},"networks":["visa"],
+        "dates":[{"from":"2027-03-01","through":"2027-03-06"}],"paid":0.00}
+    ]}
+    `
+  next = one_line(`
+    {"receipts":[],"contracts":[
+      {"id":"loan-7","merchant":"bakery","payee":"Lender","registered":"2027-01-10",
+        "promise":{"percent":50.0000},"networks":["visa"],
+        "dates":[{"from":"2027-03-01","through":"2027-03-06"}],"paid":0.00,"earned":100.00}
+    ],"refunds":[],"today":"2027-03-07","closed_before":"2027-03-07"}
+    `)
+
+  with_tool(() => {
+    expect run_command("--close 2027-03-07 --failed loan-7 --drop-old", input: book)
+      == CommandResult { stdout: next }
+  })
+}

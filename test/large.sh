@@ -70,3 +70,7 @@ expect_totals "5880000.00 10080000.00 8400000.00"
 "$PROGRAM" --close 2028-01-01 --drop-old year.json > book.json
 expect_totals "0.00 10080000.00 0.00"
 [ "$(grep -o '"id"' book.json | wc -l)" -eq 3000 ] || { echo "expected 3000 contracts"; exit 1; }
+
+# If each merchant's most senior contract had failed as well, it would lack all of its 6,720.
+"$PROGRAM" --close 2028-01-01 --drop-old $(seq -f '--failed %g-0' 0 2999) year.json > book.json
+expect_totals "0.00 30240000.00 0.00"
