@@ -451,6 +451,5 @@ fn as_refunds(owed: Map<Name, Amount>, merchant: Name, date: Date) -> List<Refun
   }
 
   prove every network: Name { asked_on(all, network) == (owed.get(network) else 0).units }
-  prove all.sum(refund => refund.amount.units) == total_of(owed)
   all.filter(refund => refund.amount > 0)
 }

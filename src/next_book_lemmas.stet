@@ -83,7 +83,6 @@ proof fn promise_stays(
 
   spec closed = statement.closed_by(date)
   spec open = statement.all_settlements()[closed.size..]
-  prove terms(contract) == terms(listed)
   the_open_ones_remain(statement, book, next, date)
 
   // Both promises can be worked out from settlements, and what's earned stands for the closed ones.
@@ -281,7 +280,6 @@ proof fn has_a_source(
     prove is_remainder(own, asked, statement.closed_by(date))
     prove asked_on(own, refund.network) > 0
     prove asked_on(asked, refund.network) > 0
-    prove any source in asked { source.network == refund.network }
   }
 }
 
@@ -363,16 +361,13 @@ proof fn failure_counts(
   if statements.first_where(statement => pays_before(statement, id, date)) is some(own)
       and own.covers.find_where(cover => cover.contract.id == id) is some(rank) {
     has_own_contracts(own, book)
-    prove book.contracts.has(own.contracts()[rank])
     if book.contracts.find_where(contract => contract.id == id) is some(at) {
       spec now = whole.contracts[at]
       is_covered_somewhere(whole, book, statements, date, failed, at)
       is_covered_somewhere(usual, book, statements, date, [], at)
-      prove is_updated(now, own, rank, date, failed)
       prove is_updated(usual.contracts[at], own, rank, date, [])
       pays_something(own, rank, book, date)
       stays_while_owed(now, own, rank, date, failed)
-      prove without_old(whole, date).contracts.has(now)
     }
   }
 }
@@ -391,7 +386,6 @@ proof fn pays_something(statement: Statement, rank: Int, book: Book, date: Date)
     one_cover(statement, rank, statement, other, book)
   }
 
-  prove every settlement in made { settlement.paid_to(rank) >= 0 }
   prove any settlement in made { settlement.paid_to(rank) > 0 }
 }
 
@@ -412,9 +406,10 @@ proof fn stays_while_owed(
   spec listed = statement.covers[rank].contract
   spec rest = statement.settlements[made.size..]
   earlier_come_first(statement.settlements, date)
-  prove statement.settlements == made + rest
   prove every settlement in rest { settlement.paid_to(rank) >= 0 }
   prove total_paid(statement.settlements, rank) > 0
+
+  // Once it has ended, it has no shares to come, so what it has earned is its whole promise.
   if every period in contract.dates { period.through < date } {
     prove every settlement in rest { not listed.reaches(settlement.network, settlement.date) }
     prove opening_pots(rest).sum(pot => share_in(listed, pot)) == 0

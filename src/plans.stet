@@ -405,7 +405,6 @@ fn statement_for(
   }
 
   prove holds_receipts(settlements, receipts)
-  prove bears_refunds(settlements, statement.unrecovered_refunds, refunds)
 
   statement
 }

@@ -34,8 +34,6 @@ proof fn receipts_agree(receipts: [Receipt], first: Date, last: Date) {
   require first <= last
   claim receipts.filter(receipt => receipt.date >= first).filter(receipt => receipt.date >= last)
     == receipts.filter(receipt => receipt.date >= last)
-
-  filters_commute(receipts, receipt => receipt.date >= first, receipt => receipt.date >= last)
 }
 
 // Each has the same promise and the same receipts to come, so it must have earned the same.
@@ -174,9 +172,6 @@ proof fn refunds_agree(steps: Steps) {
   spec at_first = carried_in(steps.middle, steps.book, steps.first)
   spec stepped = carried_in(steps.stepped, steps.middle, steps.last)
   spec direct = carried_in(steps.direct, steps.book, steps.last)
-  prove is_tidy(at_first, steps.first)
-    and is_tidy(stepped, steps.last)
-    and is_tidy(direct, steps.last)
   same_are_kept(at_first, steps.book.refunds, steps.first, steps.last)
   prove steps.stepped.refunds == stepped + kept and steps.direct.refunds == direct + kept
   prove every merchant: Name {
@@ -200,7 +195,6 @@ proof fn same_are_kept(carried: [Refund], refunds: [Refund], first: Date, last: 
   claim (carried + kept).filter(refund => refund.date >= last)
     == refunds.filter(refund => refund.date >= last)
 
-  filter_none(carried, refund => refund.date >= last)
   filters_commute(refunds, refund => refund.date >= first, refund => refund.date >= last)
 }
 
