@@ -3,7 +3,7 @@
 A library that divides merchants' upcoming card settlements among the contracts that claim them, and
 a small command that drives it. Contracts are covered in order of registration. Refunds fall on the
 merchant first and then on the most junior claim, and a contract that loses cover replaces it from
-the other settlements that it names. [NOTES.md](NOTES.md) has the detailed rules and open questions.
+the other settlements that it names. [NOTES.md](NOTES.md) has the detailed rules.
 
 ## The command
 
@@ -74,7 +74,7 @@ payment in each settlement that it names, so 1,000 of those times 3,650 took 1.4
    `--failed ID` for each contract that had any payment fail, and `--drop-old` to leave out the
    contracts that have ended and are owed nothing. **Keep each day's book,** as it was given to
    `--close`.
-4. If some of a failed contract's payments did go through, add them to its `paid` in that book.
+4. If some of a failed contract's payments did go through, add them to its `paid` in the next book.
 5. Add whatever is new to that book. Do this after closing, since closing works out the payments
    again from the book that it's given. A new contract needs `"paid": 0`, and a new percentage also
    needs `earned`, which is its shares of the closed settlements that it could have drawn on.
@@ -164,6 +164,10 @@ The bank can still move on by hand, by adding the payments before the new day to
   that's listed twice counts twice. Dropping a past receipt by hand shrinks a percentage's promise,
   and moves its refunds to later settlements. A late refund that's dated before a past settlement
   that's still in the book is taken to have come out of it, so close rather than move on by hand.
+- **The daily round's steps by hand** are up to the bank. Closing can't tell that a receipt never
+  arrived, that days from one plan are being closed one at a time, or that a new percentage's
+  `earned` is too low. Nor can it tell that `--failed` was meant for a closed day, if the contract
+  also has a payment in the days being closed.
 - **A refund that's sent again still counts twice,** even after its day is closed, since it looks
   just like a late one.
 
@@ -275,6 +279,9 @@ The proofs take the claims of Stet's own libraries as given, and don't cover run
 
 ## What's only tested
 
+- **The daily round,** with its steps by hand. A bank follows it on generated books, catching up on
+  several days, with failed and bounced payments, late contracts, and receipts that are postponed
+  or have another amount. Each `paid` and each promise is compared with what really happened.
 - **The tables.** They're read back for generated books, and every cell is compared with the
   statements. Their layout is tested by examples.
 - **The JSON's field names, and how it spells numbers and dates.** The proof reads the report back
@@ -284,8 +291,8 @@ The proofs take the claims of Stet's own libraries as given, and don't cover run
   the refusals' messages and exit codes, are tested by examples.
 - **Which names count as padded.** Every character is tried at each end of a name and inside it, and
   each of those that pad is tried in every field.
-- **That a refusal gives the name that's at fault,** and that the lists of names change nothing
-  else, on generated books.
+- **That a refusal gives the name that's at fault,** or the first failed id with no payment, and
+  that the lists of names change nothing else, on generated books.
 - **That closing in steps with `--drop-old` gives the same book as at once,** on generated books.
 - **That shortfalls stay the same as the bank moves on,** on generated books.
 - **That the order of receipts and refunds doesn't matter,** and that percentages which add up to
