@@ -83,3 +83,31 @@ pub fn Contract.reaches(self, network: Str, date: Date) -> Bool {
     and @dates.any(period => period.from <= date <= period.through)
     and @networks.any(named => named == network)
 }
+
+// One merchant's entries, in the order in which the book lists them.
+pub spec fn receipts_of(book: Book, merchant: Str) -> [Receipt] {
+  book.receipts.filter(receipt => receipt.merchant == merchant)
+}
+
+pub spec fn refunds_of(book: Book, merchant: Str) -> [Refund] {
+  book.refunds.filter(refund => refund.merchant == merchant)
+}
+
+pub spec fn contracts_of(book: Book, merchant: Str) -> [Contract] {
+  book.contracts.filter(contract => contract.merchant == merchant)
+}
+
+pub spec fn mentions(book: Book, merchant: Str) -> Bool {
+  (any receipt in book.receipts { receipt.merchant == merchant })
+    or (any refund in book.refunds { refund.merchant == merchant })
+    or (any contract in book.contracts { contract.merchant == merchant })
+}
+
+// What was agreed, which stays the same from one day to the next.
+pub spec fn terms(contract: Contract) -> Contract {
+  Contract { ..contract, paid: none, earned: none }
+}
+
+pub spec fn terms_of(contracts: [Contract]) -> [Contract] {
+  contracts.map(contract => terms(contract))
+}

@@ -1,24 +1,8 @@
 // Why `close` keeps its claims, and why none of its sums can overflow.
 part of plans
 
+import ./division { share_in }
 import ./settlements { earlier_come_first }
-
-// What `plan` claims of its result.
-spec fn is_plan_of(statements: [Statement], book: Book) -> Bool {
-  is_consistent(book)
-    and promises_fit(book)
-    and (every statement in statements {
-      is_planned(statement, book)
-        and totals_fit_for(statement.merchant, book)
-        and mentions(book, statement.merchant)
-    })
-    and (every receipt in book.receipts { has_statement(statements, receipt.merchant) })
-    and (every refund in book.refunds { has_statement(statements, refund.merchant) })
-    and (every contract in book.contracts { has_statement(statements, contract.merchant) })
-    and every later in 0..statements.size {
-      every earlier in 0..later { statements[earlier].merchant < statements[later].merchant }
-    }
-}
 
 spec fn is_updated_in(
   contract: Contract,
@@ -150,7 +134,7 @@ proof fn closed_come_first(statement: Statement, today: Date?, date: Date) {
 }
 
 proof fn early_refunds_suffice(statement: Statement, book: Book, date: Date) {
-  spec own = book.refunds.filter(refund => refund.merchant == statement.merchant)
+  spec own = refunds_of(book, statement.merchant)
 
   require is_planned(statement, book),
     totals_fit_for(statement.merchant, book),

@@ -2,6 +2,9 @@
 // are in next_book_lemmas.stet, next_plan_lemmas.stet, step_lemmas.stet and drop_lemmas.stet.
 part of plans
 
+import ./settlements { Payment }
+import ./statements { Cover }
+
 // Closing loses no cent and counts none twice.
 pub proof fn closing_keeps_every_cent(book: Book, date: Date, failed: [Text]) {
   claim if plan(book) returns statements and close(book, date, failed) returns next {
@@ -24,14 +27,6 @@ spec fn keeps_promises(book: Book, next: Book) -> Bool {
   terms_of(next.contracts) == terms_of(book.contracts) and every at, contract in next.contracts {
     promise_in(next, contract) == promise_in(book, book.contracts[at])
   }
-}
-
-spec fn receipts_of(book: Book, merchant: Str) -> [Receipt] {
-  book.receipts.filter(receipt => receipt.merchant == merchant)
-}
-
-spec fn refunds_of(book: Book, merchant: Str) -> [Refund] {
-  book.refunds.filter(refund => refund.merchant == merchant)
 }
 
 pub proof fn the_next_book_is_accepted(book: Book, date: Date, failed: [Text]) {

@@ -4,17 +4,11 @@ part of plans
 
 import ./division {
   all_leave_less, allotted, draws_all_it_can, draws_on_less, has_no_more, juniors_leave_less,
-  left_by, nothing_for_juniors, opening_pots, promised_to, unrefunded, within_reach,
+  left_by, nothing_for_juniors, unrefunded, within_reach,
 }
-import ./seniority { one_ranking, only_seniors_above, same_seniors }
-
-// What `plan` claims of each statement that it returns.
-spec fn is_planned(statement: Statement, book: Book) -> Bool {
-  has_distinct_ids(book.contracts)
-    and is_from(statement, book)
-    and statement.is_as_of(book.today)
-    and is_ranked(statement.contracts(), book.contracts)
-}
+import ./seniority { is_senior, one_ranking, only_seniors_above, same_seniors }
+import ./settlements { are_alike, have_same_supplies, is_in_order }
+import ./statements { free_for, past_count }
 
 proof fn seniors_are_spared(
   was: Statement,
@@ -139,14 +133,10 @@ proof fn less_supply(was: Statement, now: Statement, before: Book, after: Book, 
   claim are_alike(was.settlements, now.settlements)
   claim has_no_more(opening_pots(now.settlements), opening_pots(was.settlements))
 
-  spec fewer = before.refunds.filter(refund => refund.merchant == was.merchant)
-  spec more = after.refunds.filter(refund => refund.merchant == was.merchant)
+  spec fewer = refunds_of(before, was.merchant)
+  spec more = refunds_of(after, was.merchant)
   spec own_extra = extra.filter(refund => refund.merchant == was.merchant)
-  same_settlements(
-    was.all_settlements(),
-    now.all_settlements(),
-    before.receipts.filter(receipt => receipt.merchant == was.merchant),
-  )
+  same_settlements(was.all_settlements(), now.all_settlements(), receipts_of(before, was.merchant))
   bear_no_less(was, now, fewer, more, own_extra, was.all_settlements().size)
   same_past(was, now, before.today)
 }
@@ -239,12 +229,8 @@ proof fn has_own_contracts(statement: Statement, book: Book) {
     contract.merchant != statement.merchant or statement.contracts().has(contract)
   }
 
-  spec own = book.contracts.filter(contract => contract.merchant == statement.merchant)
+  spec own = contracts_of(book, statement.merchant)
   prove is_permutation(statement.contracts(), own)
-}
-
-spec fn have_same_supplies(were: [Settlement], are: [Settlement]) -> Bool {
-  are.size == were.size and every at, settlement in are { settlement.has_supply_of(were[at]) }
 }
 
 proof fn same_supplies(was: Statement, now: Statement, before: Book, after: Book) {
@@ -264,12 +250,8 @@ proof fn same_history(was: Statement, now: Statement, before: Book, after: Book)
   require was.merchant == now.merchant, is_from(was, before), is_from(now, after)
   claim have_same_supplies(was.all_settlements(), now.all_settlements())
 
-  spec refunds = before.refunds.filter(refund => refund.merchant == was.merchant)
-  same_settlements(
-    was.all_settlements(),
-    now.all_settlements(),
-    before.receipts.filter(receipt => receipt.merchant == was.merchant),
-  )
+  spec refunds = refunds_of(before, was.merchant)
+  same_settlements(was.all_settlements(), now.all_settlements(), receipts_of(before, was.merchant))
   bear_no_less(was, now, refunds, refunds, [], was.all_settlements().size)
   bear_no_less(now, was, refunds, refunds, [], was.all_settlements().size)
 }
@@ -283,10 +265,6 @@ proof fn same_settlements(earlier: [Settlement], later: [Settlement], receipts: 
   spec were = earlier.map(settlement => (settlement.date, settlement.network))
   spec are = later.map(settlement => (settlement.date, settlement.network))
   same_members_sorted(were, are, (a, b) => a.0 < b.0 or (a.0 == b.0 and a.1 < b.1))
-}
-
-spec fn past_count(statement: Statement) -> Int {
-  statement.all_settlements().size - statement.settlements.size
 }
 
 // On one day, the same ones are past.

@@ -2,9 +2,6 @@
 // their proofs.
 part of plans
 
-import ./seniority { is_senior }
-import ./statements { free_for, total_paid }
-
 // Whether `after` is `before` with one more contract, which it lists at this position.
 spec fn adds_contract(before: Book, after: Book, position: Int) -> Bool {
   after.receipts == before.receipts
@@ -144,15 +141,6 @@ spec fn falls_on_juniors(was: Statement, now: Statement) -> Bool {
     }
 }
 
-// Whether the same money is expected on the same dates and networks.
-spec fn are_alike(were: [Settlement], are: [Settlement]) -> Bool {
-  are.size == were.size and every at, settlement in are {
-    settlement.date == were[at].date
-      and settlement.network == were[at].network
-      and settlement.expected == were[at].expected
-  }
-}
-
 spec fn has_nothing_below(settlement: Settlement, rank: Int, count: Int) -> Bool {
   settlement.merchant_keeps == 0
     and every junior in rank + 1..count { settlement.paid_to(junior) == 0 }
@@ -168,11 +156,6 @@ spec fn moves_on(before: Book, after: Book, today: Date) -> Bool {
     and after.today == today
     and (before.today else today) <= today
 }
-
-// What was agreed, which stays the same from one day to the next.
-spec fn terms(contract: Contract) -> Contract { Contract { ..contract, paid: none, earned: none } }
-
-spec fn terms_of(contracts: [Contract]) -> [Contract] { contracts.map(contract => terms(contract)) }
 
 // If the bank pays as instructed, records that and moves on, the remaining settlements are divided
 // just as they were.

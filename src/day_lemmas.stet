@@ -2,21 +2,13 @@
 // hadn't drawn by that day, so it draws on the later settlements as it did before.
 part of plans
 
-import ./division {
-  Debt, Pot, drawn, lacking, own_part, spare, still_due, drawn_so_far, one_more_contract,
-}
-import ./settlements { Payment }
+import ./division { Debt, Pot, drawn, drawn_so_far, lacking, one_more_contract, own_part, spare }
+import ./statements { promise_at }
 
 // Whether `later` is what remains of `debt` once it has been paid these amounts.
 spec fn remains_of(later: Debt, debt: Debt, amounts: [Int]) -> Bool {
   terms(later.contract) == terms(debt.contract)
     and later.due.units == debt.due.units - amounts.sum()
-}
-
-spec fn promise_at(statement: Statement, rank: Int) -> Int {
-  require 0 <= rank < statement.covers.size
-
-  promised_to(statement.covers[rank].contract, opening_pots(statement.all_settlements()))
 }
 
 proof fn plan_stands(was: Statement, now: Statement, before: Book, after: Book, today: Date) {

@@ -2,6 +2,8 @@
 // others rank and draw as they did.
 part of plans
 
+import ./division { still_due }
+
 spec fn is_closed_on(book: Book, date: Date) -> Bool {
   book.today == date and every receipt in book.receipts { receipt.date >= date }
 }

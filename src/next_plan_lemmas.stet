@@ -2,8 +2,6 @@
 // bear the same, and its contracts are due the same, so day_lemmas.stet does the rest.
 part of plans
 
-import ./statements { Cover }
-
 proof fn plans_agree(
   expected: [Statement],
   actual: [Statement],

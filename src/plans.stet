@@ -4,9 +4,12 @@ part closing, closing_lemmas, closing_rules, drop_lemmas, next_book_lemmas, next
 part step_lemmas
 
 import time { Date }
-import ./books { Amount, Book, Contract, Name, Receipt, Refund }
+import ./books {
+  Amount, Book, Contract, Name, Receipt, Refund, contracts_of, mentions, receipts_of, refunds_of,
+}
+import ./division { opening_pots }
 import ./seniority { by_seniority, has_distinct_ids, is_ranked, ranked_in_book }
-import ./settlements { Settlement }
+import ./settlements { Settlement, borne_by }
 import ./statements { Statement }
 import ./supplies {
   Supply, after_refunds, expected_on, gather, has_receipt, refunded_on, refunds_through,
@@ -94,25 +97,13 @@ spec fn bears_refunds(settlements: [Settlement], unrecovered: Amount, refunds: [
     }
 }
 
-spec fn borne_by(settlements: [Settlement], network: Str) -> Int {
-  settlements.sum(settlement => if settlement.network == network {
-    settlement.refunded.units
-  } else {
-    0
-  })
-}
-
 spec fn is_from(statement: Statement, book: Book) -> Bool {
   accounts_for(
     statement,
-    book.receipts.filter(receipt => receipt.merchant == statement.merchant),
-    book.refunds.filter(refund => refund.merchant == statement.merchant),
-    book.contracts.filter(contract => contract.merchant == statement.merchant),
+    receipts_of(book, statement.merchant),
+    refunds_of(book, statement.merchant),
+    contracts_of(book, statement.merchant),
   )
-}
-
-spec fn has_statement(statements: [Statement], merchant: Str) -> Bool {
-  any statement in statements { statement.merchant == merchant }
 }
 
 spec fn totals_fit(receipts: [Receipt], refunds: [Refund]) -> Bool {
@@ -121,10 +112,7 @@ spec fn totals_fit(receipts: [Receipt], refunds: [Refund]) -> Bool {
 }
 
 spec fn totals_fit_for(merchant: Str, book: Book) -> Bool {
-  totals_fit(
-    book.receipts.filter(receipt => receipt.merchant == merchant),
-    book.refunds.filter(refund => refund.merchant == merchant),
-  )
+  totals_fit(receipts_of(book, merchant), refunds_of(book, merchant))
 }
 
 spec fn is_consistent(book: Book) -> Bool {
@@ -161,12 +149,6 @@ spec fn has_only_networks(book: Book, listed: [Name]) -> Bool {
     and every contract in book.contracts {
       every network in contract.networks { listed.has(network) }
     }
-}
-
-spec fn mentions(book: Book, merchant: Str) -> Bool {
-  (any receipt in book.receipts { receipt.merchant == merchant })
-    or (any refund in book.refunds { refund.merchant == merchant })
-    or (any contract in book.contracts { contract.merchant == merchant })
 }
 
 // Returns a statement for each merchant that the book mentions, in order of name.
@@ -258,9 +240,9 @@ pub fn plan(book: Book) -> List<Statement> {
     own_receipts: [Receipt] = receipts.get(merchant) else []
     own_refunds: [Refund] = refunds.get(merchant) else []
     own_contracts: [Contract] = contracts.get(merchant) else []
-    prove own_receipts == book.receipts.filter(receipt => receipt.merchant == merchant)
-    prove own_refunds == book.refunds.filter(refund => refund.merchant == merchant)
-    prove own_contracts == book.contracts.filter(contract => contract.merchant == merchant)
+    prove own_receipts == receipts_of(book, merchant)
+    prove own_refunds == refunds_of(book, merchant)
+    prove own_contracts == contracts_of(book, merchant)
     prove if totals_fit(book.receipts, book.refunds) { totals_fit(own_receipts, own_refunds) }
     prove every contract in own_contracts {
       promise_in(book, contract) == promise_from(contract, own_receipts)
@@ -273,6 +255,35 @@ pub fn plan(book: Book) -> List<Statement> {
   }
 
   statements
+}
+
+// What `plan` claims of each statement that it returns.
+spec fn is_planned(statement: Statement, book: Book) -> Bool {
+  has_distinct_ids(book.contracts)
+    and is_from(statement, book)
+    and statement.is_as_of(book.today)
+    and is_ranked(statement.contracts(), book.contracts)
+}
+
+// What `plan` claims of its result.
+spec fn is_plan_of(statements: [Statement], book: Book) -> Bool {
+  is_consistent(book)
+    and promises_fit(book)
+    and (every statement in statements {
+      is_planned(statement, book)
+        and totals_fit_for(statement.merchant, book)
+        and mentions(book, statement.merchant)
+    })
+    and (every receipt in book.receipts { has_statement(statements, receipt.merchant) })
+    and (every refund in book.refunds { has_statement(statements, refund.merchant) })
+    and (every contract in book.contracts { has_statement(statements, contract.merchant) })
+    and every later in 0..statements.size {
+      every earlier in 0..later { statements[earlier].merchant < statements[later].merchant }
+    }
+}
+
+spec fn has_statement(statements: [Statement], merchant: Str) -> Bool {
+  any statement in statements { statement.merchant == merchant }
 }
 
 fn repeated_id(contracts: [Contract]) -> Name? {

@@ -1,10 +1,6 @@
 // What a contract is promised, from its merchant's receipts alone. Nothing here runs.
 part of plans
 
-import ./division { share_in }
-import ./settlements { total_expected }
-import ./statements { is_in_order }
-
 spec data Place { date: Date, network: Name }
 
 // The dates and networks that have a receipt, once each.
@@ -42,7 +38,7 @@ spec fn promise_from(contract: Contract, receipts: [Receipt]) -> Int {
 }
 
 spec fn promise_in(book: Book, contract: Contract) -> Int {
-  promise_from(contract, book.receipts.filter(receipt => receipt.merchant == contract.merchant))
+  promise_from(contract, receipts_of(book, contract.merchant))
 }
 
 // Without `earned`, a promise is an Amount or a part of the merchant's receipts.

@@ -21,12 +21,31 @@ pub spec fn Settlement.paid_to(self, rank: Int) -> Int {
   @payments.sum(payment => if payment.rank == rank { payment.amount.units } else { 0 })
 }
 
+pub spec fn total_paid(settlements: [Settlement], rank: Int) -> Int {
+  settlements.sum(settlement => settlement.paid_to(rank))
+}
+
 pub spec fn total_expected(settlements: [Settlement]) -> Int {
   settlements.sum(settlement => settlement.expected.units)
 }
 
+// The cents of refunds that these settlements bear on one network.
+pub spec fn borne_by(settlements: [Settlement], network: Str) -> Int {
+  settlements.sum(settlement => if settlement.network == network {
+    settlement.refunded.units
+  } else {
+    0
+  })
+}
+
 pub spec fn Settlement.comes_before(self, other: Settlement) -> Bool {
   @date < other.date or (@date == other.date and @network < other.network)
+}
+
+pub spec fn is_in_order(settlements: [Settlement]) -> Bool {
+  every later in 0..settlements.size {
+    every earlier in 0..later { settlements[earlier].comes_before(settlements[later]) }
+  }
 }
 
 pub spec fn Settlement.adds_up(self) -> Bool {
@@ -40,6 +59,20 @@ pub spec fn Settlement.has_supply_of(self, other: Settlement) -> Bool {
     and @network == other.network
     and @expected == other.expected
     and @refunded == other.refunded
+}
+
+// Whether the same money is expected on the same dates and networks.
+pub spec fn are_alike(were: [Settlement], are: [Settlement]) -> Bool {
+  are.size == were.size and every at, settlement in are {
+    settlement.date == were[at].date
+      and settlement.network == were[at].network
+      and settlement.expected == were[at].expected
+  }
+}
+
+// Whether they also bear the same refunds, so that they differ only in who gets the money.
+pub spec fn have_same_supplies(were: [Settlement], are: [Settlement]) -> Bool {
+  are.size == were.size and every at, settlement in are { settlement.has_supply_of(were[at]) }
 }
 
 pub spec fn Settlement.is_after_paying(

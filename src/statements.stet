@@ -5,7 +5,9 @@ import ./demands { Demand, draws_by_the_rule, refunds_fall_on_juniors }
 import ./division {
   Debt, Pot, allotted, drawn, left_by, one_more_contract, opening_pots, promised_to, unrefunded,
 }
-import ./settlements { Payment, Settlement, earlier_come_first, total_expected }
+import ./settlements {
+  Payment, Settlement, earlier_come_first, is_in_order, total_expected, total_paid,
+}
 import ./supplies { Supply, comes_before }
 
 // How well a contract is covered. `displaced` and `replacement` compare its payments with those
@@ -124,6 +126,18 @@ pub spec fn Statement.contracts(self) -> [Contract] { @covers.map(cover => cover
 // The same, each with what it's due.
 internal spec fn Statement.debts(self) -> [Debt] { debts_of(@covers) }
 
+// How many of its settlements are past.
+pub spec fn past_count(statement: Statement) -> Int {
+  statement.all_settlements().size - statement.settlements.size
+}
+
+// The cents that the contract of this rank was promised.
+pub spec fn promise_at(statement: Statement, rank: Int) -> Int {
+  require 0 <= rank < statement.covers.size
+
+  promised_to(statement.covers[rank].contract, opening_pots(statement.all_settlements()))
+}
+
 spec fn debts_of(covers: [Cover]) -> [Debt] {
   covers.map(cover => Debt { contract: cover.contract, due: cover.due })
 }
@@ -160,12 +174,6 @@ spec fn total_fall(before: [Int], after: [Int]) -> Int {
 
 spec fn cents(amounts: [Amount]) -> [Int] { amounts.map(amount => amount.units) }
 
-internal spec fn is_in_order(settlements: [Settlement]) -> Bool {
-  every later in 0..settlements.size {
-    every earlier in 0..later { settlements[earlier].comes_before(settlements[later]) }
-  }
-}
-
 spec fn pays_each_once(payments: [Payment]) -> Bool {
   every later, payment in payments {
     payment.amount > 0 and every earlier in 0..later { payments[earlier].rank < payment.rank }
@@ -177,10 +185,6 @@ spec fn is_under_contract(payment: Payment, settlement: Settlement, covers: [Cov
     and payment.contract == cover.contract.id
     and payment.payee == cover.contract.payee
     and cover.contract.reaches(settlement.network, settlement.date)
-}
-
-pub spec fn total_paid(settlements: [Settlement], rank: Int) -> Int {
-  settlements.sum(settlement => settlement.paid_to(rank))
 }
 
 // Nothing of this settlement goes to the merchant, or to a contract that's junior to `rank`.
