@@ -5,6 +5,7 @@ pub module
 import time { Date }
 import ./src/books
 import ./src/plans
+import ./src/refusals
 import ./src/settlements
 import ./src/statements
 
@@ -27,7 +28,7 @@ pub type Statement = statements.Statement
 pub type Cover = statements.Cover
 pub type Settlement = settlements.Settlement
 pub type Payment = settlements.Payment
-pub type Refusal = plans.Refusal
+pub type Refusal = refusals.Refusal
 
 // Returns a statement for each merchant that the book mentions, in order of name.
 pub fn plan(book: Book) -> List<Statement> fails Refusal {

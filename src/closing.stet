@@ -4,7 +4,7 @@ part of plans
 import ./books { terms, terms_of }
 import ./demands { total_shares }
 import ./division { promised_to }
-import ./settlements { total_expected, total_paid }
+import ./settlements { Settlement, total_expected, total_paid }
 import ./supplies { asked_on }
 
 // Whether `next` is what closing `book` gives, where `statements` is that book's plan.

@@ -1,6 +1,7 @@
 // Why `close` keeps its claims, and why none of its sums can overflow.
 part of plans
 
+import ./accounting { bears_refunds }
 import ./division { share_in }
 import ./settlements { earlier_come_first }
 

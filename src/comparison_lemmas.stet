@@ -2,6 +2,7 @@
 // contracts' ranks, and a Statement follows from those by the rule of division.stet.
 part of plans
 
+import ./accounting { lists_receipts }
 import ./division {
   all_leave_less, allotted, draws_all_it_can, draws_on_less, has_no_more, juniors_leave_less,
   left_by, nothing_for_juniors, unrefunded, within_reach,
@@ -9,6 +10,7 @@ import ./division {
 import ./seniority { is_senior, one_ranking, only_seniors_above, same_seniors }
 import ./settlements { are_alike, have_same_supplies, is_in_order }
 import ./statements { free_for, past_count }
+import ./supplies { refunds_through }
 
 proof fn seniors_are_spared(
   was: Statement,

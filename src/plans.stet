@@ -1,119 +1,25 @@
 // The library's entry point, which turns a book into a statement for each merchant.
-part comparisons, comparison_lemmas, day_lemmas, promises
+part comparisons, comparison_lemmas, day_lemmas
 part closing, closing_lemmas, closing_rules, drop_lemmas, next_book_lemmas, next_plan_lemmas
 part step_lemmas
 
 import time { Date }
+import ./accounting {
+  accounts_for, holds_receipts, is_from, totals_fit, totals_fit_for, totals_match_the_supplies,
+}
 import ./books {
   Amount, Book, Contract, Name, Receipt, Refund, contracts_of, mentions, receipts_of, refunds_of,
 }
 import ./division { opening_pots }
+import ./promises {
+  fits_without_earned, promise_from, promise_in, promised_by_receipts, promises_fit,
+  promises_fit_from,
+}
+import ./refusals { Refusal }
 import ./seniority { by_seniority, has_distinct_ids, is_ranked, ranked_in_book }
-import ./settlements { Settlement, borne_by }
+import ./settlements { borne_by }
 import ./statements { Statement }
-import ./supplies {
-  Supply, after_refunds, expected_on, gather, has_receipt, refunded_on, refunds_through,
-}
-
-pub type Refusal =
-  | repeated_contract(id: Name)
-  | missing_paid(id: Name)
-  | unlisted_merchant(name: Name)
-  | unlisted_network(name: Name)
-  | too_large(merchant: Name)
-  | today_not_open(closed_before: Date)
-  | closed_receipt(date: Date)
-  | missing_earned(id: Name)
-  | unexpected_earned(id: Name)
-  | promise_too_large(id: Name)
-  | closes_before_today(today: Date)
-  | unknown_contract(id: Text)
-  | no_payment_to_fail(id: Text)
-
-pub Refusal is Shown {
-  fn text(self) -> Text {
-    match self {
-      :repeated_contract(id) => "more than one contract has the id {id}"
-      :missing_paid(id) => "contract {id} lacks \"paid\", which a book with \"today\" needs"
-      :unlisted_merchant(name) => "\"{name}\" isn't one of the book's merchants"
-      :unlisted_network(name) => "\"{name}\" isn't one of the book's networks"
-      :too_large(merchant) => "the receipts or refunds of {merchant} add up to too large an amount"
-      :today_not_open(date) => "a book that's closed before {date} needs a \"today\" from then on"
-      :closed_receipt(date) => "a receipt is dated {date}, which is closed, so it might count twice"
-      :missing_earned(id) =>
-        "contract {id} lacks \"earned\", which a closed book's percentage needs"
-      :unexpected_earned(id) => "contract {id} has \"earned\", but isn't a closed book's percentage"
-      :promise_too_large(id) => "the promise of contract {id} comes to too large an amount"
-      :closes_before_today(today) => "the date to close is before the book's today, {today}"
-      :unknown_contract(id) => "no contract has the id {id}"
-      :no_payment_to_fail(id) => "contract {id} has no payment in the days being closed. "
-        + "A failure on a closed day is taken off \"paid\""
-    }
-  }
-}
-
-// Whether the statement is made from just these entries, with none lost or counted twice.
-spec fn accounts_for(
-  statement: Statement,
-  receipts: [Receipt],
-  refunds: [Refund],
-  contracts: [Contract],
-) -> Bool {
-  opaque
-
-  is_permutation(statement.contracts(), contracts)
-    and holds_receipts(statement.all_settlements(), receipts)
-    and bears_refunds(statement.all_settlements(), statement.unrecovered_refunds, refunds)
-}
-
-// A Statement never lists a date and a network twice, so this leaves only one list of settlements.
-spec fn holds_receipts(settlements: [Settlement], receipts: [Receipt]) -> Bool {
-  settlements.sum(settlement => settlement.expected.units)
-      == receipts.sum(receipt => receipt.amount.units)
-    and lists_receipts(settlements, receipts)
-}
-
-spec fn lists_receipts(settlements: [Settlement], receipts: [Receipt]) -> Bool {
-  (every settlement in settlements {
-    has_receipt(receipts, settlement.date, settlement.network)
-      and settlement.expected.units == expected_on(receipts, settlement.date, settlement.network)
-  })
-    and every receipt in receipts {
-      any settlement in settlements {
-        settlement.date == receipt.date and settlement.network == receipt.network
-      }
-    }
-}
-
-spec fn bears_refunds(settlements: [Settlement], unrecovered: Amount, refunds: [Refund]) -> Bool {
-  settlements.sum(settlement => settlement.refunded.units) + unrecovered.units
-      == refunds.sum(refund => refund.amount.units)
-    and every at, settlement in settlements {
-      settlement.refunded.units == min(
-        settlement.expected.units,
-        refunds_through(refunds, settlement.date, settlement.network)
-          - borne_by(settlements[..at], settlement.network),
-      )
-    }
-}
-
-spec fn is_from(statement: Statement, book: Book) -> Bool {
-  accounts_for(
-    statement,
-    receipts_of(book, statement.merchant),
-    refunds_of(book, statement.merchant),
-    contracts_of(book, statement.merchant),
-  )
-}
-
-spec fn totals_fit(receipts: [Receipt], refunds: [Refund]) -> Bool {
-  receipts.sum(receipt => receipt.amount.units) <= Int.max_value()
-    and refunds.sum(refund => refund.amount.units) <= Int.max_value()
-}
-
-spec fn totals_fit_for(merchant: Str, book: Book) -> Bool {
-  totals_fit(receipts_of(book, merchant), refunds_of(book, merchant))
-}
+import ./supplies { after_refunds, gather, refunded_on }
 
 spec fn is_consistent(book: Book) -> Bool {
   has_distinct_ids(book.contracts)
@@ -248,7 +154,7 @@ pub fn plan(book: Book) -> List<Statement> {
       promise_in(book, contract) == promise_from(contract, own_receipts)
     }
 
-    prove if promises_fit(book) { all_fit(own_contracts, own_receipts) }
+    prove if promises_fit(book) { promises_fit_from(own_contracts, own_receipts) }
     statement = statement_for(merchant, own_receipts, own_refunds, own_contracts, book.today)
     proof ranked_in_book(statement.contracts(), book.contracts, merchant)
     statements.push(statement)
@@ -368,7 +274,7 @@ fn statement_for(
     is_ranked(result.contracts(), contracts) and result.is_as_of(today)
   }
 
-  claim succeeds == (totals_fit(receipts, refunds) and all_fit(contracts, receipts))
+  claim succeeds == (totals_fit(receipts, refunds) and promises_fit_from(contracts, receipts))
 
   // Once these two totals fit, no later sum can overflow unless it includes `earned`.
   if total(receipts.map(receipt => receipt.amount)) is none { fail Refusal.too_large(merchant) }
@@ -379,7 +285,7 @@ fn statement_for(
   var statement = Statement.new(merchant, supplies, unrecovered, today)
   ranked = by_seniority(contracts)
   spec opening = statement
-  proof same_totals(opening.all_settlements(), supplies)
+  proof totals_match_the_supplies(opening.all_settlements(), supplies)
   prove holds_receipts(opening.all_settlements(), receipts)
   for rank, contract in ranked {
     invariant statement.covers.size == rank
@@ -407,34 +313,17 @@ fn statement_for(
       and settlements[at].refunded == supply.refunded
   }
 
-  proof same_totals(settlements, supplies)
+  proof totals_match_the_supplies(settlements, supplies)
   prove every at, settlement in settlements {
     borne_by(settlements[..at], settlement.network)
       == refunded_on(supplies[..at], settlement.network)
   } by {
-    same_totals(settlements[..at], supplies[..at])
+    totals_match_the_supplies(settlements[..at], supplies[..at])
   }
 
   prove holds_receipts(settlements, receipts)
 
   statement
-}
-
-proof fn same_totals(settlements: [Settlement], supplies: [Supply]) {
-  require settlements.size == supplies.size
-  require every at, supply in supplies {
-    settlements[at].network == supply.network
-      and settlements[at].expected == supply.expected
-      and settlements[at].refunded == supply.refunded
-  }
-
-  claim settlements.sum(settlement => settlement.expected.units)
-    == supplies.sum(supply => supply.expected.units)
-  claim settlements.sum(settlement => settlement.refunded.units)
-    == supplies.sum(supply => supply.refunded.units)
-  claim every network: Name {
-    borne_by(settlements, network) == refunded_on(supplies, network)
-  }
 }
 
 // Returns none if the total doesn't fit in an Amount.

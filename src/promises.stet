@@ -1,5 +1,10 @@
 // What a contract is promised, from its merchant's receipts alone. Nothing here runs.
-part of plans
+import time { Date }
+import ./accounting { lists_receipts }
+import ./books { Book, Contract, Name, Receipt, receipts_of }
+import ./division { opening_pots, promised_to, share_in }
+import ./settlements { Settlement, is_in_order, total_expected }
+import ./supplies { expected_on, has_receipt }
 
 spec data Place { date: Date, network: Name }
 
@@ -27,7 +32,7 @@ spec fn share_at(contract: Contract, place: Place, receipts: [Receipt]) -> Int {
 
 // The cents that it's promised: its fixed sum, or what it has earned and its share of each
 // settlement.
-spec fn promise_from(contract: Contract, receipts: [Receipt]) -> Int {
+pub spec fn promise_from(contract: Contract, receipts: [Receipt]) -> Int {
   opaque
 
   match contract.promise {
@@ -37,38 +42,42 @@ spec fn promise_from(contract: Contract, receipts: [Receipt]) -> Int {
   }
 }
 
-spec fn promise_in(book: Book, contract: Contract) -> Int {
+pub spec fn promise_in(book: Book, contract: Contract) -> Int {
   promise_from(contract, receipts_of(book, contract.merchant))
 }
 
 // Without `earned`, a promise is an Amount or a part of the merchant's receipts.
-spec fn promises_fit(book: Book) -> Bool {
+pub spec fn promises_fit(book: Book) -> Bool {
   every contract in book.contracts {
     contract.earned is none or promise_in(book, contract) <= Int.max_value()
   }
 }
 
-spec fn all_fit(contracts: [Contract], receipts: [Receipt]) -> Bool {
+pub spec fn promises_fit_from(contracts: [Contract], receipts: [Receipt]) -> Bool {
   every contract in contracts {
     contract.earned is none or promise_from(contract, receipts) <= Int.max_value()
   }
 }
 
 // A statement's settlements give the same promise as the receipts that they're made from.
-proof fn promised_by_receipts(contract: Contract, settlements: [Settlement], receipts: [Receipt]) {
+pub proof fn promised_by_receipts(
+  contract: Contract,
+  settlements: [Settlement],
+  receipts: [Receipt],
+) {
   require is_in_order(settlements), lists_receipts(settlements, receipts)
   claim promised_to(contract, opening_pots(settlements)) == promise_from(contract, receipts)
 
   spec places =
     settlements.map(settlement => Place { date: settlement.date, network: settlement.network })
-  same_places(places, places_of(receipts))
+  places_are_a_permutation(places, places_of(receipts))
   permutation_sum(places, places_of(receipts), place => share_at(contract, place, receipts))
   prove every at, pot in opening_pots(settlements) {
     share_in(contract, pot) == share_at(contract, places[at], receipts)
   }
 }
 
-proof fn same_places(some_places: [Place], others: [Place]) {
+proof fn places_are_a_permutation(some_places: [Place], others: [Place]) {
   decreases some_places.size
   require some_places.all_distinct(place => place), others.all_distinct(place => place)
   require every place in some_places { others.has(place) }
@@ -76,11 +85,11 @@ proof fn same_places(some_places: [Place], others: [Place]) {
   claim is_permutation(some_places, others)
 
   if some_places.last() is some(last) and others.find_where(place => place == last) is some(at) {
-    same_places(some_places[..some_places.size - 1], others.without(at))
+    places_are_a_permutation(some_places[..some_places.size - 1], others.without(at))
   }
 }
 
-proof fn fits_without_earned(contract: Contract, settlements: [Settlement]) {
+pub proof fn fits_without_earned(contract: Contract, settlements: [Settlement]) {
   require total_expected(settlements) <= Int.max_value()
   claim if contract.earned is none {
     promised_to(contract, opening_pots(settlements)) <= Int.max_value()
