@@ -10,6 +10,7 @@ import ./accounting {
 import ./books {
   Amount, Book, Contract, Name, Receipt, Refund, contracts_of, mentions, receipts_of, refunds_of,
 }
+import ./consistency { check_entries, check_names, is_consistent }
 import ./division { opening_pots }
 import ./promises {
   fits_without_earned, promise_from, promise_in, promised_by_receipts, promises_fit,
@@ -20,42 +21,6 @@ import ./seniority { by_seniority, has_distinct_ids, is_ranked, ranked_in_book }
 import ./settlements { borne_by }
 import ./statements { Statement }
 import ./supplies { after_refunds, gather, refunded_on }
-
-spec fn is_consistent(book: Book) -> Bool {
-  has_distinct_ids(book.contracts)
-    and (book.today is none or every contract in book.contracts { contract.paid is not none })
-    and (if book.merchants is some(listed) { has_only_merchants(book, listed) })
-    and (if book.networks is some(listed) { has_only_networks(book, listed) })
-    and (if book.closed_before is some(first) { starts_on(book, first) })
-    and has_earned_where_due(book)
-}
-
-spec fn starts_on(book: Book, first: Date) -> Bool {
-  book.today is some(today)
-    and today >= first
-    and every receipt in book.receipts { receipt.date >= first }
-}
-
-spec fn has_earned_where_due(book: Book) -> Bool {
-  every contract in book.contracts {
-    (contract.earned is not none)
-      == (book.closed_before is not none and contract.promise is :percent(_))
-  }
-}
-
-spec fn has_only_merchants(book: Book, listed: [Name]) -> Bool {
-  (every receipt in book.receipts { listed.has(receipt.merchant) })
-    and (every refund in book.refunds { listed.has(refund.merchant) })
-    and (every contract in book.contracts { listed.has(contract.merchant) })
-}
-
-spec fn has_only_networks(book: Book, listed: [Name]) -> Bool {
-  (every receipt in book.receipts { listed.has(receipt.network) })
-    and (every refund in book.refunds { listed.has(refund.network) })
-    and every contract in book.contracts {
-      every network in contract.networks { listed.has(network) }
-    }
-}
 
 // Returns a statement for each merchant that the book mentions, in order of name.
 pub fn plan(book: Book) -> List<Statement> {
@@ -110,25 +75,9 @@ pub fn plan(book: Book) -> List<Statement> {
 
   claim never panics
 
-  if repeated_id(book.contracts) is some(id) { fail Refusal.repeated_contract(id) }
-  if book.closed_before is some(first) { check_start(book, first) }
-
-  // If a missing `paid` counted as 0, the payee would be paid again for all that's past.
-  if book.today is not none
-      and book.contracts.first_where(contract => contract.paid is none) is some(silent) {
-    fail Refusal.missing_paid(silent.id)
-  }
-
-  check_earned(book)
-
+  check_entries(book)
   merchants = merchants_in(book)
-  if book.merchants is some(listed) and first_unlisted(merchants, listed) is some(name) {
-    fail Refusal.unlisted_merchant(name)
-  }
-
-  if book.networks is some(listed) and first_unlisted(networks_in(book), listed) is some(name) {
-    fail Refusal.unlisted_network(name)
-  }
+  check_names(book, merchants)
 
   receipts = book.receipts.group_by(receipt => receipt.merchant)
   refunds = book.refunds.group_by(refund => refund.merchant)
@@ -192,44 +141,6 @@ spec fn has_statement(statements: [Statement], merchant: Str) -> Bool {
   any statement in statements { statement.merchant == merchant }
 }
 
-fn repeated_id(contracts: [Contract]) -> Name? {
-  claim (result is none) == has_distinct_ids(contracts)
-
-  var seen = Set<Name>()
-  for at, contract in contracts {
-    invariant every id in seen {
-      any earlier in 0..at { contracts[earlier].id == id }
-    }
-
-    if seen.has(contract.id) { return contract.id }
-    seen.add(contract.id)
-  }
-
-  none
-}
-
-fn check_start(book: Book, first: Date) {
-  claim succeeds == starts_on(book, first)
-
-  if not (book.today is some(today) and today >= first) { fail Refusal.today_not_open(first) }
-  if book.receipts.first_where(receipt => receipt.date < first) is some(stale) {
-    fail Refusal.closed_receipt(stale.date)
-  }
-}
-
-// If a missing `earned` counted as 0, the payee would lose its shares of all that's closed.
-fn check_earned(book: Book) {
-  claim succeeds == has_earned_where_due(book)
-
-  for contract in book.contracts {
-    needs_earned = book.closed_before is not none and contract.promise is :percent(_)
-    if needs_earned and contract.earned is none { fail Refusal.missing_earned(contract.id) }
-    if not needs_earned and contract.earned is not none {
-      fail Refusal.unexpected_earned(contract.id)
-    }
-  }
-}
-
 fn merchants_in(book: Book) -> List<Name> {
   claim every receipt in book.receipts { result.has(receipt.merchant) }
   claim every refund in book.refunds { result.has(refund.merchant) }
@@ -243,19 +154,6 @@ fn merchants_in(book: Book) -> List<Name> {
   names.add_all(Set.of(book.refunds.map(refund => refund.merchant)))
   names.add_all(Set.of(book.contracts.map(contract => contract.merchant)))
   names.keys().sorted()
-}
-
-fn networks_in(book: Book) -> List<Name> {
-  book.receipts.map(receipt => receipt.network)
-    + book.refunds.map(refund => refund.network)
-    + book.contracts.flat_map(contract => contract.networks)
-}
-
-fn first_unlisted(names: [Name], listed: [Name]) -> Name? {
-  claim (result is none) == every name in names { listed.has(name) }
-
-  known = Set.of(listed)
-  names.first_where(name => not known.has(name))
 }
 
 fn statement_for(

@@ -62,6 +62,36 @@ test "a contract that's listed twice is refused" {
   expect plan(Book { receipts: [], contracts: twice }) fails :repeated_contract("a")
 }
 
+test "a book with several faults is refused for each of them in a fixed order" {
+  largest: Amount = 92_233_720_368_547_758.07
+  loan = contract("loan", :percent(50))
+  var book = Book {
+    receipts: [receipt(5, 100), receipt(9, largest)],
+    contracts: [loan, loan],
+    merchants: [],
+    networks: [],
+    closed_before: march(6),
+  }
+
+  expect plan(book) fails :repeated_contract("loan")
+  book.contracts = [loan]
+  expect plan(book) fails :today_not_open(march(6))
+  book.today = march(6)
+  expect plan(book) fails :closed_receipt(march(5))
+  book.receipts[0].date = march(6)
+  expect plan(book) fails :missing_paid("loan")
+  book.contracts[0].paid = 0
+  expect plan(book) fails :missing_earned("loan")
+  book.contracts[0].earned = largest
+  expect plan(book) fails :unlisted_merchant("shop")
+  book.merchants = none
+  expect plan(book) fails :unlisted_network("visa")
+  book.networks = none
+  expect plan(book) fails :too_large("shop")
+  book.receipts[1].amount = 100
+  expect plan(book) fails :promise_too_large("loan")
+}
+
 test "totals may reach the largest amount, but not pass it" {
   largest: Amount = 92_233_720_368_547_758.07
   receipts = [receipt(1, largest - 1), receipt(2, 1)]
