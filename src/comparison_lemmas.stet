@@ -7,8 +7,8 @@ import ./division {
   all_leave_less, allotted, draws_all_it_can, draws_on_less, has_no_more, juniors_leave_less,
   left_by, nothing_for_juniors, unrefunded, within_reach,
 }
-import ./seniority { is_senior, one_ranking, only_seniors_above, same_seniors }
-import ./settlements { are_alike, have_same_supplies, is_in_order }
+import ./seniority { is_senior, one_ranking, only_seniors_above, rankings_agree_above }
+import ./settlements { is_in_order, match_after_refunds, match_before_refunds }
 import ./statements { free_for, past_count }
 import ./supplies { refunds_through }
 
@@ -33,10 +33,10 @@ proof fn seniors_are_spared(
     }
   } by {
     only_seniors_above(now.contracts(), after.contracts, rank, added)
-    same_supplies(was, now, before, after)
-    same_ranks(was, now, before, after, position, rank + 1)
-    same_dues(was, now, rank + 1)
-    same_cover(was, now, rank)
+    entries_and_today_fix_coming_supplies(was, now, before, after)
+    seniors_keep_their_ranks(was, now, before, after, position, rank + 1)
+    dues_ignore_refunds(was, now, rank + 1)
+    seniors_fix_the_cover(was, now, rank)
   }
 }
 
@@ -56,10 +56,10 @@ proof fn added_is_covered(
 
   claim gets_what_was_free(was, now, added)
 
-  same_supplies(was, now, before, after)
+  entries_and_today_fix_coming_supplies(was, now, before, after)
   if now.contracts().find_where(contract => contract == added) is some(rank) {
-    same_ranks(was, now, before, after, position, rank)
-    same_dues(was, now, rank)
+    seniors_keep_their_ranks(was, now, before, after, position, rank)
+    dues_ignore_refunds(was, now, rank)
     draws_what_was_free(was, now, rank)
   }
 }
@@ -91,7 +91,7 @@ proof fn offer_is_covered(
 proof fn draws_what_was_free(was: Statement, now: Statement, rank: Int) {
   require 0 <= rank < now.covers.size, rank <= was.covers.size
   require was.debts()[..rank] == now.debts()[..rank],
-    have_same_supplies(was.settlements, now.settlements)
+    match_after_refunds(was.settlements, now.settlements)
 
   spec cover = now.covers[rank]
   claim cover.shortfall == 0 or cover.covered.units >= free_for(cover.contract, was.settlements)
@@ -123,24 +123,34 @@ proof fn juniors_absorb(
   has_own_contracts(was, before)
   has_own_contracts(now, after)
   one_ranking(was.contracts(), now.contracts(), after.contracts)
-  less_supply(was, now, before, after, extra)
-  same_dues(was, now, was.covers.size)
+  refunds_leave_less_supply(was, now, before, after, extra)
+  dues_ignore_refunds(was, now, was.covers.size)
   divides_less(was, now)
 }
 
-proof fn less_supply(was: Statement, now: Statement, before: Book, after: Book, extra: [Refund]) {
+proof fn refunds_leave_less_supply(
+  was: Statement,
+  now: Statement,
+  before: Book,
+  after: Book,
+  extra: [Refund],
+) {
   require adds_refunds(before, after, extra)
   require is_planned(was, before), is_planned(now, after), was.merchant == now.merchant
-  claim are_alike(was.all_settlements(), now.all_settlements())
-  claim are_alike(was.settlements, now.settlements)
+  claim match_before_refunds(was.all_settlements(), now.all_settlements())
+  claim match_before_refunds(was.settlements, now.settlements)
   claim has_no_more(opening_pots(now.settlements), opening_pots(was.settlements))
 
   spec fewer = refunds_of(before, was.merchant)
   spec more = refunds_of(after, was.merchant)
   spec own_extra = extra.filter(refund => refund.merchant == was.merchant)
-  same_settlements(was.all_settlements(), now.all_settlements(), receipts_of(before, was.merchant))
+  receipts_fix_the_settlements(
+    was.all_settlements(),
+    now.all_settlements(),
+    receipts_of(before, was.merchant),
+  )
   bear_no_less(was, now, fewer, more, own_extra, was.all_settlements().size)
-  same_past(was, now, before.today)
+  today_fixes_what_is_past(was, now, before.today)
 }
 
 proof fn divides_less(was: Statement, now: Statement) {
@@ -149,7 +159,7 @@ proof fn divides_less(was: Statement, now: Statement) {
   spec poorer = opening_pots(now.settlements)
 
   require now.debts() == ranked,
-    are_alike(was.settlements, now.settlements),
+    match_before_refunds(was.settlements, now.settlements),
     has_no_more(poorer, pots)
 
   claim falls_on_juniors(was, now)
@@ -180,11 +190,11 @@ proof fn cover_is_allotted(statement: Statement, rank: Int) {
   claim statement.covers[rank].covered.units == amounts.sum()
 }
 
-proof fn same_cover(was: Statement, now: Statement, rank: Int) {
+proof fn seniors_fix_the_cover(was: Statement, now: Statement, rank: Int) {
   require 0 <= rank < min(was.covers.size, now.covers.size)
   require was.debts()[..rank + 1] == now.debts()[..rank + 1]
   require was.covers[rank].overpaid == now.covers[rank].overpaid,
-    have_same_supplies(was.settlements, now.settlements)
+    match_after_refunds(was.settlements, now.settlements)
   claim is_unchanged(was, now, rank)
 
   spec pots = opening_pots(was.settlements)
@@ -200,7 +210,7 @@ proof fn same_cover(was: Statement, now: Statement, rank: Int) {
 }
 
 // The contracts that rank above the added one are those that ranked first without it.
-proof fn same_ranks(
+proof fn seniors_keep_their_ranks(
   was: Statement,
   now: Statement,
   before: Book,
@@ -218,7 +228,7 @@ proof fn same_ranks(
 
   has_own_contracts(was, before)
   has_own_contracts(now, after)
-  same_seniors(was.contracts(), now.contracts(), after.contracts, position, count)
+  rankings_agree_above(was.contracts(), now.contracts(), after.contracts, position, count)
 }
 
 proof fn has_own_contracts(statement: Statement, book: Book) {
@@ -235,34 +245,52 @@ proof fn has_own_contracts(statement: Statement, book: Book) {
   prove is_permutation(statement.contracts(), own)
 }
 
-proof fn same_supplies(was: Statement, now: Statement, before: Book, after: Book) {
+proof fn entries_and_today_fix_coming_supplies(
+  was: Statement,
+  now: Statement,
+  before: Book,
+  after: Book,
+) {
   require after.receipts == before.receipts, after.refunds == before.refunds
   require was.merchant == now.merchant, is_planned(was, before), is_planned(now, after)
   require after.today == before.today
-  claim are_alike(was.all_settlements(), now.all_settlements())
-  claim have_same_supplies(was.settlements, now.settlements)
+  claim match_before_refunds(was.all_settlements(), now.all_settlements())
+  claim match_after_refunds(was.settlements, now.settlements)
 
-  same_history(was, now, before, after)
-  same_past(was, now, before.today)
+  entries_fix_past_and_coming_supplies(was, now, before, after)
+  today_fixes_what_is_past(was, now, before.today)
 }
 
 // Each settlement brings and bears the same, whether or not it's past.
-proof fn same_history(was: Statement, now: Statement, before: Book, after: Book) {
+proof fn entries_fix_past_and_coming_supplies(
+  was: Statement,
+  now: Statement,
+  before: Book,
+  after: Book,
+) {
   require after.receipts == before.receipts, after.refunds == before.refunds
   require was.merchant == now.merchant, is_from(was, before), is_from(now, after)
-  claim have_same_supplies(was.all_settlements(), now.all_settlements())
+  claim match_after_refunds(was.all_settlements(), now.all_settlements())
 
   spec refunds = refunds_of(before, was.merchant)
-  same_settlements(was.all_settlements(), now.all_settlements(), receipts_of(before, was.merchant))
+  receipts_fix_the_settlements(
+    was.all_settlements(),
+    now.all_settlements(),
+    receipts_of(before, was.merchant),
+  )
   bear_no_less(was, now, refunds, refunds, [], was.all_settlements().size)
   bear_no_less(now, was, refunds, refunds, [], was.all_settlements().size)
 }
 
 // Some receipts can only make one list of settlements.
-proof fn same_settlements(earlier: [Settlement], later: [Settlement], receipts: [Receipt]) {
+proof fn receipts_fix_the_settlements(
+  earlier: [Settlement],
+  later: [Settlement],
+  receipts: [Receipt],
+) {
   require is_in_order(earlier), lists_receipts(earlier, receipts)
   require is_in_order(later), lists_receipts(later, receipts)
-  claim are_alike(earlier, later)
+  claim match_before_refunds(earlier, later)
 
   spec were = earlier.map(settlement => (settlement.date, settlement.network))
   spec are = later.map(settlement => (settlement.date, settlement.network))
@@ -270,8 +298,8 @@ proof fn same_settlements(earlier: [Settlement], later: [Settlement], receipts: 
 }
 
 // On one day, the same ones are past.
-proof fn same_past(was: Statement, now: Statement, today: Date?) {
-  require are_alike(was.all_settlements(), now.all_settlements())
+proof fn today_fixes_what_is_past(was: Statement, now: Statement, today: Date?) {
+  require match_before_refunds(was.all_settlements(), now.all_settlements())
   require was.is_as_of(today), now.is_as_of(today)
   claim was.settlements == was.all_settlements()[past_count(was)..]
   claim now.settlements == now.all_settlements()[past_count(was)..]
@@ -283,8 +311,8 @@ proof fn same_past(was: Statement, now: Statement, today: Date?) {
 }
 
 // The same contracts are due the same, whatever has been refunded.
-proof fn same_dues(was: Statement, now: Statement, count: Int) {
-  require are_alike(was.all_settlements(), now.all_settlements())
+proof fn dues_ignore_refunds(was: Statement, now: Statement, count: Int) {
+  require match_before_refunds(was.all_settlements(), now.all_settlements())
   require 0 <= count <= min(was.covers.size, now.covers.size)
   require was.contracts()[..count] == now.contracts()[..count]
   claim was.debts()[..count] == now.debts()[..count]
@@ -295,12 +323,12 @@ proof fn same_dues(was: Statement, now: Statement, count: Int) {
       and was.covers[rank].due == now.covers[rank].due
       and was.covers[rank].overpaid == now.covers[rank].overpaid
   } by {
-    same_promise(was.covers[rank].contract, was.all_settlements(), now.all_settlements())
+    promise_ignores_refunds(was.covers[rank].contract, was.all_settlements(), now.all_settlements())
   }
 }
 
-proof fn same_promise(contract: Contract, were: [Settlement], are: [Settlement]) {
-  require are_alike(were, are)
+proof fn promise_ignores_refunds(contract: Contract, were: [Settlement], are: [Settlement]) {
+  require match_before_refunds(were, are)
   claim promised_to(contract, opening_pots(were)) == promised_to(contract, opening_pots(are))
 }
 
@@ -318,7 +346,7 @@ proof fn bear_no_less(
   spec are = now.all_settlements()
 
   decreases count
-  require are_alike(were, are), 0 <= count <= were.size
+  require match_before_refunds(were, are), 0 <= count <= were.size
   require is_permutation(more, fewer + extra)
   require bears_refunds(were, was.unrecovered_refunds, fewer)
   require bears_refunds(are, now.unrecovered_refunds, more)

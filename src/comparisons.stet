@@ -130,7 +130,7 @@ pub proof fn refunds_help_nobody(before: Book, after: Book, extra: [Refund]) {
 // contract gets less of one, then the merchant and all junior contracts get nothing of it.
 spec fn falls_on_juniors(was: Statement, now: Statement) -> Bool {
   now.contracts() == was.contracts()
-    and are_alike(was.settlements, now.settlements)
+    and match_before_refunds(was.settlements, now.settlements)
     and (every rank, cover in now.covers { cover.covered <= was.covers[rank].covered })
     and every at, settlement in now.settlements {
       settlement.merchant_keeps <= was.settlements[at].merchant_keeps

@@ -20,9 +20,9 @@ proof fn plan_stands(was: Statement, now: Statement, before: Book, after: Book, 
   claim carries_on(was, now, today)
 
   spec settled = was.settlements.size - now.settlements.size
-  same_history(was, now, before, after)
+  entries_fix_past_and_coming_supplies(was, now, before, after)
   split_at_today(was, now, before.today, today)
-  same_terms(was, now, before, after)
+  terms_fix_the_ranking(was, now, before, after)
   has_own_contracts(was, before)
   has_own_contracts(now, after)
   prove every rank in 0..was.covers.size {
@@ -32,8 +32,8 @@ proof fn plan_stands(was: Statement, now: Statement, before: Book, after: Book, 
       allotted(was.debts(), rank, opening_pots(was.settlements))[..settled],
     )
   } by {
-    same_earned(was.contracts()[rank], now.contracts()[rank], before, after)
-    same_promise(was.contracts()[rank], was.all_settlements(), now.all_settlements())
+    earned_is_unchanged(was.contracts()[rank], now.contracts()[rank], before, after)
+    promise_ignores_refunds(was.contracts()[rank], was.all_settlements(), now.all_settlements())
     prove promise_at(now, rank) == promise_at(was, rank)
     due_the_rest(was, now, rank, settled)
   }
@@ -45,10 +45,10 @@ proof fn plan_stands(was: Statement, now: Statement, before: Book, after: Book, 
 proof fn split_at_today(was: Statement, now: Statement, earlier: Date?, today: Date) {
   spec settled = was.settlements.size - now.settlements.size
 
-  require have_same_supplies(was.all_settlements(), now.all_settlements())
+  require match_after_refunds(was.all_settlements(), now.all_settlements())
   require was.is_as_of(earlier), now.is_as_of(today), (earlier else today) <= today
 
-  claim settled >= 0 and have_same_supplies(was.settlements[settled..], now.settlements)
+  claim settled >= 0 and match_after_refunds(was.settlements[settled..], now.settlements)
   claim was.settlements.filter(settlement => settlement.date < today) == was.settlements[..settled]
   claim was.settlements.filter(settlement => settlement.date >= today) == was.settlements[settled..]
 
@@ -63,7 +63,7 @@ proof fn split_at_today(was: Statement, now: Statement, earlier: Date?, today: D
 }
 
 // What a contract has been paid doesn't change its rank.
-proof fn same_terms(was: Statement, now: Statement, before: Book, after: Book) {
+proof fn terms_fix_the_ranking(was: Statement, now: Statement, before: Book, after: Book) {
   require terms_of(after.contracts) == terms_of(before.contracts)
   require is_planned(was, before), is_planned(now, after), was.merchant == now.merchant
   claim terms_of(now.contracts()) == terms_of(was.contracts())
@@ -73,7 +73,7 @@ proof fn same_terms(was: Statement, now: Statement, before: Book, after: Book) {
   one_ranking(terms_of(was.contracts()), terms_of(now.contracts()), terms_of(after.contracts))
 }
 
-proof fn same_earned(earlier: Contract, later: Contract, before: Book, after: Book) {
+proof fn earned_is_unchanged(earlier: Contract, later: Contract, before: Book, after: Book) {
   require terms_of(after.contracts) == terms_of(before.contracts),
     has_distinct_ids(before.contracts)
   require after.contracts.map(contract => contract.earned)
@@ -122,7 +122,7 @@ proof fn divides_the_rest(was: Statement, now: Statement, settled: Int) {
   spec pots = opening_pots(was.settlements)
 
   require 0 <= settled <= was.settlements.size, now.covers.size == was.covers.size
-  require have_same_supplies(was.settlements[settled..], now.settlements)
+  require match_after_refunds(was.settlements[settled..], now.settlements)
   require every rank in 0..was.covers.size {
     remains_of(now.debts()[rank], was.debts()[rank], allotted(was.debts(), rank, pots)[..settled])
   }
@@ -137,12 +137,12 @@ proof fn divides_the_rest(was: Statement, now: Statement, settled: Int) {
     }
 
     prove settlement.merchant_keeps == was.settlements[settled + at].merchant_keeps
-    same_payments(was, now, settled + at, at)
+    amounts_fix_the_payments(was, now, settled + at, at)
   }
 }
 
 // A settlement's instructions follow from what each contract gets of it.
-proof fn same_payments(was: Statement, now: Statement, was_at: Int, now_at: Int) {
+proof fn amounts_fix_the_payments(was: Statement, now: Statement, was_at: Int, now_at: Int) {
   require 0 <= was_at < was.settlements.size, 0 <= now_at < now.settlements.size
   require now.covers.size == was.covers.size
 

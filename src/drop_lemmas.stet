@@ -115,16 +115,16 @@ proof fn statement_pays_the_same(was: Statement, now: Statement, whole: Book, da
   claim lacks_only_old_contracts(was, now, date)
 
   spec ranks = kept_ranks(was.covers, date)
-  same_supplies(was, now, whole, next)
-  same_history(was, now, whole, next)
-  same_borne(was.all_settlements(), now.all_settlements())
+  entries_and_today_fix_coming_supplies(was, now, whole, next)
+  entries_fix_past_and_coming_supplies(was, now, whole, next)
+  matching_ones_bear_the_same(was.all_settlements(), now.all_settlements())
   prove now.unrecovered_refunds == was.unrecovered_refunds
   keep_their_order(was, now, whole, date)
   prove every at, rank in ranks {
     now.covers[at].due == was.covers[rank].due
       and now.covers[at].overpaid == was.covers[rank].overpaid
   } by {
-    same_promise(was.covers[rank].contract, was.all_settlements(), now.all_settlements())
+    promise_ignores_refunds(was.covers[rank].contract, was.all_settlements(), now.all_settlements())
   }
 
   prove every rank, cover in was.covers { ranks.has(rank) or cover.due == 0 } by {
@@ -175,7 +175,7 @@ spec fn keeps_all_debts(kept: [Debt], ranked: [Debt], ranks: [Int]) -> Bool {
 
 proof fn divides_alike(was: Statement, now: Statement, ranks: [Int]) {
   require keeps_all_debts(now.debts(), was.debts(), ranks)
-  require have_same_supplies(was.settlements, now.settlements)
+  require match_after_refunds(was.settlements, now.settlements)
   require every at, rank in ranks { now.covers[at].overpaid == was.covers[rank].overpaid }
 
   claim every at, rank in ranks { now.covers[at] == was.covers[rank] }
@@ -240,7 +240,7 @@ proof fn draws_nothing(debt: Debt, pots: [Pot]) {
   }
 }
 
-// As `same_payments`, where the contracts that stay had these ranks.
+// As `amounts_fix_the_payments`, where the contracts that stay had these ranks.
 proof fn pays_alike(was: Statement, now: Statement, ranks: [Int], at: Int) {
   require 0 <= at < min(was.settlements.size, now.settlements.size)
   require are_ranks(ranks, was.covers.size), now.covers.size == ranks.size

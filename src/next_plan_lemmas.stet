@@ -20,7 +20,7 @@ proof fn plans_agree(
 
   has_no_new_names(next, book, statements, date, failed)
   prove every now in actual { has_statement(expected, now.merchant) } by {
-    same_merchants(next, by_hand, now.merchant)
+    terms_fix_the_merchants(next, by_hand, now.merchant)
   }
 
   prove every hand in expected {
@@ -28,7 +28,7 @@ proof fn plans_agree(
       if now.merchant == hand.merchant { has_same_figures(hand, now) }
     }
   } by {
-    same_merchants(by_hand, book, hand.merchant)
+    terms_fix_the_merchants(by_hand, book, hand.merchant)
     prove has_statement(statements, hand.merchant)
     if statements.first_where(statement => statement.merchant == hand.merchant) is some(was) {
       refunds_fall(was, next, book, statements, date, failed)
@@ -46,7 +46,7 @@ proof fn plans_agree(
   }
 }
 
-proof fn same_merchants(book: Book, other: Book, merchant: Name) {
+proof fn terms_fix_the_merchants(book: Book, other: Book, merchant: Name) {
   require terms_of(book.contracts) == terms_of(other.contracts)
   claim book.contracts.size == other.contracts.size
   claim (any contract in book.contracts { contract.merchant == merchant })
@@ -88,13 +88,13 @@ proof fn open_ones_are_the_same(
   require is_in_order(are), lists_receipts(are, receipts_of(next, was.merchant))
   require bears_refunds(are, unrecovered, refunds_of(next, was.merchant))
 
-  claim closed.size <= all.size and have_same_supplies(all[closed.size..], are)
+  claim closed.size <= all.size and match_after_refunds(all[closed.size..], are)
   claim unrecovered == was.unrecovered_refunds
 
   spec open = all[closed.size..]
   closed_come_first(was, book.today, date)
   the_open_ones_remain(was, book, next, date)
-  same_settlements(open, are, receipts_of(next, was.merchant))
+  receipts_fix_the_settlements(open, are, receipts_of(next, was.merchant))
   prove bears_refunds(all, was.unrecovered_refunds, refunds_of(book, was.merchant))
   prove every at, settlement in open {
     settlement.refunded.units == min(
@@ -108,7 +108,7 @@ proof fn open_ones_are_the_same(
   }
 
   bear_the_same(open, are, unrecovered, refunds_of(next, was.merchant), are.size)
-  same_borne(open, are)
+  matching_ones_bear_the_same(open, are)
 }
 
 proof fn bear_the_same(
@@ -119,7 +119,9 @@ proof fn bear_the_same(
   count: Int,
 ) {
   decreases count
-  require are_alike(were, are), 0 <= count <= are.size, bears_refunds(are, unrecovered, refunds)
+  require match_before_refunds(were, are),
+    0 <= count <= are.size,
+    bears_refunds(are, unrecovered, refunds)
   require every at, settlement in were {
     settlement.refunded.units == min(
       settlement.expected.units,
@@ -133,8 +135,8 @@ proof fn bear_the_same(
   if count > 0 { bear_the_same(were, are, unrecovered, refunds, count - 1) }
 }
 
-proof fn same_borne(were: [Settlement], are: [Settlement]) {
-  require have_same_supplies(were, are)
+proof fn matching_ones_bear_the_same(were: [Settlement], are: [Settlement]) {
+  require match_after_refunds(were, are)
   claim were.sum(settlement => settlement.refunded.units)
     == are.sum(settlement => settlement.refunded.units)
   claim every network: Name { borne_by(were, network) == borne_by(are, network) }
@@ -156,17 +158,17 @@ proof fn by_hand_leaves_the_open_ones(
     hand.merchant == was.merchant
 
   claim count <= was.all_settlements().size
-    and have_same_supplies(was.all_settlements()[count..], hand.settlements)
+    and match_after_refunds(was.all_settlements()[count..], hand.settlements)
   claim hand.unrecovered_refunds == was.unrecovered_refunds
 
-  same_history(was, hand, book, by_hand)
+  entries_fix_past_and_coming_supplies(was, hand, book, by_hand)
   closed_come_first(was, book.today, date)
   spec first = min(count, hand.past.size)
   prove if first < was.all_settlements().size {
     was.all_settlements()[first].date == hand.all_settlements()[first].date
   }
 
-  same_borne(was.all_settlements(), hand.all_settlements())
+  matching_ones_bear_the_same(was.all_settlements(), hand.all_settlements())
 }
 
 // A merchant that the next book doesn't mention had no settlement or refund left.
@@ -192,7 +194,7 @@ proof fn nothing_is_left(
 
   all_was_closed(was, next, book, date)
   by_hand_leaves_the_open_ones(hand, was, by_hand, book, date)
-  same_merchants(next, by_hand, hand.merchant)
+  terms_fix_the_merchants(next, by_hand, hand.merchant)
   has_own_contracts(hand, by_hand)
   prove if hand.covers.size > 0 { by_hand.contracts.has(hand.contracts()[0]) }
 }
@@ -204,7 +206,7 @@ proof fn supplies_carry_on(now: Statement, was: Statement, next: Book, book: Boo
 
   claim now.past.is_empty() and now.unrecovered_refunds == was.unrecovered_refunds
   claim count <= was.all_settlements().size
-    and have_same_supplies(was.all_settlements()[count..], now.settlements)
+    and match_after_refunds(was.all_settlements()[count..], now.settlements)
 
   open_ones_are_the_same(now.all_settlements(), now.unrecovered_refunds, was, next, book, date)
   closed_come_first(was, book.today, date)
@@ -234,18 +236,18 @@ proof fn statement_agrees(
 
   supplies_carry_on(now, was, next, book, date)
   by_hand_leaves_the_open_ones(hand, was, by_hand, book, date)
-  prove have_same_supplies(hand.settlements, now.settlements)
+  prove match_after_refunds(hand.settlements, now.settlements)
   by_hand_keeps_promises(book, by_hand, date)
-  same_terms(hand, now, by_hand, next)
+  terms_fix_the_ranking(hand, now, by_hand, next)
   prove every rank, cover in now.covers {
     terms(cover.contract) == terms(hand.covers[rank].contract)
       and cover.contract.paid == hand.covers[rank].contract.paid
       and promise_at(now, rank) == promise_at(hand, rank)
   } by {
-    same_contract(hand, now, by_hand, next, rank)
+    rank_keeps_its_contract(hand, now, by_hand, next, rank)
   }
 
-  same_figures(hand, now)
+  dues_fix_the_figures(hand, now)
 }
 
 proof fn by_hand_keeps_promises(book: Book, by_hand: Book, date: Date) {
@@ -254,7 +256,13 @@ proof fn by_hand_keeps_promises(book: Book, by_hand: Book, date: Date) {
 }
 
 // The contracts of one rank are listed in the same place, and so have the same promise.
-proof fn same_contract(was: Statement, now: Statement, before: Book, after: Book, rank: Int) {
+proof fn rank_keeps_its_contract(
+  was: Statement,
+  now: Statement,
+  before: Book,
+  after: Book,
+  rank: Int,
+) {
   require is_planned(was, before), is_planned(now, after), was.merchant == now.merchant
   require keeps_promises(before, after), 0 <= rank < was.covers.size
   claim now.covers.size == was.covers.size
@@ -267,7 +275,7 @@ proof fn same_contract(was: Statement, now: Statement, before: Book, after: Book
 
   claim promise_at(now, rank) == promise_at(was, rank)
 
-  same_terms(was, now, before, after)
+  terms_fix_the_ranking(was, now, before, after)
   has_own_contracts(was, before)
   has_own_contracts(now, after)
   prove before.contracts.has(was.contracts()[rank]) and after.contracts.has(now.contracts()[rank])
@@ -286,8 +294,8 @@ proof fn promise_at_is_in(statement: Statement, book: Book, rank: Int) {
   )
 }
 
-proof fn same_figures(was: Statement, now: Statement) {
-  require have_same_supplies(was.settlements, now.settlements), now.covers.size == was.covers.size
+proof fn dues_fix_the_figures(was: Statement, now: Statement) {
+  require match_after_refunds(was.settlements, now.settlements), now.covers.size == was.covers.size
   require now.unrecovered_refunds == was.unrecovered_refunds
   require every rank, cover in now.covers {
     terms(cover.contract) == terms(was.covers[rank].contract)
@@ -307,11 +315,11 @@ proof fn same_figures(was: Statement, now: Statement) {
   all_draw_the_rest(now.debts(), was.debts(), pots, 0)
   all_draw_the_rest(now.debts(), was.debts(), unrefunded(pots), 0)
   prove every rank, cover in now.covers { figures(cover) == figures(was.covers[rank]) } by {
-    same_moves(was, now, rank)
+    allotments_fix_the_moves(was, now, rank)
   }
 }
 
-proof fn same_moves(was: Statement, now: Statement, rank: Int) {
+proof fn allotments_fix_the_moves(was: Statement, now: Statement, rank: Int) {
   spec pots = opening_pots(was.settlements)
 
   require 0 <= rank < min(was.covers.size, now.covers.size), opening_pots(now.settlements) == pots

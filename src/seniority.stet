@@ -45,7 +45,7 @@ pub proof fn only_seniors_above(
 
 // `was` ranks some contracts without the one that's listed at `position`, and `now` may have it.
 // They agree until that one.
-pub proof fn same_seniors(
+pub proof fn rankings_agree_above(
   was: [Contract],
   now: [Contract],
   listed: [Contract],
@@ -60,7 +60,7 @@ pub proof fn same_seniors(
   require 0 <= count <= now.size, not now[..count].has(listed[position])
   claim count <= was.size and was[..count] == now[..count]
 
-  if count > 0 { same_seniors(was, now, listed, position, count - 1) }
+  if count > 0 { rankings_agree_above(was, now, listed, position, count - 1) }
 }
 
 // Some contracts have only one ranking.

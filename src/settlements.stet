@@ -62,7 +62,7 @@ pub spec fn Settlement.has_supply_of(self, other: Settlement) -> Bool {
 }
 
 // Whether the same money is expected on the same dates and networks.
-pub spec fn are_alike(were: [Settlement], are: [Settlement]) -> Bool {
+pub spec fn match_before_refunds(were: [Settlement], are: [Settlement]) -> Bool {
   are.size == were.size and every at, settlement in are {
     settlement.date == were[at].date
       and settlement.network == were[at].network
@@ -71,7 +71,7 @@ pub spec fn are_alike(were: [Settlement], are: [Settlement]) -> Bool {
 }
 
 // Whether they also bear the same refunds, so that they differ only in who gets the money.
-pub spec fn have_same_supplies(were: [Settlement], are: [Settlement]) -> Bool {
+pub spec fn match_after_refunds(were: [Settlement], are: [Settlement]) -> Bool {
   are.size == were.size and every at, settlement in are { settlement.has_supply_of(were[at]) }
 }
 

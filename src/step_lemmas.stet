@@ -66,7 +66,7 @@ proof fn paid_agrees(steps: Steps, at: Int) {
     has_own_contracts(was, steps.book)
     if was.contracts().find_where(contract => contract == listed) is some(rank) {
       promises_stay(steps.middle, steps.book, steps.earlier, steps.first, [])
-      same_contract(was, now, steps.book, steps.middle, rank)
+      rank_keeps_its_contract(was, now, steps.book, steps.middle, rank)
       adds_payments(steps.middle, steps.book, steps.earlier, steps.first, was, rank, at)
       adds_payments(steps.stepped, steps.middle, steps.later, steps.last, now, rank, at)
       adds_payments(steps.direct, steps.book, steps.earlier, steps.last, was, rank, at)
@@ -120,7 +120,7 @@ proof fn payments_carry_on(
   promises_stay(next, book, statements, date, [])
   supplies_carry_on(now, was, next, book, date)
   earlier_come_first(was.settlements, date)
-  same_terms(was, now, book, next)
+  terms_fix_the_ranking(was, now, book, next)
   prove every rank in 0..was.covers.size {
     remains_of(
       now.debts()[rank],
@@ -128,7 +128,7 @@ proof fn payments_carry_on(
       allotted(was.debts(), rank, opening_pots(was.settlements))[..made.size],
     )
   } by {
-    same_contract(was, now, book, next, rank)
+    rank_keeps_its_contract(was, now, book, next, rank)
     if book.contracts.find_where(contract => contract == was.covers[rank].contract) is some(at) {
       adds_payments(next, book, statements, date, was, rank, at)
       due_the_rest(was, now, rank, made.size)
@@ -172,7 +172,7 @@ proof fn refunds_agree(steps: Steps) {
   spec at_first = carried_in(steps.middle, steps.book, steps.first)
   spec stepped = carried_in(steps.stepped, steps.middle, steps.last)
   spec direct = carried_in(steps.direct, steps.book, steps.last)
-  same_are_kept(at_first, steps.book.refunds, steps.first, steps.last)
+  steps_keep_the_same_later_refunds(at_first, steps.book.refunds, steps.first, steps.last)
   prove steps.stepped.refunds == stepped + kept and steps.direct.refunds == direct + kept
   prove every merchant: Name {
     every network: Name {
@@ -187,7 +187,12 @@ proof fn refunds_agree(steps: Steps) {
   one_tidy_list(stepped, direct, steps.last)
 }
 
-proof fn same_are_kept(carried: [Refund], refunds: [Refund], first: Date, last: Date) {
+proof fn steps_keep_the_same_later_refunds(
+  carried: [Refund],
+  refunds: [Refund],
+  first: Date,
+  last: Date,
+) {
   spec kept = refunds.filter(refund => refund.date >= first)
 
   require is_tidy(carried, first), first < last
