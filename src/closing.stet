@@ -4,6 +4,7 @@ part of plans
 import ./books { terms, terms_of }
 import ./demands { total_shares }
 import ./division { promised_to }
+import ./lemmas/one_statement { every_contract_has_a_cover }
 import ./settlements { Settlement, total_expected, total_paid }
 import ./supplies { asked_on }
 

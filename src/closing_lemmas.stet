@@ -3,6 +3,8 @@ part of plans
 
 import ./accounting { bears_refunds }
 import ./division { share_in }
+import ./lemmas/filters { filters_commute }
+import ./lemmas/one_statement { has_own_contracts, one_cover }
 import ./settlements { earlier_come_first }
 
 spec fn is_updated_in(
@@ -45,34 +47,6 @@ proof fn sums_fit(statement: Statement, rank: Int, count: Int) {
 
   prove every settlement in statement.settlements { settlement.paid_to(rank) >= 0 }
   prove opening_pots(rest).sum(pot => share_in(contract, pot)) >= 0
-}
-
-proof fn every_contract_has_a_cover(statements: [Statement], book: Book) {
-  require is_plan_of(statements, book)
-  claim every contract in book.contracts {
-    any statement in statements {
-      any cover in statement.covers { cover.contract == contract }
-    }
-  } by {
-    if statements.first_where(statement => statement.merchant == contract.merchant) is some(own) {
-      has_own_contracts(own, book)
-    }
-  }
-}
-
-// An id belongs to one contract, which has one rank in one statement.
-proof fn one_cover(one: Statement, rank: Int, other: Statement, other_rank: Int, book: Book) {
-  require is_planned(one, book), is_planned(other, book)
-  require 0 <= rank < one.covers.size, 0 <= other_rank < other.covers.size
-  require one.covers[rank].contract.id == other.covers[other_rank].contract.id
-  claim one.merchant == other.merchant
-    and one.covers[rank].contract == other.covers[other_rank].contract
-  claim if one == other { rank == other_rank }
-
-  has_own_contracts(one, book)
-  has_own_contracts(other, book)
-  prove book.contracts.has(one.contracts()[rank])
-    and book.contracts.has(other.contracts()[other_rank])
 }
 
 proof fn all_are_updated(
@@ -217,18 +191,4 @@ proof fn carries_one_more(
   } by {
     filter_none(own, refund => refund.merchant == earlier.merchant)
   }
-}
-
-proof fn filter_twice<T: Exact>(items: [T], first: fn(T) -> Bool, second: fn(T) -> Bool) {
-  claim identical(
-    items.filter(first).filter(second),
-    items.filter(item => first(item) and second(item)),
-  )
-}
-
-proof fn filters_commute<T: Exact>(items: [T], first: fn(T) -> Bool, second: fn(T) -> Bool) {
-  claim identical(items.filter(first).filter(second), items.filter(second).filter(first))
-
-  filter_twice(items, first, second)
-  filter_twice(items, second, first)
 }

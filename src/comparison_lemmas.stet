@@ -2,15 +2,18 @@
 // contracts' ranks, and a Statement follows from those by the rule of division.stet.
 part of plans
 
-import ./accounting { lists_receipts }
 import ./division {
   all_leave_less, allotted, draws_all_it_can, draws_on_less, has_no_more, juniors_leave_less,
   left_by, nothing_for_juniors, unrefunded, within_reach,
 }
+import ./lemmas/one_statement { cover_is_allotted }
+import ./lemmas/two_statements {
+  bear_no_less, dues_ignore_refunds, entries_and_today_fix_coming_supplies,
+  receipts_fix_the_settlements, today_fixes_what_is_past,
+}
 import ./seniority { is_senior, one_ranking, only_seniors_above, rankings_agree_above }
-import ./settlements { is_in_order, match_after_refunds, match_before_refunds }
-import ./statements { free_for, past_count }
-import ./supplies { refunds_through }
+import ./settlements { match_after_refunds, match_before_refunds }
+import ./statements { free_for }
 
 proof fn seniors_are_spared(
   was: Statement,
@@ -183,13 +186,6 @@ proof fn divides_less(was: Statement, now: Statement) {
   }
 }
 
-proof fn cover_is_allotted(statement: Statement, rank: Int) {
-  require 0 <= rank < statement.covers.size
-
-  spec amounts = allotted(statement.debts(), rank, opening_pots(statement.settlements))
-  claim statement.covers[rank].covered.units == amounts.sum()
-}
-
 proof fn seniors_fix_the_cover(was: Statement, now: Statement, rank: Int) {
   require 0 <= rank < min(was.covers.size, now.covers.size)
   require was.debts()[..rank + 1] == now.debts()[..rank + 1]
@@ -229,143 +225,4 @@ proof fn seniors_keep_their_ranks(
   has_own_contracts(was, before)
   has_own_contracts(now, after)
   rankings_agree_above(was.contracts(), now.contracts(), after.contracts, position, count)
-}
-
-proof fn has_own_contracts(statement: Statement, book: Book) {
-  require is_from(statement, book)
-  claim every contract in statement.contracts() {
-    book.contracts.has(contract) and contract.merchant == statement.merchant
-  }
-
-  claim every contract in book.contracts {
-    contract.merchant != statement.merchant or statement.contracts().has(contract)
-  }
-
-  spec own = contracts_of(book, statement.merchant)
-  prove is_permutation(statement.contracts(), own)
-}
-
-proof fn entries_and_today_fix_coming_supplies(
-  was: Statement,
-  now: Statement,
-  before: Book,
-  after: Book,
-) {
-  require after.receipts == before.receipts, after.refunds == before.refunds
-  require was.merchant == now.merchant, is_planned(was, before), is_planned(now, after)
-  require after.today == before.today
-  claim match_before_refunds(was.all_settlements(), now.all_settlements())
-  claim match_after_refunds(was.settlements, now.settlements)
-
-  entries_fix_past_and_coming_supplies(was, now, before, after)
-  today_fixes_what_is_past(was, now, before.today)
-}
-
-// Each settlement brings and bears the same, whether or not it's past.
-proof fn entries_fix_past_and_coming_supplies(
-  was: Statement,
-  now: Statement,
-  before: Book,
-  after: Book,
-) {
-  require after.receipts == before.receipts, after.refunds == before.refunds
-  require was.merchant == now.merchant, is_from(was, before), is_from(now, after)
-  claim match_after_refunds(was.all_settlements(), now.all_settlements())
-
-  spec refunds = refunds_of(before, was.merchant)
-  receipts_fix_the_settlements(
-    was.all_settlements(),
-    now.all_settlements(),
-    receipts_of(before, was.merchant),
-  )
-  bear_no_less(was, now, refunds, refunds, [], was.all_settlements().size)
-  bear_no_less(now, was, refunds, refunds, [], was.all_settlements().size)
-}
-
-// Some receipts can only make one list of settlements.
-proof fn receipts_fix_the_settlements(
-  earlier: [Settlement],
-  later: [Settlement],
-  receipts: [Receipt],
-) {
-  require is_in_order(earlier), lists_receipts(earlier, receipts)
-  require is_in_order(later), lists_receipts(later, receipts)
-  claim match_before_refunds(earlier, later)
-
-  spec were = earlier.map(settlement => (settlement.date, settlement.network))
-  spec are = later.map(settlement => (settlement.date, settlement.network))
-  same_members_sorted(were, are, (a, b) => a.0 < b.0 or (a.0 == b.0 and a.1 < b.1))
-}
-
-// On one day, the same ones are past.
-proof fn today_fixes_what_is_past(was: Statement, now: Statement, today: Date?) {
-  require match_before_refunds(was.all_settlements(), now.all_settlements())
-  require was.is_as_of(today), now.is_as_of(today)
-  claim was.settlements == was.all_settlements()[past_count(was)..]
-  claim now.settlements == now.all_settlements()[past_count(was)..]
-
-  spec first = min(past_count(was), past_count(now))
-  prove if first < was.all_settlements().size {
-    was.all_settlements()[first].date == now.all_settlements()[first].date
-  }
-}
-
-// The same contracts are due the same, whatever has been refunded.
-proof fn dues_ignore_refunds(was: Statement, now: Statement, count: Int) {
-  require match_before_refunds(was.all_settlements(), now.all_settlements())
-  require 0 <= count <= min(was.covers.size, now.covers.size)
-  require was.contracts()[..count] == now.contracts()[..count]
-  claim was.debts()[..count] == now.debts()[..count]
-  claim every rank in 0..count { was.covers[rank].overpaid == now.covers[rank].overpaid }
-
-  prove every rank in 0..count {
-    was.covers[rank].contract == now.covers[rank].contract
-      and was.covers[rank].due == now.covers[rank].due
-      and was.covers[rank].overpaid == now.covers[rank].overpaid
-  } by {
-    promise_ignores_refunds(was.covers[rank].contract, was.all_settlements(), now.all_settlements())
-  }
-}
-
-proof fn promise_ignores_refunds(contract: Contract, were: [Settlement], are: [Settlement]) {
-  require match_before_refunds(were, are)
-  claim promised_to(contract, opening_pots(were)) == promised_to(contract, opening_pots(are))
-}
-
-// With `extra` refunds, each of the first `count` settlements bears at least what it did. That's
-// because those before it have borne no more than the extra ones besides.
-proof fn bear_no_less(
-  was: Statement,
-  now: Statement,
-  fewer: [Refund],
-  more: [Refund],
-  extra: [Refund],
-  count: Int,
-) {
-  spec were = was.all_settlements()
-  spec are = now.all_settlements()
-
-  decreases count
-  require match_before_refunds(were, are), 0 <= count <= were.size
-  require is_permutation(more, fewer + extra)
-  require bears_refunds(were, was.unrecovered_refunds, fewer)
-  require bears_refunds(are, now.unrecovered_refunds, more)
-
-  claim every at in 0..count { are[at].refunded >= were[at].refunded }
-  claim every later in were[count..] {
-    borne_by(are[..count], later.network) - borne_by(were[..count], later.network)
-      <= refunds_through(extra, later.date, later.network)
-  }
-
-  if count > 0 {
-    bear_no_less(was, now, fewer, more, extra, count - 1)
-    spec last = were[count - 1]
-    prove refunds_through(more, last.date, last.network)
-      == refunds_through(fewer, last.date, last.network)
-        + refunds_through(extra, last.date, last.network)
-    prove every later in were[count..] {
-      refunds_through(extra, last.date, later.network)
-        <= refunds_through(extra, later.date, later.network)
-    }
-  }
 }

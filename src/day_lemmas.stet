@@ -3,7 +3,11 @@
 part of plans
 
 import ./division { Debt, Pot, drawn, drawn_so_far, lacking, one_more_contract, own_part, spare }
-import ./statements { promise_at }
+import ./lemmas/two_statements {
+  amounts_fix_the_payments, entries_fix_past_and_coming_supplies, promise_ignores_refunds,
+  terms_fix_the_ranking,
+}
+import ./statements { past_count, promise_at }
 
 // Whether `later` is what remains of `debt` once it has been paid these amounts.
 spec fn remains_of(later: Debt, debt: Debt, amounts: [Int]) -> Bool {
@@ -62,17 +66,6 @@ proof fn split_at_today(was: Statement, now: Statement, earlier: Date?, today: D
   filter_all(was.settlements[settled..], settlement => settlement.date >= today)
 }
 
-// What a contract has been paid doesn't change its rank.
-proof fn terms_fix_the_ranking(was: Statement, now: Statement, before: Book, after: Book) {
-  require terms_of(after.contracts) == terms_of(before.contracts)
-  require is_planned(was, before), is_planned(now, after), was.merchant == now.merchant
-  claim terms_of(now.contracts()) == terms_of(was.contracts())
-
-  ranks_by_terms(was, before)
-  ranks_by_terms(now, after)
-  one_ranking(terms_of(was.contracts()), terms_of(now.contracts()), terms_of(after.contracts))
-}
-
 proof fn earned_is_unchanged(earlier: Contract, later: Contract, before: Book, after: Book) {
   require terms_of(after.contracts) == terms_of(before.contracts),
     has_distinct_ids(before.contracts)
@@ -80,24 +73,6 @@ proof fn earned_is_unchanged(earlier: Contract, later: Contract, before: Book, a
     == before.contracts.map(contract => contract.earned)
   require before.contracts.has(earlier), after.contracts.has(later), earlier.id == later.id
   claim later.earned == earlier.earned
-}
-
-proof fn ranks_by_terms(statement: Statement, book: Book) {
-  spec ranked = terms_of(statement.contracts())
-  spec listed = terms_of(book.contracts)
-
-  require is_planned(statement, book)
-
-  claim has_distinct_ids(listed) and is_ranked(ranked, listed)
-  claim every contract in ranked {
-    listed.has(contract) and contract.merchant == statement.merchant
-  }
-
-  claim every contract in listed {
-    contract.merchant != statement.merchant or ranked.has(contract)
-  }
-
-  has_own_contracts(statement, book)
 }
 
 proof fn due_the_rest(was: Statement, now: Statement, rank: Int, settled: Int) {
@@ -138,50 +113,6 @@ proof fn divides_the_rest(was: Statement, now: Statement, settled: Int) {
 
     prove settlement.merchant_keeps == was.settlements[settled + at].merchant_keeps
     amounts_fix_the_payments(was, now, settled + at, at)
-  }
-}
-
-// A settlement's instructions follow from what each contract gets of it.
-proof fn amounts_fix_the_payments(was: Statement, now: Statement, was_at: Int, now_at: Int) {
-  require 0 <= was_at < was.settlements.size, 0 <= now_at < now.settlements.size
-  require now.covers.size == was.covers.size
-
-  spec earlier = was.settlements[was_at]
-  spec later = now.settlements[now_at]
-
-  require every rank in 0..was.covers.size {
-    terms(now.covers[rank].contract) == terms(was.covers[rank].contract)
-      and later.paid_to(rank) == earlier.paid_to(rank)
-  }
-
-  claim later.payments == earlier.payments
-
-  one_payment_each(earlier)
-  one_payment_each(later)
-  prove every payment in earlier.payments { later.payments.has(payment) } by {
-    prove any other in later.payments { other.rank == payment.rank }
-  }
-
-  prove every payment in later.payments { earlier.payments.has(payment) } by {
-    prove earlier.paid_to(payment.rank) == payment.amount.units
-  }
-
-  same_members_sorted(earlier.payments, later.payments, (a, b) => a.rank < b.rank)
-}
-
-proof fn one_payment_each(settlement: Settlement) {
-  require every later, payment in settlement.payments {
-    every earlier in 0..later { settlement.payments[earlier].rank < payment.rank }
-  }
-
-  claim every at, payment in settlement.payments {
-    settlement.paid_to(payment.rank) == payment.amount.units
-  } by {
-    prove settlement.payments[..at].sum(other => if other.rank == payment.rank {
-      other.amount.units
-    } else {
-      0
-    }) == 0
   }
 }
 

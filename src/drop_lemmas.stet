@@ -2,7 +2,10 @@
 // others rank and draw as they did.
 part of plans
 
+import ./accounting { lists_receipts }
 import ./division { still_due }
+import ./lemmas/one_statement { one_payment_each }
+import ./lemmas/two_statements { matching_ones_bear_the_same }
 
 spec fn is_closed_on(book: Book, date: Date) -> Bool {
   book.today == date and every receipt in book.receipts { receipt.date >= date }

@@ -2,6 +2,9 @@
 // with the refunds that the closed ones left, and each contract has the same promise.
 part of plans
 
+import ./settlements { is_in_order }
+import ./supplies { refunds_through }
+
 spec fn is_closing(
   next: Book,
   book: Book,

@@ -2,6 +2,8 @@
 // bear the same, and its contracts are due the same, so day_lemmas.stet does the rest.
 part of plans
 
+import ./lemmas/one_statement { promise_at_is_in }
+
 proof fn plans_agree(
   expected: [Statement],
   actual: [Statement],
@@ -133,13 +135,6 @@ proof fn bear_the_same(
   claim every at in 0..count { are[at].refunded == were[at].refunded }
 
   if count > 0 { bear_the_same(were, are, unrecovered, refunds, count - 1) }
-}
-
-proof fn matching_ones_bear_the_same(were: [Settlement], are: [Settlement]) {
-  require match_after_refunds(were, are)
-  claim were.sum(settlement => settlement.refunded.units)
-    == are.sum(settlement => settlement.refunded.units)
-  claim every network: Name { borne_by(were, network) == borne_by(are, network) }
 }
 
 // Moving on by hand leaves those same settlements to come.
@@ -281,17 +276,6 @@ proof fn rank_keeps_its_contract(
   prove before.contracts.has(was.contracts()[rank]) and after.contracts.has(now.contracts()[rank])
 
   promise_at_is_in(was, before, rank)
-}
-
-proof fn promise_at_is_in(statement: Statement, book: Book, rank: Int) {
-  require is_planned(statement, book), 0 <= rank < statement.covers.size
-  claim promise_at(statement, rank) == promise_in(book, statement.covers[rank].contract)
-
-  promised_by_receipts(
-    statement.covers[rank].contract,
-    statement.all_settlements(),
-    receipts_of(book, statement.merchant),
-  )
 }
 
 proof fn dues_fix_the_figures(was: Statement, now: Statement) {

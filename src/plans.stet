@@ -113,7 +113,7 @@ pub fn plan(book: Book) -> List<Statement> {
 }
 
 // What `plan` claims of each statement that it returns.
-spec fn is_planned(statement: Statement, book: Book) -> Bool {
+pub spec fn is_planned(statement: Statement, book: Book) -> Bool {
   has_distinct_ids(book.contracts)
     and is_from(statement, book)
     and statement.is_as_of(book.today)
@@ -121,7 +121,7 @@ spec fn is_planned(statement: Statement, book: Book) -> Bool {
 }
 
 // What `plan` claims of its result.
-spec fn is_plan_of(statements: [Statement], book: Book) -> Bool {
+pub spec fn is_plan_of(statements: [Statement], book: Book) -> Bool {
   is_consistent(book)
     and promises_fit(book)
     and (every statement in statements {
