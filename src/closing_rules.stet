@@ -2,6 +2,7 @@
 // are in next_book_lemmas.stet, next_plan_lemmas.stet, step_lemmas.stet and drop_lemmas.stet.
 part of plans
 
+import ./plan_rules { moves_on }
 import ./settlements { Payment }
 import ./statements { Cover }
 

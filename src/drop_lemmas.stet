@@ -3,9 +3,16 @@
 part of plans
 
 import ./accounting { lists_receipts }
-import ./division { still_due }
-import ./lemmas/one_statement { one_payment_each }
-import ./lemmas/two_statements { matching_ones_bear_the_same }
+import ./division {
+  Debt, Pot, all_leave_less, allotted, drawn, lacking, left_by, still_due, unrefunded,
+}
+import ./lemmas/one_statement { cover_is_allotted, one_payment_each }
+import ./lemmas/two_statements {
+  entries_and_today_fix_coming_supplies, entries_fix_past_and_coming_supplies,
+  matching_ones_bear_the_same, promise_ignores_refunds,
+}
+import ./seniority { one_ranking }
+import ./settlements { match_after_refunds }
 
 spec fn is_closed_on(book: Book, date: Date) -> Bool {
   book.today == date and every receipt in book.receipts { receipt.date >= date }

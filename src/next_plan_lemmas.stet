@@ -1,8 +1,12 @@
 // Why the next book's plan is the old one's, from the date of closing on. Its settlements bring and
-// bear the same, and its contracts are due the same, so day_lemmas.stet does the rest.
+// bear the same, and its contracts are due the same, so moving_on_by_hand.stet does the rest.
 part of plans
 
+import ./lemmas/moving_on_by_hand { all_draw_the_rest, divides_the_rest }
 import ./lemmas/one_statement { promise_at_is_in }
+import ./lemmas/two_statements { receipts_fix_the_settlements, terms_fix_the_ranking }
+import ./settlements { match_before_refunds }
+import ./statements { promise_at }
 
 proof fn plans_agree(
   expected: [Statement],

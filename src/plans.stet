@@ -1,5 +1,4 @@
 // The library's entry point, which turns a book into a statement for each merchant.
-part comparisons, comparison_lemmas, day_lemmas
 part closing, closing_lemmas, closing_rules, drop_lemmas, next_book_lemmas, next_plan_lemmas
 part step_lemmas
 

@@ -2,6 +2,8 @@
 // of the first one's, so the second step closes just what the first left.
 part of plans
 
+import ./lemmas/moving_on_by_hand { due_the_rest, remains_of }
+
 // `book` is closed on `first` to give `middle`, and that on `last` to give `stepped`. Closing
 // `book` on `last` gives `direct`.
 spec data Steps {

@@ -1,29 +1,27 @@
-// Why the rules in comparisons.stet hold. A book fixes its settlements, their refunds and its
-// contracts' ranks, and a Statement follows from those by the rule of division.stet.
-part of plans
-
-import ./division {
-  all_leave_less, allotted, draws_all_it_can, draws_on_less, has_no_more, juniors_leave_less,
-  left_by, nothing_for_juniors, unrefunded, within_reach,
+// Why a new contract spares its seniors, and gets what was free. The contracts above it rank and
+// draw as they did, and they leave at least what the merchant was to keep.
+import ../books { Book, Contract }
+import ../division {
+  allotted, draws_all_it_can, juniors_leave_less, left_by, opening_pots, unrefunded, within_reach,
 }
-import ./lemmas/one_statement { cover_is_allotted }
-import ./lemmas/two_statements {
-  bear_no_less, dues_ignore_refunds, entries_and_today_fix_coming_supplies,
-  receipts_fix_the_settlements, today_fixes_what_is_past,
+import ../plan_rules {
+  adds_contract, gets_what_was_free, is_covered_in_full, is_unchanged, spares_seniors,
+  takes_up_the_offer,
 }
-import ./seniority { is_senior, one_ranking, only_seniors_above, rankings_agree_above }
-import ./settlements { match_after_refunds, match_before_refunds }
-import ./statements { free_for }
+import ../plans { is_planned }
+import ../seniority { is_senior, only_seniors_above, rankings_agree_above }
+import ../settlements { match_after_refunds }
+import ../statements { Statement, free_for }
+import ./one_statement { cover_is_allotted, has_own_contracts }
+import ./two_statements { dues_ignore_refunds, entries_and_today_fix_coming_supplies }
 
-proof fn seniors_are_spared(
+pub proof fn seniors_are_spared(
   was: Statement,
   now: Statement,
   before: Book,
   after: Book,
   position: Int,
 ) {
-  about spares_seniors(was, now, after, position), adds_contract(before, after, position)
-
   require adds_contract(before, after, position)
   require is_planned(was, before), is_planned(now, after), was.merchant == now.merchant
 
@@ -43,7 +41,7 @@ proof fn seniors_are_spared(
   }
 }
 
-proof fn added_is_covered(
+pub proof fn added_is_covered(
   was: Statement,
   now: Statement,
   added: Contract,
@@ -51,8 +49,6 @@ proof fn added_is_covered(
   after: Book,
   position: Int,
 ) {
-  about gets_what_was_free(was, now, added), adds_contract(before, after, position)
-
   require adds_contract(before, after, position), added == after.contracts[position]
   require is_planned(was, before), is_planned(now, after)
   require was.merchant == added.merchant, now.merchant == added.merchant
@@ -67,7 +63,7 @@ proof fn added_is_covered(
   }
 }
 
-proof fn offer_is_covered(
+pub proof fn offer_is_covered(
   was: Statement,
   now: Statement,
   added: Contract,
@@ -75,10 +71,6 @@ proof fn offer_is_covered(
   after: Book,
   position: Int,
 ) {
-  about is_covered_in_full(added, now),
-    takes_up_the_offer(added, was),
-    adds_contract(before, after, position)
-
   require adds_contract(before, after, position), added == after.contracts[position]
   require is_planned(was, before), is_planned(now, after), now.merchant == added.merchant
   require before.today == added.registered, takes_up_the_offer(added, was)
@@ -107,83 +99,6 @@ proof fn draws_what_was_free(was: Statement, now: Statement, rank: Int) {
   prove free_for(cover.contract, was.settlements) <= within_reach(cover.contract, left)
   draws_all_it_can(now.debts()[rank], left)
   cover_is_allotted(now, rank)
-}
-
-proof fn juniors_absorb(
-  was: Statement,
-  now: Statement,
-  before: Book,
-  after: Book,
-  extra: [Refund],
-) {
-  about falls_on_juniors(was, now), adds_refunds(before, after, extra)
-
-  require adds_refunds(before, after, extra)
-  require is_planned(was, before), is_planned(now, after), was.merchant == now.merchant
-
-  claim falls_on_juniors(was, now)
-
-  has_own_contracts(was, before)
-  has_own_contracts(now, after)
-  one_ranking(was.contracts(), now.contracts(), after.contracts)
-  refunds_leave_less_supply(was, now, before, after, extra)
-  dues_ignore_refunds(was, now, was.covers.size)
-  divides_less(was, now)
-}
-
-proof fn refunds_leave_less_supply(
-  was: Statement,
-  now: Statement,
-  before: Book,
-  after: Book,
-  extra: [Refund],
-) {
-  require adds_refunds(before, after, extra)
-  require is_planned(was, before), is_planned(now, after), was.merchant == now.merchant
-  claim match_before_refunds(was.all_settlements(), now.all_settlements())
-  claim match_before_refunds(was.settlements, now.settlements)
-  claim has_no_more(opening_pots(now.settlements), opening_pots(was.settlements))
-
-  spec fewer = refunds_of(before, was.merchant)
-  spec more = refunds_of(after, was.merchant)
-  spec own_extra = extra.filter(refund => refund.merchant == was.merchant)
-  receipts_fix_the_settlements(
-    was.all_settlements(),
-    now.all_settlements(),
-    receipts_of(before, was.merchant),
-  )
-  bear_no_less(was, now, fewer, more, own_extra, was.all_settlements().size)
-  today_fixes_what_is_past(was, now, before.today)
-}
-
-proof fn divides_less(was: Statement, now: Statement) {
-  spec ranked = was.debts()
-  spec pots = opening_pots(was.settlements)
-  spec poorer = opening_pots(now.settlements)
-
-  require now.debts() == ranked,
-    match_before_refunds(was.settlements, now.settlements),
-    has_no_more(poorer, pots)
-
-  claim falls_on_juniors(was, now)
-
-  all_leave_less(ranked, poorer, pots)
-  prove every rank, cover in now.covers { cover.covered <= was.covers[rank].covered } by {
-    draws_on_less(ranked[rank], left_by(ranked[..rank], poorer), left_by(ranked[..rank], pots))
-    cover_is_allotted(was, rank)
-    cover_is_allotted(now, rank)
-  }
-
-  prove every at, settlement in now.settlements {
-    every rank in 0..now.covers.size {
-      if settlement.paid_to(rank) < was.settlements[at].paid_to(rank) {
-        has_nothing_below(settlement, rank, now.covers.size)
-      }
-    }
-  } by {
-    draws_on_less(ranked[rank], left_by(ranked[..rank], poorer), left_by(ranked[..rank], pots))
-    nothing_for_juniors(ranked, rank, poorer, at)
-  }
 }
 
 proof fn seniors_fix_the_cover(was: Statement, now: Statement, rank: Int) {

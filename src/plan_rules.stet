@@ -1,9 +1,16 @@
-// The rules that compare the plans of two books. Nothing here runs, and comparison_lemmas.stet has
-// their proofs.
-part of plans
+// The rules that compare the plans of two books. Nothing here runs. Their proofs are in lemmas/.
+import time { Date }
+import ./books { Book, Contract, Refund, terms_of }
+import ./lemmas/added_contract { added_is_covered, offer_is_covered, seniors_are_spared }
+import ./lemmas/added_refunds { juniors_absorb }
+import ./lemmas/moving_on_by_hand { plan_stands }
+import ./plans { plan }
+import ./seniority { is_senior }
+import ./settlements { Settlement, match_before_refunds, total_paid }
+import ./statements { Statement, free_for }
 
 // Whether `after` is `before` with one more contract, which it lists at this position.
-spec fn adds_contract(before: Book, after: Book, position: Int) -> Bool {
+pub spec fn adds_contract(before: Book, after: Book, position: Int) -> Bool {
   after.receipts == before.receipts
     and after.refunds == before.refunds
     and after.today == before.today
@@ -21,9 +28,19 @@ pub proof fn a_junior_changes_nothing(before: Book, after: Book, position: Int) 
       }
     }
   }
+
+  if plan(before) returns earlier and plan(after) returns later {
+    prove every was in earlier {
+      every now in later {
+        if now.merchant == was.merchant { spares_seniors(was, now, after, position) }
+      }
+    } by {
+      seniors_are_spared(was, now, before, after, position)
+    }
+  }
 }
 
-spec fn spares_seniors(was: Statement, now: Statement, after: Book, position: Int) -> Bool {
+pub spec fn spares_seniors(was: Statement, now: Statement, after: Book, position: Int) -> Bool {
   require 0 <= position < after.contracts.size
 
   added = after.contracts[position]
@@ -35,7 +52,7 @@ spec fn spares_seniors(was: Statement, now: Statement, after: Book, position: In
 }
 
 // Whether the contract of this rank has the same cover and the same payments in both.
-spec fn is_unchanged(was: Statement, now: Statement, rank: Int) -> Bool {
+pub spec fn is_unchanged(was: Statement, now: Statement, rank: Int) -> Bool {
   0 <= rank < min(was.covers.size, now.covers.size)
     and now.covers[rank] == was.covers[rank]
     and now.settlements.size == was.settlements.size
@@ -59,11 +76,23 @@ pub proof fn free_money_is_there(before: Book, after: Book, position: Int) {
       }
     }
   }
+
+  if plan(before) returns earlier and plan(after) returns later {
+    prove every was in earlier {
+      every now in later {
+        if was.merchant == added.merchant and now.merchant == added.merchant {
+          gets_what_was_free(was, now, added)
+        }
+      }
+    } by {
+      added_is_covered(was, now, added, before, after, position)
+    }
+  }
 }
 
 // `added` is covered in `now` for all that the merchant kept in `was` where it may draw, or in
 // full.
-spec fn gets_what_was_free(was: Statement, now: Statement, added: Contract) -> Bool {
+pub spec fn gets_what_was_free(was: Statement, now: Statement, added: Contract) -> Bool {
   any cover in now.covers {
     cover.contract == added
       and (cover.shortfall == 0 or cover.covered.units >= free_for(added, was.settlements))
@@ -87,11 +116,25 @@ pub proof fn all_of_it_can_be_promised(before: Book, after: Book, position: Int)
       }
     }
   }
+
+  if plan(before) returns earlier and plan(after) returns later {
+    prove every was in earlier {
+      every now in later {
+        if before.today == added.registered
+            and now.merchant == added.merchant
+            and takes_up_the_offer(added, was) {
+          is_covered_in_full(added, now)
+        }
+      }
+    } by {
+      offer_is_covered(was, now, added, before, after, position)
+    }
+  }
 }
 
 // Whether the contract is for no more than the statement's merchant can still promise, and names
 // each settlement of which the merchant keeps anything.
-spec fn takes_up_the_offer(contract: Contract, statement: Statement) -> Bool {
+pub spec fn takes_up_the_offer(contract: Contract, statement: Statement) -> Bool {
   contract.merchant == statement.merchant
     and contract.promise is :fixed(sum)
     and sum.units <= statement.settlements.sum(settlement => settlement.merchant_keeps.units)
@@ -102,12 +145,12 @@ spec fn takes_up_the_offer(contract: Contract, statement: Statement) -> Bool {
     }
 }
 
-spec fn is_covered_in_full(contract: Contract, statement: Statement) -> Bool {
+pub spec fn is_covered_in_full(contract: Contract, statement: Statement) -> Bool {
   any cover in statement.covers { cover.contract == contract and cover.shortfall == 0 }
 }
 
 // Whether `after` is `before` with these refunds too, listed in any order.
-spec fn adds_refunds(before: Book, after: Book, extra: [Refund]) -> Bool {
+pub spec fn adds_refunds(before: Book, after: Book, extra: [Refund]) -> Bool {
   after.receipts == before.receipts
     and after.contracts == before.contracts
     and after.today == before.today
@@ -124,11 +167,21 @@ pub proof fn refunds_help_nobody(before: Book, after: Book, extra: [Refund]) {
       }
     }
   }
+
+  if plan(before) returns earlier and plan(after) returns later {
+    prove every was in earlier {
+      every now in later {
+        if now.merchant == was.merchant { falls_on_juniors(was, now) }
+      }
+    } by {
+      juniors_absorb(was, now, before, after, extra)
+    }
+  }
 }
 
 // No contract has more cover in `now`, and the merchant keeps no more of any settlement. If a
 // contract gets less of one, then the merchant and all junior contracts get nothing of it.
-spec fn falls_on_juniors(was: Statement, now: Statement) -> Bool {
+pub spec fn falls_on_juniors(was: Statement, now: Statement) -> Bool {
   now.contracts() == was.contracts()
     and match_before_refunds(was.settlements, now.settlements)
     and (every rank, cover in now.covers { cover.covered <= was.covers[rank].covered })
@@ -141,13 +194,13 @@ spec fn falls_on_juniors(was: Statement, now: Statement) -> Bool {
     }
 }
 
-spec fn has_nothing_below(settlement: Settlement, rank: Int, count: Int) -> Bool {
+pub spec fn has_nothing_below(settlement: Settlement, rank: Int, count: Int) -> Bool {
   settlement.merchant_keeps == 0
     and every junior in rank + 1..count { settlement.paid_to(junior) == 0 }
 }
 
 // Whether `after` is `before` on this later day, with nothing else changed but what's been paid.
-spec fn moves_on(before: Book, after: Book, today: Date) -> Bool {
+pub spec fn moves_on(before: Book, after: Book, today: Date) -> Bool {
   after.receipts == before.receipts
     and after.refunds == before.refunds
     and terms_of(after.contracts) == terms_of(before.contracts)
@@ -170,10 +223,22 @@ pub proof fn later_payments_stand(before: Book, after: Book, today: Date) {
       }
     }
   }
+
+  if plan(before) returns earlier and plan(after) returns later {
+    prove every was in earlier {
+      every now in later {
+        if now.merchant == was.merchant and records_payments(after, was, today) {
+          carries_on(was, now, today)
+        }
+      }
+    } by {
+      plan_stands(was, now, before, after, today)
+    }
+  }
 }
 
 // Whether the book adds to each contract's `paid` what `was` had it paid before today.
-spec fn records_payments(book: Book, was: Statement, today: Date) -> Bool {
+pub spec fn records_payments(book: Book, was: Statement, today: Date) -> Bool {
   settled = was.settlements.filter(settlement => settlement.date < today)
   every rank, cover in was.covers {
     every contract in book.contracts {
@@ -185,6 +250,6 @@ spec fn records_payments(book: Book, was: Statement, today: Date) -> Bool {
   }
 }
 
-spec fn carries_on(was: Statement, now: Statement, today: Date) -> Bool {
+pub spec fn carries_on(was: Statement, now: Statement, today: Date) -> Bool {
   now.settlements == was.settlements.filter(settlement => settlement.date >= today)
 }

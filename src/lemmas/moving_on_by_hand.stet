@@ -1,23 +1,29 @@
-// Why the remaining payments stand when the bank moves on. Each contract is then due just what it
-// hadn't drawn by that day, so it draws on the later settlements as it did before.
-part of plans
-
-import ./division { Debt, Pot, drawn, drawn_so_far, lacking, one_more_contract, own_part, spare }
-import ./lemmas/two_statements {
+// Why the remaining payments stand when the bank moves `today` on by hand. Each contract is then
+// due just what it hadn't drawn by that day, so it draws on the later settlements as it did before.
+import time { Date }
+import ../books { Book, Contract, terms, terms_of }
+import ../division {
+  Debt, Pot, all_leave_less, allotted, drawn, drawn_so_far, lacking, left_by, one_more_contract,
+  opening_pots, own_part, spare,
+}
+import ../plan_rules { carries_on, moves_on, records_payments }
+import ../plans { is_planned }
+import ../seniority { has_distinct_ids }
+import ../settlements { match_after_refunds, total_paid }
+import ../statements { Statement, past_count, promise_at }
+import ./one_statement { has_own_contracts }
+import ./two_statements {
   amounts_fix_the_payments, entries_fix_past_and_coming_supplies, promise_ignores_refunds,
   terms_fix_the_ranking,
 }
-import ./statements { past_count, promise_at }
 
 // Whether `later` is what remains of `debt` once it has been paid these amounts.
-spec fn remains_of(later: Debt, debt: Debt, amounts: [Int]) -> Bool {
+pub spec fn remains_of(later: Debt, debt: Debt, amounts: [Int]) -> Bool {
   terms(later.contract) == terms(debt.contract)
     and later.due.units == debt.due.units - amounts.sum()
 }
 
-proof fn plan_stands(was: Statement, now: Statement, before: Book, after: Book, today: Date) {
-  about carries_on(was, now, today), moves_on(before, after, today)
-
+pub proof fn plan_stands(was: Statement, now: Statement, before: Book, after: Book, today: Date) {
   require moves_on(before, after, today), records_payments(after, was, today)
   require is_planned(was, before), is_planned(now, after), was.merchant == now.merchant
 
@@ -75,7 +81,7 @@ proof fn earned_is_unchanged(earlier: Contract, later: Contract, before: Book, a
   claim later.earned == earlier.earned
 }
 
-proof fn due_the_rest(was: Statement, now: Statement, rank: Int, settled: Int) {
+pub proof fn due_the_rest(was: Statement, now: Statement, rank: Int, settled: Int) {
   require 0 <= rank < min(was.covers.size, now.covers.size), 0 <= settled <= was.settlements.size
   require promise_at(now, rank) == promise_at(was, rank)
 
@@ -93,7 +99,7 @@ proof fn due_the_rest(was: Statement, now: Statement, rank: Int, settled: Int) {
   prove 0 <= paid <= was.covers[rank].covered.units
 }
 
-proof fn divides_the_rest(was: Statement, now: Statement, settled: Int) {
+pub proof fn divides_the_rest(was: Statement, now: Statement, settled: Int) {
   spec pots = opening_pots(was.settlements)
 
   require 0 <= settled <= was.settlements.size, now.covers.size == was.covers.size
@@ -116,7 +122,7 @@ proof fn divides_the_rest(was: Statement, now: Statement, settled: Int) {
   }
 }
 
-proof fn all_draw_the_rest(later: [Debt], ranked: [Debt], pots: [Pot], settled: Int) {
+pub proof fn all_draw_the_rest(later: [Debt], ranked: [Debt], pots: [Pot], settled: Int) {
   decreases ranked.size
   require later.size == ranked.size, 0 <= settled <= pots.size, every pot in pots { pot.left >= 0 }
   require every rank, debt in ranked {
