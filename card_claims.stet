@@ -4,6 +4,7 @@ pub module
 
 import time { Date }
 import ./src/books
+import ./src/closing
 import ./src/plans
 import ./src/refusals
 import ./src/settlements
@@ -45,10 +46,10 @@ pub fn plan(book: Book) -> List<Statement> fails Refusal {
 // those days. `drop_old` leaves out the contracts that have ended and are owed nothing.
 pub fn close(book: Book, date: Date, failed: [Text] = [], drop_old: Bool = false) -> Book
     fails Refusal {
-  // So all that's proved of `plans.close` holds for callers.
-  claim if succeeds { plans.close(book, date, failed, drop_old) returned result }
-  claim if fails { plans.close(book, date, failed, drop_old) failed _ }
+  // So all that's proved of `closing.close` holds for callers.
+  claim if succeeds { closing.close(book, date, failed, drop_old) returned result }
+  claim if fails { closing.close(book, date, failed, drop_old) failed _ }
   claim never panics
 
-  plans.close(book, date, failed, drop_old)
+  closing.close(book, date, failed, drop_old)
 }

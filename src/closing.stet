@@ -1,15 +1,20 @@
 // Closes a book's days, and writes the next book.
-part of plans
-
-import ./books { terms, terms_of }
+import time { Date }
+import ./books { Amount, Book, Contract, Name, Refund, terms, terms_of }
+import ./closing_lemmas {
+  all_are_updated, carries_one_more, early_refunds_suffice, is_updated_at, is_updated_in, sums_fit,
+}
 import ./demands { total_shares }
-import ./division { promised_to }
+import ./division { opening_pots, promised_to }
 import ./lemmas/one_statement { every_contract_has_a_cover }
-import ./settlements { Settlement, total_expected, total_paid }
+import ./plans { has_statement, is_plan_of, plan }
+import ./refusals { Refusal }
+import ./settlements { Settlement, borne_by, total_expected, total_paid }
+import ./statements { Statement }
 import ./supplies { asked_on }
 
 // Whether `next` is what closing `book` gives, where `statements` is that book's plan.
-spec fn is_next(
+pub spec fn is_next(
   next: Book,
   book: Book,
   statements: [Statement],
@@ -27,7 +32,7 @@ spec fn is_next(
     and are_carried(carried_in(next, book, date), book.refunds, statements, date)
 }
 
-spec fn are_updated(
+pub spec fn are_updated(
   contracts: [Contract],
   listed: [Contract],
   statements: [Statement],
@@ -46,7 +51,7 @@ spec fn are_updated(
 }
 
 // Whether this is the contract of that rank, with its payments and its shares before `date` added.
-spec fn is_updated(
+pub spec fn is_updated(
   contract: Contract,
   statement: Statement,
   rank: Int,
@@ -69,12 +74,12 @@ spec fn is_updated(
 }
 
 // The next book's refunds, up to those that it keeps as they were listed.
-spec fn carried_in(next: Book, book: Book, date: Date) -> [Refund] {
+pub spec fn carried_in(next: Book, book: Book, date: Date) -> [Refund] {
   kept = book.refunds.filter(refund => refund.date >= date)
   next.refunds[..max(next.refunds.size - kept.size, 0)]
 }
 
-spec fn are_carried(
+pub spec fn are_carried(
   carried: [Refund],
   refunds: [Refund],
   statements: [Statement],
@@ -93,13 +98,13 @@ spec fn are_carried(
     }
 }
 
-spec fn early(refunds: [Refund], date: Date) -> [Refund] {
+pub spec fn early(refunds: [Refund], date: Date) -> [Refund] {
   refunds.filter(refund => refund.date < date)
 }
 
 // Whether there's at most one for a merchant and a network, in their order, each for something and
 // on this date.
-spec fn is_tidy(carried: [Refund], date: Date) -> Bool {
+pub spec fn is_tidy(carried: [Refund], date: Date) -> Bool {
   every later, refund in carried {
     refund.date == date
       and refund.amount > 0
@@ -107,13 +112,13 @@ spec fn is_tidy(carried: [Refund], date: Date) -> Bool {
   }
 }
 
-spec fn is_listed_before(refund: Refund, other: Refund) -> Bool {
+pub spec fn is_listed_before(refund: Refund, other: Refund) -> Bool {
   refund.merchant < other.merchant
     or (refund.merchant == other.merchant and refund.network < other.network)
 }
 
 // Whether `rest` is `refunds` less what the settlements bore, in all and on each network.
-spec fn is_remainder(rest: [Refund], refunds: [Refund], settlements: [Settlement]) -> Bool {
+pub spec fn is_remainder(rest: [Refund], refunds: [Refund], settlements: [Settlement]) -> Bool {
   opaque
 
   rest.sum(refund => refund.amount.units)
@@ -131,11 +136,11 @@ spec fn can_close(book: Book, statements: [Statement], date: Date, failed: [Text
 }
 
 // Whether the plan pays anything under this contract before `date`.
-spec fn has_payment(id: Str, statements: [Statement], date: Date) -> Bool {
+pub spec fn has_payment(id: Str, statements: [Statement], date: Date) -> Bool {
   any statement in statements { pays_before(statement, id, date) }
 }
 
-spec fn pays_before(statement: Statement, id: Str, date: Date) -> Bool {
+pub spec fn pays_before(statement: Statement, id: Str, date: Date) -> Bool {
   any settlement in statement.settlements {
     settlement.date < date and any payment in settlement.payments { payment.contract == id }
   }
@@ -165,13 +170,13 @@ pub fn close(book: Book, date: Date, failed: [Text] = [], drop_old: Bool = false
   next
 }
 
-spec fn without_old(next: Book, date: Date) -> Book {
+pub spec fn without_old(next: Book, date: Date) -> Book {
   Book { ..next, contracts: next.contracts.filter(contract => not is_old(contract, date)) }
 }
 
 // Whether a book that's closed before `date` can do without this contract. One that has ended but
 // is still owed money has to stay, or nothing would report its shortfall.
-fn is_old(contract: Contract, date: Date) -> Bool {
+pub fn is_old(contract: Contract, date: Date) -> Bool {
   // Once a percentage has ended, what it has earned is its whole promise.
   promised: Amount = match contract.promise {
     :fixed(sum) => sum
@@ -182,7 +187,7 @@ fn is_old(contract: Contract, date: Date) -> Bool {
 }
 
 // The book that starts on `date`, with all of its contracts.
-fn next_book(book: Book, date: Date, failed: [Text]) -> Book {
+pub fn next_book(book: Book, date: Date, failed: [Text]) -> Book {
   claim if succeeds {
     plan(book) returns statements and is_next(result, book, statements, date, failed)
   }

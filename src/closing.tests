@@ -3,7 +3,6 @@ import random
 import time { Date }
 import ./books { Amount, Book, Contract, Money, Name, Promise, Refund }
 import ./days { moved_on, promised }
-import ./plans { close, plan }
 import ./samples { contract, march, period, receipt, refund }
 import ./settlements { Payment, Settlement }
 import ./statements { Cover, Statement }

@@ -1,13 +1,17 @@
 // Why `close` keeps its claims, and why none of its sums can overflow.
-part of plans
-
-import ./accounting { bears_refunds }
-import ./division { share_in }
+import time { Date }
+import ./accounting { bears_refunds, totals_fit_for }
+import ./books { Amount, Book, Contract, Name, Refund, refunds_of, terms }
+import ./closing { are_carried, are_updated, early, is_remainder, is_tidy, is_updated }
+import ./division { opening_pots, promised_to, share_in }
 import ./lemmas/filters { filters_commute }
 import ./lemmas/one_statement { has_own_contracts, one_cover }
-import ./settlements { earlier_come_first }
+import ./plans { is_plan_of, is_planned }
+import ./settlements { Settlement, borne_by, earlier_come_first, total_expected, total_paid }
+import ./statements { Statement }
+import ./supplies { asked_on }
 
-spec fn is_updated_in(
+pub spec fn is_updated_in(
   contract: Contract,
   statements: [Statement],
   date: Date,
@@ -20,7 +24,7 @@ spec fn is_updated_in(
   }
 }
 
-proof fn is_updated_at(
+pub proof fn is_updated_at(
   contract: Contract,
   statements: [Statement],
   at: Int,
@@ -34,7 +38,7 @@ proof fn is_updated_at(
 }
 
 // A contract's payments and shares in the first `count` settlements are within its promise.
-proof fn sums_fit(statement: Statement, rank: Int, count: Int) {
+pub proof fn sums_fit(statement: Statement, rank: Int, count: Int) {
   require 0 <= rank < statement.covers.size, 0 <= count <= statement.settlements.size
 
   spec contract = statement.covers[rank].contract
@@ -49,7 +53,7 @@ proof fn sums_fit(statement: Statement, rank: Int, count: Int) {
   prove opening_pots(rest).sum(pot => share_in(contract, pot)) >= 0
 }
 
-proof fn all_are_updated(
+pub proof fn all_are_updated(
   contracts: [Contract],
   book: Book,
   statements: [Statement],
@@ -96,7 +100,7 @@ proof fn all_are_updated(
 }
 
 // The closed settlements are those before the date, and they come first.
-proof fn closed_come_first(statement: Statement, today: Date?, date: Date) {
+pub proof fn closed_come_first(statement: Statement, today: Date?, date: Date) {
   spec all = statement.all_settlements()
   spec count = statement.closed_by(date).size
 
@@ -108,7 +112,7 @@ proof fn closed_come_first(statement: Statement, today: Date?, date: Date) {
   earlier_come_first(statement.settlements, date)
 }
 
-proof fn early_refunds_suffice(statement: Statement, book: Book, date: Date) {
+pub proof fn early_refunds_suffice(statement: Statement, book: Book, date: Date) {
   spec own = refunds_of(book, statement.merchant)
 
   require is_planned(statement, book),
@@ -159,7 +163,7 @@ proof fn bore_no_more(
   }
 }
 
-proof fn carries_one_more(
+pub proof fn carries_one_more(
   carried: [Refund],
   own: [Refund],
   refunds: [Refund],

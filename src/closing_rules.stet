@@ -1,10 +1,19 @@
 // The rules that compare a book with the one that closing it gives. Nothing here runs. Their proofs
-// are in next_book_lemmas.stet, next_plan_lemmas.stet, step_lemmas.stet and drop_lemmas.stet.
-part of plans
-
+// are in lemmas/.
+import time { Date }
+import ./books { Amount, Book, Contract, refunds_of, terms_of }
+import ./closing { close, is_remainder, next_book }
+import ./lemmas/closing_in_steps { Steps, steps_agree }
+import ./lemmas/dropped_contracts { fewer_contracts_fit, old_ones_are_settled, plans_pay_the_same }
+import ./lemmas/failed_ids { failure_counts }
+import ./lemmas/next_books { all_refunds_fall, everything_fits, promises_stay, stays_consistent }
+import ./lemmas/next_plans { plans_agree }
+import ./lemmas/one_statement { has_own_contracts }
 import ./plan_rules { moves_on }
-import ./settlements { Payment }
-import ./statements { Cover }
+import ./plans { has_statement, plan }
+import ./promises { promise_in }
+import ./settlements { Payment, Settlement }
+import ./statements { Cover, Statement }
 
 // Closing loses no cent and counts none twice.
 pub proof fn closing_keeps_every_cent(book: Book, date: Date, failed: [Text]) {
@@ -24,7 +33,7 @@ pub proof fn closing_keeps_every_cent(book: Book, date: Date, failed: [Text]) {
   }
 }
 
-spec fn keeps_promises(book: Book, next: Book) -> Bool {
+pub spec fn keeps_promises(book: Book, next: Book) -> Bool {
   terms_of(next.contracts) == terms_of(book.contracts) and every at, contract in next.contracts {
     promise_in(next, contract) == promise_in(book, book.contracts[at])
   }
@@ -65,9 +74,9 @@ pub proof fn closing_changes_nothing_to_come(
   }
 }
 
-spec fn paid_under(book: Book) -> [Amount?] { book.contracts.map(contract => contract.paid) }
+pub spec fn paid_under(book: Book) -> [Amount?] { book.contracts.map(contract => contract.paid) }
 
-spec fn say_the_same(expected: [Statement], actual: [Statement]) -> Bool {
+pub spec fn say_the_same(expected: [Statement], actual: [Statement]) -> Bool {
   (every now in actual { has_statement(expected, now.merchant) }) and every was in expected {
     (has_statement(actual, was.merchant) or is_blank(was)) and every now in actual {
       if now.merchant == was.merchant { has_same_figures(was, now) }
@@ -75,13 +84,13 @@ spec fn say_the_same(expected: [Statement], actual: [Statement]) -> Bool {
   }
 }
 
-spec fn is_blank(statement: Statement) -> Bool {
+pub spec fn is_blank(statement: Statement) -> Bool {
   statement.settlements.is_empty()
     and statement.covers.is_empty()
     and statement.unrecovered_refunds == 0
 }
 
-spec fn has_same_figures(was: Statement, now: Statement) -> Bool {
+pub spec fn has_same_figures(was: Statement, now: Statement) -> Bool {
   now.settlements == was.settlements
     and now.unrecovered_refunds == was.unrecovered_refunds
     and now.covers.size == was.covers.size
@@ -89,7 +98,7 @@ spec fn has_same_figures(was: Statement, now: Statement) -> Bool {
 }
 
 // All of a cover but its contract's `earned`.
-spec fn figures(cover: Cover) -> Cover {
+pub spec fn figures(cover: Cover) -> Cover {
   Cover { ..cover, contract: Contract { ..cover.contract, earned: none } }
 }
 
@@ -132,7 +141,7 @@ pub proof fn no_failure_is_ignored(book: Book, date: Date, failed: [Text], drop_
   }
 }
 
-spec fn is_paid_less(id: Str, next: Book, usual: Book) -> Bool {
+pub spec fn is_paid_less(id: Str, next: Book, usual: Book) -> Bool {
   any now in next.contracts {
     any was in usual.contracts {
       now.id == id and was.id == id and (now.paid else 0) < (was.paid else 0)
@@ -170,7 +179,7 @@ pub proof fn only_settled_contracts_go(book: Book, date: Date, failed: [Text]) {
   }
 }
 
-spec fn is_still_needed(cover: Cover, date: Date) -> Bool {
+pub spec fn is_still_needed(cover: Cover, date: Date) -> Bool {
   cover.shortfall > 0 or any period in cover.contract.dates { period.through >= date }
 }
 
@@ -206,7 +215,7 @@ pub proof fn dropping_changes_nothing_to_come(book: Book, date: Date, failed: [T
   }
 }
 
-spec fn pay_the_same(usual: [Statement], actual: [Statement], date: Date) -> Bool {
+pub spec fn pay_the_same(usual: [Statement], actual: [Statement], date: Date) -> Bool {
   (every now in actual { has_statement(usual, now.merchant) }) and every was in usual {
     (has_statement(actual, was.merchant) or has_only_old_contracts(was, date))
       and every now in actual {
@@ -215,13 +224,13 @@ spec fn pay_the_same(usual: [Statement], actual: [Statement], date: Date) -> Boo
   }
 }
 
-spec fn has_only_old_contracts(statement: Statement, date: Date) -> Bool {
+pub spec fn has_only_old_contracts(statement: Statement, date: Date) -> Bool {
   statement.settlements.is_empty()
     and statement.unrecovered_refunds == 0
     and every cover in statement.covers { not is_still_needed(cover, date) }
 }
 
-spec fn lacks_only_old_contracts(was: Statement, now: Statement, date: Date) -> Bool {
+pub spec fn lacks_only_old_contracts(was: Statement, now: Statement, date: Date) -> Bool {
   now.covers == was.covers.filter(cover => is_still_needed(cover, date))
     and now.unrecovered_refunds == was.unrecovered_refunds
     and now.settlements.size == was.settlements.size
@@ -230,7 +239,7 @@ spec fn lacks_only_old_contracts(was: Statement, now: Statement, date: Date) -> 
     }
 }
 
-spec fn is_divided_alike(was: Settlement, now: Settlement) -> Bool {
+pub spec fn is_divided_alike(was: Settlement, now: Settlement) -> Bool {
   now.has_supply_of(was)
     and now.merchant_keeps == was.merchant_keeps
     and now.payments.size == was.payments.size

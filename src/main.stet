@@ -9,6 +9,7 @@ import io
 import system
 import time { Date }
 import ./books { Book }
+import ./closing
 import ./plans
 import ./reports
 
@@ -53,7 +54,7 @@ fn main() -> u8 {
 
   // With --close, that book is closed as the options say, and success means that the whole of the
   // next one was printed.
-  claim before plans.close(closed, date, failed, drop_old) {
+  claim before closing.close(closed, date, failed, drop_old) {
     (any Book.from_json(_) returned read_book { closed == read_book })
       and any cli.read<Options>(_) returned chosen {
         chosen.close == date and chosen.failed == failed and chosen.drop_old == drop_old
@@ -63,7 +64,7 @@ fn main() -> u8 {
   claim after cli.read<Options>(_) returned chosen {
     result != 0
       or chosen.close is none
-      or any plans.close(_, _, _, _) returned next { io.printed() == next.to_json() }
+      or any closing.close(_, _, _, _) returned next { io.printed() == next.to_json() }
   }
 
   options = cli.read<Options>("card-claims") catch e { return cli.report(e) }
@@ -81,16 +82,16 @@ fn main() -> u8 {
 
   book = Book.from_json(source) catch e { return report_error(1, "{e}") }
   if options.close is some(date) {
-    next = plans.close(book, date, options.failed, options.drop_old) catch e {
+    next = closing.close(book, date, options.failed, options.drop_old) catch e {
       return report_error(1, "{e}")
     }
 
     line = next.to_json()
-    prove any plans.close(_, _, _, _) returned closed { line == closed.to_json() }
+    prove any closing.close(_, _, _, _) returned closed { line == closed.to_json() }
     exit_code = print_all(line)
     prove exit_code != 0 or io.printed() == line
     prove exit_code != 0
-      or any plans.close(_, _, _, _) returned closed { io.printed() == closed.to_json() }
+      or any closing.close(_, _, _, _) returned closed { io.printed() == closed.to_json() }
     return exit_code
   }
 

@@ -588,8 +588,8 @@ test "a date that isn't one, or --failed without --close, exits with 2" with sce
 
 test "the command closes any book as the library does" (world: World, day: Day) with scenarios {
   date = world.date(max(day, world.today else 0))
-  next = plans.close(world.book(), date)
-  without_old = plans.close(world.book(), date, drop_old: true)
+  next = closing.close(world.book(), date)
+  without_old = closing.close(world.book(), date, drop_old: true)
   with_tool(() => {
     outcome = run_command("--close {date}", input: world.book().to_json())
     expect outcome.exit_code == 0 and Book.from_json(outcome.stdout) == next

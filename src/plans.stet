@@ -1,7 +1,4 @@
-// The library's entry point, which turns a book into a statement for each merchant.
-part closing, closing_lemmas, closing_rules, drop_lemmas, next_book_lemmas, next_plan_lemmas
-part step_lemmas
-
+// Turns a book into a statement for each merchant. plan_rules.stet compares the plans of two books.
 import time { Date }
 import ./accounting {
   accounts_for, holds_receipts, is_from, totals_fit, totals_fit_for, totals_match_the_supplies,
@@ -136,7 +133,7 @@ pub spec fn is_plan_of(statements: [Statement], book: Book) -> Bool {
     }
 }
 
-spec fn has_statement(statements: [Statement], merchant: Str) -> Bool {
+pub spec fn has_statement(statements: [Statement], merchant: Str) -> Bool {
   any statement in statements { statement.merchant == merchant }
 }
 

@@ -3,8 +3,9 @@
 import random
 import time { Date }
 import ./books { Amount, Book, Contract, Money, Name, Receipt }
+import ./closing { close }
 import ./days { promised }
-import ./plans { close, plan }
+import ./plans { plan }
 import ./samples { contract, march, receipt }
 import ./settlements { Payment }
 import ./worlds {

@@ -1,12 +1,26 @@
 // Why closing in steps gives the same book as closing at once. The middle book's plan is the rest
 // of the first one's, so the second step closes just what the first left.
-part of plans
-
-import ./lemmas/moving_on_by_hand { due_the_rest, remains_of }
+import time { Date }
+import ../books { Book, Name, Receipt, Refund, refunds_of }
+import ../closing { are_updated, carried_in, is_listed_before, is_tidy, is_updated }
+import ../division { allotted, opening_pots }
+import ../plans { has_statement, is_planned }
+import ../settlements { Settlement, borne_by, earlier_come_first, total_paid }
+import ../statements { Statement }
+import ../supplies { asked_on }
+import ./filters { filters_commute }
+import ./moving_on_by_hand { divides_the_rest, due_the_rest, remains_of }
+import ./next_books {
+  has_a_source, has_no_new_names, is_closing, is_covered_somewhere, promises_stay, refunds_fall,
+  stays_consistent,
+}
+import ./next_plans { all_was_closed, rank_keeps_its_contract, supplies_carry_on }
+import ./one_statement { has_own_contracts }
+import ./two_statements { terms_fix_the_ranking }
 
 // `book` is closed on `first` to give `middle`, and that on `last` to give `stepped`. Closing
 // `book` on `last` gives `direct`.
-spec data Steps {
+pub spec data Steps {
   book: Book,
   earlier: List<Statement>,  // the plan of `book`
   first: Date,
@@ -23,7 +37,7 @@ spec fn Steps.are_closings(self) -> Bool {
     and is_closing(@direct, @book, @earlier, @last, [])
 }
 
-proof fn steps_agree(steps: Steps) {
+pub proof fn steps_agree(steps: Steps) {
   require steps.are_closings(), steps.first != steps.last or steps.direct == steps.middle
   claim steps.stepped == steps.direct
 

@@ -1,11 +1,24 @@
-// Why the rules in closing_rules.stet hold. The next book has the settlements that weren't closed,
+// Why the next book keeps every cent, and is accepted. It has the settlements that weren't closed,
 // with the refunds that the closed ones left, and each contract has the same promise.
-part of plans
+import time { Date }
+import ../accounting { lists_receipts, totals_fit_for }
+import ../books { Book, Contract, Name, Receipt, Refund, receipts_of, refunds_of, terms }
+import ../closing {
+  are_carried, are_updated, carried_in, early, is_next, is_remainder, is_tidy, is_updated,
+}
+import ../closing_lemmas { closed_come_first }
+import ../closing_rules { keeps_promises }
+import ../consistency { is_consistent }
+import ../division { opening_pots, promised_to }
+import ../plans { is_plan_of, is_planned }
+import ../promises { promise_in, promised_by_receipts, promises_fit }
+import ../settlements { Settlement, borne_by, is_in_order }
+import ../statements { Statement }
+import ../supplies { asked_on, refunds_through }
+import ./filters { filters_commute }
+import ./one_statement { every_contract_has_a_cover }
 
-import ./settlements { is_in_order }
-import ./supplies { refunds_through }
-
-spec fn is_closing(
+pub spec fn is_closing(
   next: Book,
   book: Book,
   statements: [Statement],
@@ -17,7 +30,7 @@ spec fn is_closing(
     and is_next(next, book, statements, date, failed)
 }
 
-proof fn promises_stay(
+pub proof fn promises_stay(
   next: Book,
   book: Book,
   statements: [Statement],
@@ -44,7 +57,7 @@ proof fn promises_stay(
   }
 }
 
-proof fn is_covered_somewhere(
+pub proof fn is_covered_somewhere(
   next: Book,
   book: Book,
   statements: [Statement],
@@ -96,7 +109,7 @@ proof fn promise_stays(
 }
 
 // The next book's receipts make up just the settlements that weren't closed.
-proof fn the_open_ones_remain(statement: Statement, book: Book, next: Book, date: Date) {
+pub proof fn the_open_ones_remain(statement: Statement, book: Book, next: Book, date: Date) {
   spec all = statement.all_settlements()
   spec count = statement.closed_by(date).size
 
@@ -126,7 +139,7 @@ proof fn lists_later_receipts(all: [Settlement], receipts: [Receipt], count: Int
   claim lists_receipts(all[count..], later)
 }
 
-proof fn all_refunds_fall(
+pub proof fn all_refunds_fall(
   next: Book,
   book: Book,
   statements: [Statement],
@@ -146,7 +159,12 @@ proof fn all_refunds_fall(
 }
 
 // From `date` on, `rest` asks for what `refunds` did, less what the closed settlements bore.
-spec fn asks_the_rest(rest: [Refund], refunds: [Refund], closed: [Settlement], date: Date) -> Bool {
+pub spec fn asks_the_rest(
+  rest: [Refund],
+  refunds: [Refund],
+  closed: [Settlement],
+  date: Date,
+) -> Bool {
   every day: Date {
     every network: Name {
       day < date
@@ -156,7 +174,7 @@ spec fn asks_the_rest(rest: [Refund], refunds: [Refund], closed: [Settlement], d
   }
 }
 
-proof fn refunds_fall(
+pub proof fn refunds_fall(
   statement: Statement,
   next: Book,
   book: Book,
@@ -220,7 +238,7 @@ proof fn with_later_refunds(
   }
 }
 
-proof fn stays_consistent(
+pub proof fn stays_consistent(
   next: Book,
   book: Book,
   statements: [Statement],
@@ -241,7 +259,7 @@ proof fn stays_consistent(
   has_no_new_names(next, book, statements, date, failed)
 }
 
-proof fn has_no_new_names(
+pub proof fn has_no_new_names(
   next: Book,
   book: Book,
   statements: [Statement],
@@ -265,7 +283,7 @@ proof fn has_no_new_names(
   }
 }
 
-proof fn has_a_source(
+pub proof fn has_a_source(
   refund: Refund,
   carried: [Refund],
   refunds: [Refund],
@@ -286,7 +304,7 @@ proof fn has_a_source(
   }
 }
 
-proof fn everything_fits(
+pub proof fn everything_fits(
   next: Book,
   book: Book,
   statements: [Statement],
@@ -343,80 +361,5 @@ proof fn totals_still_fit(
     has_no_new_names(next, book, statements, date, failed)
     filter_none(next.receipts, receipt => receipt.merchant == merchant)
     filter_none(next.refunds, refund => refund.merchant == merchant)
-  }
-}
-
-// A failed contract had a payment, which `usual` counts. So it's still owed money, and isn't old.
-proof fn failure_counts(
-  id: Text,
-  whole: Book,
-  usual: Book,
-  book: Book,
-  statements: [Statement],
-  date: Date,
-  failed: [Text],
-) {
-  require is_closing(whole, book, statements, date, failed)
-  require is_closing(usual, book, statements, date, [])
-  require failed.has(id), has_payment(id, statements, date)
-  claim is_paid_less(id, whole, usual) and is_paid_less(id, without_old(whole, date), usual)
-
-  if statements.first_where(statement => pays_before(statement, id, date)) is some(own)
-      and own.covers.find_where(cover => cover.contract.id == id) is some(rank) {
-    has_own_contracts(own, book)
-    if book.contracts.find_where(contract => contract.id == id) is some(at) {
-      spec now = whole.contracts[at]
-      is_covered_somewhere(whole, book, statements, date, failed, at)
-      is_covered_somewhere(usual, book, statements, date, [], at)
-      prove is_updated(usual.contracts[at], own, rank, date, [])
-      pays_something(own, rank, book, date)
-      stays_while_owed(now, own, rank, date, failed)
-    }
-  }
-}
-
-proof fn pays_something(statement: Statement, rank: Int, book: Book, date: Date) {
-  spec made = statement.settlements.filter(settlement => settlement.date < date)
-
-  require is_planned(statement, book), 0 <= rank < statement.covers.size
-  require pays_before(statement, statement.covers[rank].contract.id, date)
-
-  claim total_paid(made, rank) > 0
-
-  prove every other, cover in statement.covers {
-    if cover.contract.id == statement.covers[rank].contract.id { other == rank }
-  } by {
-    one_cover(statement, rank, statement, other, book)
-  }
-
-  prove any settlement in made { settlement.paid_to(rank) > 0 }
-}
-
-proof fn stays_while_owed(
-  contract: Contract,
-  statement: Statement,
-  rank: Int,
-  date: Date,
-  failed: [Text],
-) {
-  spec made = statement.settlements.filter(settlement => settlement.date < date)
-
-  require 0 <= rank < statement.covers.size, is_updated(contract, statement, rank, date, failed)
-  require failed.has(contract.id), total_paid(made, rank) > 0
-
-  claim not is_old(contract, date)
-
-  spec listed = statement.covers[rank].contract
-  spec rest = statement.settlements[made.size..]
-  earlier_come_first(statement.settlements, date)
-  prove every settlement in rest { settlement.paid_to(rank) >= 0 }
-  prove total_paid(statement.settlements, rank) > 0
-
-  // Once it has ended, it has no shares to come, so what it has earned is its whole promise.
-  if every period in contract.dates { period.through < date } {
-    prove every settlement in rest { not listed.reaches(settlement.network, settlement.date) }
-    prove opening_pots(rest).sum(pot => share_in(listed, pot)) == 0
-    prove opening_pots(statement.all_settlements())
-      == opening_pots(statement.closed_by(date)) + opening_pots(rest)
   }
 }

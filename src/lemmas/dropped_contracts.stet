@@ -1,25 +1,34 @@
 // Why dropping old contracts is safe. An old contract is due nothing, so it draws nothing, and the
 // others rank and draw as they did.
-part of plans
-
-import ./accounting { lists_receipts }
-import ./division {
-  Debt, Pot, all_leave_less, allotted, drawn, lacking, left_by, still_due, unrefunded,
+import time { Date }
+import ../accounting { lists_receipts, totals_fit_for }
+import ../books { Book, Name, mentions, receipts_of }
+import ../closing { is_old, without_old }
+import ../closing_rules {
+  has_only_old_contracts, is_divided_alike, is_still_needed, lacks_only_old_contracts, pay_the_same,
 }
-import ./lemmas/one_statement { cover_is_allotted, one_payment_each }
-import ./lemmas/two_statements {
+import ../consistency { is_consistent }
+import ../division {
+  Debt, Pot, all_leave_less, allotted, drawn, lacking, left_by, opening_pots, share_in, still_due,
+  unrefunded,
+}
+import ../plans { has_statement, is_plan_of, is_planned }
+import ../promises { promises_fit }
+import ../seniority { is_ranked, one_ranking }
+import ../settlements { Payment, match_after_refunds }
+import ../statements { Cover, Statement }
+import ./one_statement { cover_is_allotted, has_own_contracts, one_payment_each }
+import ./two_statements {
   entries_and_today_fix_coming_supplies, entries_fix_past_and_coming_supplies,
   matching_ones_bear_the_same, promise_ignores_refunds,
 }
-import ./seniority { one_ranking }
-import ./settlements { match_after_refunds }
 
 spec fn is_closed_on(book: Book, date: Date) -> Bool {
   book.today == date and every receipt in book.receipts { receipt.date >= date }
 }
 
 // A contract that has ended reaches nothing in a closed book, so all that it's due is a shortfall.
-proof fn old_ones_are_settled(statement: Statement, whole: Book, date: Date, rank: Int) {
+pub proof fn old_ones_are_settled(statement: Statement, whole: Book, date: Date, rank: Int) {
   require is_planned(statement, whole), is_closed_on(whole, date)
   require 0 <= rank < statement.covers.size
 
@@ -41,7 +50,7 @@ proof fn old_ones_are_settled(statement: Statement, whole: Book, date: Date, ran
   }
 }
 
-proof fn fewer_contracts_fit(whole: Book, date: Date) {
+pub proof fn fewer_contracts_fit(whole: Book, date: Date) {
   spec next = without_old(whole, date)
 
   require is_consistent(whole), promises_fit(whole)
@@ -51,7 +60,7 @@ proof fn fewer_contracts_fit(whole: Book, date: Date) {
   claim every merchant: Name { totals_fit_for(merchant, next) }
 }
 
-proof fn plans_pay_the_same(usual: [Statement], actual: [Statement], whole: Book, date: Date) {
+pub proof fn plans_pay_the_same(usual: [Statement], actual: [Statement], whole: Book, date: Date) {
   spec next = without_old(whole, date)
 
   require is_closed_on(whole, date), is_plan_of(usual, whole), is_plan_of(actual, next)

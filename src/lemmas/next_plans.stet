@@ -1,14 +1,32 @@
 // Why the next book's plan is the old one's, from the date of closing on. Its settlements bring and
 // bear the same, and its contracts are due the same, so moving_on_by_hand.stet does the rest.
-part of plans
+import time { Date }
+import ../accounting { bears_refunds, lists_receipts }
+import ../books { Amount, Book, Name, Refund, mentions, receipts_of, refunds_of, terms, terms_of }
+import ../closing { is_remainder }
+import ../closing_lemmas { closed_come_first }
+import ../closing_rules {
+  figures, has_same_figures, is_blank, keeps_promises, paid_under, say_the_same,
+}
+import ../division { allotted, opening_pots, unrefunded }
+import ../plan_rules { moves_on }
+import ../plans { has_statement, is_plan_of, is_planned }
+import ../settlements {
+  Settlement, borne_by, is_in_order, match_after_refunds, match_before_refunds,
+}
+import ../statements { Statement, promise_at }
+import ../supplies { refunds_through }
+import ./moving_on_by_hand { all_draw_the_rest, divides_the_rest }
+import ./next_books {
+  asks_the_rest, has_no_new_names, is_closing, promises_stay, refunds_fall, the_open_ones_remain,
+}
+import ./one_statement { has_own_contracts, promise_at_is_in }
+import ./two_statements {
+  entries_fix_past_and_coming_supplies, matching_ones_bear_the_same, receipts_fix_the_settlements,
+  terms_fix_the_ranking,
+}
 
-import ./lemmas/moving_on_by_hand { all_draw_the_rest, divides_the_rest }
-import ./lemmas/one_statement { promise_at_is_in }
-import ./lemmas/two_statements { receipts_fix_the_settlements, terms_fix_the_ranking }
-import ./settlements { match_before_refunds }
-import ./statements { promise_at }
-
-proof fn plans_agree(
+pub proof fn plans_agree(
   expected: [Statement],
   actual: [Statement],
   by_hand: Book,
@@ -171,7 +189,7 @@ proof fn by_hand_leaves_the_open_ones(
 }
 
 // A merchant that the next book doesn't mention had no settlement or refund left.
-proof fn all_was_closed(was: Statement, next: Book, book: Book, date: Date) {
+pub proof fn all_was_closed(was: Statement, next: Book, book: Book, date: Date) {
   require continues(next, was, book, date), not mentions(next, was.merchant)
   claim was.closed_by(date) == was.all_settlements() and was.unrecovered_refunds == 0
 
@@ -198,7 +216,7 @@ proof fn nothing_is_left(
   prove if hand.covers.size > 0 { by_hand.contracts.has(hand.contracts()[0]) }
 }
 
-proof fn supplies_carry_on(now: Statement, was: Statement, next: Book, book: Book, date: Date) {
+pub proof fn supplies_carry_on(now: Statement, was: Statement, next: Book, book: Book, date: Date) {
   spec count = was.closed_by(date).size
 
   require continues(next, was, book, date), is_planned(now, next), now.merchant == was.merchant
@@ -255,7 +273,7 @@ proof fn by_hand_keeps_promises(book: Book, by_hand: Book, date: Date) {
 }
 
 // The contracts of one rank are listed in the same place, and so have the same promise.
-proof fn rank_keeps_its_contract(
+pub proof fn rank_keeps_its_contract(
   was: Statement,
   now: Statement,
   before: Book,
