@@ -1,6 +1,8 @@
 // Closes a book's days, and writes the next book.
 import time { Date }
 import ./books { Amount, Book, Contract, Name, Refund, terms, terms_of }
+import ./closing/dropping { is_old, without_old }
+import ./closing/failures { can_have_failed, check_failed }
 import ./closing_lemmas {
   all_are_updated, carries_one_more, early_refunds_suffice, is_updated_at, is_updated_in, sums_fit,
 }
@@ -130,20 +132,8 @@ pub spec fn is_remainder(rest: [Refund], refunds: [Refund], settlements: [Settle
 }
 
 spec fn can_close(book: Book, statements: [Statement], date: Date, failed: [Text]) -> Bool {
-  (book.today else date) <= date and every id in failed {
-    (any contract in book.contracts { contract.id == id }) and has_payment(id, statements, date)
-  }
-}
-
-// Whether the plan pays anything under this contract before `date`.
-pub spec fn has_payment(id: Str, statements: [Statement], date: Date) -> Bool {
-  any statement in statements { pays_before(statement, id, date) }
-}
-
-pub spec fn pays_before(statement: Statement, id: Str, date: Date) -> Bool {
-  any settlement in statement.settlements {
-    settlement.date < date and any payment in settlement.payments { payment.contract == id }
-  }
+  (book.today else date) <= date
+    and every id in failed { can_have_failed(id, book, statements, date) }
 }
 
 // Takes the plan's payments before `date` as made, and returns the book that starts on that date.
@@ -170,22 +160,6 @@ pub fn close(book: Book, date: Date, failed: [Text] = [], drop_old: Bool = false
   next
 }
 
-pub spec fn without_old(next: Book, date: Date) -> Book {
-  Book { ..next, contracts: next.contracts.filter(contract => not is_old(contract, date)) }
-}
-
-// Whether a book that's closed before `date` can do without this contract. One that has ended but
-// is still owed money has to stay, or nothing would report its shortfall.
-pub fn is_old(contract: Contract, date: Date) -> Bool {
-  // Once a percentage has ended, what it has earned is its whole promise.
-  promised: Amount = match contract.promise {
-    :fixed(sum) => sum
-    :percent(_) => contract.earned else 0
-  }
-
-  contract.dates.all(period => period.through < date) and (contract.paid else 0) >= promised
-}
-
 // The book that starts on `date`, with all of its contracts.
 pub fn next_book(book: Book, date: Date, failed: [Text]) -> Book {
   claim if succeeds {
@@ -197,10 +171,7 @@ pub fn next_book(book: Book, date: Date, failed: [Text]) -> Book {
 
   statements = plan(book)
   if book.today is some(today) and date < today { fail Refusal.closes_before_today(today) }
-  if first_unknown(failed, book.contracts) is some(id) { fail Refusal.unknown_contract(id) }
-  if first_without_payment(failed, statements, date) is some(id) {
-    fail Refusal.no_payment_to_fail(id)
-  }
+  check_failed(failed, book, statements, date)
 
   Book {
     ..book,
@@ -211,47 +182,6 @@ pub fn next_book(book: Book, date: Date, failed: [Text]) -> Book {
     today: date,
     closed_before: date,
   }
-}
-
-fn first_unknown(ids: [Text], contracts: [Contract]) -> Text? {
-  claim (result is none) == every id in ids {
-    any contract in contracts { contract.id == id }
-  }
-
-  known = Set.of(contracts.map(contract => contract.id))
-  ids.first_where(id => not known.has(id))
-}
-
-fn first_without_payment(ids: [Text], statements: [Statement], date: Date) -> Text? {
-  claim (result is none) == every id in ids { has_payment(id, statements, date) }
-
-  if ids.is_empty() { return none }
-  var paid = Set<Text>()
-  for at, statement in statements {
-    invariant every id: Text { paid.has(id) == has_payment(id, statements[..at], date) }
-
-    paid.add_all(ids_paid_before(statement, date))
-  }
-
-  ids.first_where(id => not paid.has(id))
-}
-
-fn ids_paid_before(statement: Statement, date: Date) -> Set<Text> {
-  claim every id: Text { result.has(id) == pays_before(statement, id, date) }
-
-  made = statement.made_before(date)
-  var paid = Set<Text>()
-  for at, settlement in made {
-    invariant every id: Text {
-      paid.has(id) == any done in made[..at] {
-        any payment in done.payments { payment.contract == id }
-      }
-    }
-
-    for payment in settlement.payments { paid.add(payment.contract) }
-  }
-
-  paid
 }
 
 fn next_contracts(

@@ -3,7 +3,7 @@
 import time { Date }
 import ../accounting { lists_receipts, totals_fit_for }
 import ../books { Book, Name, mentions, receipts_of }
-import ../closing { is_old, without_old }
+import ../closing/dropping { is_old, without_old }
 import ../closing_rules {
   has_only_old_contracts, is_divided_alike, is_still_needed, lacks_only_old_contracts, pay_the_same,
 }
