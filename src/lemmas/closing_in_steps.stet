@@ -2,7 +2,8 @@
 // of the first one's, so the second step closes just what the first left.
 import time { Date }
 import ../books { Book, Name, Receipt, Refund, refunds_of }
-import ../closing { are_updated, carried_in, is_listed_before, is_tidy, is_updated }
+import ../closing { carried_in, is_listed_before, is_tidy }
+import ../closing/updating { are_updated, is_updated }
 import ../division { allotted, opening_pots }
 import ../plans { has_statement, is_planned }
 import ../settlements { Settlement, borne_by, earlier_come_first, total_paid }

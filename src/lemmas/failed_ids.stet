@@ -1,9 +1,9 @@
 // Why closing never ignores a failed id, even with `drop_old`.
 import time { Date }
 import ../books { Book, Contract }
-import ../closing { is_updated }
 import ../closing/dropping { is_old, without_old }
 import ../closing/failures { has_payment, pays_before }
+import ../closing/updating { is_updated }
 import ../closing_rules { is_paid_less }
 import ../division { opening_pots, share_in }
 import ../plans { is_planned }

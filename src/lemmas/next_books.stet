@@ -3,9 +3,8 @@
 import time { Date }
 import ../accounting { lists_receipts, totals_fit_for }
 import ../books { Book, Contract, Name, Receipt, Refund, receipts_of, refunds_of, terms }
-import ../closing {
-  are_carried, are_updated, carried_in, early, is_next, is_remainder, is_tidy, is_updated,
-}
+import ../closing { are_carried, carried_in, early, is_next, is_remainder, is_tidy }
+import ../closing/updating { are_updated, is_updated }
 import ../closing_lemmas { closed_come_first }
 import ../closing_rules { keeps_promises }
 import ../consistency { is_consistent }
