@@ -2,7 +2,8 @@
 // are in lemmas/.
 import time { Date }
 import ./books { Amount, Book, Contract, refunds_of, terms_of }
-import ./closing { close, is_remainder, next_book }
+import ./closing { close, next_book }
+import ./closing/carrying { is_remainder }
 import ./lemmas/closing_in_steps { Steps, steps_agree }
 import ./lemmas/dropped_contracts { fewer_contracts_fit, old_ones_are_settled, plans_pay_the_same }
 import ./lemmas/failed_ids { failure_counts }

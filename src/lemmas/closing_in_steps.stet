@@ -2,7 +2,8 @@
 // of the first one's, so the second step closes just what the first left.
 import time { Date }
 import ../books { Book, Name, Receipt, Refund, refunds_of }
-import ../closing { carried_in, is_listed_before, is_tidy }
+import ../closing { carried_in }
+import ../closing/carrying { are_consolidated_on, is_listed_before }
 import ../closing/updating { are_updated, is_updated }
 import ../division { allotted, opening_pots }
 import ../plans { has_statement, is_planned }
@@ -173,11 +174,11 @@ proof fn no_more_is_carried(steps: Steps) {
   require steps.are_closings(), steps.first == steps.last
   claim steps.stepped.refunds == steps.middle.refunds
 
-  prove is_tidy(carried_in(steps.middle, steps.book, steps.first), steps.first)
+  prove are_consolidated_on(carried_in(steps.middle, steps.book, steps.first), steps.first)
 
   spec carried = carried_in(steps.stepped, steps.middle, steps.last)
   if carried.size > 0 {
-    has_a_source(carried[0], carried, steps.middle.refunds, steps.later, steps.last)
+    has_a_source(carried[0], carried, steps.middle, steps.later, steps.last)
   }
 }
 
@@ -201,7 +202,7 @@ proof fn refunds_agree(steps: Steps) {
     owed_by_both(direct, kept, merchant, network)
   }
 
-  one_tidy_list(stepped, direct, steps.last)
+  one_consolidated_list(stepped, direct, steps.last)
 }
 
 proof fn steps_keep_the_same_later_refunds(
@@ -212,7 +213,7 @@ proof fn steps_keep_the_same_later_refunds(
 ) {
   spec kept = refunds.filter(refund => refund.date >= first)
 
-  require is_tidy(carried, first), first < last
+  require are_consolidated_on(carried, first), first < last
 
   claim (carried + kept).filter(refund => refund.date >= last)
     == refunds.filter(refund => refund.date >= last)
@@ -266,9 +267,9 @@ proof fn owes_nothing(merchant: Name, next: Book, book: Book, statements: [State
   has_no_new_names(next, book, statements, date, [])
 }
 
-// What's owed can be listed tidily in only one way.
-proof fn one_tidy_list(refunds: [Refund], others: [Refund], date: Date) {
-  require is_tidy(refunds, date), is_tidy(others, date)
+// What's owed can be consolidated in only one way.
+proof fn one_consolidated_list(refunds: [Refund], others: [Refund], date: Date) {
+  require are_consolidated_on(refunds, date), are_consolidated_on(others, date)
   require every merchant: Name {
     every network: Name {
       owed_by(refunds, merchant, network) == owed_by(others, merchant, network)
@@ -289,7 +290,9 @@ proof fn one_tidy_list(refunds: [Refund], others: [Refund], date: Date) {
 }
 
 proof fn is_listed_too(refunds: [Refund], others: [Refund], date: Date, at: Int) {
-  require is_tidy(refunds, date), is_tidy(others, date), 0 <= at < refunds.size
+  require are_consolidated_on(refunds, date),
+    are_consolidated_on(others, date),
+    0 <= at < refunds.size
 
   spec refund = refunds[at]
 
@@ -307,7 +310,7 @@ proof fn is_listed_too(refunds: [Refund], others: [Refund], date: Date, at: Int)
 }
 
 proof fn owes_just_that(refunds: [Refund], date: Date, at: Int) {
-  require is_tidy(refunds, date), 0 <= at < refunds.size
+  require are_consolidated_on(refunds, date), 0 <= at < refunds.size
 
   spec refund = refunds[at]
   claim owed_by(refunds, refund.merchant, refund.network) == refund.amount.units

@@ -3,9 +3,9 @@
 import time { Date }
 import ../accounting { lists_receipts, totals_fit_for }
 import ../books { Book, Contract, Name, Receipt, Refund, receipts_of, refunds_of, terms }
-import ../closing { are_carried, carried_in, early, is_next, is_remainder, is_tidy }
+import ../closing { carried_in, is_next }
+import ../closing/carrying { are_carried, are_consolidated_on, dated_before, is_remainder }
 import ../closing/updating { are_updated, is_updated }
-import ../closing_lemmas { closed_come_first }
 import ../closing_rules { keeps_promises }
 import ../consistency { is_consistent }
 import ../division { opening_pots, promised_to }
@@ -15,7 +15,7 @@ import ../settlements { Settlement, borne_by, is_in_order }
 import ../statements { Statement }
 import ../supplies { asked_on, refunds_through }
 import ./filters { filters_commute }
-import ./one_statement { every_contract_has_a_cover }
+import ./one_statement { closed_come_first, every_contract_has_a_cover }
 
 pub spec fn is_closing(
   next: Book,
@@ -201,7 +201,7 @@ pub proof fn refunds_fall(
     book.refunds.filter(refund => refund.date >= date),
     refund => refund.merchant == statement.merchant,
   )
-  prove is_tidy(carried_in(next, book, date), date)
+  prove are_consolidated_on(carried_in(next, book, date), date)
   with_later_refunds(carried, own, statement.closed_by(date), date)
 }
 
@@ -213,14 +213,15 @@ proof fn with_later_refunds(
 ) {
   spec later = refunds.filter(refund => refund.date >= date)
 
-  require is_remainder(carried, early(refunds, date), closed),
+  require is_remainder(carried, dated_before(refunds, date), closed),
     every refund in carried { refund.date == date }
 
   claim is_remainder(carried + later, refunds, closed)
   claim asks_the_rest(carried + later, refunds, closed, date)
 
   prove every network: Name {
-    asked_on(refunds, network) == asked_on(early(refunds, date), network) + asked_on(later, network)
+    asked_on(refunds, network)
+      == asked_on(dated_before(refunds, date), network) + asked_on(later, network)
   }
 
   prove every day: Date {
@@ -233,7 +234,7 @@ proof fn with_later_refunds(
   } by {
     prove refunds_through(carried, day, network) == asked_on(carried, network)
     prove refunds_through(refunds, day, network)
-      == asked_on(early(refunds, date), network) + refunds_through(later, day, network)
+      == asked_on(dated_before(refunds, date), network) + refunds_through(later, day, network)
   }
 }
 
@@ -278,25 +279,25 @@ pub proof fn has_no_new_names(
       source.merchant == refund.merchant and source.network == refund.network
     }
   } by {
-    has_a_source(refund, carried, book.refunds, statements, date)
+    has_a_source(refund, carried, book, statements, date)
   }
 }
 
 pub proof fn has_a_source(
   refund: Refund,
   carried: [Refund],
-  refunds: [Refund],
+  book: Book,
   statements: [Statement],
   date: Date,
 ) {
-  require are_carried(carried, refunds, statements, date), carried.has(refund)
-  claim any source in refunds {
+  require are_carried(carried, book, statements, date), carried.has(refund)
+  claim any source in book.refunds {
     source.merchant == refund.merchant and source.network == refund.network and source.date < date
   }
 
   if statements.first_where(statement => statement.merchant == refund.merchant) is some(statement) {
     spec own = carried.filter(other => other.merchant == statement.merchant)
-    spec asked = early(refunds.filter(other => other.merchant == statement.merchant), date)
+    spec asked = dated_before(refunds_of(book, statement.merchant), date)
     prove is_remainder(own, asked, statement.closed_by(date))
     prove asked_on(own, refund.network) > 0
     prove asked_on(asked, refund.network) > 0

@@ -3,8 +3,7 @@
 import time { Date }
 import ../accounting { bears_refunds, lists_receipts }
 import ../books { Amount, Book, Name, Refund, mentions, receipts_of, refunds_of, terms, terms_of }
-import ../closing { is_remainder }
-import ../closing_lemmas { closed_come_first }
+import ../closing/carrying { is_remainder }
 import ../closing_rules {
   figures, has_same_figures, is_blank, keeps_promises, paid_under, say_the_same,
 }
@@ -20,7 +19,7 @@ import ./moving_on_by_hand { all_draw_the_rest, divides_the_rest }
 import ./next_books {
   asks_the_rest, has_no_new_names, is_closing, promises_stay, refunds_fall, the_open_ones_remain,
 }
-import ./one_statement { has_own_contracts, promise_at_is_in }
+import ./one_statement { closed_come_first, has_own_contracts, promise_at_is_in }
 import ./two_statements {
   entries_fix_past_and_coming_supplies, matching_ones_bear_the_same, receipts_fix_the_settlements,
   terms_fix_the_ranking,

@@ -1,11 +1,12 @@
 // Facts about any one statement that `plan` returns.
+import time { Date }
 import ../accounting { is_from }
 import ../books { Book, contracts_of, receipts_of, terms_of }
 import ../division { allotted, opening_pots }
 import ../plans { is_plan_of, is_planned }
 import ../promises { promise_in, promised_by_receipts }
 import ../seniority { has_distinct_ids, is_ranked }
-import ../settlements { Settlement }
+import ../settlements { Settlement, earlier_come_first }
 import ../statements { Statement, promise_at }
 
 pub proof fn has_own_contracts(statement: Statement, book: Book) {
@@ -100,4 +101,17 @@ pub proof fn one_payment_each(settlement: Settlement) {
       0
     }) == 0
   }
+}
+
+// The closed settlements are those before the date, and they come first.
+pub proof fn closed_come_first(statement: Statement, today: Date?, date: Date) {
+  spec all = statement.all_settlements()
+  spec count = statement.closed_by(date).size
+
+  require statement.is_as_of(today), (today else date) <= date
+
+  claim count <= all.size and statement.closed_by(date) == all[..count]
+  claim every at, settlement in all { (at < count) == (settlement.date < date) }
+
+  earlier_come_first(statement.settlements, date)
 }

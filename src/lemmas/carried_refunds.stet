@@ -1,39 +1,27 @@
-// Why `close` keeps its claims, and why none of its sums can overflow.
+// Why the refunds that closing carries are just what's left, and never come to less than nothing.
 import time { Date }
-import ./accounting { bears_refunds, totals_fit_for }
-import ./books { Amount, Book, Name, Refund, refunds_of }
-import ./closing { are_carried, early, is_remainder, is_tidy }
-import ./lemmas/filters { filters_commute }
-import ./plans { is_planned }
-import ./settlements { Settlement, borne_by, earlier_come_first }
-import ./statements { Statement }
-import ./supplies { asked_on }
+import ../accounting { bears_refunds, totals_fit_for }
+import ../books { Amount, Book, Name, Refund, refunds_of }
+import ../closing/carrying { are_carried, are_consolidated_on, dated_before, is_remainder }
+import ../plans { is_planned }
+import ../settlements { Settlement, borne_by }
+import ../statements { Statement }
+import ../supplies { asked_on }
+import ./filters { filters_commute }
+import ./one_statement { closed_come_first }
 
-// The closed settlements are those before the date, and they come first.
-pub proof fn closed_come_first(statement: Statement, today: Date?, date: Date) {
-  spec all = statement.all_settlements()
-  spec count = statement.closed_by(date).size
-
-  require statement.is_as_of(today), (today else date) <= date
-
-  claim count <= all.size and statement.closed_by(date) == all[..count]
-  claim every at, settlement in all { (at < count) == (settlement.date < date) }
-
-  earlier_come_first(statement.settlements, date)
-}
-
-pub proof fn early_refunds_suffice(statement: Statement, book: Book, date: Date) {
+pub proof fn refunds_before_suffice(statement: Statement, book: Book, date: Date) {
   spec own = refunds_of(book, statement.merchant)
 
   require is_planned(statement, book),
     totals_fit_for(statement.merchant, book),
     (book.today else date) <= date
 
-  claim early(book.refunds, date).filter(refund => refund.merchant == statement.merchant)
-    == early(own, date)
-  claim early(own, date).sum(refund => refund.amount.units) <= Int.max_value()
+  claim dated_before(book.refunds, date).filter(refund => refund.merchant == statement.merchant)
+    == dated_before(own, date)
+  claim dated_before(own, date).sum(refund => refund.amount.units) <= Int.max_value()
   claim every network: Name {
-    borne_by(statement.closed_by(date), network) <= asked_on(early(own, date), network)
+    borne_by(statement.closed_by(date), network) <= asked_on(dated_before(own, date), network)
   } by {
     bore_no_more(
       statement.all_settlements(),
@@ -66,7 +54,7 @@ proof fn bore_no_more(
   decreases count
   require bears_refunds(settlements, unrecovered, refunds), 0 <= count <= settlements.size
   require every at in 0..count { settlements[at].date < date }
-  claim borne_by(settlements[..count], network) <= asked_on(early(refunds, date), network)
+  claim borne_by(settlements[..count], network) <= asked_on(dated_before(refunds, date), network)
 
   if count > 0 {
     bore_no_more(settlements, unrecovered, refunds, count - 1, date, network)
@@ -76,27 +64,27 @@ proof fn bore_no_more(
 pub proof fn carries_one_more(
   carried: [Refund],
   own: [Refund],
-  refunds: [Refund],
+  book: Book,
   statements: [Statement],
   at: Int,
   date: Date,
 ) {
-  require 0 <= at < statements.size, are_carried(carried, refunds, statements[..at], date)
+  require 0 <= at < statements.size, are_carried(carried, book, statements[..at], date)
 
   spec merchant = statements[at].merchant
 
   require every earlier in statements[..at] { earlier.merchant < merchant }
-  require is_tidy(own, date), every refund in own { refund.merchant == merchant }
+  require are_consolidated_on(own, date), every refund in own { refund.merchant == merchant }
   require is_remainder(
     own,
-    early(refunds.filter(refund => refund.merchant == merchant), date),
+    dated_before(refunds_of(book, merchant), date),
     statements[at].closed_by(date),
   )
 
-  claim are_carried(carried + own, refunds, statements[..at + 1], date)
+  claim are_carried(carried + own, book, statements[..at + 1], date)
 
   prove every refund in carried { refund.merchant < merchant }
-  prove is_tidy(carried + own, date)
+  prove are_consolidated_on(carried + own, date)
   filter_all(own, refund => refund.merchant == merchant)
   prove (carried + own).filter(refund => refund.merchant == merchant) == own
   prove every earlier in statements[..at] {
