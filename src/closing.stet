@@ -1,12 +1,12 @@
 // Closes a book's days, and writes the next book. Each of its jobs has a file in closing/, and
 // closing_rules.stet compares the two books.
 import time { Date }
-import ./books { Book, Refund }
+import ./books { Book, Contract, Refund }
 import ./closing/carrying { are_carried, refunds_to_carry }
 import ./closing/dropping { is_old, without_old }
 import ./closing/failures { can_have_failed, check_failed }
-import ./closing/updating { are_updated, next_contracts }
-import ./plans { plan }
+import ./closing/updating { are_updated, is_updated, next_contracts }
+import ./plans { is_plan_of, plan }
 import ./refusals { Refusal }
 import ./statements { Statement }
 
@@ -59,7 +59,7 @@ pub fn next_book(book: Book, date: Date, failed: [Text]) -> Book {
 }
 
 // Whether `next` is what closing `book` gives, where `statements` is that book's plan.
-pub spec fn is_next(
+spec fn is_next(
   next: Book,
   book: Book,
   statements: [Statement],
@@ -78,7 +78,7 @@ pub spec fn is_next(
 }
 
 // The next book's refunds, up to those that it keeps as they were listed.
-pub spec fn carried_in(next: Book, book: Book, date: Date) -> [Refund] {
+spec fn carried_in(next: Book, book: Book, date: Date) -> [Refund] {
   kept = book.refunds.filter(refund => refund.date >= date)
   next.refunds[..max(next.refunds.size - kept.size, 0)]
 }
@@ -86,4 +86,27 @@ pub spec fn carried_in(next: Book, book: Book, date: Date) -> [Refund] {
 spec fn can_close(book: Book, statements: [Statement], date: Date, failed: [Text]) -> Bool {
   (book.today else date) <= date
     and every id in failed { can_have_failed(id, book, statements, date) }
+}
+
+// One closing, as the lemmas pass it around.
+pub spec data Closing {
+  book: Book,
+  statements: List<Statement>,  // the plan of `book`
+  date: Date,
+  failed: List<Text>,
+  next: Book,  // with no contract dropped
+}
+
+// What `plan` and `close` claim of it.
+pub spec fn Closing.is_valid(self) -> Bool {
+  is_plan_of(@statements, @book)
+    and (@book.today else @date) <= @date
+    and is_next(@next, @book, @statements, @date, @failed)
+}
+
+pub spec fn Closing.carried(self) -> [Refund] { carried_in(@next, @book, @date) }
+
+// Whether `contract` is what this closing makes of the one that has this rank in the statement.
+pub spec fn Closing.updates(self, statement: Statement, rank: Int, contract: Contract) -> Bool {
+  is_updated(contract, statement, rank, @date, @failed)
 }

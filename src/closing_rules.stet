@@ -2,7 +2,7 @@
 // are in lemmas/.
 import time { Date }
 import ./books { Amount, Book, Contract, refunds_of, terms_of }
-import ./closing { close, next_book }
+import ./closing { Closing, close, next_book }
 import ./closing/carrying { is_remainder }
 import ./lemmas/closing_in_steps { Steps, steps_agree }
 import ./lemmas/dropped_contracts { fewer_contracts_fit, old_ones_are_settled, plans_pay_the_same }
@@ -29,8 +29,9 @@ pub proof fn closing_keeps_every_cent(book: Book, date: Date, failed: [Text]) {
   }
 
   if plan(book) returns statements and close(book, date, failed) returns next {
-    promises_stay(next, book, statements, date, failed)
-    all_refunds_fall(next, book, statements, date, failed)
+    spec closing = Closing { book, statements, date, failed, next }
+    promises_stay(closing)
+    all_refunds_fall(closing)
   }
 }
 
@@ -44,8 +45,9 @@ pub proof fn the_next_book_is_accepted(book: Book, date: Date, failed: [Text]) {
   claim if plan(book) returns _ and close(book, date, failed) returns next { plan(next) succeeds }
 
   if plan(book) returns statements and close(book, date, failed) returns next {
-    stays_consistent(next, book, statements, date, failed)
-    everything_fits(next, book, statements, date, failed)
+    spec closing = Closing { book, statements, date, failed, next }
+    stays_consistent(closing)
+    everything_fits(closing)
   }
 }
 
@@ -71,7 +73,7 @@ pub proof fn closing_changes_nothing_to_come(
       and plan(by_hand) returns expected
       and plan(next) returns actual
       and paid_under(by_hand) == paid_under(next) {
-    plans_agree(expected, actual, by_hand, next, book, statements, date, failed)
+    plans_agree(Closing { book, statements, date, failed, next }, expected, actual, by_hand)
   }
 }
 
@@ -119,7 +121,11 @@ pub proof fn steps_make_no_difference(book: Book, first: Date, last: Date) {
       and plan(middle) returns later
       and close(middle, last, []) returns stepped
       and close(book, last, []) returns direct {
-    steps_agree(Steps { book, earlier, first, middle, later, last, stepped, direct })
+    steps_agree(Steps {
+      first: Closing { book, statements: earlier, date: first, failed: [], next: middle },
+      second: Closing { book: middle, statements: later, date: last, failed: [], next: stepped },
+      direct: Closing { book, statements: earlier, date: last, failed: [], next: direct },
+    })
   }
 }
 
@@ -137,7 +143,7 @@ pub proof fn no_failure_is_ignored(book: Book, date: Date, failed: [Text], drop_
       and close(book, date, failed) returns whole
       and close(book, date, failed, drop_old) returns next {
     prove every id in failed { is_paid_less(id, next, usual) } by {
-      failure_counts(id, whole, usual, book, statements, date, failed)
+      failure_counts(Closing { book, statements, date, failed, next: whole }, usual, id)
     }
   }
 }
@@ -190,8 +196,9 @@ pub proof fn it_is_accepted_without_old_contracts(book: Book, date: Date, failed
   }
 
   if plan(book) returns statements and next_book(book, date, failed) returns whole {
-    stays_consistent(whole, book, statements, date, failed)
-    everything_fits(whole, book, statements, date, failed)
+    spec closing = Closing { book, statements, date, failed, next: whole }
+    stays_consistent(closing)
+    everything_fits(closing)
     fewer_contracts_fit(whole, date)
   }
 }

@@ -1,10 +1,9 @@
 // Why closing in steps gives the same book as closing at once. The middle book's plan is the rest
 // of the first one's, so the second step closes just what the first left.
 import time { Date }
-import ../books { Book, Name, Receipt, Refund, refunds_of }
-import ../closing { carried_in }
+import ../books { Name, Receipt, Refund, refunds_of }
+import ../closing { Closing }
 import ../closing/carrying { are_consolidated_on, is_listed_before }
-import ../closing/updating { are_updated, is_updated }
 import ../division { allotted, opening_pots }
 import ../plans { has_statement, is_planned }
 import ../settlements { Settlement, borne_by, earlier_come_first, total_paid }
@@ -13,39 +12,41 @@ import ../supplies { asked_on }
 import ./filters { filters_commute }
 import ./moving_on_by_hand { divides_the_rest, due_the_rest, remains_of }
 import ./next_books {
-  has_a_source, has_no_new_names, is_closing, is_covered_somewhere, promises_stay, refunds_fall,
+  has_a_source, has_no_new_names, is_covered_somewhere, promises_stay, refunds_fall,
   stays_consistent,
 }
 import ./next_plans { all_was_closed, rank_keeps_its_contract, supplies_carry_on }
 import ./one_statement { has_own_contracts }
 import ./two_statements { terms_fix_the_ranking }
 
-// `book` is closed on `first` to give `middle`, and that on `last` to give `stepped`. Closing
-// `book` on `last` gives `direct`.
-pub spec data Steps {
-  book: Book,
-  earlier: List<Statement>,  // the plan of `book`
-  first: Date,
-  middle: Book,
-  later: List<Statement>,  // the plan of `middle`
-  last: Date,
-  stepped: Book,
-  direct: Book,
-}
+// A book is closed in two steps, and also directly to the second one's date.
+pub spec data Steps { first: Closing, second: Closing, direct: Closing }
 
-spec fn Steps.are_closings(self) -> Bool {
-  is_closing(@middle, @book, @earlier, @first, [])
-    and is_closing(@stepped, @middle, @later, @last, [])
-    and is_closing(@direct, @book, @earlier, @last, [])
+spec fn Steps.are_valid(self) -> Bool {
+  @first.is_valid()
+    and @second.is_valid()
+    and @direct.is_valid()
+    and @second.book == @first.next
+    and @direct.book == @first.book
+    and @direct.statements == @first.statements
+    and @direct.date == @second.date
+    and @first.failed.is_empty()
+    and @second.failed.is_empty()
+    and @direct.failed.is_empty()
 }
 
 pub proof fn steps_agree(steps: Steps) {
-  require steps.are_closings(), steps.first != steps.last or steps.direct == steps.middle
-  claim steps.stepped == steps.direct
+  require steps.are_valid(),
+    steps.first.date != steps.second.date or steps.direct.next == steps.first.next
+  claim steps.second.next == steps.direct.next
 
-  receipts_agree(steps.book.receipts, steps.first, steps.last)
+  receipts_agree(steps.first.book.receipts, steps.first.date, steps.second.date)
   contracts_agree(steps)
-  if steps.first == steps.last { no_more_is_carried(steps) } else { refunds_agree(steps) }
+  if steps.first.date == steps.second.date {
+    no_more_is_carried(steps)
+  } else {
+    refunds_agree(steps)
+  }
 }
 
 proof fn receipts_agree(receipts: [Receipt], first: Date, last: Date) {
@@ -56,89 +57,75 @@ proof fn receipts_agree(receipts: [Receipt], first: Date, last: Date) {
 
 // Each has the same promise and the same receipts to come, so it must have earned the same.
 proof fn contracts_agree(steps: Steps) {
-  require steps.are_closings(), steps.stepped.receipts == steps.direct.receipts
-  claim steps.stepped.contracts == steps.direct.contracts
+  require steps.are_valid(), steps.second.next.receipts == steps.direct.next.receipts
+  claim steps.second.next.contracts == steps.direct.next.contracts
 
-  promises_stay(steps.middle, steps.book, steps.earlier, steps.first, [])
-  promises_stay(steps.stepped, steps.middle, steps.later, steps.last, [])
-  promises_stay(steps.direct, steps.book, steps.earlier, steps.last, [])
-  stays_consistent(steps.stepped, steps.middle, steps.later, steps.last, [])
-  stays_consistent(steps.direct, steps.book, steps.earlier, steps.last, [])
-  prove every at, contract in steps.stepped.contracts {
-    contract == steps.direct.contracts[at]
+  promises_stay(steps.first)
+  promises_stay(steps.second)
+  promises_stay(steps.direct)
+  stays_consistent(steps.second)
+  stays_consistent(steps.direct)
+  prove every at, contract in steps.second.next.contracts {
+    contract == steps.direct.next.contracts[at]
   } by {
     paid_agrees(steps, at)
   }
 }
 
 proof fn paid_agrees(steps: Steps, at: Int) {
-  require steps.are_closings(), 0 <= at < steps.book.contracts.size
-  require at < steps.stepped.contracts.size, at < steps.direct.contracts.size
-  claim steps.stepped.contracts[at].paid == steps.direct.contracts[at].paid
+  require steps.are_valid(), 0 <= at < steps.first.book.contracts.size
+  require at < steps.second.next.contracts.size, at < steps.direct.next.contracts.size
+  claim steps.second.next.contracts[at].paid == steps.direct.next.contracts[at].paid
 
-  spec listed = steps.book.contracts[at]
-  is_covered_somewhere(steps.middle, steps.book, steps.earlier, steps.first, [], at)
-  prove has_statement(steps.later, steps.middle.contracts[at].merchant)
-  if steps.earlier.first_where(was => was.merchant == listed.merchant) is some(was)
-      and steps.later.first_where(now => now.merchant == listed.merchant) is some(now) {
-    has_own_contracts(was, steps.book)
+  spec listed = steps.first.book.contracts[at]
+  is_covered_somewhere(steps.first, at)
+  prove has_statement(steps.second.statements, steps.first.next.contracts[at].merchant)
+  if steps.first.statements.first_where(was => was.merchant == listed.merchant) is some(was)
+      and steps.second.statements.first_where(now => now.merchant == listed.merchant) is some(now) {
+    has_own_contracts(was, steps.first.book)
     if was.contracts().find_where(contract => contract == listed) is some(rank) {
-      promises_stay(steps.middle, steps.book, steps.earlier, steps.first, [])
-      rank_keeps_its_contract(was, now, steps.book, steps.middle, rank)
-      adds_payments(steps.middle, steps.book, steps.earlier, steps.first, was, rank, at)
-      adds_payments(steps.stepped, steps.middle, steps.later, steps.last, now, rank, at)
-      adds_payments(steps.direct, steps.book, steps.earlier, steps.last, was, rank, at)
-      payments_carry_on(now, was, steps.middle, steps.book, steps.earlier, steps.first)
-      paid_in_steps(was.settlements, now.settlements, steps.first, steps.last, rank)
+      promises_stay(steps.first)
+      rank_keeps_its_contract(was, now, steps.first.book, steps.first.next, rank)
+      adds_payments(steps.first, was, rank, at)
+      adds_payments(steps.second, now, rank, at)
+      adds_payments(steps.direct, was, rank, at)
+      payments_carry_on(steps.first, now, was)
+      paid_in_steps(was.settlements, now.settlements, steps.first.date, steps.second.date, rank)
     }
   }
 }
 
-proof fn adds_payments(
-  next: Book,
-  book: Book,
-  statements: [Statement],
-  date: Date,
-  statement: Statement,
-  rank: Int,
-  at: Int,
-) {
-  require are_updated(next.contracts, book.contracts, statements, date, []),
-    statements.has(statement)
-  require 0 <= rank < statement.covers.size, 0 <= at < book.contracts.size
-  require statement.covers[rank].contract == book.contracts[at]
-  claim at < next.contracts.size
-    and next.contracts[at].paid is some(paid)
+proof fn adds_payments(closing: Closing, statement: Statement, rank: Int, at: Int) {
+  require closing.is_valid(), closing.failed.is_empty(), closing.statements.has(statement)
+  require 0 <= rank < statement.covers.size, 0 <= at < closing.book.contracts.size
+  require statement.covers[rank].contract == closing.book.contracts[at]
+  claim at < closing.next.contracts.size
+    and closing.next.contracts[at].paid is some(paid)
     and paid.units
-      == (book.contracts[at].paid else 0).units
-        + total_paid(statement.settlements.filter(settlement => settlement.date < date), rank)
+      == (closing.book.contracts[at].paid else 0).units + total_paid(
+        statement.settlements.filter(settlement => settlement.date < closing.date),
+        rank,
+      )
 
-  prove is_updated(next.contracts[at], statement, rank, date, [])
+  prove closing.updates(statement, rank, closing.next.contracts[at])
 }
 
 // The next book's settlements are divided just as they were in the old one.
-proof fn payments_carry_on(
-  now: Statement,
-  was: Statement,
-  next: Book,
-  book: Book,
-  statements: [Statement],
-  date: Date,
-) {
-  spec made = was.settlements.filter(settlement => settlement.date < date)
+proof fn payments_carry_on(closing: Closing, now: Statement, was: Statement) {
+  spec made = was.settlements.filter(settlement => settlement.date < closing.date)
 
-  require is_closing(next, book, statements, date, []), statements.has(was)
-  require is_planned(now, next), now.merchant == was.merchant
+  require closing.is_valid(), closing.failed.is_empty(), closing.statements.has(was)
+  require is_planned(now, closing.next), now.merchant == was.merchant
 
   claim was.settlements == made + now.settlements
-  claim every settlement in now.settlements { settlement.date >= date }
+  claim every settlement in now.settlements { settlement.date >= closing.date }
   claim now.past.is_empty()
 
-  refunds_fall(was, next, book, statements, date, [])
-  promises_stay(next, book, statements, date, [])
-  supplies_carry_on(now, was, next, book, date)
-  earlier_come_first(was.settlements, date)
-  terms_fix_the_ranking(was, now, book, next)
+  refunds_fall(closing, was)
+  promises_stay(closing)
+  supplies_carry_on(closing, now, was)
+  earlier_come_first(was.settlements, closing.date)
+  terms_fix_the_ranking(was, now, closing.book, closing.next)
   prove every rank in 0..was.covers.size {
     remains_of(
       now.debts()[rank],
@@ -146,9 +133,10 @@ proof fn payments_carry_on(
       allotted(was.debts(), rank, opening_pots(was.settlements))[..made.size],
     )
   } by {
-    rank_keeps_its_contract(was, now, book, next, rank)
-    if book.contracts.find_where(contract => contract == was.covers[rank].contract) is some(at) {
-      adds_payments(next, book, statements, date, was, rank, at)
+    rank_keeps_its_contract(was, now, closing.book, closing.next, rank)
+    if closing.book.contracts.find_where(contract => contract == was.covers[rank].contract)
+        is some(at) {
+      adds_payments(closing, was, rank, at)
       due_the_rest(was, now, rank, made.size)
     }
   }
@@ -171,27 +159,27 @@ proof fn paid_in_steps(all: [Settlement], rest: [Settlement], first: Date, last:
 }
 
 proof fn no_more_is_carried(steps: Steps) {
-  require steps.are_closings(), steps.first == steps.last
-  claim steps.stepped.refunds == steps.middle.refunds
+  require steps.are_valid(), steps.first.date == steps.second.date
+  claim steps.second.next.refunds == steps.first.next.refunds
 
-  prove are_consolidated_on(carried_in(steps.middle, steps.book, steps.first), steps.first)
+  prove are_consolidated_on(steps.first.carried(), steps.first.date)
 
-  spec carried = carried_in(steps.stepped, steps.middle, steps.last)
-  if carried.size > 0 {
-    has_a_source(carried[0], carried, steps.middle, steps.later, steps.last)
-  }
+  spec carried = steps.second.carried()
+  if carried.size > 0 { has_a_source(steps.second, carried[0]) }
 }
 
 proof fn refunds_agree(steps: Steps) {
-  require steps.are_closings(), steps.first < steps.last
-  claim steps.stepped.refunds == steps.direct.refunds
+  require steps.are_valid(), steps.first.date < steps.second.date
+  claim steps.second.next.refunds == steps.direct.next.refunds
 
-  spec kept = steps.book.refunds.filter(refund => refund.date >= steps.last)
-  spec at_first = carried_in(steps.middle, steps.book, steps.first)
-  spec stepped = carried_in(steps.stepped, steps.middle, steps.last)
-  spec direct = carried_in(steps.direct, steps.book, steps.last)
-  steps_keep_the_same_later_refunds(at_first, steps.book.refunds, steps.first, steps.last)
-  prove steps.stepped.refunds == stepped + kept and steps.direct.refunds == direct + kept
+  spec kept = steps.first.book.refunds.filter(refund => refund.date >= steps.second.date)
+  spec at_first = steps.first.carried()
+  spec stepped = steps.second.carried()
+  spec direct = steps.direct.carried()
+  steps_keep_the_same_later_refunds(
+    at_first, steps.first.book.refunds, steps.first.date, steps.second.date,
+  )
+  prove steps.second.next.refunds == stepped + kept and steps.direct.next.refunds == direct + kept
   prove every merchant: Name {
     every network: Name {
       owed_by(stepped, merchant, network) == owed_by(direct, merchant, network)
@@ -202,7 +190,7 @@ proof fn refunds_agree(steps: Steps) {
     owed_by_both(direct, kept, merchant, network)
   }
 
-  one_consolidated_list(stepped, direct, steps.last)
+  one_consolidated_list(stepped, direct, steps.second.date)
 }
 
 proof fn steps_keep_the_same_later_refunds(
@@ -231,40 +219,44 @@ proof fn owed_by_both(refunds: [Refund], others: [Refund], merchant: Name, netwo
 }
 
 proof fn owed_agrees(steps: Steps, merchant: Name, network: Name) {
-  require steps.are_closings()
-  claim owed_by(steps.stepped.refunds, merchant, network)
-    == owed_by(steps.direct.refunds, merchant, network)
+  require steps.are_valid()
+  claim owed_by(steps.second.next.refunds, merchant, network)
+    == owed_by(steps.direct.next.refunds, merchant, network)
 
-  if steps.earlier.first_where(was => was.merchant == merchant) is some(was) {
-    refunds_fall(was, steps.middle, steps.book, steps.earlier, steps.first, [])
-    refunds_fall(was, steps.direct, steps.book, steps.earlier, steps.last, [])
-    if steps.later.first_where(now => now.merchant == merchant) is some(now) {
-      refunds_fall(now, steps.stepped, steps.middle, steps.later, steps.last, [])
-      payments_carry_on(now, was, steps.middle, steps.book, steps.earlier, steps.first)
-      paid_in_steps(was.settlements, now.settlements, steps.first, steps.last, 0)
-      prove was.closed_by(steps.last) == was.closed_by(steps.first) + now.closed_by(steps.last)
-      prove borne_by(was.closed_by(steps.last), network)
-        == borne_by(was.closed_by(steps.first), network)
-          + borne_by(now.closed_by(steps.last), network)
+  if steps.first.statements.first_where(was => was.merchant == merchant) is some(was) {
+    refunds_fall(steps.first, was)
+    refunds_fall(steps.direct, was)
+    if steps.second.statements.first_where(now => now.merchant == merchant) is some(now) {
+      refunds_fall(steps.second, now)
+      payments_carry_on(steps.first, now, was)
+      paid_in_steps(was.settlements, now.settlements, steps.first.date, steps.second.date, 0)
+      prove was.closed_by(steps.second.date)
+        == was.closed_by(steps.first.date) + now.closed_by(steps.second.date)
+      prove borne_by(was.closed_by(steps.second.date), network)
+        == borne_by(was.closed_by(steps.first.date), network)
+          + borne_by(now.closed_by(steps.second.date), network)
     } else {
-      all_was_closed(was, steps.middle, steps.book, steps.first)
-      prove was.closed_by(steps.last) == was.closed_by(steps.first)
-      owes_nothing(merchant, steps.stepped, steps.middle, steps.later, steps.last)
+      all_was_closed(steps.first, was)
+      prove was.closed_by(steps.second.date) == was.closed_by(steps.first.date)
+      owes_nothing(steps.second, merchant)
     }
   } else {
-    owes_nothing(merchant, steps.direct, steps.book, steps.earlier, steps.last)
-    owes_nothing(merchant, steps.middle, steps.book, steps.earlier, steps.first)
-    has_no_new_names(steps.stepped, steps.middle, steps.later, steps.last, [])
-    filter_none(steps.stepped.refunds, refund => refund.merchant == merchant)
+    owes_nothing(steps.direct, merchant)
+    owes_nothing(steps.first, merchant)
+    has_no_new_names(steps.second)
+    filter_none(steps.second.next.refunds, refund => refund.merchant == merchant)
   }
 }
 
-proof fn owes_nothing(merchant: Name, next: Book, book: Book, statements: [Statement], date: Date) {
-  require is_closing(next, book, statements, date, []), not has_statement(statements, merchant)
-  claim refunds_of(book, merchant).is_empty() and refunds_of(next, merchant).is_empty()
-  claim every refund in next.refunds { refund.merchant != merchant }
+proof fn owes_nothing(closing: Closing, merchant: Name) {
+  require closing.is_valid(),
+    closing.failed.is_empty(),
+    not has_statement(closing.statements, merchant)
+  claim refunds_of(closing.book, merchant).is_empty()
+    and refunds_of(closing.next, merchant).is_empty()
+  claim every refund in closing.next.refunds { refund.merchant != merchant }
 
-  has_no_new_names(next, book, statements, date, [])
+  has_no_new_names(closing)
 }
 
 // What's owed can be consolidated in only one way.

@@ -3,6 +3,7 @@
 import time { Date }
 import ../accounting { bears_refunds, lists_receipts }
 import ../books { Amount, Book, Name, Refund, mentions, receipts_of, refunds_of, terms, terms_of }
+import ../closing { Closing }
 import ../closing/carrying { is_remainder }
 import ../closing_rules {
   figures, has_same_figures, is_blank, keeps_promises, paid_under, say_the_same,
@@ -17,7 +18,7 @@ import ../statements { Statement, promise_at }
 import ../supplies { refunds_through }
 import ./moving_on_by_hand { all_draw_the_rest, divides_the_rest }
 import ./next_books {
-  asks_the_rest, has_no_new_names, is_closing, promises_stay, refunds_fall, the_open_ones_remain,
+  asks_the_rest, has_no_new_names, promises_stay, refunds_fall, the_open_ones_remain,
 }
 import ./one_statement { closed_come_first, has_own_contracts, promise_at_is_in }
 import ./two_statements {
@@ -26,24 +27,20 @@ import ./two_statements {
 }
 
 pub proof fn plans_agree(
+  closing: Closing,
   expected: [Statement],
   actual: [Statement],
   by_hand: Book,
-  next: Book,
-  book: Book,
-  statements: [Statement],
-  date: Date,
-  failed: [Text],
 ) {
-  require is_closing(next, book, statements, date, failed), moves_on(book, by_hand, date)
+  require closing.is_valid(), moves_on(closing.book, by_hand, closing.date)
   require is_plan_of(expected, by_hand),
-    is_plan_of(actual, next),
-    paid_under(by_hand) == paid_under(next)
+    is_plan_of(actual, closing.next),
+    paid_under(by_hand) == paid_under(closing.next)
   claim say_the_same(expected, actual)
 
-  has_no_new_names(next, book, statements, date, failed)
+  has_no_new_names(closing)
   prove every now in actual { has_statement(expected, now.merchant) } by {
-    terms_fix_the_merchants(next, by_hand, now.merchant)
+    terms_fix_the_merchants(closing.next, by_hand, now.merchant)
   }
 
   prove every hand in expected {
@@ -51,19 +48,20 @@ pub proof fn plans_agree(
       if now.merchant == hand.merchant { has_same_figures(hand, now) }
     }
   } by {
-    terms_fix_the_merchants(by_hand, book, hand.merchant)
-    prove has_statement(statements, hand.merchant)
-    if statements.first_where(statement => statement.merchant == hand.merchant) is some(was) {
-      refunds_fall(was, next, book, statements, date, failed)
-      promises_stay(next, book, statements, date, failed)
+    terms_fix_the_merchants(by_hand, closing.book, hand.merchant)
+    prove has_statement(closing.statements, hand.merchant)
+    if closing.statements.first_where(statement => statement.merchant == hand.merchant)
+        is some(was) {
+      refunds_fall(closing, was)
+      promises_stay(closing)
       prove if not has_statement(actual, hand.merchant) { is_blank(hand) } by {
-        nothing_is_left(hand, was, by_hand, next, book, date)
+        nothing_is_left(closing, hand, was, by_hand)
       }
 
       prove every now in actual {
         if now.merchant == hand.merchant { has_same_figures(hand, now) }
       } by {
-        statement_agrees(hand, now, was, by_hand, next, book, date)
+        statement_agrees(closing, hand, now, was, by_hand)
       }
     }
   }
@@ -77,60 +75,59 @@ proof fn terms_fix_the_merchants(book: Book, other: Book, merchant: Name) {
 }
 
 // What `next` has of one merchant's receipts and refunds, given its statement in `book`.
-spec fn continues(next: Book, was: Statement, book: Book, date: Date) -> Bool {
-  is_planned(was, book)
-    and (book.today else date) <= date
-    and next.today == date
-    and next.receipts == book.receipts.filter(receipt => receipt.date >= date)
+spec fn continues(closing: Closing, was: Statement) -> Bool {
+  is_planned(was, closing.book)
+    and (closing.book.today else closing.date) <= closing.date
+    and closing.next.today == closing.date
+    and closing.next.receipts
+      == closing.book.receipts.filter(receipt => receipt.date >= closing.date)
     and is_remainder(
-      refunds_of(next, was.merchant),
-      refunds_of(book, was.merchant),
-      was.closed_by(date),
+      refunds_of(closing.next, was.merchant),
+      refunds_of(closing.book, was.merchant),
+      was.closed_by(closing.date),
     )
     and asks_the_rest(
-      refunds_of(next, was.merchant),
-      refunds_of(book, was.merchant),
-      was.closed_by(date),
-      date,
+      refunds_of(closing.next, was.merchant),
+      refunds_of(closing.book, was.merchant),
+      was.closed_by(closing.date),
+      closing.date,
     )
 }
 
 // Any settlements that the next book makes for this merchant are those that weren't closed.
 proof fn open_ones_are_the_same(
+  closing: Closing,
   are: [Settlement],
   unrecovered: Amount,
   was: Statement,
-  next: Book,
-  book: Book,
-  date: Date,
 ) {
-  spec closed = was.closed_by(date)
+  spec closed = was.closed_by(closing.date)
   spec all = was.all_settlements()
 
-  require continues(next, was, book, date)
-  require is_in_order(are), lists_receipts(are, receipts_of(next, was.merchant))
-  require bears_refunds(are, unrecovered, refunds_of(next, was.merchant))
+  require continues(closing, was)
+  require is_in_order(are), lists_receipts(are, receipts_of(closing.next, was.merchant))
+  require bears_refunds(are, unrecovered, refunds_of(closing.next, was.merchant))
 
   claim closed.size <= all.size and match_after_refunds(all[closed.size..], are)
   claim unrecovered == was.unrecovered_refunds
 
   spec open = all[closed.size..]
-  closed_come_first(was, book.today, date)
-  the_open_ones_remain(was, book, next, date)
-  receipts_fix_the_settlements(open, are, receipts_of(next, was.merchant))
-  prove bears_refunds(all, was.unrecovered_refunds, refunds_of(book, was.merchant))
+  closed_come_first(was, closing.book.today, closing.date)
+  the_open_ones_remain(closing, was)
+  receipts_fix_the_settlements(open, are, receipts_of(closing.next, was.merchant))
+  prove bears_refunds(all, was.unrecovered_refunds, refunds_of(closing.book, was.merchant))
   prove every at, settlement in open {
     settlement.refunded.units == min(
       settlement.expected.units,
-      refunds_through(refunds_of(next, was.merchant), settlement.date, settlement.network)
+      refunds_through(refunds_of(closing.next, was.merchant), settlement.date, settlement.network)
         - borne_by(open[..at], settlement.network),
     )
   } by {
-    prove settlement == all[closed.size + at] and settlement.date >= date
+    prove settlement == all[closed.size + at] and settlement.date >= closing.date
     prove all[..closed.size + at] == closed + open[..at]
   }
 
-  bear_the_same(open, are, unrecovered, refunds_of(next, was.merchant), are.size)
+  bear_the_same(open, are, unrecovered, refunds_of(closing.next, was.merchant), are.size)
   matching_ones_bear_the_same(open, are)
 }
 
@@ -188,79 +185,72 @@ proof fn by_hand_leaves_the_open_ones(
 }
 
 // A merchant that the next book doesn't mention had no settlement or refund left.
-pub proof fn all_was_closed(was: Statement, next: Book, book: Book, date: Date) {
-  require continues(next, was, book, date), not mentions(next, was.merchant)
-  claim was.closed_by(date) == was.all_settlements() and was.unrecovered_refunds == 0
+pub proof fn all_was_closed(closing: Closing, was: Statement) {
+  require continues(closing, was), not mentions(closing.next, was.merchant)
+  claim was.closed_by(closing.date) == was.all_settlements() and was.unrecovered_refunds == 0
 
-  open_ones_are_the_same([], 0, was, next, book, date)
+  open_ones_are_the_same(closing, [], 0, was)
 }
 
-proof fn nothing_is_left(
-  hand: Statement,
-  was: Statement,
-  by_hand: Book,
-  next: Book,
-  book: Book,
-  date: Date,
-) {
-  require continues(next, was, book, date), not mentions(next, was.merchant)
-  require moves_on(book, by_hand, date), is_planned(hand, by_hand), hand.merchant == was.merchant
-  require terms_of(next.contracts) == terms_of(book.contracts)
+proof fn nothing_is_left(closing: Closing, hand: Statement, was: Statement, by_hand: Book) {
+  require continues(closing, was), not mentions(closing.next, was.merchant)
+  require moves_on(closing.book, by_hand, closing.date),
+    is_planned(hand, by_hand),
+    hand.merchant == was.merchant
+  require terms_of(closing.next.contracts) == terms_of(closing.book.contracts)
   claim is_blank(hand)
 
-  all_was_closed(was, next, book, date)
-  by_hand_leaves_the_open_ones(hand, was, by_hand, book, date)
-  terms_fix_the_merchants(next, by_hand, hand.merchant)
+  all_was_closed(closing, was)
+  by_hand_leaves_the_open_ones(hand, was, by_hand, closing.book, closing.date)
+  terms_fix_the_merchants(closing.next, by_hand, hand.merchant)
   has_own_contracts(hand, by_hand)
   prove if hand.covers.size > 0 { by_hand.contracts.has(hand.contracts()[0]) }
 }
 
-pub proof fn supplies_carry_on(now: Statement, was: Statement, next: Book, book: Book, date: Date) {
-  spec count = was.closed_by(date).size
+pub proof fn supplies_carry_on(closing: Closing, now: Statement, was: Statement) {
+  spec count = was.closed_by(closing.date).size
 
-  require continues(next, was, book, date), is_planned(now, next), now.merchant == was.merchant
+  require continues(closing, was), is_planned(now, closing.next), now.merchant == was.merchant
 
   claim now.past.is_empty() and now.unrecovered_refunds == was.unrecovered_refunds
   claim count <= was.all_settlements().size
     and match_after_refunds(was.all_settlements()[count..], now.settlements)
 
-  open_ones_are_the_same(now.all_settlements(), now.unrecovered_refunds, was, next, book, date)
-  closed_come_first(was, book.today, date)
+  open_ones_are_the_same(closing, now.all_settlements(), now.unrecovered_refunds, was)
+  closed_come_first(was, closing.book.today, closing.date)
   prove if now.past.size > 0 {
     now.all_settlements()[0].date == was.all_settlements()[count].date
   }
 }
 
 proof fn statement_agrees(
+  closing: Closing,
   hand: Statement,
   now: Statement,
   was: Statement,
   by_hand: Book,
-  next: Book,
-  book: Book,
-  date: Date,
 ) {
-  require continues(next, was, book, date),
-    keeps_promises(book, next),
-    moves_on(book, by_hand, date)
-  require paid_under(by_hand) == paid_under(next)
+  require continues(closing, was),
+    keeps_promises(closing.book, closing.next),
+    moves_on(closing.book, by_hand, closing.date)
+  require paid_under(by_hand) == paid_under(closing.next)
   require is_planned(hand, by_hand),
-    is_planned(now, next),
+    is_planned(now, closing.next),
     hand.merchant == was.merchant,
     now.merchant == was.merchant
   claim has_same_figures(hand, now)
 
-  supplies_carry_on(now, was, next, book, date)
-  by_hand_leaves_the_open_ones(hand, was, by_hand, book, date)
+  supplies_carry_on(closing, now, was)
+  by_hand_leaves_the_open_ones(hand, was, by_hand, closing.book, closing.date)
   prove match_after_refunds(hand.settlements, now.settlements)
-  by_hand_keeps_promises(book, by_hand, date)
-  terms_fix_the_ranking(hand, now, by_hand, next)
+  by_hand_keeps_promises(closing.book, by_hand, closing.date)
+  terms_fix_the_ranking(hand, now, by_hand, closing.next)
   prove every rank, cover in now.covers {
     terms(cover.contract) == terms(hand.covers[rank].contract)
       and cover.contract.paid == hand.covers[rank].contract.paid
       and promise_at(now, rank) == promise_at(hand, rank)
   } by {
-    rank_keeps_its_contract(hand, now, by_hand, next, rank)
+    rank_keeps_its_contract(hand, now, by_hand, closing.next, rank)
   }
 
   dues_fix_the_figures(hand, now)
