@@ -1,10 +1,8 @@
 // What it means for a statement to account for its merchant's entries. Nothing here runs.
-import ./books {
-  Amount, Book, Contract, Name, Receipt, Refund, contracts_of, receipts_of, refunds_of,
-}
+import ./books { Amount, Book, Contract, Receipt, Refund, contracts_of, receipts_of, refunds_of }
 import ./settlements { Settlement, borne_by }
 import ./statements { Statement }
-import ./supplies { Supply, expected_on, has_receipt, refunded_on, refunds_through }
+import ./supplies { expected_on, has_receipt, refunds_through }
 
 // Whether the statement is made from all of its merchant's entries, and from nobody else's.
 pub spec fn is_from(statement: Statement, book: Book) -> Bool {
@@ -73,21 +71,4 @@ pub spec fn totals_fit(receipts: [Receipt], refunds: [Refund]) -> Bool {
 
 pub spec fn totals_fit_for(merchant: Str, book: Book) -> Bool {
   totals_fit(receipts_of(book, merchant), refunds_of(book, merchant))
-}
-
-pub proof fn totals_match_the_supplies(settlements: [Settlement], supplies: [Supply]) {
-  require settlements.size == supplies.size
-  require every at, supply in supplies {
-    settlements[at].network == supply.network
-      and settlements[at].expected == supply.expected
-      and settlements[at].refunded == supply.refunded
-  }
-
-  claim settlements.sum(settlement => settlement.expected.units)
-    == supplies.sum(supply => supply.expected.units)
-  claim settlements.sum(settlement => settlement.refunded.units)
-    == supplies.sum(supply => supply.refunded.units)
-  claim every network: Name {
-    borne_by(settlements, network) == refunded_on(supplies, network)
-  }
 }

@@ -1,22 +1,22 @@
 // Turns a book into a statement for each merchant. plan_rules.stet compares the plans of two books.
 import time { Date }
 import ./accounting {
-  accounts_for, holds_receipts, is_from, totals_fit, totals_fit_for, totals_match_the_supplies,
+  accounts_for, bears_refunds, holds_receipts, is_from, totals_fit, totals_fit_for,
 }
 import ./books {
   Amount, Book, Contract, Name, Receipt, Refund, contracts_of, mentions, receipts_of, refunds_of,
 }
 import ./consistency { check_entries, check_names, is_consistent }
-import ./division { opening_pots }
-import ./promises {
-  fits_without_earned, promise_from, promise_in, promised_by_receipts, promises_fit,
-  promises_fit_from,
+import ./lemmas/planning {
+  earlier_totals_match, own_entries_fit, paying_keeps_the_accounts, promise_is_from_receipts,
+  totals_match_the_supplies,
 }
+import ./promises { promise_in, promises_fit, promises_fit_from }
 import ./refusals { Refusal }
 import ./seniority { by_seniority, has_distinct_ids, is_ranked, ranked_in_book }
-import ./settlements { borne_by }
+import ./settlements { match_after_refunds }
 import ./statements { Statement }
-import ./supplies { after_refunds, gather, refunded_on }
+import ./supplies { after_refunds, gather }
 
 // Returns a statement for each merchant that the book mentions, in order of name.
 pub fn plan(book: Book) -> List<Statement> {
@@ -92,49 +92,16 @@ pub fn plan(book: Book) -> List<Statement> {
     own_refunds: [Refund] = refunds.get(merchant) else []
     own_contracts: [Contract] = contracts.get(merchant) else []
     prove own_receipts == receipts_of(book, merchant)
-    prove own_refunds == refunds_of(book, merchant)
-    prove own_contracts == contracts_of(book, merchant)
-    prove if totals_fit(book.receipts, book.refunds) { totals_fit(own_receipts, own_refunds) }
-    prove every contract in own_contracts {
-      promise_in(book, contract) == promise_from(contract, own_receipts)
-    }
+      and own_refunds == refunds_of(book, merchant)
+      and own_contracts == contracts_of(book, merchant)
+    proof own_entries_fit(book, merchant)
 
-    prove if promises_fit(book) { promises_fit_from(own_contracts, own_receipts) }
     statement = statement_for(merchant, own_receipts, own_refunds, own_contracts, book.today)
     proof ranked_in_book(statement.contracts(), book.contracts, merchant)
     statements.push(statement)
   }
 
   statements
-}
-
-// What `plan` claims of each statement that it returns.
-pub spec fn is_planned(statement: Statement, book: Book) -> Bool {
-  has_distinct_ids(book.contracts)
-    and is_from(statement, book)
-    and statement.is_as_of(book.today)
-    and is_ranked(statement.contracts(), book.contracts)
-}
-
-// What `plan` claims of its result.
-pub spec fn is_plan_of(statements: [Statement], book: Book) -> Bool {
-  is_consistent(book)
-    and promises_fit(book)
-    and (every statement in statements {
-      is_planned(statement, book)
-        and totals_fit_for(statement.merchant, book)
-        and mentions(book, statement.merchant)
-    })
-    and (every receipt in book.receipts { has_statement(statements, receipt.merchant) })
-    and (every refund in book.refunds { has_statement(statements, refund.merchant) })
-    and (every contract in book.contracts { has_statement(statements, contract.merchant) })
-    and every later in 0..statements.size {
-      every earlier in 0..later { statements[earlier].merchant < statements[later].merchant }
-    }
-}
-
-pub spec fn has_statement(statements: [Statement], merchant: Str) -> Bool {
-  any statement in statements { statement.merchant == merchant }
 }
 
 fn merchants_in(book: Book) -> List<Name> {
@@ -170,53 +137,47 @@ fn statement_for(
 
   claim succeeds == (totals_fit(receipts, refunds) and promises_fit_from(contracts, receipts))
 
+  var statement = opening_statement(merchant, receipts, refunds, today)
+  spec opening = statement.all_settlements()
+  ranked = by_seniority(contracts)
+  for rank, contract in ranked {
+    invariant statement.contracts() == ranked[..rank] and statement.is_as_of(today)
+    invariant match_after_refunds(opening, statement.all_settlements())
+    invariant promises_fit_from(ranked[..rank], receipts)
+
+    proof promise_is_from_receipts(contract, opening, statement.all_settlements(), receipts)
+    statement.add(contract) catch _ { fail Refusal.promise_too_large(contract.id) }
+  }
+
+  proof paying_keeps_the_accounts(opening, statement, receipts, refunds)
+  statement
+}
+
+// The merchant's settlements with their refunds taken out, before any contract has drawn on them.
+fn opening_statement(
+  merchant: Name,
+  receipts: [Receipt],
+  refunds: [Refund],
+  today: Date?,
+) -> Statement {
+  claim succeeds == totals_fit(receipts, refunds)
+  claim if succeeds {
+    result.merchant == merchant
+      and result.covers.is_empty()
+      and result.is_as_of(today)
+      and holds_receipts(result.all_settlements(), receipts)
+      and bears_refunds(result.all_settlements(), result.unrecovered_refunds, refunds)
+  }
+
   // Once these two totals fit, no later sum can overflow unless it includes `earned`.
   if total(receipts.map(receipt => receipt.amount)) is none { fail Refusal.too_large(merchant) }
   asked = total(refunds.map(refund => refund.amount)) else fail Refusal.too_large(merchant)
 
   supplies = after_refunds(gather(receipts), refunds)
   unrecovered = asked - supplies.sum(supply => supply.refunded)
-  var statement = Statement.new(merchant, supplies, unrecovered, today)
-  ranked = by_seniority(contracts)
-  spec opening = statement
-  proof totals_match_the_supplies(opening.all_settlements(), supplies)
-  prove holds_receipts(opening.all_settlements(), receipts)
-  for rank, contract in ranked {
-    invariant statement.covers.size == rank
-      and every senior in 0..rank { statement.covers[senior].contract == ranked[senior] }
-    invariant statement.is_as_of(today) and statement.all_settlements().size == supplies.size
-    invariant every at, settlement in statement.all_settlements() {
-      settlement.has_supply_of(opening.all_settlements()[at])
-    }
-
-    invariant every senior in ranked[..rank] { promise_from(senior, receipts) <= Int.max_value() }
-
-    prove opening_pots(statement.all_settlements()) == opening_pots(opening.all_settlements())
-    proof promised_by_receipts(contract, opening.all_settlements(), receipts)
-    proof fits_without_earned(contract, opening.all_settlements())
-    prove contracts.has(contract)
-    statement.add(contract) catch _ { fail Refusal.promise_too_large(contract.id) }
-  }
-
-  prove statement.contracts() == ranked
-  spec settlements = statement.all_settlements()
-  prove every at, supply in supplies {
-    settlements[at].date == supply.date
-      and settlements[at].network == supply.network
-      and settlements[at].expected == supply.expected
-      and settlements[at].refunded == supply.refunded
-  }
-
-  proof totals_match_the_supplies(settlements, supplies)
-  prove every at, settlement in settlements {
-    borne_by(settlements[..at], settlement.network)
-      == refunded_on(supplies[..at], settlement.network)
-  } by {
-    totals_match_the_supplies(settlements[..at], supplies[..at])
-  }
-
-  prove holds_receipts(settlements, receipts)
-
+  statement = Statement.new(merchant, supplies, unrecovered, today)
+  proof totals_match_the_supplies(statement.all_settlements(), supplies)
+  proof earlier_totals_match(statement.all_settlements(), supplies)
   statement
 }
 
@@ -228,4 +189,33 @@ fn total(amounts: [Amount]) -> Amount? {
   var sum: Amount = 0
   for amount in amounts { sum = try sum.checked_add(amount) }
   sum
+}
+
+// What `plan` claims of each statement that it returns.
+pub spec fn is_planned(statement: Statement, book: Book) -> Bool {
+  has_distinct_ids(book.contracts)
+    and is_from(statement, book)
+    and statement.is_as_of(book.today)
+    and is_ranked(statement.contracts(), book.contracts)
+}
+
+// What `plan` claims of its result.
+pub spec fn is_plan_of(statements: [Statement], book: Book) -> Bool {
+  is_consistent(book)
+    and promises_fit(book)
+    and (every statement in statements {
+      is_planned(statement, book)
+        and totals_fit_for(statement.merchant, book)
+        and mentions(book, statement.merchant)
+    })
+    and (every receipt in book.receipts { has_statement(statements, receipt.merchant) })
+    and (every refund in book.refunds { has_statement(statements, refund.merchant) })
+    and (every contract in book.contracts { has_statement(statements, contract.merchant) })
+    and every later in 0..statements.size {
+      every earlier in 0..later { statements[earlier].merchant < statements[later].merchant }
+    }
+}
+
+pub spec fn has_statement(statements: [Statement], merchant: Str) -> Bool {
+  any statement in statements { statement.merchant == merchant }
 }
