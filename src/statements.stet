@@ -298,41 +298,50 @@ internal fn Statement.add(edit self, contract: Contract) {
     paid >= paid_without_refunds or settlement.merchant_keeps == 0
   }
 
-  // No payment has the new contract's rank yet.
-  prove every settlement in @settlements { settlement.paid_to(@covers.size) == 0 }
-  prove total_paid(@settlements, @covers.size) == 0
-
   demand = Demand.of(contract, @past, @settlements)
   left = @settlements.map(settlement => settlement.merchant_keeps)
   amounts = demand.draw(left)
   without_refunds = demand.draw(@kept_without_refunds)
-  proof refunds_fall_on_juniors(demand, @kept_without_refunds, left)
-  proof draws_what_is_free(contract, @settlements, amounts)
+  proof {
+    nothing_is_paid_yet(self)
+    draws_follow_division(self, contract, demand, left)
+    draws_what_is_free(contract, @settlements, amounts)
+    refunds_fall_on_juniors(demand, @kept_without_refunds, left)
+  }
 
-  spec ranked = debts_of(@covers)
-  spec debt = Debt { contract, due: demand.due }
-  spec earlier = @settlements
-  spec pots = opening_pots(@settlements)
-  proof draws_by_the_rule(demand, contract, pots, left_by(ranked, pots), left)
-  proof draws_by_the_rule(
-    demand,
-    contract,
-    pots,
-    left_by(ranked, unrefunded(pots)),
-    @kept_without_refunds,
-  )
-  proof one_more_contract(ranked, debt, unrefunded(pots))
-  prove cents(amounts) == drawn(debt, left_by(ranked, pots))
-  prove cents(without_refunds) == drawn(debt, left_by(ranked, unrefunded(pots)))
-
-  pay_each(edit @settlements, @covers.size, contract, amounts)
-  proof still_follows_division(earlier, @settlements, ranked, debt, amounts)
+  rank = @covers.size
+  cover = cover_for(contract, demand, amounts, without_refunds)
+  pay_each(edit @settlements, rank, contract, amounts)
   for at, edit kept in @kept_without_refunds { kept -= without_refunds[at] }
+  proof {
+    prove cover.covered.units == total_paid(@settlements, rank)
+    prove opening_pots(@past + @settlements) == opening_pots(old @all_settlements())
+    still_follows_division(old @settlements, @settlements, @covers, cover, rank, amounts)
+    still_reports_moves(@covers, cover, opening_pots(@settlements))
+  }
+
+  @covers.push(cover)
+}
+
+// `amounts` is what the contract draws from each settlement, and `without_refunds` what it would.
+fn cover_for(
+  contract: Contract,
+  demand: Demand,
+  amounts: [Amount],
+  without_refunds: [Amount],
+) -> Cover {
+  proved require amounts.size == without_refunds.size
+  proved require amounts.sum(amount => amount.units) <= demand.due.units
+  proved require without_refunds.sum(amount => amount.units) <= demand.due.units
+  claim result.contract == contract
+    and result.due == demand.due
+    and result.overpaid == demand.overpaid
+  claim result.covered.units == amounts.sum(amount => amount.units)
+  claim result.covered.units + result.shortfall.units == demand.due.units
 
   covered = amounts.sum()
-  prove covered.units == total_paid(@settlements, @covers.size)
   (displaced, replacement) = differences(without_refunds, amounts)
-  @covers.push(Cover {
+  Cover {
     contract,
     due: demand.due,
     covered,
@@ -340,10 +349,7 @@ internal fn Statement.add(edit self, contract: Contract) {
     displaced,
     replacement,
     overpaid: demand.overpaid,
-  })
-
-  prove debts_of(@covers) == ranked + [debt]
-  proof still_reports_moves(old @covers, @covers[@covers.size - 1], pots)
+  }
 }
 
 // Returns the total of the amounts' falls, and the total of their rises.
@@ -398,6 +404,44 @@ fn pay_each(edit settlements: List<Settlement>, rank: Size, contract: Contract, 
   }
 }
 
+// No payment has the next contract's rank.
+proof fn nothing_is_paid_yet(statement: Statement) {
+  claim every settlement in statement.settlements { settlement.paid_to(statement.covers.size) == 0 }
+  claim total_paid(statement.settlements, statement.covers.size) == 0
+}
+
+// The next contract draws what the rule of division says, both with refunds and without them.
+proof fn draws_follow_division(
+  statement: Statement,
+  contract: Contract,
+  demand: Demand,
+  left: [Amount],
+) {
+  spec ranked = statement.debts()
+  spec debt = Debt { contract, due: demand.due }
+  spec pots = opening_pots(statement.settlements)
+  spec kept = statement.kept_without_refunds
+
+  require demand.is_for(contract, pots)
+  require left == statement.settlements.map(settlement => settlement.merchant_keeps)
+
+  claim if demand.draw(left) returns amounts {
+    cents(amounts) == drawn(debt, left_by(ranked, pots))
+  }
+
+  claim if demand.draw(kept) returns amounts {
+    cents(amounts) == drawn(debt, left_by(ranked, unrefunded(pots)))
+  }
+
+  claim every at, pot in left_by(ranked + [debt], unrefunded(pots)) {
+    pot.left == kept[at].units - drawn(debt, left_by(ranked, unrefunded(pots)))[at]
+  }
+
+  draws_by_the_rule(demand, contract, pots, left_by(ranked, pots), left)
+  draws_by_the_rule(demand, contract, pots, left_by(ranked, unrefunded(pots)), kept)
+  one_more_contract(ranked, debt, unrefunded(pots))
+}
+
 proof fn draws_what_is_free(contract: Contract, settlements: [Settlement], amounts: [Amount]) {
   require amounts.size == settlements.size
   require every at, settlement in settlements {
@@ -417,29 +461,31 @@ proof fn draws_what_is_free(contract: Contract, settlements: [Settlement], amoun
 proof fn still_follows_division(
   earlier: [Settlement],
   settlements: [Settlement],
-  ranked: [Debt],
-  debt: Debt,
+  covers: [Cover],
+  cover: Cover,
+  rank: Size,
   amounts: [Amount],
 ) {
+  spec ranked = debts_of(covers)
+  spec debt = Debt { contract: cover.contract, due: cover.due }
   spec pots = opening_pots(earlier)
 
-  require follows_division(earlier, ranked)
+  require follows_division(earlier, ranked), rank == covers.size
   require settlements.size == earlier.size,
     amounts.size == earlier.size,
     opening_pots(settlements) == pots
   require every at, amount in amounts { amount.units == drawn(debt, left_by(ranked, pots))[at] }
   require every at, settlement in settlements {
-    earlier[at].paid_to(ranked.size) == 0
-      and ranked.size < 1 << 56
-      and settlement.is_after_paying(earlier[at], ranked.size, debt.contract, amounts[at])
+    earlier[at].paid_to(rank) == 0
+      and settlement.is_after_paying(earlier[at], rank, cover.contract, amounts[at])
   }
 
   claim follows_division(settlements, ranked + [debt])
 
   one_more_contract(ranked, debt, pots)
   prove every at, settlement in settlements {
-    settlement.paid_to(ranked.size) == amounts[at].units
-      and every rank in 0..ranked.size { settlement.paid_to(rank) == earlier[at].paid_to(rank) }
+    settlement.paid_to(rank) == amounts[at].units
+      and every senior in 0..rank { settlement.paid_to(senior) == earlier[at].paid_to(senior) }
   }
 }
 
@@ -454,6 +500,7 @@ proof fn still_reports_moves(covers: [Cover], cover: Cover, pots: [Pot]) {
   require cover.replacement.units == total_fall(with_refunds, without_refunds)
 
   claim reports_moves(covers + [cover], pots)
+  claim debts_of(covers + [cover]) == ranked + [debt]
 
   prove debts_of(covers + [cover]) == ranked + [debt]
   one_more_contract(ranked, debt, pots)
