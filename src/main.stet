@@ -24,6 +24,32 @@ data Options {
 
 Options is cli.Cli { file as "FILE", failed as "--failed ID" }
 
+fn check_options(options: Options) {
+  if options.close is not none { return }
+  if not options.failed.is_empty() { fail cli.invalid("card-claims", "--failed needs --close") }
+  if options.drop_old { fail cli.invalid("card-claims", "--drop-old needs --close") }
+}
+
+// The next book if the options say to close this one, and otherwise the report of its plan.
+fn output_for(book: Book, options: Options) -> Text {
+  claim if succeeds and options.close is not none {
+    any closing.close(_, _, _, _) returned next { result == next.to_json() }
+  }
+
+  claim if succeeds and options.close is none {
+    any plans.plan(_) returned planned {
+      result == if options.json { reports.as_json(planned) } else { reports.as_text(planned) }
+    }
+  }
+
+  if options.close is some(date) {
+    return closing.close(book, date, options.failed, options.drop_old).to_json()
+  }
+
+  statements = plans.plan(book)
+  if options.json { reports.as_json(statements) } else { reports.as_text(statements) }
+}
+
 // Prints the message on standard error, with any control characters escaped, and returns the code.
 fn report_error(exit_code: u8, message: Str) -> u8 {
   io.report(exit_code, "card-claims: {system.unquoted_line(message)}")
@@ -68,40 +94,16 @@ fn main() -> u8 {
   }
 
   options = cli.read<Options>("card-claims") catch e { return cli.report(e) }
-  if options.close is none and not options.failed.is_empty() {
-    return cli.report(cli.invalid("card-claims", "--failed needs --close"))
-  }
-
-  if options.close is none and options.drop_old {
-    return cli.report(cli.invalid("card-claims", "--drop-old needs --close"))
-  }
-
+  check_options(options) catch e { return cli.report(e) }
   source = io.reader_or_stdin(options.file?.path()).read_all() catch e {
     return report_error(2, "{e}")
   }
 
   book = Book.from_json(source) catch e { return report_error(1, "{e}") }
-  if options.close is some(date) {
-    next = closing.close(book, date, options.failed, options.drop_old) catch e {
-      return report_error(1, "{e}")
-    }
-
-    line = next.to_json()
-    prove any closing.close(_, _, _, _) returned closed { line == closed.to_json() }
-    exit_code = print_all(line)
-    prove exit_code != 0 or io.printed() == line
-    prove exit_code != 0
-      or any closing.close(_, _, _, _) returned closed { io.printed() == closed.to_json() }
-    return exit_code
-  }
-
-  statements = plans.plan(book) catch e { return report_error(1, "{e}") }
-  output = if options.json { reports.as_json(statements) } else { reports.as_text(statements) }
-  prove any plans.plan(_) returned planned {
-    output == if options.json { reports.as_json(planned) } else { reports.as_text(planned) }
-  }
-
+  output = output_for(book, options) catch e { return report_error(1, "{e}") }
   exit_code = print_all(output)
+
+  // This joins `print_all`'s claim to `output_for`'s, which the prover doesn't do by itself.
   prove exit_code != 0 or io.printed() == output
   exit_code
 }
