@@ -5,11 +5,15 @@ import ./division {
 }
 import ./settlements { Settlement, total_expected }
 
+// A Percent has four places, so its units are millionths of the whole.
+const units_in_100_percent = 1_000_000
+
 fn percent_of(amount: Amount, percent: Percent) -> Amount {
   claim result.units == amount.units * percent.units / 1_000_000
   claim result <= amount
 
-  amount.mul_div(percent.units, 1_000_000, :down) else panic("a share is at most the whole amount")
+  amount.mul_div(percent.units, units_in_100_percent, :down)
+    else panic("a share is at most the whole amount")
 }
 
 // `shares` has the contract's share of each settlement to come, or none where it may not draw.

@@ -41,6 +41,7 @@ pub spec fn are_same_settlements(pots: [Pot], others: [Pot]) -> Bool {
 }
 
 // The cents that a contract's percentage comes to in one settlement. A fixed sum has no such share.
+// A Percent's units are millionths of the whole.
 pub spec fn share_in(contract: Contract, pot: Pot) -> Int {
   match contract.promise {
     :percent(percent) if contract.reaches(pot.network, pot.date) =>
