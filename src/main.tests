@@ -11,7 +11,7 @@ const market: Str = embed "../examples/market.json"
 const market_as_text: Str = embed "../test/market.out.txt"
 const market_as_json: Str = embed "../test/market.out.json"
 
-fn with_tool(scene: fn()) {
+pub fn with_tool(scene: fn()) {
   scenarios.run(main, autostart: false, files: [("bakery.json", bakery)], scene)
 }
 
@@ -52,26 +52,6 @@ test "the command prints the library's statements for any book" (world: World) w
     expect run_command("--json", input: input)
       == CommandResult { stdout: reports.as_json(statements) }
   })
-}
-
-test "empty tables are left out, and a name can't forge a line" with scenarios {
-  book = `
-    {"receipts": [], "refunds": [
-      {"merchant": "b\nMerchant", "network": "elo", "date": "2027-03-05", "amount": 2},
-      {"merchant": "a", "network": "elo", "date": "2027-03-05", "amount": 0}
-    ]}
-    `
-  expected = """
-    Merchant           a
-    Can still promise  0.00
-
-
-    Merchant             b\u{FFFD}Merchant
-    Can still promise    0.00
-    Unrecovered refunds  2.00
-
-    """
-  expect_tables(book, expected)
 }
 
 fn refused(message: Str) -> CommandResult {
@@ -119,204 +99,6 @@ test "a reader that goes away ends the tool with 141" with scenarios {
     process.close_output()
     expect process.wait_for_exit(1m) == 141
   })
-}
-
-test "a settlement that's past can't be promised" with scenarios {
-  book = `
-    {"today": "2027-03-06", "receipts": [
-      {"merchant": "bakery", "network": "visa", "date": "2027-03-05", "amount": 100.00},
-      {"merchant": "bakery", "network": "visa", "date": "2027-03-12", "amount": 100.00}
-    ]}
-    `
-  expected = """
-    Merchant           bakery
-    Can still promise  100.00
-
-    Settles     Network  Expected  Refunded  Claimed  Merchant keeps
-    2027-03-12  visa       100.00      0.00     0.00          100.00
-
-    """
-  expect_tables(book, expected)
-}
-
-test "a percentage that was paid ahead isn't paid again" with scenarios {
-  book = `
-    {
-      "today": "2027-03-06",
-      "receipts": [
-        {"merchant": "bakery", "network": "visa", "date": "2027-03-05", "amount": 100.00},
-        {"merchant": "bakery", "network": "visa", "date": "2027-03-12", "amount": 100.00},
-        {"merchant": "bakery", "network": "visa", "date": "2027-03-19", "amount": 100.00}
-      ],
-      "contracts": [
-        {
-          "id": "loan-7", "merchant": "bakery", "payee": "Lender", "registered": "2027-01-10",
-          "promise": {"percent": 50}, "paid": 100.00, "networks": ["visa"],
-          "dates": [{"from": "2027-03-01", "through": "2027-03-31"}]
-        }
-      ],
-      "refunds": [
-        {"merchant": "bakery", "network": "visa", "date": "2027-03-12", "amount": 100.00}
-      ]
-    }
-    `
-  expected = """
-    Merchant           bakery
-    Can still promise  50.00
-
-    Contract  Payee     Due  Covered  Shortfall  Displaced  Replacement
-    loan-7    Lender  50.00    50.00       0.00      50.00        50.00
-
-    Settles     Network  Expected  Refunded  Claimed  Merchant keeps
-    2027-03-12  visa       100.00    100.00     0.00            0.00
-    2027-03-19  visa       100.00      0.00    50.00           50.00
-
-    Pay on      Network  Contract  Payee   Amount
-    2027-03-19  visa     loan-7    Lender   50.00
-
-    """
-  expect_tables(book, expected)
-}
-
-test "past settlements bear refunds, and a merchant with no others has a statement" with scenarios {
-  book = `
-    {
-      "today": "2027-03-12",
-      "receipts": [
-        {"merchant": "bakery", "network": "visa", "date": "2027-03-05", "amount": 100.00},
-        {"merchant": "bakery", "network": "visa", "date": "2027-03-12", "amount": 100.00},
-        {"merchant": "bakery", "network": "visa", "date": "2027-03-19", "amount": 100.00},
-        {"merchant": "cafe", "network": "visa", "date": "2027-03-05", "amount": 70.00}
-      ],
-      "contracts": [
-        {
-          "id": "flour-2", "merchant": "bakery", "payee": "Mill", "registered": "2027-01-10",
-          "promise": {"fixed": 90.00}, "paid": 30.00, "networks": ["visa"],
-          "dates": [{"from": "2027-03-01", "through": "2027-03-31"}]
-        }
-      ],
-      "refunds": [
-        {"merchant": "bakery", "network": "visa", "date": "2027-03-04", "amount": 130.00}
-      ]
-    }
-    `
-  expected = """
-    Merchant           bakery
-    Can still promise  110.00
-
-    Contract  Payee    Due  Covered  Shortfall  Displaced  Replacement
-    flour-2   Mill   60.00    60.00       0.00       0.00         0.00
-
-    Settles     Network  Expected  Refunded  Claimed  Merchant keeps
-    2027-03-12  visa       100.00     30.00    60.00           10.00
-    2027-03-19  visa       100.00      0.00     0.00          100.00
-
-    Pay on      Network  Contract  Payee  Amount
-    2027-03-12  visa     flour-2   Mill    60.00
-
-
-    Merchant           cafe
-    Can still promise  0.00
-
-    """
-  expect_tables(book, expected)
-}
-
-test "one percentage gets its arrears first, and another stops at its due" with scenarios {
-  book = `
-    {
-      "today": "2027-03-06",
-      "receipts": [
-        {"merchant": "bakery", "network": "visa", "date": "2027-03-05", "amount": 200.00},
-        {"merchant": "bakery", "network": "visa", "date": "2027-03-12", "amount": 200.00},
-        {"merchant": "bakery", "network": "visa", "date": "2027-03-19", "amount": 200.00},
-        {"merchant": "bakery", "network": "visa", "date": "2027-03-26", "amount": 200.00}
-      ],
-      "contracts": [
-        {
-          "id": "loan-7", "merchant": "bakery", "payee": "Lender", "registered": "2027-01-10",
-          "promise": {"percent": 50}, "paid": 50.00, "networks": ["visa"],
-          "dates": [{"from": "2027-03-01", "through": "2027-03-31"}]
-        },
-        {
-          "id": "loan-8", "merchant": "bakery", "payee": "Fund", "registered": "2027-02-01",
-          "promise": {"percent": 20}, "paid": 100.00, "networks": ["visa"],
-          "dates": [{"from": "2027-03-01", "through": "2027-03-31"}]
-        }
-      ]
-    }
-    `
-  expected = """
-    Merchant           bakery
-    Can still promise  190.00
-
-    Contract  Payee      Due  Covered  Shortfall  Displaced  Replacement
-    loan-7    Lender  350.00   350.00       0.00       0.00         0.00
-    loan-8    Fund     60.00    60.00       0.00       0.00         0.00
-
-    Settles     Network  Expected  Refunded  Claimed  Merchant keeps
-    2027-03-12  visa       200.00      0.00   190.00           10.00
-    2027-03-19  visa       200.00      0.00   120.00           80.00
-    2027-03-26  visa       200.00      0.00   100.00          100.00
-
-    Pay on      Network  Contract  Payee   Amount
-    2027-03-12  visa     loan-7    Lender  150.00
-    2027-03-12  visa     loan-8    Fund     40.00
-    2027-03-19  visa     loan-7    Lender  100.00
-    2027-03-19  visa     loan-8    Fund     20.00
-    2027-03-26  visa     loan-7    Lender  100.00
-
-    """
-  expect_tables(book, expected)
-}
-
-test "an overpaid contract gets nothing, and one whose dates are past is short" with scenarios {
-  book = `
-    {
-      "today": "2027-03-13",
-      "merchants": ["bakery", "cafe"],
-      "networks": ["elo", "visa"],
-      "receipts": [
-        {"merchant": "bakery", "network": "visa", "date": "2027-03-05", "amount": 100.00},
-        {"merchant": "bakery", "network": "visa", "date": "2027-03-12", "amount": 20.00},
-        {"merchant": "bakery", "network": "visa", "date": "2027-03-19", "amount": 40.00}
-      ],
-      "contracts": [
-        {
-          "id": "loan-7", "merchant": "bakery", "payee": "Lender", "registered": "2027-01-10",
-          "promise": {"percent": 50}, "paid": 95.00, "networks": ["visa"],
-          "dates": [{"from": "2027-03-01", "through": "2027-03-31"}]
-        },
-        {
-          "id": "flour-2", "merchant": "bakery", "payee": "Mill", "registered": "2027-02-01",
-          "promise": {"fixed": 60.00}, "paid": 10.00, "networks": ["visa"],
-          "dates": [{"from": "2027-03-01", "through": "2027-03-12"}]
-        },
-        {
-          "id": "oven-3", "merchant": "bakery", "payee": "Smith", "registered": "2027-03-13",
-          "promise": {"fixed": 25.00}, "paid": 0.00, "networks": ["elo", "visa"],
-          "dates": [{"from": "2027-03-01", "through": "2027-03-31"}]
-        }
-      ]
-    }
-    `
-  expected = """
-    Merchant           bakery
-    Can still promise  15.00
-
-    Contract  Payee     Due  Covered  Shortfall  Displaced  Replacement  Overpaid
-    loan-7    Lender   0.00     0.00       0.00       0.00         0.00     15.00
-    flour-2   Mill    50.00     0.00      50.00       0.00         0.00      0.00
-    oven-3    Smith   25.00    25.00       0.00       0.00         0.00      0.00
-
-    Settles     Network  Expected  Refunded  Claimed  Merchant keeps
-    2027-03-19  visa        40.00      0.00    25.00           15.00
-
-    Pay on      Network  Contract  Payee  Amount
-    2027-03-19  visa     oven-3    Smith   25.00
-
-    """
-  expect_tables(book, expected)
 }
 
 test "a book with today is refused if a contract doesn't say what it's been paid" with scenarios {
@@ -397,26 +179,6 @@ const closed_loan: Text = one_line(`
 // Adds an entry to the end of the book's list that comes before the field `next`.
 fn with_entry(book: Str, next: Str, entry: Str) -> Text {
   book.replace("],\"{next}\"", ",{entry}],\"{next}\"")
-}
-
-test "a closed book counts what's earned, and recovers a late refund" with scenarios {
-  late = `{"merchant":"bakery","network":"visa","date":"2027-03-04","amount":70.00}`
-  expected = """
-    Merchant           bakery
-    Can still promise  0.00
-
-    Contract  Payee     Due  Covered  Shortfall  Displaced  Replacement
-    loan-7    Lender  50.00    30.00      20.00      50.00        30.00
-
-    Settles     Network  Expected  Refunded  Claimed  Merchant keeps
-    2027-03-12  visa       100.00    100.00     0.00            0.00
-    2027-03-19  visa       100.00     70.00    30.00            0.00
-
-    Pay on      Network  Contract  Payee   Amount
-    2027-03-19  visa     loan-7    Lender   30.00
-
-    """
-  expect_tables(with_entry(closed_loan, next: "today", late), expected)
 }
 
 test "a closed book is refused if it might count money twice, or lose some" with scenarios {
@@ -887,57 +649,6 @@ test "the same characters are allowed inside a name, and a cent is a failure" wi
     expect run_command("--close 2027-03-06 --failed 'flour 2' --failed 'flour 2'", input: book)
       == CommandResult { stdout: next.replace(`\u200c`, "\u{200C}") }
   })
-}
-
-// A closed book with one receipt of 100.00, on this date, and a lender's 50% of March.
-fn half_of_march(receipt_on: Str, registered: Str, earned: Str) -> Text {
-  one_line(`
-    {"receipts":[{"merchant":"bakery","network":"visa","date":"DATE","amount":100.00}],
-    "contracts":[
-      {"id":"loan-7","merchant":"bakery","payee":"Lender","registered":"REGISTERED",
-        "promise":{"percent":50.0000},"networks":["visa"],
-        "dates":[{"from":"2027-03-01","through":"2027-03-31"}],"paid":0.00,"earned":EARNED}
-    ],"refunds":[],"today":"2027-03-06","closed_before":"2027-03-06"}
-    `)
-    .replace("DATE", receipt_on)
-    .replace("REGISTERED", registered)
-    .replace("EARNED", earned)
-}
-
-test "a late percentage gets what it has earned as arrears" with scenarios {
-  expected = """
-    Merchant           bakery
-    Can still promise  0.00
-
-    Contract  Payee      Due  Covered  Shortfall  Displaced  Replacement
-    loan-7    Lender  100.00   100.00       0.00       0.00         0.00
-
-    Settles     Network  Expected  Refunded  Claimed  Merchant keeps
-    2027-03-12  visa       100.00      0.00   100.00            0.00
-
-    Pay on      Network  Contract  Payee   Amount
-    2027-03-12  visa     loan-7    Lender  100.00
-
-    """
-  expect_tables(half_of_march("2027-03-12", registered: "2027-03-05", earned: "50.00"), expected)
-}
-
-test "a receipt that was moved before closing is shared once" with scenarios {
-  expected = """
-    Merchant           bakery
-    Can still promise  50.00
-
-    Contract  Payee     Due  Covered  Shortfall  Displaced  Replacement
-    loan-7    Lender  50.00    50.00       0.00       0.00         0.00
-
-    Settles     Network  Expected  Refunded  Claimed  Merchant keeps
-    2027-03-08  visa       100.00      0.00    50.00           50.00
-
-    Pay on      Network  Contract  Payee   Amount
-    2027-03-08  visa     loan-7    Lender   50.00
-
-    """
-  expect_tables(half_of_march("2027-03-08", registered: "2027-01-10", earned: "0.00"), expected)
 }
 
 test "two days are closed in one step, and keep an ended contract that failed" with scenarios {
