@@ -2,6 +2,7 @@
 import json
 import tasks
 import server/scenarios { CommandResult, run_command, start_command }
+import ./command_tests/runs { refused }
 import ./worlds { Day, World }
 
 const bakery: Str = embed "../examples/bakery.json"
@@ -54,26 +55,6 @@ test "the command prints the library's statements for any book" (world: World) w
   })
 }
 
-fn refused(message: Str) -> CommandResult {
-  CommandResult { exit_code: 1, stderr: "card-claims: {message}\n" }
-}
-
-fn expect_refusal(book: Str, message: Str) {
-  with_tool(() => { expect run_command("", input: book) == refused(message) })
-}
-
-test "a bad book is refused with 1, and nothing is printed" with scenarios {
-  with_tool(() => {
-    expect run_command("", input: "") == refused("must be JSON, but is empty")
-    expect run_command("", input: bakery.replace("650.00", "-650.00"))
-      == refused(`"refunds[0].amount": can't be negative`)
-    expect run_command("", input: bakery.replace("flour-2", "loan-7"))
-      == refused("more than one contract has the id loan-7")
-    expect run_command("", input: bakery.replace("1000.00", "92233720368547758.07"))
-      == refused("the receipts or refunds of bakery add up to too large an amount")
-  })
-}
-
 test "a missing file or a wrong option exits with 2" with scenarios {
   with_tool(() => {
     expect run_command("x")
@@ -101,65 +82,6 @@ test "a reader that goes away ends the tool with 141" with scenarios {
   })
 }
 
-test "a book with today is refused if a contract doesn't say what it's been paid" with scenarios {
-  book = `
-    {
-      "today": "2027-03-06",
-      "receipts": [
-        {"merchant": "bakery", "network": "visa", "date": "2027-03-05", "amount": 100.00},
-        {"merchant": "bakery", "network": "visa", "date": "2027-03-12", "amount": 100.00}
-      ],
-      "contracts": [
-        {
-          "id": "loan-7", "merchant": "bakery", "payee": "Lender", "registered": "2027-01-10",
-          "promise": {"percent": 50}, "paid": 50.00, "networks": ["visa"],
-          "dates": [{"from": "2027-03-01", "through": "2027-03-31"}]
-        },
-        {
-          "id": "flour-2", "merchant": "bakery", "payee": "Mill", "registered": "2027-02-01",
-          "promise": {"fixed": 40.00}, "networks": ["visa"],
-          "dates": [{"from": "2027-03-01", "through": "2027-03-31"}]
-        }
-      ]
-    }
-    `
-  expect_refusal(book, `contract flour-2 lacks "paid", which a book with "today" needs`)
-}
-
-test "a network that the book doesn't list is refused" with scenarios {
-  book = `
-    {
-      "networks": ["elo", "visa"],
-      "receipts": [
-        {"merchant": "bakery", "network": "visa", "date": "2027-03-05", "amount": 100.00}
-      ],
-      "contracts": [
-        {
-          "id": "loan-7", "merchant": "bakery", "payee": "Lender", "registered": "2027-01-10",
-          "promise": {"percent": 100}, "networks": ["Visa"],
-          "dates": [{"from": "2027-03-01", "through": "2027-03-31"}]
-        }
-      ]
-    }
-    `
-  expect_refusal(book, `"Visa" isn't one of the book's networks`)
-}
-
-test "so is a merchant" with scenarios {
-  book = `
-    {
-      "merchants": ["bakery"],
-      "receipts": [
-        {"merchant": "bakery", "network": "visa", "date": "2027-03-05", "amount": 100.00}
-      ],
-      "refunds": [
-        {"merchant": "bakry", "network": "visa", "date": "2027-03-05", "amount": 30.00}
-      ]
-    }
-    `
-  expect_refusal(book, `"bakry" isn't one of the book's merchants`)
-}
-
 // Joins a book that's laid out for reading into the one line that closing prints.
 fn one_line(book: Str) -> Text { book.lines().map(line => line.trim()).join("") + "\n" }
 
@@ -179,27 +101,6 @@ const closed_loan: Text = one_line(`
 // Adds an entry to the end of the book's list that comes before the field `next`.
 fn with_entry(book: Str, next: Str, entry: Str) -> Text {
   book.replace("],\"{next}\"", ",{entry}],\"{next}\"")
-}
-
-test "a closed book is refused if it might count money twice, or lose some" with scenarios {
-  receipt = `{"merchant":"bakery","network":"visa","date":"2027-03-05","amount":100.00}`
-  advance = `
-    {"id":"advance-3","merchant":"bakery","payee":"Fund","registered":"2027-03-06",
-      "promise":{"percent":10.0000},"networks":["visa"],
-      "dates":[{"from":"2027-03-01","through":"2027-03-31"}],"paid":0.00}
-    `
-  with_tool(() => {
-    expect run_command("", input: with_entry(closed_loan, next: "contracts", receipt))
-      == refused("a receipt is dated 2027-03-05, which is closed, so it might count twice")
-    expect run_command("", input: with_entry(closed_loan, next: "refunds", advance))
-      == refused(`contract advance-3 lacks "earned", which a closed book's percentage needs`)
-    expect run_command("", input: closed_loan.replace(`"today":"2027-03-06",`, ""))
-      == refused(`a book that's closed before 2027-03-06 needs a "today" from then on`)
-    expect run_command("", input: closed_loan.replace("percent\":50.0000", "fixed\":5"))
-      == refused(`contract loan-7 has "earned", but isn't a closed book's percentage`)
-    expect run_command("", input: closed_loan.replace(":50.00}", ":92233720368547758.07}"))
-      == refused("the promise of contract loan-7 comes to too large an amount")
-  })
 }
 
 test "--close prints the next book" with scenarios {
@@ -326,17 +227,6 @@ test "--failed leaves a contract's paid as it was, and may be repeated" with sce
       == CommandResult { stdout: next }
     expect run_command("--failed flour-2 --close 2027-03-06 --failed loan-7", input: book)
       == CommandResult { stdout: next.replace(`"paid":70.00`, `"paid":0.00`) }
-  })
-}
-
-test "closing is refused with 1, and nothing is printed" with scenarios {
-  with_tool(() => {
-    expect run_command("--close 2027-03-05", input: closed_loan)
-      == refused("the date to close is before the book's today, 2027-03-06")
-    expect run_command("--close 2027-03-06 --failed loan-8", input: closed_loan)
-      == refused("no contract has the id loan-8")
-    expect run_command("--close 2027-03-06", input: bakery.replace("flour-2", "loan-7"))
-      == refused("more than one contract has the id loan-7")
   })
 }
 
@@ -599,22 +489,6 @@ test "so it is for one that's still to come, even beside an id that has one" wit
   with_tool(() => {
     expect run_command("--close 2027-03-12 --failed loan-7 --failed flour-2", input: book)
       == refused(flour_has_no_payment)
-  })
-}
-
-const padded: Str = "can't begin or end with white space or a format character"
-
-test "a padded id or payee is refused, with its field" with scenarios {
-  twin = `
-    {"id":"flour-2 ","merchant":"bakery","payee":"Mill","registered":"2027-01-10",
-      "promise":{"fixed":100.00},"networks":["visa"],
-      "dates":[{"from":"2027-03-01","through":"2027-03-31"}],"paid":0.00}
-    `
-  with_tool(() => {
-    expect run_command("", input: with_entry(paid_flour, next: "refunds", twin))
-      == refused("\"contracts[1].id\": {padded}")
-    expect run_command(each("", "--close 2027-03-07"), input: paid_flour.replace("Mill", `\u200e`))
-      == refused("\"contracts[0].payee\": {padded}")
   })
 }
 

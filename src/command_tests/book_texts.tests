@@ -59,6 +59,14 @@ pub const closed_loan = BookText {
   closed_before: "2027-03-06",
 }
 
+// The mill's 100.00 was paid on 5 March, and that day has been closed.
+pub const paid_flour = BookText {
+  receipts: [visa("2027-03-06", "100.00"), visa("2027-03-12", "100.00")],
+  contracts: [ContractText { ..flour, registered: "2027-01-10", paid: "100.00" }],
+  today: "2027-03-06",
+  closed_before: "2027-03-06",
+}
+
 // Exactly the line that `--close` prints for this book.
 pub fn BookText.as_printed(self) -> Text { object(@fields()) + "\n" }
 

@@ -7,6 +7,15 @@ pub fn expect_tables(book: BookText, tables: Str) {
   expect_result("", book, CommandResult { stdout: tables })
 }
 
+// The command exits with 1, and prints nothing but this message.
+pub fn expect_refusal(options: Str, book: BookText, message: Str) {
+  expect_result(options, book, refused(message))
+}
+
+pub fn refused(message: Str) -> CommandResult {
+  CommandResult { exit_code: 1, stderr: "card-claims: {message}\n" }
+}
+
 fn expect_result(options: Str, book: BookText, expected: CommandResult) {
   with_tool(() => {
     expect run_command(options, input: book.as_input()) == expected
