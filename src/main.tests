@@ -3,7 +3,7 @@ import json
 import tasks
 import server/scenarios { CommandResult, run_command, start_command }
 import ./command_tests/runs { refused }
-import ./worlds { Day, World }
+import ./worlds { World }
 
 const bakery: Str = embed "../examples/bakery.json"
 const bakery_as_text: Str = embed "../test/bakery.out.txt"
@@ -85,113 +85,9 @@ test "a reader that goes away ends the tool with 141" with scenarios {
 // Joins a book that's laid out for reading into the one line that closing prints.
 fn one_line(book: Str) -> Text { book.lines().map(line => line.trim()).join("") + "\n" }
 
-const closed_loan: Text = one_line(`
-  {"receipts":[
-    {"merchant":"bakery","network":"visa","date":"2027-03-12","amount":100.00},
-    {"merchant":"bakery","network":"visa","date":"2027-03-19","amount":100.00}
-  ],"contracts":[
-    {"id":"loan-7","merchant":"bakery","payee":"Lender","registered":"2027-01-10",
-      "promise":{"percent":50.0000},"networks":["visa"],
-      "dates":[{"from":"2027-03-01","through":"2027-03-31"}],"paid":100.00,"earned":50.00}
-  ],"refunds":[
-    {"merchant":"bakery","network":"visa","date":"2027-03-12","amount":100.00}
-  ],"today":"2027-03-06","closed_before":"2027-03-06"}
-  `)
-
 // Adds an entry to the end of the book's list that comes before the field `next`.
 fn with_entry(book: Str, next: Str, entry: Str) -> Text {
   book.replace("],\"{next}\"", ",{entry}],\"{next}\"")
-}
-
-test "--close prints the next book" with scenarios {
-  book = one_line(`
-    {"today":"2027-03-05","receipts":[
-      {"merchant":"bakery","network":"visa","date":"2027-03-05","amount":100.00},
-      {"merchant":"bakery","network":"visa","date":"2027-03-12","amount":100.00},
-      {"merchant":"bakery","network":"visa","date":"2027-03-19","amount":100.00}
-    ],"contracts":[
-      {"id":"loan-7","merchant":"bakery","payee":"Lender","registered":"2027-01-10",
-        "promise":{"percent":50.0000},"networks":["visa"],
-        "dates":[{"from":"2027-03-01","through":"2027-03-31"}],"paid":0.00}
-    ],"refunds":[
-      {"merchant":"bakery","network":"visa","date":"2027-03-12","amount":100.00}
-    ]}
-    `)
-
-  with_tool(() => {
-    expect run_command("--close 2027-03-06", input: book) == CommandResult { stdout: closed_loan }
-    expect run_command("--close 2027-03-06", input: closed_loan)
-      == CommandResult { stdout: closed_loan }
-  })
-}
-
-test "a book with several merchants is closed twice, with or without --json" with scenarios {
-  book = one_line(`
-    {"today":"2027-03-03","merchants":["kiosk","cafe","bakery"],"networks":["visa","elo"],
-    "receipts":[
-      {"merchant":"bakery","network":"visa","date":"2027-03-12","amount":200.00},
-      {"merchant":"bakery","network":"visa","date":"2027-03-01","amount":100.01},
-      {"merchant":"bakery","network":"visa","date":"2027-03-05","amount":50.01},
-      {"merchant":"bakery","network":"visa","date":"2027-03-05","amount":50.01},
-      {"merchant":"bakery","network":"elo","date":"2027-03-05","amount":40.00},
-      {"merchant":"bakery","network":"elo","date":"2027-03-08","amount":60.00},
-      {"merchant":"kiosk","network":"visa","date":"2027-03-04","amount":10.00}
-    ],"contracts":[
-      {"id":"flour-2","merchant":"bakery","payee":"Mill","registered":"2027-02-01",
-        "promise":{"fixed":150.00},"networks":["visa","elo"],
-        "dates":[{"from":"2027-03-01","through":"2027-03-31"}],"paid":20.00},
-      {"id":"loan-7","merchant":"bakery","payee":"Lender","registered":"2027-01-10",
-        "promise":{"percent":50.0000},"networks":["visa"],
-        "dates":[{"from":"2027-03-01","through":"2027-03-31"}],"paid":50.00}
-    ],"refunds":[
-      {"merchant":"bakery","network":"visa","date":"2027-03-08","amount":5.00},
-      {"merchant":"cafe","network":"visa","date":"2027-03-02","amount":7.00},
-      {"merchant":"bakery","network":"elo","date":"2027-03-06","amount":3.00},
-      {"merchant":"bakery","network":"elo","date":"2027-03-04","amount":55.00},
-      {"merchant":"bakery","network":"visa","date":"2027-03-05","amount":10.00},
-      {"merchant":"kiosk","network":"visa","date":"2027-03-04","amount":4.00}
-    ]}
-    `)
-
-  second = one_line(`
-    {"receipts":[
-      {"merchant":"bakery","network":"visa","date":"2027-03-12","amount":200.00},
-      {"merchant":"bakery","network":"elo","date":"2027-03-08","amount":60.00}
-    ],"contracts":[
-      {"id":"flour-2","merchant":"bakery","payee":"Mill","registered":"2027-02-01",
-        "promise":{"fixed":150.00},"networks":["visa","elo"],
-        "dates":[{"from":"2027-03-01","through":"2027-03-31"}],"paid":60.01},
-      {"id":"loan-7","merchant":"bakery","payee":"Lender","registered":"2027-01-10",
-        "promise":{"percent":50.0000},"networks":["visa"],
-        "dates":[{"from":"2027-03-01","through":"2027-03-31"}],"paid":100.01,"earned":100.01}
-    ],"refunds":[
-      {"merchant":"bakery","network":"elo","date":"2027-03-08","amount":18.00},
-      {"merchant":"cafe","network":"visa","date":"2027-03-08","amount":7.00},
-      {"merchant":"bakery","network":"visa","date":"2027-03-08","amount":5.00}
-    ],"today":"2027-03-08",
-    "merchants":["kiosk","cafe","bakery"],"networks":["visa","elo"],"closed_before":"2027-03-08"}
-    `)
-
-  third = one_line(`
-    {"receipts":[],"contracts":[
-      {"id":"flour-2","merchant":"bakery","payee":"Mill","registered":"2027-02-01",
-        "promise":{"fixed":150.00},"networks":["visa","elo"],
-        "dates":[{"from":"2027-03-01","through":"2027-03-31"}],"paid":150.00},
-      {"id":"loan-7","merchant":"bakery","payee":"Lender","registered":"2027-01-10",
-        "promise":{"percent":50.0000},"networks":["visa"],
-        "dates":[{"from":"2027-03-01","through":"2027-03-31"}],"paid":200.01,"earned":200.01}
-    ],"refunds":[
-      {"merchant":"cafe","network":"visa","date":"2027-03-13","amount":7.00}
-    ],"today":"2027-03-13",
-    "merchants":["kiosk","cafe","bakery"],"networks":["visa","elo"],"closed_before":"2027-03-13"}
-    `)
-
-  with_tool(() => {
-    expect run_command("--close 2027-03-08", input: book) == CommandResult { stdout: second }
-    expect run_command("--json --close 2027-03-13", input: second)
-      == CommandResult { stdout: third }
-    expect run_command("--close 2027-03-13", input: book) == CommandResult { stdout: third }
-  })
 }
 
 test "--failed leaves a contract's paid as it was, and may be repeated" with scenarios {
@@ -235,18 +131,6 @@ test "a date that isn't one, or --failed without --close, exits with 2" with sce
   with_tool(() => {
     outcome = run_command("bakery.json {options}")
     expect outcome.exit_code == 2 and outcome.stdout == ""
-  })
-}
-
-test "the command closes any book as the library does" (world: World, day: Day) with scenarios {
-  date = world.date(max(day, world.today else 0))
-  next = closing.close(world.book(), date)
-  without_old = closing.close(world.book(), date, drop_old: true)
-  with_tool(() => {
-    outcome = run_command("--close {date}", input: world.book().to_json())
-    expect outcome.exit_code == 0 and Book.from_json(outcome.stdout) == next
-    expect run_command("--close {date} --drop-old", input: world.book().to_json())
-      == CommandResult { stdout: without_old.to_json() }
   })
 }
 

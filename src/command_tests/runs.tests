@@ -7,6 +7,10 @@ pub fn expect_tables(book: BookText, tables: Str) {
   expect_result("", book, CommandResult { stdout: tables })
 }
 
+pub fn expect_next_book(options: Str, book: BookText, next: BookText) {
+  expect_result(options, book, CommandResult { stdout: next.as_printed() })
+}
+
 // The command exits with 1, and prints nothing but this message.
 pub fn expect_refusal(options: Str, book: BookText, message: Str) {
   expect_result(options, book, refused(message))
