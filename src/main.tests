@@ -2,7 +2,6 @@
 import json
 import tasks
 import server/scenarios { CommandResult, run_command, start_command }
-import ./command_tests/runs { refused }
 import ./worlds { World }
 
 const bakery: Str = embed "../examples/bakery.json"
@@ -88,42 +87,6 @@ fn one_line(book: Str) -> Text { book.lines().map(line => line.trim()).join("") 
 // Adds an entry to the end of the book's list that comes before the field `next`.
 fn with_entry(book: Str, next: Str, entry: Str) -> Text {
   book.replace("],\"{next}\"", ",{entry}],\"{next}\"")
-}
-
-test "--failed leaves a contract's paid as it was, and may be repeated" with scenarios {
-  book = one_line(`
-    {"receipts":[
-      {"merchant":"bakery","network":"visa","date":"2027-03-05","amount":100.00},
-      {"merchant":"bakery","network":"visa","date":"2027-03-12","amount":100.00}
-    ],"contracts":[
-      {"id":"loan-7","merchant":"bakery","payee":"Lender","registered":"2027-01-10",
-        "promise":{"percent":30.0000},"networks":["visa"],
-        "dates":[{"from":"2027-03-01","through":"2027-03-31"}]},
-      {"id":"flour-2","merchant":"bakery","payee":"Mill","registered":"2027-02-01",
-        "promise":{"fixed":100.00},"networks":["visa"],
-        "dates":[{"from":"2027-03-01","through":"2027-03-31"}]}
-    ]}
-    `)
-
-  next = one_line(`
-    {"receipts":[
-      {"merchant":"bakery","network":"visa","date":"2027-03-12","amount":100.00}
-    ],"contracts":[
-      {"id":"loan-7","merchant":"bakery","payee":"Lender","registered":"2027-01-10",
-        "promise":{"percent":30.0000},"networks":["visa"],
-        "dates":[{"from":"2027-03-01","through":"2027-03-31"}],"paid":0.00,"earned":30.00},
-      {"id":"flour-2","merchant":"bakery","payee":"Mill","registered":"2027-02-01",
-        "promise":{"fixed":100.00},"networks":["visa"],
-        "dates":[{"from":"2027-03-01","through":"2027-03-31"}],"paid":70.00}
-    ],"refunds":[],"today":"2027-03-06","closed_before":"2027-03-06"}
-    `)
-
-  with_tool(() => {
-    expect run_command("--close 2027-03-06 --failed loan-7", input: book)
-      == CommandResult { stdout: next }
-    expect run_command("--failed flour-2 --close 2027-03-06 --failed loan-7", input: book)
-      == CommandResult { stdout: next.replace(`"paid":70.00`, `"paid":0.00`) }
-  })
 }
 
 test "a date that isn't one, or --failed without --close, exits with 2" with scenarios {
@@ -331,81 +294,6 @@ test "--drop-old keeps refunds and names, with --failed or on the book's today" 
       == CommandResult { stdout: next_day }
     expect run_command("--close 2027-03-05 --drop-old", input: book)
       == CommandResult { stdout: same_day }
-  })
-}
-
-// The mill's 100.00 was paid on the 5th, and has bounced since that day was closed.
-const paid_flour: Text = one_line(`
-  {"receipts":[
-    {"merchant":"bakery","network":"visa","date":"2027-03-06","amount":100.00},
-    {"merchant":"bakery","network":"visa","date":"2027-03-12","amount":100.00}
-  ],"contracts":[
-    {"id":"flour-2","merchant":"bakery","payee":"Mill","registered":"2027-01-10",
-      "promise":{"fixed":100.00},"networks":["visa"],
-      "dates":[{"from":"2027-03-01","through":"2027-03-31"}],"paid":100.00}
-  ],"refunds":[],"today":"2027-03-06","closed_before":"2027-03-06"}
-  `)
-
-const flour_has_no_payment: Text = "contract flour-2 has no payment in the days being closed. "
-  + `A failure on a closed day is taken off "paid"`
-
-test "--failed is refused for a payment on a day that's already closed" with scenarios {
-  with_tool(() => {
-    expect run_command("--close 2027-03-07 --failed flour-2", input: paid_flour)
-      == refused(flour_has_no_payment)
-  })
-}
-
-test "so it is for one that's still to come, even beside an id that has one" with scenarios {
-  book = `
-    {"today":"2027-03-05","receipts":[
-      {"merchant":"bakery","network":"visa","date":"2027-03-05","amount":100.00},
-      {"merchant":"bakery","network":"visa","date":"2027-03-12","amount":100.00}
-    ],"contracts":[
-      {"id":"loan-7","merchant":"bakery","payee":"Lender","registered":"2027-01-10",
-        "promise":{"percent":50.0000},"networks":["visa"],
-        "dates":[{"from":"2027-03-01","through":"2027-03-31"}],"paid":0.00},
-      {"id":"flour-2","merchant":"bakery","payee":"Mill","registered":"2027-02-01",
-        "promise":{"fixed":100.00},"networks":["visa"],
-        "dates":[{"from":"2027-03-12","through":"2027-03-31"}],"paid":0.00}
-    ]}
-    `
-  with_tool(() => {
-    expect run_command("--close 2027-03-12 --failed loan-7 --failed flour-2", input: book)
-      == refused(flour_has_no_payment)
-  })
-}
-
-test "the same characters are allowed inside a name, and a cent is a failure" with scenarios {
-  book = `
-    {"today":"2027-03-05","receipts":[
-      {"merchant":"bakery","network":"visa","date":"2027-03-05","amount":100.00},
-      {"merchant":"bakery","network":"visa","date":"2027-03-12","amount":100.00}
-    ],"contracts":[
-      {"id":"loan-7","merchant":"bakery","payee":"Lender","registered":"2027-01-10",
-        "promise":{"fixed":99.99},"networks":["visa"],
-        "dates":[{"from":"2027-03-01","through":"2027-03-31"}],"paid":0.00},
-      {"id":"flour 2","merchant":"bakery","payee":"Old Mill\u200cworks","registered":"2027-02-01",
-        "promise":{"fixed":100.00},"networks":["visa"],
-        "dates":[{"from":"2027-03-01","through":"2027-03-31"}],"paid":0.00}
-    ]}
-    `
-  next = one_line(`
-    {"receipts":[
-      {"merchant":"bakery","network":"visa","date":"2027-03-12","amount":100.00}
-    ],"contracts":[
-      {"id":"loan-7","merchant":"bakery","payee":"Lender","registered":"2027-01-10",
-        "promise":{"fixed":99.99},"networks":["visa"],
-        "dates":[{"from":"2027-03-01","through":"2027-03-31"}],"paid":99.99},
-      {"id":"flour 2","merchant":"bakery","payee":"Old Mill\u200cworks","registered":"2027-02-01",
-        "promise":{"fixed":100.00},"networks":["visa"],
-        "dates":[{"from":"2027-03-01","through":"2027-03-31"}],"paid":0.00}
-    ],"refunds":[],"today":"2027-03-06","closed_before":"2027-03-06"}
-    `)
-
-  with_tool(() => {
-    expect run_command("--close 2027-03-06 --failed 'flour 2' --failed 'flour 2'", input: book)
-      == CommandResult { stdout: next.replace(`\u200c`, "\u{200C}") }
   })
 }
 

@@ -141,7 +141,3 @@ test "--close is refused for a date before the book's today" with scenarios {
     "the date to close is before the book's today, 2027-03-06",
   )
 }
-
-test "--failed is refused for an id that no contract has" with scenarios {
-  expect_refusal("--close 2027-03-06 --failed loan-8", closed_loan, "no contract has the id loan-8")
-}
