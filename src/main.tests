@@ -12,8 +12,10 @@ const market: Str = embed "../examples/market.json"
 const market_as_text: Str = embed "../test/market.out.txt"
 const market_as_json: Str = embed "../test/market.out.json"
 
-pub fn with_tool(scene: fn()) {
-  scenarios.run(main, autostart: false, files: [("bakery.json", bakery)], scene)
+pub fn with_tool(scene: fn()) { with_file("bakery.json", bakery, scene) }
+
+pub fn with_file(name: Str, contents: Str, scene: fn()) {
+  scenarios.run(main, autostart: false, files: [(name, contents)], scene)
 }
 
 test "a book is read from a file or from standard input" with scenarios {
@@ -53,6 +55,11 @@ test "a missing file or a wrong option exits with 2" with scenarios {
   with_tool(() => {
     expect run_command("x")
       == CommandResult { exit_code: 2, stderr: "card-claims: \"x\": no such file or folder\n" }
+    expect run_command("missing.json") == CommandResult {
+      exit_code: 2,
+      stderr: "card-claims: \"missing.json\": no such file or folder\n",
+    }
+
     expect run_command("--jason").exit_code == 2
     expect run_command("--help").stdout.contains("usage")
   })

@@ -71,8 +71,15 @@ pub const paid_flour = BookText {
 pub fn BookText.as_printed(self) -> Text { object(@fields()) + "\n" }
 
 // As a bank might write it, with its fields in another order, and no empty list that it can omit.
-pub fn BookText.as_input(self) -> Text {
-  object(@fields().reversed().filter(((name, value)) => name == "receipts" or value != "[]"))
+pub fn BookText.as_input(self) -> Text { object(@input_fields()) }
+
+// The same, but it gives null for these fields.
+pub fn BookText.as_input_with_nulls(self, nulls: [Text]) -> Text {
+  object(nulls.map(name => (name, some("null"))) + @input_fields())
+}
+
+fn BookText.input_fields(self) -> List<Field> {
+  @fields().reversed().filter(((name, value)) => name == "receipts" or value != "[]")
 }
 
 // A field with no value is left out.

@@ -188,6 +188,25 @@ test "--drop-old keeps refunds and names, with --failed or on the book's today" 
   expect_next_book("--close 2027-03-05 --drop-old", book, same_day)
 }
 
+test "the last --close counts, and an overpaid contract goes but a short one stays" with scenarios {
+  ended_loan = ContractText { ..loan, dates: [("2027-03-01", "2027-03-05")], paid: "60.00" }
+  ended_flour = ContractText { ..flour, promise: :fixed("130.00"), dates: ended_loan.dates }
+  book = BookText {
+    today: "2027-03-05",
+    receipts: [visa("2027-03-05", "100.00"), visa("2027-03-12", "100.00")],
+    contracts: [ended_loan, ended_flour],
+  }
+
+  next = BookText {
+    today: "2027-03-06",
+    closed_before: "2027-03-06",
+    receipts: [visa("2027-03-12", "100.00")],
+    contracts: [ContractText { ..ended_flour, paid: "100.00" }],
+  }
+
+  expect_next_book("--close 2027-03-13 --drop-old --close 2027-03-06", book, next)
+}
+
 test "--drop-old without --close exits with 2" with scenarios {
   with_tool(() => {
     outcome = run_command("--drop-old", input: march_loan.as_input())

@@ -68,3 +68,18 @@ test "--failed is refused for a payment still to come, even beside one that's ma
 test "--failed is refused for an id that no contract has" with scenarios {
   expect_refusal("--close 2027-03-06 --failed loan-8", closed_loan, "no contract has the id loan-8")
 }
+
+test "--failed is refused for an unknown id before an earlier one with no payment" with scenarios {
+  later_flour = ContractText {
+    ..flour,
+    promise: :fixed("10.00"),
+    dates: [("2027-03-12", "2027-03-31")],
+  }
+
+  book = BookText { ..two_receipts, contracts: [later_flour] }
+  expect_refusal(
+    "--close 2027-03-06 --failed flour-2 --failed loan-8",
+    book,
+    "no contract has the id loan-8",
+  )
+}

@@ -37,6 +37,11 @@ test "a negative amount is refused, with its field" with scenarios {
   expect_refusal("", book, `"refunds[0].amount": can't be negative`)
 }
 
+test "a third decimal place that isn't zero is refused, with its field" with scenarios {
+  book = BookText { receipts: [visa("2027-03-05", "1.505")] }
+  expect_refusal("", book, `"receipts[0].amount": must have at most 2 digits after the point`)
+}
+
 test "a padded id or payee is refused, with its field" with scenarios {
   twin = ContractText { ..flour, id: "flour-2 ", registered: "2027-01-10" }
   with_twin = BookText { ..paid_flour, contracts: paid_flour.contracts + [twin] }
@@ -140,4 +145,15 @@ test "--close is refused for a date before the book's today" with scenarios {
     closed_loan,
     "the date to close is before the book's today, 2027-03-06",
   )
+}
+
+test "a repeated id is refused before a missing paid, or a date that has gone by" with scenarios {
+  small_flour = ContractText { ..flour, promise: :fixed("10.00") }
+  book = BookText {
+    today: "2027-03-05",
+    receipts: [visa("2027-03-05", "100.00")],
+    contracts: [ContractText { ..loan, paid: none }, small_flour, small_flour],
+  }
+
+  expect_refusal("--close 2027-03-04", book, "more than one contract has the id flour-2")
 }
