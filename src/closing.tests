@@ -2,8 +2,8 @@
 import random
 import time { Date }
 import ./books { Amount, Book, Contract, Money, Name, Promise, Refund }
-import ./days { moved_on, promised }
-import ./samples { contract, march, period, receipt, refund }
+import ./helpers { moved_on, promised, statement_of }
+import ./samples { contract, largest, march, period, receipt, refund }
 import ./settlements { Payment, Settlement }
 import ./statements { Cover, Statement }
 import ./worlds { Day, Network, Shop, World, closed_world, crowded_world, day_count, partway_world }
@@ -54,10 +54,9 @@ fn Statement.figures(self) -> List<Cover> {
 }
 
 fn expect_same_plan(next: Book, by_hand: Book) {
-  statements = plan(next)
+  expect plan(next) succeeds
   for was in plan(by_hand) {
-    now = statements.first_where(statement => statement.merchant == was.merchant)
-      else Statement.new(was.merchant, [], 0, none)
+    now = statement_of(was.merchant, next)
     expect now.settlements == was.settlements
     expect now.figures() == was.figures()
     expect now.unrecovered_refunds == was.unrecovered_refunds
@@ -197,7 +196,6 @@ test "closing is refused for a book that can't be planned, or a date that has go
 }
 
 test "a book of the largest amounts can be closed, and planned again" {
-  largest: Amount = 92_233_720_368_547_758.07
   book = Book {
     receipts: [receipt(5, largest - 1), receipt(9, 1)],
     contracts: [
@@ -303,10 +301,9 @@ fn expect_dropping_to_hold(world: World, day: Day, positions: [u8]) {
     .map(cover => cover.contract.id)
   expect next == Book { ..whole, contracts: whole.contracts.filter(c => not gone.has(c.id)) }
 
-  statements = plan(next)
+  expect plan(next) succeeds
   for was in plan(whole) {
-    now = statements.first_where(statement => statement.merchant == was.merchant)
-      else Statement.new(was.merchant, [], 0, none)
+    now = statement_of(was.merchant, next)
     expect now.unranked_settlements() == was.unranked_settlements()
     expect now.covers == was.covers.filter(cover => not gone.has(cover.contract.id))
     expect now.can_promise() == was.can_promise()

@@ -1,38 +1,9 @@
 // Plays the bank, which pays as it's instructed and then plans again on a later day.
 import random
-import time { Date }
 import ./books { Amount, Book, Contract }
+import ./helpers { moved_on, paid_in, promised }
 import ./plans { plan }
-import ./settlements { Settlement }
 import ./worlds { Day, World, crowded_world, day_count, partway_world }
-
-fn paid_in(settlements: [Settlement], contract: Contract) -> Amount {
-  settlements.sum(s => s.payments.filter(p => p.contract == contract.id).sum(p => p.amount))
-}
-
-// The book once the bank has made its payments that are dated before `today`.
-pub fn moved_on(book: Book, today: Date) -> Book {
-  settled = plan(book).flat_map(statement => statement.settlements.filter(s => s.date < today))
-  contracts = book.contracts.map(contract => Contract {
-    ..contract,
-    paid: (contract.paid else 0) + paid_in(settled, contract),
-  })
-
-  Book { ..book, today, contracts }
-}
-
-// In cents, and from the book alone.
-pub fn promised(contract: Contract, book: Book) -> Int {
-  match contract.promise {
-    :fixed(sum) => sum.units
-    :percent(percent) => (contract.earned else 0).units
-      + book.receipts
-        .filter(r => r.merchant == contract.merchant and contract.reaches(r.network, r.date))
-        .group_by(r => (r.date, r.network))
-        .values()
-        .sum(receipts => receipts.sum(r => r.amount.units) * percent.units / 1_000_000)
-  }
-}
 
 // What a payee has had, is to get and is said to lack make up its promise, unless it had more
 // already.

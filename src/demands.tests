@@ -1,4 +1,4 @@
-import ./samples { contract, march }
+import ./samples { contract, largest, march }
 
 // Settlements on the 1st, the 2nd and so on.
 fn daily(amounts: [Amount]) -> List<Settlement> {
@@ -30,7 +30,6 @@ test "past settlements count toward a percentage by the usual rules, and what's 
 }
 
 test "a percentage of the largest amount is exact" {
-  largest: Amount = 92_233_720_368_547_758.07
   expect percent_of(largest, 100) == largest
   expect percent_of(largest, 0.0001) == 92_233_720_368.54
 }

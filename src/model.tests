@@ -1,8 +1,8 @@
 // Tries generated books against a slow model, and against the rules that compare two books.
 import random
 import ./books { Amount, Book, Contract, Period }
+import ./helpers { statement_of }
 import ./plans { plan }
-import ./statements { Statement }
 import ./worlds {
   Day, Entry, Network, Shop, Terms, World, closed_world, crowded_world, day_count, partway_world,
   random_entry, random_terms,
@@ -171,11 +171,6 @@ fn expect_to_match_model(world: World) {
       expect cover.replacement.units == changes.sum(change => max(change, 0))
     }
   }
-}
-
-fn statement_of(merchant: Str, book: Book) -> Statement {
-  plan(book).first_where(statement => statement.merchant == merchant)
-    else Statement.new(merchant, [], 0, book.today)
 }
 
 // A new contract changes nothing for those that rank above it, wherever the book lists it.

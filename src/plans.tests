@@ -1,5 +1,5 @@
 import ./books { Money, Percent }
-import ./samples { contract, march, receipt, refund }
+import ./samples { contract, largest, march, receipt, refund }
 import ./worlds { Millionths }
 
 fn Statement.ranking(self) -> List<Name> { @covers.map(cover => cover.contract.id) }
@@ -63,7 +63,6 @@ test "a contract that's listed twice is refused" {
 }
 
 test "a book with several faults is refused for each of them in a fixed order" {
-  largest: Amount = 92_233_720_368_547_758.07
   loan = contract("loan", :percent(50))
   var book = Book {
     receipts: [receipt(5, 100), receipt(9, largest)],
@@ -93,7 +92,6 @@ test "a book with several faults is refused for each of them in a fixed order" {
 }
 
 test "totals may reach the largest amount, but not pass it" {
-  largest: Amount = 92_233_720_368_547_758.07
   receipts = [receipt(1, largest - 1), receipt(2, 1)]
   contracts = [contract("a", :percent(100)), contract("b", :fixed(largest))]
   statement = plan(Book { receipts, contracts, refunds: [refund(2, largest)] })[0]
@@ -108,7 +106,6 @@ test "totals may reach the largest amount, but not pass it" {
 }
 
 test "the limit on totals is for each merchant" {
-  largest: Amount = 92_233_720_368_547_758.07
   book = Book {
     receipts: [receipt(1, largest), Receipt { ..receipt(1, largest), merchant: "bar" }],
     refunds: [refund(2, largest), Refund { ..refund(1, largest), merchant: "bar" }],
@@ -186,7 +183,6 @@ test "a closed book's percentages have earned, and no other contract does" {
 }
 
 test "a promise may reach the largest amount, but not pass it, whatever has been paid" {
-  largest: Amount = 92_233_720_368_547_758.07
   loan = Contract { ..contract("loan", :percent(50)), paid: 70, earned: largest - 50 }
   expect plan(closed_book([loan]))[0].covers[0].due == largest - 70
 

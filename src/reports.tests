@@ -2,7 +2,7 @@
 import random
 import ./books { Book, Contract, Money }
 import ./plans { plan }
-import ./samples { contract, receipt }
+import ./samples { contract, largest, receipt }
 import ./worlds { World, crowded_world, partway_world }
 
 // A table's rows, with " | " between the cells.
@@ -118,7 +118,6 @@ test "a single cent is an instruction, whichever contract gets it" {
 }
 
 test "the largest amounts are printed to the cent" {
-  largest: Amount = 92_233_720_368_547_758.07
   book = Book {
     receipts: [receipt(5, largest)],
     contracts: [contract("a", :fixed(largest - 0.01))],

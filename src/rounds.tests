@@ -4,7 +4,7 @@ import random
 import time { Date }
 import ./books { Amount, Book, Contract, Money, Name, Receipt }
 import ./closing { close }
-import ./days { promised }
+import ./helpers { promised }
 import ./plans { plan }
 import ./samples { contract, march, receipt }
 import ./settlements { Payment }

@@ -2,6 +2,8 @@
 import time { Date }
 import ./books { Amount, Contract, Name, Networks, Period, Promise, Receipt, Refund }
 
+pub const largest: Amount = 92_233_720_368_547_758.07
+
 pub fn march(day: Int) -> Date { Date.of(2027, 3, day) else panic("March has 31 days") }
 
 pub fn period(from: Int, through: Int) -> Period {

@@ -1,6 +1,7 @@
 // The books and the closings that the command refuses, with exit code 1 and nothing printed.
 import server/scenarios { run_command }
 import ../main { with_tool }
+import ../samples { largest }
 import ./book_texts { BookText, ContractText, closed_loan, elo, flour, loan, paid_flour, visa }
 import ./runs { expect_refusal, refused }
 
@@ -23,7 +24,6 @@ const bakery = BookText {
   refunds: [visa("2027-03-05", "650.00")],
 }
 
-const largest_amount: Str = "92233720368547758.07"
 const padded: Str = "can't begin or end with white space or a format character"
 
 test "empty input is refused" with scenarios {
@@ -60,7 +60,7 @@ test "a book that repeats a contract's id can't be planned or closed" with scena
 
 test "a merchant's receipts are refused if they add up to too large an amount" with scenarios {
   var book = copy bakery
-  book.receipts[0].amount = largest_amount
+  book.receipts[0].amount = "{largest}"
   expect_refusal("", book, "the receipts or refunds of bakery add up to too large an amount")
 }
 
@@ -135,7 +135,7 @@ test "a closed book is refused for a fixed sum with earned" with scenarios {
 
 test "a closed book is refused if earned makes a promise too large" with scenarios {
   var book = copy closed_loan
-  book.contracts[0].earned = largest_amount
+  book.contracts[0].earned = "{largest}"
   expect_refusal("", book, "the promise of contract loan-7 comes to too large an amount")
 }
 
