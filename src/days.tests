@@ -1,6 +1,6 @@
 // Plays the bank, which pays as it's instructed and then plans again on a later day.
 import random
-import ./books { Amount, Book, Contract }
+import ./books { Amount, Book }
 import ./helpers { moved_on, paid_in, promised }
 import ./plans { plan }
 import ./worlds { Day, World, crowded_world, day_count, partway_world }

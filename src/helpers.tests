@@ -1,7 +1,7 @@
 // Helpers that several files of tests share. They work their answers out from a book and its plan,
 // and use nothing of closing.
 import time { Date }
-import ./books { Amount, Book, Contract }
+import ./books { Amount, Book, Contract, Name }
 import ./plans { plan }
 import ./settlements { Settlement }
 import ./statements { Statement }
@@ -38,4 +38,10 @@ pub fn promised(contract: Contract, book: Book) -> Int {
         .values()
         .sum(receipts => receipts.sum(r => r.amount.units) * percent.units / 1_000_000)
   }
+}
+
+// The ids of the contracts whose `paid` goes up if nothing fails.
+pub fn ids_paid(book: Book, date: Date) -> List<Name> {
+  had = Map.of(book.contracts, listed => (listed.id, listed.paid else 0))
+  moved_on(book, date).contracts.filter(c => c.paid != had[c.id]).map(c => c.id)
 }

@@ -1,6 +1,6 @@
 // Tries generated books against a slow model, and against the rules that compare two books.
 import random
-import ./books { Amount, Book, Contract, Period }
+import ./books { Amount, Contract, Period }
 import ./helpers { statement_of }
 import ./plans { plan }
 import ./worlds {
