@@ -41,7 +41,7 @@ test "a bad value is refused, with its place" {
     == "refund: line 3: refund isn't allowed here. Did you mean refunds?"
 }
 
-test "so is a bad today or paid" {
+test "a bad today or paid is refused, with its place" {
   expect refusal(`"refunds"`, `"today": "2027-02-30", "refunds"`)
     == "today: must be a date, such as 2026-01-02"
   expect refusal(`"promise"`, `"paid": -0.01, "promise"`) == "contracts[0].paid: can't be negative"
@@ -60,7 +60,7 @@ fn padding_chars() -> List<Char> {
   chars
 }
 
-test "a name may begin or end with any character but those, and have any inside it" {
+test "a name may have any character inside it, and any but padding at its ends" {
   padding = Set.of(padding_chars())
   for code in 0..=0x10FFFF {
     char = Char.of(u32(code)) else continue

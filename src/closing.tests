@@ -83,7 +83,7 @@ test "closing, in any steps, changes no promise and nothing to come" (
   expect_closing_to_hold(world, days)
 }
 
-test "the same holds of crowded books, a day at a time" {
+test "closing crowded books a day at a time changes no promise and nothing to come" {
   var rng = random.new(7), carrying = 0
   every_day: List<Day> = List.filled_by(day_count, day => day)
   for _ in 0..200 {

@@ -37,7 +37,7 @@ test "moving on changes no later payment, and pays nobody twice" (world: World, 
   expect_plan_to_stand(world, days)
 }
 
-test "the same holds of crowded books, a day at a time" {
+test "moving crowded books on a day at a time changes no later payment, and pays nobody twice" {
   var rng = random.new(4)
   every_day: List<Day> = List.filled_by(day_count, day => day)
   for _ in 0..250 {

@@ -26,7 +26,7 @@ test "a book is read from a file or from standard input" with scenarios {
   })
 }
 
-test "--json prints the same statements for a program to read" with scenarios {
+test "--json prints the statements for a program to read" with scenarios {
   with_tool(() => {
     expect run_command("--json bakery.json") == CommandResult { stdout: bakery_as_json }
     expect run_command("--json", input: `{"receipts": []}`).stdout == `{"merchants":[]}` + "\n"

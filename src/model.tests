@@ -264,7 +264,11 @@ test "what a merchant can still promise is really there" (world: World, terms: T
   expect_free_money_to_be_there(world, terms)
 }
 
-test "all of it can be promised today" (world: World, shop: Shop, today: Day) {
+test "all that a merchant can still promise can be promised today" (
+  world: World,
+  shop: Shop,
+  today: Day,
+) {
   expect_the_offer_to_hold(world, shop, today)
 }
 
@@ -283,7 +287,7 @@ test "the order of receipts and refunds doesn't matter" (world: World) {
 }
 
 // Generated worlds are mostly sparse, and seldom have a junior contract find replacement cover.
-test "the same holds of crowded books" {
+test "crowded books match the model, and keep the rules for new contracts and refunds" {
   var rng = random.new(1), knock_on_cases = 0
   for _ in 0..500 {
     world = crowded_world(edit rng)
@@ -299,7 +303,7 @@ test "the same holds of crowded books" {
   expect knock_on_cases >= 100
 }
 
-test "and of crowded books that are partway through their dates, or closed" {
+test "partway and closed books match the model, and keep the rules for new contracts and refunds" {
   is_closed = each(false, true)
   var rng = random.new(3)
   for _ in 0..500 {

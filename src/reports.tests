@@ -73,7 +73,7 @@ test "the tables and the JSON say just what the statements say" (world: World) {
   expect_to_read_back(plan(world.book()))
 }
 
-test "they do for crowded books too" {
+test "the tables and the JSON say just what crowded books' statements say" {
   var rng = random.new(2), unpaid_seniors = 0, unrecovered = 0
   for _ in 0..500 {
     statements = plan(crowded_world(edit rng).book())
@@ -86,7 +86,7 @@ test "they do for crowded books too" {
   expect unpaid_seniors >= 10 and unrecovered >= 10
 }
 
-test "they do for books that are partway through their dates" {
+test "the tables and the JSON say just what the statements say, partway through a book" {
   var rng = random.new(6), overpaid = 0
   for _ in 0..200 {
     statements = plan(partway_world(edit rng).book())
@@ -97,7 +97,7 @@ test "they do for books that are partway through their dates" {
   expect overpaid >= 10
 }
 
-test "only a merchant with an overpaid contract has that column, even for a cent" {
+test "only a merchant with an overpaid contract has an Overpaid column, even for a cent" {
   contracts = [
     Contract { ..contract("a", :fixed(5)), paid: 5, merchant: "bar" },
     Contract { ..contract("b", :fixed(5)), paid: 5.01 },

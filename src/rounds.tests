@@ -134,7 +134,7 @@ test "a payment that bounces after its day is closed is made up" {
   expect bank.standings() == [(0, 100, 0)]
 }
 
-test "it's a shortfall if its contract had been dropped" {
+test "a payment that bounces after its contract was dropped is a shortfall" {
   var bank = bank_with([5, 6, 12], [contract("loan", :percent(50), through: 6)])
   for day in 6..=8 { bank.do_round(march(day), drop_old: true) }
   expect bank.book.contracts == []
@@ -224,7 +224,7 @@ test "whatever goes wrong, the daily round keeps the book true" (world: World, s
   expect_books_to_stay_true(world, edit rng)
 }
 
-test "it does for crowded books too" {
+test "whatever goes wrong, the daily round keeps crowded books true" {
   var rng = random.new(10)
   for _ in 0..200 {
     for world in [crowded_world(edit rng), partway_world(edit rng), closed_world(edit rng)] {

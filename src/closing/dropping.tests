@@ -136,7 +136,7 @@ test "dropping in any steps gives the same book as at once" (
   expect_steps_to_drop_the_same(world, steps)
 }
 
-test "dropping does both in crowded books, where many contracts end, paid or short" {
+test "dropping in crowded books changes no payment, and gives the same book in any steps" {
   var rng = random.new(9), dropped = 0, still_owed = 0
   for _ in 0..100 {
     for world in [crowded_world(edit rng), partway_world(edit rng), closed_world(edit rng)] {

@@ -41,7 +41,7 @@ test "a contract whose payments failed is still due them, and the others aren't"
   expect_failures_to_be_owed(world, day, positions)
 }
 
-test "that holds of crowded books too" {
+test "in crowded books, a contract whose payments failed is still due them" {
   var rng = random.new(8)
   for _ in 0..200 {
     positions = [u8(rng.below(6)), u8(rng.below(6))]
@@ -66,7 +66,7 @@ test "closing is refused for an id that no contract has" {
   expect close(book, march(6), failed: [""]) fails :unknown_contract("")
 }
 
-test "closing is refused for the first failed id with no payment in those days, after all else" {
+test "closing is refused for the first failed id with no payment to fail, after any other fault" {
   book = Book {
     today: march(5),
     receipts: [receipt(4, 100), receipt(5, 100), receipt(6, 100)],
