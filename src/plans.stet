@@ -142,8 +142,9 @@ fn statement_for(
   ranked = by_seniority(contracts)
   for rank, contract in ranked {
     invariant statement.contracts() == ranked[..rank] and statement.is_as_of(today)
+
+    // Contracts only change who gets the money, which is what both lemmas below start from.
     invariant match_after_refunds(opening, statement.all_settlements())
-    invariant promises_fit_from(ranked[..rank], receipts)
 
     proof promise_is_from_receipts(contract, opening, statement.all_settlements(), receipts)
     statement.add(contract) catch _ { fail Refusal.promise_too_large(contract.id) }

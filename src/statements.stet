@@ -439,7 +439,6 @@ proof fn draws_follow_division(
 
   draws_by_the_rule(demand, contract, pots, left_by(ranked, pots), left)
   draws_by_the_rule(demand, contract, pots, left_by(ranked, unrefunded(pots)), kept)
-  one_more_contract(ranked, debt, unrefunded(pots))
 }
 
 proof fn draws_what_is_free(contract: Contract, settlements: [Settlement], amounts: [Amount]) {

@@ -40,7 +40,6 @@ pub proof fn refunds_before_suffice(statement: Statement, book: Book, date: Date
   )
   filter_sum(own, refund => refund.date < date, refund => refund.amount.units)
   closed_come_first(statement, book.today, date)
-  prove bears_refunds(statement.all_settlements(), statement.unrecovered_refunds, own)
 }
 
 proof fn bore_no_more(
@@ -84,7 +83,6 @@ pub proof fn carries_one_more(
   claim are_carried(carried + own, book, statements[..at + 1], date)
 
   prove every refund in carried { refund.merchant < merchant }
-  prove are_consolidated_on(carried + own, date)
   filter_all(own, refund => refund.merchant == merchant)
   prove (carried + own).filter(refund => refund.merchant == merchant) == own
   prove every earlier in statements[..at] {

@@ -162,8 +162,6 @@ proof fn no_more_is_carried(steps: Steps) {
   require steps.are_valid(), steps.first.date == steps.second.date
   claim steps.second.next.refunds == steps.first.next.refunds
 
-  prove are_consolidated_on(steps.first.carried(), steps.first.date)
-
   spec carried = steps.second.carried()
   if carried.size > 0 { has_a_source(steps.second, carried[0]) }
 }

@@ -46,7 +46,6 @@ pub proof fn old_ones_are_settled(statement: Statement, whole: Book, date: Date,
 
     prove opening_pots(all).sum(pot => share_in(cover.contract, pot)) == 0
     prove every settlement in statement.settlements { settlement.paid_to(rank) == 0 }
-    prove cover.covered == 0
   }
 }
 

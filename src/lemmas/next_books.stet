@@ -154,11 +154,6 @@ pub proof fn refunds_fall(closing: Closing, statement: Statement) {
     refund => refund.date >= closing.date,
     refund => refund.merchant == statement.merchant,
   )
-  filter_join(
-    closing.carried(),
-    closing.book.refunds.filter(refund => refund.date >= closing.date),
-    refund => refund.merchant == statement.merchant,
-  )
   prove are_consolidated_on(closing.carried(), closing.date)
   with_later_refunds(carried, own, statement.closed_by(closing.date), closing.date)
 }

@@ -242,7 +242,6 @@ proof fn statement_agrees(
 
   supplies_carry_on(closing, now, was)
   by_hand_leaves_the_open_ones(hand, was, by_hand, closing.book, closing.date)
-  prove match_after_refunds(hand.settlements, now.settlements)
   by_hand_keeps_promises(closing.book, by_hand, closing.date)
   terms_fix_the_ranking(hand, now, by_hand, closing.next)
   prove every rank, cover in now.covers {

@@ -47,8 +47,6 @@ pub proof fn earlier_totals_match(settlements: [Settlement], supplies: [Supply])
   claim every at, settlement in settlements {
     borne_by(settlements[..at], settlement.network)
       == refunded_on(supplies[..at], settlement.network)
-  } by {
-    totals_match_the_supplies(settlements[..at], supplies[..at])
   }
 }
 
@@ -63,8 +61,6 @@ pub proof fn promise_is_from_receipts(
   require total_expected(opening) <= Int.max_value(), match_after_refunds(opening, settlements)
   claim promised_to(contract, opening_pots(settlements)) == promise_from(contract, receipts)
   claim if contract.earned is none { promise_from(contract, receipts) <= Int.max_value() }
-
-  prove opening_pots(settlements) == opening_pots(opening)
 
   promised_by_receipts(contract, opening, receipts)
   fits_without_earned(contract, opening)
