@@ -31,7 +31,7 @@ fn check_options(options: Options) {
 }
 
 // The next book if the options say to close this one, and otherwise the report of its plan.
-fn output_for(book: Book, options: Options) -> Text {
+fn output_for(take book: Book, options: Options) -> Text {
   claim if succeeds and options.close is not none {
     any closing.close(_, _, _, _) returned next { result == next.to_json() }
   }
@@ -47,6 +47,7 @@ fn output_for(book: Book, options: Options) -> Text {
   }
 
   statements = plans.plan(book)
+  _ = take book  // A large report needs the memory.
   if options.json { reports.as_json(statements) } else { reports.as_text(statements) }
 }
 
