@@ -1,18 +1,55 @@
 # Claims on Card Receipts
 
-A library that divides merchants' upcoming card settlements among the contracts that claim them, and
-a small command that drives it. Contracts are covered in order of registration. Refunds fall on the
-merchant first and then on the most junior claim, and a contract that loses cover replaces it from
-the other settlements that it names. [NOTES.md](NOTES.md) has the detailed rules.
+This program works out who gets a shop's card money. A card network, such as Visa, pays a merchant
+for its sales some days later, and all that one network pays it on one date is a *settlement*.
+Merchants often promise that money in advance to lenders and suppliers. Each such promise is a
+*contract*, for a fixed sum or a percentage of the settlements on certain dates and networks.
+Refunds shrink the settlements, so there may not be enough for everyone.
 
-## The command
+A bank lists the receipts that it expects, the contracts and the refunds in a JSON file, which is
+called a *book*. The program divides each settlement to the cent. It says whom to pay and when,
+which contracts are short, and what each merchant can still promise. It's a library in Stet, with a
+small command that drives it.
 
-    stet build
-    tmp/main examples/bakery.json           # tables
-    tmp/main --json < examples/bakery.json  # JSON, with the fields of the library's types
+## An example
 
-In [that book](examples/bakery.json), a lender has 50% of a bakery's Visa receipts, a mill then has
-600.00 of them, and 650.00 is refunded on 5 March:
+In this book, [examples/bakery.json](examples/bakery.json), a bakery expects three settlements. It
+has promised a lender 50% of its Visa receipts in March, and later promised a mill 600.00 of them.
+Customers are refunded 650.00 on 5 March.
+
+```json
+{
+  "receipts": [
+    {"merchant": "bakery", "network": "visa", "date": "2027-03-05", "amount": 1000.00},
+    {"merchant": "bakery", "network": "visa", "date": "2027-03-12", "amount": 800.00},
+    {"merchant": "bakery", "network": "elo", "date": "2027-03-12", "amount": 300.00}
+  ],
+  "contracts": [
+    {
+      "id": "loan-7", "merchant": "bakery", "payee": "Lender", "registered": "2027-01-10",
+      "promise": {"percent": 50}, "networks": ["visa"],
+      "dates": [{"from": "2027-03-01", "through": "2027-03-31"}]
+    },
+    {
+      "id": "flour-2", "merchant": "bakery", "payee": "Mill", "registered": "2027-02-01",
+      "promise": {"fixed": 600.00}, "networks": ["visa"],
+      "dates": [{"from": "2027-03-01", "through": "2027-03-15"}]
+    }
+  ],
+  "refunds": [
+    {"merchant": "bakery", "network": "visa", "date": "2027-03-05", "amount": 650.00}
+  ]
+}
+```
+
+To build the command and plan the book, run these lines in this folder:
+
+```sh
+stet build
+tmp/main examples/bakery.json
+```
+
+The second one prints the bakery's *statement*:
 
 ```text
 Merchant           bakery
@@ -33,19 +70,40 @@ Pay on      Network  Contract  Payee   Amount
 2027-03-12  visa     flour-2   Mill    250.00
 ```
 
+The lender registered first, so it's *senior* and is covered first, and the mill is *junior*. The
+refund leaves 350.00 of the 5th, which is 150.00 less than the lender's half. The lender makes that
+up on the 12th, which leaves 250.00 for the mill, so the mill is short by 350.00. Neither contract
+names Elo, so the bakery keeps those 300.00, and can still promise them.
+
 *Displaced* is what refunds made a contract lose in some settlements, and *Replacement* is what it
-gets from others instead. What the merchant keeps of a settlement is what it can still promise of
-it, to a contract that's registered by that settlement's date.
+gets from others instead. The last table has the payments that the bank should make.
+
+## How far you can rely on it
+
+It's proved, for every book that the program accepts, that each settlement is divided to the cent,
+that a contract draws only on the dates and networks that it names, and that adding a junior
+contract never reduces a senior one's cover. It's also proved that closing a day, which is how the
+bank moves on to the next, loses no cent and counts none twice. Reading a book, printing the tables,
+and the steps that the bank takes by hand are only tested. The full lists are under [What's
+proved](#whats-proved) and [What's only tested](#whats-only-tested).
+
+The program takes a book at its word, so read [What goes unchecked](#what-goes-unchecked) before you
+pay from one. [NOTES.md](NOTES.md) has the rules that must always hold, and a few finer points.
+
+## The book
 
 A book has `receipts`, and may have `contracts`, `refunds`, `today`, `merchants`, `networks` and
 `closed_before`. Each entry needs all the fields that the example shows. A contract may also have
-`paid` and `earned`, and no others are allowed.
+`paid` and `earned`, and no others are allowed. `closed_before` and `earned` are explained under
+[The daily round](#the-daily-round).
 
-- Amounts are in one currency, with at most two decimal places, and can't be negative. One
+- Amounts are whole cents of one currency, and can't be negative. An amount may have more than two
+  decimal places if the rest are zeros, and it may be in quotes, so `"1.500"` is read as 1.50. One
   merchant's receipts, and its refunds, may each add up to 2^63 - 1 cents.
 - An id, merchant, payee or network can't be blank, or begin or end with Unicode white space or a
   format character (category Cf), such as U+200E. That goes for the lists of names too, and for a
-  book that was closed by an earlier version. Inside a name, those characters are allowed.
+  book that was closed by an earlier version. Inside a name, those characters are allowed. No two
+  contracts may have the same id.
 - A contract's `promise` is `{"fixed": AMOUNT}` or `{"percent": 0 to 100}`, with up to four places.
   Its `dates` are one or more periods, which include both ends.
 - `today` is a date. A settlement before it is past: it isn't listed, pays nobody and can't be
@@ -57,15 +115,47 @@ A book has `receipts`, and may have `contracts`, `refunds`, `today`, `merchants`
 - `merchants` and `networks` are lists of names. Where one is given, even an empty one, the book is
   refused if an entry has a name outside it. A listed name may be repeated or unused.
 
+## How a settlement is divided
+
+1. Receipts with the same merchant, network and date add up to one settlement, which is listed even
+   if they come to nothing.
+2. A refund comes out of its network's first settlement on or after its date, and then the later
+   ones. It's never taken from another network or an earlier date. What no settlement can bear is
+   reported as *Unrecovered refunds*.
+3. Contracts are covered in order of registration, and on the same date in the order in which
+   they're listed. A contract that's registered after `today` is covered like any other.
+4. A contract draws on the dates and networks that it names. A settlement before its registration
+   pays it nothing, and doesn't count toward a percentage.
+5. A percentage is due its share of each settlement before refunds, rounded down to the cent. A
+   fixed sum comes from the earliest settlements. So do *arrears*, which are shares of past
+   settlements that haven't been paid, and whatever replaces a share that refunds or seniors took.
+6. The merchant keeps the rest. That's what it can still promise of the settlement, to a contract
+   that's registered by the settlement's date.
+
+So a refund falls on the merchant first, and then on the contracts, from the most junior upward.
+
+## The command
+
+    tmp/main [--json] [--close DATE [--failed ID]... [--drop-old]] [FILE]
+
+The command reads the book from FILE, or from standard input if there's none or it's `-`. It prints
+tables, or with `--json` the same statements as JSON, with the fields of the library's types. The
+other options are for the daily round.
+
 The exit code is 1 if the book or its closing is refused, 2 for a wrong option or a file that can't
 be read, and 3 if the output couldn't be written, or 141 if that's because a pipe was closed.
 
-The book and its whole report are held in memory. Two million receipts of 10,000 merchants took
-about 4 seconds and 1 GB, and closing them takes no more. A merchant's time grows with its contracts
-times its settlements, and 20,000 fixed sums times 3,650 took about 3 seconds. A percentage has a
-payment in each settlement that it names, so 1,000 of those times 3,650 took 1.4 GB.
+The book and its whole report are held in memory. Two million receipts took up to about 4 seconds,
+and closing them takes no more. Their memory depends on the book: one took 1.2 GB for tables and 1.7
+GB for `--json`, and one with no contracts took 0.7 GB. Fifteen million receipts took 7 seconds and
+5.7 GB. A merchant's time grows with its contracts times its settlements, and 20,000 fixed sums
+times 3,650 took about 3 seconds. A percentage has a payment in each settlement that it names, so
+1,000 of those times 3,650 took 1.4 GB.
 
 ## The daily round
+
+Once a day's payments are made, the bank *closes* that day. That records the payments and gives the
+next day's book, so that nobody is paid twice. The bank takes these steps each day:
 
 1. Correct the day's receipts to what really arrived, and move a postponed one to its new date.
 2. Plan the book, and make the day's payments.
@@ -102,8 +192,10 @@ its new date, would earn a percentage twice. Once it's been moved, the day has n
 so there's no failure to name.
 
 `--failed ID` may be repeated. It takes all of that contract's payments in those days as having gone
-to the merchant. The contract's `paid` doesn't rise, so the next plan makes it up as arrears, where
-it can. Other contracts' payments count as instructed.
+to the merchant. The contract's `paid` doesn't rise, so the next plan makes it up as arrears from
+the settlements that it names, and reports any rest as a shortfall. Other contracts' payments count
+as instructed. Making up a senior's failure can leave a junior short, while the merchant has the
+money that failed.
 
 **Days that were paid from one plan are closed in one step,** as when the bank catches up after a
 weekend. Each closing plans its book again, and after a failure the new plan isn't the one that was
@@ -134,11 +226,11 @@ With `--drop-old`, a contract is left out if all of its periods have ended befor
 `paid` in the next book is at least its promise. It's then forgotten, along with any overpayment,
 and its id may be used again. The rest of the next book is the same. **An ended contract that's
 still owed money stays,** so that reports go on showing its shortfall. If that's settled some other
-way, add it to `paid`, and the next `--drop-old` takes the contract out.
+way, or written off, add it to `paid`, and the next `--drop-old` takes the contract out.
 
 Closing is refused for a book that can't be planned, a DATE before its `today`, or an ID that no
-contract has, or that has no payment in the days being closed. A book without `today` can be closed
-too.
+contract in the book has, or that has no payment in the days being closed. A book without `today`
+can be closed too.
 
 A book with `closed_before` is *closed*. There, a percentage's promise is its `earned` plus its
 shares of the settlements in the book, and a refund that's reported late, with a date before
@@ -157,13 +249,25 @@ The bank can still move on by hand, by adding the payments before the new day to
 - **Without `today`,** every settlement counts as still to come, so money that has already settled
   is paid out and offered. A missing `paid` counts as 0, so **a contract can be paid again**.
 - **Without `merchants` or `networks`,** a misspelled name is just another name. A contract for 100%
-  of `Visa`, where the receipts say `visa`, is due nothing, and its money is offered again.
+  of `Visa`, where the receipts say `visa`, is due nothing, and its money is offered again. Once it
+  has ended, `--drop-old` takes it out as owed nothing.
 - **Other names that look alike are still different.** `flour-2` is another id than `Flour-2`, or
   than one with a Cyrillic `о` or an invisible character inside it, so each of them is paid.
-- **In any book,** `today`, `paid`, `earned` and the entries are taken at their word. A receipt
-  that's listed twice counts twice. Dropping a past receipt by hand shrinks a percentage's promise,
-  and moves its refunds to later settlements. A late refund that's dated before a past settlement
-  that's still in the book is taken to have come out of it, so close rather than move on by hand.
+- **In any book,** `today`, `paid`, `earned` and the entries are taken at their word. A receipt or
+  a refund that's listed twice counts twice, since two sales can be alike. Dropping a past receipt
+  by hand shrinks a percentage's promise, and moves its refunds to later settlements.
+- **A late refund isn't recovered if `today` is moved on by hand.** If it's dated before a past
+  settlement that's still in the book, it's taken to have come out of that one. That money has been
+  paid out already, and nothing reports it, so close rather than move on by hand.
+- **A point is always a decimal point.** `"1.500"` means fifteen hundred in Brazil, but is accepted
+  here as 1.50.
+- **A slip in the closing command can lose the book.** `--close 2072-03-06`, typed for 2027, takes
+  every payment until then as made, and exits with 0. It leaves no receipts, and with `--drop-old`
+  no contracts but those that are short. And `--close DATE book.json > book.json` has the shell
+  empty the file first, though that one exits with 1. So write the next book to a new file.
+- **A refund that's added between paying and closing changes what's recorded as paid.** Say that a
+  fixed 100.00 is paid from the 5th's 100.00, and a refund of 60.00 on the 5th is then added.
+  Closing records 40.00 as paid, so 60.00 is due again.
 - **The daily round's steps by hand** are up to the bank. Closing can't tell that a receipt never
   arrived, that days from one plan are being closed one at a time, or that a new percentage's
   `earned` is too low. Nor can it tell that `--failed` was meant for a closed day, if the contract
@@ -227,7 +331,7 @@ For every book that `plan` accepts (src/plans.stet and src/statements.stet):
 - *Displaced* and *Replacement* are how those payments differ from what the same rule gives with no
   refunds.
 
-For any two books that `plan` accepts, and that differ only in this way (src/comparisons.stet):
+For any two books that `plan` accepts, and that differ only in this way (src/plan_rules.stet):
 
 - **One more contract, listed anywhere.** Its seniors, and other merchants' contracts, keep their
   cover and each of their payments. The new contract gets at least what the merchant was to keep of

@@ -27,8 +27,15 @@ BOOK
 expect_exit 0 "$PROGRAM" --json book.json
 expect_text out '"can_promise":99.99'
 
+# The README's example shows the book that it names, and just what its command prints.
+project=$(dirname "$0")/..
+readme_block() { sed -n "/^\`\`\`$1\$/,/^\`\`\`\$/p" "$project/README.md" | grep -v '^```'; }
+readme_block json | cmp - "$project/examples/bakery.json"
+expect_exit 0 "$PROGRAM" "$project/examples/bakery.json"
+readme_block text | cmp - out
+
 # Moving on by hand.
-loan=$(dirname "$0")/../examples/loan.json
+loan=$project/examples/loan.json
 expect_exit 0 "$PROGRAM" "$loan"
 expect_text out '2027-03-05  visa     loan-7    Lender  100.00'
 expect_text out '2027-03-19  visa     loan-7    Lender   50.00'
